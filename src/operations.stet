@@ -1,0 +1,82 @@
+// What a driver is asked to do, and what it answers.
+import ./device { Stop }
+
+// A path starts with a slash, and the root folder is "/".
+pub type Operation =
+  | format
+  | mount
+  | unmount
+  | make_folder(path: Text)
+  | create(path: Text, contents: List<u8>)
+  | write(path: Text, at: Size, contents: List<u8>)  // `at` is at most the file's size.
+  | remove(path: Text)                               // Only files are removed.
+  | list(path: Text)
+  | size(path: Text)
+  | read(path: Text, limit: Size)  // Reads up to `limit` bytes, from the start.
+
+Operation is Shown {
+  fn text(self) -> Text {
+    match self {
+      :format => "format"
+      :mount => "mount"
+      :unmount => "unmount"
+      :make_folder(path) => "make folder {path}"
+      :create(path, _) => "create {path}"
+      :write(path, _, _) => "write {path}"
+      :remove(path) => "remove {path}"
+      :list(path) => "list {path}"
+      :size(path) => "size {path}"
+      :read(path, _) => "read {path}"
+    }
+  }
+}
+
+pub table ErrorKind | message: Str {
+  damaged           | "the volume is damaged"
+  missing           | "no such file or folder"
+  full              | "no space left"
+  other             | "some other error"
+}
+
+// A damaged name needn't be text.
+pub type Name = List<u8>
+
+pub type Reply =
+  | done
+  | names(List<Name>)  // In any order.
+  | size(u64)
+  | contents(List<u8>)
+  | error(ErrorKind)
+
+// A driver's replies to a list of operations. There are fewer replies than operations if it was
+// stopped, or if it refused to mount.
+pub data Transcript { replies: List<Reply>, stop: Stop? = none }
+
+pub fn record(operations: [Operation], perform: fn(Operation) -> Reply fails Stop) -> Transcript {
+  claim result.replies.size <= operations.size
+  claim if result.stop is not none { result.replies.size < operations.size }
+
+  var replies = List<Reply>()
+  for operation in operations {
+    reply = perform(operation) catch stop { return Transcript { replies, stop } }
+    is_refused = operation is :mount and reply is :error(_)
+    replies.push(reply)
+    if is_refused { break }
+  }
+
+  Transcript { replies }
+}
+
+test "nothing is asked of a driver that refused to mount" {
+  transcript = record([:mount, :list("/")], _ => :error(:damaged))
+  expect transcript == Transcript { replies: [:error(:damaged)] }
+}
+
+test "a stop ends the transcript, and keeps the replies before it" {
+  transcript = record([:mount, :list("/"), :unmount], operation => {
+    if operation is :list(_) { fail Stop.overrun }
+    :done
+  })
+
+  expect transcript == Transcript { replies: [:done], stop: :overrun }
+}
