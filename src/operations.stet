@@ -31,6 +31,15 @@ Operation is Shown {
   }
 }
 
+// Returns a path's folder, and its name there.
+pub fn split_path(path: Str) -> (Str, Str) {
+  (folder, name) = path.cut_last('/')
+  (if folder.is_empty() { "/" } else { folder }, name else panic("a path starts with a slash"))
+}
+
+expect split_path("/A") == ("/", "A")
+expect split_path("/A/B/C") == ("/A/B", "C")
+
 pub table ErrorKind | message: Str {
   damaged           | "the volume is damaged"
   missing           | "no such file or folder"
