@@ -1,0 +1,24 @@
+import ./volume { Geometry }
+
+test "a number's bytes follow the byte order" {
+  little = NumberShape { size: 3, low_bit: 4, width: 12, order: :little }
+  expect little.encode(0xabc) == [0xc0, 0xab, 0]
+  expect NumberShape { ..little, order: :big }.encode(0xabc) == [0, 0xab, 0xc0]
+  expect little.decode([0xcf, 0xab, 0xff]) == 0xabc
+}
+
+test "a number reads back across blocks, and no other bit changes" (
+  shape: NumberShape,
+  number: u64,
+  blank: u8,
+) {
+  var volume = Volume.new(Geometry { block_size: 3, block_count: 4, blank })
+  place = Shape.number(shape).place(2)
+  place.write(edit volume, shape.encode(number & shape.largest()))
+  expect shape.decode(place.read(volume)) == (number & shape.largest())
+  expect place.mask.sum(byte => byte.count_ones()) == shape.width
+  for at in 0..12 {
+    own_bits = place.mask.get(at - 2) else 0
+    expect (volume.byte(at) | own_bits) == (blank | own_bits)
+  }
+}
