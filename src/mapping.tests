@@ -1,0 +1,74 @@
+// Maps a volume of 4 blocks of 8 bytes, which starts with these bytes.
+fn map_of(bytes: [u8], structures: Str) -> VolumeMap {
+  parsed = layout.parse("block_size 8\nblocks 4\nhas root at 0\n{structures}")
+  var volume = Volume.new(parsed.geometry)
+  for at, byte in bytes { volume.set_byte(at, byte) }
+  VolumeMap.new(parsed, volume)
+}
+
+fn mistake_in(bytes: [u8], structures: Str) -> Text {
+  _ = map_of(bytes, structures) catch mistake { return "{mistake.line}: {mistake.message}" }
+  "none"
+}
+
+test "a table is found by a pointer and a count, and its unused slots are left out" {
+  map = map_of([1, 3, 0, 0, 0, 0, 0, 0, 5, 6, 0, 0, 7, 8, 9, 9], """
+    structure root
+      0 u8 table block
+      1 u8 slots count
+      has slot at table * block_size + 2 * i for slots
+    structure slot if pair[0] != 0 and root.slots == 3
+      0 u8[2] pair number
+    """)
+
+  expect map.fields.map(field => (field.name, field.item, field.place.at)) == [
+    ("root.table", none, 0),
+    ("root.slots", none, 1),
+    ("slot.pair", 0, 8),
+    ("slot.pair", 1, 9),
+    ("slot.pair", 0, 12),
+    ("slot.pair", 1, 13),
+  ]
+}
+
+test "a circular chain is mapped once" {
+  map = map_of([2, 0, 1], "structure root\nhas root at u8[here]")
+  expect map.instances.map(instance => instance.at) == [0, 2, 1]
+}
+
+test "a checksum comes after the one that it covers" {
+  map = map_of([10, 5, 5], """
+    structure root
+      0 u8 outer checksum sum8 from 0 to 3
+      1 u8 inner checksum sum8 from 2 to 3
+    """)
+
+  expect map.checksums.map(checksum => checksum.place.at) == [1, 0]
+}
+
+test "fields may share a byte, but not a bit" {
+  low = "structure root\n0 u8 bits 0 to 4 low flags\n"
+  expect mistake_in([], "{low}0 u8 bits 4 to 8 high flags") == "none"
+  expect mistake_in([], "{low}0 u8 bits 3 to 8 high flags")
+    == "6: root.high overlaps another field at byte 0"
+}
+
+test "a layout that doesn't describe the volume is refused" {
+  (line, message) = each(
+    ("1 u8 sum checksum sum8 from 0 to 1", "root.sum at byte 1 doesn't match what it covers"),
+    ("1 u8 sum checksum sum8 from 0 to n", "bytes 0 to 40 aren't inside the volume"),
+    (
+      "1 u8 a checksum sum8 from 1 to 3\n2 u8 b checksum sum8 from 1 to 3",
+      "checksums cover each other in a circle",
+    ),
+    ("31 u16 last count", "what's at byte 31 isn't inside the volume"),
+    ("has root at n", "what's at byte 40 isn't inside the volume"),
+    ("has root at 0 for n", "the volume can't hold 40 structures"),
+    ("has root at u16[31]", "the number at byte 31 isn't inside the volume"),
+    ("has root at other.n", "there's no other.n here"),
+    ("has root at n[0]", "n has no item 0"),
+    ("has root at n / 0", "can't compute 40 / 0"),
+  )
+
+  expect mistake_in([40], "structure root\n0 u8 n count\n{line}") == "6: {message}"
+}
