@@ -1,10 +1,6 @@
-// Maps a volume of 4 blocks of 8 bytes, which starts with these bytes.
-fn map_of(bytes: [u8], structures: Str) -> VolumeMap {
-  parsed = layout.parse("block_size 8\nblocks 4\nhas root at 0\n{structures}")
-  var volume = Volume.new(parsed.geometry)
-  for at, byte in bytes { volume.set_byte(at, byte) }
-  VolumeMap.new(parsed, volume)
-}
+import ./helpers { tiny_volume }
+
+fn map_of(bytes: [u8], structures: Str) -> VolumeMap { tiny_volume(bytes, structures).0 }
 
 fn mistake_in(bytes: [u8], structures: Str) -> Text {
   _ = map_of(bytes, structures) catch mistake { return "{mistake.line}: {mistake.message}" }
