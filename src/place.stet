@@ -52,15 +52,37 @@ pub fn Shape.place(self, at: Size) -> Place {
 
 pub fn Place.end(self) -> Int { @at + @mask.size }
 
+pub spec fn Place.has(self, at: Int) -> Bool { @at <= at < @at + @mask.size }
+
+// Whether the two have a byte in common.
+pub fn Place.overlaps(self, other: Place) -> Bool { @at < other.end() and other.at < @end() }
+
 // Returns the field's bytes, with the bits of other fields as 0.
 pub fn Place.read(self, volume: Volume) -> List<u8> {
   List.filled_by(@mask.size, i => volume.byte(@at + i) & @mask[i])
 }
 
+// What the byte at any address should become when the field is set to `value`.
+pub spec fn Place.byte_after_write(self, at: Int, before: u8, value: [u8]) -> u8 {
+  if @has(at) and value.size == @mask.size {
+    merge(before, value[at - @at], @mask[at - @at])
+  } else {
+    before
+  }
+}
+
 pub fn Place.write(self, edit volume: Volume, value: [u8]) {
   require value.size == @mask.size
+  claim every at: Size {
+    volume.byte(at) == @byte_after_write(at, (old volume).byte(at), value)
+  }
 
   for i, mask in @mask {
+    invariant every at: Size {
+      before = (old volume).byte(at)
+      volume.byte(at) == if at < @at + i { @byte_after_write(at, before, value) } else { before }
+    }
+
     volume.set_byte(@at + i, merge(volume.byte(@at + i), value[i], mask))
   }
 }

@@ -22,6 +22,9 @@ pub type Volume {
   shared_blocks: Frozen<Blocks>,
   own_blocks: Blocks,
 }
+  claim @blank_block.value.size == @geometry.block_size
+  claim every _, block in @shared_blocks.value { block.size == @geometry.block_size }
+  claim every _, block in @own_blocks { block.size == @geometry.block_size }
 
 pub fn Volume.new(geometry: Geometry) -> Volume {
   Volume {
@@ -33,6 +36,8 @@ pub fn Volume.new(geometry: Geometry) -> Volume {
 }
 
 pub fn Volume.block(self, number: Int) -> [u8] {
+  claim result.size == @geometry.block_size
+
   if @own_blocks.get(number) is some(own) { return own }
   if @shared_blocks.value.get(number) is some(shared) { return shared }
   @blank_block.value
@@ -52,6 +57,9 @@ pub fn Volume.byte(self, at: Size) -> u8 {
 
 pub fn Volume.set_byte(edit self, at: Size, value: u8) {
   require at < @geometry.size()
+  claim every other: Size {
+    @byte(other) == if other == at { value } else { (old self).byte(other) }
+  }
 
   number = at / @geometry.block_size
   if not @own_blocks.has(number) { @own_blocks[number] = copy @block(number) }

@@ -1,0 +1,52 @@
+// Plants one error in a copy of a clean volume.
+import ./mapping { VolumeMap }
+import ./place { Place }
+import ./volume { Volume }
+
+// `corrected` has the checksums that were computed again.
+pub data Damage { volume: Volume, corrected: List<Place> }
+
+// Leaves the checksums as they were.
+pub fn plant(clean: Volume, field: Place, value: [u8]) -> Volume {
+  require value.size == field.mask.size
+
+  // The field has the new value, and every other bit of the volume is the clean one's.
+  claim every at: Size {
+    result.byte(at) == field.byte_after_write(at, clean.byte(at), value)
+  }
+
+  var damaged = clean
+  field.write(edit damaged, value)
+  damaged
+}
+
+// Also corrects each checksum over the field, and each one over those. A checksum that is itself
+// the damaged field stays wrong.
+pub fn plant_and_correct(clean: Volume, map: VolumeMap, field: Place, value: [u8]) -> Damage {
+  require value.size == field.mask.size
+
+  // The same holds as for `plant`, apart from the bytes of checksums outside the field.
+  claim every at: Size {
+    if field.has(at) or not map.checksums.any(checksum => checksum.place.has(at)) {
+      result.volume.byte(at) == field.byte_after_write(at, clean.byte(at), value)
+    }
+  }
+
+  var damaged = plant(clean, field, value), corrected = List<Place>()
+  for checksum in map.checksums {
+    if checksum.place.overlaps(field) { continue }
+
+    // If a damaged length sends the span off the volume, no checksum could match, so any will do.
+    span = map.span_of(checksum.coverage, checksum.line, checksum.owner, damaged) catch _ {
+      checksum.span
+    }
+
+    if span != checksum.span or span.touches(field) or corrected.any(inner => span.touches(inner)) {
+      sum = checksum.compute(damaged, span)
+      checksum.place.write(edit damaged, sum)
+      corrected.push(checksum.place)
+    }
+  }
+
+  Damage { volume: damaged, corrected }
+}

@@ -1,0 +1,38 @@
+import ./helpers { tiny_volume }
+
+// Sets a one-byte field and corrects the checksums. Returns the volume's first bytes.
+fn corrected(bytes: [u8], fields: Str, field: Size, value: u8) -> List<u8> {
+  (map, clean) = tiny_volume(bytes, "structure root\n{fields}")
+  damage = plant_and_correct(clean, map, map.fields[field].place, [value])
+  expect clean.bytes(0, bytes.size) == bytes
+  damage.volume.bytes(0, bytes.size)
+}
+
+const nested = """
+  0 u8 outer checksum sum8 from 1 to 2
+  1 u8 inner checksum sum8 from 2 to 4
+  2 u8 covered count
+  4 u8 loose count
+  """
+
+test "a correction reaches the checksums over checksums" {
+  expect corrected([7, 7, 3, 4, 9], nested, 2, 10) == [14, 14, 10, 4, 9]
+  expect corrected([7, 7, 3, 4, 9], nested, 3, 10) == [7, 7, 3, 4, 10]
+}
+
+test "a damaged checksum isn't corrected, though the one over it is" {
+  expect corrected([7, 7, 3, 4, 9], nested, 1, 10) == [10, 10, 3, 4, 9]
+}
+
+test "a checksum follows the length that was damaged" {
+  record = "0 u8 length size\n1 u8 sum checksum sum8 from 2 to 2 + length"
+  expect corrected([2, 3, 1, 2, 4], record, 0, 3) == [3, 7, 1, 2, 4]
+  expect corrected([2, 3, 1, 2, 4], record, 0, 255) == [255, 3, 1, 2, 4]
+}
+
+test "planting copies only the block that has the field" {
+  (map, clean) = tiny_volume([0xff; 32], "structure root\n17 u8 bits 2 to 4 f flags")
+  damaged = plant(clean, map.fields[0].place, [0])
+  expect damaged.written_blocks() == [2]
+  expect damaged.bytes(16, 19) == [0xff, 0xf3, 0xff]
+}
