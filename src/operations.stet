@@ -31,6 +31,17 @@ Operation is Shown {
   }
 }
 
+pub fn Operation.changed_path(self) -> Str? {
+  match self {
+    :make_folder(path) | :create(path, _) | :write(path, _, _) | :remove(path) => path
+    :format | :mount | :unmount | :list(_) | :size(_) | :read(_, _) => none
+  }
+}
+
+pub fn Operation.asked_path(self) -> Str? {
+  if self is :list(path) | :size(path) | :read(path, _) { path } else { none }
+}
+
 // Returns a path's folder, and its name there.
 pub fn split_path(path: Str) -> (Str, Str) {
   (folder, name) = path.cut_last('/')

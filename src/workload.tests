@@ -1,0 +1,41 @@
+test "both surveys ask about every path, and expect the state at that time" {
+  checks = checks_for(Recipe {
+    setup: [:make_folder("/D"), :create("/D/A", [1, 2, 3]), :create("/B", [4])],
+    changes: [:write("/D/A", 2, [8, 9]), :remove("/B"), :create("/C", [])],
+  })
+
+  missing = Reply.error(:missing)
+  expect checks.map(check => ("{check.operation}", check.expected, check.first_asked)) == [
+    ("mount", :done, none),
+    ("list /", :names([['D'], ['B']]), none),
+    ("list /D", :names([['A']]), none),
+    ("size /D/A", :size(3), none),
+    ("read /D/A", :contents([1, 2, 3]), none),
+    ("size /B", :size(1), none),
+    ("read /B", :contents([4]), none),
+    ("size /C", missing, none),
+    ("read /C", missing, none),
+    ("write /D/A", :done, none),
+    ("remove /B", :done, none),
+    ("create /C", :done, none),
+    ("unmount", :done, none),
+    ("mount", :done, 0),
+    ("list /", :names([['D'], ['C']]), 1),
+    ("list /D", :names([['A']]), 2),
+    ("size /D/A", :size(4), 3),
+    ("read /D/A", :contents([1, 2, 8, 9]), 4),
+    ("size /B", missing, 5),
+    ("read /B", missing, 6),
+    ("size /C", :size(0), 7),
+    ("read /C", :contents([]), 8),
+    ("unmount", :done, none),
+  ]
+}
+
+test "a read may always go past the file's end" {
+  for check in checks_for(each(samples.Sample.all).recipe(64)) {
+    if check.operation is :read(_, limit) and check.expected is :contents(contents) {
+      expect limit > contents.size
+    }
+  }
+}
