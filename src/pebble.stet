@@ -299,7 +299,7 @@ fn Mount.grow(self, edit device: Device, edit file: Node) {
   file.inode.block_count += 1
 }
 
-fn Mount.fill(self, edit device: Device, take file: Node, start: Size, contents: [u8]) {
+fn Mount.fill(self, edit device: Device, edit file: Node, start: Size, contents: [u8]) {
   var at = start
   while at < start + contents.size {
     position = at / payload_size
@@ -317,14 +317,15 @@ fn Mount.fill(self, edit device: Device, take file: Node, start: Size, contents:
 
 fn Mount.create(self, edit device: Device, path: Str, contents: [u8]) {
   number = @find_free_inode(edit device)
-  @fill(edit device, Node { number, inode: Inode { kind: format.file_kind } }, 0, contents)
+  var file = Node { number, inode: Inode { kind: format.file_kind } }
+  @fill(edit device, edit file, 0, contents)
   @link(edit device, path, number)
 }
 
 fn Mount.write(self, edit device: Device, path: Str, at: Size, contents: [u8]) {
-  file = @open_file(edit device, path)
+  var file = @open_file(edit device, path)
   if file.inode.is_read_only { fail ErrorKind.other }
-  @fill(edit device, file, at, contents)
+  @fill(edit device, edit file, at, contents)
 }
 
 fn Mount.read(self, edit device: Device, path: Str, limit: Size) -> List<u8> {
