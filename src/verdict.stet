@@ -1,0 +1,184 @@
+// Grades a driver's replies, and classes a trial by its symptoms.
+import ./operations { ErrorKind, Name, Reply, Transcript, split_path }
+import ./workload { Check }
+
+// A trial has every harmful symptom that applies to it, or else exactly one of the others.
+pub table Symptom | is_harm: Bool | title: Str {
+  silent          | true          | "silent corruption"
+  spread          | true          | "harm spread"
+  stray           | true          | "access beyond the device"
+  crash           | true          | "crash"
+  overrun         | true          | "step allowance exceeded"
+  hang            | true          | "hang"
+  noticed         | false         | "damage reported"
+  misreported     | false         | "error that doesn't name damage"
+  harmless        | false         | "no effect"
+}
+
+pub data Outcome { transcript: Transcript, steps: Size, first_stray_block: Int? }
+
+// `excused` isn't the expected answer, but a change that reported an error could have left it.
+pub type Grade = right | excused | wrong | error(ErrorKind)
+
+pub fn symptoms(checks: [Check], outcome: Outcome) -> List<Symptom> {
+  require outcome.transcript.replies.size <= checks.size
+
+  // Wrong data that comes without an error is always silent corruption.
+  claim every i in 0..outcome.transcript.replies.size {
+    if is_plainly_wrong(checks, outcome.transcript.replies, i) { result.has(:silent) }
+  }
+
+  // A driver whose every reply is either right or an error is never accused of it.
+  claim if result.has(:silent) {
+    any i, reply in outcome.transcript.replies {
+      reply is not :error(_) and reply != checks[i].expected
+    }
+  }
+
+  // An overrun is always reported, and no trial goes without a class.
+  claim result.has(:overrun) == (outcome.transcript.stop is some(:overrun))
+  claim result.size >= 1
+
+  Transcript { replies, stop } = outcome.transcript
+  grades = grade_all(checks, replies)
+  var found = List<Symptom>()
+  if grades.has(:wrong) { found.push(:silent) }
+  if find_spread(checks, grades) is not none { found.push(:spread) }
+  if outcome.first_stray_block is not none { found.push(:stray) }
+  match stop {
+    some(:crash(_)) => found.push(:crash)
+    some(:overrun) => found.push(:overrun)
+    some(:hang) => found.push(:hang)
+    none => {}
+  }
+
+  if not found.is_empty() { return found }
+  if grades.has(:error(:damaged)) { return [:noticed] }
+  if grades.any(grade => grade is :error(_)) { [:misreported] } else { [:harmless] }
+}
+
+// Says what wrong data is, without the grading code.
+spec fn is_plainly_wrong(checks: [Check], replies: [Reply], i: Int) -> Bool {
+  require 0 <= i < replies.size <= checks.size
+
+  check = checks[i]
+  is_sure = check.first_asked is none or every j in 0..replies.size {
+    if replies[j] is :error(_) and checks[j].operation.changed_path() is some(path) {
+      // A listing may be affected by a change to another path.
+      check.operation.asked_path() != path and replies[i] is not :names(_)
+    }
+  }
+
+  match (replies[i], check.expected) {
+    (:error(_), _) => false
+    (:names(listed), :names(expected)) => is_sure and listed.sorted() != expected.sorted()
+    else => is_sure and replies[i] != check.expected
+  }
+}
+
+// Finds a question that was answered rightly before the changes, and isn't after them.
+pub fn find_spread(checks: [Check], grades: [Grade]) -> Size? {
+  for index, grade in grades {
+    first = checks[index].first_asked else continue
+    if grades[first] is :right and grade is :wrong | :error(_) { return index }
+  }
+
+  none
+}
+
+pub fn grade_all(checks: [Check], replies: [Reply]) -> List<Grade> {
+  require replies.size <= checks.size
+  claim result.size == replies.size
+  claim every i in 0..replies.size {
+    if is_plainly_wrong(checks, replies, i) { result[i] is :wrong }
+  }
+
+  List.filled_by(replies.size, index => grade(checks, replies, index))
+}
+
+// The paths of the changes that reported an error. Each may be done, undone or partly done.
+fn unsure_paths(checks: [Check], replies: [Reply]) -> List<Text> {
+  require replies.size <= checks.size
+  claim every path in result {
+    any j in 0..replies.size {
+      replies[j] is :error(_) and checks[j].operation.changed_path() == path
+    }
+  }
+
+  var paths = List<Text>()
+  for index, reply in replies {
+    if reply is :error(_) and checks[index].operation.changed_path() is some(path) {
+      paths.push(path)
+    }
+  }
+
+  paths
+}
+
+fn grade(checks: [Check], replies: [Reply], index: Size) -> Grade {
+  require index < replies.size <= checks.size
+  claim if is_plainly_wrong(checks, replies, index) { result is :wrong }
+
+  check = checks[index]
+  reply = replies[index]
+  if is_same_answer(reply, check.expected) { return :right }
+  if check.first_asked is some(first) {
+    unsure = unsure_paths(checks, replies)
+    if is_excused(check, checks[first].expected, reply, unsure) { return :excused }
+  }
+
+  if reply is :error(kind) { :error(kind) } else { :wrong }
+}
+
+fn is_same_answer(a: Reply, b: Reply) -> Bool {
+  if a is :names(these) and b is :names(those) { these.sorted() == those.sorted() } else { a == b }
+}
+
+// `earlier` was the right answer before the changes.
+fn is_excused(check: Check, earlier: Reply, reply: Reply, unsure: [Text]) -> Bool {
+  path = check.operation.asked_path() else return false
+  if unsure.is_empty() { return false }
+  if reply is :names(listed) and check.expected is :names(expected) {
+    return sure_names(listed, path, unsure) == sure_names(expected, path, unsure)
+  }
+
+  unsure.any(each => each == path) and is_partway(earlier, check.expected, reply)
+}
+
+// Leaves out each unsure name once, so that a name that's listed twice still shows.
+fn sure_names(names: [Name], folder: Str, unsure: [Text]) -> List<Name> {
+  var kept = names.sorted()
+  for path in unsure {
+    (parent, name) = split_path(path)
+    if parent == folder and kept.find_where(each => each == name.bytes) is some(at) {
+      _ = kept.remove(at)
+    }
+  }
+
+  kept
+}
+
+// Whether a file on its way from `earlier` to `later` could give this reply. On that way, a file
+// that doesn't exist is like an empty one.
+fn is_partway(earlier: Reply, later: Reply, reply: Reply) -> Bool {
+  match reply {
+    :size(size) => is_between(size_in(earlier), size_in(later), size)
+    :contents(bytes) => is_blend(contents_in(earlier), contents_in(later), bytes)
+    :done | :names(_) | :error(_) => reply == earlier
+  }
+}
+
+fn size_in(reply: Reply) -> u64 {
+  if reply is :size(size) { size } else { 0 }
+}
+
+fn contents_in(reply: Reply) -> [u8] {
+  if reply is :contents(bytes) { bytes } else { [] }
+}
+
+fn is_between(a: i128, b: i128, size: i128) -> Bool { min(a, b) <= size <= max(a, b) }
+
+fn is_blend(a: [u8], b: [u8], bytes: [u8]) -> Bool {
+  is_between(a.size, b.size, bytes.size)
+    and every at in 0..bytes.size { a.get(at) == bytes[at] or b.get(at) == bytes[at] }
+}

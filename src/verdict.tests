@@ -1,0 +1,97 @@
+import ./device { Stop }
+import ./samples { Recipe }
+
+fn example_checks() -> List<Check> {
+  workload.checks_for(Recipe {
+    setup: [:create("/A", [1, 2]), :create("/B", [3]), :create("/K", [4])],
+    changes: [:write("/A", 1, [8, 9]), :remove("/B"), :create("/C", [5, 6]), :make_folder("/D")],
+  })
+}
+
+// Classes a trial whose replies are right, apart from these. "read /A again" is in the second
+// survey.
+fn classed(odd_replies: [(Str, Reply)], stop: Stop? = none, stray: Int? = none) -> List<Symptom> {
+  checks = example_checks()
+  labels =
+    checks.map(check => "{check.operation}{if check.first_asked is none { "" } else { " again" }}")
+  var replies = checks.map(check => check.expected)
+  for (label, reply) in odd_replies {
+    replies[labels.find_where(each => each == label) else panic("no such check")] = reply
+  }
+
+  symptoms(checks, Outcome {
+    transcript: Transcript { replies, stop },
+    steps: 0,
+    first_stray_block: stray,
+  })
+}
+
+test "right answers are harmless, with names in any order" {
+  expect classed([("list /", :names([['K'], ['B'], ['A']]))]) == [:harmless]
+}
+
+test "every sort of wrong data is silent corruption, even if damage is reported too" {
+  wrong: (Str, Reply) = each(
+    ("read /K", :contents([5])),
+    ("read /K", :contents([])),
+    ("read /K", :contents([4, 0])),
+    ("read /C", :contents([])),
+    ("size /K", :size(u64.max_value())),
+    ("list /", :names([['A'], ['B']])),
+    ("list /", :names([['A'], ['B'], ['K'], ['K']])),
+    ("list /D", :names([])),
+  )
+
+  expect classed([wrong]) == [:silent]
+  expect classed([wrong, ("size /A", :error(:damaged)), ("create /C", :error(:full))]) == [:silent]
+  expect classed([wrong], :overrun, 999) == [:silent, :stray, :overrun]
+}
+
+test "an error is noticed only if it names damage" {
+  expect classed([("read /K", :error(:missing))]) == [:misreported]
+  expect classed([("read /K", :error(:missing)), ("read /A", :error(:damaged))]) == [:noticed]
+}
+
+test "each way of being stopped is a symptom" {
+  expect classed([], :hang) == [:hang]
+  expect classed([("read /K", :error(:damaged))], :crash("died")) == [:crash]
+}
+
+test "harm has spread if an answer was right before the changes, and isn't after" {
+  damaged = Reply.error(:damaged)
+  expect classed([("read /K again", damaged)]) == [:spread]
+  expect classed([("mount again", damaged)]) == [:spread]
+  expect classed([("read /C again", :error(:missing))]) == [:spread]
+  expect classed([("read /A again", :contents([1, 2]))]) == [:silent, :spread]
+  expect classed([("read /B again", :contents([3]))]) == [:silent, :spread]
+  expect classed([("read /K", damaged), ("read /K again", damaged)]) == [:noticed]
+}
+
+test "a change that reported an error may be undone or partly done" {
+  (change, answer): (Str, (Str, Reply)) = each(
+    ("write /A", ("read /A again", :contents([1, 2]))),
+    ("write /A", ("read /A again", :contents([1, 8]))),
+    ("write /A", ("size /A again", :size(2))),
+    ("create /C", ("read /C again", :error(:missing))),
+    ("create /C", ("read /C again", :contents([5]))),
+    ("create /C", ("list / again", :names([['A'], ['D'], ['K']]))),
+    ("remove /B", ("list / again", :names([['A'], ['B'], ['C'], ['D'], ['K']]))),
+    ("make folder /D", ("list /D again", :error(:missing))),
+  )
+
+  expect classed([(change, :error(:damaged)), answer]) == [:noticed]
+}
+
+test "a failed change doesn't excuse bytes that were never written, or other files" {
+  (change, answer): (Str, (Str, Reply)) = each(
+    ("write /A", ("read /A again", :contents([1, 7]))),
+    ("write /A", ("read /A again", :contents([1]))),
+    ("write /A", ("size /A again", :size(4))),
+    ("write /A", ("read /K again", :contents([]))),
+    ("create /C", ("read /C again", :contents([0, 0]))),
+    ("create /C", ("list / again", :names([['A'], ['D']]))),
+    ("create /C", ("list / again", :names([['A'], ['C'], ['C'], ['D'], ['K']]))),
+  )
+
+  expect classed([(change, :error(:damaged)), answer]) == [:silent, :spread]
+}
