@@ -1,7 +1,7 @@
-const pebble_text: Str = embed "../layouts/pebble.layout"
+import ./pebble
 
 test "the sample layout is read" {
-  layout = parse(pebble_text)
+  layout = parse(pebble.layout_text)
   expect layout.geometry == Geometry { block_size: 256, block_count: 256 }
   expect layout.roots.map(link => link.target) == ["superblock"]
   direct = layout.structures["inode"].fields[4]

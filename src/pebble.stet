@@ -3,6 +3,8 @@ import ./device { Device }
 import ./operations { ErrorKind, Name, Operation, Reply, Transcript }
 import ./pebble_format as format { Inode, Superblock, payload_size, seal, unseal }
 
+pub const layout_text: Str = embed "../layouts/pebble.layout"
+
 pub type Care =
   | trusting  // believes whatever passes its checksum
   | careful   // also checks ranges, counts and whose block it's reading

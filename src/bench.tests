@@ -1,0 +1,92 @@
+import ./pebble { Care }
+import ./verdict { Symptom }
+
+fn pebble_bench(sample: Sample, care: Care = :trusting, allowance: Size? = none) -> Bench {
+  Bench.new(sample, layout.parse(pebble.layout_text), allowance, (script, edit device) => {
+    pebble.run(care, script, edit device)
+  })
+}
+
+fn Bench.run_pebble(self, trial: Trial, care: Care) -> Outcome {
+  @run(trial, (script, edit device) => pebble.run(care, script, edit device))
+}
+
+// The symptoms of the first trial with this field and error.
+fn symptoms_of(care: Care, field: Str, reason: Str, checksums: Checksums) -> List<Symptom> {
+  bench = pebble_bench(:small, care)
+  trials = bench.trials()
+  trial = trials.first_where(trial => {
+    bench.field_of(trial.fault).name == field
+      and trial.fault.reason == reason
+      and trial.checksums == checksums
+  }) else panic("no such trial")
+
+  verdict.symptoms(bench.checks, bench.run_pebble(trial, care))
+}
+
+test "both sample drivers agree with the model on every clean volume" {
+  expect pebble_bench(each(Sample.all), each(Care.all)).map.checksums.size > 10
+}
+
+test "the volume that a driver gets differs in exactly one field, apart from its checksum" {
+  set_time_limit(120s)
+  bench = pebble_bench(each(Sample.all))
+  for trial in bench.trials() {
+    _ = bench.run(trial, (_, edit device) => {
+      target = bench.field_of(trial.fault)
+      block = target.place.at / 256
+      expect device.volume.written_blocks() == [block]
+
+      // Putting the fields that differ back gives the clean block, so no other byte differs.
+      var restored = copy device.volume, others = List<Field>()
+      for field in bench.map.fields {
+        if field.place.at / 256 != block { continue }
+        right = field.place.read(bench.clean)
+        if field.place.read(restored) == right { continue }
+        field.place.write(edit restored, right)
+        if field.place != target.place { others.push(field) }
+      }
+
+      expect restored.block(block) == bench.clean.block(block)
+      expect target.place.read(device.volume) != target.place.read(bench.clean)
+      expect others.size == if trial.checksums is :corrected { 1 } else { 0 }
+      expect others.all(field => field.kind is :checksum(_))
+      Transcript { replies: [] }
+    })
+  }
+}
+
+test "a trial's outcome doesn't depend on the trials before it" {
+  bench = pebble_bench(:small)
+  trials = bench.trials().filter(trial => trial.number % 41 == 0)
+  forward = trials.map(trial => bench.run_pebble(trial, :trusting))
+  backward = trials.reversed().map(trial => bench.run_pebble(trial, :trusting))
+  expect forward == backward.reversed()
+}
+
+test "known errors give their known symptoms" {
+  expect symptoms_of(:trusting, "folder.next", "its own block", :stale) == [:noticed]
+  expect symptoms_of(:trusting, "folder.next", "its own block", :corrected) == [:overrun]
+  expect symptoms_of(:careful, "folder.next", "its own block", :corrected) == [:noticed]
+  expect symptoms_of(:trusting, "folder.next", "just past the end", :corrected) == [:stray]
+  expect symptoms_of(:careful, "entry.inode", "a neighbor's value", :corrected) == [:silent]
+  expect symptoms_of(:trusting, "bitmap.used", "bit 0 cleared", :corrected) == [:spread]
+  expect symptoms_of(:careful, "inode.revision", "one more", :corrected) == [:harmless]
+}
+
+test "the allowance may be exactly what the clean run takes, but not less" {
+  clean_steps = pebble_bench(:small).allowance / default_headroom
+  expect pebble_bench(:small, allowance: clean_steps).allowance == clean_steps
+  expect pebble_bench(:small, allowance: clean_steps - 1) fails UnfitDriver { .. }
+}
+
+test "a driver that's wrong about a clean volume gets no trials" {
+  parsed = layout.parse(pebble.layout_text)
+  reply: operations.Reply = each(:done, :error(:other))
+  expect Bench.new(
+    :small,
+    parsed,
+    none,
+    (script, edit _device) => operations.record(script, _ => reply),
+  ) fails UnfitDriver { .. }
+}
