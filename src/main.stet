@@ -2,13 +2,12 @@
 import cli
 import io
 import system
-import ./bench { Bench, UnfitDriver }
-import ./layout { Layout }
+import ./bench { Checksums }
+import ./campaign { Refusal, Selection, Subject }
+import ./layout
 import ./pebble { Care }
 import ./report
 import ./samples { Sample }
-import ./verdict
-import ./wording
 
 // Damages a file system one field at a time, and reports what its driver does.
 data Options {
@@ -20,46 +19,52 @@ data Options {
 type Steps = Int where 1 <= it <= 1 << 56
 
 type Action =
+  | run(Run)      // run the trials, and group their outcomes by field and symptom
   | map(Volumes)  // list every field of the sample volumes
+
+data Run {
+  volume: List<Sample>,  // use only this sample volume
+  field: List<Text>,  // damage only this structure or field, such as inode or inode.size
+  checksums: ChecksumChoice = :both,  // what to do with the checksums over a damaged field
+  list: Bool,  // print a line for each trial, in place of the groups
+}
+
+type ChecksumChoice = stale | corrected | both
 
 data Volumes {
   volume: List<Sample>,  // use only this sample volume
 }
 
 Options is cli.Cli { demo as "--demo", command as "COMMAND" }
-Volumes is cli.Cli { volume as "--volume" }
 
-data Refusal { message: Text }
-data Answer { text: Text, found_harm: Bool = false }
-
-// The file system that's being tried.
-data Subject { driver: Care, layout: Layout, allowance: Size? }
-
-fn Subject.bench(self, sample: Sample) -> Bench {
-  Bench.new(sample, @layout, @allowance, (script, edit device) => {
-    pebble.run(@driver, script, edit device)
-  }) catch e {
-    problem = match e {
-      layout.Mistake(mistake) => "line {mistake.line} of the layout: {mistake.message}"
-      UnfitDriver(unfit) => {
-        symptom = verdict.symptoms(unfit.checks, unfit.outcome)[0]
-        wording.evidence(symptom, unfit.checks, unfit.outcome)
-      }
-    }
-
-    fail Refusal { message: "on the undamaged volume {sample.name}: {problem}" }
-  }
+Run is cli.Cli {
+  volume as "--volume", field as "--field NAME", checksums as "--checksums"
 }
 
-// With none chosen, it's all of them.
-fn Subject.benches(self, chosen: [Sample]) -> List<Bench> {
-  Sample.all.filter(sample => chosen.is_empty() or chosen.has(sample)).map(sample => @bench(sample))
+Volumes is cli.Cli { volume as "--volume" }
+
+data Answer { text: Text, found_harm: Bool = false }
+
+fn run(subject: Subject, options: Run) -> Answer {
+  checksums: List<Checksums> = match options.checksums {
+    :stale => [:uncovered, :stale]
+    :corrected => [:uncovered, :corrected]
+    :both => [:uncovered, :stale, :corrected]
+  }
+
+  benches = subject.benches(options.volume)
+  findings = subject.run_all(benches, Selection { fields: options.field, checksums })
+  Answer {
+    text: if options.list { report.listing(findings) } else { report.summary(benches, findings) },
+    found_harm: findings.any(finding => finding.is_harmful()),
+  }
 }
 
 fn answer_to(options: Options) -> Answer {
   pebble_layout = layout.parse(pebble.layout_text) catch _ { panic("the built-in layout is valid") }
   subject = Subject { driver: options.demo, layout: pebble_layout, allowance: options.steps }
   match options.command {
+    :run(chosen) => run(subject, chosen)
     :map(volumes) => Answer {
       text: subject.benches(volumes.volume).map(report.field_map).join("\n"),
     }

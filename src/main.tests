@@ -1,5 +1,6 @@
 // These tests run the real main on a simulated machine.
 import server/scenarios { CommandResult, run_command }
+import ./verdict { Symptom }
 
 fn with_tool(scene: fn()) { scenarios.run(main, autostart: false, scene) }
 
@@ -27,5 +28,53 @@ test "an allowance that the clean volume can't meet is refused" with scenarios {
   with_tool(() => {
     expect run_command("map --demo careful --steps 2")
       == refusal("on the undamaged volume small: list /: stopped after 2 steps")
+  })
+}
+
+test "run groups the trials by field and symptom, and exits with 1 for harm" with scenarios {
+  with_tool(() => {
+    ran = run_command("run --demo careful --volume small --field entry.name")
+    expect ran.exit_code == 1
+
+    // Each of 5 names gets 5 errors and its neighbors' names, of which there are 8 in all.
+    expect squeezed(ran.stdout)[2..] == [
+      "field checksum trials silent spread stray crash overrun hang noticed misreported harmless",
+      "entry.name stale 33 . . . . . . 33 . .",
+      "entry.name corrected 33 12 1 . . . . 21 . .",
+      "total 66 12 1 . . . . 54 . .",
+      "",
+      "silent corruption, with an example for each field:",
+      `entry.name corrected small:931 a bit flipped list /: lacks "BOOT.CFG", adds "COOT.CFG"`,
+      "",
+      "harm spread, with an example for each field:",
+      "entry.name corrected small:979 a neighbor's value size /OLD.BIN: size 320, though it shouldn't exist",
+      "",
+      "12 of 66 trials did harm.",
+    ]
+  })
+}
+
+test "a driver that checks its checksums is never harmed while they're stale" with scenarios {
+  with_tool(() => {
+    expect run_command("run --demo trusting --volume small --checksums stale").exit_code == 0
+  })
+}
+
+test "the table's totals count every trial that's listed, under each symptom" with scenarios {
+  with_tool(() => {
+    command = "run --demo trusting --volume nested --field folder --field bitmap"
+    trials = run_command("{command} --list").stdout
+    symptoms = trials.lines().map(line => line.cut_last('\t').1 else panic("no tab"))
+    counts = Symptom.all.map(symptom => symptoms.count(names => names.split(',').has(symptom.name)))
+    cells = counts.map(count => if count == 0 { "." } else { "{count}" }).join(" ")
+    expect counts.sum() > symptoms.size
+    expect squeezed(run_command(command).stdout).has("total {symptoms.size} {cells}")
+  })
+}
+
+test "a misspelled field is refused" with scenarios {
+  with_tool(() => {
+    expect run_command("run --demo careful --field inode.siz")
+      == refusal("no field or structure named inode.siz was found")
   })
 }

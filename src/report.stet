@@ -1,6 +1,8 @@
 // What the commands print.
 import unicode
-import ./bench { Bench }
+import ./bench { Bench, Trial }
+import ./tally { Finding, Group }
+import ./verdict { Outcome, Symptom }
 import ./wording
 
 pub fn field_map(bench: Bench) -> Text {
@@ -22,5 +24,85 @@ pub fn field_map(bench: Bench) -> Text {
 fn volume_line(bench: Bench) -> Text {
   structures = bench.map.instances.size.with_noun("structure", "structures")
   fields = bench.map.fields.size.with_noun("field", "fields")
-  "{bench.sample.name}: {structures}, {fields}, {bench.allowance} steps allowed per trial"
+  steps = bench.allowance.with_noun("step", "steps")
+  "{bench.sample.name}: {structures}, {fields}, {steps} allowed per trial"
+}
+
+pub fn finding(bench: Bench, trial: Trial, outcome: Outcome) -> Finding {
+  Finding {
+    id: "{bench.sample.name}:{trial.number}",
+    field: bench.field_of(trial.fault).name,
+    checksums: trial.checksums,
+    reason: trial.fault.reason,
+    symptoms: Map.of(verdict.symptoms(bench.checks, outcome), symptom => {
+      (symptom, wording.evidence(symptom, bench.checks, outcome))
+    }),
+  }
+}
+
+pub fn summary(benches: [Bench], findings: [Finding]) -> Text {
+  groups = tally.group(findings)
+  var text = benches.map(volume_line).join("\n") + "\n\n" + count_table(groups, findings)
+  for symptom in Symptom.all {
+    if symptom.is_harm and tally.count(findings, symptom) > 0 {
+      text.add("\n{symptom.title}, with an example for each field:\n{examples(groups, symptom)}")
+    }
+  }
+
+  harmful = findings.count(finding => finding.is_harmful())
+  text + "\n{harmful.with_commas()} of {findings.size.with_noun("trial", "trials")} did harm.\n"
+}
+
+fn count_table(groups: [Group], findings: [Finding]) -> Text {
+  var header: List<Text> = ["field", "checksum", "trials"]
+  for symptom in Symptom.all { header.push(symptom.name) }
+
+  var rows: List<List<Text>> = [header]
+  for group in groups {
+    rows.push(count_row(group.field, group.checksums.label, group.findings))
+  }
+
+  rows.push(count_row("total", "", findings))
+  unicode.format_table(rows, List.filled_by(header.size, column => if column < 2 {
+    :left
+  } else {
+    :right
+  }))
+}
+
+fn count_row(field: Str, checksums: Str, findings: [Finding]) -> List<Text> {
+  var row: List<Text> = [field, checksums, "{findings.size}"]
+  for symptom in Symptom.all {
+    count = tally.count(findings, symptom)
+    row.push(if count == 0 { "." } else { "{count}" })
+  }
+
+  row
+}
+
+fn examples(groups: [Group], symptom: Symptom) -> Text {
+  var rows = List<List<Text>>()
+  for group in groups {
+    first = group.findings.first_where(finding => finding.symptoms.has(symptom)) else continue
+    rows.push([
+      "  {group.field}",
+      group.checksums.label,
+      first.id,
+      first.reason,
+      first.symptoms[symptom],
+    ])
+  }
+
+  unicode.format_table(rows, [])
+}
+
+// One line for each trial, with tabs between the columns.
+pub fn listing(findings: [Finding]) -> Text {
+  var text = ""
+  for each in findings {
+    symptoms = each.symptoms.map((symptom, _) => symptom.name).join(",")
+    text.add("{each.id}\t{each.field}\t{each.checksums.label}\t{each.reason}\t{symptoms}\n")
+  }
+
+  text
 }

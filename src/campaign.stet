@@ -1,0 +1,72 @@
+// Runs the chosen trials against one file system.
+import cores
+import ./bench { Bench, Checksums, Trial, UnfitDriver }
+import ./layout { Layout }
+import ./pebble { Care }
+import ./report
+import ./samples { Sample }
+import ./tally { Finding }
+import ./verdict { Outcome }
+import ./wording
+
+// Why the command can't do what it was asked.
+pub data Refusal { message: Text }
+
+// The file system that's being tried.
+pub data Subject { driver: Care, layout: Layout, allowance: Size? }
+
+pub fn Subject.bench(self, sample: Sample) -> Bench {
+  Bench.new(sample, @layout, @allowance, (script, edit device) => {
+    pebble.run(@driver, script, edit device)
+  }) catch e {
+    problem = match e {
+      layout.Mistake(mistake) => "line {mistake.line} of the layout: {mistake.message}"
+      UnfitDriver(unfit) => {
+        symptom = verdict.symptoms(unfit.checks, unfit.outcome)[0]
+        wording.evidence(symptom, unfit.checks, unfit.outcome)
+      }
+    }
+
+    fail Refusal { message: "on the undamaged volume {sample.name}: {problem}" }
+  }
+}
+
+// With none chosen, it's all of them.
+pub fn Subject.benches(self, chosen: [Sample]) -> List<Bench> {
+  Sample.all.filter(sample => chosen.is_empty() or chosen.has(sample)).map(sample => @bench(sample))
+}
+
+// A name in `fields` may also be a whole structure's. With no names, every field is chosen.
+pub data Selection { fields: List<Text>, checksums: List<Checksums> }
+
+fn is_named(field: Str, name: Str) -> Bool { field == name or field.cut('.').0 == name }
+
+fn Selection.has(self, field: Str, checksums: Checksums) -> Bool {
+  @checksums.has(checksums) and (@fields.is_empty() or @fields.any(name => is_named(field, name)))
+}
+
+pub fn Subject.run_all(self, benches: [Bench], selection: Selection) -> List<Finding> {
+  // A run that tried nothing mustn't pass for one that found no harm.
+  if benches.all(bench => bench.map.fields.is_empty()) {
+    fail Refusal { message: "the layout finds no fields" }
+  }
+
+  for name in selection.fields {
+    if not benches.any(bench => bench.map.fields.any(field => is_named(field.name, name))) {
+      fail Refusal { message: "no field or structure named {name} was found" }
+    }
+  }
+
+  var findings = List<Finding>()
+  for bench in benches {
+    trials = bench.trials()
+      .filter(trial => selection.has(bench.field_of(trial.fault).name, trial.checksums))
+    findings.append(cores.map(trials, trial => report.finding(bench, trial, @run(bench, trial))))
+  }
+
+  findings
+}
+
+pub fn Subject.run(self, bench: Bench, trial: Trial) -> Outcome {
+  bench.run(trial, (script, edit device) => pebble.run(@driver, script, edit device))
+}
