@@ -20,6 +20,20 @@ pub table Checksums | label: Str {
 // Trials are numbered from 1, before any are filtered out.
 pub data Trial { number: Size, fault: Fault, checksums: Checksums }
 
+// Names a trial to the user, as in small:12.
+pub data TrialId { sample: Sample, number: Size }
+
+TrialId is Shown {
+  fn text(self) -> Text { "{@sample.name}:{@number}" }
+}
+
+pub TrialId is FromText {
+  fn read(text: Str) -> TrialId? {
+    (name, some(digits)) = text.cut(':') else return none
+    TrialId { sample: try Sample.from_name(name), number: try Size.of(try digits.to_u64()) }
+  }
+}
+
 pub type Bench {
   pub readonly sample: Sample,
   pub readonly clean: Volume,
@@ -107,6 +121,10 @@ pub fn Bench.trials(self) -> List<Trial> {
   }
 
   trials
+}
+
+pub fn Bench.id_of(self, trial: Trial) -> TrialId {
+  TrialId { sample: @sample, number: trial.number }
 }
 
 pub fn Bench.field_of(self, fault: Fault) -> read Field { @map.fields[fault.field] }

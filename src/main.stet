@@ -2,12 +2,13 @@
 import cli
 import io
 import system
-import ./bench { Checksums }
+import ./bench { Checksums, TrialId }
 import ./campaign { Refusal, Selection, Subject }
 import ./layout
 import ./pebble { Care }
 import ./report
 import ./samples { Sample }
+import ./volume { Volume }
 
 // Damages a file system one field at a time, and reports what its driver does.
 data Options {
@@ -19,8 +20,9 @@ data Options {
 type Steps = Int where 1 <= it <= 1 << 56
 
 type Action =
-  | run(Run)      // run the trials, and group their outcomes by field and symptom
-  | map(Volumes)  // list every field of the sample volumes
+  | run(Run)                        // run the trials, and group their outcomes by field and symptom
+  | map(Volumes)                    // list every field of the sample volumes
+  | replay(trial: TrialId, Replay)  // show one trial in full, such as small:12
 
 data Run {
   volume: List<Sample>,  // use only this sample volume
@@ -33,6 +35,10 @@ type ChecksumChoice = stale | corrected | both
 
 data Volumes {
   volume: List<Sample>,  // use only this sample volume
+}
+
+data Replay {
+  save: cli.File?,  // save the damaged volume's image, as it is before the driver runs
 }
 
 Options is cli.Cli { demo as "--demo", command as "COMMAND" }
@@ -60,11 +66,38 @@ fn run(subject: Subject, options: Run) -> Answer {
   }
 }
 
+fn replay(subject: Subject, id: TrialId, image: Path?) -> Answer {
+  bench = subject.bench(id.sample)
+  trials = bench.trials()
+  trial = trials.get(id.number - 1) else fail Refusal {
+    message: "the trials of {id.sample.name} are numbered from 1 to {trials.size}",
+  }
+
+  if image is some(path) {
+    save_image(bench.damage(trial.fault, trial.checksums).volume, path)
+  }
+
+  outcome = subject.run(bench, trial)
+  Answer {
+    text: report.replay(bench, trial, outcome),
+    found_harm: report.finding(bench, trial, outcome).is_harmful(),
+  }
+}
+
+fn save_image(volume: Volume, path: Path) {
+  io.save_with(path, add => {
+    for number in 0..volume.geometry.block_count { add(volume.block(number)) }
+  }) catch e {
+    fail Refusal { message: "{e}" }
+  }
+}
+
 fn answer_to(options: Options) -> Answer {
   pebble_layout = layout.parse(pebble.layout_text) catch _ { panic("the built-in layout is valid") }
   subject = Subject { driver: options.demo, layout: pebble_layout, allowance: options.steps }
   match options.command {
     :run(chosen) => run(subject, chosen)
+    :replay(id, chosen) => replay(subject, id, chosen.save?.path())
     :map(volumes) => Answer {
       text: subject.benches(volumes.volume).map(report.field_map).join("\n"),
     }

@@ -1,5 +1,5 @@
 // These tests run the real main on a simulated machine.
-import server/scenarios { CommandResult, run_command }
+import server/scenarios { CommandResult, read_file_bytes, run_command }
 import ./verdict { Symptom }
 
 fn with_tool(scene: fn()) { scenarios.run(main, autostart: false, scene) }
@@ -76,5 +76,36 @@ test "a misspelled field is refused" with scenarios {
   with_tool(() => {
     expect run_command("run --demo careful --field inode.siz")
       == refusal("no field or structure named inode.siz was found")
+  })
+}
+
+test "replay shows a trial that was stopped, and saves its image" with scenarios {
+  with_tool(() => {
+    replayed = run_command("replay small:656 --demo trusting --steps 500 --save loop.img")
+    expect replayed.exit_code == 1
+    expect squeezed(replayed.stdout) == [
+      "trial small:656",
+      "field folder.next at block 8, byte 240",
+      "was 0",
+      "is 8 (its own block)",
+      "checksum corrected",
+      "",
+      "mount ok: done",
+      "list / stopped after 500 steps",
+      "",
+      "step allowance exceeded: list /: stopped after 500 steps",
+    ]
+
+    image = read_file_bytes("loop.img") else panic("it was saved")
+    expect image.size == 256 * 256 and image.load_le16(8 * 256 + 240) == 8
+    expect run_command("replay small:656 --demo careful").exit_code == 0
+  })
+}
+
+test "a trial that doesn't exist is refused" with scenarios {
+  with_tool(() => {
+    for id in ["small:0", "small:99999", "tiny:1", "small"] {
+      expect run_command("replay {id} --demo careful").exit_code == 2
+    }
   })
 }

@@ -4,6 +4,7 @@ import ./bench { Bench, Trial }
 import ./tally { Finding, Group }
 import ./verdict { Outcome, Symptom }
 import ./wording
+import ./workload { Check }
 
 pub fn field_map(bench: Bench) -> Text {
   block_size = bench.clean.geometry.block_size
@@ -30,7 +31,7 @@ fn volume_line(bench: Bench) -> Text {
 
 pub fn finding(bench: Bench, trial: Trial, outcome: Outcome) -> Finding {
   Finding {
-    id: "{bench.sample.name}:{trial.number}",
+    id: bench.id_of(trial),
     field: bench.field_of(trial.fault).name,
     checksums: trial.checksums,
     reason: trial.fault.reason,
@@ -87,7 +88,7 @@ fn examples(groups: [Group], symptom: Symptom) -> Text {
     rows.push([
       "  {group.field}",
       group.checksums.label,
-      first.id,
+      "{first.id}",
       first.reason,
       first.symptoms[symptom],
     ])
@@ -105,4 +106,51 @@ pub fn listing(findings: [Finding]) -> Text {
   }
 
   text
+}
+
+// One trial in full: what was planted, each reply and its grade, and the symptoms.
+pub fn replay(bench: Bench, trial: Trial, outcome: Outcome) -> Text {
+  var text = "{planted_error(bench, trial)}\n{dialogue(bench.checks, outcome)}\n"
+  for symptom, evidence in finding(bench, trial, outcome).symptoms {
+    text.add("{symptom.title}: {evidence}\n")
+  }
+
+  text
+}
+
+fn planted_error(bench: Bench, trial: Trial) -> Text {
+  field = bench.field_of(trial.fault)
+  block_size = bench.clean.geometry.block_size
+  position = "block {field.place.at / block_size}, byte {field.place.at % block_size}"
+  rows: List<List<Text>> = [
+    ["trial", "{bench.id_of(trial)}"],
+    ["field", "{wording.field_label(field)} at {position}"],
+    ["was", wording.value_text(field, field.place.read(bench.clean))],
+    ["is", "{wording.value_text(field, trial.fault.value)} ({trial.fault.reason})"],
+    ["checksum", trial.checksums.label],
+  ]
+
+  unicode.format_table(rows, [])
+}
+
+fn dialogue(checks: [Check], outcome: Outcome) -> Text {
+  replies = outcome.transcript.replies
+  var rows = List<List<Text>>()
+  for index, grade in verdict.grade_all(checks, replies) {
+    reply = replies[index]
+    remark = match grade {
+      :right => "ok: {wording.reply_text(reply)}"
+      :excused => "ok after a failed change: {wording.reply_text(reply)}"
+      :wrong => "WRONG: {wording.difference(reply, checks[index].expected)}"
+      :error(kind) => "ERROR: {kind.message}"
+    }
+
+    rows.push(["{checks[index].operation}", remark])
+  }
+
+  if wording.stop_text(outcome) is some(stop) {
+    rows.push(["{checks[replies.size].operation}", stop])
+  }
+
+  unicode.format_table(rows, [])
 }

@@ -1,10 +1,10 @@
 // Groups finished trials by field and symptom.
-import ./bench { Checksums }
+import ./bench { Checksums, TrialId }
 import ./verdict { Symptom }
 
-// A finished trial. `id` names it for a replay, and each symptom comes with its evidence.
+// A finished trial. Each symptom comes with its evidence.
 pub data Finding {
-  id: Text,
+  id: TrialId,
   field: Text,
   checksums: Checksums,
   reason: Text,

@@ -62,14 +62,14 @@ pub fn reply_text(reply: Reply) -> Text {
     :names(names) => names.size.with_noun("name", "names")
     :size(size) => "size {size}"
     :contents(bytes) => bytes.size.with_noun("byte", "bytes")
-    :error(kind) => "error: {kind.message}"
+    :error(kind) => kind.message
   }
 }
 
 // Says how a reply differs from the right one.
 pub fn difference(reply: Reply, expected: Reply) -> Text {
   match (reply, expected) {
-    (:error(_), _) => reply_text(reply)
+    (:error(kind), _) => "error: {kind.message}"
     (_, :error(_)) => "{reply_text(reply)}, though it shouldn't exist"
     (:names(listed), :names(right)) => names_difference(listed, right)
     (:contents(bytes), :contents(right)) if bytes.size == right.size => {
