@@ -1,0 +1,112 @@
+// The messages between the command and a driver program, which DRIVERS.md describes.
+import ./device { Device, Stop }
+import ./operations { ErrorKind, Name, Operation, Reply }
+import ./volume { Geometry }
+
+pub const header_size = 9
+
+// A driver's message starts with this, and `size` bytes follow.
+pub data Header { tag: u8, number: u32, size: u32 }
+
+pub fn Header.decode(bytes: [u8]) -> Header {
+  require bytes.size == header_size
+
+  Header { tag: bytes[0], number: bytes.load_le32(1), size: bytes.load_le32(5) }
+}
+
+fn message(tag: u8, number: Size = 0, payload: [u8] = []) -> List<u8> {
+  concat([[tag], u32(number).le_bytes(), u32(payload.size).le_bytes(), payload])
+}
+
+pub fn greeting(geometry: Geometry) -> List<u8> {
+  message('G', geometry.block_count, u32(geometry.block_size).le_bytes())
+}
+
+pub fn request(operation: Operation) -> List<u8> {
+  match operation {
+    :format => message('F')
+    :mount => message('M')
+    :unmount => message('U')
+    :make_folder(path) => message('D', 0, concat([path, [0]]))
+    :create(path, contents) => message('C', 0, concat([path, [0], contents]))
+    :write(path, at, contents) => message('W', at, concat([path, [0], contents]))
+    :remove(path) => message('X', 0, concat([path, [0]]))
+    :list(path) => message('L', 0, concat([path, [0]]))
+    :size(path) => message('S', 0, concat([path, [0]]))
+    :read(path, limit) => message('R', limit, concat([path, [0]]))
+  }
+}
+
+// Far more than any right listing, so one that's cut here is still wrong.
+const kept_listing_size = 1 << 20
+
+// Returns how much of the payload is needed to grade it. The rest is skipped, so that a driver
+// which believes a huge size can't use up the command's memory.
+pub fn Header.size_to_keep(self, operation: Operation, block_size: Size) -> Size {
+  claim if succeeds { result <= @size }
+
+  right_size = match (@tag, operation) {
+    ('k', :read(_, limit)) => return min(Int(@size), limit)
+    ('k', :list(_)) => return min(Int(@size), kept_listing_size)
+    ('k', :size(_)) => 8
+    ('w', _) => block_size
+    else => 0
+  }
+
+  if @size != right_size { fail @breach() }
+  right_size
+}
+
+fn Header.breach(self) -> Stop {
+  :crash("broke the protocol, with tag 0x{@tag.hex(2)}, number {@number} and size {@size}")
+}
+
+// What to do after a driver's message.
+pub type Next = listen | send(List<u8>) | finish(Reply)
+
+pub fn handle(
+  header: Header,
+  take payload: List<u8>,
+  operation: Operation,
+  edit device: Device,
+) -> Next {
+  // Every message but the reply costs a step, so no driver can keep talking forever.
+  claim if succeeds { result is :finish(_) or device.steps > (old device).steps }
+
+  match header.tag {
+    'r' => {
+      block = device.read(header.number) else return :send(message('N'))
+      :send(message('B', 0, block))
+    }
+    'w' => :send(message(if device.write(header.number, payload) { 'B' } else { 'N' }))
+    's' if header.number > 0 => {
+      device.spend(header.number)
+      :listen
+    }
+    'k' => :finish(successful_reply(operation, payload))
+    'e' => :finish(:error(error_kind(header.number)))
+    else => fail header.breach()
+  }
+}
+
+table error_kind(code: u32) -> ErrorKind {
+  1    => :damaged
+  2    => :missing
+  3    => :full
+  else => :other
+}
+
+fn successful_reply(operation: Operation, take payload: List<u8>) -> Reply {
+  match operation {
+    :read(_, _) => :contents(payload)
+    :size(_) => :size(payload.load_le64(0))
+    :list(_) => :names(names_in(payload))
+    else => :done
+  }
+}
+
+fn names_in(listing: [u8]) -> List<Name> {
+  if listing.is_empty() { return [] }
+  joined = listing.strip_suffix([0]) else listing
+  joined.split(0).map(name => copy name)
+}
