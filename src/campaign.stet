@@ -1,8 +1,11 @@
 // Runs the chosen trials against one file system.
 import cores
 import ./bench { Bench, Checksums, Trial, UnfitDriver }
+import ./device { Device }
 import ./layout { Layout }
+import ./operations { Operation, Transcript }
 import ./pebble { Care }
+import ./program { Program }
 import ./report
 import ./samples { Sample }
 import ./tally { Finding }
@@ -12,15 +15,27 @@ import ./wording
 // Why the command can't do what it was asked.
 pub data Refusal { message: Text }
 
+pub type Driver = demo(Care) | supplied(Program)
+
+fn Driver.run(self, script: [Operation], edit device: Device) -> Transcript {
+  match self {
+    :demo(care) => pebble.run(care, script, edit device)
+    :supplied(program) => program.run(script, edit device) catch e {
+      fail Refusal { message: "can't start the driver: {e.reason}" }
+    }
+  }
+}
+
 // The file system that's being tried.
-pub data Subject { driver: Care, layout: Layout, allowance: Size? }
+pub data Subject { driver: Driver, layout: Layout, allowance: Size? }
 
 pub fn Subject.bench(self, sample: Sample) -> Bench {
   Bench.new(sample, @layout, @allowance, (script, edit device) => {
-    pebble.run(@driver, script, edit device)
+    @driver.run(script, edit device)
   }) catch e {
     problem = match e {
-      layout.Mistake(mistake) => "line {mistake.line} of the layout: {mistake.message}"
+      Refusal(refusal) => fail refusal
+      layout.Mistake(mistake) => "{mistake}"
       UnfitDriver(unfit) => {
         symptom = verdict.symptoms(unfit.checks, unfit.outcome)[0]
         wording.evidence(symptom, unfit.checks, unfit.outcome)
@@ -68,5 +83,5 @@ pub fn Subject.run_all(self, benches: [Bench], selection: Selection) -> List<Fin
 }
 
 pub fn Subject.run(self, bench: Bench, trial: Trial) -> Outcome {
-  bench.run(trial, (script, edit device) => pebble.run(@driver, script, edit device))
+  bench.run(trial, (script, edit device) => @driver.run(script, edit device))
 }

@@ -45,6 +45,10 @@ pub data Link { line: Int, target: Text, at: Expression, count: Expression, cond
 
 pub data Mistake { line: Int, message: Text }
 
+Mistake is Shown {
+  fn text(self) -> Text { "line {@line} of the layout: {@message}" }
+}
+
 // The bytes in a type such as u16.
 pub table word_size(name: Str) -> Size? {
   "u8"  => 1

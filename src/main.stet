@@ -3,19 +3,23 @@ import cli
 import io
 import system
 import ./bench { Checksums, TrialId }
-import ./campaign { Refusal, Selection, Subject }
+import ./campaign { Driver, Refusal, Selection, Subject }
 import ./layout
 import ./pebble { Care }
+import ./program { Program }
 import ./report
 import ./samples { Sample }
 import ./volume { Volume }
 
 // Damages a file system one field at a time, and reports what its driver does.
 data Options {
-  demo: Care,     // use a built-in driver and layout
-  steps: Steps?,  // each trial's allowance (default: 10 times what a clean run takes)
+  driver: cli.Setting?,    // the driver to try, which is a program
+  layout: cli.File?,       // the description of its structures
+  demo: Care?,             // use a built-in driver and layout in place of those
+  timeout: Duration = 5s,  // how long a driver may go without a step or a reply
+  steps: Steps?,           // each trial's allowance (default: 10 times what a clean run takes)
   command: Action,
-}
+} where timeout > 0s, "--timeout has to be above zero"
 
 type Steps = Int where 1 <= it <= 1 << 56
 
@@ -38,10 +42,12 @@ data Volumes {
 }
 
 data Replay {
-  save: cli.File?,  // save the damaged volume's image, as it is before the driver runs
+  save: cli.File?,  // save the damaged volume to a new file, before the driver runs
 }
 
-Options is cli.Cli { demo as "--demo", command as "COMMAND" }
+Options is cli.Cli {
+  driver as "--driver PROGRAM", demo as "--demo", command as "COMMAND"
+}
 
 Run is cli.Cli {
   volume as "--volume", field as "--field NAME", checksums as "--checksums"
@@ -84,17 +90,36 @@ fn replay(subject: Subject, id: TrialId, image: Path?) -> Answer {
   }
 }
 
+// A slip of the hand mustn't replace the layout, the driver or a good image with a damaged one.
 fn save_image(volume: Volume, path: Path) {
-  io.save_with(path, add => {
-    for number in 0..volume.geometry.block_count { add(volume.block(number)) }
-  }) catch e {
+  {
+    if io.exists(path) { fail io.error(path, :exists) }
+    io.save_with(path, add => {
+      for number in 0..volume.geometry.block_count { add(volume.block(number)) }
+    })
+  } catch e {
     fail Refusal { message: "{e}" }
   }
 }
 
+fn subject_of(options: Options) -> Subject {
+  (driver, text): (Driver, Text) = match (options.demo, options.driver, options.layout) {
+    (some(care), none, none) => (:demo(care), pebble.layout_text)
+    (none, some(name), some(file)) => {
+      // Thousands of trials' messages would bury the report.
+      shows_errors = options.command is not :run(_)
+      supplied = Program { command: "{name.setting()}", patience: options.timeout, shows_errors }
+      (:supplied(supplied), io.read_text(file.path()) catch e { fail Refusal { message: "{e}" } })
+    }
+    else => fail Refusal { message: "give either --driver and --layout, or --demo" }
+  }
+
+  parsed = layout.parse(text) catch mistake { fail Refusal { message: "{mistake}" } }
+  Subject { driver, layout: parsed, allowance: options.steps }
+}
+
 fn answer_to(options: Options) -> Answer {
-  pebble_layout = layout.parse(pebble.layout_text) catch _ { panic("the built-in layout is valid") }
-  subject = Subject { driver: options.demo, layout: pebble_layout, allowance: options.steps }
+  subject = subject_of(options)
   match options.command {
     :run(chosen) => run(subject, chosen)
     :replay(id, chosen) => replay(subject, id, chosen.save?.path())

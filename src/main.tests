@@ -1,5 +1,6 @@
 // These tests run the real main on a simulated machine.
-import server/scenarios { CommandResult, read_file_bytes, run_command }
+import exec { Script }
+import server/scenarios { CommandResult, read_file_bytes, run_command, write_file }
 import ./verdict { Symptom }
 
 fn with_tool(scene: fn()) { scenarios.run(main, autostart: false, scene) }
@@ -107,5 +108,30 @@ test "a trial that doesn't exist is refused" with scenarios {
     for id in ["small:0", "small:99999", "tiny:1", "small"] {
       expect run_command("replay {id} --demo careful").exit_code == 2
     }
+  })
+}
+
+test "an image never replaces a file" with scenarios {
+  with_tool(() => {
+    write_file("precious", "a")
+    expect run_command("replay small:1 --demo careful --save precious").exit_code == 2
+    expect read_file_bytes("precious") == ['a']
+  })
+}
+
+test "a supplied driver needs a layout, and both have to work" with scenarios {
+  with_tool(() => {
+    Exec.register("d", Script { runnable: false })
+    write_file("bad", "blocks many")
+    write_file("good", pebble.layout_text)
+    for options in ["", "--driver d", "--demo careful --layout good"] {
+      expect run_command("run {options}") == refusal("give either --driver and --layout, or --demo")
+    }
+
+    expect run_command("run --driver d --layout none") == refusal(`"none": no such file or folder`)
+    expect run_command("run --driver d --layout bad")
+      == refusal("line 1 of the layout: expected a number from 1 to 4294967295")
+    expect run_command("run --driver d --layout good")
+      == refusal("can't start the driver: it's missing, or isn't a program")
   })
 }

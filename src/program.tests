@@ -1,0 +1,47 @@
+import exec { FakeExec, FakeStreams, Script, Scripts }
+import ./volume { Geometry, Volume }
+
+with Exec, Scripts = FakeExec.new(), Net = FakeStreams.new()
+
+const done = "k\0\0\0\0\0\0\0\0"
+const one_step = "s\u{1}\0\0\0\0\0\0\0"
+
+fn transcript_of(script: Script) -> Transcript {
+  Exec.register("driver", script)
+  var device = Device.new(Volume.new(Geometry { block_size: 4, block_count: 4 }), 3)
+  driver = Program { command: "driver", patience: 5s, shows_errors: false }
+  driver.run([:mount, :read("/A", 2), :unmount], edit device)
+}
+
+test "messages may come in pieces, and what's past a read's limit is skipped" {
+  transcript = transcript_of(Script {
+    steps: [
+      :stdout("k\0\0"),
+      :sleep(4s),
+      :stdout("\0\0\0\0\0\0k\0\0\0\0\u{4}\0\0\0abc"),
+      :sleep(4s),
+      :stdout("d{done}"),
+      :read_to_end,
+    ],
+  })
+
+  expect transcript == Transcript { replies: [:done, :contents(['a', 'b']), :done] }
+}
+
+test "a driver that goes quiet has hung" {
+  expect transcript_of(Script { steps: [:stdout(done), :sleep(1h)] })
+    == Transcript { replies: [:done], stop: :hang }
+}
+
+test "a driver that takes too many steps is stopped" {
+  expect transcript_of(Script { steps: [:stdout(one_step.repeat(4)), :sleep(1h)] }).stop == :overrun
+}
+
+test "a driver that exits has crashed" {
+  expect transcript_of(Script { steps: [:stdout(done)], code: 7 })
+    == Transcript { replies: [:done], stop: :crash("exited with code 7") }
+}
+
+test "a driver that can't start isn't blamed for a crash" {
+  expect transcript_of(Script { runnable: false }) fails NotStarted { .. }
+}
