@@ -46,9 +46,13 @@ pub fn Subject.bench(self, sample: Sample) -> Bench {
   }
 }
 
-// With none chosen, it's all of them.
+// With none chosen, it's all that the file system can hold.
 pub fn Subject.benches(self, chosen: [Sample]) -> List<Bench> {
-  Sample.all.filter(sample => chosen.is_empty() or chosen.has(sample)).map(sample => @bench(sample))
+  samples = Sample.all.filter(sample => {
+    if chosen.is_empty() { not (@layout.is_flat and sample is :nested) } else { chosen.has(sample) }
+  })
+
+  samples.map(sample => @bench(sample))
 }
 
 // A name in `fields` may also be a whole structure's. With no names, every field is chosen.

@@ -8,6 +8,7 @@ import ./volume { BlockCount, BlockSize, Geometry }
 pub data Layout {
   geometry: Geometry,
   byte_order: ByteOrder,
+  is_flat: Bool,  // The root is its only folder.
   roots: List<Link>,
   structures: Map<Text, Structure>,
 }
@@ -64,6 +65,7 @@ type Draft {
   block_count: BlockCount? = none,
   blank: u8 = 0,
   byte_order: ByteOrder = :little,
+  is_flat: Bool = false,
   roots: List<Link> = [],
   structures: List<(Text, Structure)> = [],
 }
@@ -108,11 +110,12 @@ fn Draft.add_setting(edit self, edit input: Scanner) {
     "block_size" => @block_size = parse_number(edit input, 1, 1 << 24)
     "blocks" => @block_count = parse_number(edit input, 1, u32.max_value())
     "blank" => @blank = u8(parse_number(edit input, 0, 255))
+    "flat" => @is_flat = true
     "byte_order" => {
       name = input.eat_word(word_characters)
       @byte_order = ByteOrder.from_name(name) else fail input.error("expected little or big")
     }
-    else => fail input.error("expected block_size, blocks, blank, byte_order, has or structure")
+    else => fail input.error("expected has, structure or a setting such as block_size")
   }
 }
 
@@ -128,7 +131,7 @@ fn Draft.finish(self) -> Layout {
   }
 
   geometry = Geometry { block_size, block_count, blank: @blank }
-  Layout { geometry, byte_order: @byte_order, roots: @roots, structures }
+  Layout { geometry, byte_order: @byte_order, is_flat: @is_flat, roots: @roots, structures }
 }
 
 fn Structure.add_line(edit self, edit input: Scanner, line: Int, order: ByteOrder) {
