@@ -1,0 +1,42 @@
+#!/bin/sh
+# Tries the example driver, which is a real process that really crashes and loops.
+set -eu
+
+if ! command -v cc > /dev/null; then
+  echo "there's no C compiler" > "$SKIP_FILE"
+  exit 0
+fi
+
+project=$(dirname "$0")/..
+. "$project/test/helpers.sh"
+cp "$project/example/chain.layout" .
+cc -Wall -c "$project/adapter/adapter.c"
+cc -Wall -o uncounted "$project/example/chain.c" adapter.o
+cc -Wall -fsanitize-coverage=trace-pc -c "$project/example/chain.c"
+cc -o chain chain.o adapter.o
+
+chain() { "$PROGRAM" "$@" --driver ./chain --layout chain.layout --timeout 60s; }
+
+# Prints the first listed trial that has this symptom.
+first_with() { awk -F '\t' -v symptom="$1" '$5 ~ symptom { print $1; exit }' trials; }
+
+expect_exit 1 chain run --list
+mv out trials
+
+expect_exit 1 chain replay "$(first_with silent)"
+expect_text out 'WRONG: '
+expect_exit 1 chain replay "$(first_with crash)"
+expect_text out 'the driver was killed by signal'
+expect_exit 0 chain replay "$(first_with noticed)"
+expect_text out 'damage reported: mount: error: the volume is damaged'
+
+# This loop never touches the device. It's an overrun if branches are counted, and else a hang.
+looping=$(first_with overrun)
+expect_exit 1 chain replay "$looping"
+expect_text out 'step allowance exceeded: remove '
+expect_exit 1 "$PROGRAM" replay "$looping" --driver ./uncounted --layout chain.layout --timeout 3s
+expect_text out 'hang: remove '
+
+# A program that isn't a driver gets no trials.
+expect_exit 2 "$PROGRAM" run --driver cat --layout chain.layout
+expect_text err 'format: the driver broke the protocol'
