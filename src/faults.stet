@@ -114,6 +114,8 @@ fn number_guesses(
         (clean.geometry.block_count, "just past the end"),
       ]
       + landmarks
+    // In a table of links, such as a FAT, this makes a loop.
+    :index if field.item is some(item) => usual + [(item, "its own index")]
     :index | :number => usual
     :count => usual + [(2 * n, "doubled"), (n / 2, "halved")]
     :size => usual + [(n + block_size, "a block more"), (n - block_size, "a block less")]

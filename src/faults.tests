@@ -15,6 +15,10 @@ test "a pointer gets its own block, and another structure's" {
   expect tried([], fields).flatten() == [255, 1, 2, 4, 3]
 }
 
+test "a link in a table is pointed at itself" {
+  expect tried([0, 0, 0, 9], "0 u8[4] links index", 3).flatten() == [0, 255, 10, 8, 3]
+}
+
 test "each kind of number gets its own errors, if they fit" {
   expect tried([10], "0 u8 f count").flatten() == [0, 255, 11, 9, 20, 5]
   expect tried([255], "0 u8 f count").flatten() == [0, 254, 127]
