@@ -75,7 +75,7 @@ pub fn difference(reply: Reply, expected: Reply) -> Text {
     (:contents(bytes), :contents(right)) if bytes.size == right.size => {
       var wrong = 0
       for at, byte in bytes { wrong += Int(byte != right[at]) }
-      "{wrong} of {reply_text(reply)} wrong"
+      "{wrong.with_commas()} of {reply_text(reply)} wrong"
     }
     else => "{reply_text(reply)} instead of {reply_text(expected)}"
   }
