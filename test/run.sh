@@ -9,3 +9,15 @@ expect_text out 'indirect.blocks[0]'
 
 expect_exit 0 "$PROGRAM" --help
 expect_text out usage
+
+# Trials that run at the same time share their clean blocks, and must come out as they do alone.
+for driver in trusting careful; do
+  expect_exit 1 env STET_CORES=1 "$PROGRAM" run --demo $driver --list
+  mv out alone
+  expect_exit 1 env STET_CORES=4 "$PROGRAM" run --demo $driver --list
+  cmp alone out
+  [ "$(wc -l < out)" -gt 7000 ]
+
+  # Both drivers verify every checksum.
+  expect_exit 0 "$PROGRAM" run --demo $driver --checksums stale
+done

@@ -40,3 +40,8 @@ expect_text out 'hang: remove '
 # A program that isn't a driver gets no trials.
 expect_exit 2 "$PROGRAM" run --driver cat --layout chain.layout
 expect_text err 'format: the driver broke the protocol'
+
+# The largest device that a layout can give, here of 4 TB, costs only the blocks that are written.
+sed 's/^blocks .*/blocks 4294967295/' chain.layout > huge.layout
+expect_exit 1 "$PROGRAM" run --driver ./chain --layout huge.layout --volume small --timeout 60s
+expect_text out 'trials did harm'
