@@ -3,6 +3,7 @@
 ## Open questions about the spec
 - **How is a driver supplied?** SPEC.md doesn't say. Here it's a program in any language, which gets file operations and reaches its blocks through standard input and output. Its structures are described in a layout file.
 - **What is a step?** Here it's one read or write of a block, or a unit of work that the driver reports. A driver that loops without doing either is stopped by a time limit, and reported as a hang.
+- **What is wrong data after a change that reported an error?** Here that file may be as it was, as it should have become, or a mix of the two, byte by byte. Anything else is silent corruption.
 
 ## Rules that must always hold
 1. Each trial starts from a clean volume. Nothing that one trial does reaches another.
@@ -11,3 +12,13 @@
 4. A trial that exceeds its step allowance is stopped and reported.
 5. A driver is blamed only for what the planted error caused. If it or the layout is wrong about a clean volume, no trial runs.
 6. Every trial that ran is counted in the report, under each symptom that it showed.
+
+## Other rules
+- By default a trial may take 10 times the steps of its volume's clean run. A `--steps` that the clean run can't meet is refused.
+- Building a volume may take a million steps plus four for each block, or `--steps` if that's more. So may the clean run, unless `--steps` is given.
+- A trial ends when the driver refuses to mount. If that's the second mount, the harm has spread.
+- A field that no checksum covers gets one trial for each error, whatever `--checksums` says.
+- Correcting a checksum also corrects those that cover it, and follows a damaged length. A checksum that is itself the damaged field stays wrong.
+- Of a run of zero or blank items in an array, only the first is damaged.
+- A trial's name, such as `small:12`, stays the same whatever is filtered out, as long as the driver and the layout do.
+- `replay --save` refuses a file that exists.

@@ -1,0 +1,101 @@
+# Supplying a driver
+
+`corrupt` needs two things from you: a **layout**, which describes your structures, and a **driver
+program**, which runs your file system. The example/ folder has one of each.
+
+Start with `corrupt map --driver … --layout …`. It has your driver build the sample volumes, checks
+its answers about them, checks the layout against them, and lists the fields that it found. `map`
+and `replay` show what the driver prints on standard error, and `run` hides it.
+
+## The layout
+
+Each line says one thing, and `#` starts a comment. Addresses count bytes from the start of the
+device, and a range leaves out its end.
+
+    block_size 256         # from 1 to 16,777,216
+    blocks 256             # from 1 to 4,294,967,295
+    byte_order little      # optional, or big
+    blank 0xff             # optional: what unwritten bytes hold, which is otherwise 0
+    flat                   # optional: the root is the only folder
+    has superblock at 0    # where the walk starts
+
+    structure superblock
+      0   u16  inode_count  count
+      2   u16  inode_table  block
+      4   u32  crc          checksum crc32 from here to here + 4
+      has inode at inode_table * block_size + 32 * i for inode_count
+
+    structure inode if kind != 0
+      0   u16 bits 0 to 4  kind    choice 0 1 2
+      8   u16[6]           direct  block
+
+- `has NAME at ADDRESS [for COUNT] [if CONDITION]` finds a structure for each `i` from 0 up to the
+  count. A structure may have others of its own name, as in a chain.
+- `structure NAME [if CONDITION]` leaves out those that don't meet the condition, such as free slots.
+- A field is `OFFSET TYPE NAME KIND`. The type is `u8`, `u16`, `u24`, `u32` or `u64`, with or
+  without a range of `bits`, or else `bytes N`. `[N]` after it makes an array. No two fields may
+  share a bit.
+
+An expression has numbers, parentheses and these operators, tightest first: `* / % &`, `+ -`,
+comparisons, `and`, `or`. It can name `here` (the structure's address), `i`, `block_size`, a field
+(`size`, `direct[i]`), a field of a structure that led to this one (`superblock.inode_count`), or
+the number at any address (`u16[here + 2]`).
+
+Every field is given the values of its neighbors, which are the nearest different ones in fields of
+the same name. Its kind adds these errors:
+
+| Kind | Type | Errors |
+|-|-|-|
+| `block` | number | zero, all ones, one more or less, its own block, just past the end, a block of each other structure |
+| `index` | number | zero, all ones, one more or less, its own position in an array |
+| `count` | number | zero, all ones, one more or less, doubled, halved |
+| `size` | number | zero, all ones, one more or less, a block more or less |
+| `number` | number | zero, all ones, one more or less |
+| `flags` | number | each bit flipped |
+| `choice A B …` | number | each other choice, an undefined one |
+| `checksum …` | number | zero, all ones, a bit flipped |
+| `magic` | either | zero, all ones, a bit flipped |
+| `bitmap` | bytes | zero, all ones, the first, middle or last set bit cleared, and the same for clear bits |
+| `name` | bytes | zero, all ones, a bit flipped, a slash, no terminator |
+| `data` | bytes | zero, all ones, a bit flipped |
+
+A checksum is `checksum ALGORITHM from ADDRESS to ADDRESS`. The algorithms are `crc32`, `crc32c`,
+`crc32_jam` (with no last inversion), `crc16_ccitt` (from 0xffff), `crc16_xmodem` and `sum8`. One
+that lies inside its own range counts its bytes as zeros.
+
+## The driver program
+
+In C, define the functions in adapter/adapter.h and link them with adapter/adapter.c. Compile your
+own files with `-fsanitize-coverage=trace-pc`, and every 1,024 branches count as a step. Without
+that, a loop that never touches the device is only stopped by `--timeout`.
+
+In another language, speak this protocol on standard input and output. A new process is started for
+each trial, and killed after it. It mustn't keep anything outside the device.
+
+Every message is a one-byte tag, a 32-bit number, a 32-bit size and that many bytes of payload.
+Numbers are little-endian, and 0 if they're unused. A path starts with `/` and ends with a 0 byte.
+The first message is `G`, whose number is the count of blocks, and whose payload is their size in 32
+bits. It takes no reply. Operations follow, one at a time:
+
+| Tag | Operation | Number | Payload | Reply's payload |
+|-|-|-|-|-|
+| `F` `M` `U` | format, mount, unmount | | | |
+| `D` | make a folder | | path | |
+| `C` | create a file | | path, contents | |
+| `W` | write to a file that exists, and extend it if needed | offset | path, contents | |
+| `X` | remove a file | | path | |
+| `L` | list a folder, without `.` and `..` | | path | each name, and a 0 byte |
+| `S` | get a file's size | | path | the size, in 64 bits |
+| `R` | read a file from its start | most bytes | path | the contents |
+
+While it works on one, the driver sends these:
+
+| Tag | Meaning | Number | Payload | Answer |
+|-|-|-|-|-|
+| `r` | read a block, for one step | block | | `B` with the contents, or `N` if there's no such block |
+| `w` | write a block, for one step | block | the whole block | `B`, or `N` |
+| `s` | count other work | steps, at least 1 | | |
+| `k` | the operation succeeded | | see above | |
+| `e` | the operation failed | 1 damaged, 2 no such path, 3 full, 4 other | | |
+
+A driver is also asked about paths that don't exist, and has to answer with error 2.
