@@ -60,5 +60,5 @@ Every run first checks that the driver answers rightly on each clean volume, tha
 and that the layout's checksums match.
 
 The rest is only tested: reading layouts, finding fields, choosing errors, correcting just the
-checksums that cover the field, the model's answers, the other symptoms, stopping a driver's
-process, the C adapter and the report.
+checksums that cover the field, the model's answers, recording a driver's replies and why it
+stopped, the other symptoms, ending its process, the C adapter and the report.

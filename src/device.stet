@@ -15,11 +15,12 @@ pub type Device {
 }
   // No driver gets more steps than it was allowed.
   claim @steps <= @allowance
+  claim every method { @allowance == old @allowance }
 
 pub fn Device.new(take volume: Volume, allowance: Size) -> Device { Device { volume, allowance } }
 
 pub fn Device.spend(edit self, steps: Size) {
-  claim fails == (old @steps + steps > @allowance)
+  claim if old @steps + steps > @allowance { fails :overrun } else { succeeds }
   claim @steps == min(old @steps + steps, @allowance)
 
   if steps > @allowance - @steps {
@@ -40,14 +41,14 @@ fn Device.access(edit self, number: Int) -> Bool {
 
 // Returns none if there's no such block.
 pub fn Device.read(edit self, number: Int) -> List<u8>? {
-  claim if old @steps < @allowance { succeeds and @steps == old @steps + 1 } else { fails }
+  claim if old @steps < @allowance { succeeds and @steps == old @steps + 1 } else { fails :overrun }
 
   if @access(number) { copy @volume.block(number) } else { none }
 }
 
 // Returns false if there's no such block.
 pub fn Device.write(edit self, number: Int, take contents: List<u8>) -> Bool {
-  claim if old @steps < @allowance { succeeds and @steps == old @steps + 1 } else { fails }
+  claim if old @steps < @allowance { succeeds and @steps == old @steps + 1 } else { fails :overrun }
   claim if fails { identical(@volume, old @volume) }
 
   if not @access(number) { return false }

@@ -32,6 +32,12 @@ Operation is Shown {
 }
 
 pub fn Operation.changed_path(self) -> Str? {
+  // A failed change can excuse a later answer, so nothing else may pass for one.
+  claim if result is some(changed) {
+    self is :make_folder(path) | :create(path, _) | :write(path, _, _) | :remove(path)
+      and path == changed
+  }
+
   match self {
     :make_folder(path) | :create(path, _) | :write(path, _, _) | :remove(path) => path
     :format | :mount | :unmount | :list(_) | :size(_) | :read(_, _) => none
@@ -39,6 +45,10 @@ pub fn Operation.changed_path(self) -> Str? {
 }
 
 pub fn Operation.asked_path(self) -> Str? {
+  claim if result is some(asked) {
+    self is :list(path) | :size(path) | :read(path, _) and path == asked
+  }
+
   if self is :list(path) | :size(path) | :read(path, _) { path } else { none }
 }
 
