@@ -45,3 +45,14 @@ expect_text err 'format: the driver broke the protocol'
 sed 's/^blocks .*/blocks 4294967295/' chain.layout > huge.layout
 expect_exit 1 "$PROGRAM" run --driver ./chain --layout huge.layout --volume small --timeout 60s
 expect_text out 'trials did harm'
+
+# A driver that verifies every tag as it mounts notices every stale checksum, and is misled by some
+# of the corrected ones.
+cp "$project/example/flash.layout" .
+cc -Wall -O2 -fsanitize-coverage=trace-pc -c "$project/example/flash.c"
+cc -o flash flash.o adapter.o
+flash() { "$PROGRAM" "$@" --driver ./flash --layout flash.layout --timeout 60s; }
+
+expect_exit 0 flash run --volume nested --field tag.flags --checksums stale
+expect_exit 1 flash replay small:2
+expect_text out 'list /: lacks "BOOT.CFG"'
