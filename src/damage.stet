@@ -26,14 +26,21 @@ pub fn plant_and_correct(clean: Volume, map: VolumeMap, field: Place, value: [u8
   require value.size == field.mask.size
 
   // The same holds as for `plant`, apart from the bytes of checksums outside the field.
-  claim every at: Size {
+  tested claim every at: Size {
     if field.has(at) or not map.checksums.any(checksum => checksum.place.has(at)) {
       result.volume.byte(at) == field.byte_after_write(at, clean.byte(at), value)
     }
   }
 
   var damaged = plant(clean, field, value), corrected = List<Place>()
-  for checksum in map.checksums {
+
+  // They're taken in the map's order, which has each after those that it covers.
+  var suspects = Heap<Size>(), next = 0
+  map.find_checksums_watching(field, position => suspects.push(position, is_earlier))
+  while suspects.pop(is_earlier) is some(position) {
+    if position < next { continue }
+    next = position + 1
+    checksum = map.checksums[position]
     if checksum.place.overlaps(field) { continue }
 
     // If a damaged length sends the span off the volume, no checksum could match, so any will do.
@@ -45,8 +52,11 @@ pub fn plant_and_correct(clean: Volume, map: VolumeMap, field: Place, value: [u8
       sum = checksum.compute(damaged, span)
       checksum.place.write(edit damaged, sum)
       corrected.push(checksum.place)
+      map.find_checksums_watching(checksum.place, outer => suspects.push(outer, is_earlier))
     }
   }
 
   Damage { volume: damaged, corrected }
 }
+
+fn is_earlier(a: Size, b: Size) -> Bool { a < b }

@@ -1,4 +1,4 @@
-import ./helpers { tiny_volume }
+import ./helpers { any_checksummed_volume, tiny_volume }
 
 // Sets a one-byte field and corrects the checksums. Returns the volume's first bytes.
 fn corrected(bytes: [u8], fields: Str, field: Size, value: u8) -> List<u8> {
@@ -35,4 +35,35 @@ test "planting copies only the block that has the field" {
   damaged = plant(clean, map.fields[0].place, [0])
   expect damaged.written_blocks() == [2]
   expect damaged.bytes(16, 19) == [0xff, 0xf3, 0xff]
+}
+
+// Looks at every checksum, with no index.
+fn plain_plant_and_correct(clean: Volume, map: VolumeMap, field: Place, value: [u8]) -> Damage {
+  var damaged = plant(clean, field, value), corrected = List<Place>()
+  for checksum in map.checksums {
+    if checksum.place.overlaps(field) { continue }
+    span = map.span_of(checksum.coverage, checksum.line, checksum.owner, damaged) catch _ {
+      checksum.span
+    }
+
+    if span != checksum.span or span.touches(field) or corrected.any(inner => span.touches(inner)) {
+      sum = checksum.compute(damaged, span)
+      checksum.place.write(edit damaged, sum)
+      corrected.push(checksum.place)
+    }
+  }
+
+  Damage { volume: damaged, corrected }
+}
+
+test "the index leads to the same corrections as a look at every checksum" (value: u8) {
+  (map, clean) = any_checksummed_volume() else return
+  for field in map.fields {
+    for wrong in [value, value % 8] {
+      fast = plant_and_correct(clean, map, field.place, [wrong])
+      plain = plain_plant_and_correct(clean, map, field.place, [wrong])
+      expect fast.corrected == plain.corrected
+      expect fast.volume.bytes(0, 32) == plain.volume.bytes(0, 32)
+    }
+  }
 }

@@ -2,6 +2,7 @@
 import ./expression { Expression, NoValue }
 import ./layout { Coverage, FieldRule, Kind, Layout, Link, Mistake }
 import ./place { NumberShape, Place, Shape }
+import ./spans { Entry, Span, SpanIndex }
 import ./volume { Volume }
 
 // One structure in the volume. `parent` is the one whose link led to it.
@@ -9,10 +10,6 @@ pub data Instance { structure: Text, at: Size, parent: Size? }
 
 // `name` includes the structure's, as in inode.size. `item` is its position in an array.
 pub data Field { name: Text, item: Size?, kind: Kind, shape: Shape, place: Place }
-
-pub data Span { from: Size, to: Size }
-
-pub fn Span.touches(self, place: Place) -> Bool { max(@from, place.at) < min(@to, place.end()) }
 
 // `span` is what it covers in the clean volume.
 pub data Checksum {
@@ -36,6 +33,7 @@ pub type VolumeMap {
   pub readonly instances: List<Instance> = [],
   pub readonly fields: List<Field> = [],        // No two share a bit.
   pub readonly checksums: List<Checksum> = [],  // Each comes after those that it covers.
+  watched: SpanIndex = SpanIndex.new(),         // What each checksum covers, and what says where.
 }
 
 // Fails if the layout doesn't describe this volume.
@@ -53,7 +51,27 @@ pub fn VolumeMap.new(layout: Layout, volume: Volume) -> VolumeMap {
   }
 
   map.checksums = innermost_first(map.checksums)
+  map.watched = map.index_checksums(volume)
   map
+}
+
+fn VolumeMap.index_checksums(self, volume: Volume) -> SpanIndex {
+  var entries = List<Entry>()
+  for owner, checksum in @checksums {
+    entries.push(Entry { span: checksum.span, owner })
+    for bound in [checksum.coverage.from, checksum.coverage.to] {
+      var inputs = List<Span>()
+      _ = @traced_value_of(bound, checksum.line, checksum.owner, volume, 0, edit inputs)
+      for span in inputs { entries.push(Entry { span, owner }) }
+    }
+  }
+
+  SpanIndex.new(entries)
+}
+
+// Visits the position of each checksum that a change to this place could make wrong, perhaps twice.
+pub fn VolumeMap.find_checksums_watching(self, place: Place, visit: fn(Size)) {
+  @watched.find(place, visit)
 }
 
 fn VolumeMap.follow(
@@ -136,21 +154,37 @@ fn check_inside(at: Int, size: Size, line: Int, volume: Volume) {
   }
 }
 
-fn innermost_first(take waiting: List<Checksum>) -> List<Checksum> {
-  var ordered = List<Checksum>()
-  while not waiting.is_empty() {
-    var blocked = List<Checksum>()
-    for checksum in waiting {
-      covers_another =
-        waiting.any(other => checksum.span.touches(other.place) and other.place != checksum.place)
-      if covers_another { blocked.push(checksum) } else { ordered.push(checksum) }
-    }
+// First come those that cover no other, then those that cover only those, and so on.
+fn innermost_first(take checksums: List<Checksum>) -> List<Checksum> {
+  index = SpanIndex.new(List.filled_by(checksums.size, owner => {
+    Entry { span: checksums[owner].span, owner }
+  }))
 
-    if blocked.size == waiting.size {
-      fail Mistake { line: blocked[0].line, message: "checksums cover each other in a circle" }
-    }
+  var waits_for = List.filled(checksums.size, 0)
+  for inner, checksum in checksums {
+    index.find(checksum.place, outer => { waits_for[outer] += Int(outer != inner) })
+  }
 
-    waiting = blocked
+  if waits_for.all(count => count == 0) { return checksums }
+
+  var ordered = List<Checksum>(), ready = List<Size>()
+  for position, count in waits_for {
+    if count == 0 { ready.push(position) }
+  }
+
+  while not ready.is_empty() {
+    for inner in ready.take().sorted() {
+      ordered.push(checksums[inner])
+      index.find(checksums[inner].place, outer => {
+        if outer == inner { return }
+        waits_for[outer] -= 1
+        if waits_for[outer] == 0 { ready.push(outer) }
+      })
+    }
+  }
+
+  if waits_for.find_where(count => count > 0) is some(stuck) {
+    fail Mistake { line: checksums[stuck].line, message: "checksums cover each other in a circle" }
   }
 
   ordered
@@ -181,11 +215,30 @@ fn VolumeMap.value_of(
   volume: Volume,
   i: Int = 0,
 ) -> Int {
+  var inputs = List<Span>()
+  @traced_value_of(expression, line, owner, volume, i, edit inputs)
+}
+
+// Adds the bytes that it reads to `inputs`.
+fn VolumeMap.traced_value_of(
+  self,
+  expression: Expression,
+  line: Int,
+  owner: read Instance?,
+  volume: Volume,
+  i: Int,
+  edit inputs: List<Span>,
+) -> Int {
   expression.evaluate((name, index) => match (name, index, owner) {
     ("here", none, some(instance)) => instance.at
     ("i", none, _) => i
     ("block_size", none, _) => volume.geometry.block_size
-    else => @stored_number(name, index, owner, volume)
+    else => {
+      (shape, at) = @find_number(name, index, owner)
+      number = read_number(shape, at, volume)
+      inputs.push(Span { from: at, to: at + shape.size })
+      number
+    }
   }) catch e {
     match e {
       NoValue(problem) => fail Mistake { line, message: problem.reason }
@@ -194,17 +247,16 @@ fn VolumeMap.value_of(
   }
 }
 
-// Reads a field, or a word such as u16[address].
-fn VolumeMap.stored_number(
+// Returns the shape and address of a field, or of a word such as u16[address].
+fn VolumeMap.find_number(
   self,
   name: Str,
   index: Int?,
   owner: read Instance?,
-  volume: Volume,
-) -> Int {
+) -> (NumberShape, Int) {
   if layout.word_size(name) is some(size) and index is some(at) {
     shape = NumberShape { size, low_bit: 0, width: 8 * size, order: @layout.byte_order }
-    return read_number(shape, at, volume)
+    return (shape, at)
   }
 
   (start, rule) = @find_field(name, owner) else fail NoValue { reason: "there's no {name} here" }
@@ -216,7 +268,7 @@ fn VolumeMap.stored_number(
     (none, some(_)) => fail NoValue { reason: "{name} is an array, so it needs an index" }
   }
 
-  read_number(shape, start + rule.offset + item * shape.size, volume)
+  (shape, start + rule.offset + item * shape.size)
 }
 
 // A plain name is a field of the owner. With `structure.` before it, it's a field of the nearest

@@ -68,3 +68,33 @@ test "a layout that doesn't describe the volume is refused" {
 
   expect mistake_in([40], "structure root\n0 u8 n count\n{line}") == "6: {message}"
 }
+
+// Compares every pair in each round. Returns the lines in order, or else the first that's stuck.
+fn plain_innermost_first(take waiting: List<Checksum>) -> List<Int> {
+  var ordered = List<Int>()
+  while not waiting.is_empty() {
+    var blocked = List<Checksum>()
+    for checksum in waiting {
+      covers_another =
+        waiting.any(other => checksum.span.touches(other.place) and other.place != checksum.place)
+      if covers_another { blocked.push(checksum) } else { ordered.push(checksum.line) }
+    }
+
+    if blocked.size == waiting.size { return [-blocked[0].line] }
+    waiting = blocked
+  }
+
+  ordered
+}
+
+test "the index orders checksums as comparing every pair does" (ends: [(u8, u8); 8]) {
+  first = map_of([], "structure root\n0 u8 sum checksum sum8 from 0 to 0").checksums[0]
+  checksums = List.filled_by(8, at => {
+    from = Int(ends[at].0 % 8)
+    span = Span { from, to: from + ends[at].1 % 3 }
+    Checksum { ..first, line: at + 1, place: Place { ..first.place, at }, span }
+  })
+
+  lines = innermost_first(checksums).map(each => each.line) catch mistake { [-mistake.line] }
+  expect lines == plain_innermost_first(checksums)
+}
