@@ -47,7 +47,7 @@ test "the volume that a driver gets differs in exactly one field, apart from its
         if field.place != target.place { others.push(field) }
       }
 
-      expect restored.block(block) == bench.clean.block(block)
+      expect restored.block(block).bytes() == bench.clean.block(block).bytes()
       expect target.place.read(device.volume) != target.place.read(bench.clean)
       expect others.size == if trial.checksums is :corrected { 1 } else { 0 }
       expect others.all(field => field.kind is :checksum(_))

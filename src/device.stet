@@ -1,4 +1,5 @@
 // A driver's only way to a volume. It counts steps, and notes accesses beyond the last block.
+import ./block { Block }
 import ./volume { Volume }
 
 // Why a driver didn't finish its operations.
@@ -43,7 +44,7 @@ fn Device.access(edit self, number: Int) -> Bool {
 pub fn Device.read(edit self, number: Int) -> List<u8>? {
   claim if old @steps < @allowance { succeeds and @steps == old @steps + 1 } else { fails :overrun }
 
-  if @access(number) { copy @volume.block(number) } else { none }
+  if @access(number) { @volume.block(number).bytes() } else { none }
 }
 
 // Returns false if there's no such block.
@@ -52,6 +53,6 @@ pub fn Device.write(edit self, number: Int, take contents: List<u8>) -> Bool {
   claim if fails { identical(@volume, old @volume) }
 
   if not @access(number) { return false }
-  @volume.write_block(number, contents)
+  @volume.write_block(number, Block.of(contents))
   true
 }

@@ -11,7 +11,7 @@ test "a driver may use its whole allowance, and not one step more" {
   expect device.read(3) == [1, 2]
   expect device.read(3) fails :overrun
   expect device.write(3, [9, 9]) fails :overrun
-  expect device.volume.block(3) == [1, 2]
+  expect device.volume.block(3).bytes() == [1, 2]
 }
 
 test "an access beyond the device is refused, noted and charged for" {

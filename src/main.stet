@@ -95,7 +95,7 @@ fn save_image(volume: Volume, path: Path) {
   {
     if io.exists(path) { fail io.error(path, :exists) }
     io.save_with(path, add => {
-      for number in 0..volume.geometry.block_count { add(volume.block(number)) }
+      for number in 0..volume.geometry.block_count { add(volume.block(number).bytes()) }
     })
   } catch e {
     fail Refusal { message: "{e}" }

@@ -17,7 +17,7 @@ test "a volume acts as a flat array, and its earlier copies never change" (
         flat[at] = value
       }
       :write_block(at, contents) => {
-        volume.write_block(at / 4, copy contents[..])
+        volume.write_block(at / 4, Block.of(copy contents[..]))
         for i in 0..4 { flat[at / 4 * 4 + i] = contents[i] }
       }
       :share => volume.share_blocks()
