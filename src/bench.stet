@@ -130,7 +130,7 @@ pub fn Bench.id_of(self, trial: Trial) -> TrialId {
 pub fn Bench.field_of(self, fault: Fault) -> read Field { @map.fields[fault.field] }
 
 pub fn Bench.damage(self, fault: Fault, checksums: Checksums) -> Damage {
-  place = @field_of(fault).place
+  place = @field_of(fault).place()
   match checksums {
     :corrected => damage.plant_and_correct(@clean, @map, place, fault.value)
     :stale | :uncovered => Damage {

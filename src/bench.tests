@@ -16,7 +16,7 @@ fn symptoms_of(care: Care, field: Str, reason: Str, checksums: Checksums) -> Lis
   bench = pebble_bench(:small, care)
   trials = bench.trials()
   trial = trials.first_where(trial => {
-    bench.field_of(trial.fault).name == field
+    bench.field_of(trial.fault).rule.name == field
       and trial.fault.reason == reason
       and trial.checksums == checksums
   }) else panic("no such trial")
@@ -34,23 +34,23 @@ test "the volume that a driver gets differs in exactly one field, apart from its
   for trial in bench.trials() {
     _ = bench.run(trial, (_, edit device) => {
       target = bench.field_of(trial.fault)
-      block = target.place.at / 256
+      block = target.at / 256
       expect device.volume.written_blocks() == [block]
 
       // Putting the fields that differ back gives the clean block, so no other byte differs.
       var restored = copy device.volume, others = List<Field>()
       for field in bench.map.fields {
-        if field.place.at / 256 != block { continue }
-        right = field.place.read(bench.clean)
-        if field.place.read(restored) == right { continue }
-        field.place.write(edit restored, right)
-        if field.place != target.place { others.push(field) }
+        if field.at / 256 != block { continue }
+        right = field.place().read(bench.clean)
+        if field.place().read(restored) == right { continue }
+        field.place().write(edit restored, right)
+        if field.place() != target.place() { others.push(field) }
       }
 
       expect restored.block(block).bytes() == bench.clean.block(block).bytes()
-      expect target.place.read(device.volume) != target.place.read(bench.clean)
+      expect target.place().read(device.volume) != target.place().read(bench.clean)
       expect others.size == if trial.checksums is :corrected { 1 } else { 0 }
-      expect others.all(field => field.kind is :checksum(_))
+      expect others.all(field => field.rule.kind is :checksum(_))
       Transcript { replies: [] }
     })
   }

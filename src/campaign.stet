@@ -71,7 +71,7 @@ pub fn Subject.run_all(self, benches: [Bench], selection: Selection) -> List<Fin
   }
 
   for name in selection.fields {
-    if not benches.any(bench => bench.map.fields.any(field => is_named(field.name, name))) {
+    if not benches.any(bench => bench.map.fields.any(field => is_named(field.rule.name, name))) {
       fail Refusal { message: "no field or structure named {name} was found" }
     }
   }
@@ -79,7 +79,7 @@ pub fn Subject.run_all(self, benches: [Bench], selection: Selection) -> List<Fin
   var findings = List<Finding>()
   for bench in benches {
     trials = bench.trials()
-      .filter(trial => selection.has(bench.field_of(trial.fault).name, trial.checksums))
+      .filter(trial => selection.has(bench.field_of(trial.fault).rule.name, trial.checksums))
     findings.append(cores.map(trials, trial => report.finding(bench, trial, @run(bench, trial))))
   }
 

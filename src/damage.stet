@@ -8,7 +8,7 @@ pub data Damage { volume: Volume, corrected: List<Place> }
 
 // Leaves the checksums as they were.
 pub fn plant(clean: Volume, field: Place, value: [u8]) -> Volume {
-  require value.size == field.mask.size
+  require value.size == field.size
 
   // The field has the new value, and every other bit of the volume is the clean one's.
   claim every at: Size {
@@ -23,7 +23,7 @@ pub fn plant(clean: Volume, field: Place, value: [u8]) -> Volume {
 // Also corrects each checksum over the field, and each one over those. A checksum that is itself
 // the damaged field stays wrong.
 pub fn plant_and_correct(clean: Volume, map: VolumeMap, field: Place, value: [u8]) -> Damage {
-  require value.size == field.mask.size
+  require value.size == field.size
 
   // The same holds as for `plant`, apart from the bytes of checksums outside the field.
   tested claim every at: Size {
@@ -44,9 +44,7 @@ pub fn plant_and_correct(clean: Volume, map: VolumeMap, field: Place, value: [u8
     if checksum.place.overlaps(field) { continue }
 
     // If a damaged length sends the span off the volume, no checksum could match, so any will do.
-    span = map.span_of(checksum.coverage, checksum.line, checksum.owner, damaged) catch _ {
-      checksum.span
-    }
+    span = map.span_of(checksum.rule, checksum.owner, damaged) catch _ { checksum.span }
 
     if span != checksum.span or span.touches(field) or corrected.any(inner => span.touches(inner)) {
       sum = checksum.compute(damaged, span)

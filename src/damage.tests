@@ -3,7 +3,7 @@ import ./helpers { any_checksummed_volume, tiny_volume }
 // Sets a one-byte field and corrects the checksums. Returns the volume's first bytes.
 fn corrected(bytes: [u8], fields: Str, field: Size, value: u8) -> List<u8> {
   (map, clean) = tiny_volume(bytes, "structure root\n{fields}")
-  damage = plant_and_correct(clean, map, map.fields[field].place, [value])
+  damage = plant_and_correct(clean, map, map.fields[field].place(), [value])
   expect clean.bytes(0, bytes.size) == bytes
   damage.volume.bytes(0, bytes.size)
 }
@@ -32,7 +32,7 @@ test "a checksum follows the length that was damaged" {
 
 test "planting copies only the block that has the field" {
   (map, clean) = tiny_volume([0xff; 32], "structure root\n17 u8 bits 2 to 4 f flags")
-  damaged = plant(clean, map.fields[0].place, [0])
+  damaged = plant(clean, map.fields[0].place(), [0])
   expect damaged.written_blocks() == [2]
   expect damaged.bytes(16, 19) == [0xff, 0xf3, 0xff]
 }
@@ -42,9 +42,7 @@ fn plain_plant_and_correct(clean: Volume, map: VolumeMap, field: Place, value: [
   var damaged = plant(clean, field, value), corrected = List<Place>()
   for checksum in map.checksums {
     if checksum.place.overlaps(field) { continue }
-    span = map.span_of(checksum.coverage, checksum.line, checksum.owner, damaged) catch _ {
-      checksum.span
-    }
+    span = map.span_of(checksum.rule, checksum.owner, damaged) catch _ { checksum.span }
 
     if span != checksum.span or span.touches(field) or corrected.any(inner => span.touches(inner)) {
       sum = checksum.compute(damaged, span)
@@ -60,8 +58,8 @@ test "the index leads to the same corrections as a look at every checksum" (valu
   (map, clean) = any_checksummed_volume() else return
   for field in map.fields {
     for wrong in [value, value % 8] {
-      fast = plant_and_correct(clean, map, field.place, [wrong])
-      plain = plain_plant_and_correct(clean, map, field.place, [wrong])
+      fast = plant_and_correct(clean, map, field.place(), [wrong])
+      plain = plain_plant_and_correct(clean, map, field.place(), [wrong])
       expect fast.corrected == plain.corrected
       expect fast.volume.bytes(0, 32) == plain.volume.bytes(0, 32)
     }

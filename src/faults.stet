@@ -12,14 +12,14 @@ type Guess { value: List<u8>, reason: Text }
 type NumberGuess = (i128, Text)
 
 pub fn plausible_faults(map: VolumeMap, clean: Volume) -> List<Fault> {
-  values = map.fields.map(field => field.place.read(clean))
+  values = map.fields.map(field => field.place().read(clean))
   landmarks = landmarks_of(map, clean)
   var groups = Map<Text, List<Size>>(), faults = List<Fault>()
   for index, field in map.fields {
     // Of a run of unused items in an array, the first stands for the rest.
     is_repeat = field.item is some(item) and item > 0 and values[index] == values[index - 1]
     if is_repeat and is_unused(field, values[index], clean) { continue }
-    groups.get_or_insert(field.name, []).push(index)
+    groups.get_or_insert(field.rule.name, []).push(index)
   }
 
   for _, group in groups {
@@ -39,7 +39,8 @@ pub fn plausible_faults(map: VolumeMap, clean: Volume) -> List<Fault> {
 fn is_zero(value: [u8]) -> Bool { value.all(byte => byte == 0) }
 
 fn is_unused(field: Field, value: [u8], clean: Volume) -> Bool {
-  is_zero(value) or value == field.place.mask.map(bits => bits & clean.geometry.blank)
+  is_zero(value)
+    or value == List.filled_by(value.size, i => field.place().mask(i) & clean.geometry.blank)
 }
 
 // The nearest value on each side, in fields of the same name, that's neither zero nor the same.
@@ -57,12 +58,14 @@ fn neighbors_of(group: [Size], position: Size, values: [List<u8>]) -> List<List<
 
 // One block of each sort of structure, for a pointer to mistake for its own sort.
 fn landmarks_of(map: VolumeMap, clean: Volume) -> List<NumberGuess> {
-  var blocks = Map<Text, Int>()
+  var blocks = Map<Size, Int>()
   for instance in map.instances {
     _ = blocks.get_or_insert(instance.structure, instance.at / clean.geometry.block_size)
   }
 
-  blocks.map((structure, block) => (i128(block), "the first {structure}'s block"))
+  blocks.map(
+    (structure, block) => (i128(block), "the first {map.structure_name(structure)}'s block")
+  )
 }
 
 fn distinct_errors(guesses: [Guess], right: [u8]) -> List<Guess> {
@@ -86,7 +89,7 @@ fn guesses_for(
   clean: Volume,
 ) -> List<Guess> {
   var guesses = neighbors.map(other => Guess { value: other, reason: "a neighbor's value" })
-  :number(shape) = field.shape else return guesses + byte_guesses(field, value)
+  :number(shape) = field.rule.shape else return guesses + byte_guesses(field, value)
   for (number, reason) in number_guesses(field, shape, shape.decode(value), landmarks, clean) {
     if 0 <= number <= shape.largest() {
       guesses.push(Guess { value: shape.encode(u64(number)), reason })
@@ -107,10 +110,10 @@ fn number_guesses(
   block_size = clean.geometry.block_size
   extremes: List<NumberGuess> = [(0, "zero"), (shape.largest(), "all ones")]
   usual: List<NumberGuess> = extremes + [(n + 1, "one more"), (n - 1, "one less")]
-  match field.kind {
+  match field.rule.kind {
     :block => usual
       + [
-        (field.place.at / block_size, "its own block"),
+        (field.at / block_size, "its own block"),
         (clean.geometry.block_count, "just past the end"),
       ]
       + landmarks
@@ -141,10 +144,10 @@ fn byte_guesses(field: Field, value: [u8]) -> List<Guess> {
     Guess { value: List.filled(value.size, u8(0xff)), reason: "all ones" },
   ]
 
-  if field.kind is :bitmap { return extremes + bitmap_guesses(value) }
+  if field.rule.kind is :bitmap { return extremes + bitmap_guesses(value) }
 
   var guesses = extremes + [Guess { value: flipped(value, 0), reason: "a bit flipped" }]
-  if field.kind is :name {
+  if field.rule.kind is :name {
     guesses.push(Guess { value: concat(["/", value[1..]]), reason: "a slash" })
     guesses.push(Guess { value: value.replace([0], "X"), reason: "no terminator" })
   }

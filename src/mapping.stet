@@ -1,69 +1,99 @@
 // Walks a clean volume by its layout, and finds every structure, field and checksum in it.
 import ./expression { Expression, NoValue }
-import ./layout { Coverage, FieldRule, Kind, Layout, Link, Mistake }
-import ./place { NumberShape, Place, Shape }
+import ./layout { Coverage, FieldRule, Kind, Layout, Link, Mistake, Structure }
+import ./place { ByteOrder, NumberShape, Place, Shape }
 import ./spans { Entry, Span, SpanIndex }
 import ./volume { Volume }
 
-// One structure in the volume. `parent` is the one whose link led to it.
-pub data Instance { structure: Text, at: Size, parent: Size? }
+// One structure in the volume. `structure` is its position in the layout, and `parent` is the
+// instance whose link led to it.
+pub data Instance { structure: Size, at: Size, parent: Size? }
 
-// `name` includes the structure's, as in inode.size. `item` is its position in an array.
-pub data Field { name: Text, item: Size?, kind: Kind, shape: Shape, place: Place }
+// What the fields from one line of the layout have in common. `name` includes the structure's, as
+// in inode.size.
+pub data Rule { line: Int, name: Text, kind: Kind, shape: Shape }
 
-// `span` is what it covers in the clean volume.
-pub data Checksum {
-  line: Int,
-  owner: Instance,
-  shape: NumberShape,
-  place: Place,
-  coverage: Coverage,
-  span: Span,
+// `item` is its position in an array.
+pub data Field { rule: Frozen<Rule>, item: u32?, at: Size }
+
+pub fn Field.place(self) -> Place { @rule.shape.place(@at) }
+
+// `owner` is its instance, and `span` is what it covers in the clean volume.
+pub data Checksum { rule: Frozen<Rule>, owner: Size, place: Place, span: Span }
+
+fn Rule.coverage(self) -> read Coverage {
+  :checksum(coverage) = @kind else panic("it's a checksum's rule")
+  coverage
 }
 
 // Returns the bytes that it should hold. If it covers itself, its own bytes count as zeros.
 pub fn Checksum.compute(self, volume: Volume, span: Span) -> List<u8> {
+  :number(shape) = @rule.shape else panic("a checksum is a number")
   var covered = volume.bytes(span.from, span.to)
   for at in max(span.from, @place.at)..min(span.to, @place.end()) { covered[at - span.from] = 0 }
-  @shape.encode(@coverage.algorithm.compute(covered))
+  shape.encode(@rule.coverage().algorithm.compute(covered))
 }
 
 pub type VolumeMap {
-  layout: Layout,
+  byte_order: ByteOrder,
+  structures: List<(Text, Structure)>,
   pub readonly instances: List<Instance> = [],
   pub readonly fields: List<Field> = [],        // No two share a bit.
   pub readonly checksums: List<Checksum> = [],  // Each comes after those that it covers.
   watched: SpanIndex = SpanIndex.new(),         // What each checksum covers, and what says where.
 }
 
+// The bits that are in some field, for each 8 bytes that have any.
+type TakenBits = Map<Int, u64>
+
 // Fails if the layout doesn't describe this volume.
 pub fn VolumeMap.new(layout: Layout, volume: Volume) -> VolumeMap {
-  var map = VolumeMap { layout }, seen = Set<(Text, Size)>(), taken_bits = Map<Int, u8>()
+  structures = layout.structures.map((name, structure) => (copy name, copy structure))
+  rules = structures.map(((name, structure)) => structure.fields.map(field => {
+    Frozen.of(Rule {
+      line: field.line,
+      name: "{name}.{field.name}",
+      kind: field.kind,
+      shape: field.shape,
+    })
+  }))
+
+  var map = VolumeMap { byte_order: layout.byte_order, structures }
+  var seen = Set<(Size, Size)>(), taken_bits = TakenBits()
   for link in layout.roots { map.follow(link, none, volume, edit seen) }
 
   var next = 0
   while next < map.instances.size {
     instance = map.instances[next]
-    structure = layout.structures[instance.structure]
-    for rule in structure.fields { map.add_fields(rule, instance, volume, edit taken_bits) }
+    structure = structures[instance.structure].1
+    for position, declared in structure.fields {
+      rule = rules[instance.structure][position]
+      for item in 0..(declared.count else 1) {
+        at = instance.at + declared.offset + item * rule.shape.size()
+        check_inside(at, rule.shape.size(), rule.line, volume)
+        field = Field { rule, item: declared.count.map(_ => u32(item)), at }
+        map.add_field(field, next, volume, edit taken_bits)
+      }
+    }
+
     for link in structure.links { map.follow(link, next, volume, edit seen) }
     next += 1
   }
 
-  map.checksums = innermost_first(map.checksums)
+  map.checksums = innermost_first(map.checksums.take())
   map.watched = map.index_checksums(volume)
   map
 }
+
+pub fn VolumeMap.structure_name(self, structure: Size) -> Str { @structures[structure].0 }
 
 fn VolumeMap.index_checksums(self, volume: Volume) -> SpanIndex {
   var entries = List<Entry>()
   for owner, checksum in @checksums {
     entries.push(Entry { span: checksum.span, owner })
-    for bound in [checksum.coverage.from, checksum.coverage.to] {
-      var inputs = List<Span>()
-      _ = @traced_value_of(bound, checksum.line, checksum.owner, volume, 0, edit inputs)
-      for span in inputs { entries.push(Entry { span, owner }) }
-    }
+    var inputs = List<Span>()
+    _ = @traced_span_of(checksum.rule, checksum.owner, volume, edit inputs)
+    for span in inputs { entries.push(Entry { span, owner }) }
   }
 
   SpanIndex.new(entries)
@@ -79,10 +109,12 @@ fn VolumeMap.follow(
   link: Link,
   parent: Size?,
   volume: Volume,
-  edit seen: Set<(Text, Size)>,
+  edit seen: Set<(Size, Size)>,
 ) {
   owner = parent.map(index => @instances[index])
-  target = @layout.structures[link.target]
+  structure =
+    @structures.find_where(each => each.0 == link.target) else panic("a link has a target")
+  target = @structures[structure].1
   count = @value_of(link.count, link.line, owner, volume)
   if not (0 <= count <= volume.geometry.size()) {
     fail Mistake { line: link.line, message: "the volume can't hold {count} structures" }
@@ -92,56 +124,56 @@ fn VolumeMap.follow(
     if @value_of(link.condition, link.line, owner, volume, i) == 0 { continue }
     at = @value_of(link.at, link.line, owner, volume, i)
     check_inside(at, 1, link.line, volume)
-    instance = Instance { structure: link.target, at, parent }
-    if seen.has((link.target, at)) { continue }
+    instance = Instance { structure, at, parent }
+    if seen.has((structure, at)) { continue }
     if @value_of(target.condition, target.line, instance, volume) == 0 { continue }
-    seen.add((link.target, at))
+    seen.add((structure, at))
     @instances.push(instance)
   }
 }
 
-fn VolumeMap.add_fields(
+fn VolumeMap.add_field(
   edit self,
-  rule: FieldRule,
-  owner: Instance,
+  take field: Field,
+  owner: Size,
   volume: Volume,
-  edit taken_bits: Map<Int, u8>,
+  edit taken_bits: TakenBits,
 ) {
-  name = "{owner.structure}.{rule.name}"
-  for item in 0..(rule.count else 1) {
-    at = owner.at + rule.offset + item * rule.shape.size()
-    check_inside(at, rule.shape.size(), rule.line, volume)
-    place = rule.shape.place(at)
-    for i, bits in place.mask {
-      edit taken = taken_bits.get_or_insert(at + i, 0)
-      if (taken & bits) != 0 {
-        fail Mistake { line: rule.line, message: "{name} overlaps another field at byte {at + i}" }
-      }
-
-      taken |= bits
-    }
-
-    @fields.push(Field {
-      name,
-      item: rule.count.map(_ => item),
-      kind: rule.kind,
-      shape: rule.shape,
-      place,
-    })
-
-    if rule.kind is :checksum(coverage) and rule.shape is :number(shape) {
-      span = @span_of(coverage, rule.line, owner, volume)
-      checksum = Checksum { line: rule.line, owner, shape, place, coverage, span }
-      if checksum.compute(volume, span) != place.read(volume) {
-        fail Mistake {
-          line: rule.line,
-          message: "{name} at byte {at} doesn't match what it covers",
-        }
-      }
-
-      @checksums.push(checksum)
-    }
+  rule = field.rule
+  place = field.place()
+  if claim_bits(place, edit taken_bits) is some(at) {
+    fail Mistake { line: rule.line, message: "{rule.name} overlaps another field at byte {at}" }
   }
+
+  if rule.kind is :checksum(_) {
+    checksum = Checksum { rule, owner, place, span: @span_of(rule, owner, volume) }
+    if checksum.compute(volume, checksum.span) != place.read(volume) {
+      fail Mistake {
+        line: rule.line,
+        message: "{rule.name} at byte {place.at} doesn't match what it covers",
+      }
+    }
+
+    @checksums.push(checksum)
+  }
+
+  @fields.push(field)
+}
+
+// Returns the address of the first byte that has one of these bits taken already.
+fn claim_bits(place: Place, edit taken_bits: TakenBits) -> Int? {
+  for word in place.at / 8..place.end().ceil_div(8) {
+    var bits: u64 = 0
+    for at in max(place.at, 8 * word)..min(place.end(), 8 * word + 8) {
+      bits |= u64(place.mask(at - place.at)) << (8 * (at % 8))
+    }
+
+    edit taken = taken_bits.get_or_insert(word, 0)
+    if (taken & bits) != 0 { return 8 * word + (taken & bits).trailing_zeros() / 8 }
+    taken |= bits
+  }
+
+  none
 }
 
 fn is_inside(at: Int, size: Size, volume: Volume) -> Bool {
@@ -184,22 +216,31 @@ fn innermost_first(take checksums: List<Checksum>) -> List<Checksum> {
   }
 
   if waits_for.find_where(count => count > 0) is some(stuck) {
-    fail Mistake { line: checksums[stuck].line, message: "checksums cover each other in a circle" }
+    fail Mistake {
+      line: checksums[stuck].rule.line,
+      message: "checksums cover each other in a circle",
+    }
   }
 
   ordered
 }
 
 // What a checksum covers in this volume, where a damaged length or pointer may have moved it.
-pub fn VolumeMap.span_of(
+pub fn VolumeMap.span_of(self, rule: Rule, owner: Size, volume: Volume) -> Span {
+  var inputs = List<Span>()
+  @traced_span_of(rule, owner, volume, edit inputs)
+}
+
+fn VolumeMap.traced_span_of(
   self,
-  coverage: Coverage,
-  line: Int,
-  owner: Instance,
+  rule: Rule,
+  owner: Size,
   volume: Volume,
+  edit inputs: List<Span>,
 ) -> Span {
-  from = @value_of(coverage.from, line, owner, volume)
-  to = @value_of(coverage.to, line, owner, volume)
+  line = rule.line
+  from = @traced_value_of(rule.coverage().from, line, @instances[owner], volume, 0, edit inputs)
+  to = @traced_value_of(rule.coverage().to, line, @instances[owner], volume, 0, edit inputs)
   if not (0 <= from <= to <= volume.geometry.size()) {
     fail Mistake { line, message: "bytes {from} to {to} aren't inside the volume" }
   }
@@ -255,7 +296,7 @@ fn VolumeMap.find_number(
   owner: read Instance?,
 ) -> (NumberShape, Int) {
   if layout.word_size(name) is some(size) and index is some(at) {
-    shape = NumberShape { size, low_bit: 0, width: 8 * size, order: @layout.byte_order }
+    shape = NumberShape { size, low_bit: 0, width: 8 * size, order: @byte_order }
     return (shape, at)
   }
 
@@ -273,11 +314,14 @@ fn VolumeMap.find_number(
 
 // A plain name is a field of the owner. With `structure.` before it, it's a field of the nearest
 // such structure on the way back to the root. Returns that structure's address too.
-fn VolumeMap.find_field(self, name: Str, owner: read Instance?) -> (Size, FieldRule)? {
+fn VolumeMap.find_field(self, name: Str, owner: read Instance?) -> (Size, read FieldRule)? {
   var holder: Instance = try owner
   (first, second) = name.cut('.')
-  while second is not none and holder.structure != first { holder = @instances[try holder.parent] }
-  rules = @layout.structures[holder.structure].fields
+  while second is not none and @structure_name(holder.structure) != first {
+    holder = @instances[try holder.parent]
+  }
+
+  rules = @structures[holder.structure].1.fields
   (holder.at, try rules.first_where(rule => rule.name == (second else first)))
 }
 
@@ -286,6 +330,6 @@ fn read_number(shape: NumberShape, at: Int, volume: Volume) -> Int {
     fail NoValue { reason: "the number at byte {at} isn't inside the volume" }
   }
 
-  number = shape.decode(volume.bytes(at, at + shape.size))
+  number = shape.read(at, volume)
   Int.of(number) else fail NoValue { reason: "{number} is too large to compute with" }
 }

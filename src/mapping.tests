@@ -17,7 +17,7 @@ test "a table is found by a pointer and a count, and its unused slots are left o
       0 u8[2] pair number
     """)
 
-  expect map.fields.map(field => (field.name, field.item, field.place.at)) == [
+  expect map.fields.map(field => (field.rule.name, field.item, field.at)) == [
     ("root.table", none, 0),
     ("root.slots", none, 1),
     ("slot.pair", 0, 8),
@@ -77,10 +77,10 @@ fn plain_innermost_first(take waiting: List<Checksum>) -> List<Int> {
     for checksum in waiting {
       covers_another =
         waiting.any(other => checksum.span.touches(other.place) and other.place != checksum.place)
-      if covers_another { blocked.push(checksum) } else { ordered.push(checksum.line) }
+      if covers_another { blocked.push(checksum) } else { ordered.push(checksum.rule.line) }
     }
 
-    if blocked.size == waiting.size { return [-blocked[0].line] }
+    if blocked.size == waiting.size { return [-blocked[0].rule.line] }
     waiting = blocked
   }
 
@@ -92,9 +92,10 @@ test "the index orders checksums as comparing every pair does" (ends: [(u8, u8);
   checksums = List.filled_by(8, at => {
     from = Int(ends[at].0 % 8)
     span = Span { from, to: from + ends[at].1 % 3 }
-    Checksum { ..first, line: at + 1, place: Place { ..first.place, at }, span }
+    rule = Frozen.of(Rule { ..first.rule.value, line: at + 1 })
+    Checksum { ..first, rule, place: Place { ..first.place, at }, span }
   })
 
-  lines = innermost_first(checksums).map(each => each.line) catch mistake { [-mistake.line] }
+  lines = innermost_first(checksums).map(each => each.rule.line) catch mistake { [-mistake.line] }
   expect lines == plain_innermost_first(checksums)
 }

@@ -16,9 +16,11 @@ test "a number reads back across blocks, and no other bit changes" (
   place = Shape.number(shape).place(2)
   place.write(edit volume, shape.encode(number & shape.largest()))
   expect shape.decode(place.read(volume)) == (number & shape.largest())
-  expect place.mask.sum(byte => byte.count_ones()) == shape.width
+  expect shape.read(2, volume) == (number & shape.largest())
+  expect List.filled_by(place.size, i => place.mask(i)).sum(byte => byte.count_ones())
+    == shape.width
   for at in 0..12 {
-    own_bits = place.mask.get(at - 2) else 0
+    own_bits = if 2 <= at < place.end() { place.mask(at - 2) } else { 0 }
     expect (volume.byte(at) | own_bits) == (blank | own_bits)
   }
 }

@@ -11,11 +11,11 @@ pub fn field_map(bench: Bench) -> Text {
   var rows: List<List<Text>> = [["block", "byte", "field", "kind", "value"]]
   for field in bench.map.fields {
     rows.push([
-      "{field.place.at / block_size}",
-      "{field.place.at % block_size}",
+      "{field.at / block_size}",
+      "{field.at % block_size}",
       wording.field_label(field),
-      wording.kind_name(field.kind),
-      wording.value_text(field, field.place.read(bench.clean)),
+      wording.kind_name(field.rule.kind),
+      wording.value_text(field, field.place().read(bench.clean)),
     ])
   }
 
@@ -32,7 +32,7 @@ fn volume_line(bench: Bench) -> Text {
 pub fn finding(bench: Bench, trial: Trial, outcome: Outcome) -> Finding {
   Finding {
     id: bench.id_of(trial),
-    field: bench.field_of(trial.fault).name,
+    field: bench.field_of(trial.fault).rule.name,
     checksums: trial.checksums,
     reason: trial.fault.reason,
     symptoms: Map.of(verdict.symptoms(bench.checks, outcome), symptom => {
@@ -121,11 +121,11 @@ pub fn replay(bench: Bench, trial: Trial, outcome: Outcome) -> Text {
 fn planted_error(bench: Bench, trial: Trial) -> Text {
   field = bench.field_of(trial.fault)
   block_size = bench.clean.geometry.block_size
-  position = "block {field.place.at / block_size}, byte {field.place.at % block_size}"
+  position = "block {field.at / block_size}, byte {field.at % block_size}"
   rows: List<List<Text>> = [
     ["trial", "{bench.id_of(trial)}"],
     ["field", "{wording.field_label(field)} at {position}"],
-    ["was", wording.value_text(field, field.place.read(bench.clean))],
+    ["was", wording.value_text(field, field.place().read(bench.clean))],
     ["is", "{wording.value_text(field, trial.fault.value)} ({trial.fault.reason})"],
     ["checksum", trial.checksums.label],
   ]

@@ -24,15 +24,15 @@ pub table kind_name(kind: Kind) -> Str {
 }
 
 pub fn field_label(field: Field) -> Text {
-  if field.item is some(item) { "{field.name}[{item}]" } else { field.name }
+  if field.item is some(item) { "{field.rule.name}[{item}]" } else { field.rule.name }
 }
 
 pub fn value_text(field: Field, value: [u8]) -> Text {
-  match field.shape {
-    :number(shape) if field.kind is :magic | :checksum(_) | :flags =>
+  match field.rule.shape {
+    :number(shape) if field.rule.kind is :magic | :checksum(_) | :flags =>
       "0x{shape.decode(value).hex(1)}"
     :number(shape) => "{shape.decode(value)}"
-    :bytes(_) if field.kind is :name => quoted(without_padding(value))
+    :bytes(_) if field.rule.kind is :name => quoted(without_padding(value))
     :bytes(_) => codec.hex(value.first_items(max_shown_bytes)) + ellipsis_for(value)
   }
 }
