@@ -1,7 +1,7 @@
 // One sample volume, built by the driver, with the trials that can be run on it.
 import ./damage { Damage }
 import ./device { Device }
-import ./faults { Fault }
+import ./faults { Fault, Plan, Target }
 import ./layout { Layout }
 import ./mapping { Field, VolumeMap }
 import ./operations { Operation, Transcript }
@@ -40,6 +40,7 @@ pub type Bench {
   pub readonly map: VolumeMap,
   pub readonly checks: List<Check>,
   pub readonly allowance: Size,
+  plan: Plan,
   script: List<Operation>,  // The checks' operations.
 }
 
@@ -72,6 +73,7 @@ pub fn Bench.new<E>(
   map = VolumeMap.new(layout, clean)
   Bench {
     sample,
+    plan: Plan.new(map, clean),
     clean,
     map,
     checks,
@@ -109,18 +111,71 @@ fn observe<E>(
   Outcome { transcript, steps: device.steps, first_stray_block: device.first_stray_block }
 }
 
-// A fault that's under a checksum makes two trials, and any other makes one.
-pub fn Bench.trials(self) -> List<Trial> {
-  var trials = List<Trial>()
-  for fault in faults.plausible_faults(@map, @clean) {
-    is_covered = not @damage(fault, :corrected).corrected.is_empty()
-    ways: List<Checksums> = if is_covered { [:stale, :corrected] } else { [:uncovered] }
-    for checksums in ways {
-      trials.push(Trial { number: trials.size + 1, fault, checksums })
+// One field's trials, by the number of the first.
+pub data Turn { target: Target, first_number: Size }
+
+// The turns are in the map's order, so that those in one block are close together.
+pub data Schedule { turns: List<Turn>, trial_count: Size }
+
+pub fn Bench.schedule(self, is_chosen: fn(Field) -> Bool) -> Schedule {
+  var turns = List<Turn>(), faults = List<Fault>(), first_number = 1, trial_count = 0
+  for target in @plan.targets {
+    var count = 0
+    @visit_trials(Turn { target, first_number }, edit faults, _ => { count += 1 })
+    if is_chosen(@map.fields[target.field]) {
+      turns.push(Turn { target, first_number })
+      trial_count += count
     }
+
+    first_number += count
   }
 
-  trials
+  turns.sort_by_int(turn => turn.target.field)
+  Schedule { turns, trial_count }
+}
+
+pub fn Bench.add_trials(self, turn: Turn, edit trials: List<Trial>) {
+  var faults = List<Fault>()
+  @visit_trials(turn, edit faults, trial => trials.push(trial))
+}
+
+pub data NoSuchTrial { count: Size }
+
+pub fn Bench.trial(self, number: Size) -> Trial {
+  var faults = List<Fault>(), count = 0, found: Trial? = none
+  for target in @plan.targets {
+    @visit_trials(Turn { target, first_number: count + 1 }, edit faults, trial => {
+      count += 1
+      if trial.number == number { found = trial }
+    })
+
+    if found is some(trial) { return trial }
+  }
+
+  fail NoSuchTrial { count }
+}
+
+// A fault that's under a checksum makes two trials, and any other makes one. `faults` is scratch.
+fn Bench.visit_trials(self, turn: Turn, edit faults: List<Fault>, visit: fn(Trial)) {
+  place = @map.fields[turn.target.field].place()
+  var is_inside_a_span = false, may_move_a_span = false, number = turn.first_number
+  @map.find_checksums_watching(place, position => {
+    checksum = @map.checksums[position]
+    if checksum.place.overlaps(place) { return }
+    if checksum.span.touches(place) { is_inside_a_span = true } else { may_move_a_span = true }
+  })
+
+  @plan.list_faults(turn.target, @map, @clean, edit faults)
+  for fault in faults {
+    is_covered =
+      is_inside_a_span or (may_move_a_span and not @damage(fault, :corrected).corrected.is_empty())
+    visit(Trial { number, fault, checksums: if is_covered { :stale } else { :uncovered } })
+    if is_covered {
+      visit(Trial { number: number + 1, fault, checksums: :corrected })
+    }
+
+    number += if is_covered { 2 } else { 1 }
+  }
 }
 
 pub fn Bench.id_of(self, trial: Trial) -> TrialId {
@@ -131,12 +186,10 @@ pub fn Bench.field_of(self, fault: Fault) -> read Field { @map.fields[fault.fiel
 
 pub fn Bench.damage(self, fault: Fault, checksums: Checksums) -> Damage {
   place = @field_of(fault).place()
+  value = fault.value(@map, @clean)
   match checksums {
-    :corrected => damage.plant_and_correct(@clean, @map, place, fault.value)
-    :stale | :uncovered => Damage {
-      volume: damage.plant(@clean, place, fault.value),
-      corrected: [],
-    }
+    :corrected => damage.plant_and_correct(@clean, @map, place, value)
+    :stale | :uncovered => Damage { volume: damage.plant(@clean, place, value), corrected: [] }
   }
 }
 

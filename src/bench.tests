@@ -1,10 +1,12 @@
+import ./helpers { pebble_bench }
 import ./pebble { Care }
+import ./plain_faults
 import ./verdict { Symptom }
 
-fn pebble_bench(sample: Sample, care: Care = :trusting, allowance: Size? = none) -> Bench {
-  Bench.new(sample, layout.parse(pebble.layout_text), allowance, (script, edit device) => {
-    pebble.run(care, script, edit device)
-  })
+fn Bench.trials(self) -> List<Trial> {
+  var trials = List<Trial>()
+  for turn in @schedule(_ => true).turns { @add_trials(turn, edit trials) }
+  trials.sorted_by(trial => trial.number)
 }
 
 fn Bench.run_pebble(self, trial: Trial, care: Care) -> Outcome {
@@ -17,7 +19,7 @@ fn symptoms_of(care: Care, field: Str, reason: Str, checksums: Checksums) -> Lis
   trials = bench.trials()
   trial = trials.first_where(trial => {
     bench.field_of(trial.fault).rule.name == field
-      and trial.fault.reason == reason
+      and trial.fault.reason.words(bench.map) == reason
       and trial.checksums == checksums
   }) else panic("no such trial")
 
@@ -89,4 +91,28 @@ test "a driver that's wrong about a clean volume gets no trials" {
     none,
     (script, edit _device) => operations.record(script, _ => reply),
   ) fails UnfitDriver { .. }
+}
+
+test "a fault gets two trials just if correcting it changes a checksum" (_seed: u8) {
+  (map, clean) = helpers.any_checksummed_volume() else return
+  plan = Plan.new(map, clean)
+  bench = Bench { sample: :small, clean, map, plan, checks: [], allowance: 1, script: [] }
+  trials = bench.trials()
+  var expected = List<(Size, List<u8>, Checksums)>()
+  for fault in plain_faults.plausible_faults(map, clean) {
+    planted = damage.plant_and_correct(clean, map, map.fields[fault.field].place(), fault.value)
+    ways: List<Checksums> = if planted.corrected.is_empty() {
+      [:uncovered]
+    } else {
+      [:stale, :corrected]
+    }
+
+    for checksums in ways { expected.push((fault.field, fault.value, checksums)) }
+  }
+
+  expect trials.map(each => (each.fault.field, each.fault.value(map, clean), each.checksums))
+    == expected
+  for index, trial in trials {
+    expect trial.number == index + 1 and bench.trial(index + 1) == trial
+  }
 }

@@ -60,8 +60,8 @@ pub data Selection { fields: List<Text>, checksums: List<Checksums> }
 
 fn is_named(field: Str, name: Str) -> Bool { field == name or field.cut('.').0 == name }
 
-fn Selection.has(self, field: Str, checksums: Checksums) -> Bool {
-  @checksums.has(checksums) and (@fields.is_empty() or @fields.any(name => is_named(field, name)))
+fn Selection.has(self, field: Str) -> Bool {
+  @fields.is_empty() or @fields.any(name => is_named(field, name))
 }
 
 pub fn Subject.run_all(self, benches: [Bench], selection: Selection) -> List<Finding> {
@@ -78,8 +78,13 @@ pub fn Subject.run_all(self, benches: [Bench], selection: Selection) -> List<Fin
 
   var findings = List<Finding>()
   for bench in benches {
-    trials = bench.trials()
-      .filter(trial => selection.has(bench.field_of(trial.fault).rule.name, trial.checksums))
+    var trials = List<Trial>()
+    for turn in bench.schedule(field => selection.has(field.rule.name)).turns {
+      bench.add_trials(turn, edit trials)
+    }
+
+    trials.retain(trial => selection.checksums.has(trial.checksums))
+    trials.sort_by_int(trial => trial.number)
     findings.append(cores.map(trials, trial => report.finding(bench, trial, @run(bench, trial))))
   }
 

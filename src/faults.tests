@@ -1,4 +1,20 @@
+import sim
 import ./helpers { tiny_volume }
+import ./plain_faults
+import ./samples
+
+fn plausible_faults(map: VolumeMap, clean: Volume) -> List<plain_faults.Fault> {
+  plan = Plan.new(map, clean)
+  plan.targets.flat_map(target => {
+    var faults = List<Fault>()
+    plan.list_faults(target, map, clean, edit faults)
+    faults.map(fault => plain_faults.Fault {
+      field: fault.field,
+      value: fault.value(map, clean),
+      reason: fault.reason.words(map),
+    })
+  })
+}
 
 // The wrong values that are tried in one field of the root structure.
 fn tried(bytes: [u8], fields: Str, field: Size = 0) -> List<List<u8>> {
@@ -38,4 +54,31 @@ test "names and bitmaps get their own errors" {
 test "only the first of a run of unused items is damaged" {
   (map, clean) = tiny_volume([5, 5, 0, 0, 0, 6], "structure root\n0 u8[6] items index")
   expect Set.of(plausible_faults(map, clean).map(fault => fault.field)).keys() == [0, 1, 2, 5]
+}
+
+test "a sample volume's errors are the plain version's" {
+  bench = helpers.pebble_bench(each(samples.Sample.all))
+  expect plausible_faults(bench.map, bench.clean)
+    == plain_faults.plausible_faults(bench.map, bench.clean)
+}
+
+test "any volume's errors are the plain version's" (odd_byte: u8) {
+  number = sim.one_of(["u8", "u16", "u16 bits 3 to 9", "u24"])
+  kind = sim.one_of(["block", "index", "count", "size", "number", "flags", "choice 1 0 3", "magic"])
+  bytes_kind = sim.one_of(["magic", "bitmap", "name", "data"])
+  (map, clean) = tiny_volume(
+    List.filled_by(32, _ => sim.one_of([0, 0, 0xff, 0xff, 1, odd_byte])),
+    """
+      blank {sim.one_of([0, 0xff])}
+      byte_order {sim.one_of(["little", "big"])}
+      structure root
+        has part at 16 * i for 2
+      structure part
+        0 {number}[3] numbers {kind}
+        9 bytes {sim.one_of([1, 2])}[3] texts {bytes_kind}
+        15 u8 single {kind}
+      """,
+  )
+
+  expect plausible_faults(map, clean) == plain_faults.plausible_faults(map, clean)
 }

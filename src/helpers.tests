@@ -1,6 +1,9 @@
 import sim
+import ./bench { Bench }
 import ./layout
 import ./mapping { VolumeMap }
+import ./pebble { Care }
+import ./samples { Sample }
 import ./volume { Volume }
 
 // Maps a volume of 4 blocks of 8 bytes, which starts with these bytes and a structure named root.
@@ -24,4 +27,10 @@ pub fn any_checksummed_volume() -> (VolumeMap, Volume)? {
   }
 
   tiny_volume([], fields) catch _ { return none }
+}
+
+pub fn pebble_bench(sample: Sample, care: Care = :trusting, allowance: Size? = none) -> Bench {
+  Bench.new(sample, layout.parse(pebble.layout_text), allowance, (script, edit device) => {
+    pebble.run(care, script, edit device)
+  })
 }

@@ -74,9 +74,10 @@ fn run(subject: Subject, options: Run) -> Answer {
 
 fn replay(subject: Subject, id: TrialId, image: Path?) -> Answer {
   bench = subject.bench(id.sample)
-  trials = bench.trials()
-  trial = trials.get(id.number - 1) else fail Refusal {
-    message: "the trials of {id.sample.name} are numbered from 1 to {trials.size}",
+  trial = bench.trial(id.number) catch missing {
+    fail Refusal {
+      message: "the trials of {id.sample.name} are numbered from 1 to {missing.count}",
+    }
   }
 
   if image is some(path) {

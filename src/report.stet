@@ -34,7 +34,7 @@ pub fn finding(bench: Bench, trial: Trial, outcome: Outcome) -> Finding {
     id: bench.id_of(trial),
     field: bench.field_of(trial.fault).rule.name,
     checksums: trial.checksums,
-    reason: trial.fault.reason,
+    reason: trial.fault.reason.words(bench.map),
     symptoms: Map.of(verdict.symptoms(bench.checks, outcome), symptom => {
       (symptom, wording.evidence(symptom, bench.checks, outcome))
     }),
@@ -121,12 +121,13 @@ pub fn replay(bench: Bench, trial: Trial, outcome: Outcome) -> Text {
 fn planted_error(bench: Bench, trial: Trial) -> Text {
   field = bench.field_of(trial.fault)
   block_size = bench.clean.geometry.block_size
+  wrong = trial.fault.value(bench.map, bench.clean)
   position = "block {field.at / block_size}, byte {field.at % block_size}"
   rows: List<List<Text>> = [
     ["trial", "{bench.id_of(trial)}"],
     ["field", "{wording.field_label(field)} at {position}"],
     ["was", wording.value_text(field, field.place().read(bench.clean))],
-    ["is", "{wording.value_text(field, trial.fault.value)} ({trial.fault.reason})"],
+    ["is", "{wording.value_text(field, wrong)} ({trial.fault.reason.words(bench.map)})"],
     ["checksum", trial.checksums.label],
   ]
 
