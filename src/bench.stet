@@ -23,6 +23,8 @@ pub data Trial { number: Size, fault: Fault, checksums: Checksums }
 // Names a trial to the user, as in small:12.
 pub data TrialId { sample: Sample, number: Size }
 
+pub fn TrialId.order(self) -> (Int, Size) { (Int(@sample), @number) }
+
 TrialId is Shown {
   fn text(self) -> Text { "{@sample.name}:{@number}" }
 }

@@ -1,6 +1,6 @@
 // Runs the chosen trials against one file system.
 import cores
-import ./bench { Bench, Checksums, Trial, UnfitDriver }
+import ./bench { Bench, Checksums, Schedule, Trial, TrialId, Turn, UnfitDriver }
 import ./device { Device }
 import ./layout { Layout }
 import ./operations { Operation, Transcript }
@@ -8,7 +8,7 @@ import ./pebble { Care }
 import ./program { Program }
 import ./report
 import ./samples { Sample }
-import ./tally { Finding }
+import ./tally { Tally }
 import ./verdict { Outcome }
 import ./wording
 
@@ -52,8 +52,25 @@ pub fn Subject.benches(self, chosen: [Sample]) -> List<Bench> {
     if chosen.is_empty() { not (@layout.is_flat and sample is :nested) } else { chosen.has(sample) }
   })
 
-  samples.map(sample => @bench(sample))
+  // What a driver prints has to come in order.
+  if @driver is :supplied(program) and program.shows_errors {
+    return samples.map(sample => @bench(sample))
+  }
+
+  // A failure would cancel the other volumes, whose drivers would then seem to hang.
+  attempts = cores.map(samples, sample => Attempt.built(@bench(sample)) catch e { :refused(e) })
+  var benches = List<Bench>()
+  for attempt in take attempts {
+    match take attempt {
+      :built(bench) => benches.push(bench)
+      :refused(refusal) => fail refusal
+    }
+  }
+
+  benches
 }
+
+type Attempt = built(Bench) | refused(Refusal)
 
 // A name in `fields` may also be a whole structure's. With no names, every field is chosen.
 pub data Selection { fields: List<Text>, checksums: List<Checksums> }
@@ -64,7 +81,24 @@ fn Selection.has(self, field: Str) -> Bool {
   @fields.is_empty() or @fields.any(name => is_named(field, name))
 }
 
-pub fn Subject.run_all(self, benches: [Bench], selection: Selection) -> List<Finding> {
+// `lines` is empty unless the trials are to be listed.
+pub data Findings { tally: Tally = Tally {}, lines: List<(TrialId, Text)> = [] }
+
+pub fn Findings.listing(self) -> Text {
+  var text = ""
+  for position in @lines.sorted_indexes((a, b) => a.0.order() < b.0.order()) {
+    text.add(@lines[position].1)
+  }
+
+  text
+}
+
+pub fn Subject.run_all(
+  self,
+  benches: [Bench],
+  selection: Selection,
+  lists: Bool = false,
+) -> Findings {
   // A run that tried nothing mustn't pass for one that found no harm.
   if benches.all(bench => bench.map.fields.is_empty()) {
     fail Refusal { message: "the layout finds no fields" }
@@ -76,16 +110,72 @@ pub fn Subject.run_all(self, benches: [Bench], selection: Selection) -> List<Fin
     }
   }
 
-  var findings = List<Finding>()
-  for bench in benches {
-    var trials = List<Trial>()
-    for turn in bench.schedule(field => selection.has(field.rule.name)).turns {
-      bench.add_trials(turn, edit trials)
-    }
+  schedules = cores.map(benches, bench => bench.schedule(field => selection.has(field.rule.name)))
+  cores.fold(
+    shares_of(schedules),
+    :any_order,
+    Findings {},
+    share => {
+      bench = benches[share.bench]
+      var trials = List<Trial>()
+      for turn in share.turns_in(schedules[share.bench]) { bench.add_trials(turn, edit trials) }
+      trials.retain(trial => selection.checksums.has(trial.checksums))
+      @run_share(bench, trials, lists)
+    },
+    (edit all, take part) => {
+      all.tally.merge(part.tally)
+      all.lines.append(take part.lines)
+    },
+  )
+}
 
-    trials.retain(trial => selection.checksums.has(trial.checksums))
-    trials.sort_by_int(trial => trial.number)
-    findings.append(cores.map(trials, trial => report.finding(bench, trial, @run(bench, trial))))
+// One of the `count` parts that a bench's trials are dealt into, for one core to run.
+type Share { bench: Size, position: Size, count: Size }
+
+// Enough to repay what it costs to start a share.
+const trials_per_share = 2048
+
+fn shares_of(schedules: [Schedule]) -> List<Share> {
+  var shares = List<Share>()
+  for bench, schedule in schedules {
+    rounds = schedule.trial_count.ceil_div(trials_per_share * cores.count())
+    count = min(rounds * cores.count(), schedule.turns.size)
+    for position in 0..count { shares.push(Share { bench, position, count }) }
+  }
+
+  shares
+}
+
+// The turns are dealt like cards, so that the slow ones are spread out. Each round starts with
+// another share, or one might get the same field of every structure.
+fn Share.turns_in(self, schedule: Schedule) -> List<Turn> {
+  var turns = List<Turn>()
+  for round in 0..schedule.turns.size.ceil_div(@count) {
+    if schedule.turns.get(round * @count + (@position + round) % @count) is some(turn) {
+      turns.push(turn)
+    }
+  }
+
+  turns
+}
+
+fn Subject.run_share(self, bench: Bench, trials: [Trial], lists: Bool) -> Findings {
+  var findings = Findings {}
+  for trial in trials {
+    outcome = @run(bench, trial)
+    id = bench.id_of(trial)
+    symptoms = verdict.symptoms(bench.checks, outcome)
+    findings.tally.count(
+      id,
+      bench.field_of(trial.fault).rule,
+      trial.checksums,
+      symptoms,
+      symptom => { report.example(bench, trial, outcome, symptom) },
+    )
+
+    if lists {
+      findings.lines.push((id, report.line(bench, trial, symptoms)))
+    }
   }
 
   findings

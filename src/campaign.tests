@@ -1,3 +1,5 @@
+import ./faults
+
 fn pebble_described_by(text: Str) -> Subject {
   Subject { driver: :demo(:trusting), layout: layout.parse(text), allowance: none }
 }
@@ -13,4 +15,14 @@ test "a layout that finds nothing is refused" {
     fields: [],
     checksums: [:stale],
   }) fails Refusal { message: "the layout finds no fields" }
+}
+
+test "every turn is in exactly one share" (size: u8, trials_each: u8) {
+  turns = List.filled_by(size, field => {
+    Turn { target: faults.Target { field, neighbors: [0, 0] }, first_number: 1 }
+  })
+
+  schedule = Schedule { turns, trial_count: turns.size * (trials_each + Int(1)) }
+  dealt = shares_of([schedule]).flat_map(share => share.turns_in(schedule))
+  expect dealt.sorted_by(turn => turn.target.field) == turns
 }

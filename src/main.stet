@@ -9,6 +9,7 @@ import ./pebble { Care }
 import ./program { Program }
 import ./report
 import ./samples { Sample }
+import ./verdict
 import ./volume { Volume }
 
 // Damages a file system one field at a time, and reports what its driver does.
@@ -65,10 +66,11 @@ fn run(subject: Subject, options: Run) -> Answer {
   }
 
   benches = subject.benches(options.volume)
-  findings = subject.run_all(benches, Selection { fields: options.field, checksums })
+  selection = Selection { fields: options.field, checksums }
+  findings = subject.run_all(benches, selection, options.list)
   Answer {
-    text: if options.list { report.listing(findings) } else { report.summary(benches, findings) },
-    found_harm: findings.any(finding => finding.is_harmful()),
+    text: if options.list { findings.listing() } else { report.summary(benches, findings.tally) },
+    found_harm: findings.tally.total().harmful > 0,
   }
 }
 
@@ -87,7 +89,7 @@ fn replay(subject: Subject, id: TrialId, image: Path?) -> Answer {
   outcome = subject.run(bench, trial)
   Answer {
     text: report.replay(bench, trial, outcome),
-    found_harm: report.finding(bench, trial, outcome).is_harmful(),
+    found_harm: verdict.is_harmful(verdict.symptoms(bench.checks, outcome)),
   }
 }
 

@@ -1,7 +1,7 @@
 // What the commands print.
 import unicode
 import ./bench { Bench, Trial }
-import ./tally { Finding, Group }
+import ./tally { Counts, Example, Group, Tally }
 import ./verdict { Outcome, Symptom }
 import ./wording
 import ./workload { Check }
@@ -29,41 +29,38 @@ fn volume_line(bench: Bench) -> Text {
   "{bench.sample.name}: {structures}, {fields}, {steps} allowed per trial"
 }
 
-pub fn finding(bench: Bench, trial: Trial, outcome: Outcome) -> Finding {
-  Finding {
+pub fn example(bench: Bench, trial: Trial, outcome: Outcome, symptom: Symptom) -> Example {
+  Example {
     id: bench.id_of(trial),
-    field: bench.field_of(trial.fault).rule.name,
-    checksums: trial.checksums,
     reason: trial.fault.reason.words(bench.map),
-    symptoms: Map.of(verdict.symptoms(bench.checks, outcome), symptom => {
-      (symptom, wording.evidence(symptom, bench.checks, outcome))
-    }),
+    evidence: wording.evidence(symptom, bench.checks, outcome),
   }
 }
 
-pub fn summary(benches: [Bench], findings: [Finding]) -> Text {
-  groups = tally.group(findings)
-  var text = benches.map(volume_line).join("\n") + "\n\n" + count_table(groups, findings)
+pub fn summary(benches: [Bench], tally: Tally) -> Text {
+  groups = tally.in_order()
+  total = tally.total()
+  var text = benches.map(volume_line).join("\n") + "\n\n" + count_table(groups, total)
   for symptom in Symptom.all {
-    if symptom.is_harm and tally.count(findings, symptom) > 0 {
+    if symptom.is_harm and total.by_symptom[Int(symptom)] > 0 {
       text.add("\n{symptom.title}, with an example for each field:\n{examples(groups, symptom)}")
     }
   }
 
-  harmful = findings.count(finding => finding.is_harmful())
-  text + "\n{harmful.with_commas()} of {findings.size.with_noun("trial", "trials")} did harm.\n"
+  text
+    + "\n{total.harmful.with_commas()} of {total.trials.with_noun("trial", "trials")} did harm.\n"
 }
 
-fn count_table(groups: [Group], findings: [Finding]) -> Text {
+fn count_table(groups: [Group], total: Counts) -> Text {
   var header: List<Text> = ["field", "checksum", "trials"]
   for symptom in Symptom.all { header.push(symptom.name) }
 
   var rows: List<List<Text>> = [header]
   for group in groups {
-    rows.push(count_row(group.field, group.checksums.label, group.findings))
+    rows.push(count_row(group.field, group.checksums.label, group.counts))
   }
 
-  rows.push(count_row("total", "", findings))
+  rows.push(count_row("total", "", total))
   unicode.format_table(rows, List.filled_by(header.size, column => if column < 2 {
     :left
   } else {
@@ -71,10 +68,9 @@ fn count_table(groups: [Group], findings: [Finding]) -> Text {
   }))
 }
 
-fn count_row(field: Str, checksums: Str, findings: [Finding]) -> List<Text> {
-  var row: List<Text> = [field, checksums, "{findings.size}"]
-  for symptom in Symptom.all {
-    count = tally.count(findings, symptom)
+fn count_row(field: Str, checksums: Str, counts: Counts) -> List<Text> {
+  var row: List<Text> = [field, checksums, "{counts.trials}"]
+  for count in counts.by_symptom {
     row.push(if count == 0 { "." } else { "{count}" })
   }
 
@@ -84,35 +80,32 @@ fn count_row(field: Str, checksums: Str, findings: [Finding]) -> List<Text> {
 fn examples(groups: [Group], symptom: Symptom) -> Text {
   var rows = List<List<Text>>()
   for group in groups {
-    first = group.findings.first_where(finding => finding.symptoms.has(symptom)) else continue
+    first = group.examples.get(symptom) else continue
     rows.push([
       "  {group.field}",
       group.checksums.label,
       "{first.id}",
       first.reason,
-      first.symptoms[symptom],
+      first.evidence,
     ])
   }
 
   unicode.format_table(rows, [])
 }
 
-// One line for each trial, with tabs between the columns.
-pub fn listing(findings: [Finding]) -> Text {
-  var text = ""
-  for each in findings {
-    symptoms = each.symptoms.map((symptom, _) => symptom.name).join(",")
-    text.add("{each.id}\t{each.field}\t{each.checksums.label}\t{each.reason}\t{symptoms}\n")
-  }
-
-  text
+// A trial's line in a listing, with tabs between the columns.
+pub fn line(bench: Bench, trial: Trial, symptoms: [Symptom]) -> Text {
+  field = bench.field_of(trial.fault).rule.name
+  reason = trial.fault.reason.words(bench.map)
+  names = symptoms.map(symptom => symptom.name).join(",")
+  "{bench.id_of(trial)}\t{field}\t{trial.checksums.label}\t{reason}\t{names}\n"
 }
 
 // One trial in full: what was planted, each reply and its grade, and the symptoms.
 pub fn replay(bench: Bench, trial: Trial, outcome: Outcome) -> Text {
   var text = "{planted_error(bench, trial)}\n{dialogue(bench.checks, outcome)}\n"
-  for symptom, evidence in finding(bench, trial, outcome).symptoms {
-    text.add("{symptom.title}: {evidence}\n")
+  for symptom in verdict.symptoms(bench.checks, outcome) {
+    text.add("{symptom.title}: {wording.evidence(symptom, bench.checks, outcome)}\n")
   }
 
   text

@@ -15,6 +15,8 @@ pub table Symptom | is_harm: Bool | title: Str {
   harmless        | false         | "no effect"
 }
 
+pub fn is_harmful(symptoms: [Symptom]) -> Bool { symptoms.any(symptom => symptom.is_harm) }
+
 pub data Outcome { transcript: Transcript, steps: Size, first_stray_block: Int? }
 
 // `excused` isn't the expected answer, but a change that reported an error could have left it.
