@@ -5,4 +5,4 @@ limits src/main.stet
   may edit $--save
   may read $--layout
   may run $--driver *
-  only src/program may use programs
+  only src/process may use programs

@@ -1,10 +1,31 @@
-/* The driver's side of the protocol in DRIVERS.md. */
+/* The driver's side of the protocol in DRIVERS.md. On Linux it also runs batches, in which the
+   device is in this process, and a block costs a copy and not a round trip. src/batch.stet is the
+   other side of those, and lists their messages. */
+#if defined(__GNUC__) && !defined(__clang__) && !defined(__OPTIMIZE__)
+#pragma GCC optimize("O2", "inline", "omit-frame-pointer") /* It's called at every branch. */
+#endif
+
+#ifndef _GNU_SOURCE
+#define _GNU_SOURCE
+#endif
+
 #include "adapter.h"
 
+#include <stdbool.h>
 #include <stdio.h>
 #include <stdlib.h>
 #include <string.h>
 #include <unistd.h>
+
+#if defined(__linux__) && defined(__LP64__) && __BYTE_ORDER__ == __ORDER_LITTLE_ENDIAN__
+#define HAS_BATCHES
+#include <errno.h>
+#include <signal.h>
+#include <sys/mman.h>
+#include <sys/prctl.h>
+#include <sys/stat.h>
+#include <sys/wait.h>
+#endif
 
 enum { HEADER_SIZE = 9, BRANCHES_PER_STEP = 1024 };
 
@@ -12,6 +33,17 @@ typedef struct { uint8_t tag; uint32_t number, size; } header;
 
 uint32_t device_block_size, device_block_count;
 static FILE *to_command, *listing;
+static uint32_t branches;
+
+/* Where the file system's requests go: to the command, or to a batch's own device. */
+typedef struct {
+  fs_status (*read)(uint32_t block, void *contents);
+  fs_status (*write)(uint32_t block, const void *contents);
+  void (*step)(void);
+  void (*reply)(fs_status status, const void *payload, uint32_t size);
+} channel;
+
+/* Messages */
 
 static uint32_t load_le32(const uint8_t *bytes) {
   return bytes[0] | bytes[1] << 8 | bytes[2] << 16 | (uint32_t)bytes[3] << 24;
@@ -46,35 +78,51 @@ static header receive_header(void) {
   return (header){bytes[0], load_le32(bytes + 1), load_le32(bytes + 5)};
 }
 
-fs_status device_read(uint32_t block, void *contents) {
+static fs_status remote_read(uint32_t block, void *contents) {
   send_message('r', block, NULL, 0);
   if (receive_header().tag != 'B') return FS_OTHER;
   receive(contents, device_block_size);
   return FS_OK;
 }
 
-fs_status device_write(uint32_t block, const void *contents) {
+static fs_status remote_write(uint32_t block, const void *contents) {
   send_message('w', block, contents, device_block_size);
   return receive_header().tag == 'B' ? FS_OK : FS_OTHER;
+}
+
+static void remote_step(void) {
+  if (to_command) send_message('s', 1, NULL, 0);
+}
+
+static void remote_reply(fs_status status, const void *payload, uint32_t size) {
+  if (status == FS_OK) send_message('k', 0, payload, size);
+  else send_message('e', status, NULL, 0);
+}
+
+static const channel remote = {remote_read, remote_write, remote_step, remote_reply};
+static const channel *current = &remote;
+
+/* What the file system calls */
+
+fs_status device_read(uint32_t block, void *contents) { return current->read(block, contents); }
+
+fs_status device_write(uint32_t block, const void *contents) {
+  return current->write(block, contents);
 }
 
 void listing_add(const char *name, uint32_t size) {
   fwrite(name, 1, size, listing);
   fputc(0, listing);
-  send_message('s', 1, NULL, 0); /* An endless listing is stopped before it fills the memory. */
+  current->step(); /* An endless listing is stopped before it fills the memory. */
 }
 
 /* Code that's compiled with -fsanitize-coverage=trace-pc calls this at each branch, so a loop that
    never touches the device takes steps too. Don't compile this file with that flag. */
-void __sanitizer_cov_trace_pc(void) {
-  static uint32_t branches;
-  if (to_command && ++branches % BRANCHES_PER_STEP == 0) send_message('s', 1, NULL, 0);
+__attribute__((aligned(64))) void __sanitizer_cov_trace_pc(void) {
+  if (__builtin_expect(++branches % BRANCHES_PER_STEP == 0, 0)) current->step();
 }
 
-static void reply(fs_status status, const void *payload, uint32_t size) {
-  if (status == FS_OK) send_message('k', 0, payload, size);
-  else send_message('e', status, NULL, 0);
-}
+/* Operations */
 
 static void reply_with_listing(const char *path) {
   char *names;
@@ -83,7 +131,7 @@ static void reply_with_listing(const char *path) {
   if (!listing) abort();
   fs_status status = fs_list(path);
   if (fclose(listing) != 0) abort();
-  reply(status, names, size > UINT32_MAX ? UINT32_MAX : (uint32_t)size);
+  current->reply(status, names, size > UINT32_MAX ? UINT32_MAX : (uint32_t)size);
   free(names);
 }
 
@@ -92,14 +140,14 @@ static void reply_with_size(const char *path) {
   uint8_t bytes[8];
   fs_status status = fs_size(path, &size);
   store_le(bytes, size, 8);
-  reply(status, bytes, 8);
+  current->reply(status, bytes, 8);
 }
 
 static void reply_with_contents(const char *path, uint32_t limit) {
   uint8_t *contents = allocate(limit);
   uint32_t size = 0;
   fs_status status = fs_read(path, contents, limit, &size);
-  reply(status, contents, size < limit ? size : limit);
+  current->reply(status, contents, size < limit ? size : limit);
   free(contents);
 }
 
@@ -109,13 +157,13 @@ static void perform(header request, const uint8_t *payload) {
   const uint8_t *contents = payload + path_size;
   uint32_t size = request.size - path_size;
   switch (request.tag) {
-    case 'F': reply(fs_format(), NULL, 0); break;
-    case 'M': reply(fs_mount(), NULL, 0); break;
-    case 'U': reply(fs_unmount(), NULL, 0); break;
-    case 'D': reply(fs_make_folder(path), NULL, 0); break;
-    case 'C': reply(fs_create(path, contents, size), NULL, 0); break;
-    case 'W': reply(fs_write(path, request.number, contents, size), NULL, 0); break;
-    case 'X': reply(fs_remove(path), NULL, 0); break;
+    case 'F': current->reply(fs_format(), NULL, 0); break;
+    case 'M': current->reply(fs_mount(), NULL, 0); break;
+    case 'U': current->reply(fs_unmount(), NULL, 0); break;
+    case 'D': current->reply(fs_make_folder(path), NULL, 0); break;
+    case 'C': current->reply(fs_create(path, contents, size), NULL, 0); break;
+    case 'W': current->reply(fs_write(path, request.number, contents, size), NULL, 0); break;
+    case 'X': current->reply(fs_remove(path), NULL, 0); break;
     case 'L': reply_with_listing(path); break;
     case 'S': reply_with_size(path); break;
     case 'R': reply_with_contents(path, request.number); break;
@@ -123,7 +171,427 @@ static void perform(header request, const uint8_t *payload) {
   }
 }
 
+#ifdef HAS_BATCHES
+
+/* A batch's device */
+
+enum { BATCH_VERSION = 0x62617401, LEAST_GAP = 64, KEPT_LISTING_SIZE = 1 << 20 };
+enum { FLUSH_SIZE = 1 << 15, TICKS_PER_TIMEOUT = 32 };
+static const size_t GIGABYTE = (size_t)1 << 30;
+
+typedef enum { FINISHED, OVERRUN, HANG, EXITED, KILLED } ending;
+
+/* A block without its gap, which is a run of `fill` that comes before kept[gap_at]. */
+typedef struct { uint32_t gap_at, gap_size, fill; uint8_t kept[]; } packed_block;
+
+/* A block that the trial has changed. Its packed_block follows it. */
+typedef struct own_block {
+  struct own_block *older;
+  packed_block *clean;
+  uint32_t number, capacity;
+} own_block;
+
+typedef struct { header head; _Alignas(8) uint8_t payload[]; } message;
+
+/* `usual` is the reply on the clean volume, if the command sent that. */
+typedef struct { const message *request, *usual; } operation;
+
+typedef struct {
+  uint64_t allowance, timeout_micros;
+  uint32_t operation_count, trial_count, blank, returns_blocks;
+} settings;
+
+typedef struct { uint64_t steps; int64_t first_stray_block; uint32_t trial, replies; } progress;
+
+/* The supervisor shares this with each worker, so that it outlives one that crashes. */
+typedef struct {
+  volatile progress now;
+  volatile bool is_running;
+  size_t output_size;
+  uint8_t output[];
+} report;
+
+typedef struct {
+  settings settings;
+  uint32_t block_size, block_count;
+  int output_file;
+  operation *operations;
+  const message **trials; /* Each is followed by its patches. */
+  report *report;
+  packed_block **blocks, *blank; /* A block that isn't in the table is blank. */
+  own_block *newest;
+  uint8_t *own_start, *unused; /* The memory from `own_start` on holds the own blocks. */
+} batch_state;
+
+/* It has a value so that it's not among the zeroed variables, where a file system's tables end. */
+static batch_state *batch = (batch_state *)sizeof(batch_state);
+
+/* Returns memory that takes no room until it's used. It's far from any other, out of reach of a
+   damaged 32-bit index. */
+static void *reserve(size_t size, int sharing) {
+  size_t margin = 64 * GIGABYTE;
+  int flags = MAP_ANONYMOUS | MAP_NORESERVE;
+  uint8_t *area = mmap(NULL, size + 2 * margin, PROT_NONE, MAP_PRIVATE | flags, -1, 0);
+  if (area == MAP_FAILED) _exit(1);
+  area = mmap(area + margin, size, PROT_READ | PROT_WRITE, sharing | flags | MAP_FIXED, -1, 0);
+  if (area == MAP_FAILED) _exit(1);
+  return area;
+}
+
+static size_t padded(size_t size) { return (size + 7) & ~(size_t)7; }
+
+static void *take(size_t size) {
+  void *bytes = batch->unused;
+  batch->unused += padded(size);
+  return bytes;
+}
+
+static const packed_block *block_at(uint32_t number) {
+  return batch->blocks[number] ? batch->blocks[number] : batch->blank;
+}
+
+static bool is_own(uint32_t number) {
+  return (uintptr_t)batch->blocks[number] >= (uintptr_t)batch->own_start;
+}
+
+static void unpack(const packed_block *block, uint8_t *contents) {
+  uint32_t gap_end = block->gap_at + block->gap_size, tail = batch->block_size - gap_end;
+  if (block->gap_at > 0) memcpy(contents, block->kept, block->gap_at);
+  if (block->gap_size > 0) memset(contents + block->gap_at, (int)block->fill, block->gap_size);
+  if (tail > 0) memcpy(contents + gap_end, block->kept + block->gap_at, tail);
+}
+
+/* Returns the trial's own block of this number, with room for `size` bytes that aren't set. */
+static packed_block *make_own(uint32_t number, uint32_t size) {
+  if (is_own(number)) {
+    if (((own_block *)batch->blocks[number])[-1].capacity >= size) return batch->blocks[number];
+    size = batch->block_size; /* So it grows only once. */
+  }
+
+  own_block *own = take(sizeof(own_block) + sizeof(packed_block) + size);
+  *own = (own_block){batch->newest, batch->blocks[number], number, size};
+  batch->newest = own;
+  return batch->blocks[number] = (packed_block *)(own + 1);
+}
+
+static bool is_run(const uint8_t *bytes, uint8_t fill) {
+  uint8_t different = 0;
+  for (int i = 0; i < LEAST_GAP; i++) different |= bytes[i] ^ fill;
+  return different == 0;
+}
+
+/* The gap is the run through the middle. */
+static void pack(uint32_t number, const uint8_t *contents) {
+  uint32_t size = batch->block_size, from = size / 2, to = size / 2;
+  uint8_t fill = contents[size / 2];
+  while (from >= LEAST_GAP && is_run(contents + from - LEAST_GAP, fill)) from -= LEAST_GAP;
+  while (size - to >= LEAST_GAP && is_run(contents + to, fill)) to += LEAST_GAP;
+  if (from == to) from = to = size;
+
+  packed_block *block = make_own(number, size - (to - from));
+  *block = (packed_block){from, to - from, fill};
+  memcpy(block->kept, contents, from);
+  memcpy(block->kept + from, contents + to, size - to);
+}
+
+static const message *next_message(const message *last) {
+  return (const message *)(last->payload + padded(last->head.size));
+}
+
+static void plant(const message *patch) {
+  uint32_t number = patch->head.number;
+  if (!is_own(number)) {
+    const packed_block *clean = block_at(number);
+    packed_block *block = make_own(number, batch->block_size);
+    *block = (packed_block){batch->block_size, 0, 0};
+    unpack(clean, block->kept);
+  }
+
+  uint8_t *place = batch->blocks[number]->kept + load_le32(patch->payload);
+  memcpy(place, patch->payload + 4, patch->head.size - 4);
+}
+
+/* A batch's results */
+
+static void put(const void *bytes, size_t size) {
+  memcpy(batch->report->output + batch->report->output_size, bytes, size);
+  batch->report->output_size += size;
+}
+
+static void put_header(uint8_t tag, uint32_t number, uint32_t size) {
+  put(&tag, 1);
+  put((uint32_t[]){number, size}, 8);
+}
+
+static void flush_output(size_t least_size) {
+  report *report = batch->report;
+  if (report->output_size < least_size) return;
+  for (size_t sent = 0; sent < report->output_size;) {
+    ssize_t size = write(batch->output_file, report->output + sent, report->output_size - sent);
+    if (size < 0 && errno != EINTR) _exit(1);
+    if (size > 0) sent += (size_t)size;
+  }
+  report->output_size = 0;
+}
+
+static void put_own_blocks(void) {
+  for (const own_block *own = batch->newest; own; own = own->older) {
+    const packed_block *block = batch->blocks[own->number];
+    if (block != (const packed_block *)(own + 1)) continue; /* It outgrew this one. */
+    uint32_t size = sizeof *block + batch->block_size - block->gap_size;
+    put_header('b', own->number, size);
+    put(block, size);
+    flush_output(FLUSH_SIZE);
+  }
+}
+
+static void put_ending(ending how, int detail) {
+  progress last = batch->report->now;
+  put_header('t', last.trial, 28);
+  put((uint32_t[]){last.replies, how, (uint32_t)detail}, 12);
+  put(&last.steps, 8);
+  put(&last.first_stray_block, 8);
+  flush_output(FLUSH_SIZE);
+}
+
+/* A trial, in a worker */
+
+static _Noreturn void end_trial(ending how) {
+  batch->report->is_running = false;
+  if (batch->settings.returns_blocks) put_own_blocks();
+  put_ending(how, 0);
+  _exit(0);
+}
+
+static void local_step(void) {
+  volatile progress *now = &batch->report->now;
+  if (now->steps == batch->settings.allowance) end_trial(OVERRUN);
+  now->steps++;
+}
+
+/* Charges a step for an access, and returns whether the block exists. */
+static bool charge_access(uint32_t block) {
+  local_step();
+  if (block < batch->block_count) return true;
+  if (batch->report->now.first_stray_block < 0) batch->report->now.first_stray_block = block;
+  return false;
+}
+
+static fs_status local_read(uint32_t block, void *contents) {
+  if (!charge_access(block)) return FS_OTHER;
+  unpack(block_at(block), contents);
+  return FS_OK;
+}
+
+static fs_status local_write(uint32_t block, const void *contents) {
+  if (!charge_access(block)) return FS_OTHER;
+  pack(block, contents);
+  return FS_OK;
+}
+
+/* Sends only the part that differs from the usual reply, and nothing if no part does. */
+static void put_success(uint32_t index, const uint8_t *payload, uint32_t size) {
+  const message *usual = batch->operations[index].usual;
+  uint32_t from = 0, to = size;
+  if (usual && usual->head.tag == 'k') {
+    uint32_t common = size < usual->head.size ? size : usual->head.size;
+    if (common == 0 || memcmp(payload, usual->payload, common) == 0) from = common;
+    if (from == size && size == usual->head.size) return;
+
+    enum { PIECE = 256 };
+    const uint8_t *other = usual->payload;
+    while (common - from >= PIECE && memcmp(payload + from, other + from, PIECE) == 0) from += PIECE;
+    while (to <= common && to - from >= PIECE &&
+           memcmp(payload + to - PIECE, other + to - PIECE, PIECE) == 0) {
+      to -= PIECE;
+    }
+  }
+
+  put_header('k', index, 8 + to - from);
+  put((uint32_t[]){size, from}, 8);
+  if (from < to) put(payload + from, to - from);
+}
+
+static void local_reply(fs_status status, const void *payload, uint32_t size) {
+  uint32_t index = batch->report->now.replies, code = status;
+  operation asked = batch->operations[index];
+  if (asked.request->head.tag == 'L' && size > KEPT_LISTING_SIZE) size = KEPT_LISTING_SIZE;
+  if (status == FS_OK) {
+    put_success(index, payload, size);
+  } else if (!asked.usual || asked.usual->head.tag != 'e' || asked.usual->head.number != code) {
+    put_header('e', index, 4);
+    put(&code, 4);
+  }
+
+  batch->report->now.replies = index + 1;
+  if (status != FS_OK && asked.request->head.tag == 'M') end_trial(FINISHED);
+}
+
+static const channel local = {local_read, local_write, local_step, local_reply};
+
+static void plant_patches(uint32_t trial) {
+  const message *patch = next_message(batch->trials[trial]);
+  for (; patch->head.tag == 'p'; patch = next_message(patch)) plant(patch);
+}
+
+static _Noreturn void run_operations(void) {
+  current = &local;
+  branches = 0;
+  for (uint32_t index = 0; index < batch->settings.operation_count; index++) {
+    const message *request = batch->operations[index].request;
+    uint8_t *payload = allocate(request->head.size);
+    memcpy(payload, request->payload, request->head.size);
+    perform(request->head, payload);
+    free(payload);
+  }
+  end_trial(FINISHED);
+}
+
+static _Noreturn void run_alone(void) {
+  plant_patches(batch->report->now.trial);
+  run_operations();
+}
+
+/* The supervisor, which never calls the file system, so that each worker starts with a fresh one */
+
+static bool is_same_progress(progress a, progress b) {
+  return a.trial == b.trial && a.steps == b.steps && a.replies == b.replies;
+}
+
+/* Waits for the worker to end, and ends it if its trial neither takes a step nor replies in time. */
+static ending wait_for(pid_t worker, const sigset_t *child_signal, int *detail) {
+  report *report = batch->report;
+  uint64_t micros = batch->settings.timeout_micros / TICKS_PER_TIMEOUT + 1;
+  struct timespec tick = {(time_t)(micros / 1000000), (long)(micros % 1000000 * 1000)};
+  progress seen = report->now;
+  int status, quiet_ticks = 0;
+  for (pid_t ended; (ended = waitpid(worker, &status, WNOHANG)) != worker;) {
+    if (ended < 0) _exit(1);
+    if (sigtimedwait(child_signal, NULL, &tick) >= 0 || errno != EAGAIN) continue;
+    quiet_ticks = report->is_running && is_same_progress(seen, report->now) ? quiet_ticks + 1 : 0;
+    seen = report->now;
+    if (quiet_ticks < TICKS_PER_TIMEOUT) continue;
+
+    /* If it moved on at the last moment, its report may be half written. */
+    kill(worker, SIGKILL);
+    if (waitpid(worker, &status, 0) != worker || !is_same_progress(seen, report->now)) _exit(1);
+    if (!report->is_running) _exit(1);
+    return HANG;
+  }
+
+  if (!report->is_running && status != 0) _exit(1);
+  *detail = WIFEXITED(status) ? WEXITSTATUS(status) : WTERMSIG(status);
+  return !report->is_running ? FINISHED : WIFEXITED(status) ? EXITED : KILLED;
+}
+
+static void start_trial(uint32_t trial) {
+  batch->report->now = (progress){.trial = trial, .first_stray_block = -1};
+  batch->report->is_running = true;
+}
+
+/* Does the work in a new process, and then kills that and whatever it started. */
+static ending supervise(void (*work)(void), int *detail) {
+  sigset_t child_signal, blocked;
+  sigemptyset(&child_signal);
+  sigaddset(&child_signal, SIGCHLD);
+  sigprocmask(SIG_BLOCK, &child_signal, &blocked);
+
+  pid_t supervisor = getpid(), worker = fork();
+  if (worker < 0) _exit(1);
+  if (worker == 0) {
+    sigprocmask(SIG_SETMASK, &blocked, NULL);
+    setpgid(0, 0);
+    prctl(PR_SET_PDEATHSIG, SIGKILL);
+    if (getppid() != supervisor) _exit(1);
+    work();
+  }
+
+  ending how = wait_for(worker, &child_signal, detail);
+  kill(-worker, SIGKILL);
+  sigprocmask(SIG_SETMASK, &blocked, NULL);
+  return how;
+}
+
+static const message *receive_message(void) {
+  header head = receive_header();
+  message *received = take(sizeof(message) + head.size);
+  received->head = head;
+  receive(received->payload, head.size);
+  return received;
+}
+
+static void receive_batch(void) {
+  /* The command asks for a format, in case this is a program that knows nothing of batches. */
+  const message *received;
+  while ((received = receive_message())->head.tag != 'P') {}
+  memcpy(&batch->settings, received->payload, sizeof(settings));
+  batch->operations = take(sizeof(operation) * batch->settings.operation_count);
+  batch->trials = take(sizeof(message *) * batch->settings.trial_count);
+  batch->blocks = take(sizeof(packed_block *) * batch->block_count);
+  batch->blank = take(sizeof(packed_block));
+  *batch->blank = (packed_block){0, batch->block_size, batch->settings.blank};
+
+  size_t operations = 0, trials = 0, report_size = 2 * FLUSH_SIZE + batch->block_size;
+  while ((received = receive_message())->head.tag != 'T') {
+    switch (received->head.tag) {
+      case 'b': batch->blocks[received->head.number] = (packed_block *)received->payload; break;
+      case 't': batch->trials[trials++] = received; break;
+      case 'p': break;
+      case 'k': case 'e': batch->operations[operations - 1].usual = received; break;
+      default:
+        batch->operations[operations++].request = received;
+        report_size += KEPT_LISTING_SIZE + (size_t)received->head.number + 64;
+    }
+  }
+
+  batch->report = reserve(report_size, MAP_SHARED);
+  batch->own_start = batch->unused;
+}
+
+/* A worker wouldn't get the threads that were started before main, and would share the memory that
+   was mapped as shared. */
+static bool can_fork_workers(void) {
+  struct stat threads;
+  if (stat("/proc/self/task", &threads) != 0 || threads.st_nlink != 3) return false;
+
+  FILE *maps = fopen("/proc/self/maps", "r");
+  if (!maps) return false;
+  bool shares_memory = false;
+  for (char rights[5]; fscanf(maps, "%*s %4s%*[^\n]", rights) == 1;) {
+    if (rights[1] == 'w' && rights[3] == 's') shares_memory = true;
+  }
+  fclose(maps);
+  return !shares_memory;
+}
+
+/* If this process ends early for any reason, the command runs the rest in the ordinary way. */
+static _Noreturn void run_batch(void) {
+  batch = reserve(1024 * GIGABYTE, MAP_PRIVATE);
+  batch->unused = (uint8_t *)batch + padded(sizeof *batch);
+  batch->block_size = device_block_size;
+  batch->block_count = device_block_count;
+  batch->output_file = fileno(to_command);
+
+  send_message('q', BATCH_VERSION, NULL, 0);
+  receive_batch();
+  send_message('q', BATCH_VERSION, NULL, 0);
+
+  for (uint32_t trial = 0; trial < batch->settings.trial_count; trial++) {
+    int detail = 0;
+    start_trial(trial);
+    ending how = supervise(run_alone, &detail);
+    if (how != FINISHED) put_ending(how, detail);
+  }
+
+  flush_output(0);
+  _exit(0);
+}
+
+#endif
+
 int main(void) {
+  branches = 0;
+
   /* Whatever the file system prints goes to standard error, where it can't break the protocol. */
   to_command = fdopen(dup(STDOUT_FILENO), "w");
   if (!to_command || dup2(STDERR_FILENO, STDOUT_FILENO) < 0) abort();
@@ -133,6 +601,10 @@ int main(void) {
   device_block_count = receive_header().number;
   receive(block_size, 4);
   device_block_size = load_le32(block_size);
+
+#ifdef HAS_BATCHES
+  if (getenv("CORRUPT_BATCH") && can_fork_workers()) run_batch();
+#endif
 
   for (;;) {
     header request = receive_header();

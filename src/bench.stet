@@ -1,10 +1,10 @@
 // One sample volume, built by the driver, with the trials that can be run on it.
-import ./damage { Damage }
+import ./damage { Damage, Patch }
 import ./device { Device }
 import ./faults { Fault, Plan, Target }
 import ./layout { Layout }
 import ./mapping { Field, VolumeMap }
-import ./operations { Operation, Transcript }
+import ./operations { Operation, Reply, Transcript }
 import ./samples { Sample }
 import ./verdict { Outcome }
 import ./volume { Volume }
@@ -43,7 +43,8 @@ pub type Bench {
   pub readonly checks: List<Check>,
   pub readonly allowance: Size,
   plan: Plan,
-  script: List<Operation>,  // The checks' operations.
+  pub readonly script: List<Operation>,  // The checks' operations.
+  listings: Map<Size, Reply> = Map(),    // The clean run's, whose order is the driver's own.
 }
 
 // The driver went wrong with no damage, so its trials would say nothing.
@@ -72,6 +73,11 @@ pub fn Bench.new<E>(
   baseline = observe(script, edit device, drive)
   expect_flawless(checks, baseline)
 
+  var listings = Map<Size, Reply>()
+  for index, reply in baseline.transcript.replies {
+    if reply is :names(_) { listings[index] = reply }
+  }
+
   map = VolumeMap.new(layout, clean)
   Bench {
     sample,
@@ -80,6 +86,7 @@ pub fn Bench.new<E>(
     map,
     checks,
     script,
+    listings,
     allowance: allowance else (default_headroom * baseline.steps),
   }
 }
@@ -193,6 +200,15 @@ pub fn Bench.damage(self, fault: Fault, checksums: Checksums) -> Damage {
     :corrected => damage.plant_and_correct(@clean, @map, place, value)
     :stale | :uncovered => Damage { volume: damage.plant(@clean, place, value), corrected: [] }
   }
+}
+
+pub fn Bench.patches(self, trial: Trial) -> List<Patch> {
+  @damage(trial.fault, trial.checksums).patches(@field_of(trial.fault).place())
+}
+
+// What the driver replied in the clean run.
+pub fn Bench.usual_reply(self, index: Size) -> read Reply {
+  if @listings.get(index) is some(listing) { listing } else { @checks[index].expected }
 }
 
 pub fn Bench.run<E>(

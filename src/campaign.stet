@@ -1,28 +1,62 @@
 // Runs the chosen trials against one file system.
 import cores
+import ./batch
 import ./bench { Bench, Checksums, Schedule, Trial, TrialId, Turn, UnfitDriver }
 import ./device { Device }
 import ./layout { Layout }
 import ./operations { Operation, Transcript }
 import ./pebble { Care }
-import ./program { Program }
+import ./process { Program }
+import ./program
 import ./report
 import ./samples { Sample }
 import ./tally { Tally }
 import ./verdict { Outcome }
+import ./volume { Geometry }
 import ./wording
 
 // Why the command can't do what it was asked.
 pub data Refusal { message: Text }
 
-pub type Driver = demo(Care) | supplied(Program)
+pub type Driver =
+  | demo(Care)
+  | supplied(Program)  // It's run in batches if it offers them.
+  | plain(Program)     // It's known not to.
+
+// Trying a batch starts the driver, so one that doesn't offer them would print its messages twice.
+pub fn Driver.of(supplied: Program, geometry: Geometry) -> Driver {
+  if supplied.shows_errors and not batch.is_offered(supplied, geometry) {
+    :plain(supplied)
+  } else {
+    :supplied(supplied)
+  }
+}
 
 fn Driver.run(self, script: [Operation], edit device: Device) -> Transcript {
   match self {
     :demo(care) => pebble.run(care, script, edit device)
-    :supplied(program) => program.run(script, edit device) catch e {
-      fail Refusal { message: "can't start the driver: {e.reason}" }
-    }
+    :supplied(supplied) =>
+      batch.run(supplied, script, edit device) else run_plainly(supplied, script, edit device)
+    :plain(supplied) => run_plainly(supplied, script, edit device)
+  }
+}
+
+// Calls `finish` once for each trial, in any order.
+fn Driver.run_trials(self, bench: Bench, trials: [Trial], finish: fn(Trial, Outcome)) {
+  (driver, left) = match self {
+    :supplied(supplied) =>
+      (Driver.plain(supplied), batch.run_trials(supplied, bench, trials, finish))
+    :demo(_) | :plain(_) => (copy self, copy trials)
+  }
+
+  for trial in left {
+    finish(trial, bench.run(trial, (script, edit device) => driver.run(script, edit device)))
+  }
+}
+
+fn run_plainly(supplied: Program, script: [Operation], edit device: Device) -> Transcript {
+  program.run(supplied, script, edit device) catch e {
+    fail Refusal { message: "can't start the driver: {e.reason}" }
   }
 }
 
@@ -53,7 +87,7 @@ pub fn Subject.benches(self, chosen: [Sample]) -> List<Bench> {
   })
 
   // What a driver prints has to come in order.
-  if @driver is :supplied(program) and program.shows_errors {
+  if @driver is :supplied(supplied) | :plain(supplied) and supplied.shows_errors {
     return samples.map(sample => @bench(sample))
   }
 
@@ -161,8 +195,7 @@ fn Share.turns_in(self, schedule: Schedule) -> List<Turn> {
 
 fn Subject.run_share(self, bench: Bench, trials: [Trial], lists: Bool) -> Findings {
   var findings = Findings {}
-  for trial in trials {
-    outcome = @run(bench, trial)
+  @driver.run_trials(bench, trials, (trial, outcome) => {
     id = bench.id_of(trial)
     symptoms = verdict.symptoms(bench.checks, outcome)
     findings.tally.count(
@@ -170,13 +203,13 @@ fn Subject.run_share(self, bench: Bench, trials: [Trial], lists: Bool) -> Findin
       bench.field_of(trial.fault).rule,
       trial.checksums,
       symptoms,
-      symptom => { report.example(bench, trial, outcome, symptom) },
+      symptom => report.example(bench, trial, outcome, symptom),
     )
 
     if lists {
       findings.lines.push((id, report.line(bench, trial, symptoms)))
     }
-  }
+  })
 
   findings
 }

@@ -57,4 +57,26 @@ pub fn plant_and_correct(clean: Volume, map: VolumeMap, field: Place, value: [u8
   Damage { volume: damaged, corrected }
 }
 
+// New bytes for part of one block.
+pub data Patch { block: Size, offset: Size, bytes: List<u8> }
+
+// What turns a copy of the clean volume into this one, whose damaged field is given.
+pub fn Damage.patches(self, field: Place) -> List<Patch> {
+  var patches = List<Patch>()
+  add_patches(@volume, field, edit patches)
+  for place in @corrected { add_patches(@volume, place, edit patches) }
+  patches
+}
+
+fn add_patches(volume: Volume, place: Place, edit patches: List<Patch>) {
+  block_size = volume.geometry.block_size
+  var at = place.at
+  while at < place.end() {
+    (block, offset) = (at / block_size, at % block_size)
+    end = min(place.end(), at - offset + block_size)
+    patches.push(Patch { block, offset, bytes: volume.bytes(at, end) })
+    at = end
+  }
+}
+
 fn is_earlier(a: Size, b: Size) -> Bool { a < b }

@@ -65,3 +65,18 @@ test "the index leads to the same corrections as a look at every checksum" (valu
     }
   }
 }
+
+test "the patches turn the clean volume into the damaged one, across blocks too" {
+  (map, clean) = tiny_volume(
+    [],
+    "structure root\n6 bytes 12 text data\n23 u16 crc checksum crc16_xmodem from 0 to 20",
+  )
+  field = map.fields[0].place()
+  damage = plant_and_correct(clean, map, field, "twelve bytes")
+  var bytes = clean.bytes(0, 32)
+  for patch in damage.patches(field) {
+    bytes.chunk(patch.block, 8)[patch.offset..][..patch.bytes.size].copy_from(patch.bytes)
+  }
+
+  expect bytes == damage.volume.bytes(0, 32)
+}

@@ -20,6 +20,18 @@ pub type Device {
 
 pub fn Device.new(take volume: Volume, allowance: Size) -> Device { Device { volume, allowance } }
 
+// The device as a run that counted its own steps has left it.
+pub fn Device.after(
+  take volume: Volume,
+  allowance: Size,
+  steps: Size,
+  first_stray_block: Int?,
+) -> Device {
+  require steps <= allowance
+
+  Device { volume, allowance, steps, first_stray_block }
+}
+
 pub fn Device.spend(edit self, steps: Size) {
   claim if old @steps + steps > @allowance { fails :overrun } else { succeeds }
   claim @steps == min(old @steps + steps, @allowance)

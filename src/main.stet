@@ -6,7 +6,7 @@ import ./bench { Checksums, TrialId }
 import ./campaign { Driver, Refusal, Selection, Subject }
 import ./layout
 import ./pebble { Care }
-import ./program { Program }
+import ./process { Program }
 import ./report
 import ./samples { Sample }
 import ./verdict
@@ -106,19 +106,30 @@ fn save_image(volume: Volume, path: Path) {
 }
 
 fn subject_of(options: Options) -> Subject {
-  (driver, text): (Driver, Text) = match (options.demo, options.driver, options.layout) {
-    (some(care), none, none) => (:demo(care), pebble.layout_text)
+  match (options.demo, options.driver, options.layout) {
+    (some(care), none, none) => Subject {
+      driver: :demo(care),
+      layout: parse_layout(pebble.layout_text),
+      allowance: options.steps,
+    }
     (none, some(name), some(file)) => {
+      parsed = parse_layout(io.read_text(file.path()) catch e { fail Refusal { message: "{e}" } })
+
       // Thousands of trials' messages would bury the report.
       shows_errors = options.command is not :run(_)
       supplied = Program { command: "{name.setting()}", patience: options.timeout, shows_errors }
-      (:supplied(supplied), io.read_text(file.path()) catch e { fail Refusal { message: "{e}" } })
+      Subject {
+        driver: Driver.of(supplied, parsed.geometry),
+        layout: parsed,
+        allowance: options.steps,
+      }
     }
     else => fail Refusal { message: "give either --driver and --layout, or --demo" }
   }
+}
 
-  parsed = layout.parse(text) catch mistake { fail Refusal { message: "{mistake}" } }
-  Subject { driver, layout: parsed, allowance: options.steps }
+fn parse_layout(text: Str) -> layout.Layout {
+  layout.parse(text) catch mistake { fail Refusal { message: "{mistake}" } }
 }
 
 fn answer_to(options: Options) -> Answer {

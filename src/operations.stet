@@ -77,6 +77,7 @@ pub type Reply =
   | size(u64)
   | contents(List<u8>)
   | error(ErrorKind)
+  | as_expected  // The reply of the clean run, which was right, so it isn't spelled out again.
 
 // A driver's replies to a list of operations. There are fewer replies than operations if it was
 // stopped, or if it refused to mount.

@@ -1,4 +1,5 @@
 import exec { FakeExec, FakeStreams, Script, Scripts }
+import ./process { NotStarted }
 import ./volume { Geometry, Volume }
 
 with Exec, Scripts = FakeExec.new(), Net = FakeStreams.new()
@@ -10,7 +11,7 @@ fn transcript_of(script: Script) -> Transcript {
   Exec.register("driver", script)
   var device = Device.new(Volume.new(Geometry { block_size: 4, block_count: 4 }), 3)
   driver = Program { command: "driver", patience: 5s, shows_errors: false }
-  driver.run([:mount, :read("/A", 2), :unmount], edit device)
+  run(driver, [:mount, :read("/A", 2), :unmount], edit device)
 }
 
 test "messages may come in pieces, and what's past a read's limit is skipped" {

@@ -14,6 +14,12 @@ pub fn Header.decode(bytes: [u8]) -> Header {
   Header { tag: bytes[0], number: bytes.load_le32(1), size: bytes.load_le32(5) }
 }
 
+pub fn put_header(edit out: List<u8>, tag: u8, number: Size = 0, size: Size = 0) {
+  out.push(tag)
+  out.put_le32(u32(number))
+  out.put_le32(u32(size))
+}
+
 fn message(tag: u8, number: Size = 0, payload: [u8] = []) -> List<u8> {
   concat([[tag], u32(number).le_bytes(), u32(payload.size).le_bytes(), payload])
 }
@@ -23,17 +29,47 @@ pub fn greeting(geometry: Geometry) -> List<u8> {
 }
 
 pub fn request(operation: Operation) -> List<u8> {
+  var bytes = List<u8>()
+  put_request(edit bytes, operation)
+  bytes
+}
+
+pub fn put_request(edit out: List<u8>, operation: Operation) {
   match operation {
-    :format => message('F')
-    :mount => message('M')
-    :unmount => message('U')
-    :make_folder(path) => message('D', 0, concat([path, [0]]))
-    :create(path, contents) => message('C', 0, concat([path, [0], contents]))
-    :write(path, at, contents) => message('W', at, concat([path, [0], contents]))
-    :remove(path) => message('X', 0, concat([path, [0]]))
-    :list(path) => message('L', 0, concat([path, [0]]))
-    :size(path) => message('S', 0, concat([path, [0]]))
-    :read(path, limit) => message('R', limit, concat([path, [0]]))
+    :format => put_header(edit out, 'F')
+    :mount => put_header(edit out, 'M')
+    :unmount => put_header(edit out, 'U')
+    :make_folder(path) => put_with_path(edit out, 'D', path)
+    :create(path, contents) => put_with_path(edit out, 'C', path, 0, contents)
+    :write(path, at, contents) => put_with_path(edit out, 'W', path, at, contents)
+    :remove(path) => put_with_path(edit out, 'X', path)
+    :list(path) => put_with_path(edit out, 'L', path)
+    :size(path) => put_with_path(edit out, 'S', path)
+    :read(path, limit) => put_with_path(edit out, 'R', path, limit)
+  }
+}
+
+fn put_with_path(edit out: List<u8>, tag: u8, path: Str, number: Size = 0, contents: [u8] = []) {
+  put_header(edit out, tag, number, path.size + 1 + contents.size)
+  out.extend(path)
+  out.push(0)
+  out.extend(contents)
+}
+
+// Writes a reply as a driver would.
+pub fn put_reply(edit out: List<u8>, reply: Reply) {
+  if reply is :error(kind) { return put_header(edit out, 'e', Int(kind) + 1) }
+  payload = payload_of(reply)
+  put_header(edit out, 'k', 0, payload.size)
+  out.extend(payload)
+}
+
+pub fn payload_of(reply: Reply) -> List<u8> {
+  match reply {
+    :contents(bytes) => bytes
+    :size(size) => copy size.le_bytes()[..]
+    :names(names) => names.flat_map(name => concat([name, [0]]))
+    :done | :error(_) | :as_expected => []
   }
 }
 
@@ -89,14 +125,14 @@ pub fn handle(
   }
 }
 
-table error_kind(code: u32) -> ErrorKind {
+pub table error_kind(code: u32) -> ErrorKind {
   1    => :damaged
   2    => :missing
   3    => :full
   else => :other
 }
 
-fn successful_reply(operation: Operation, take payload: List<u8>) -> Reply {
+pub fn successful_reply(operation: Operation, take payload: List<u8>) -> Reply {
   match operation {
     :read(_, _) => :contents(payload)
     :size(_) => :size(payload.load_le64(0))

@@ -44,3 +44,17 @@ test "no message makes the command panic" (number: u32, payload: List<u8>, opera
     _ = handled(message(tag, number, payload), operation) catch _ { :listen }
   }
 }
+
+test "a reply reads back as it was written" {
+  (operation, reply): (Operation, Reply) = each(
+    (:mount, :done),
+    (:mount, :error(each(ErrorKind.all))),
+    (:size("/A"), :size(1 << 40)),
+    (:read("/A", 9), :contents([1, 0, 2])),
+    (:list("/"), :names([['A'], ['B', 'C']])),
+  )
+
+  var bytes = List<u8>()
+  put_reply(edit bytes, reply)
+  expect handled(bytes, operation) == :finish(reply)
+}

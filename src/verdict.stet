@@ -33,7 +33,7 @@ pub fn symptoms(checks: [Check], outcome: Outcome) -> List<Symptom> {
   // A driver whose every reply is either right or an error is never accused of it.
   claim if result.has(:silent) {
     any i, reply in outcome.transcript.replies {
-      reply is not :error(_) and reply != checks[i].expected
+      reply is not :error(_) | :as_expected and reply != checks[i].expected
     }
   }
 
@@ -72,7 +72,7 @@ spec fn is_plainly_wrong(checks: [Check], replies: [Reply], i: Int) -> Bool {
   }
 
   match (replies[i], check.expected) {
-    (:error(_), _) => false
+    (:error(_) | :as_expected, _) => false
     (:names(listed), :names(expected)) => is_sure and listed.sorted() != expected.sorted()
     else => is_sure and replies[i] != check.expected
   }
@@ -123,7 +123,7 @@ fn grade(checks: [Check], replies: [Reply], index: Size) -> Grade {
 
   check = checks[index]
   reply = replies[index]
-  if is_same_answer(reply, check.expected) { return :right }
+  if reply is :as_expected or is_same_answer(reply, check.expected) { return :right }
   if check.first_asked is some(first) {
     unsure = unsure_paths(checks, replies)
     if is_excused(check, checks[first].expected, reply, unsure) { return :excused }
@@ -166,7 +166,7 @@ fn is_partway(earlier: Reply, later: Reply, reply: Reply) -> Bool {
   match reply {
     :size(size) => is_between(size_in(earlier), size_in(later), size)
     :contents(bytes) => is_blend(contents_in(earlier), contents_in(later), bytes)
-    :done | :names(_) | :error(_) => reply == earlier
+    :done | :names(_) | :error(_) | :as_expected => reply == earlier
   }
 }
 

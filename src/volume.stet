@@ -98,5 +98,14 @@ pub fn Volume.share_blocks(edit self) {
   @shared_blocks = Frozen.of(written)
 }
 
+// Visits each block that was ever written.
+pub fn Volume.for_each_block<E>(self, visit: fn(Int, Block) fails E) {
+  for number, block in @shared_blocks.value {
+    if not @own_blocks.has(number) { visit(number, block) }
+  }
+
+  for number, block in @own_blocks { visit(number, block) }
+}
+
 // The numbers of the blocks that were written since they were last shared, in rising order.
 pub fn Volume.written_blocks(self) -> List<Int> { @own_blocks.keys().sorted() }

@@ -63,6 +63,7 @@ pub fn reply_text(reply: Reply) -> Text {
     :size(size) => "size {size}"
     :contents(bytes) => bytes.size.with_noun("byte", "bytes")
     :error(kind) => kind.message
+    :as_expected => "as expected"
   }
 }
 

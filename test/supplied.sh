@@ -23,6 +23,17 @@ first_with() { awk -F '\t' -v symptom="$1" '$5 ~ symptom { print $1; exit }' tri
 expect_exit 1 chain run --list
 mv out trials
 
+# A driver that doesn't offer batches gets a new process for each trial, and the same results.
+plainly() {
+  printf '#!/bin/sh\nunset CORRUPT_BATCH\nexec ./%s\n' "$1" > plain
+  chmod +x plain
+  shift
+  "$PROGRAM" "$@" --driver ./plain --timeout 60s
+}
+
+expect_exit 1 plainly chain run --list --layout chain.layout
+cmp trials out
+
 expect_exit 1 chain replay "$(first_with silent)"
 expect_text out 'WRONG: '
 expect_exit 1 chain replay "$(first_with crash)"
@@ -56,3 +67,8 @@ flash() { "$PROGRAM" "$@" --driver ./flash --layout flash.layout --timeout 60s; 
 expect_exit 0 flash run --volume nested --field tag.flags --checksums stale
 expect_exit 1 flash replay small:2
 expect_text out 'list /: lacks "BOOT.CFG"'
+
+expect_exit 1 flash run --volume fragmented --field tag.flags --field tag.position
+mv out batched
+expect_exit 1 plainly flash run --volume fragmented --field tag.flags --field tag.position --layout flash.layout
+cmp batched out

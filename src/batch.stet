@@ -1,0 +1,254 @@
+// Hands a driver that's built with the C adapter a volume, a script and many trials at once. The
+// adapter keeps the device, counts the steps and watches for hangs. If a driver doesn't offer this,
+// or anything goes amiss, the caller runs what's left by the ordinary protocol.
+//
+// The messages are framed as that protocol's are, and only adapter.c speaks them. It answers the
+// greeting with `q` if CORRUPT_BATCH is set, and sends another `q` when it has received these:
+//
+//     P  the settings
+//        each operation, and then its usual reply if that's known
+//     b  each block that was ever written
+//     t  each trial, and then a `p` for each of its patches
+//     T  the end
+//
+// For each trial, in any order, it sends a `k` or an `e` for each reply that isn't the usual one, a
+// `b` for each block that changed if those are wanted, and a `t` that says how the trial ended.
+import cursor
+import exec
+import tasks
+import ./bench { Bench, Trial }
+import ./block { Block }
+import ./damage { Patch }
+import ./device { Device, Stop }
+import ./operations { Operation, Reply, Transcript }
+import ./process { Process, Program, chunk_size }
+import ./protocol { Header, put_header }
+import ./verdict { Outcome }
+import ./volume { Geometry, Volume }
+
+const offer = Header { tag: 'q', number: 0x6261_7401, size: 0 }
+
+// A driver of some other kind, or one whose adapter was damaged by its file system.
+data Unusable {}
+
+// Runs the script once, on a device that has taken no steps. Returns none if that didn't work.
+pub fn run(program: Program, script: [Operation], edit device: Device) -> Transcript? {
+  {
+    var batch = Batch.start(program, device.volume, device.allowance, script, trial_count: 1)
+    for operation in script { protocol.put_request(edit batch.unsent, operation) }
+    batch.add_blocks(device.volume)
+    batch.add_trial([])
+    batch.begin()
+
+    var volume = device.volume
+    (_, outcome) = batch.receive_trial(script, _ => none, edit volume)
+    device = Device.after(volume, device.allowance, outcome.steps, outcome.first_stray_block)
+    outcome.transcript
+  } catch _ {
+    return none
+  }
+}
+
+// Calls `finish` once for each trial that it could run, and returns the others.
+pub fn run_trials(
+  program: Program,
+  bench: Bench,
+  trials: [Trial],
+  finish: fn(Trial, Outcome),
+) -> List<Trial> {
+  var is_finished = List.filled(trials.size, false), unused = Volume.new(bench.clean.geometry)
+  {
+    var batch = Batch.start(program, bench.clean, bench.allowance, bench.script, trials.size, false)
+    for index, operation in bench.script {
+      protocol.put_request(edit batch.unsent, operation)
+      protocol.put_reply(edit batch.unsent, bench.usual_reply(index))
+      batch.send_if_full()
+    }
+
+    batch.add_blocks(bench.clean)
+    for trial in trials { batch.add_trial(bench.patches(trial)) }
+    batch.begin()
+
+    for _ in trials {
+      (position, outcome) =
+        batch.receive_trial(bench.script, index => bench.usual_reply(index), edit unused)
+      if is_finished.get(position) != false { fail Unusable {} }
+      is_finished[position] = true
+      finish(trials[position], outcome)
+    }
+  } catch _ {}
+
+  var left = List<Trial>()
+  for position, trial in trials {
+    if not is_finished[position] { left.push(trial) }
+  }
+
+  left
+}
+
+// Finds out without showing what the driver prints.
+pub fn is_offered(program: Program, geometry: Geometry) -> Bool {
+  driver = start_offering(Program { ..program, shows_errors: false }, geometry) catch _ {
+    return false
+  }
+
+  driver.kill()
+  true
+}
+
+fn start_offering(program: Program, geometry: Geometry) -> Process {
+  var driver = Process.start(program, [exec.EnvVar { name: "CORRUPT_BATCH", value: "1" }])
+
+  // The request makes any other driver say something, so that there's no need to wait for it.
+  driver.send(protocol.greeting(geometry) + protocol.request(:format))
+  expect_offer(edit driver)
+  driver
+}
+
+fn expect_offer(edit driver: Process) {
+  header =
+    tasks.limit_waits(driver.patience, () => Header.decode(driver.receive(protocol.header_size)))
+  if header != offer { fail Unusable {} }
+}
+
+type Batch { driver: Process, allowance: Size, unsent: List<u8> = [] }
+
+fn Batch.start(
+  program: Program,
+  volume: Volume,
+  allowance: Size,
+  script: [Operation],
+  trial_count: Size,
+  returns_blocks: Bool = true,
+) -> Batch {
+  var batch = Batch { driver: start_offering(program, volume.geometry), allowance }
+  put_header(edit batch.unsent, 'P', 0, 32)
+  batch.unsent.put_le64(u64(allowance))
+  batch.unsent.put_le64(u64(program.patience.micros()))
+  for number in [script.size, trial_count, Int(volume.geometry.blank), Int(returns_blocks)] {
+    batch.unsent.put_le32(u32(number))
+  }
+
+  batch
+}
+
+fn Batch.send_if_full(edit self) {
+  if @unsent.size < chunk_size / 2 { return }
+  @driver.send(@unsent)
+  @unsent.clear()
+}
+
+fn Batch.add_blocks(edit self, volume: Volume) {
+  volume.for_each_block((number, block) => {
+    put_header(edit @unsent, 'b', number, 12 + block.kept.size)
+    for part in [block.gap_at, block.gap_size, Int(block.fill)] { @unsent.put_le32(u32(part)) }
+    @unsent.extend(block.kept)
+    @send_if_full()
+  })
+}
+
+fn Batch.add_trial(edit self, patches: [Patch]) {
+  put_header(edit @unsent, 't')
+  for patch in patches {
+    put_header(edit @unsent, 'p', patch.block, 4 + patch.bytes.size)
+    @unsent.put_le32(u32(patch.offset))
+    @unsent.extend(patch.bytes)
+  }
+
+  @send_if_full()
+}
+
+// Once the adapter has confirmed the batch, it's the one that limits each wait.
+fn Batch.begin(edit self) {
+  put_header(edit @unsent, 'T')
+  @driver.send(@unsent.take())
+  expect_offer(edit @driver)
+}
+
+// Returns the trial's position in the batch too. Its changed blocks are written to `volume`.
+fn Batch.receive_trial(
+  edit self,
+  script: [Operation],
+  usual_reply: fn(Size) -> read Reply?,
+  edit volume: Volume,
+) -> (Size, Outcome) {
+  var replies = List<Reply>()
+  loop {
+    header = Header.decode(@driver.receive(protocol.header_size))
+    number = Int(header.number)
+    var payload = cursor.new(@driver.receive(header.size))
+    match header.tag {
+      'b' if number < volume.geometry.block_count =>
+        volume.write_block(number, read_block(edit payload, volume.geometry.block_size))
+      'k' | 'e' if replies.size <= number < script.size => {
+        replies.grow_to(number, :as_expected)
+        replies.push(read_reply(header.tag, edit payload, script[number], usual_reply(number)))
+      }
+      't' => return (number, read_ending(edit payload, replies, script.size, @allowance))
+      else => fail Unusable {}
+    }
+  }
+}
+
+fn read_block(edit payload: cursor.Cursor, block_size: Size) -> Block {
+  claim if succeeds { result.size() == block_size }
+
+  (gap_at, gap_size, fill) = (payload.le32(), payload.le32(), payload.le32())
+  if gap_at > payload.rest.size or payload.rest.size + gap_size != block_size { fail Unusable {} }
+  Block { kept: payload.rest, gap_at, gap_size, fill: u8.of(fill) else fail Unusable {} }
+}
+
+// A success has its size, and one piece of its payload. The rest is as in the usual reply.
+fn read_reply(
+  tag: u8,
+  edit payload: cursor.Cursor,
+  operation: Operation,
+  usual: read Reply?,
+) -> Reply {
+  if tag == 'e' { return :error(protocol.error_kind(payload.le32())) }
+
+  (size, from) = (payload.le32(), Int(payload.le32()))
+  piece = payload.rest
+  var bytes = if usual is some(reply) { protocol.payload_of(reply) } else { [] }
+  is_whole = from <= bytes.size and (size <= bytes.size or from + piece.size == size)
+  kept = Header { tag, number: 0, size }.size_to_keep(operation, 0)
+  if not is_whole or from + piece.size > size or kept != size { fail Unusable {} }
+
+  bytes.grow_to(size, 0)
+  bytes.truncate(size)
+  bytes[from..from + piece.size].copy_from(piece)
+  protocol.successful_reply(operation, bytes)
+}
+
+fn read_ending(
+  edit payload: cursor.Cursor,
+  take replies: List<Reply>,
+  script_size: Size,
+  allowance: Size,
+) -> Outcome {
+  claim if succeeds {
+    result.steps <= allowance and result.transcript.replies.size <= script_size
+  }
+
+  (reply_count, ending, detail) = (payload.le32(), payload.le32(), payload.le32())
+  (steps, stray) = (payload.le64(), payload.le64())
+  if not (replies.size <= reply_count <= script_size) or steps > u64(allowance) { fail Unusable {} }
+  replies.grow_to(reply_count, :as_expected)
+
+  stop: Stop? = match ending {
+    0 => none
+    1 => :overrun
+    2 => :hang
+    3 => :crash(process.exit_text(detail))
+    4 => :crash(process.kill_text(detail))
+    else => fail Unusable {}
+  }
+
+  // What a driver does after its last reply doesn't count.
+  transcript = Transcript { replies, stop: if reply_count < script_size { stop } else { none } }
+  Outcome {
+    transcript,
+    steps: Int(steps),
+    first_stray_block: u32.of(stray).map(block => Int(block)),
+  }
+}

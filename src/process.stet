@@ -1,0 +1,84 @@
+// A supplied driver's process, and the pipes to it. It's killed when this is dropped.
+import exec
+import net
+import tasks
+import ./device { Stop }
+
+// `patience` is how long the driver may take to send its next message.
+pub data Program { command: Command, patience: Duration, shows_errors: Bool }
+
+pub data NotStarted { reason: Text }
+
+pub const chunk_size = 1 << 16
+
+pub type Process {
+  child: exec.Child,
+  input: net.ConnId,
+  output: net.ConnId,
+  pub readonly patience: Duration,
+  received: List<u8> = [],
+  used: Size = 0,  // How much of `received` has been handed out.
+}
+
+pub fn Process.start(program: Program, settings: [exec.EnvVar] = []) -> Process {
+  options = exec.Start {
+    input: :pipe,
+    output: :pipe,
+    error: if program.shows_errors { :inherit } else { :discard },
+    group: :new_group,
+    settings,
+    input_permit: exec.any_input(),
+
+    // Hundreds of crashes mustn't leave hundreds of core files.
+    limits: [exec.ResourceLimit { resource: :core, soft: 0, hard: 0 }],
+  }
+
+  child = match exec.start(program.command, options) {
+    :started(started) => started
+    :not_runnable => fail NotStarted { reason: "it's missing, or isn't a program" }
+    :failed(error) => fail NotStarted { reason: "{error}" }
+  }
+
+  input = Exec.stream(child, :input) else panic("the input is a pipe")
+  output = Exec.stream(child, :output) else panic("the output is a pipe")
+  Process { child, input, output, patience: program.patience }
+}
+
+pub fn Process.kill(self) { _ = exec.stop(@child, :kill, 0s) }
+
+pub fn Process.send(self, bytes: [u8]) {
+  // If the driver has gone, the next read finds out how.
+  sent = tasks.limit_waits(@patience, () => Net.write(@input, bytes))
+  if sent is not :sent | :closed { fail Stop.hang }
+}
+
+// The caller limits the wait.
+pub fn Process.receive(edit self, size: Size) -> edit [u8] fails Stop {
+  if @received.size - @used < size {
+    @received.remove_range(0, @used)
+    @used = 0
+  }
+
+  while @received.size - @used < size {
+    match Net.read(@output, edit @received, chunk_size) {
+      :ok(_) => {}
+      :closed | :malformed => fail Stop.crash(@cause_of_death())
+      :timed_out | :canceled => fail Stop.hang
+    }
+  }
+
+  @used += size
+  @received[@used - size..@used]
+}
+
+fn Process.cause_of_death(self) -> Text {
+  match exec.wait_for_end(@child) {
+    :exited(code) => exit_text(code)
+    :killed(signal) => kill_text(signal)
+    :gone | :timed_out => "closed its output"
+  }
+}
+
+pub fn exit_text(code: Int) -> Text { "exited with code {code}" }
+
+pub fn kill_text(signal: Int) -> Text { "was killed by signal {signal}" }
