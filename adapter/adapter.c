@@ -27,6 +27,14 @@
 #include <sys/wait.h>
 #endif
 
+#if defined(PR_SET_SYSCALL_USER_DISPATCH) && defined(__x86_64__) && defined(__GLIBC__)
+#define HAS_REWINDING
+#include <ucontext.h>
+#if __has_include(<sys/rseq.h>)
+#include <sys/rseq.h>
+#endif
+#endif
+
 enum { HEADER_SIZE = 9, BRANCHES_PER_STEP = 1024 };
 
 typedef struct { uint8_t tag; uint32_t number, size; } header;
@@ -41,6 +49,8 @@ typedef struct {
   fs_status (*write)(uint32_t block, const void *contents);
   void (*step)(void);
   void (*reply)(fs_status status, const void *payload, uint32_t size);
+  uint8_t *(*allocate)(uint32_t size); /* Gives that many zeros, and one more. */
+  void (*release)(void *bytes);
 } channel;
 
 /* Messages */
@@ -99,7 +109,7 @@ static void remote_reply(fs_status status, const void *payload, uint32_t size) {
   else send_message('e', status, NULL, 0);
 }
 
-static const channel remote = {remote_read, remote_write, remote_step, remote_reply};
+static const channel remote = {remote_read, remote_write, remote_step, remote_reply, allocate, free};
 static const channel *current = &remote;
 
 /* What the file system calls */
@@ -144,11 +154,11 @@ static void reply_with_size(const char *path) {
 }
 
 static void reply_with_contents(const char *path, uint32_t limit) {
-  uint8_t *contents = allocate(limit);
+  uint8_t *contents = current->allocate(limit);
   uint32_t size = 0;
   fs_status status = fs_read(path, contents, limit, &size);
   current->reply(status, contents, size < limit ? size : limit);
-  free(contents);
+  current->release(contents);
 }
 
 static void perform(header request, const uint8_t *payload) {
@@ -207,7 +217,7 @@ typedef struct { uint64_t steps; int64_t first_stray_block; uint32_t trial, repl
 typedef struct {
   volatile progress now;
   volatile bool is_running;
-  size_t output_size;
+  size_t output_size, size_before_trial;
   uint8_t output[];
 } report;
 
@@ -218,6 +228,9 @@ typedef struct {
   operation *operations;
   const message **trials; /* Each is followed by its patches. */
   report *report;
+  bool *is_done; /* For each trial. This is shared too. */
+  void (*leave_trial)(ending how); /* It doesn't return. */
+  struct rewinder *rewinder;
   packed_block **blocks, *blank; /* A block that isn't in the table is blank. */
   own_block *newest;
   uint8_t *own_start, *unused; /* The memory from `own_start` on holds the own blocks. */
@@ -351,16 +364,27 @@ static void put_ending(ending how, int detail) {
   put((uint32_t[]){last.replies, how, (uint32_t)detail}, 12);
   put(&last.steps, 8);
   put(&last.first_stray_block, 8);
+  batch->is_done[last.trial] = true;
   flush_output(FLUSH_SIZE);
 }
 
 /* A trial, in a worker */
 
-static _Noreturn void end_trial(ending how) {
+static void start_trial(uint32_t trial) {
+  batch->report->now = (progress){.trial = trial, .first_stray_block = -1};
+  batch->report->size_before_trial = batch->report->output_size;
+  batch->report->is_running = true;
+}
+
+static void report_trial(ending how) {
   batch->report->is_running = false;
   if (batch->settings.returns_blocks) put_own_blocks();
   put_ending(how, 0);
-  _exit(0);
+}
+
+static _Noreturn void end_trial(ending how) {
+  batch->leave_trial(how);
+  abort();
 }
 
 static void local_step(void) {
@@ -427,30 +451,244 @@ static void local_reply(fs_status status, const void *payload, uint32_t size) {
   if (status != FS_OK && asked.request->head.tag == 'M') end_trial(FINISHED);
 }
 
-static const channel local = {local_read, local_write, local_step, local_reply};
+static const channel local = {local_read, local_write, local_step, local_reply, allocate, free};
 
 static void plant_patches(uint32_t trial) {
   const message *patch = next_message(batch->trials[trial]);
   for (; patch->head.tag == 'p'; patch = next_message(patch)) plant(patch);
 }
 
-static _Noreturn void run_operations(void) {
-  current = &local;
+static void run_operations(void) {
   branches = 0;
   for (uint32_t index = 0; index < batch->settings.operation_count; index++) {
     const message *request = batch->operations[index].request;
-    uint8_t *payload = allocate(request->head.size);
+    uint8_t *payload = current->allocate(request->head.size);
     memcpy(payload, request->payload, request->head.size);
     perform(request->head, payload);
-    free(payload);
+    current->release(payload);
   }
   end_trial(FINISHED);
 }
 
-static _Noreturn void run_alone(void) {
+static void report_and_exit(ending how) {
+  report_trial(how);
+  _exit(0);
+}
+
+static void run_alone(void) {
+  current = &local;
+  batch->leave_trial = report_and_exit;
+  batch->own_start = batch->unused;
   plant_patches(batch->report->now.trial);
   run_operations();
 }
+
+#ifdef HAS_REWINDING
+
+/* Rewinding, by which one worker runs many trials
+
+   The worker makes all of the program's memory read-only, and saves each page when it's first
+   written. Putting those pages back gives a file system that has never run. That would miss what
+   the kernel keeps, so a trial that makes a system call is dropped before the call takes effect. So
+   is one that faults. The supervisor then runs it again, in a process of its own. */
+
+enum { PAGE_BYTES = 4096, MAX_PAGES = 1024, MAX_RANGES = 256 };
+enum { STACK_SIZE = 4 << 20, SIGNAL_STACK_SIZE = 1 << 17 };
+
+typedef struct { uint8_t *start, *end; } range;
+typedef struct { _Alignas(64) uint8_t bytes[PAGE_BYTES]; } page;
+
+/* Why the file system's stack was left. */
+typedef enum { TRIAL_ENDED, TRIAL_DROPPED } event;
+
+typedef struct rewinder {
+  page at_start[MAX_PAGES];
+  page *written[MAX_PAGES];
+  range ranges[MAX_RANGES];
+  int written_count, range_count;
+
+  /* An operation's payload and contents. The heap would need system calls to grow for those. */
+  range buffers[2];
+  int buffers_in_use;
+
+  ucontext_t scheduler, start;
+  event event;
+  ending ending;
+  volatile char gate; /* The kernel reads this at each system call. */
+  uint8_t signal_stack[SIGNAL_STACK_SIZE];
+} rewinder;
+
+static void leave_file_system(event why) {
+  batch->rewinder->gate = SYSCALL_DISPATCH_FILTER_ALLOW;
+  batch->rewinder->event = why;
+  setcontext(&batch->rewinder->scheduler);
+}
+
+static void leave_ended_trial(ending how) {
+  batch->rewinder->ending = how;
+  leave_file_system(TRIAL_ENDED);
+}
+
+/* Saves the page and lets it be written, or returns false if it wasn't protected here. */
+static bool unprotect(void *address) {
+  rewinder *r = batch->rewinder;
+  page *faulted = (page *)((uintptr_t)address & ~(uintptr_t)(PAGE_BYTES - 1));
+  bool is_protected = false;
+  for (const range *each = r->ranges; each < r->ranges + r->range_count; each++) {
+    if (each->start <= faulted->bytes && faulted->bytes < each->end) is_protected = true;
+  }
+  for (int i = 0; i < r->written_count; i++) {
+    if (r->written[i] == faulted) is_protected = false;
+  }
+  if (!is_protected) return false;
+
+  /* With more pages, a new process is quicker. */
+  if (r->written_count == MAX_PAGES) _exit(1);
+  if (mprotect(faulted, PAGE_BYTES, PROT_READ | PROT_WRITE) != 0) _exit(1);
+  r->at_start[r->written_count] = *faulted;
+  r->written[r->written_count++] = faulted;
+  return true;
+}
+
+static void on_signal(int number, siginfo_t *details, void *context) {
+  (void)context;
+  rewinder *r = batch->rewinder;
+  char gate = r->gate;
+  r->gate = SYSCALL_DISPATCH_FILTER_ALLOW;
+  if (number == SIGSEGV && details->si_code == SEGV_ACCERR && unprotect(details->si_addr)) {
+    r->gate = gate;
+  } else if (gate == SYSCALL_DISPATCH_FILTER_BLOCK) {
+    leave_file_system(TRIAL_DROPPED);
+  } else {
+    _exit(1);
+  }
+}
+
+/* A buffer ends where its memory does, so that an overflow faults. */
+static uint8_t *allocate_buffer(uint32_t size) {
+  range *buffer = &batch->rewinder->buffers[batch->rewinder->buffers_in_use++];
+  buffer->start = buffer->end - (((size_t)size + 16) & ~(size_t)15);
+  return memset(buffer->start, 0, (size_t)(buffer->end - buffer->start));
+}
+
+static void release_buffer(void *bytes) {
+  (void)bytes;
+  batch->rewinder->buffers_in_use--;
+}
+
+static const channel rewinding = {
+  local_read, local_write, local_step, local_reply, allocate_buffer, release_buffer,
+};
+
+static void enter_file_system(void) {
+  batch->rewinder->gate = SYSCALL_DISPATCH_FILTER_BLOCK;
+  run_operations();
+}
+
+/* Lists all that's writable, apart from the batch's memory and the stack that this runs on. */
+static void list_ranges(rewinder *r) {
+  FILE *maps = fopen("/proc/self/maps", "r");
+  if (!maps) _exit(1);
+  char rights[5];
+  for (void *start, *end; fscanf(maps, "%p-%p %4s%*[^\n]", &start, &end, rights) == 3;) {
+    range found = {start, end};
+    bool is_stack = found.start <= (uint8_t *)rights && (uint8_t *)rights < found.end;
+    if (rights[1] != 'w' || rights[3] == 's' || is_stack || start == batch) continue;
+
+    /* A huge range is a sanitizer's, which has to write to it even while a fault is handled. */
+    bool is_huge = (size_t)(found.end - found.start) > 16 * GIGABYTE;
+    if (is_huge || rights[2] == 'x' || r->range_count == MAX_RANGES - 1) _exit(1);
+    r->ranges[r->range_count++] = found;
+  }
+  if (!feof(maps)) _exit(1);
+  fclose(maps);
+}
+
+static void catch_signals(rewinder *r) {
+  stack_t stack = {.ss_sp = r->signal_stack, .ss_size = SIGNAL_STACK_SIZE};
+  struct sigaction action = {.sa_sigaction = on_signal, .sa_flags = SA_SIGINFO | SA_ONSTACK};
+  const int signals[] = {SIGSEGV, SIGBUS, SIGFPE, SIGILL, SIGTRAP, SIGSYS};
+  if (sigaltstack(&stack, NULL) != 0) _exit(1);
+  for (size_t i = 0; i < sizeof signals / sizeof *signals; i++) {
+    if (sigaction(signals[i], &action, NULL) != 0) _exit(1);
+  }
+
+  /* Returning from a handler is a system call too, so the code that does it is exempt. */
+  if (sigaction(SIGSEGV, NULL, &action) != 0) _exit(1);
+  if (prctl(PR_SET_SYSCALL_USER_DISPATCH, PR_SYS_DISPATCH_ON, action.sa_restorer, 16L, &r->gate) != 0) {
+    _exit(1);
+  }
+}
+
+static void protect_ranges(rewinder *r) {
+  /* The kernel writes to this whenever it switches threads, and can't wait for a handler. */
+  uint8_t *kernel_area = NULL;
+#ifdef RSEQ_SIG
+  __asm__("mov %%fs:0, %0" : "=r"(kernel_area));
+  kernel_area = (uint8_t *)((uintptr_t)(kernel_area + __rseq_offset) & ~(uintptr_t)(PAGE_BYTES - 1));
+#endif
+
+  for (const range *each = r->ranges; each < r->ranges + r->range_count; each++) {
+    uint8_t *from = each->start;
+    if (from <= kernel_area && kernel_area < each->end) {
+      if (mprotect(from, (size_t)(kernel_area - from), PROT_READ) != 0) _exit(1);
+      unprotect(kernel_area);
+      from = kernel_area + PAGE_BYTES;
+    }
+    if (mprotect(from, (size_t)(each->end - from), PROT_READ) != 0) _exit(1);
+  }
+}
+
+static rewinder *start_rewinding(void) {
+  batch->unused += -(uintptr_t)batch->unused % PAGE_BYTES;
+  rewinder *r = batch->rewinder = take(sizeof(rewinder));
+  batch->own_start = batch->unused;
+  batch->leave_trial = leave_ended_trial;
+  current = &rewinding;
+  list_ranges(r);
+
+  for (int i = 0; i < 2; i++) {
+    r->buffers[i].end = (uint8_t *)reserve(8 * GIGABYTE, MAP_PRIVATE) + 8 * GIGABYTE;
+  }
+
+  uint8_t *stack = reserve(STACK_SIZE, MAP_PRIVATE);
+  r->ranges[r->range_count++] = (range){stack, stack + STACK_SIZE};
+  if (getcontext(&r->start) != 0) _exit(1);
+  r->start.uc_stack = (stack_t){.ss_sp = stack, .ss_size = STACK_SIZE};
+  makecontext(&r->start, enter_file_system, 0);
+
+  catch_signals(r);
+  protect_ranges(r);
+  return r;
+}
+
+static void forget_own_blocks(void) {
+  for (; batch->newest; batch->newest = batch->newest->older) {
+    batch->blocks[batch->newest->number] = batch->newest->clean;
+  }
+  batch->unused = batch->own_start;
+}
+
+static void run_rewinding(void) {
+  rewinder *r = start_rewinding();
+  report *report = batch->report;
+  for (uint32_t trial = report->now.trial; trial < batch->settings.trial_count; trial++) {
+    start_trial(trial);
+    plant_patches(trial);
+    r->buffers_in_use = 0;
+    swapcontext(&r->scheduler, &r->start);
+
+    for (int i = 0; i < r->written_count; i++) *r->written[i] = r->at_start[i];
+    if (r->event == TRIAL_ENDED) report_trial(r->ending);
+    else report->output_size = report->size_before_trial;
+    forget_own_blocks();
+  }
+
+  report->is_running = false;
+  _exit(0);
+}
+
+#endif
 
 /* The supervisor, which never calls the file system, so that each worker starts with a fresh one */
 
@@ -484,11 +722,6 @@ static ending wait_for(pid_t worker, const sigset_t *child_signal, int *detail) 
   return !report->is_running ? FINISHED : WIFEXITED(status) ? EXITED : KILLED;
 }
 
-static void start_trial(uint32_t trial) {
-  batch->report->now = (progress){.trial = trial, .first_stray_block = -1};
-  batch->report->is_running = true;
-}
-
 /* Does the work in a new process, and then kills that and whatever it started. */
 static ending supervise(void (*work)(void), int *detail) {
   sigset_t child_signal, blocked;
@@ -511,6 +744,21 @@ static ending supervise(void (*work)(void), int *detail) {
   sigprocmask(SIG_SETMASK, &blocked, NULL);
   return how;
 }
+
+#ifdef HAS_REWINDING
+static void supervise_rewinding(void) {
+  report *report = batch->report;
+  for (uint32_t first = 0; first < batch->settings.trial_count; first = report->now.trial + 1) {
+    int detail = 0;
+    start_trial(first);
+    ending how = supervise(run_rewinding, &detail);
+    if (how == HANG) put_ending(HANG, 0);
+    if (how != EXITED && how != KILLED) continue;
+    report->output_size = report->size_before_trial;
+    if (report->now.trial == first) return; /* Rewinding doesn't suit this driver or this system. */
+  }
+}
+#endif
 
 static const message *receive_message(void) {
   header head = receive_header();
@@ -545,7 +793,7 @@ static void receive_batch(void) {
   }
 
   batch->report = reserve(report_size, MAP_SHARED);
-  batch->own_start = batch->unused;
+  batch->is_done = reserve(batch->settings.trial_count + 1, MAP_SHARED);
 }
 
 /* A worker wouldn't get the threads that were started before main, and would share the memory that
@@ -576,7 +824,12 @@ static _Noreturn void run_batch(void) {
   receive_batch();
   send_message('q', BATCH_VERSION, NULL, 0);
 
+#ifdef HAS_REWINDING
+  if (batch->settings.trial_count > 1) supervise_rewinding();
+#endif
+
   for (uint32_t trial = 0; trial < batch->settings.trial_count; trial++) {
+    if (batch->is_done[trial]) continue;
     int detail = 0;
     start_trial(trial);
     ending how = supervise(run_alone, &detail);

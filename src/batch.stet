@@ -97,7 +97,12 @@ pub fn is_offered(program: Program, geometry: Geometry) -> Bool {
 }
 
 fn start_offering(program: Program, geometry: Geometry) -> Process {
-  var driver = Process.start(program, [exec.EnvVar { name: "CORRUPT_BATCH", value: "1" }])
+  var driver = Process.start(program, [
+    exec.EnvVar { name: "CORRUPT_BATCH", value: "1" },
+
+    // Otherwise every trial would look up each library function that it calls.
+    exec.EnvVar { name: "LD_BIND_NOW", value: "1" },
+  ])
 
   // The request makes any other driver say something, so that there's no need to wait for it.
   driver.send(protocol.greeting(geometry) + protocol.request(:format))

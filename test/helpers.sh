@@ -13,3 +13,9 @@ expect_exit() {
 expect_text() {
   grep -qF -- "$2" "$1" || { echo "expected '$2' in $1, but got: $(cat "$1")"; exit 1; }
 }
+
+# Writes DRIVER.plain, which is that driver without the offer of batches.
+without_batches() {
+  printf '#!/bin/sh\nunset CORRUPT_BATCH\nexec ./%s\n' "$1" > "$1.plain"
+  chmod +x "$1.plain"
+}

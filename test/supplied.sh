@@ -24,14 +24,8 @@ expect_exit 1 chain run --list
 mv out trials
 
 # A driver that doesn't offer batches gets a new process for each trial, and the same results.
-plainly() {
-  printf '#!/bin/sh\nunset CORRUPT_BATCH\nexec ./%s\n' "$1" > plain
-  chmod +x plain
-  shift
-  "$PROGRAM" "$@" --driver ./plain --timeout 60s
-}
-
-expect_exit 1 plainly chain run --list --layout chain.layout
+without_batches chain
+expect_exit 1 "$PROGRAM" run --list --driver ./chain.plain --layout chain.layout --timeout 60s
 cmp trials out
 
 expect_exit 1 chain replay "$(first_with silent)"
@@ -68,7 +62,9 @@ expect_exit 0 flash run --volume nested --field tag.flags --checksums stale
 expect_exit 1 flash replay small:2
 expect_text out 'list /: lacks "BOOT.CFG"'
 
-expect_exit 1 flash run --volume fragmented --field tag.flags --field tag.position
+without_batches flash
+some='--volume fragmented --field tag.flags --field tag.position'
+expect_exit 1 flash run $some
 mv out batched
-expect_exit 1 plainly flash run --volume fragmented --field tag.flags --field tag.position --layout flash.layout
+expect_exit 1 "$PROGRAM" run $some --driver ./flash.plain --layout flash.layout --timeout 60s
 cmp batched out

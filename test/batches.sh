@@ -1,0 +1,45 @@
+#!/bin/sh
+# Whatever a driver does, its trials come out in a batch as they do with a new process for each.
+set -eu
+
+if ! command -v cc > /dev/null; then
+  echo "there's no C compiler" > "$SKIP_FILE"
+  exit 0
+fi
+
+project=$(dirname "$0")/..
+. "$project/test/helpers.sh"
+cp "$project/example/chain.layout" .
+cc -Wall -c "$project/adapter/adapter.c"
+cc -Wall -fsanitize-coverage=trace-pc -c "$project/test/odd.c"
+cc -o odd odd.o adapter.o -lm
+without_batches odd
+
+# Takes a habit, and what the report has to say because of it.
+compare() {
+  export ODD_HABIT="$1"
+  for list in --list ""; do
+    for driver in odd.plain odd; do
+      expect_exit 1 env STET_CORES=2 "$PROGRAM" run --driver ./$driver --layout chain.layout \
+        --volume small --field header --field entry.first --steps 9000 --timeout "${3:-60s}" $list
+      mv out $driver.out
+    done
+
+    diff odd.plain.out odd.out
+  done
+
+  expect_text odd.out "$2"
+}
+
+# The driver answers "no space left" to a mount if it finds a trace of another trial.
+for habit in none share print allocate open scatter betray; do
+  compare $habit 'trials did harm'
+  [ "$(awk '$1 == "total" { print $(NF - 1) }' odd.out)" = . ]
+done
+
+compare exit 'mount: the driver exited with code 0'
+compare abort 'mount: the driver was killed by signal 6'
+compare recurse 'mount: the driver was killed by signal 11'
+compare handle 'mount: the driver exited with code 11'
+compare spin 'mount: stopped at the time limit' 2s
+compare sleep 'mount: stopped at the time limit' 2s
