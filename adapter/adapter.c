@@ -490,19 +490,36 @@ static void run_alone(void) {
    The worker makes all of the program's memory read-only, and saves each page when it's first
    written. Putting those pages back gives a file system that has never run. That would miss what
    the kernel keeps, so a trial that makes a system call is dropped before the call takes effect. So
-   is one that faults. The supervisor then runs it again, in a process of its own. */
+   is one that faults. The supervisor then runs it again, in a process of its own.
 
-enum { PAGE_BYTES = 4096, MAX_PAGES = 1024, MAX_RANGES = 256 };
+   Until a trial reads a damaged block, it's the same as the clean run. So a checkpoint is taken just
+   before that, and a later trial starts from there if none of its own damaged blocks had been read. */
+
+enum { PAGE_BYTES = 4096, MAX_PAGES = 1024, MAX_RANGES = 256, SEEN_SIZE = 1 << 13 };
 enum { STACK_SIZE = 4 << 20, SIGNAL_STACK_SIZE = 1 << 17 };
 
 typedef struct { uint8_t *start, *end; } range;
 typedef struct { _Alignas(64) uint8_t bytes[PAGE_BYTES]; } page;
 
 /* Why the file system's stack was left. */
-typedef enum { TRIAL_ENDED, TRIAL_DROPPED } event;
+typedef enum { TRIAL_ENDED, TRIAL_DROPPED, CLEAN_RUN_LEFT } event;
+
+typedef struct {
+  page pages[MAX_PAGES];
+  range buffers[2];
+  uint8_t *buffer_copies[2];
+  int buffers_in_use;
+  ucontext_t context;
+  progress progress;
+  bool exists;
+} checkpoint;
 
 typedef struct rewinder {
   page at_start[MAX_PAGES];
+  checkpoint checkpoint;
+  bool is_like_clean_run;
+  bool seen[SEEN_SIZE]; /* The blocks that were read before the checkpoint, by their lowest bits. */
+
   page *written[MAX_PAGES];
   range ranges[MAX_RANGES];
   int written_count, range_count;
@@ -517,6 +534,8 @@ typedef struct rewinder {
   volatile char gate; /* The kernel reads this at each system call. */
   uint8_t signal_stack[SIGNAL_STACK_SIZE];
 } rewinder;
+
+static void copy_page(page *to, const page *from) { *to = *from; }
 
 static void leave_file_system(event why) {
   batch->rewinder->gate = SYSCALL_DISPATCH_FILTER_ALLOW;
@@ -545,7 +564,7 @@ static bool unprotect(void *address) {
   /* With more pages, a new process is quicker. */
   if (r->written_count == MAX_PAGES) _exit(1);
   if (mprotect(faulted, PAGE_BYTES, PROT_READ | PROT_WRITE) != 0) _exit(1);
-  r->at_start[r->written_count] = *faulted;
+  r->at_start[r->written_count] = r->checkpoint.pages[r->written_count] = *faulted;
   r->written[r->written_count++] = faulted;
   return true;
 }
@@ -576,8 +595,36 @@ static void release_buffer(void *bytes) {
   batch->rewinder->buffers_in_use--;
 }
 
+/* Takes a checkpoint before this access, unless that's where the last one is. A later trial may
+   come back from here too, and is then like the clean run again. */
+static void leave_clean_run(void) {
+  rewinder *r = batch->rewinder;
+  report *report = batch->report;
+  bool is_new = !r->checkpoint.exists || r->checkpoint.progress.steps != report->now.steps;
+  r->is_like_clean_run = false;
+  if (!is_new || report->output_size != report->size_before_trial) return;
+
+  r->gate = SYSCALL_DISPATCH_FILTER_ALLOW;
+  r->event = CLEAN_RUN_LEFT;
+  swapcontext(&r->checkpoint.context, &r->scheduler);
+  r->gate = SYSCALL_DISPATCH_FILTER_BLOCK;
+}
+
+static fs_status rewinding_read(uint32_t block, void *contents) {
+  rewinder *r = batch->rewinder;
+  while (r->is_like_clean_run && block < batch->block_count && is_own(block)) leave_clean_run();
+  if (r->is_like_clean_run) r->seen[block % SEEN_SIZE] = true;
+  return local_read(block, contents);
+}
+
+/* A checkpoint has no blocks, so it comes before the first write at the latest. */
+static fs_status rewinding_write(uint32_t block, const void *contents) {
+  while (batch->rewinder->is_like_clean_run) leave_clean_run();
+  return local_write(block, contents);
+}
+
 static const channel rewinding = {
-  local_read, local_write, local_step, local_reply, allocate_buffer, release_buffer,
+  rewinding_read, rewinding_write, local_step, local_reply, allocate_buffer, release_buffer,
 };
 
 static void enter_file_system(void) {
@@ -648,7 +695,8 @@ static rewinder *start_rewinding(void) {
   list_ranges(r);
 
   for (int i = 0; i < 2; i++) {
-    r->buffers[i].end = (uint8_t *)reserve(8 * GIGABYTE, MAP_PRIVATE) + 8 * GIGABYTE;
+    r->buffers[i].end = (uint8_t *)reserve(12 * GIGABYTE, MAP_PRIVATE) + 12 * GIGABYTE;
+    r->checkpoint.buffer_copies[i] = r->buffers[i].end - 12 * GIGABYTE;
   }
 
   uint8_t *stack = reserve(STACK_SIZE, MAP_PRIVATE);
@@ -669,16 +717,59 @@ static void forget_own_blocks(void) {
   batch->unused = batch->own_start;
 }
 
+static void save_checkpoint(rewinder *r) {
+  checkpoint *saved = &r->checkpoint;
+  for (int i = 0; i < r->written_count; i++) copy_page(&saved->pages[i], r->written[i]);
+  for (int i = 0; i < r->buffers_in_use; i++) {
+    range buffer = saved->buffers[i] = r->buffers[i];
+    memcpy(saved->buffer_copies[i], buffer.start, (size_t)(buffer.end - buffer.start));
+  }
+  saved->buffers_in_use = r->buffers_in_use;
+  saved->progress = batch->report->now;
+  saved->exists = true;
+}
+
+static bool can_use_checkpoint(const rewinder *r) {
+  for (const own_block *own = batch->newest; own; own = own->older) {
+    if (r->seen[own->number % SEEN_SIZE]) return false;
+  }
+  return r->checkpoint.exists;
+}
+
+static const ucontext_t *rewind_to_checkpoint(rewinder *r, uint32_t trial) {
+  checkpoint *saved = &r->checkpoint;
+  for (int i = 0; i < r->written_count; i++) copy_page(r->written[i], &saved->pages[i]);
+  for (int i = 0; i < saved->buffers_in_use; i++) {
+    range buffer = r->buffers[i] = saved->buffers[i];
+    memcpy(buffer.start, saved->buffer_copies[i], (size_t)(buffer.end - buffer.start));
+  }
+  r->buffers_in_use = saved->buffers_in_use;
+  saved->progress.trial = trial;
+  batch->report->now = saved->progress;
+  return &saved->context;
+}
+
+static const ucontext_t *rewind_to_start(rewinder *r) {
+  for (int i = 0; i < r->written_count; i++) copy_page(r->written[i], &r->at_start[i]);
+  memset(r->seen, 0, sizeof r->seen);
+  r->buffers_in_use = 0;
+  r->checkpoint.exists = false;
+  return &r->start;
+}
+
 static void run_rewinding(void) {
   rewinder *r = start_rewinding();
   report *report = batch->report;
   for (uint32_t trial = report->now.trial; trial < batch->settings.trial_count; trial++) {
     start_trial(trial);
     plant_patches(trial);
-    r->buffers_in_use = 0;
-    swapcontext(&r->scheduler, &r->start);
+    r->is_like_clean_run = true;
+    swapcontext(&r->scheduler, can_use_checkpoint(r) ? rewind_to_checkpoint(r, trial) : rewind_to_start(r));
+    if (r->event == CLEAN_RUN_LEFT) {
+      save_checkpoint(r);
+      swapcontext(&r->scheduler, &r->checkpoint.context);
+    }
 
-    for (int i = 0; i < r->written_count; i++) *r->written[i] = r->at_start[i];
     if (r->event == TRIAL_ENDED) report_trial(r->ending);
     else report->output_size = report->size_before_trial;
     forget_own_blocks();

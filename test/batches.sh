@@ -43,3 +43,23 @@ compare recurse 'mount: the driver was killed by signal 11'
 compare handle 'mount: the driver exited with code 11'
 compare spin 'mount: stopped at the time limit' 2s
 compare sleep 'mount: stopped at the time limit' 2s
+
+# Damage in a file's blocks is first met in the middle of a read, or after a write, or never. The
+# second `has` goes backward, so that a trial can't use the checkpoint of the one before.
+cat > contents.layout <<'END'
+block_size 1024
+blocks 256
+flat
+has piece at i * block_size + 100 for 48
+has piece at (47 - i) * block_size + 1023 for 48
+structure piece
+  0 u16 word magic
+END
+
+for driver in odd.plain odd; do
+  expect_exit 1 env ODD_HABIT=none STET_CORES=1 "$PROGRAM" run --list --driver ./$driver \
+    --layout contents.layout --volume fragmented --timeout 60s
+  mv out $driver.out
+done
+
+diff odd.plain.out odd.out
