@@ -19,7 +19,8 @@ import tasks
 import ./bench { Bench, Trial }
 import ./block { Block }
 import ./damage { Patch }
-import ./device { Device, Stop }
+import ./device { Device }
+import ./meter { Meter, Stop }
 import ./operations { Operation, Reply, Transcript }
 import ./process { Process, Program, chunk_size }
 import ./protocol { Header, put_header }
@@ -34,7 +35,7 @@ data Unusable {}
 // Runs the script once, on a device that has taken no steps. Returns none if that didn't work.
 pub fn run(program: Program, script: [Operation], edit device: Device) -> Transcript? {
   {
-    var batch = Batch.start(program, device.volume, device.allowance, script, trial_count: 1)
+    var batch = Batch.start(program, device.volume, device.meter.allowance, script, trial_count: 1)
     for operation in script { protocol.put_request(edit batch.unsent, operation) }
     batch.add_blocks(device.volume)
     batch.add_trial([])
@@ -42,7 +43,8 @@ pub fn run(program: Program, script: [Operation], edit device: Device) -> Transc
 
     var volume = device.volume
     (_, outcome) = batch.receive_trial(script, _ => none, edit volume)
-    device = Device.after(volume, device.allowance, outcome.steps, outcome.first_stray_block)
+    meter = Meter.after(device.meter.allowance, outcome.steps, outcome.first_stray_block)
+    device = Device { volume, meter }
     outcome.transcript
   } catch _ {
     return none

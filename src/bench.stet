@@ -117,7 +117,7 @@ fn observe<E>(
   drive: fn([Operation], edit Device) -> Transcript fails E,
 ) -> Outcome {
   transcript = drive(script, edit device)
-  Outcome { transcript, steps: device.steps, first_stray_block: device.first_stray_block }
+  Outcome.of(transcript, device.meter)
 }
 
 // One field's trials, by the number of the first.

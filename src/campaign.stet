@@ -6,6 +6,7 @@ import ./device { Device }
 import ./layout { Layout }
 import ./operations { Operation, Transcript }
 import ./pebble { Care }
+import ./pebble_trials
 import ./process { Program }
 import ./program
 import ./report
@@ -43,14 +44,17 @@ fn Driver.run(self, script: [Operation], edit device: Device) -> Transcript {
 
 // Calls `finish` once for each trial, in any order.
 fn Driver.run_trials(self, bench: Bench, trials: [Trial], finish: fn(Trial, Outcome)) {
-  (driver, left) = match self {
-    :supplied(supplied) =>
-      (Driver.plain(supplied), batch.run_trials(supplied, bench, trials, finish))
-    :demo(_) | :plain(_) => (copy self, copy trials)
+  (supplied, left) = match self {
+    :demo(care) => return pebble_trials.run(care, bench, trials, finish)
+    :supplied(supplied) => (copy supplied, batch.run_trials(supplied, bench, trials, finish))
+    :plain(supplied) => (copy supplied, copy trials)
   }
 
   for trial in left {
-    finish(trial, bench.run(trial, (script, edit device) => driver.run(script, edit device)))
+    finish(
+      trial,
+      bench.run(trial, (script, edit device) => run_plainly(supplied, script, edit device)),
+    )
   }
 }
 

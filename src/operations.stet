@@ -1,5 +1,5 @@
 // What a driver is asked to do, and what it answers.
-import ./device { Stop }
+import ./meter { Stop }
 
 // A path starts with a slash, and the root folder is "/".
 pub type Operation =

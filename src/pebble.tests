@@ -7,7 +7,7 @@ fn replies_to(script: [Operation]) -> List<Reply> {
   var whole: List<Operation> = [:format, :mount]
   whole.extend(script)
   transcript = run(each(Care.all), whole, edit device)
-  expect transcript.stop is none and device.first_stray_block is none
+  expect transcript.stop is none and device.meter.first_stray_block is none
   copy transcript.replies[2..]
 }
 

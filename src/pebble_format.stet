@@ -30,9 +30,9 @@ pub const folder_kind = 2
 const magic = 0x4c424550  // "PEBL"
 const version = 1
 
-pub fn seal(take bytes: List<u8>) -> List<u8> {
-  bytes.put_le32(crc.crc32(0, bytes))
-  bytes
+pub fn seal(edit bytes: [u8]) {
+  end = bytes.size - 4
+  bytes.store_le32(end, crc.crc32(0, bytes[..end]))
 }
 
 pub fn unseal(sealed: [u8]) -> [u8] {
@@ -59,7 +59,9 @@ pub fn Superblock.encode(self) -> List<u8> {
   bytes.put_le32(magic)
   for n in [version, @block_count, @inode_count, @bitmap, @inode_table, @root] { bytes.put_le16(n) }
   bytes.extend("SN-2027-0001")
-  seal(bytes)
+  bytes.grow_to(superblock_size, 0)
+  seal(edit bytes)
+  bytes
 }
 
 pub fn Superblock.decode(sealed: [u8]) -> Superblock {
@@ -88,16 +90,16 @@ pub data Inode {
 const kind_mask = 0xf
 const read_only_flag = 0x10
 
-pub fn Inode.encode(self) -> List<u8> {
-  var bytes = List<u8>()
-  bytes.put_le16(if @is_read_only { @kind | read_only_flag } else { @kind })
-  bytes.put_le16(@block_count)
-  bytes.put_le32(@size)
-  for block in @direct { bytes.put_le16(block) }
-  bytes.put_le16(@indirect)
-  bytes.put_le16(0)
-  bytes.put_le32(@revision)
-  seal(bytes)
+pub fn Inode.encode(self) -> [u8; inode_size] {
+  var bytes = [u8(0); inode_size]
+  bytes.store_le16(0, if @is_read_only { @kind | read_only_flag } else { @kind })
+  bytes.store_le16(2, @block_count)
+  bytes.store_le32(4, @size)
+  for i, block in @direct { bytes.store_le16(8 + 2 * i, block) }
+  bytes.store_le16(20, @indirect)
+  bytes.store_le32(24, @revision)
+  seal(edit bytes)
+  bytes
 }
 
 pub fn Inode.decode(sealed: [u8]) -> Inode {

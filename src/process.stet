@@ -2,7 +2,7 @@
 import exec
 import net
 import tasks
-import ./device { Stop }
+import ./meter { Stop }
 
 // `patience` is how long the driver may take to send its next message.
 pub data Program { command: Command, patience: Duration, shows_errors: Bool }

@@ -1,5 +1,6 @@
 // The messages between the command and a driver program, which DRIVERS.md describes.
-import ./device { Device, Stop }
+import ./device { Device }
+import ./meter { Stop }
 import ./operations { ErrorKind, Name, Operation, Reply }
 import ./volume { Geometry }
 
@@ -107,7 +108,9 @@ pub fn handle(
   edit device: Device,
 ) -> Next {
   // Every message but the reply costs a step, so no driver can keep talking forever.
-  claim if succeeds { result is :finish(_) or device.steps > (old device).steps }
+  claim if succeeds {
+    result is :finish(_) or device.meter.steps > (old device).meter.steps
+  }
 
   match header.tag {
     'r' => {
@@ -116,7 +119,7 @@ pub fn handle(
     }
     'w' => :send(message(if device.write(header.number, payload) { 'B' } else { 'N' }))
     's' if header.number > 0 => {
-      device.spend(header.number)
+      device.meter.spend(header.number)
       :listen
     }
     'k' => :finish(successful_reply(operation, payload))

@@ -1,4 +1,5 @@
 // Grades a driver's replies, and classes a trial by its symptoms.
+import ./meter { Meter }
 import ./operations { ErrorKind, Name, Reply, Transcript, split_path }
 import ./workload { Check }
 
@@ -18,6 +19,10 @@ pub table Symptom | is_harm: Bool | title: Str {
 pub fn is_harmful(symptoms: [Symptom]) -> Bool { symptoms.any(symptom => symptom.is_harm) }
 
 pub data Outcome { transcript: Transcript, steps: Size, first_stray_block: Int? }
+
+pub fn Outcome.of(take transcript: Transcript, meter: Meter) -> Outcome {
+  Outcome { transcript, steps: meter.steps, first_stray_block: meter.first_stray_block }
+}
 
 // `excused` isn't the expected answer, but a change that reported an error could have left it.
 pub type Grade = right | excused | wrong | error(ErrorKind)

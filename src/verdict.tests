@@ -1,4 +1,4 @@
-import ./device { Stop }
+import ./meter { Stop }
 import ./samples { Recipe }
 
 fn example_checks() -> List<Check> {

@@ -17,7 +17,11 @@ for driver in trusting careful; do
   expect_exit 1 env STET_CORES=4 "$PROGRAM" run --demo $driver --list
   cmp alone out
   [ "$(wc -l < out)" -gt 7000 ]
+  cat out >> listings
 
   # Both drivers verify every checksum.
   expect_exit 0 "$PROGRAM" run --demo $driver --checksums stale
 done
+
+# This is what the drivers gave when they copied every block that they read, and skipped nothing.
+[ "$(cksum < listings)" = '1577089255 860411' ]

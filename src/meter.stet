@@ -1,0 +1,49 @@
+// Counts a driver's steps, and notes accesses beyond the last block.
+import ./volume { BlockCount }
+
+// Why a driver didn't finish its operations.
+pub type Stop =
+  | overrun      // It went past its step allowance.
+  | hang         // It neither answered nor took a step in time.
+  | crash(Text)  // It died or broke the protocol, as the text says.
+
+pub type Meter {
+  pub readonly allowance: Size,
+  pub readonly steps: Size = 0,
+  pub readonly first_stray_block: Int? = none,
+}
+  // No driver gets more steps than it was allowed.
+  claim @steps <= @allowance
+  claim every method { @allowance == old @allowance }
+
+pub fn Meter.new(allowance: Size) -> Meter { Meter { allowance } }
+
+// The meter as a run that counted its own steps has left it.
+pub fn Meter.after(allowance: Size, steps: Size, first_stray_block: Int?) -> Meter {
+  require steps <= allowance
+
+  Meter { allowance, steps, first_stray_block }
+}
+
+pub fn Meter.spend(edit self, steps: Size) {
+  claim if old @steps + steps > @allowance { fails :overrun } else { succeeds }
+  claim @steps == min(old @steps + steps, @allowance)
+
+  if steps > @allowance - @steps {
+    @steps = @allowance
+    fail Stop.overrun
+  }
+
+  @steps += steps
+}
+
+// Charges a step for an access, and returns whether the block exists.
+pub fn Meter.access(edit self, number: Int, block_count: BlockCount) -> Bool {
+  claim if old @steps < @allowance { succeeds and @steps == old @steps + 1 } else { fails :overrun }
+  claim if succeeds { result == (0 <= number < block_count) }
+
+  @spend(1)
+  exists = 0 <= number < block_count
+  if not exists and @first_stray_block is none { @first_stray_block = number }
+  exists
+}
