@@ -9,24 +9,58 @@ import ./volume { Volume }
 const disk_size = block_size * block_count
 
 // Every structure starts at a multiple of this, so no two share a unit.
-pub const unit_size = 32
+const unit_size = 32
 const units_per_word = 64
 const word_count = disk_size / unit_size / units_per_word
 
 // A set of the disk's units.
-pub data Units { words: [u64; word_count] = [0; word_count] }
+data Units { words: [u64; word_count] = [0; word_count] }
 
-// The bytes have to be in one block, whose units are all in one word.
-pub fn Units.add(edit self, at: Size, size: Size) {
+// The units that hold these bytes, which have to be in one block and so in one word.
+fn word_and_bits(at: Size, size: Size) -> (Size, u64) {
   first = at / unit_size
   count = (at + size).ceil_div(unit_size) - first
-  @words[first / units_per_word] |= ((u64(1) << count) - 1) << (first % units_per_word)
+  (first / units_per_word, ((u64(1) << count) - 1) << (first % units_per_word))
 }
+
+fn Units.add(edit self, at: Size, size: Size) {
+  (word, bits) = word_and_bits(at, size)
+  @words[word] |= bits
+}
+
+fn Units.has(self, unit: Size) -> Bool {
+  ((@words[unit / units_per_word] >> (unit % units_per_word)) & 1) == 1
+}
+
+fn Units.set(edit self, unit: Size, is_member: Bool) {
+  bit = u64(1) << (unit % units_per_word)
+  edit word = @words[unit / units_per_word]
+  word = if is_member { word | bit } else { word & ~bit }
+}
+
+fn Units.add_all(edit self, other: Units) {
+  for i in 0..word_count { @words[i] |= other.words[i] }
+}
+
+simd fn Units.meets(self, other: Units) -> Bool {
+  var common: u64 = 0
+  for i in 0..word_count { common |= @words[i] & other.words[i] }
+  common != 0
+}
+
+// Whole units, as an operation left them.
+type Written { at: Size, bytes: List<u8> }
+
+// What an operation of the clean run did. It depended only on the `touched` units.
+pub type Effect { steps: Size, touched: Units, written: Units, runs: List<Written> }
 
 pub type Disk {
   pub readonly meter: Meter,
   pub readonly bytes: List<u8>,
-  changed: Units = Units {},  // Where it may differ from the volume that it was made from.
+  changed: Units = Units {},    // Where it may differ from the volume that it was made from.
+  differing: Units = Units {},  // Where it may differ from the clean run's disk at this point.
+  touched: Units = Units {},    // What this operation has read or written.
+  written: Units = Units {},
 } where bytes.size == disk_size
 
 pub fn Disk.new(volume: Volume, meter: Meter) -> Disk {
@@ -37,6 +71,7 @@ pub fn Disk.new(volume: Volume, meter: Meter) -> Disk {
 pub fn Disk.read(edit self, block: Int, offset: Size, size: Size) -> edit [u8]
     fails ErrorKind | Stop {
   at = @access(block) + offset
+  @touched.add(at, size)
   @bytes[at..at + size]
 }
 
@@ -46,6 +81,8 @@ pub fn Disk.change(edit self, block: Int, offset: Size, size: Size) -> edit [u8]
   _ = @access(block)
   at = @access(block) + offset
   @changed.add(at, size)
+  @touched.add(at, size)
+  @written.add(at, size)
   @bytes[at..at + size]
 }
 
@@ -80,5 +117,51 @@ pub fn Disk.start_trial(edit self, clean: [u8], patches: [Patch], allowance: Siz
     at = patch.block * block_size + patch.offset
     @bytes[at..at + patch.bytes.size].copy_from(patch.bytes)
     @changed.add(at, patch.bytes.size)
+  }
+
+  @differing = @changed
+}
+
+pub fn Disk.start_operation(edit self) {
+  @touched = Units {}
+  @written = Units {}
+}
+
+pub fn Disk.effect(self, steps: Size) -> Effect {
+  var runs = List<Written>()
+  for position, word in @written.words {
+    if word == 0 { continue }
+    for unit in position * units_per_word..(position + 1) * units_per_word {
+      if not @written.has(unit) { continue }
+      if unit == 0 or not @written.has(unit - 1) {
+        runs.push(Written { at: unit * unit_size, bytes: [] })
+      }
+
+      runs[runs.size - 1].bytes.extend(@bytes.chunk(unit, unit_size))
+    }
+  }
+
+  Effect { steps, touched: @touched, written: @written, runs }
+}
+
+pub fn Disk.can_repeat(self, clean: Effect) -> Bool { not @differing.meets(clean.touched) }
+
+pub fn Disk.repeat(edit self, clean: Effect) {
+  claim if succeeds { @meter.steps == old @meter.steps + clean.steps }
+
+  @meter.spend(clean.steps)
+  if clean.runs.is_empty() { return }
+  for run in clean.runs { @bytes[run.at..run.at + run.bytes.size].copy_from(run.bytes) }
+  @changed.add_all(clean.written)
+}
+
+// Notes where this operation, or the clean run's, has made the two disks differ or agree.
+pub fn Disk.compare_with(edit self, clean: Effect) {
+  @differing.add_all(@written)
+  for run in clean.runs {
+    for offset in 0..run.bytes.size by unit_size {
+      unit = (run.at + offset) / unit_size
+      @differing.set(unit, @bytes.chunk(unit, unit_size) != run.bytes[offset..offset + unit_size])
+    }
   }
 }

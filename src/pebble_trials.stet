@@ -1,18 +1,55 @@
-// Runs many trials of a sample driver on one disk.
+// Runs many trials of a sample driver on one disk. An operation that would meet nothing that
+// differs from the clean run does what it did there, so it's repeated from a recording.
 import ./bench { Bench, Trial }
 import ./meter { Meter }
-import ./operations
-import ./pebble { Care }
-import ./pebble_disk { Disk }
+import ./operations { Operation, Reply }
+import ./pebble { Care, Driver }
+import ./pebble_disk { Disk, Effect }
 import ./verdict { Outcome }
+
+// One operation of the clean run.
+type Recording { before: Driver, after: Driver, effect: Effect }
 
 pub fn run(care: Care, bench: Bench, trials: [Trial], finish: fn(Trial, Outcome)) {
   var disk = Disk.new(bench.clean, Meter.new(bench.allowance))
   clean = copy disk.bytes
+  recordings = record_clean_run(care, bench.script, edit disk)
   for trial in trials {
     disk.start_trial(clean, bench.patches(trial), bench.allowance)
-    var driver = pebble.Driver.new(care)
-    transcript = operations.record(bench.script, operation => driver.perform(edit disk, operation))
+    var driver = Driver.new(care), next = 0
+    transcript = operations.record(bench.script, operation => {
+      next += 1
+      repeat_or_perform(edit driver, edit disk, operation, recordings[next - 1])
+    })
+
     finish(trial, Outcome.of(transcript, disk.meter))
   }
+}
+
+fn record_clean_run(care: Care, script: [Operation], edit disk: Disk) -> List<Recording> {
+  var driver = Driver.new(care)
+  script.map(operation => {
+    (before, steps_before) = (copy driver, disk.meter.steps)
+    disk.start_operation()
+    _ = driver.perform(edit disk, operation) catch _ { panic("a bench's clean run finishes") }
+    Recording { before, after: driver, effect: disk.effect(disk.meter.steps - steps_before) }
+  })
+}
+
+fn repeat_or_perform(
+  edit driver: Driver,
+  edit disk: Disk,
+  operation: Operation,
+  clean: Recording,
+) -> Reply {
+  if driver == clean.before and disk.can_repeat(clean.effect) {
+    disk.repeat(clean.effect)
+    driver = clean.after
+    return :as_expected
+  }
+
+  disk.start_operation()
+  reply = driver.perform(edit disk, operation)
+  disk.compare_with(clean.effect)
+  reply
 }
