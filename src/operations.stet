@@ -88,6 +88,7 @@ pub fn record(operations: [Operation], perform: fn(Operation) -> Reply fails Sto
   claim if result.stop is not none { result.replies.size < operations.size }
 
   var replies = List<Reply>()
+  replies.reserve_exact(operations.size)
   for operation in operations {
     reply = perform(operation) catch stop { return Transcript { replies, stop } }
     is_refused = operation is :mount and reply is :error(_)

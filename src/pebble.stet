@@ -2,7 +2,7 @@
 import ./device { Device }
 import ./operations { ErrorKind, Name, Operation, Reply, Transcript }
 import ./pebble_disk { Disk }
-import ./pebble_format as format { Inode, Superblock, payload_size, seal, unseal }
+import ./pebble_format as format { Inode, Superblock, payload_size }
 
 pub const layout_text: Str = embed "../layouts/pebble.layout"
 
@@ -61,7 +61,7 @@ fn Mount.check(self, is_sound: Bool) {
 }
 
 fn Mount.format(self, edit disk: Disk) {
-  disk.change(0, 0, format.superblock_size).copy_from(@superblock.encode())
+  disk.change(0, 0, format.superblock_size, (edit body) => body.copy_from(@superblock.encode()))
   var bits: Bitmap = [0; format.block_count / 8]
   for block in 0..@superblock.first_free_block() { bits[block / 8] |= bit_for(block) }
   @write_bitmap(edit disk, bits)
@@ -88,14 +88,12 @@ type Bitmap = [u8; format.block_count / 8]
 
 fn Mount.read_bitmap(self, edit disk: Disk) -> Bitmap {
   var bits: Bitmap = [0; format.block_count / 8]
-  bits.copy_from(unseal(disk.read(@superblock.bitmap, 0, format.bitmap_size)))
+  bits.copy_from(disk.read(@superblock.bitmap, 0, format.bitmap_size))
   bits
 }
 
 fn Mount.write_bitmap(self, edit disk: Disk, bits: Bitmap) {
-  edit sealed = disk.change(@superblock.bitmap, 0, format.bitmap_size)
-  sealed[..bits.size].copy_from(bits)
-  seal(edit sealed)
+  disk.change(@superblock.bitmap, 0, format.bitmap_size, (edit body) => body.copy_from(bits))
 }
 
 fn Mount.allocate_block(self, edit disk: Disk) -> u16 {
@@ -146,12 +144,12 @@ fn Mount.load(self, edit disk: Disk, number: u16) -> Node {
 
 fn Mount.save(self, edit disk: Disk, node: Node) {
   (block, offset) = @inode_place(node.number)
-  disk.change(block, offset, format.inode_size).copy_from(node.inode.encode())
+  disk.change(block, offset, format.inode_size, (edit body) => body.copy_from(node.inode.encode()))
 }
 
 fn Mount.read_payload(self, edit disk: Disk, block: Tagged) -> [u8; payload_size] {
   @check(@superblock.first_free_block() <= block.number < @superblock.block_count)
-  body = unseal(disk.read(block.number, 0, format.block_size))
+  body = disk.read(block.number, 0, format.block_size)
   @check(body.load_le16(payload_size) == block.owner)
   @check(body.load_le16(payload_size + 2) == block.position)
   var payload = [u8(0); payload_size]
@@ -159,24 +157,26 @@ fn Mount.read_payload(self, edit disk: Disk, block: Tagged) -> [u8; payload_size
   payload
 }
 
-fn tag_and_seal(edit contents: [u8], block: Tagged) {
-  contents.store_le16(payload_size, block.owner)
-  contents.store_le16(payload_size + 2, block.position)
-  seal(edit contents)
+fn write_payload(edit disk: Disk, block: Tagged, change: fn(edit [u8])) {
+  disk.change(block.number, 0, format.block_size, (edit body) => {
+    change(edit body[..payload_size])
+    body.store_le16(payload_size, block.owner)
+    body.store_le16(payload_size + 2, block.position)
+  })
 }
 
 fn Mount.patch_payload(self, edit disk: Disk, block: Tagged, offset: Size, bytes: [u8]) {
   _ = @read_payload(edit disk, block)
-  edit contents = disk.change(block.number, 0, format.block_size)
-  contents[offset..offset + bytes.size].copy_from(bytes)
-  tag_and_seal(edit contents, block)
+  write_payload(
+    edit disk,
+    block,
+    (edit payload) => payload[offset..offset + bytes.size].copy_from(bytes),
+  )
 }
 
 fn Mount.new_block(self, edit disk: Disk, owner: u16, position: u16) -> Tagged {
   block = Tagged { number: @allocate_block(edit disk), owner, position }
-  edit contents = disk.change(block.number, 0, format.block_size)
-  contents.fill(0)
-  tag_and_seal(edit contents, block)
+  write_payload(edit disk, block, (edit payload) => payload.fill(0))
   block
 }
 
@@ -191,7 +191,7 @@ fn Mount.for_each_slot(self, edit disk: Disk, folder: Node, visit: fn(Slot, [u8]
     for offset in 0..format.next_offset by format.entry_size {
       name_size = payload[offset + 2]
       padded_name = payload[offset + 3..offset + format.entry_size]
-      if @care is :careful { @check(padded_name.find_or_end(0) == name_size) }
+      if @care is :careful { @check(format.name_size_in(padded_name) == name_size) }
       visit(
         Slot { block, offset, inode: payload.load_le16(offset) },
         padded_name.first_items(name_size),
@@ -229,7 +229,8 @@ fn Mount.list(self, edit disk: Disk, path: Str) -> List<Name> {
   folder = @look_up(edit disk, path)
   var names = List<Name>()
   _ = @for_each_slot(edit disk, folder, (slot, name) => {
-    if slot.inode != 0 { names.push(name) }
+    // A chain with more slots than the disk has room for is circular, and never gets to answer.
+    if slot.inode != 0 and names.size < format.max_slots { names.push(name) }
   })
 
   names

@@ -3,7 +3,7 @@ import ./block { Block }
 import ./damage { Patch }
 import ./meter { Meter, Stop }
 import ./operations { ErrorKind }
-import ./pebble_format { block_count, block_size }
+import ./pebble_format { block_count, block_size, is_sealed, seal }
 import ./volume { Volume }
 
 const disk_size = block_size * block_count
@@ -48,6 +48,37 @@ simd fn Units.meets(self, other: Units) -> Bool {
   common != 0
 }
 
+// The structures whose checksums are known to be right: those of one unit, and whole blocks. A
+// block is only known while all of its units are.
+data Sound { small: Units = Units {}, blocks: Units = Units {} }
+
+fn Sound.has(self, at: Size, size: Size) -> Bool {
+  (word, bits) = word_and_bits(at, size)
+  match size {
+    pebble_disk.unit_size => (@small.words[word] & bits) == bits
+    pebble_format.block_size => (@blocks.words[word] & bits) == bits
+    else => false
+  }
+}
+
+fn Sound.add(edit self, at: Size, size: Size) {
+  if size == unit_size { @small.add(at, size) }
+  if size == block_size { @blocks.add(at, size) }
+}
+
+fn Sound.forget(edit self, at: Size, size: Size) {
+  (word, bits) = word_and_bits(at, size)
+  @small.words[word] &= ~bits
+  @blocks.words[word] &= ~bits
+}
+
+fn Sound.forget_all(edit self, units: Units) {
+  for i in 0..word_count {
+    @small.words[i] &= ~units.words[i]
+    @blocks.words[i] &= ~units.words[i]
+  }
+}
+
 // Whole units, as an operation left them.
 type Written { at: Size, bytes: List<u8> }
 
@@ -61,29 +92,39 @@ pub type Disk {
   differing: Units = Units {},  // Where it may differ from the clean run's disk at this point.
   touched: Units = Units {},    // What this operation has read or written.
   written: Units = Units {},
+  sound: Sound = Sound {},
 } where bytes.size == disk_size
 
 pub fn Disk.new(volume: Volume, meter: Meter) -> Disk {
   Disk { meter, bytes: volume.bytes(0, disk_size) }
 }
 
-// Reads a block, and returns part of it. That's not to be changed.
+// Reads a block, and returns the structure at this place in it, without its checksum. That's not to
+// be changed.
 pub fn Disk.read(edit self, block: Int, offset: Size, size: Size) -> edit [u8]
     fails ErrorKind | Stop {
   at = @access(block) + offset
   @touched.add(at, size)
-  @bytes[at..at + size]
+  if not @sound.has(at, size) {
+    if not is_sealed(@bytes[at..at + size]) { fail ErrorKind.damaged }
+    @sound.add(at, size)
+  }
+
+  @bytes[at..at + size - 4]
 }
 
-// Reads a block and writes it back, with whatever the caller does to this part of it.
-pub fn Disk.change(edit self, block: Int, offset: Size, size: Size) -> edit [u8]
-    fails ErrorKind | Stop {
+// Reads a block and writes it back, with a change to the structure at this place, which is sealed.
+pub fn Disk.change(edit self, block: Int, offset: Size, size: Size, change: fn(edit [u8])) {
   _ = @access(block)
   at = @access(block) + offset
+  change(edit @bytes[at..at + size - 4])
+  seal(edit @bytes[at..at + size])
+
   @changed.add(at, size)
   @touched.add(at, size)
   @written.add(at, size)
-  @bytes[at..at + size]
+  @sound.forget(at, size)
+  @sound.add(at, size)
 }
 
 // Returns the block's address.
@@ -111,6 +152,7 @@ pub fn Disk.start_trial(edit self, clean: [u8], patches: [Patch], allowance: Siz
     }
   }
 
+  @sound.forget_all(@changed)
   @meter = Meter.new(allowance)
   @changed = Units {}
   for patch in patches {
@@ -120,6 +162,7 @@ pub fn Disk.start_trial(edit self, clean: [u8], patches: [Patch], allowance: Siz
   }
 
   @differing = @changed
+  @sound.forget_all(@changed)
 }
 
 pub fn Disk.start_operation(edit self) {
@@ -153,6 +196,7 @@ pub fn Disk.repeat(edit self, clean: Effect) {
   if clean.runs.is_empty() { return }
   for run in clean.runs { @bytes[run.at..run.at + run.bytes.size].copy_from(run.bytes) }
   @changed.add_all(clean.written)
+  @sound.forget_all(clean.written)
 }
 
 // Notes where this operation, or the clean run's, has made the two disks differ or agree.

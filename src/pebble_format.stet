@@ -23,6 +23,7 @@ pub const indirect_position = 0xffff
 pub const entry_size = 16
 pub const max_name_size = 13
 pub const next_offset = 15 * entry_size
+pub const max_slots = 15 * block_count
 
 pub const file_kind = 1
 pub const folder_kind = 2
@@ -35,11 +36,28 @@ pub fn seal(edit bytes: [u8]) {
   bytes.store_le32(end, crc.crc32(0, bytes[..end]))
 }
 
-pub fn unseal(sealed: [u8]) -> [u8] {
-  body = sealed[..sealed.size - 4]
-  if crc.crc32(0, body) != sealed.load_le32(body.size) { fail ErrorKind.damaged }
-  body
+pub fn is_sealed(bytes: [u8]) -> Bool {
+  end = bytes.size - 4
+  crc.crc32(0, bytes[..end]) == bytes.load_le32(end)
 }
+
+// The bytes before the first 0, which it looks for in two overlapping words.
+pub fn name_size_in(padded: [u8]) -> Size {
+  require padded.size == max_name_size
+
+  head = zero_free_bytes(padded.load_le64(0))
+  if head < 8 {
+    head
+  } else {
+    max_name_size - 8 + zero_free_bytes(padded.load_le64(max_name_size - 8))
+  }
+}
+
+fn zero_free_bytes(word: u64) -> Size {
+  ((word -% 0x0101_0101_0101_0101) & ~word & 0x8080_8080_8080_8080).trailing_zeros() / 8
+}
+
+// Structures are encoded and decoded without their checksums.
 
 // The defaults describe a new volume.
 pub data Superblock {
@@ -59,13 +77,10 @@ pub fn Superblock.encode(self) -> List<u8> {
   bytes.put_le32(magic)
   for n in [version, @block_count, @inode_count, @bitmap, @inode_table, @root] { bytes.put_le16(n) }
   bytes.extend("SN-2027-0001")
-  bytes.grow_to(superblock_size, 0)
-  seal(edit bytes)
   bytes
 }
 
-pub fn Superblock.decode(sealed: [u8]) -> Superblock {
-  bytes = unseal(sealed)
+pub fn Superblock.decode(bytes: [u8]) -> Superblock {
   if bytes.load_le32(0) != magic or bytes.load_le16(4) != version { fail ErrorKind.damaged }
   Superblock {
     block_count: bytes.load_le16(6),
@@ -90,20 +105,18 @@ pub data Inode {
 const kind_mask = 0xf
 const read_only_flag = 0x10
 
-pub fn Inode.encode(self) -> [u8; inode_size] {
-  var bytes = [u8(0); inode_size]
+pub fn Inode.encode(self) -> [u8; inode_size - 4] {
+  var bytes = [u8(0); inode_size - 4]
   bytes.store_le16(0, if @is_read_only { @kind | read_only_flag } else { @kind })
   bytes.store_le16(2, @block_count)
   bytes.store_le32(4, @size)
   for i, block in @direct { bytes.store_le16(8 + 2 * i, block) }
   bytes.store_le16(20, @indirect)
   bytes.store_le32(24, @revision)
-  seal(edit bytes)
   bytes
 }
 
-pub fn Inode.decode(sealed: [u8]) -> Inode {
-  bytes = unseal(sealed)
+pub fn Inode.decode(bytes: [u8]) -> Inode {
   var direct = [u16(0); direct_count]
   for i in 0..direct_count { direct[i] = bytes.load_le16(8 + 2 * i) }
   Inode {
@@ -118,14 +131,21 @@ pub fn Inode.decode(sealed: [u8]) -> Inode {
 }
 
 test "a superblock reads back as it was written" (superblock: Superblock) {
-  expect superblock.encode().size == superblock_size
+  expect superblock.encode().size + 4 == superblock_size
   expect Superblock.decode(superblock.encode()) == superblock
 }
 
 test "an inode reads back as it was written, unless a byte has changed" (sample: Inode, at: u8) {
   inode = Inode { ..sample, kind: sample.kind & kind_mask }
-  var bytes = inode.encode()
-  expect Inode.decode(bytes) == inode
+  var bytes = concat([inode.encode(), [0; 4]])
+  seal(edit bytes)
+  expect is_sealed(bytes) and Inode.decode(bytes) == inode
   bytes[at % inode_size] ^= 1
-  expect Inode.decode(bytes) fails :damaged
+  expect not is_sealed(bytes)
+}
+
+test "a name ends at its first 0" (bytes: [u8; max_name_size], zero_at: u8) {
+  var padded = bytes
+  if edit padded.get(zero_at % 16) is some(byte) { byte = 0 }
+  expect name_size_in(padded) == padded.find_or_end(0)
 }

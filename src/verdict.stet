@@ -100,17 +100,24 @@ pub fn grade_all(checks: [Check], replies: [Reply]) -> List<Grade> {
     if is_plainly_wrong(checks, replies, i) { result[i] is :wrong }
   }
 
-  List.filled_by(replies.size, index => grade(checks, replies, index))
+  unsure = unsure_paths(checks, replies)
+  List.filled_by(replies.size, index => grade(checks, replies, index, unsure))
+}
+
+spec fn are_unsure(checks: [Check], replies: [Reply], paths: [Text]) -> Bool {
+  require replies.size <= checks.size
+
+  every path in paths {
+    any j in 0..replies.size {
+      replies[j] is :error(_) and checks[j].operation.changed_path() == path
+    }
+  }
 }
 
 // The paths of the changes that reported an error. Each may be done, undone or partly done.
 fn unsure_paths(checks: [Check], replies: [Reply]) -> List<Text> {
   require replies.size <= checks.size
-  claim every path in result {
-    any j in 0..replies.size {
-      replies[j] is :error(_) and checks[j].operation.changed_path() == path
-    }
-  }
+  claim are_unsure(checks, replies, result)
 
   var paths = List<Text>()
   for index, reply in replies {
@@ -122,23 +129,25 @@ fn unsure_paths(checks: [Check], replies: [Reply]) -> List<Text> {
   paths
 }
 
-fn grade(checks: [Check], replies: [Reply], index: Size) -> Grade {
+fn grade(checks: [Check], replies: [Reply], index: Size, unsure: [Text]) -> Grade {
   require index < replies.size <= checks.size
-  claim if is_plainly_wrong(checks, replies, index) { result is :wrong }
+  claim if is_plainly_wrong(checks, replies, index) and are_unsure(checks, replies, unsure) {
+    result is :wrong
+  }
 
   check = checks[index]
   reply = replies[index]
   if reply is :as_expected or is_same_answer(reply, check.expected) { return :right }
-  if check.first_asked is some(first) {
-    unsure = unsure_paths(checks, replies)
-    if is_excused(check, checks[first].expected, reply, unsure) { return :excused }
+  if check.first_asked is some(first) and is_excused(check, checks[first].expected, reply, unsure) {
+    return :excused
   }
 
   if reply is :error(kind) { :error(kind) } else { :wrong }
 }
 
 fn is_same_answer(a: Reply, b: Reply) -> Bool {
-  if a is :names(these) and b is :names(those) { these.sorted() == those.sorted() } else { a == b }
+  (:names(these), :names(those)) = (a, b) else return a == b
+  these.size == those.size and (these == those or these.sorted() == those.sorted())
 }
 
 // `earlier` was the right answer before the changes.
