@@ -287,9 +287,14 @@ static packed_block *make_own(uint32_t number, uint32_t size) {
   return batch->blocks[number] = (packed_block *)(own + 1);
 }
 
-static bool is_run(const uint8_t *bytes, uint8_t fill) {
-  uint8_t different = 0;
-  for (int i = 0; i < LEAST_GAP; i++) different |= bytes[i] ^ fill;
+/* `size` is a multiple of 8. */
+static inline __attribute__((always_inline)) bool is_run(const uint8_t *bytes, int size, uint8_t fill) {
+  uint64_t different = 0, word;
+#pragma GCC unroll 8
+  for (int i = 0; i < size; i += 8) {
+    memcpy(&word, bytes + i, 8);
+    different |= word ^ fill * 0x0101010101010101u;
+  }
   return different == 0;
 }
 
@@ -297,9 +302,11 @@ static bool is_run(const uint8_t *bytes, uint8_t fill) {
 static void pack(uint32_t number, const uint8_t *contents) {
   uint32_t size = batch->block_size, from = size / 2, to = size / 2;
   uint8_t fill = contents[size / 2];
-  while (from >= LEAST_GAP && is_run(contents + from - LEAST_GAP, fill)) from -= LEAST_GAP;
-  while (size - to >= LEAST_GAP && is_run(contents + to, fill)) to += LEAST_GAP;
-  if (from == to) from = to = size;
+  while (from >= 64 && is_run(contents + from - 64, 64, fill)) from -= 64;
+  while (size - to >= 64 && is_run(contents + to, 64, fill)) to += 64;
+  while (from >= 8 && is_run(contents + from - 8, 8, fill)) from -= 8;
+  while (size - to >= 8 && is_run(contents + to, 8, fill)) to += 8;
+  if (to - from < LEAST_GAP) from = to = size;
 
   packed_block *block = make_own(number, size - (to - from));
   *block = (packed_block){from, to - from, fill};

@@ -36,7 +36,11 @@ data Unusable {}
 pub fn run(program: Program, script: [Operation], edit device: Device) -> Transcript? {
   {
     var batch = Batch.start(program, device.volume, device.meter.allowance, script, trial_count: 1)
-    for operation in script { protocol.put_request(edit batch.unsent, operation) }
+    for operation in script {
+      protocol.put_request(edit batch.unsent, operation)
+      batch.send_if_full()
+    }
+
     batch.add_blocks(device.volume)
     batch.add_trial([])
     batch.begin()
@@ -180,6 +184,7 @@ fn Batch.receive_trial(
   edit volume: Volume,
 ) -> (Size, Outcome) {
   var replies = List<Reply>()
+  replies.reserve_exact(script.size)
   loop {
     header = Header.decode(@driver.receive(protocol.header_size))
     number = Int(header.number)

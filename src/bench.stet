@@ -65,9 +65,9 @@ pub fn Bench.new<E>(
 ) -> Bench {
   recipe = sample.recipe(layout.geometry.block_size)
   ample = max(allowance else 0, clean_allowance(layout))
-  clean = build_volume(Device.new(Volume.new(layout.geometry), ample), recipe.setup, drive)
-
   checks = workload.checks_for(recipe)
+  clean = build_volume(Device.new(Volume.new(layout.geometry), ample), take recipe.setup, drive)
+
   script = checks.map(check => check.operation)
   var device = Device.new(clean, allowance else ample)
   baseline = observe(script, edit device, drive)
@@ -93,14 +93,16 @@ pub fn Bench.new<E>(
 
 fn build_volume<E>(
   take device: Device,
-  setup: [Operation],
+  take setup: List<Operation>,
   drive: fn([Operation], edit Device) -> Transcript fails E,
 ) -> Volume {
   var script: List<Operation> = [:format, :mount]
-  script.extend(setup)
+  script.append(setup)
   script.push(:unmount)
   outcome = observe(script, edit device, drive)
-  expect_flawless(script.map(operation => Check { operation, expected: :done }), outcome)
+  var checks = List<Check>()
+  for operation in take script { checks.push(Check { operation, expected: :done }) }
+  expect_flawless(checks, outcome)
 
   var clean = device.volume
   clean.share_blocks()

@@ -9,7 +9,7 @@ pub data Program { command: Command, patience: Duration, shows_errors: Bool }
 
 pub data NotStarted { reason: Text }
 
-pub const chunk_size = 1 << 16
+pub const chunk_size = 1 << 15
 
 pub type Process {
   child: exec.Child,

@@ -60,7 +60,11 @@ fn put_with_path(edit out: List<u8>, tag: u8, path: Str, number: Size = 0, conte
 // Writes a reply as a driver would.
 pub fn put_reply(edit out: List<u8>, reply: Reply) {
   if reply is :error(kind) { return put_header(edit out, 'e', Int(kind) + 1) }
-  payload = payload_of(reply)
+  if reply is :contents(bytes) { return put_success(edit out, bytes) }
+  put_success(edit out, payload_of(reply))
+}
+
+fn put_success(edit out: List<u8>, payload: [u8]) {
   put_header(edit out, 'k', 0, payload.size)
   out.extend(payload)
 }

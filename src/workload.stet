@@ -19,23 +19,31 @@ pub fn checks_for(recipe: Recipe) -> List<Check> {
     checks.push(Check { operation, expected: after.answer(operation), first_asked: index })
   }
 
-  checks + [Check { operation: :unmount, expected: :done }]
+  checks.push(Check { operation: :unmount, expected: :done })
+  checks
 }
 
 // Asks about every path that's in either tree.
 fn survey(before: Tree, after: Tree) -> List<Operation> {
-  var entries = copy before.entries, questions: List<Operation> = [:mount]
-  for path, entry in after.entries { entries[path] = entry }
-  for path, entry in entries {
-    match entry {
-      :folder => questions.push(:list(path))
+  var questions: List<Operation> = [:mount]
+  for path, entry in before.entries {
+    ask_about(path, after.entries.get(path) else entry, edit questions)
+  }
 
-      // The limit is past the file's end, so that extra bytes show.
-      :file(contents) => questions.extend([:size(path), :read(path, 2 * contents.size + 1)])
-    }
+  for path, entry in after.entries {
+    if not before.entries.has(path) { ask_about(path, entry, edit questions) }
   }
 
   questions
+}
+
+fn ask_about(path: Str, entry: Entry, edit questions: List<Operation>) {
+  match entry {
+    :folder => questions.push(:list(path))
+
+    // The limit is past the file's end, so that extra bytes show.
+    :file(contents) => questions.extend([:size(path), :read(path, 2 * contents.size + 1)])
+  }
 }
 
 type Entry = folder | file(List<u8>)
