@@ -12,19 +12,32 @@ const least_gap = 64
 
 // The gap is the run through the middle, which the longest one is if it's over half the block.
 pub fn Block.of(take bytes: List<u8>) -> Block {
-  tested claim result.bytes() == old bytes
+  claim result.size() == old bytes.size
+  claim every at in 0..old bytes.size { result.byte(at) == (old bytes)[at] }
 
   middle = bytes.size / 2
   if bytes.size < least_gap { return Block { kept: bytes } }
   from = middle - bytes[..middle].common_suffix(bytes[1..middle + 1]).size
   to = middle + 1 + bytes[middle..].common_prefix(bytes[middle + 1..]).size
   if to - from < least_gap { return Block { kept: bytes } }
+
+  prove every at in from..to - 1 { bytes[at] == bytes[at + 1] }
+  proof equal_neighbors_make_a_run(bytes, from, to)
   Block {
     kept: concat([bytes[..from], bytes[to..]]),
     gap_at: from,
     gap_size: to - from,
     fill: bytes[middle],
   }
+}
+
+proof fn equal_neighbors_make_a_run(bytes: [u8], from: Int, to: Int) {
+  require 0 <= from < to <= bytes.size
+  require every at in from..to - 1 { bytes[at] == bytes[at + 1] }
+  claim every at in from..to { bytes[at] == bytes[from] }
+  decreases to - from
+
+  if to - from > 1 { equal_neighbors_make_a_run(bytes, from, to - 1) }
 }
 
 pub fn Block.size(self) -> Int { @kept.size + @gap_size }

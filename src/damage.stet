@@ -26,7 +26,7 @@ pub fn plant_and_correct(clean: Volume, map: VolumeMap, field: Place, value: [u8
   require value.size == field.size
 
   // The same holds as for `plant`, apart from the bytes of checksums outside the field.
-  tested claim every at: Size {
+  claim every at: Size {
     if field.has(at) or not map.checksums.any(checksum => checksum.place.has(at)) {
       result.volume.byte(at) == field.byte_after_write(at, clean.byte(at), value)
     }

@@ -242,6 +242,10 @@ fn Plan.guess_numbers(
 }
 
 fn add_byte_faults(target: Target, map: VolumeMap, clean: Volume, edit faults: List<Fault>) {
+  claim every each in faults {
+    each.value(map, clean) != map.fields[target.field].place().read(clean) or (old faults).has(each)
+  }
+
   field = map.fields[target.field]
   right = field.place().read(clean)
   var reasons = target.neighbors.map(other => Reason.neighbor(other))

@@ -103,6 +103,14 @@ pub fn Disk.new(volume: Volume, meter: Meter) -> Disk {
 // be changed.
 pub fn Disk.read(edit self, block: Int, offset: Size, size: Size) -> edit [u8]
     fails ErrorKind | Stop {
+  at = @verify(block, offset, size)
+  @bytes[at..at + size - 4]
+}
+
+// Returns the structure's address.
+fn Disk.verify(edit self, block: Int, offset: Size, size: Size) -> Size {
+  claim if succeeds { @meter.steps == old @meter.steps + 1 }
+
   at = @access(block) + offset
   @touched.add(at, size)
   if not @sound.has(at, size) {
@@ -110,11 +118,13 @@ pub fn Disk.read(edit self, block: Int, offset: Size, size: Size) -> edit [u8]
     @sound.add(at, size)
   }
 
-  @bytes[at..at + size - 4]
+  at
 }
 
 // Reads a block and writes it back, with a change to the structure at this place, which is sealed.
 pub fn Disk.change(edit self, block: Int, offset: Size, size: Size, change: fn(edit [u8])) {
+  claim if succeeds { @meter.steps == old @meter.steps + 2 }
+
   _ = @access(block)
   at = @access(block) + offset
   change(edit @bytes[at..at + size - 4])

@@ -58,7 +58,7 @@ pub fn Volume.byte(self, at: Size) -> u8 {
 
 pub fn Volume.set_byte(edit self, at: Size, value: u8) {
   require at < @geometry.size()
-  tested claim every other: Size {
+  claim every other: Size {
     @byte(other) == if other == at { value } else { (old self).byte(other) }
   }
 
