@@ -69,8 +69,22 @@ In C, define the functions in adapter/adapter.h and link them with adapter/adapt
 own files with `-fsanitize-coverage=trace-pc`, and every 1,024 branches count as a step. Without
 that, a loop that never touches the device is only stopped by `--timeout`.
 
+On 64-bit Linux the adapter runs trials in batches, with the device in the driver's own process, so
+rebuild a driver that has an older adapter. Each trial still gets a file system that has never run:
+
+- On x86-64 with glibc and Linux 5.11 or later, the adapter puts the program's memory back after each
+  trial. That's the fastest way, by about five times.
+- A trial that makes a system call, as printing or a large `malloc` does, or that faults, is run
+  again in a forked process. So is every trial on other systems, or under AddressSanitizer.
+- A program that starts threads or maps shared memory before `main` gets no batches. To turn them off
+  yourself, start it from a script that unsets `CORRUPT_BATCH`.
+
+Where a driver reads or writes outside its own arrays, what it hits may differ between these ways, as
+it may between two builds.
+
 In another language, speak this protocol on standard input and output. A new process is started for
-each trial, and killed after it. It mustn't keep anything outside the device.
+each trial, and killed after it. A few more are asked to format and are killed at once, to see
+whether they offer batches. A driver mustn't keep anything outside the device.
 
 Every message is a one-byte tag, a 32-bit number, a 32-bit size and that many bytes of payload.
 Numbers are little-endian, and 0 if they're unused. A path starts with `/` and ends with a 0 byte.

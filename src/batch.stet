@@ -47,6 +47,7 @@ pub fn run(program: Program, script: [Operation], edit device: Device) -> Transc
 
     var volume = device.volume
     (_, outcome) = batch.receive_trial(script, _ => none, edit volume)
+    if outcome.transcript.replies.has(:as_expected) { fail Unusable {} }  // None was given.
     meter = Meter.after(device.meter.allowance, outcome.steps, outcome.first_stray_block)
     device = Device { volume, meter }
     outcome.transcript
