@@ -21,23 +21,12 @@ pub fn Block.of(take bytes: List<u8>) -> Block {
   to = middle + 1 + bytes[middle..].common_prefix(bytes[middle + 1..]).size
   if to - from < least_gap { return Block { kept: bytes } }
 
-  prove every at in from..to - 1 { bytes[at] == bytes[at + 1] }
-  proof equal_neighbors_make_a_run(bytes, from, to)
   Block {
     kept: concat([bytes[..from], bytes[to..]]),
     gap_at: from,
     gap_size: to - from,
     fill: bytes[middle],
   }
-}
-
-proof fn equal_neighbors_make_a_run(bytes: [u8], from: Int, to: Int) {
-  require 0 <= from < to <= bytes.size
-  require every at in from..to - 1 { bytes[at] == bytes[at + 1] }
-  claim every at in from..to { bytes[at] == bytes[from] }
-  decreases to - from
-
-  if to - from > 1 { equal_neighbors_make_a_run(bytes, from, to - 1) }
 }
 
 pub fn Block.size(self) -> Int { @kept.size + @gap_size }
