@@ -109,7 +109,10 @@ static void remote_reply(fs_status status, const void *payload, uint32_t size) {
   else send_message('e', status, NULL, 0);
 }
 
-static const channel remote = {remote_read, remote_write, remote_step, remote_reply, allocate, free};
+static const channel remote = {
+  remote_read, remote_write, remote_step, remote_reply, allocate, free,
+};
+
 static const channel *current = &remote;
 
 /* What the file system calls */
@@ -288,7 +291,8 @@ static packed_block *make_own(uint32_t number, uint32_t size) {
 }
 
 /* `size` is a multiple of 8. */
-static inline __attribute__((always_inline)) bool is_run(const uint8_t *bytes, int size, uint8_t fill) {
+__attribute__((always_inline))
+static inline bool is_run(const uint8_t *bytes, int size, uint8_t fill) {
   uint64_t different = 0, word;
 #pragma GCC unroll 8
   for (int i = 0; i < size; i += 8) {
@@ -431,7 +435,9 @@ static void put_success(uint32_t index, const uint8_t *payload, uint32_t size) {
 
     enum { PIECE = 256 };
     const uint8_t *other = usual->payload;
-    while (common - from >= PIECE && memcmp(payload + from, other + from, PIECE) == 0) from += PIECE;
+    while (common - from >= PIECE && memcmp(payload + from, other + from, PIECE) == 0) {
+      from += PIECE;
+    }
     while (to <= common && to - from >= PIECE &&
            memcmp(payload + to - PIECE, other + to - PIECE, PIECE) == 0) {
       to -= PIECE;
@@ -499,8 +505,9 @@ static void run_alone(void) {
    the kernel keeps, so a trial that makes a system call is dropped before the call takes effect. So
    is one that faults. The supervisor then runs it again, in a process of its own.
 
-   Until a trial reads a damaged block, it's the same as the clean run. So a checkpoint is taken just
-   before that, and a later trial starts from there if none of its own damaged blocks had been read. */
+   Until a trial reads a damaged block, it's the same as the clean run. So a checkpoint is taken
+   just before that, and a later trial starts from there if none of its own damaged blocks had been
+   read by then. */
 
 enum { PAGE_BYTES = 4096, MAX_PAGES = 1024, MAX_RANGES = 256, SEEN_SIZE = 1 << 13 };
 enum { STACK_SIZE = 4 << 20, SIGNAL_STACK_SIZE = 1 << 17 };
@@ -669,9 +676,8 @@ static void catch_signals(rewinder *r) {
 
   /* Returning from a handler is a system call too, so the code that does it is exempt. */
   if (sigaction(SIGSEGV, NULL, &action) != 0) _exit(1);
-  if (prctl(PR_SET_SYSCALL_USER_DISPATCH, PR_SYS_DISPATCH_ON, action.sa_restorer, 16L, &r->gate) != 0) {
-    _exit(1);
-  }
+  void (*exempt)(void) = action.sa_restorer;
+  if (prctl(PR_SET_SYSCALL_USER_DISPATCH, PR_SYS_DISPATCH_ON, exempt, 16L, &r->gate) != 0) _exit(1);
 }
 
 static void protect_ranges(rewinder *r) {
@@ -679,7 +685,8 @@ static void protect_ranges(rewinder *r) {
   uint8_t *kernel_area = NULL;
 #ifdef RSEQ_SIG
   __asm__("mov %%fs:0, %0" : "=r"(kernel_area));
-  kernel_area = (uint8_t *)((uintptr_t)(kernel_area + __rseq_offset) & ~(uintptr_t)(PAGE_BYTES - 1));
+  kernel_area += __rseq_offset;
+  kernel_area -= (uintptr_t)kernel_area % PAGE_BYTES;
 #endif
 
   for (const range *each = r->ranges; each < r->ranges + r->range_count; each++) {
@@ -771,7 +778,8 @@ static void run_rewinding(void) {
     start_trial(trial);
     plant_patches(trial);
     r->is_like_clean_run = true;
-    swapcontext(&r->scheduler, can_use_checkpoint(r) ? rewind_to_checkpoint(r, trial) : rewind_to_start(r));
+    bool resumes = can_use_checkpoint(r);
+    swapcontext(&r->scheduler, resumes ? rewind_to_checkpoint(r, trial) : rewind_to_start(r));
     if (r->event == CLEAN_RUN_LEFT) {
       save_checkpoint(r);
       swapcontext(&r->scheduler, &r->checkpoint.context);
@@ -794,7 +802,7 @@ static bool is_same_progress(progress a, progress b) {
   return a.trial == b.trial && a.steps == b.steps && a.replies == b.replies;
 }
 
-/* Waits for the worker to end, and ends it if its trial neither takes a step nor replies in time. */
+/* Waits for the worker to end. It's killed if its trial makes no progress in time. */
 static ending wait_for(pid_t worker, const sigset_t *child_signal, int *detail) {
   report *report = batch->report;
   uint64_t micros = batch->settings.timeout_micros / TICKS_PER_TIMEOUT + 1;

@@ -27,7 +27,8 @@ measure() {
   start=$(date +%s%N)
   for _ in $(seq $runs); do "$program" "$@" > /dev/null || [ $? = 1 ]; done
   micros=$((($(date +%s%N) - start) / runs / 1000))
-  printf '%-9s %6d.%d ms %7d KB\n' "$name" $((micros / 1000)) $((micros % 1000 / 100)) "$(tail -1 peak)"
+  millis=$((micros / 1000)).$((micros % 1000 / 100))
+  printf '%-9s %8s ms %7d KB\n' "$name" "$millis" "$(tail -1 peak)"
 }
 
 measure flash run --driver ./flash --layout flash.layout

@@ -14,6 +14,7 @@ cc -Wall -c "$project/adapter/adapter.c"
 cc -Wall -fsanitize-coverage=trace-pc -c "$project/test/odd.c"
 cc -o odd odd.o adapter.o -lm
 without_batches odd
+ulimit -s 8192 2> /dev/null || true  # So that endless recursion ends in a crash.
 
 # Takes a habit, and what the report has to say because of it.
 compare() {
