@@ -520,8 +520,6 @@ typedef enum { TRIAL_ENDED, TRIAL_DROPPED, CLEAN_RUN_LEFT } event;
 
 typedef struct {
   page pages[MAX_PAGES];
-  range buffers[2];
-  uint8_t *buffer_copies[2];
   int buffers_in_use;
   ucontext_t context;
   progress progress;
@@ -539,7 +537,7 @@ typedef struct rewinder {
   int written_count, range_count;
 
   /* An operation's payload and contents. The heap would need system calls to grow for those. */
-  range buffers[2];
+  uint8_t *buffer_ends[2];
   int buffers_in_use;
 
   ucontext_t scheduler, start;
@@ -599,9 +597,9 @@ static void on_signal(int number, siginfo_t *details, void *context) {
 
 /* A buffer ends where its memory does, so that an overflow faults. */
 static uint8_t *allocate_buffer(uint32_t size) {
-  range *buffer = &batch->rewinder->buffers[batch->rewinder->buffers_in_use++];
-  buffer->start = buffer->end - (((size_t)size + 16) & ~(size_t)15);
-  return memset(buffer->start, 0, (size_t)(buffer->end - buffer->start));
+  uint8_t *end = batch->rewinder->buffer_ends[batch->rewinder->buffers_in_use++];
+  size_t room = ((size_t)size + 16) & ~(size_t)15;
+  return memset(end - room, 0, room);
 }
 
 static void release_buffer(void *bytes) {
@@ -658,7 +656,7 @@ static void list_ranges(rewinder *r) {
 
     /* A huge range is a sanitizer's, which has to write to it even while a fault is handled. */
     bool is_huge = (size_t)(found.end - found.start) > 16 * GIGABYTE;
-    if (is_huge || rights[2] == 'x' || r->range_count == MAX_RANGES - 1) _exit(1);
+    if (is_huge || rights[2] == 'x' || r->range_count == MAX_RANGES) _exit(1);
     r->ranges[r->range_count++] = found;
   }
   if (!feof(maps)) _exit(1);
@@ -706,19 +704,17 @@ static rewinder *start_rewinding(void) {
   batch->own_start = batch->unused;
   batch->leave_trial = leave_ended_trial;
   current = &rewinding;
-  list_ranges(r);
 
   for (int i = 0; i < 2; i++) {
-    r->buffers[i].end = (uint8_t *)reserve(12 * GIGABYTE, MAP_PRIVATE) + 12 * GIGABYTE;
-    r->checkpoint.buffer_copies[i] = r->buffers[i].end - 12 * GIGABYTE;
+    r->buffer_ends[i] = (uint8_t *)reserve(12 * GIGABYTE, MAP_PRIVATE) + 12 * GIGABYTE;
   }
 
   uint8_t *stack = reserve(STACK_SIZE, MAP_PRIVATE);
-  r->ranges[r->range_count++] = (range){stack, stack + STACK_SIZE};
   if (getcontext(&r->start) != 0) _exit(1);
   r->start.uc_stack = (stack_t){.ss_sp = stack, .ss_size = STACK_SIZE};
   makecontext(&r->start, enter_file_system, 0);
 
+  list_ranges(r);
   catch_signals(r);
   protect_ranges(r);
   return r;
@@ -734,10 +730,6 @@ static void forget_own_blocks(void) {
 static void save_checkpoint(rewinder *r) {
   checkpoint *saved = &r->checkpoint;
   for (int i = 0; i < r->written_count; i++) copy_page(&saved->pages[i], r->written[i]);
-  for (int i = 0; i < r->buffers_in_use; i++) {
-    range buffer = saved->buffers[i] = r->buffers[i];
-    memcpy(saved->buffer_copies[i], buffer.start, (size_t)(buffer.end - buffer.start));
-  }
   saved->buffers_in_use = r->buffers_in_use;
   saved->progress = batch->report->now;
   saved->exists = true;
@@ -753,10 +745,6 @@ static bool can_use_checkpoint(const rewinder *r) {
 static const ucontext_t *rewind_to_checkpoint(rewinder *r, uint32_t trial) {
   checkpoint *saved = &r->checkpoint;
   for (int i = 0; i < r->written_count; i++) copy_page(r->written[i], &saved->pages[i]);
-  for (int i = 0; i < saved->buffers_in_use; i++) {
-    range buffer = r->buffers[i] = saved->buffers[i];
-    memcpy(buffer.start, saved->buffer_copies[i], (size_t)(buffer.end - buffer.start));
-  }
   r->buffers_in_use = saved->buffers_in_use;
   saved->progress.trial = trial;
   batch->report->now = saved->progress;

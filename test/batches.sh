@@ -2,13 +2,9 @@
 # Whatever a driver does, its trials come out in a batch as they do with a new process for each.
 set -eu
 
-if ! command -v cc > /dev/null; then
-  echo "there's no C compiler" > "$SKIP_FILE"
-  exit 0
-fi
-
 project=$(dirname "$0")/..
 . "$project/test/helpers.sh"
+need_cc
 cp "$project/example/chain.layout" .
 cc -Wall -c "$project/adapter/adapter.c"
 cc -Wall -fsanitize-coverage=trace-pc -c "$project/test/odd.c"

@@ -19,3 +19,10 @@ without_batches() {
   printf '#!/bin/sh\nunset CORRUPT_BATCH\nexec ./%s\n' "$1" > "$1.plain"
   chmod +x "$1.plain"
 }
+
+# Skips the script if there's no C compiler.
+need_cc() {
+  command -v cc > /dev/null && return
+  echo "there's no C compiler" > "$SKIP_FILE"
+  exit 0
+}

@@ -2,13 +2,9 @@
 # Tries the example driver, which is a real process that really crashes and loops.
 set -eu
 
-if ! command -v cc > /dev/null; then
-  echo "there's no C compiler" > "$SKIP_FILE"
-  exit 0
-fi
-
 project=$(dirname "$0")/..
 . "$project/test/helpers.sh"
+need_cc
 cp "$project/example/chain.layout" .
 cc -Wall -c "$project/adapter/adapter.c"
 cc -Wall -o uncounted "$project/example/chain.c" adapter.o

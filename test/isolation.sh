@@ -1,0 +1,29 @@
+#!/bin/sh
+# Wherever a trial writes, the other trials in its batch come out as they would without that.
+set -eu
+
+project=$(dirname "$0")/..
+. "$project/test/helpers.sh"
+need_cc
+cp "$project/example/chain.layout" .
+cc -Wall -c "$project/adapter/adapter.c"
+cc -Wall -fsanitize-coverage=trace-pc -c "$project/test/stray.c"
+cc -o stray stray.o adapter.o
+
+# Takes the field whose trials write, and then the driver's settings.
+expect_no_trace() {
+  writer=$1
+  shift
+  for writes in 0 1; do
+    expect_exit 1 env STET_CORES=1 STRAY_WRITES=$writes "$@" "$PROGRAM" run --list --driver ./stray \
+      --layout chain.layout --volume small --timeout 60s
+    awk -v writer="$writer" '$2 != writer' out > others.$writes
+  done
+
+  [ "$(wc -l < others.0)" -gt 200 ]
+  diff others.0 others.1 || { echo "a trial reached others, with $*"; exit 1; }
+}
+
+for distance in 24 2000 20000 90000; do
+  expect_no_trace entry.size STRAY_PLACE=buffer STRAY_AT=$distance
+done
