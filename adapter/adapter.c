@@ -21,6 +21,7 @@
 #define HAS_BATCHES
 #include <errno.h>
 #include <signal.h>
+#include <stdatomic.h>
 #include <sys/mman.h>
 #include <sys/prctl.h>
 #include <sys/stat.h>
@@ -214,15 +215,29 @@ typedef struct {
   uint32_t operation_count, trial_count, blank, returns_blocks;
 } settings;
 
-typedef struct { uint64_t steps; int64_t first_stray_block; uint32_t trial, replies; } progress;
+typedef struct { uint64_t steps; int64_t first_stray_block; uint32_t replies; } progress;
 
-/* The supervisor shares this with each worker, so that it outlives one that crashes. */
+/* What one trial has done so far. The supervisor shares it, so that it outlives a crash. The file
+   system could write anything here, so nothing in it may be about another trial. */
 typedef struct {
   volatile progress now;
-  volatile bool is_running;
-  size_t output_size, size_before_trial;
+  volatile bool has_ended;
+  ending ending;
+  size_t output_size;
   uint8_t output[];
 } report;
+
+/* The results of the trials so far. It's shared too, but only with a worker that rewinds. */
+typedef struct {
+  const report *report;
+  size_t report_size, size; /* Those of the report's memory, and of the ledger's. */
+  int output_file;
+  volatile uint32_t trial;
+  volatile bool is_running;
+  size_t output_size;
+  uint8_t *output;
+  bool is_done[]; /* For each trial. The output follows. */
+} ledger;
 
 typedef struct {
   settings settings;
@@ -230,9 +245,9 @@ typedef struct {
   int output_file;
   operation *operations;
   const message **trials; /* Each is followed by its patches. */
+  const message *trial;   /* The one that's running. */
   report *report;
-  bool *is_done; /* For each trial. This is shared too. */
-  void (*leave_trial)(ending how); /* It doesn't return. */
+  void (*leave_trial)(void); /* It doesn't return. */
   struct rewinder *rewinder;
   packed_block **blocks, *blank; /* A block that isn't in the table is blank. */
   own_block *newest;
@@ -347,60 +362,81 @@ static void put_header(uint8_t tag, uint32_t number, uint32_t size) {
   put((uint32_t[]){number, size}, 8);
 }
 
-static void flush_output(size_t least_size) {
-  report *report = batch->report;
-  if (report->output_size < least_size) return;
-  for (size_t sent = 0; sent < report->output_size;) {
-    ssize_t size = write(batch->output_file, report->output + sent, report->output_size - sent);
-    if (size < 0 && errno != EINTR) _exit(1);
-    if (size > 0) sent += (size_t)size;
+static void write_all(int file, const uint8_t *bytes, size_t size) {
+  for (size_t sent = 0; sent < size;) {
+    ssize_t more = write(file, bytes + sent, size - sent);
+    if (more < 0 && errno != EINTR) _exit(1);
+    if (more > 0) sent += (size_t)more;
   }
-  report->output_size = 0;
 }
 
-static void put_own_blocks(void) {
+/* Only for a batch of one trial, since these go to the command without passing the ledger. */
+static void send_own_blocks(void) {
+  report *report = batch->report;
   for (const own_block *own = batch->newest; own; own = own->older) {
     const packed_block *block = batch->blocks[own->number];
     if (block != (const packed_block *)(own + 1)) continue; /* It outgrew this one. */
     uint32_t size = sizeof *block + batch->block_size - block->gap_size;
     put_header('b', own->number, size);
     put(block, size);
-    flush_output(FLUSH_SIZE);
+    if (report->output_size < FLUSH_SIZE) continue;
+    write_all(batch->output_file, report->output, report->output_size);
+    report->output_size = 0;
   }
 }
 
-static void put_ending(ending how, int detail) {
-  progress last = batch->report->now;
-  put_header('t', last.trial, 28);
-  put((uint32_t[]){last.replies, how, (uint32_t)detail}, 12);
-  put(&last.steps, 8);
-  put(&last.first_stray_block, 8);
-  batch->is_done[last.trial] = true;
-  flush_output(FLUSH_SIZE);
+static void flush_ledger(ledger *ledger, size_t least_size) {
+  if (ledger->output_size < least_size) return;
+  write_all(ledger->output_file, ledger->output, ledger->output_size);
+  ledger->output_size = 0;
+}
+
+/* Whether the report's output is whole messages, none of which could pass for a trial's end. */
+static bool is_report_whole(const ledger *ledger) {
+  const uint8_t *output = ledger->report->output;
+  size_t size = ledger->report->output_size, at = 0;
+  if (size > ledger->report_size - sizeof(report)) return false;
+  while (at + HEADER_SIZE <= size && output[at] != 't') {
+    at += HEADER_SIZE + (size_t)load_le32(output + at + 5);
+  }
+  return at == size;
+}
+
+/* Copies the running trial's report into the ledger. If that's spoiled, the trial isn't done. */
+static void enter_report(ledger *ledger, ending how, int detail) {
+  if (!is_report_whole(ledger)) return;
+  progress last = ledger->report->now;
+  uint8_t *output = ledger->output + ledger->output_size;
+  uint8_t *end = mempcpy(output, ledger->report->output, ledger->report->output_size);
+  *end++ = 't';
+  end = mempcpy(end, (uint32_t[]){ledger->trial, 28, last.replies, how, (uint32_t)detail}, 20);
+  end = mempcpy(end, (uint64_t[]){last.steps, (uint64_t)last.first_stray_block}, 16);
+
+  /* If a worker dies from here on, the supervisor gives up the batch. */
+  ledger->is_running = false;
+  atomic_signal_fence(memory_order_seq_cst);
+  ledger->output_size += (size_t)(end - output);
+  ledger->is_done[ledger->trial] = true;
+}
+
+static void start_trial(ledger *ledger, uint32_t trial) {
+  flush_ledger(ledger, FLUSH_SIZE);
+  ledger->trial = trial;
+  ledger->is_running = true;
 }
 
 /* A trial, in a worker */
 
-static void start_trial(uint32_t trial) {
-  batch->report->now = (progress){.trial = trial, .first_stray_block = -1};
-  batch->report->size_before_trial = batch->report->output_size;
-  batch->report->is_running = true;
-}
-
-static void report_trial(ending how) {
-  batch->report->is_running = false;
-  if (batch->settings.returns_blocks) put_own_blocks();
-  put_ending(how, 0);
-}
-
 static _Noreturn void end_trial(ending how) {
-  batch->leave_trial(how);
+  batch->report->ending = how;
+  batch->report->has_ended = true;
+  batch->leave_trial();
   abort();
 }
 
 static void local_step(void) {
   volatile progress *now = &batch->report->now;
-  if (now->steps == batch->settings.allowance) end_trial(OVERRUN);
+  if (now->steps >= batch->settings.allowance) end_trial(OVERRUN);
   now->steps++;
 }
 
@@ -466,8 +502,8 @@ static void local_reply(fs_status status, const void *payload, uint32_t size) {
 
 static const channel local = {local_read, local_write, local_step, local_reply, allocate, free};
 
-static void plant_patches(uint32_t trial) {
-  const message *patch = next_message(batch->trials[trial]);
+static void plant_patches(void) {
+  const message *patch = next_message(batch->trial);
   for (; patch->head.tag == 'p'; patch = next_message(patch)) plant(patch);
 }
 
@@ -483,16 +519,18 @@ static void run_operations(void) {
   end_trial(FINISHED);
 }
 
-static void report_and_exit(ending how) {
-  report_trial(how);
+static void exit_worker(void) {
+  if (batch->settings.returns_blocks) send_own_blocks();
   _exit(0);
 }
 
-static void run_alone(void) {
+static void run_alone(ledger *ledger) {
+  batch->trial = batch->trials[ledger->trial];
+  if (mprotect(ledger, ledger->size, PROT_NONE) != 0) _exit(1);
   current = &local;
-  batch->leave_trial = report_and_exit;
+  batch->leave_trial = exit_worker;
   batch->own_start = batch->unused;
-  plant_patches(batch->report->now.trial);
+  plant_patches();
   run_operations();
 }
 
@@ -522,7 +560,7 @@ typedef struct {
   page pages[MAX_PAGES];
   int buffers_in_use;
   ucontext_t context;
-  progress progress;
+  uint64_t steps;
   bool exists;
 } checkpoint;
 
@@ -542,7 +580,6 @@ typedef struct rewinder {
 
   ucontext_t scheduler, start;
   event event;
-  ending ending;
   volatile char gate; /* The kernel reads this at each system call. */
   uint8_t signal_stack[SIGNAL_STACK_SIZE];
 } rewinder;
@@ -555,10 +592,7 @@ static void leave_file_system(event why) {
   setcontext(&batch->rewinder->scheduler);
 }
 
-static void leave_ended_trial(ending how) {
-  batch->rewinder->ending = how;
-  leave_file_system(TRIAL_ENDED);
-}
+static void leave_ended_trial(void) { leave_file_system(TRIAL_ENDED); }
 
 /* Saves the page and lets it be written, or returns false if it wasn't protected here. */
 static bool unprotect(void *address) {
@@ -611,10 +645,8 @@ static void release_buffer(void *bytes) {
    come back from here too, and is then like the clean run again. */
 static void leave_clean_run(void) {
   rewinder *r = batch->rewinder;
-  report *report = batch->report;
-  bool is_new = !r->checkpoint.exists || r->checkpoint.progress.steps != report->now.steps;
   r->is_like_clean_run = false;
-  if (!is_new || report->output_size != report->size_before_trial) return;
+  if (r->checkpoint.exists && r->checkpoint.steps == batch->report->now.steps) return;
 
   r->gate = SYSCALL_DISPATCH_FILTER_ALLOW;
   r->event = CLEAN_RUN_LEFT;
@@ -644,15 +676,15 @@ static void enter_file_system(void) {
   run_operations();
 }
 
-/* Lists all that's writable, apart from the batch's memory and the stack that this runs on. */
-static void list_ranges(rewinder *r) {
+/* Lists all that's writable, apart from the batch's memory, the ledger and this stack. */
+static void list_ranges(rewinder *r, const ledger *ledger) {
   FILE *maps = fopen("/proc/self/maps", "r");
   if (!maps) _exit(1);
   char rights[5];
   for (void *start, *end; fscanf(maps, "%p-%p %4s%*[^\n]", &start, &end, rights) == 3;) {
     range found = {start, end};
     bool is_stack = found.start <= (uint8_t *)rights && (uint8_t *)rights < found.end;
-    if (rights[1] != 'w' || rights[3] == 's' || is_stack || start == batch) continue;
+    if (rights[1] != 'w' || start == ledger || is_stack || start == batch) continue;
 
     /* A huge range is a sanitizer's, which has to write to it even while a fault is handled. */
     bool is_huge = (size_t)(found.end - found.start) > 16 * GIGABYTE;
@@ -698,7 +730,7 @@ static void protect_ranges(rewinder *r) {
   }
 }
 
-static rewinder *start_rewinding(void) {
+static rewinder *start_rewinding(const ledger *ledger) {
   batch->unused += -(uintptr_t)batch->unused % PAGE_BYTES;
   rewinder *r = batch->rewinder = take(sizeof(rewinder));
   batch->own_start = batch->unused;
@@ -714,7 +746,7 @@ static rewinder *start_rewinding(void) {
   r->start.uc_stack = (stack_t){.ss_sp = stack, .ss_size = STACK_SIZE};
   makecontext(&r->start, enter_file_system, 0);
 
-  list_ranges(r);
+  list_ranges(r, ledger);
   catch_signals(r);
   protect_ranges(r);
   return r;
@@ -731,7 +763,7 @@ static void save_checkpoint(rewinder *r) {
   checkpoint *saved = &r->checkpoint;
   for (int i = 0; i < r->written_count; i++) copy_page(&saved->pages[i], r->written[i]);
   saved->buffers_in_use = r->buffers_in_use;
-  saved->progress = batch->report->now;
+  saved->steps = batch->report->now.steps;
   saved->exists = true;
 }
 
@@ -742,12 +774,10 @@ static bool can_use_checkpoint(const rewinder *r) {
   return r->checkpoint.exists;
 }
 
-static const ucontext_t *rewind_to_checkpoint(rewinder *r, uint32_t trial) {
+static const ucontext_t *rewind_to_checkpoint(rewinder *r) {
   checkpoint *saved = &r->checkpoint;
   for (int i = 0; i < r->written_count; i++) copy_page(r->written[i], &saved->pages[i]);
   r->buffers_in_use = saved->buffers_in_use;
-  saved->progress.trial = trial;
-  batch->report->now = saved->progress;
   return &saved->context;
 }
 
@@ -759,26 +789,24 @@ static const ucontext_t *rewind_to_start(rewinder *r) {
   return &r->start;
 }
 
-static void run_rewinding(void) {
-  rewinder *r = start_rewinding();
-  report *report = batch->report;
-  for (uint32_t trial = report->now.trial; trial < batch->settings.trial_count; trial++) {
-    start_trial(trial);
-    plant_patches(trial);
+static void run_rewinding(ledger *ledger) {
+  rewinder *r = start_rewinding(ledger);
+  for (uint32_t trial = ledger->trial; trial < batch->settings.trial_count; trial++) {
+    batch->trial = batch->trials[trial];
+    plant_patches();
     r->is_like_clean_run = true;
-    bool resumes = can_use_checkpoint(r);
-    swapcontext(&r->scheduler, resumes ? rewind_to_checkpoint(r, trial) : rewind_to_start(r));
+    const ucontext_t *start = can_use_checkpoint(r) ? rewind_to_checkpoint(r) : rewind_to_start(r);
+    start_trial(ledger, trial);
+    swapcontext(&r->scheduler, start);
     if (r->event == CLEAN_RUN_LEFT) {
       save_checkpoint(r);
       swapcontext(&r->scheduler, &r->checkpoint.context);
     }
 
-    if (r->event == TRIAL_ENDED) report_trial(r->ending);
-    else report->output_size = report->size_before_trial;
+    if (r->event == TRIAL_ENDED) enter_report(ledger, ledger->report->ending, 0);
+    ledger->is_running = false;
     forget_own_blocks();
   }
-
-  report->is_running = false;
   _exit(0);
 }
 
@@ -786,42 +814,58 @@ static void run_rewinding(void) {
 
 /* The supervisor, which never calls the file system, so that each worker starts with a fresh one */
 
-static bool is_same_progress(progress a, progress b) {
-  return a.trial == b.trial && a.steps == b.steps && a.replies == b.replies;
+typedef struct { uint32_t trial, replies; uint64_t steps; } position;
+
+static position position_in(const ledger *ledger) {
+  return (position){ledger->trial, ledger->report->now.replies, ledger->report->now.steps};
+}
+
+/* Whether the file system is still running, and is where it was seen. */
+static bool is_stuck(const ledger *ledger, position seen) {
+  position now = position_in(ledger);
+  bool is_sending_blocks = batch->settings.returns_blocks && ledger->report->has_ended;
+  return ledger->is_running && !is_sending_blocks && memcmp(&now, &seen, sizeof now) == 0;
 }
 
 /* Waits for the worker to end. It's killed if its trial makes no progress in time. */
-static ending wait_for(pid_t worker, const sigset_t *child_signal, int *detail) {
-  report *report = batch->report;
+static ending wait_for(pid_t worker, const ledger *ledger, const sigset_t *sigchld, int *detail) {
   uint64_t micros = batch->settings.timeout_micros / TICKS_PER_TIMEOUT + 1;
   struct timespec tick = {(time_t)(micros / 1000000), (long)(micros % 1000000 * 1000)};
-  progress seen = report->now;
+  position seen = position_in(ledger);
   int status, quiet_ticks = 0;
   for (pid_t ended; (ended = waitpid(worker, &status, WNOHANG)) != worker;) {
     if (ended < 0) _exit(1);
-    if (sigtimedwait(child_signal, NULL, &tick) >= 0 || errno != EAGAIN) continue;
-    quiet_ticks = report->is_running && is_same_progress(seen, report->now) ? quiet_ticks + 1 : 0;
-    seen = report->now;
+    if (sigtimedwait(sigchld, NULL, &tick) >= 0 || errno != EAGAIN) continue;
+    quiet_ticks = is_stuck(ledger, seen) ? quiet_ticks + 1 : 0;
+    seen = position_in(ledger);
     if (quiet_ticks < TICKS_PER_TIMEOUT) continue;
 
     /* If it moved on at the last moment, its report may be half written. */
     kill(worker, SIGKILL);
-    if (waitpid(worker, &status, 0) != worker || !is_same_progress(seen, report->now)) _exit(1);
-    if (!report->is_running) _exit(1);
+    if (waitpid(worker, &status, 0) != worker || !is_stuck(ledger, seen)) _exit(1);
     return HANG;
   }
 
-  if (!report->is_running && status != 0) _exit(1);
   *detail = WIFEXITED(status) ? WEXITSTATUS(status) : WTERMSIG(status);
-  return !report->is_running ? FINISHED : WIFEXITED(status) ? EXITED : KILLED;
+  return WIFEXITED(status) ? EXITED : KILLED;
 }
 
-/* Does the work in a new process, and then kills that and whatever it started. */
-static ending supervise(void (*work)(void), int *detail) {
-  sigset_t child_signal, blocked;
-  sigemptyset(&child_signal);
-  sigaddset(&child_signal, SIGCHLD);
-  sigprocmask(SIG_BLOCK, &child_signal, &blocked);
+/* Each worker gets new memory for its report, which nothing from an earlier one can still reach. */
+static void renew_report(const ledger *ledger) {
+  int flags = MAP_SHARED | MAP_ANONYMOUS | MAP_NORESERVE | MAP_FIXED;
+  void *area = mmap(batch->report, ledger->report_size, PROT_READ | PROT_WRITE, flags, -1, 0);
+  if (area == MAP_FAILED) _exit(1);
+  batch->report->now.first_stray_block = -1;
+}
+
+/* Does the work in a new process, from this trial, and then kills that and whatever it started. */
+static ending supervise(void (*work)(ledger *), ledger *ledger, uint32_t trial, int *detail) {
+  sigset_t sigchld, blocked;
+  sigemptyset(&sigchld);
+  sigaddset(&sigchld, SIGCHLD);
+  sigprocmask(SIG_BLOCK, &sigchld, &blocked);
+  renew_report(ledger);
+  start_trial(ledger, trial);
 
   pid_t supervisor = getpid(), worker = fork();
   if (worker < 0) _exit(1);
@@ -830,26 +874,30 @@ static ending supervise(void (*work)(void), int *detail) {
     setpgid(0, 0);
     prctl(PR_SET_PDEATHSIG, SIGKILL);
     if (getppid() != supervisor) _exit(1);
-    work();
+    work(ledger);
   }
 
-  ending how = wait_for(worker, &child_signal, detail);
+  ending how = wait_for(worker, ledger, &sigchld, detail);
   kill(-worker, SIGKILL);
   sigprocmask(SIG_SETMASK, &blocked, NULL);
   return how;
 }
 
+static void supervise_alone(ledger *ledger, uint32_t trial) {
+  int detail = 0;
+  ending how = supervise(run_alone, ledger, trial, &detail);
+  if (!ledger->report->has_ended) enter_report(ledger, how, detail);
+  else if (how == EXITED && detail == 0) enter_report(ledger, ledger->report->ending, 0);
+}
+
 #ifdef HAS_REWINDING
-static void supervise_rewinding(void) {
-  report *report = batch->report;
-  for (uint32_t first = 0; first < batch->settings.trial_count; first = report->now.trial + 1) {
+static void supervise_rewinding(ledger *ledger) {
+  for (uint32_t first = 0; first < batch->settings.trial_count; first = ledger->trial + 1) {
     int detail = 0;
-    start_trial(first);
-    ending how = supervise(run_rewinding, &detail);
-    if (how == HANG) put_ending(HANG, 0);
-    if (how != EXITED && how != KILLED) continue;
-    report->output_size = report->size_before_trial;
-    if (report->now.trial == first) return; /* Rewinding doesn't suit this driver or this system. */
+    ending how = supervise(run_rewinding, ledger, first, &detail);
+    if (!ledger->is_running && (how != EXITED || detail != 0)) _exit(1);
+    if (how == HANG) enter_report(ledger, HANG, 0);
+    else if (ledger->trial == first) return; /* Rewinding doesn't suit this driver or system. */
   }
 }
 #endif
@@ -862,7 +910,8 @@ static const message *receive_message(void) {
   return received;
 }
 
-static void receive_batch(void) {
+/* Returns the most memory that a trial's report could need. */
+static size_t receive_batch(void) {
   /* The command asks for a format, in case this is a program that knows nothing of batches. */
   const message *received;
   while ((received = receive_message())->head.tag != 'P') {}
@@ -885,9 +934,18 @@ static void receive_batch(void) {
         report_size += KEPT_LISTING_SIZE + (size_t)received->head.number + 64;
     }
   }
+  return report_size;
+}
 
-  batch->report = reserve(report_size, MAP_SHARED);
-  batch->is_done = reserve(batch->settings.trial_count + 1, MAP_SHARED);
+/* Its output has room for a whole report and its ending, beyond the size at which it's flushed. */
+static ledger *new_ledger(size_t report_size) {
+  size_t output_at = sizeof(ledger) + batch->settings.trial_count;
+  size_t size = output_at + 2 * FLUSH_SIZE + report_size;
+  ledger *made = reserve(size, MAP_SHARED);
+  *made = (ledger){.report = batch->report, .report_size = report_size, .size = size};
+  made->output_file = batch->output_file;
+  made->output = (uint8_t *)made + output_at;
+  return made;
 }
 
 /* A worker wouldn't get the threads that were started before main, and would share the memory that
@@ -915,22 +973,20 @@ static _Noreturn void run_batch(void) {
   batch->output_file = fileno(to_command);
 
   send_message('q', BATCH_VERSION, NULL, 0);
-  receive_batch();
+  size_t report_size = receive_batch();
+  batch->report = reserve(report_size, MAP_SHARED);
+  ledger *ledger = new_ledger(report_size);
   send_message('q', BATCH_VERSION, NULL, 0);
 
 #ifdef HAS_REWINDING
-  if (batch->settings.trial_count > 1) supervise_rewinding();
+  if (batch->settings.trial_count > 1) supervise_rewinding(ledger);
 #endif
 
   for (uint32_t trial = 0; trial < batch->settings.trial_count; trial++) {
-    if (batch->is_done[trial]) continue;
-    int detail = 0;
-    start_trial(trial);
-    ending how = supervise(run_alone, &detail);
-    if (how != FINISHED) put_ending(how, detail);
+    if (!ledger->is_done[trial]) supervise_alone(ledger, trial);
   }
 
-  flush_output(0);
+  flush_ledger(ledger, 0);
   _exit(0);
 }
 

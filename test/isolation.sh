@@ -8,7 +8,7 @@ need_cc
 cp "$project/example/chain.layout" .
 cc -Wall -c "$project/adapter/adapter.c"
 cc -Wall -fsanitize-coverage=trace-pc -c "$project/test/stray.c"
-cc -o stray stray.o adapter.o
+cc -Wl,--wrap=mmap -o stray stray.o adapter.o
 
 # Takes the field whose trials write, and then the driver's settings.
 expect_no_trace() {
@@ -26,4 +26,8 @@ expect_no_trace() {
 
 for distance in 24 2000 20000 90000; do
   expect_no_trace entry.size STRAY_PLACE=buffer STRAY_AT=$distance
+done
+
+for area in 0 1 2; do
+  expect_no_trace entry.sum STRAY_PLACE=results STRAY_AT=$area STRAY_FORKS=1
 done
