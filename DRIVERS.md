@@ -73,9 +73,11 @@ On 64-bit Linux the adapter runs trials in batches, with the device in the drive
 rebuild a driver that has an older adapter. Each trial still gets a file system that has never run:
 
 - On x86-64 with glibc and Linux 5.11 or later, the adapter puts the program's memory back after each
-  trial. That's the fastest way, by about five times.
-- A trial that makes a system call, as printing or a large `malloc` does, or that faults, is run
-  again in a forked process. So is every trial on other systems, or under AddressSanitizer.
+  trial. That's the fastest way, by about five times. It gains less on a processor that has no
+  protection keys, since the adapter locks its own records while a trial runs.
+- A trial that makes a system call, as printing or a large `malloc` does, that faults or that writes
+  to its environment's strings is run again in a forked process. So is every trial on other systems,
+  or under AddressSanitizer.
 - A program that starts threads or maps shared memory before `main` gets no batches. To turn them off
   yourself, start it from a script that unsets `CORRUPT_BATCH`.
 

@@ -4,7 +4,7 @@
 - **How is a driver supplied?** SPEC.md doesn't say. Here it's a program in any language, which gets file operations and reaches its blocks through standard input and output. Its structures are described in a layout file.
 - **What is a step?** Here it's one read or write of a block, or a unit of work that the driver reports. A driver that loops without doing either is stopped by a time limit, and reported as a hang.
 - **What is wrong data after a change that reported an error?** Here that file may be as it was, as it should have become, or a mix of the two, byte by byte. Anything else is silent corruption.
-- **Does a clean start need a new process?** SPEC.md asks only for a clean volume. A C driver's memory is put back between trials, and a trial that makes a system call gets a process of its own. A driver that writes into the adapter's own tables, or into its environment's strings, could still reach a later trial. DRIVERS.md says how to get a new process for every trial.
+- **Does a clean start need a new process?** SPEC.md asks only for a clean volume. Whatever memory a C driver's trial can write to is put back after it, and a trial that makes a system call gets a process of its own. That's meant for a driver's mistakes, and not for one that sets out to undo it, as by changing the processor's protection keys. Nothing stops a driver from keeping a file of its own either, which DRIVERS.md forbids.
 
 ## Rules that must always hold
 1. Each trial starts from a clean volume. Nothing that one trial does reaches another.

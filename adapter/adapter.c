@@ -189,7 +189,7 @@ static void perform(header request, const uint8_t *payload) {
 
 /* A batch's device */
 
-enum { BATCH_VERSION = 0x62617401, LEAST_GAP = 64, KEPT_LISTING_SIZE = 1 << 20 };
+enum { BATCH_VERSION = 0x62617402, LEAST_GAP = 64, KEPT_LISTING_SIZE = 1 << 20 };
 enum { FLUSH_SIZE = 1 << 15, TICKS_PER_TIMEOUT = 32 };
 static const size_t GIGABYTE = (size_t)1 << 30;
 
@@ -201,7 +201,6 @@ typedef struct { uint32_t gap_at, gap_size, fill; uint8_t kept[]; } packed_block
 /* A block that the trial has changed. Its packed_block follows it. */
 typedef struct own_block {
   struct own_block *older;
-  packed_block *clean;
   uint32_t number, capacity;
 } own_block;
 
@@ -248,7 +247,7 @@ typedef struct {
   const message *trial;   /* The one that's running. */
   report *report;
   void (*leave_trial)(void); /* It doesn't return. */
-  struct rewinder *rewinder;
+  struct rewound *rewound;
   packed_block **blocks, *blank; /* A block that isn't in the table is blank. */
   own_block *newest;
   uint8_t *own_start, *unused; /* The memory from `own_start` on holds the own blocks. */
@@ -300,7 +299,7 @@ static packed_block *make_own(uint32_t number, uint32_t size) {
   }
 
   own_block *own = take(sizeof(own_block) + sizeof(packed_block) + size);
-  *own = (own_block){batch->newest, batch->blocks[number], number, size};
+  *own = (own_block){batch->newest, number, size};
   batch->newest = own;
   return batch->blocks[number] = (packed_block *)(own + 1);
 }
@@ -538,132 +537,191 @@ static void run_alone(ledger *ledger) {
 
 /* Rewinding, by which one worker runs many trials
 
-   The worker makes all of the program's memory read-only, and saves each page when it's first
-   written. Putting those pages back gives a file system that has never run. That would miss what
-   the kernel keeps, so a trial that makes a system call is dropped before the call takes effect. So
-   is one that faults. The supervisor then runs it again, in a process of its own.
+   The worker makes all of its memory read-only, and saves each page when it's first written.
+   Putting those pages back gives a file system that has never run, and a clean device. That would
+   miss what the kernel keeps, so a trial that makes a system call is dropped before the call takes
+   effect. So is one that faults. The supervisor then runs it again, in a process of its own.
+
+   Only the rewinder and the ledger last from one trial to the next. They're locked while a trial
+   runs, so that touching them is a fault. Nothing else may be left writable and not be put back.
 
    Until a trial reads a damaged block, it's the same as the clean run. So a checkpoint is taken
    just before that, and a later trial starts from there if none of its own damaged blocks had been
-   read by then. */
+   read by then. The damage is planted after the checkpoint, so that has no trace of it. */
 
 enum { PAGE_BYTES = 4096, MAX_PAGES = 1024, MAX_RANGES = 256, SEEN_SIZE = 1 << 13 };
-enum { STACK_SIZE = 4 << 20, SIGNAL_STACK_SIZE = 1 << 17 };
+enum { STACK_SIZE = 4 << 20, SCHEDULER_STACK_SIZE = 1 << 16, SIGNAL_STACK_SIZE = 1 << 14 };
 
 typedef struct { uint8_t *start, *end; } range;
-typedef struct { _Alignas(64) uint8_t bytes[PAGE_BYTES]; } page;
+typedef struct { _Alignas(64) uint64_t words[PAGE_BYTES / 8]; } page;
 
 /* Why the file system's stack was left. */
-typedef enum { TRIAL_ENDED, TRIAL_DROPPED, CLEAN_RUN_LEFT } event;
+typedef enum { TRIAL_ENDED, TRIAL_DROPPED, CHECKPOINT_REACHED } event;
+
+/* The written pages as they were at some point. Most are zeros, and aren't kept. */
+typedef struct {
+  ucontext_t context;
+  bool is_kept[MAX_PAGES];
+  page pages[MAX_PAGES];
+} snapshot;
 
 typedef struct {
-  page pages[MAX_PAGES];
-  int buffers_in_use;
-  ucontext_t context;
-  uint64_t steps;
-  bool exists;
-} checkpoint;
-
-typedef struct rewinder {
-  page at_start[MAX_PAGES];
-  checkpoint checkpoint;
-  bool is_like_clean_run;
-  bool seen[SEEN_SIZE]; /* The blocks that were read before the checkpoint, by their lowest bits. */
-
-  page *written[MAX_PAGES];
-  range ranges[MAX_RANGES];
+  ledger *ledger;
+  uint8_t *main_stack; /* Some address in it. */
+  ucontext_t scheduler;
+  event event;
+  bool has_checkpoint;
   int written_count, range_count;
+  range ranges[MAX_RANGES];
+  page *written[MAX_PAGES];
+  uint8_t scheduler_stack[SCHEDULER_STACK_SIZE];
+  snapshot start, checkpoint;
+} rewinder;
+
+/* What the adapter needs while a trial runs. It's put back with the file system's memory. */
+typedef struct rewound {
+  volatile char gate; /* The kernel reads this at each system call. */
+  int key;            /* The processor's protection key for the locked memory, or -1. */
+  rewinder *rewinder;
+  ledger *ledger;
+  size_t ledger_size;
 
   /* An operation's payload and contents. The heap would need system calls to grow for those. */
   uint8_t *buffer_ends[2];
   int buffers_in_use;
 
-  ucontext_t scheduler, start;
-  event event;
-  volatile char gate; /* The kernel reads this at each system call. */
-  uint8_t signal_stack[SIGNAL_STACK_SIZE];
-} rewinder;
+  uint64_t checkpoint_steps;
+  bool is_planted;
+  bool seen[SEEN_SIZE]; /* The blocks that were read before planting, by their lowest bits. */
+} rewound;
 
-static void copy_page(page *to, const page *from) { *to = *from; }
+/* A protection key does this without a system call. */
+static void set_locked(const rewound *now, bool is_locked) {
+  int rights = is_locked ? PROT_NONE : PROT_READ | PROT_WRITE;
+  if (now->key >= 0) {
+    if (pkey_set(now->key, is_locked ? PKEY_DISABLE_ACCESS : 0) != 0) _exit(1);
+  } else if (mprotect(now->rewinder, sizeof(rewinder), rights) != 0 ||
+             mprotect(now->ledger, now->ledger_size, rights) != 0) {
+    _exit(1);
+  }
+}
+
+static void confine(void) {
+  set_locked(batch->rewound, true);
+  batch->rewound->gate = SYSCALL_DISPATCH_FILTER_BLOCK;
+}
+
+static rewinder *unconfine(void) {
+  batch->rewound->gate = SYSCALL_DISPATCH_FILTER_ALLOW;
+  set_locked(batch->rewound, false);
+  return batch->rewound->rewinder;
+}
+
+static bool is_confined(void) { return batch->rewound->gate == SYSCALL_DISPATCH_FILTER_BLOCK; }
 
 static void leave_file_system(event why) {
-  batch->rewinder->gate = SYSCALL_DISPATCH_FILTER_ALLOW;
-  batch->rewinder->event = why;
-  setcontext(&batch->rewinder->scheduler);
+  if (!is_confined()) _exit(1); /* It overwrote the gate, and may have made system calls. */
+  rewinder *r = unconfine();
+  r->event = why;
+  setcontext(&r->scheduler);
 }
 
 static void leave_ended_trial(void) { leave_file_system(TRIAL_ENDED); }
 
+static bool is_zero(const page *checked) {
+  for (size_t at = 0; at < PAGE_BYTES; at += 64) {
+    if (!is_run((const uint8_t *)checked + at, 64, 0)) return false;
+  }
+  return true;
+}
+
+static void save_page(const rewinder *r, int position, snapshot *saved) {
+  saved->is_kept[position] = !is_zero(r->written[position]);
+  if (saved->is_kept[position]) saved->pages[position] = *r->written[position];
+}
+
+static void restore(const rewinder *r, const snapshot *saved) {
+  for (int i = 0; i < r->written_count; i++) {
+    if (saved->is_kept[i]) *r->written[i] = saved->pages[i];
+    else *r->written[i] = (page){{0}};
+  }
+}
+
 /* Saves the page and lets it be written, or returns false if it wasn't protected here. */
-static bool unprotect(void *address) {
-  rewinder *r = batch->rewinder;
-  page *faulted = (page *)((uintptr_t)address & ~(uintptr_t)(PAGE_BYTES - 1));
+static bool unprotect(rewinder *r, const volatile void *address) {
+  uint8_t *faulted = (uint8_t *)((uintptr_t)address & ~(uintptr_t)(PAGE_BYTES - 1));
   bool is_protected = false;
   for (const range *each = r->ranges; each < r->ranges + r->range_count; each++) {
-    if (each->start <= faulted->bytes && faulted->bytes < each->end) is_protected = true;
+    if (each->start <= faulted && faulted < each->end) is_protected = true;
   }
   for (int i = 0; i < r->written_count; i++) {
-    if (r->written[i] == faulted) is_protected = false;
+    if (r->written[i] == (page *)faulted) is_protected = false;
   }
   if (!is_protected) return false;
 
   /* With more pages, a new process is quicker. */
   if (r->written_count == MAX_PAGES) _exit(1);
   if (mprotect(faulted, PAGE_BYTES, PROT_READ | PROT_WRITE) != 0) _exit(1);
-  r->at_start[r->written_count] = r->checkpoint.pages[r->written_count] = *faulted;
-  r->written[r->written_count++] = faulted;
+  r->written[r->written_count] = (page *)faulted;
+  save_page(r, r->written_count, &r->start);
+  save_page(r, r->written_count++, &r->checkpoint);
   return true;
 }
 
 static void on_signal(int number, siginfo_t *details, void *context) {
   (void)context;
-  rewinder *r = batch->rewinder;
-  char gate = r->gate;
-  r->gate = SYSCALL_DISPATCH_FILTER_ALLOW;
-  if (number == SIGSEGV && details->si_code == SEGV_ACCERR && unprotect(details->si_addr)) {
-    r->gate = gate;
-  } else if (gate == SYSCALL_DISPATCH_FILTER_BLOCK) {
-    leave_file_system(TRIAL_DROPPED);
-  } else {
-    _exit(1);
-  }
+  bool was_confined = is_confined();
+  rewinder *r = unconfine();
+  bool is_first_write =
+    number == SIGSEGV && details->si_code == SEGV_ACCERR && unprotect(r, details->si_addr);
+  if (was_confined) confine();
+  if (!is_first_write) leave_file_system(TRIAL_DROPPED);
 }
 
 /* A buffer ends where its memory does, so that an overflow faults. */
 static uint8_t *allocate_buffer(uint32_t size) {
-  uint8_t *end = batch->rewinder->buffer_ends[batch->rewinder->buffers_in_use++];
+  uint8_t *end = batch->rewound->buffer_ends[batch->rewound->buffers_in_use++];
   size_t room = ((size_t)size + 16) & ~(size_t)15;
   return memset(end - room, 0, room);
 }
 
 static void release_buffer(void *bytes) {
   (void)bytes;
-  batch->rewinder->buffers_in_use--;
+  batch->rewound->buffers_in_use--;
 }
 
-/* Takes a checkpoint before this access, unless that's where the last one is. A later trial may
-   come back from here too, and is then like the clean run again. */
+/* Takes a checkpoint before this access, or plants the damage if that's where the last one is. A
+   later trial may come back from here too, so the caller has to look at the damage again. */
 static void leave_clean_run(void) {
-  rewinder *r = batch->rewinder;
-  r->is_like_clean_run = false;
-  if (r->checkpoint.exists && r->checkpoint.steps == batch->report->now.steps) return;
+  rewound *now = batch->rewound;
+  if (now->checkpoint_steps == batch->report->now.steps) {
+    now->is_planted = true;
+    plant_patches();
+    return;
+  }
 
-  r->gate = SYSCALL_DISPATCH_FILTER_ALLOW;
-  r->event = CLEAN_RUN_LEFT;
+  now->checkpoint_steps = batch->report->now.steps;
+  rewinder *r = unconfine();
+  r->event = CHECKPOINT_REACHED;
   swapcontext(&r->checkpoint.context, &r->scheduler);
-  r->gate = SYSCALL_DISPATCH_FILTER_BLOCK;
+  confine();
+}
+
+static bool is_damaged(uint32_t block) {
+  const message *patch = next_message(batch->trial);
+  while (patch->head.tag == 'p' && patch->head.number != block) patch = next_message(patch);
+  return patch->head.tag == 'p';
 }
 
 static fs_status rewinding_read(uint32_t block, void *contents) {
-  rewinder *r = batch->rewinder;
-  while (r->is_like_clean_run && block < batch->block_count && is_own(block)) leave_clean_run();
-  if (r->is_like_clean_run) r->seen[block % SEEN_SIZE] = true;
+  rewound *now = batch->rewound;
+  while (!now->is_planted && is_damaged(block)) leave_clean_run();
+  if (!now->is_planted) now->seen[block % SEEN_SIZE] = true;
   return local_read(block, contents);
 }
 
-/* A checkpoint has no blocks, so it comes before the first write at the latest. */
 static fs_status rewinding_write(uint32_t block, const void *contents) {
-  while (batch->rewinder->is_like_clean_run) leave_clean_run();
+  while (!batch->rewound->is_planted) leave_clean_run();
   return local_write(block, contents);
 }
 
@@ -672,22 +730,27 @@ static const channel rewinding = {
 };
 
 static void enter_file_system(void) {
-  batch->rewinder->gate = SYSCALL_DISPATCH_FILTER_BLOCK;
+  confine();
   run_operations();
 }
 
-/* Lists all that's writable, apart from the batch's memory, the ledger and this stack. */
-static void list_ranges(rewinder *r, const ledger *ledger) {
+/* Lists the memory that a trial may write to. */
+static void list_ranges(rewinder *r) {
   FILE *maps = fopen("/proc/self/maps", "r");
   if (!maps) _exit(1);
   char rights[5];
   for (void *start, *end; fscanf(maps, "%p-%p %4s%*[^\n]", &start, &end, rights) == 3;) {
     range found = {start, end};
-    bool is_stack = found.start <= (uint8_t *)rights && (uint8_t *)rights < found.end;
-    if (rights[1] != 'w' || start == ledger || is_stack || start == batch) continue;
+    if (rights[1] != 'w' || start == r || start == r->ledger) continue;
+
+    /* The main stack, which has the environment, grows by itself, and so stays read-only. */
+    if (found.start <= r->main_stack && r->main_stack < found.end) {
+      if (mprotect(start, (size_t)(found.end - found.start), PROT_READ) != 0) _exit(1);
+      continue;
+    }
 
     /* A huge range is a sanitizer's, which has to write to it even while a fault is handled. */
-    bool is_huge = (size_t)(found.end - found.start) > 16 * GIGABYTE;
+    bool is_huge = start != batch && (size_t)(found.end - found.start) > 16 * GIGABYTE;
     if (is_huge || rights[2] == 'x' || r->range_count == MAX_RANGES) _exit(1);
     r->ranges[r->range_count++] = found;
   }
@@ -695,8 +758,8 @@ static void list_ranges(rewinder *r, const ledger *ledger) {
   fclose(maps);
 }
 
-static void catch_signals(rewinder *r) {
-  stack_t stack = {.ss_sp = r->signal_stack, .ss_size = SIGNAL_STACK_SIZE};
+static void catch_signals(uint8_t *signal_stack) {
+  stack_t stack = {.ss_sp = signal_stack, .ss_size = SIGNAL_STACK_SIZE};
   struct sigaction action = {.sa_sigaction = on_signal, .sa_flags = SA_SIGINFO | SA_ONSTACK};
   const int signals[] = {SIGSEGV, SIGBUS, SIGFPE, SIGILL, SIGTRAP, SIGSYS};
   if (sigaltstack(&stack, NULL) != 0) _exit(1);
@@ -707,7 +770,8 @@ static void catch_signals(rewinder *r) {
   /* Returning from a handler is a system call too, so the code that does it is exempt. */
   if (sigaction(SIGSEGV, NULL, &action) != 0) _exit(1);
   void (*exempt)(void) = action.sa_restorer;
-  if (prctl(PR_SET_SYSCALL_USER_DISPATCH, PR_SYS_DISPATCH_ON, exempt, 16L, &r->gate) != 0) _exit(1);
+  volatile char *gate = &batch->rewound->gate;
+  if (prctl(PR_SET_SYSCALL_USER_DISPATCH, PR_SYS_DISPATCH_ON, exempt, 16L, gate) != 0) _exit(1);
 }
 
 static void protect_ranges(rewinder *r) {
@@ -723,91 +787,87 @@ static void protect_ranges(rewinder *r) {
     uint8_t *from = each->start;
     if (from <= kernel_area && kernel_area < each->end) {
       if (mprotect(from, (size_t)(kernel_area - from), PROT_READ) != 0) _exit(1);
-      unprotect(kernel_area);
+      unprotect(r, kernel_area);
       from = kernel_area + PAGE_BYTES;
     }
     if (mprotect(from, (size_t)(each->end - from), PROT_READ) != 0) _exit(1);
   }
 }
 
-static rewinder *start_rewinding(const ledger *ledger) {
-  batch->unused += -(uintptr_t)batch->unused % PAGE_BYTES;
-  rewinder *r = batch->rewinder = take(sizeof(rewinder));
-  batch->own_start = batch->unused;
-  batch->leave_trial = leave_ended_trial;
-  current = &rewinding;
-
-  for (int i = 0; i < 2; i++) {
-    r->buffer_ends[i] = (uint8_t *)reserve(12 * GIGABYTE, MAP_PRIVATE) + 12 * GIGABYTE;
+/* Puts the memory back, for this trial. Returns where it starts. */
+static const ucontext_t *rewind_for(rewinder *r, uint32_t trial) {
+  if (r->has_checkpoint) {
+    restore(r, &r->checkpoint);
+    const message *patch = next_message(batch->trials[trial]);
+    for (; patch->head.tag == 'p'; patch = next_message(patch)) {
+      if (batch->rewound->seen[patch->head.number % SEEN_SIZE]) r->has_checkpoint = false;
+    }
   }
 
-  uint8_t *stack = reserve(STACK_SIZE, MAP_PRIVATE);
-  if (getcontext(&r->start) != 0) _exit(1);
-  r->start.uc_stack = (stack_t){.ss_sp = stack, .ss_size = STACK_SIZE};
-  makecontext(&r->start, enter_file_system, 0);
+  if (!r->has_checkpoint) restore(r, &r->start);
+  batch->trial = batch->trials[trial];
+  return r->has_checkpoint ? &r->checkpoint.context : &r->start.context;
+}
 
-  list_ranges(r, ledger);
-  catch_signals(r);
+static void run_rewound(rewinder *r, uint32_t trial) {
+  const ucontext_t *start = rewind_for(r, trial);
+  start_trial(r->ledger, trial);
+  swapcontext(&r->scheduler, start);
+  if (r->event == CHECKPOINT_REACHED) {
+    for (int i = 0; i < r->written_count; i++) save_page(r, i, &r->checkpoint);
+    r->has_checkpoint = true;
+    swapcontext(&r->scheduler, &r->checkpoint.context);
+  }
+
+  if (r->event == TRIAL_ENDED) enter_report(r->ledger, r->ledger->report->ending, 0);
+  r->ledger->is_running = false;
+}
+
+/* This runs on the rewinder's stack. Between trials it trusts only what's locked. */
+static void schedule(void) {
+  rewinder *r = batch->rewound->rewinder;
+  uint32_t trial_count = batch->settings.trial_count;
+  uint8_t *signal_stack = reserve(SIGNAL_STACK_SIZE, MAP_PRIVATE);
+  list_ranges(r);
+  catch_signals(signal_stack);
   protect_ranges(r);
-  return r;
+
+  /* The handler needs these. */
+  unprotect(r, &batch->rewound->gate);
+  for (int at = 0; at < SIGNAL_STACK_SIZE; at += PAGE_BYTES) unprotect(r, signal_stack + at);
+
+  for (uint32_t trial = r->ledger->trial; trial < trial_count; trial++) run_rewound(r, trial);
+  _exit(0);
 }
 
-static void forget_own_blocks(void) {
-  for (; batch->newest; batch->newest = batch->newest->older) {
-    batch->blocks[batch->newest->number] = batch->newest->clean;
-  }
-  batch->unused = batch->own_start;
-}
-
-static void save_checkpoint(rewinder *r) {
-  checkpoint *saved = &r->checkpoint;
-  for (int i = 0; i < r->written_count; i++) copy_page(&saved->pages[i], r->written[i]);
-  saved->buffers_in_use = r->buffers_in_use;
-  saved->steps = batch->report->now.steps;
-  saved->exists = true;
-}
-
-static bool can_use_checkpoint(const rewinder *r) {
-  for (const own_block *own = batch->newest; own; own = own->older) {
-    if (r->seen[own->number % SEEN_SIZE]) return false;
-  }
-  return r->checkpoint.exists;
-}
-
-static const ucontext_t *rewind_to_checkpoint(rewinder *r) {
-  checkpoint *saved = &r->checkpoint;
-  for (int i = 0; i < r->written_count; i++) copy_page(r->written[i], &saved->pages[i]);
-  r->buffers_in_use = saved->buffers_in_use;
-  return &saved->context;
-}
-
-static const ucontext_t *rewind_to_start(rewinder *r) {
-  for (int i = 0; i < r->written_count; i++) copy_page(r->written[i], &r->at_start[i]);
-  memset(r->seen, 0, sizeof r->seen);
-  r->buffers_in_use = 0;
-  r->checkpoint.exists = false;
-  return &r->start;
+static void make_context(ucontext_t *context, void (*start)(void), void *stack, size_t size) {
+  if (getcontext(context) != 0) _exit(1);
+  context->uc_stack = (stack_t){.ss_sp = stack, .ss_size = size};
+  makecontext(context, start, 0);
 }
 
 static void run_rewinding(ledger *ledger) {
-  rewinder *r = start_rewinding(ledger);
-  for (uint32_t trial = ledger->trial; trial < batch->settings.trial_count; trial++) {
-    batch->trial = batch->trials[trial];
-    plant_patches();
-    r->is_like_clean_run = true;
-    const ucontext_t *start = can_use_checkpoint(r) ? rewind_to_checkpoint(r) : rewind_to_start(r);
-    start_trial(ledger, trial);
-    swapcontext(&r->scheduler, start);
-    if (r->event == CLEAN_RUN_LEFT) {
-      save_checkpoint(r);
-      swapcontext(&r->scheduler, &r->checkpoint.context);
-    }
+  rewinder *r = reserve(sizeof(rewinder), MAP_PRIVATE);
+  r->ledger = ledger;
+  r->main_stack = __builtin_frame_address(0);
+  int key = pkey_alloc(0, 0), rights = PROT_READ | PROT_WRITE;
+  if (key >= 0 && pkey_mprotect(r, sizeof *r, rights, key) != 0) _exit(1);
+  if (key >= 0 && pkey_mprotect(ledger, ledger->size, rights, key) != 0) _exit(1);
 
-    if (r->event == TRIAL_ENDED) enter_report(ledger, ledger->report->ending, 0);
-    ledger->is_running = false;
-    forget_own_blocks();
+  rewound *now = batch->rewound = take(sizeof(rewound));
+  *now = (rewound){.key = key, .rewinder = r, .ledger = ledger, .ledger_size = ledger->size};
+  now->checkpoint_steps = UINT64_MAX;
+  for (int i = 0; i < 2; i++) {
+    now->buffer_ends[i] = (uint8_t *)reserve(12 * GIGABYTE, MAP_PRIVATE) + 12 * GIGABYTE;
   }
-  _exit(0);
+
+  current = &rewinding;
+  batch->leave_trial = leave_ended_trial;
+  batch->own_start = batch->unused;
+  make_context(&r->start.context, enter_file_system, reserve(STACK_SIZE, MAP_PRIVATE), STACK_SIZE);
+  make_context(&r->scheduler, schedule, r->scheduler_stack, SCHEDULER_STACK_SIZE);
+  setcontext(&r->scheduler);
+  _exit(1);
 }
 
 #endif

@@ -27,7 +27,8 @@ import ./protocol { Header, put_header }
 import ./verdict { Outcome }
 import ./volume { Geometry, Volume }
 
-const offer = Header { tag: 'q', number: 0x6261_7401, size: 0 }
+// The adapter that offered 0x6261_7401 let one trial reach another, so it gets no batches.
+const offer = Header { tag: 'q', number: 0x6261_7402, size: 0 }
 
 // A driver of some other kind, or one whose adapter was damaged by its file system.
 data Unusable {}

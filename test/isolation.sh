@@ -28,6 +28,12 @@ for distance in 24 2000 20000 90000; do
   expect_no_trace entry.size STRAY_PLACE=buffer STRAY_AT=$distance
 done
 
-for area in 0 1 2; do
-  expect_no_trace entry.sum STRAY_PLACE=results STRAY_AT=$area STRAY_FORKS=1
+# A trial is rewound, with or without a protection key, or else it's forked.
+for way in STRAY_TAKES_KEYS=0 STRAY_TAKES_KEYS=1 STRAY_FORKS=1; do
+  expect_no_trace entry.sum $way STRAY_PLACE=environment STRAY_AT=0
+  for place in results tables unused; do
+    for area in 0 1 2 3 4 5 6 7; do
+      expect_no_trace entry.sum $way STRAY_PLACE=$place STRAY_AT=$area
+    done
+  done
 done
