@@ -243,7 +243,7 @@ typedef struct {
   uint32_t block_size, block_count;
   int output_file;
   operation *operations;
-  const message **trials; /* Each is followed by its patches. */
+  const message **trials; /* Each is followed by its patches. One more is the clean run. */
   const message *trial;   /* The one that's running. */
   report *report;
   void (*leave_trial)(void); /* It doesn't return. */
@@ -549,7 +549,8 @@ static void run_alone(ledger *ledger) {
    just before that, and a later trial starts from there if none of its own damaged blocks had been
    read by then. The damage is planted after the checkpoint, so that has no trace of it. */
 
-enum { PAGE_BYTES = 4096, MAX_PAGES = 1024, MAX_RANGES = 256, SEEN_SIZE = 1 << 13 };
+enum { PAGE_BYTES = 4096, MAX_PAGES = 1 << 14, SPARE_PAGES = 1024, MAX_RANGES = 256 };
+enum { SEEN_SIZE = 1 << 13 };
 enum { STACK_SIZE = 4 << 20, SCHEDULER_STACK_SIZE = 1 << 16, SIGNAL_STACK_SIZE = 1 << 14 };
 
 typedef struct { uint8_t *start, *end; } range;
@@ -567,11 +568,12 @@ typedef struct {
 
 typedef struct {
   ledger *ledger;
+  uint32_t first_trial;
   uint8_t *main_stack; /* Some address in it. */
   ucontext_t scheduler;
   event event;
   bool has_checkpoint;
-  int written_count, range_count;
+  int written_count, written_limit, range_count;
   range ranges[MAX_RANGES];
   page *written[MAX_PAGES];
   uint8_t scheduler_stack[SCHEDULER_STACK_SIZE];
@@ -660,7 +662,7 @@ static bool unprotect(rewinder *r, const volatile void *address) {
   if (!is_protected) return false;
 
   /* With more pages, a new process is quicker. */
-  if (r->written_count == MAX_PAGES) _exit(1);
+  if (r->written_count == r->written_limit) _exit(1);
   if (mprotect(faulted, PAGE_BYTES, PROT_READ | PROT_WRITE) != 0) _exit(1);
   r->written[r->written_count] = (page *)faulted;
   save_page(r, r->written_count, &r->start);
@@ -818,15 +820,12 @@ static void run_rewound(rewinder *r, uint32_t trial) {
     r->has_checkpoint = true;
     swapcontext(&r->scheduler, &r->checkpoint.context);
   }
-
-  if (r->event == TRIAL_ENDED) enter_report(r->ledger, r->ledger->report->ending, 0);
-  r->ledger->is_running = false;
 }
 
 /* This runs on the rewinder's stack. Between trials it trusts only what's locked. */
 static void schedule(void) {
   rewinder *r = batch->rewound->rewinder;
-  uint32_t trial_count = batch->settings.trial_count;
+  uint32_t first = r->first_trial, clean_run = batch->settings.trial_count;
   uint8_t *signal_stack = reserve(SIGNAL_STACK_SIZE, MAP_PRIVATE);
   list_ranges(r);
   catch_signals(signal_stack);
@@ -836,7 +835,17 @@ static void schedule(void) {
   unprotect(r, &batch->rewound->gate);
   for (int at = 0; at < SIGNAL_STACK_SIZE; at += PAGE_BYTES) unprotect(r, signal_stack + at);
 
-  for (uint32_t trial = r->ledger->trial; trial < trial_count; trial++) run_rewound(r, trial);
+  /* The clean run shows whether rewinding suits this driver, and how many pages it usually needs. */
+  run_rewound(r, clean_run);
+  r->ledger->is_running = false;
+  if (r->written_count + SPARE_PAGES < MAX_PAGES) r->written_limit = r->written_count + SPARE_PAGES;
+
+  for (uint32_t trial = first; trial < clean_run; trial++) {
+    run_rewound(r, trial);
+    if (r->event == TRIAL_ENDED) enter_report(r->ledger, r->ledger->report->ending, 0);
+    r->ledger->is_running = false;
+  }
+  r->ledger->trial = clean_run;
   _exit(0);
 }
 
@@ -847,8 +856,13 @@ static void make_context(ucontext_t *context, void (*start)(void), void *stack, 
 }
 
 static void run_rewinding(ledger *ledger) {
+  uint32_t first_trial = ledger->trial;
+  ledger->trial = batch->settings.trial_count;
+
   rewinder *r = reserve(sizeof(rewinder), MAP_PRIVATE);
+  r->first_trial = first_trial;
   r->ledger = ledger;
+  r->written_limit = MAX_PAGES;
   r->main_stack = __builtin_frame_address(0);
   int key = pkey_alloc(0, 0), rights = PROT_READ | PROT_WRITE;
   if (key >= 0 && pkey_mprotect(r, sizeof *r, rights, key) != 0) _exit(1);
@@ -951,13 +965,17 @@ static void supervise_alone(ledger *ledger, uint32_t trial) {
 }
 
 #ifdef HAS_REWINDING
+/* Which trials are left to be forked mustn't depend on the others, since a stray access may hit
+   something else there. So one that outgrows a used worker gets another try in a new one. */
 static void supervise_rewinding(ledger *ledger) {
-  for (uint32_t first = 0; first < batch->settings.trial_count; first = ledger->trial + 1) {
+  uint32_t first = 0, clean_run = batch->settings.trial_count;
+  while (first < clean_run) {
     int detail = 0;
     ending how = supervise(run_rewinding, ledger, first, &detail);
-    if (!ledger->is_running && (how != EXITED || detail != 0)) _exit(1);
+    if (ledger->trial == clean_run) return; /* It has run them all, or can't run any. */
+    if (!ledger->is_running) _exit(1);
     if (how == HANG) enter_report(ledger, HANG, 0);
-    else if (ledger->trial == first) return; /* Rewinding doesn't suit this driver or system. */
+    first = how == HANG || ledger->trial == first ? ledger->trial + 1 : ledger->trial;
   }
 }
 #endif
@@ -977,7 +995,7 @@ static size_t receive_batch(void) {
   while ((received = receive_message())->head.tag != 'P') {}
   memcpy(&batch->settings, received->payload, sizeof(settings));
   batch->operations = take(sizeof(operation) * batch->settings.operation_count);
-  batch->trials = take(sizeof(message *) * batch->settings.trial_count);
+  batch->trials = take(sizeof(message *) * (batch->settings.trial_count + (size_t)1));
   batch->blocks = take(sizeof(packed_block *) * batch->block_count);
   batch->blank = take(sizeof(packed_block));
   *batch->blank = (packed_block){0, batch->block_size, batch->settings.blank};
@@ -994,6 +1012,9 @@ static size_t receive_batch(void) {
         report_size += KEPT_LISTING_SIZE + (size_t)received->head.number + 64;
     }
   }
+
+  batch->trials[trials] = received;
+  take(sizeof(message)); /* No patch follows it. */
   return report_size;
 }
 
@@ -1039,7 +1060,7 @@ static _Noreturn void run_batch(void) {
   send_message('q', BATCH_VERSION, NULL, 0);
 
 #ifdef HAS_REWINDING
-  if (batch->settings.trial_count > 1) supervise_rewinding(ledger);
+  if (!batch->settings.returns_blocks) supervise_rewinding(ledger);
 #endif
 
   for (uint32_t trial = 0; trial < batch->settings.trial_count; trial++) {

@@ -37,3 +37,9 @@ for way in STRAY_TAKES_KEYS=0 STRAY_TAKES_KEYS=1 STRAY_FORKS=1; do
     done
   done
 done
+
+# A trial isn't moved to a process of its own because of the pages that others have used.
+for pages in 700 2000; do expect_no_trace entry.sum STRAY_PLACE=way STRAY_AT=$pages; done
+
+# Those trials answer "damaged" only if they were rewound.
+grep -q noticed others.0 || echo "no trial can be rewound on this system" > "$SKIP_FILE"

@@ -84,10 +84,24 @@ __attribute__((no_sanitize_coverage)) static int has_marks(uint8_t *start, uint8
 /* The trial that writes sets the third file's `sum` to all ones. Others come before and after it. */
 static int is_writer(void) { return entries[2].sum == 0xff && setting("STRAY_WRITES"); }
 
+/* Writes to this many pages, in a part of the table that depends on the first damaged entry. */
+__attribute__((no_sanitize_coverage)) static void scatter(long pages) {
+  static volatile uint8_t table[6][2000][4096];
+  int part = 0;
+  while (part < 5 && entries[part].sum == sum_of(&entries[part])) part++;
+  for (long page = 0; page < pages; page++) table[part][page][0]++;
+}
+
 fs_status fs_mount(void) {
   fs_status status = chain_mount();
   if (is("buffer") || status == FS_OK) return status;
   if (setting("STRAY_FORKS")) close(-1); /* A system call gets the trial a process of its own. */
+
+  /* Only a worker that rewinds has the last area, so this shows which way the trial was run. */
+  if (is("way")) {
+    scatter(is_writer() ? setting("STRAY_AT") : 100);
+    return area_count == AREA_COUNT ? status : FS_FULL;
+  }
 
   if (is("environment")) {
     if (is_writer()) *getenv("STRAY_AT") = '1';
