@@ -65,21 +65,64 @@ pub fn symptoms(checks: [Check], outcome: Outcome) -> List<Symptom> {
 }
 
 // Says what wrong data is, without the grading code.
-spec fn is_plainly_wrong(checks: [Check], replies: [Reply], i: Int) -> Bool {
+pub spec fn is_plainly_wrong(checks: [Check], replies: [Reply], i: Int) -> Bool {
   require 0 <= i < replies.size <= checks.size
 
   check = checks[i]
-  is_sure = check.first_asked is none or every j in 0..replies.size {
-    if replies[j] is :error(_) and checks[j].operation.changed_path() is some(path) {
-      // A listing may be affected by a change to another path.
-      check.operation.asked_path() != path and replies[i] is not :names(_)
-    }
-  }
-
   match (replies[i], check.expected) {
     (:error(_) | :as_expected, _) => false
-    (:names(listed), :names(expected)) => is_sure and listed.sorted() != expected.sorted()
-    else => is_sure and replies[i] != check.expected
+    (:names(listed), :names(expected)) => any name: Name {
+      listed.count_of(name) != expected.count_of(name)
+        and not is_name_in_doubt(checks, replies, check, name)
+    }
+    else => replies[i] != check.expected and not is_half_changed(checks, replies, check, replies[i])
+  }
+}
+
+// Whether the check lists the folder that has this name, after a change to the name has failed.
+spec fn is_name_in_doubt(checks: [Check], replies: [Reply], check: Check, name: Name) -> Bool {
+  require replies.size <= checks.size
+
+  check.first_asked is not none
+    and check.operation.asked_path() is some(folder)
+    and any j in 0..replies.size {
+      replies[j] is :error(_)
+        and checks[j].operation.changed_path() is some(path)
+        and is_entry(path, folder, name)
+    }
+}
+
+spec fn is_entry(path: Str, folder: Str, name: Name) -> Bool {
+  path.bytes == folder.bytes + ['/'] + name or (folder == "/" and path.bytes == ['/'] + name)
+}
+
+// Whether the check is about a path whose change has failed, and the reply lies between the right
+// answers from before and after that change.
+spec fn is_half_changed(checks: [Check], replies: [Reply], check: Check, reply: Reply) -> Bool {
+  require replies.size <= checks.size
+
+  first = check.first_asked else return false
+  if first >= checks.size { return false }
+  earlier = checks[first].expected
+  has_failed = any j in 0..replies.size {
+    replies[j] is :error(_)
+      and checks[j].operation.changed_path() is some(path)
+      and check.operation.asked_path() == path
+  }
+
+  has_failed and match reply {
+    :size(size) => {
+      was: Int = if earlier is :size(n) { n } else { 0 }
+      meant: Int = if check.expected is :size(n) { n } else { 0 }
+      was <= size <= meant or meant <= size <= was
+    }
+    :contents(bytes) => {
+      was: [u8] = if earlier is :contents(held) { held } else { [] }
+      meant: [u8] = if check.expected is :contents(held) { held } else { [] }
+      (bytes.size >= was.size or bytes.size >= meant.size)
+        and every at, byte in bytes { was.get(at) == byte or meant.get(at) == byte }
+    }
+    else => reply == earlier
   }
 }
 
@@ -146,6 +189,10 @@ fn grade(checks: [Check], replies: [Reply], index: Size, unsure: [Text]) -> Grad
 }
 
 fn is_same_answer(a: Reply, b: Reply) -> Bool {
+  claim if result and a is :names(listed) and b is :names(right) {
+    every name: Name { listed.count_of(name) == right.count_of(name) }
+  }
+
   (:names(these), :names(those)) = (a, b) else return a == b
   these.size == those.size and (these == those or these.sorted() == those.sorted())
 }
@@ -163,6 +210,11 @@ fn is_excused(check: Check, earlier: Reply, reply: Reply, unsure: [Text]) -> Boo
 
 // Leaves out each unsure name once, so that a name that's listed twice still shows.
 fn sure_names(names: [Name], folder: Str, unsure: [Text]) -> List<Name> {
+  claim every name: Name {
+    result.count_of(name) == names.count_of(name)
+      or any path in unsure { is_entry(path, folder, name) }
+  }
+
   var kept = names.sorted()
   for path in unsure {
     (parent, name) = split_path(path)

@@ -95,3 +95,14 @@ test "a failed change doesn't excuse bytes that were never written, or other fil
 
   expect classed([(change, :error(:damaged)), answer]) == [:silent, :spread]
 }
+
+test "a failed change excuses only its own name, in its own folder" {
+  (change, answer): (Str, (Str, Reply)) = each(
+    ("create /C", ("list /D again", :names([['C']]))),
+    ("make folder /D", ("list /D again", :names([['D']]))),
+    ("remove /B", ("list / again", :names([['A'], ['D'], ['K']]))),
+    ("create /C", ("list /", :names([['A'], ['B'], ['C'], ['K']]))),
+  )
+
+  expect classed([(change, :error(:damaged)), answer]).has(:silent)
+}
