@@ -35,6 +35,8 @@ data Unusable {}
 
 // Runs the script once, on a device that has taken no steps. Returns none if that didn't work.
 pub fn run(program: Program, script: [Operation], edit device: Device) -> Transcript? {
+  claim if result is some(transcript) { not transcript.replies.has(:as_expected) }
+
   {
     var batch = Batch.start(program, device.volume, device.meter.allowance, script, trial_count: 1)
     for operation in script {
@@ -212,26 +214,59 @@ fn read_block(edit payload: cursor.Cursor, block_size: Size) -> Block {
   Block { kept: payload.rest, gap_at, gap_size, fill: u8.of(fill) else fail Unusable {} }
 }
 
-// A success has its size, and one piece of its payload. The rest is as in the usual reply.
 fn read_reply(
   tag: u8,
   edit payload: cursor.Cursor,
   operation: Operation,
   usual: read Reply?,
 ) -> Reply {
+  claim if succeeds {
+    result is not :as_expected and (result is :error(_)) == (tag == 'e')
+  }
+
   if tag == 'e' { return :error(protocol.error_kind(payload.le32())) }
 
-  (size, from) = (payload.le32(), Int(payload.le32()))
-  piece = payload.rest
-  var bytes = if usual is some(reply) { protocol.payload_of(reply) } else { [] }
-  is_whole = from <= bytes.size and (size <= bytes.size or from + piece.size == size)
-  kept = Header { tag, number: 0, size }.size_to_keep(operation, 0)
-  if not is_whole or from + piece.size > size or kept != size { fail Unusable {} }
+  (size, from) = (payload.le32(), payload.le32())
+  if Header { tag, number: 0, size }.size_to_keep(operation, 0) != size { fail Unusable {} }
+  known = if usual is some(reply) { protocol.payload_of(reply) } else { [] }
+  protocol.successful_reply(operation, rebuild(known, size, from, payload.rest))
+}
 
-  bytes.grow_to(size, 0)
-  bytes.truncate(size)
-  bytes[from..from + piece.size].copy_from(piece)
-  protocol.successful_reply(operation, bytes)
+// A success comes as its size, and one piece of its payload. The rest is as in the usual payload.
+fn rebuild(take usual: List<u8>, size: Size, from: Size, piece: [u8]) -> List<u8> {
+  // Whichever piece the adapter cuts from what the driver gave, this gives just that.
+  claim every given: List<u8> {
+    if given.size == size and is_enough(piece, from, given, old usual) {
+      succeeds and result == given
+    }
+  }
+
+  // Each byte came from the piece or the usual payload, so none is made up.
+  claim if succeeds {
+    result.size == size and is_enough(piece, from, result, old usual)
+  }
+
+  to = from + piece.size
+  prove every given: List<u8> {
+    if given.size == size and is_enough(piece, from, given, usual) {
+      (from == 0 or usual.get(from - 1) == given[from - 1])
+        and (to == size or usual.get(size - 1) == given[size - 1])
+    }
+  }
+
+  if from > usual.size or to > size or (size > usual.size and to < size) { fail Unusable {} }
+
+  usual.grow_to(size, 0)
+  usual.truncate(size)
+  usual[from..to].copy_from(piece)
+  usual
+}
+
+// Whether the piece is part of `given`, and all that's outside it is the same as in `usual`.
+spec fn is_enough(piece: [u8], from: Size, given: [u8], usual: [u8]) -> Bool {
+  from + piece.size <= given.size and every at, byte in given {
+    if from <= at < from + piece.size { piece[at - from] == byte } else { usual.get(at) == byte }
+  }
 }
 
 fn read_ending(

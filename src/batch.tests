@@ -75,6 +75,13 @@ test "a reply is rebuilt from the piece that isn't as usual" {
   expect success(6, 3, [7, 8, 9], usual) fails Unusable {}
 }
 
+test "the usual payload, which a mark stands for, reads as the usual reply" (payload: List<u8>) {
+  operation: Operation = each(:list("/"), :read("/A", payload.size), :size("/A"), :mount)
+  if operation is :size(_) and payload.size < 8 { return }
+  usual = protocol.successful_reply(operation, payload)
+  expect protocol.successful_reply(operation, protocol.payload_of(usual)) == usual
+}
+
 test "no payload makes the command panic" (bytes: List<u8>, size: u8, from: u8, usual: Reply) {
   var block = cursor.new(bytes), end = cursor.new(bytes)
   _ = read_block(edit block, size) catch _ { Block.filled(0, 0) }

@@ -6,7 +6,7 @@ import ./layout { Layout }
 import ./mapping { Field, VolumeMap }
 import ./operations { Operation, Reply, Transcript }
 import ./samples { Sample }
-import ./verdict { Outcome }
+import ./verdict { Outcome, Symptom }
 import ./volume { Volume }
 import ./workload { Check }
 
@@ -46,6 +46,12 @@ pub type Bench {
   pub readonly script: List<Operation>,  // The checks' operations.
   listings: Map<Size, Reply> = Map(),    // The clean run's, whose order is the driver's own.
 }
+  claim @script.size == @checks.size
+
+  // The clean run's replies were all right.
+  claim every index, listing in @listings {
+    index < @checks.size and verdict.is_right(listing, @checks[index].expected)
+  }
 
 // The driver went wrong with no damage, so its trials would say nothing.
 pub data UnfitDriver { checks: List<Check>, outcome: Outcome }
@@ -71,12 +77,7 @@ pub fn Bench.new<E>(
   script = checks.map(check => check.operation)
   var device = Device.new(clean, allowance else ample)
   baseline = observe(script, edit device, drive)
-  expect_flawless(checks, baseline)
-
-  var listings = Map<Size, Reply>()
-  for index, reply in baseline.transcript.replies {
-    if reply is :names(_) { listings[index] = reply }
-  }
+  listings = clean_listings(checks, baseline)
 
   map = VolumeMap.new(layout, clean)
   Bench {
@@ -110,7 +111,32 @@ fn build_volume<E>(
 }
 
 fn expect_flawless(checks: [Check], outcome: Outcome) {
-  if verdict.symptoms(checks, outcome) != [:harmless] { fail UnfitDriver { checks, outcome } }
+  if not verdict.is_flawless(checks, outcome) { fail UnfitDriver { checks, outcome } }
+}
+
+// Keeps those replies of the clean run that the checks don't spell out.
+fn clean_listings(checks: [Check], clean_run: Outcome) -> Map<Size, Reply> {
+  claim if succeeds {
+    every index, listing in result {
+      index < checks.size and verdict.is_right(listing, checks[index].expected)
+    }
+  }
+
+  // So `usual_reply` gives just what the driver did.
+  claim if succeeds {
+    clean_run.transcript.replies.size == checks.size
+      and every index, reply in clean_run.transcript.replies {
+        reply == (result.get(index) else checks[index].expected)
+      }
+  }
+
+  expect_flawless(checks, clean_run)
+  var listings = Map<Size, Reply>()
+  for index, reply in clean_run.transcript.replies {
+    if reply is :names(_) { listings[index] = reply }
+  }
+
+  listings
 }
 
 fn observe<E>(
@@ -210,7 +236,34 @@ pub fn Bench.patches(self, trial: Trial) -> List<Patch> {
 
 // What the driver replied in the clean run.
 pub fn Bench.usual_reply(self, index: Size) -> read Reply {
+  require index < @checks.size
+  claim verdict.is_right(result, @checks[index].expected)
+
   if @listings.get(index) is some(listing) { listing } else { @checks[index].expected }
+}
+
+// The replies as the driver gave them, with the clean run's in place of each mark.
+pub spec fn Bench.spelled_out(self, replies: [Reply]) -> [Reply] {
+  require replies.size <= @checks.size
+
+  range_list(0, replies.size).map(index => {
+    if replies[index] is :as_expected { @usual_reply(index) } else { replies[index] }
+  })
+}
+
+pub spec fn Bench.has_wrong_data(self, replies: [Reply]) -> Bool {
+  replies.size <= @checks.size
+    and any i in 0..replies.size { verdict.is_plainly_wrong(@checks, @spelled_out(replies), i) }
+}
+
+pub fn Bench.symptoms(self, outcome: Outcome) -> List<Symptom> {
+  require outcome.transcript.replies.size <= @checks.size
+
+  // Wrong data is silent corruption, whichever replies are marked as the clean run's.
+  claim if @has_wrong_data(outcome.transcript.replies) { result.has(:silent) }
+  claim result.has(:overrun) == (outcome.transcript.stop is some(:overrun))
+
+  verdict.symptoms(@checks, outcome)
 }
 
 pub fn Bench.run<E>(

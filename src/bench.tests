@@ -1,7 +1,6 @@
 import ./helpers { pebble_bench }
 import ./pebble { Care }
 import ./plain_faults
-import ./verdict { Symptom }
 
 fn Bench.trials(self) -> List<Trial> {
   var trials = List<Trial>()
@@ -91,6 +90,26 @@ test "a driver that's wrong about a clean volume gets no trials" {
     none,
     (script, edit _device) => operations.record(script, _ => reply),
   ) fails UnfitDriver { .. }
+}
+
+test "one flaw anywhere in the clean run is enough to refuse a driver" {
+  parsed = layout.parse(pebble.layout_text)
+  flaw = each(0..5)
+  expect Bench.new(:small, parsed, none, (script, edit device) => {
+    var transcript = pebble.run(:trusting, script, edit device)
+    last = transcript.replies.size - 1
+    if script[0] is :mount {
+      match flaw {
+        0 => transcript.replies[last] = :as_expected
+        1 => transcript.replies[last - 1] = :contents([])
+        2 => transcript.replies[1] = :names([])
+        3 => _ = device.read(256) catch _ { none }
+        else => transcript = Transcript { replies: transcript.replies[..last], stop: :hang }
+      }
+    }
+
+    transcript
+  }) fails UnfitDriver { .. }
 }
 
 test "a fault gets two trials just if correcting it changes a checksum" (_seed: u8) {

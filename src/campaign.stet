@@ -201,7 +201,7 @@ fn Subject.run_share(self, bench: Bench, trials: [Trial], lists: Bool) -> Findin
   var findings = Findings {}
   @driver.run_trials(bench, trials, (trial, outcome) => {
     id = bench.id_of(trial)
-    symptoms = verdict.symptoms(bench.checks, outcome)
+    symptoms = bench.symptoms(outcome)
     findings.tally.count(
       id,
       bench.field_of(trial.fault).rule,

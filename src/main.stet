@@ -89,7 +89,7 @@ fn replay(subject: Subject, id: TrialId, image: Path?) -> Answer {
   outcome = subject.run(bench, trial)
   Answer {
     text: report.replay(bench, trial, outcome),
-    found_harm: verdict.is_harmful(verdict.symptoms(bench.checks, outcome)),
+    found_harm: verdict.is_harmful(bench.symptoms(outcome)),
   }
 }
 

@@ -104,7 +104,7 @@ pub fn line(bench: Bench, trial: Trial, symptoms: [Symptom]) -> Text {
 // One trial in full: what was planted, each reply and its grade, and the symptoms.
 pub fn replay(bench: Bench, trial: Trial, outcome: Outcome) -> Text {
   var text = "{planted_error(bench, trial)}\n{dialogue(bench.checks, outcome)}\n"
-  for symptom in verdict.symptoms(bench.checks, outcome) {
+  for symptom in bench.symptoms(outcome) {
     text.add("{symptom.title}: {wording.evidence(symptom, bench.checks, outcome)}\n")
   }
 

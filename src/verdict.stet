@@ -126,6 +126,29 @@ spec fn is_half_changed(checks: [Check], replies: [Reply], check: Check, reply: 
   }
 }
 
+// Whether the reply is the expected one. A listing's names may come in any order.
+pub spec fn is_right(reply: Reply, expected: Reply) -> Bool {
+  if reply is :names(listed) and expected is :names(right) {
+    every name: Name { listed.count_of(name) == right.count_of(name) }
+  } else {
+    reply == expected
+  }
+}
+
+// Whether the driver got through the checks, and spelled out the right reply to each.
+pub fn is_flawless(checks: [Check], outcome: Outcome) -> Bool {
+  claim if result {
+    outcome.transcript.replies.size == checks.size
+      and every i, reply in outcome.transcript.replies { is_right(reply, checks[i].expected) }
+  }
+
+  Transcript { replies, stop } = outcome.transcript
+  replies.size == checks.size
+    and stop is none
+    and outcome.first_stray_block is none
+    and every i, reply in replies { is_same_answer(reply, checks[i].expected) }
+}
+
 // Finds a question that was answered rightly before the changes, and isn't after them.
 pub fn find_spread(checks: [Check], grades: [Grade]) -> Size? {
   for index, grade in grades {
@@ -189,9 +212,7 @@ fn grade(checks: [Check], replies: [Reply], index: Size, unsure: [Text]) -> Grad
 }
 
 fn is_same_answer(a: Reply, b: Reply) -> Bool {
-  claim if result and a is :names(listed) and b is :names(right) {
-    every name: Name { listed.count_of(name) == right.count_of(name) }
-  }
+  claim if result { is_right(a, b) }
 
   (:names(these), :names(those)) = (a, b) else return a == b
   these.size == those.size and (these == those or these.sorted() == those.sorted())
