@@ -279,14 +279,26 @@ fn read_ending(
     result.steps <= allowance and result.transcript.replies.size <= script_size
   }
 
+  // If the adapter says that it stopped a trial for its steps, that trial is an overrun.
+  claim if succeeds {
+    (result.transcript.stop is some(:overrun))
+      == ((old payload.rest).le32(4) == 1 and result.transcript.replies.size < script_size)
+  }
+
+  // A trial that was cut short never passes for a finished one.
+  claim if succeeds and result.transcript.stop is none {
+    result.transcript.replies.size == script_size
+      or result.transcript.replies.last() is some(:error(_))
+  }
+
   (reply_count, ending, detail) = (payload.le32(), payload.le32(), payload.le32())
   (steps, stray) = (payload.le64(), payload.le64())
   if not (replies.size <= reply_count <= script_size) or steps > u64(allowance) { fail Unusable {} }
   replies.grow_to(reply_count, :as_expected)
 
   stop: Stop? = match ending {
-    0 => none
-    1 => :overrun
+    0 if reply_count == script_size or replies.last() is some(:error(_)) => none
+    1 if steps == u64(allowance) => :overrun
     2 => :hang
     3 => :crash(process.exit_text(detail))
     4 => :crash(process.kill_text(detail))

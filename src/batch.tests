@@ -59,6 +59,23 @@ test "a reply can't be left out where no usual one was given" {
   expect run(driver_that_says("{offered}{offered}{ending(0, 1)}"), [:mount], edit device) is none
 }
 
+// Reads the ending of a trial that had two operations and was allowed 9 steps.
+fn stop_after(replies: List<Reply>, how: u32, steps: u64) -> Stop? {
+  words = [u32(replies.size), how, 0].flat_map(word => copy word.le_bytes()[..])
+  bytes = concat([words, steps.le_bytes(), [0xff; 8]])
+  var payload = cursor.new(bytes)
+  read_ending(edit payload, replies, 2, 9).transcript.stop
+}
+
+test "an overrun is believed only if the steps were spent, and a finish only if nothing is left" {
+  expect stop_after([:done], 1, 9) == :overrun
+  expect stop_after([:done], 1, each(8, 10)) fails Unusable {}
+  expect stop_after([:done, :done], 0, 9) is none
+  expect stop_after([:error(:damaged)], 0, 1) is none
+  expect stop_after([:done, :done], 0, 10) fails Unusable {}
+  expect stop_after([:done], 0, 1) fails Unusable {}
+}
+
 fn success(size: u32, from: u32, piece: [u8], usual: Reply) -> Reply {
   bytes = concat([size.le_bytes(), from.le_bytes(), piece])
   var payload = cursor.new(bytes)

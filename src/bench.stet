@@ -262,6 +262,7 @@ pub fn Bench.symptoms(self, outcome: Outcome) -> List<Symptom> {
   // Wrong data is silent corruption, whichever replies are marked as the clean run's.
   claim if @has_wrong_data(outcome.transcript.replies) { result.has(:silent) }
   claim result.has(:overrun) == (outcome.transcript.stop is some(:overrun))
+  claim every symptom: Symptom { result.count_of(symptom) <= 1 }
 
   verdict.symptoms(@checks, outcome)
 }

@@ -12,7 +12,7 @@ import ./program
 import ./report
 import ./samples { Sample }
 import ./tally { Tally }
-import ./verdict { Outcome }
+import ./verdict { Outcome, Symptom }
 import ./volume { Geometry }
 import ./wording
 
@@ -122,6 +122,34 @@ fn Selection.has(self, field: Str) -> Bool {
 // `lines` is empty unless the trials are to be listed.
 pub data Findings { tally: Tally = Tally {}, lines: List<(TrialId, Text)> = [] }
 
+fn Findings.add(edit self, bench: Bench, trial: Trial, outcome: Outcome, lists: Bool) {
+  claim @tally.under(:trials) == (old @tally).under(:trials) + 1
+
+  // Wrong data and an overrun each reach their own column, and count as harm.
+  claim if bench.has_wrong_data(outcome.transcript.replies) {
+    has_gained(old @tally, @tally, :silent)
+  }
+
+  claim if outcome.transcript.stop is some(:overrun) { has_gained(old @tally, @tally, :overrun) }
+
+  id = bench.id_of(trial)
+  symptoms = bench.symptoms(outcome)
+  @tally.count(
+    id,
+    bench.field_of(trial.fault).rule,
+    trial.checksums,
+    symptoms,
+    symptom => report.example(bench, trial, outcome, symptom),
+  )
+
+  if lists { @lines.push((id, report.line(bench, trial, symptoms))) }
+}
+
+spec fn has_gained(before: Tally, after: Tally, harm: Symptom) -> Bool {
+  after.under(:showing(harm)) == before.under(:showing(harm)) + 1
+    and after.under(:harmful) == before.under(:harmful) + 1
+}
+
 pub fn Findings.listing(self) -> Text {
   var text = ""
   for position in @lines.sorted_indexes((a, b) => a.0.order() < b.0.order()) {
@@ -198,23 +226,14 @@ fn Share.turns_in(self, schedule: Schedule) -> List<Turn> {
 }
 
 fn Subject.run_share(self, bench: Bench, trials: [Trial], lists: Bool) -> Findings {
+  // What's counted is an outcome just as it came from a batch, or from a transcript and its meter.
+  claim before Findings.add(_, _, _, outcome, _) {
+    last batch.read_ending returned read and read == outcome
+      or last Outcome.of returned made and made == outcome
+  }
+
   var findings = Findings {}
-  @driver.run_trials(bench, trials, (trial, outcome) => {
-    id = bench.id_of(trial)
-    symptoms = bench.symptoms(outcome)
-    findings.tally.count(
-      id,
-      bench.field_of(trial.fault).rule,
-      trial.checksums,
-      symptoms,
-      symptom => report.example(bench, trial, outcome, symptom),
-    )
-
-    if lists {
-      findings.lines.push((id, report.line(bench, trial, symptoms)))
-    }
-  })
-
+  @driver.run_trials(bench, trials, (trial, outcome) => findings.add(bench, trial, outcome, lists))
   findings
 }
 

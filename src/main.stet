@@ -59,6 +59,12 @@ Volumes is cli.Cli { volume as "--volume" }
 data Answer { text: Text, found_harm: Bool = false }
 
 fn run(subject: Subject, options: Run) -> Answer {
+  claim if succeeds {
+    any Subject.run_all returned findings {
+      result.found_harm == (findings.tally.under(:harmful) > 0)
+    }
+  }
+
   checksums: List<Checksums> = match options.checksums {
     :stale => [:uncovered, :stale]
     :corrected => [:uncovered, :corrected]
@@ -75,6 +81,15 @@ fn run(subject: Subject, options: Run) -> Answer {
 }
 
 fn replay(subject: Subject, id: TrialId, image: Path?) -> Answer {
+  claim if succeeds {
+    any Subject.run(_, bench, _) returned outcome {
+      if outcome.transcript.stop is some(:overrun)
+          or bench.has_wrong_data(outcome.transcript.replies) {
+        result.found_harm
+      }
+    }
+  }
+
   bench = subject.bench(id.sample)
   trial = bench.trial(id.number) catch missing {
     fail Refusal {

@@ -73,6 +73,19 @@ test "the table's totals count every trial that's listed, under each symptom" wi
   })
 }
 
+test "an overrun in a run is counted, has an example and is harm" with scenarios {
+  with_tool(() => {
+    ran = run_command("run --demo trusting --volume small --field folder.next --steps 500")
+    lines = squeezed(ran.stdout)
+    expect ran.exit_code == 1
+    expect lines.has("folder.next corrected 6 1 . 2 . 1 . 2 . .")
+    expect lines.has("step allowance exceeded, with an example for each field:")
+    expect lines.has(
+      "folder.next corrected small:656 its own block list /: stopped after 500 steps"
+    )
+  })
+}
+
 test "a misspelled field is refused" with scenarios {
   with_tool(() => {
     expect run_command("run --demo careful --field inode.siz")

@@ -11,6 +11,7 @@ pub type Meter {
   pub readonly allowance: Size,
   pub readonly steps: Size = 0,
   pub readonly first_stray_block: Int? = none,
+  pub readonly is_exceeded: Bool = false,  // It has refused a step.
 }
   // No driver gets more steps than it was allowed.
   claim @steps <= @allowance
@@ -28,9 +29,11 @@ pub fn Meter.after(allowance: Size, steps: Size, first_stray_block: Int?) -> Met
 pub fn Meter.spend(edit self, steps: Size) {
   claim if old @steps + steps > @allowance { fails :overrun } else { succeeds }
   claim @steps == min(old @steps + steps, @allowance)
+  claim @is_exceeded == (old @is_exceeded or fails)
 
   if steps > @allowance - @steps {
     @steps = @allowance
+    @is_exceeded = true
     fail Stop.overrun
   }
 

@@ -1,5 +1,6 @@
 // Two sample drivers for Pebble. They show what the command finds, so their gaps are deliberate.
 import ./device { Device }
+import ./meter { Stop }
 import ./operations { ErrorKind, Name, Operation, Reply, Transcript }
 import ./pebble_disk { Disk }
 import ./pebble_format as format { Inode, Superblock, payload_size }
@@ -11,6 +12,9 @@ pub type Care =
   | careful   // also checks ranges, counts and whose block it's reading
 
 pub fn run(care: Care, script: [Operation], edit device: Device) -> Transcript {
+  require not device.meter.is_exceeded
+  claim if device.meter.is_exceeded { result.stop is some(:overrun) }
+
   var disk = Disk.new(device.volume, device.meter), driver = Driver.new(care)
   transcript = operations.record(script, operation => driver.perform(edit disk, operation))
   disk.write_back(edit device.volume)
@@ -24,7 +28,18 @@ pub type Driver { care: Care, mounted: Mount? = none }
 pub fn Driver.new(care: Care) -> Driver { Driver { care } }
 
 pub fn Driver.perform(edit self, edit disk: Disk, operation: Operation) -> Reply {
-  perform(@care, edit @mounted, edit disk, operation) catch ErrorKind(kind) { :error(kind) }
+  // A driver that was refused a step gives no reply, even if its code should carry on.
+  claim if disk.meter.is_exceeded { fails :overrun }
+
+  reply = perform(@care, edit @mounted, edit disk, operation) catch e {
+    match e {
+      ErrorKind(kind) => :error(kind)
+      Stop(_) => fail Stop.overrun  // The meter is all that stops a sample driver.
+    }
+  }
+
+  if disk.meter.is_exceeded { fail Stop.overrun }
+  reply
 }
 
 fn perform(care: Care, edit mounted: Mount?, edit disk: Disk, operation: Operation) -> Reply {

@@ -16,14 +16,21 @@ pub fn run(care: Care, bench: Bench, trials: [Trial], finish: fn(Trial, Outcome)
   recordings = record_clean_run(care, bench.script, edit disk)
   for trial in trials {
     disk.start_trial(clean, bench.patches(trial), bench.allowance)
-    var driver = Driver.new(care), next = 0
-    transcript = operations.record(bench.script, operation => {
-      next += 1
-      repeat_or_perform(edit driver, edit disk, operation, recordings[next - 1])
-    })
-
-    finish(trial, Outcome.of(transcript, disk.meter))
+    finish(trial, run_trial(care, bench.script, recordings, edit disk))
   }
+}
+
+fn run_trial(care: Care, script: [Operation], recordings: [Recording], edit disk: Disk) -> Outcome {
+  require not disk.meter.is_exceeded
+  claim if disk.meter.is_exceeded { result.transcript.stop is some(:overrun) }
+
+  var driver = Driver.new(care), next = 0
+  transcript = operations.record(script, operation => {
+    next += 1
+    repeat_or_perform(edit driver, edit disk, operation, recordings[next - 1])
+  })
+
+  Outcome.of(transcript, disk.meter)
 }
 
 fn record_clean_run(care: Care, script: [Operation], edit disk: Disk) -> List<Recording> {

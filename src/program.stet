@@ -7,6 +7,11 @@ import ./process { Process, Program, chunk_size }
 import ./protocol { Header }
 
 pub fn run(program: Program, script: [Operation], edit device: Device) -> Transcript {
+  require not device.meter.is_exceeded
+
+  // If the meter refuses a step, the transcript ends in an overrun, and it doesn't otherwise.
+  claim if succeeds { (result.stop is some(:overrun)) == device.meter.is_exceeded }
+
   var driver = Process.start(program), is_greeted = false
   transcript = operations.record(script, operation => {
     if not is_greeted { driver.send(protocol.greeting(device.volume.geometry)) }

@@ -69,6 +69,12 @@ fn count_table(groups: [Group], total: Counts) -> Text {
 }
 
 fn count_row(field: Str, checksums: Str, counts: Counts) -> List<Text> {
+  // Each symptom's column has its count, or a dot for none.
+  claim every symptom: Symptom {
+    count = counts.by_symptom[Int(symptom)]
+    result.get(3 + Int(symptom)) is some(cell) and cell == if count == 0 { "." } else { "{count}" }
+  }
+
   var row: List<Text> = [field, checksums, "{counts.trials}"]
   for count in counts.by_symptom {
     row.push(if count == 0 { "." } else { "{count}" })

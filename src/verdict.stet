@@ -21,6 +21,10 @@ pub fn is_harmful(symptoms: [Symptom]) -> Bool { symptoms.any(symptom => symptom
 pub data Outcome { transcript: Transcript, steps: Size, first_stray_block: Int? }
 
 pub fn Outcome.of(take transcript: Transcript, meter: Meter) -> Outcome {
+  // However a driver was run, its outcome can't hide that the meter refused it a step.
+  proved require if meter.is_exceeded { transcript.stop is some(:overrun) }
+  claim result.transcript == old transcript
+
   Outcome { transcript, steps: meter.steps, first_stray_block: meter.first_stray_block }
 }
 
@@ -42,9 +46,9 @@ pub fn symptoms(checks: [Check], outcome: Outcome) -> List<Symptom> {
     }
   }
 
-  // An overrun is always reported, and no trial goes without a class.
+  // An overrun is always reported, and no trial goes without a class or has one twice.
   claim result.has(:overrun) == (outcome.transcript.stop is some(:overrun))
-  claim result.size >= 1
+  claim result.size >= 1 and every symptom: Symptom { result.count_of(symptom) <= 1 }
 
   Transcript { replies, stop } = outcome.transcript
   grades = grade_all(checks, replies)
