@@ -66,6 +66,9 @@ pub fn run_trials(
   trials: [Trial],
   finish: fn(Trial, Outcome),
 ) -> List<Trial> {
+  proved require every trial in trials { bench.is_real(trial) }
+  claim every trial in result { trials.has(trial) }
+
   var is_finished = List.filled(trials.size, false), unused = Volume.new(bench.clean.geometry)
   {
     var batch = Batch.start(program, bench.clean, bench.allowance, bench.script, trials.size, false)

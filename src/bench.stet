@@ -171,7 +171,12 @@ pub fn Bench.schedule(self, is_chosen: fn(Field) -> Bool) -> Schedule {
   Schedule { turns, trial_count }
 }
 
+// Whether the trial plants a value that its field doesn't have already.
+pub spec fn Bench.is_real(self, trial: Trial) -> Bool { trial.fault.is_wrong(@map, @clean) }
+
 pub fn Bench.add_trials(self, turn: Turn, edit trials: List<Trial>) {
+  claim every trial in trials { @is_real(trial) or (old trials).has(trial) }
+
   var faults = List<Fault>()
   @visit_trials(turn, edit faults, trial => trials.push(trial))
 }
@@ -179,6 +184,8 @@ pub fn Bench.add_trials(self, turn: Turn, edit trials: List<Trial>) {
 pub data NoSuchTrial { count: Size }
 
 pub fn Bench.trial(self, number: Size) -> Trial {
+  claim if succeeds { @is_real(result) }
+
   var faults = List<Fault>(), count = 0, found: Trial? = none
   for target in @plan.targets {
     @visit_trials(Turn { target, first_number: count + 1 }, edit faults, trial => {
@@ -222,6 +229,11 @@ pub fn Bench.id_of(self, trial: Trial) -> TrialId {
 pub fn Bench.field_of(self, fault: Fault) -> read Field { @map.fields[fault.field] }
 
 pub fn Bench.damage(self, fault: Fault, checksums: Checksums) -> Damage {
+  proved require fault.is_wrong(@map, @clean)
+
+  // The field really is different.
+  claim @field_of(fault).place().differs(result.volume, @clean)
+
   place = @field_of(fault).place()
   value = fault.value(@map, @clean)
   match checksums {
@@ -231,6 +243,8 @@ pub fn Bench.damage(self, fault: Fault, checksums: Checksums) -> Damage {
 }
 
 pub fn Bench.patches(self, trial: Trial) -> List<Patch> {
+  proved require @is_real(trial)
+
   @damage(trial.fault, trial.checksums).patches(@field_of(trial.fault).place())
 }
 
@@ -272,6 +286,8 @@ pub fn Bench.run<E>(
   trial: Trial,
   drive: fn([Operation], edit Device) -> Transcript fails E,
 ) -> Outcome {
+  proved require @is_real(trial)
+
   var device = Device.new(@damage(trial.fault, trial.checksums).volume, @allowance)
   observe(@script, edit device, drive)
 }

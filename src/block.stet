@@ -31,8 +31,8 @@ pub fn Block.of(take bytes: List<u8>) -> Block {
 
 pub fn Block.size(self) -> Int { @kept.size + @gap_size }
 
-pub fn Block.byte(self, at: Size) -> u8 {
-  require at < @size()
+pub fn Block.byte(self, at: Int) -> u8 {
+  require 0 <= at < @size()
 
   if at < @gap_at {
     @kept[at]
@@ -53,6 +53,7 @@ pub fn Block.set_byte(edit self, at: Size, value: u8) {
 // Fills `part` with the bytes from `at` on.
 pub fn Block.read(self, at: Size, edit part: [u8]) {
   require at + part.size <= @size()
+  claim every i in 0..part.size { part[i] == @byte(at + i) }
 
   gap_start = (@gap_at - at).clamp(0, part.size)
   gap_end = (@gap_at + @gap_size - at).clamp(gap_start, part.size)
@@ -64,6 +65,8 @@ pub fn Block.read(self, at: Size, edit part: [u8]) {
 }
 
 pub fn Block.bytes(self) -> List<u8> {
+  claim result.size == @size() and every at, byte in result { byte == @byte(at) }
+
   var bytes = List<u8>()
   bytes.reserve_exact(@size())
   bytes.extend(@kept[..@gap_at])

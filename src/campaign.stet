@@ -44,6 +44,8 @@ fn Driver.run(self, script: [Operation], edit device: Device) -> Transcript {
 
 // Calls `finish` once for each trial, in any order.
 fn Driver.run_trials(self, bench: Bench, trials: [Trial], finish: fn(Trial, Outcome)) {
+  proved require every trial in trials { bench.is_real(trial) }
+
   (supplied, left) = match self {
     :demo(care) => return pebble_trials.run(care, bench, trials, finish)
     :supplied(supplied) => (copy supplied, batch.run_trials(supplied, bench, trials, finish))
@@ -226,6 +228,8 @@ fn Share.turns_in(self, schedule: Schedule) -> List<Turn> {
 }
 
 fn Subject.run_share(self, bench: Bench, trials: [Trial], lists: Bool) -> Findings {
+  proved require every trial in trials { bench.is_real(trial) }
+
   // What's counted is an outcome just as it came from a batch, or from a transcript and its meter.
   claim before Findings.add(_, _, _, outcome, _) {
     last batch.read_ending returned read and read == outcome
@@ -238,5 +242,7 @@ fn Subject.run_share(self, bench: Bench, trials: [Trial], lists: Bool) -> Findin
 }
 
 pub fn Subject.run(self, bench: Bench, trial: Trial) -> Outcome {
+  proved require bench.is_real(trial)
+
   bench.run(trial, (script, edit device) => @driver.run(script, edit device))
 }

@@ -8,12 +8,14 @@ pub data Damage { volume: Volume, corrected: List<Place> }
 
 // Leaves the checksums as they were.
 pub fn plant(clean: Volume, field: Place, value: [u8]) -> Volume {
-  require value.size == field.size
+  require value.size == field.size, field.at + field.size <= clean.geometry.size()
 
   // The field has the new value, and every other bit of the volume is the clean one's.
   claim every at: Size {
     result.byte(at) == field.byte_after_write(at, clean.byte(at), value)
   }
+
+  claim field.holds(result, value) and result.geometry == clean.geometry
 
   var damaged = clean
   field.write(edit damaged, value)
@@ -23,7 +25,7 @@ pub fn plant(clean: Volume, field: Place, value: [u8]) -> Volume {
 // Also corrects each checksum over the field, and each one over those. A checksum that is itself
 // the damaged field stays wrong.
 pub fn plant_and_correct(clean: Volume, map: VolumeMap, field: Place, value: [u8]) -> Damage {
-  require value.size == field.size
+  require value.size == field.size, field.at + field.size <= clean.geometry.size()
 
   // The same holds as for `plant`, apart from the bytes of checksums outside the field.
   claim every at: Size {
@@ -31,6 +33,8 @@ pub fn plant_and_correct(clean: Volume, map: VolumeMap, field: Place, value: [u8
       result.volume.byte(at) == field.byte_after_write(at, clean.byte(at), value)
     }
   }
+
+  claim field.holds(result.volume, value) and result.volume.geometry == clean.geometry
 
   var damaged = plant(clean, field, value), corrected = List<Place>()
 

@@ -57,6 +57,13 @@ pub fn Reason.words(self, map: VolumeMap) -> Text {
 // of bytes follows from the reason.
 pub data Fault { field: Size, reason: Reason, number: u64 = 0 }
 
+// Whether its field in the clean volume has some other value than the one that it plants.
+pub spec fn Fault.is_wrong(self, map: VolumeMap, clean: Volume) -> Bool {
+  opaque
+  field = map.fields.get(@field) else return false
+  if @value(map, clean) returns value { not field.place().holds(clean, value) }
+}
+
 pub fn Fault.value(self, map: VolumeMap, clean: Volume) -> List<u8> {
   field = map.fields[@field]
   if field.rule.shape is :number(shape) { return shape.encode(@number) }
@@ -164,18 +171,24 @@ pub fn Plan.list_faults(
   clean: Volume,
   edit faults: List<Fault>,
 ) {
+  claim every fault in faults { fault.field == target.field and fault.is_wrong(map, clean) }
+
   faults.clear()
   field = map.fields[target.field]
   :number(shape) = field.rule.shape else return add_byte_faults(target, map, clean, edit faults)
 
   right = shape.read(field.at, clean)
   for other in target.neighbors {
+    invariant every fault in faults { fault.field == target.field and fault.number != right }
+
     if other == target.field { continue }
     number = shape.read(map.fields[other].at, clean)
     add_if_new(Fault { field: target.field, reason: :neighbor(other), number }, right, edit faults)
   }
 
   @guess_numbers(field, shape, right, clean, (number, reason) => {
+    invariant every fault in faults { fault.field == target.field and fault.number != right }
+
     if 0 <= number <= shape.largest() {
       add_if_new(Fault { field: target.field, reason, number: u64(number) }, right, edit faults)
     }
@@ -183,7 +196,9 @@ pub fn Plan.list_faults(
 }
 
 fn add_if_new(fault: Fault, right: u64, edit faults: List<Fault>) {
-  claim every each in faults { each.number != right or (old faults).has(each) }
+  claim every each in faults {
+    (each == fault and each.number != right) or (old faults).has(each)
+  }
 
   if fault.number != right and not faults.any(other => other.number == fault.number) {
     faults.push(fault)
@@ -242,9 +257,9 @@ fn Plan.guess_numbers(
 }
 
 fn add_byte_faults(target: Target, map: VolumeMap, clean: Volume, edit faults: List<Fault>) {
-  claim every each in faults {
-    each.value(map, clean) != map.fields[target.field].place().read(clean) or (old faults).has(each)
-  }
+  proved require map.fields.get(target.field) is some(field) and field.rule.shape is :bytes(_)
+  proved require faults.is_empty()
+  claim every fault in faults { fault.field == target.field and fault.is_wrong(map, clean) }
 
   field = map.fields[target.field]
   right = field.place().read(clean)
@@ -259,11 +274,17 @@ fn add_byte_faults(target: Target, map: VolumeMap, clean: Volume, edit faults: L
     else => reasons.push(:bit_flipped)
   }
 
+  spec clean_value = right
   var values: List<List<u8>> = [right]
   for reason in reasons {
+    invariant values.has(clean_value)
+    invariant every fault in faults { fault.field == target.field and fault.is_wrong(map, clean) }
+
     fault = Fault { field: target.field, reason }
     value = fault.value(map, clean)
     if values.has(value) { continue }
+    prove every i in 0..field.place().size { field.place().mask(i) == 0xff }
+    prove if field.place().holds(clean, value) { value == clean_value }
     values.push(value)
     faults.push(fault)
   }

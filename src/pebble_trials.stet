@@ -11,6 +11,8 @@ import ./verdict { Outcome }
 type Recording { before: Driver, after: Driver, effect: Effect }
 
 pub fn run(care: Care, bench: Bench, trials: [Trial], finish: fn(Trial, Outcome)) {
+  proved require every trial in trials { bench.is_real(trial) }
+
   var disk = Disk.new(bench.clean, Meter.new(bench.allowance))
   clean = copy disk.bytes
   recordings = record_clean_run(care, bench.script, edit disk)

@@ -1,4 +1,6 @@
 // Where a field is in a volume, down to the bit, and how to read and change it.
+part proofs/place
+
 import ./volume { Volume }
 
 pub type ByteOrder = little | big
@@ -36,13 +38,34 @@ pub fn NumberShape.encode(self, number: u64) -> List<u8> {
 pub fn NumberShape.decode(self, bytes: [u8]) -> u64 {
   require bytes.size == @size
 
-  (@in_stored_order(bytes.load_le64_padded()) >> @low_bit) & @largest()
+  @number_in(bytes.load_le64_padded())
 }
 
 pub fn NumberShape.read(self, at: Size, volume: Volume) -> u64 {
-  var word = [u8(0); 8]
-  volume.read(at, edit word[..@size])
-  (@in_stored_order(word.load_le64(0)) >> @low_bit) & @largest()
+  // A field that holds a number's bytes reads as that number.
+  claim every number: u64 {
+    if @is_stored(number, at, volume) { result == number }
+  }
+
+  var bytes = [u8(0); 8]
+  volume.read(at, edit bytes[..@size])
+  word = bytes.load_le64(0)
+  proof loaded_word_has_bytes(bytes, 0)
+  prove every number: u64 {
+    if @is_stored(number, at, volume) { @number_in(word) == number }
+  } by {
+    reads_back(self, at, volume, word, number)
+  }
+
+  @number_in(word)
+}
+
+fn NumberShape.number_in(self, stored_word: u64) -> u64 {
+  (@in_stored_order(stored_word) >> @low_bit) & @largest()
+}
+
+pub spec fn NumberShape.is_stored(self, number: u64, at: Size, volume: Volume) -> Bool {
+  number <= @largest() and Shape.number(self).place(at).holds(volume, @encode(number))
 }
 
 // The field has `size` bytes from the address `at`, and of those, the bits that are set in
@@ -69,9 +92,25 @@ pub fn Place.overlaps(self, other: Place) -> Bool { @at < other.end() and other.
 
 // Returns the field's bytes, with the bits of other fields as 0.
 pub fn Place.read(self, volume: Volume) -> List<u8> {
+  claim result.size == @size
+  claim every i, byte in result { byte == (volume.byte(@at + i) & @mask(i)) }
+
   var bytes = volume.bytes(@at, @end())
   for i in 0..@size { bytes[i] &= @mask(i) }
   bytes
+}
+
+// Whether the field's bits in this volume are those of `value`.
+pub spec fn Place.holds(self, volume: Volume, value: [u8]) -> Bool {
+  value.size == @size
+    and @at + @size <= volume.geometry.size()
+    and every i, byte in value { (volume.byte(@at + i) & @mask(i)) == (byte & @mask(i)) }
+}
+
+// Whether any bit of the field is different in the two volumes.
+pub spec fn Place.differs(self, a: Volume, b: Volume) -> Bool {
+  @at + @size <= a.geometry.size()
+    and any i in 0..@size { (a.byte(@at + i) & @mask(i)) != (b.byte(@at + i) & @mask(i)) }
 }
 
 // What the byte at any address should become when the field is set to `value`.

@@ -70,9 +70,12 @@ pub fn Volume.set_byte(edit self, at: Size, value: u8) {
 // Fills `bytes` with those from `from` on, which may cross blocks.
 pub fn Volume.read(self, from: Size, edit bytes: [u8]) {
   require from + bytes.size <= @geometry.size()
+  claim every i in 0..bytes.size { bytes[i] == @byte(from + i) }
 
   var done: Size = 0
   while done < bytes.size {
+    invariant done <= bytes.size and every i in 0..done { bytes[i] == @byte(from + i) }
+
     offset = (from + done) % @geometry.block_size
     size = min(bytes.size - done, @geometry.block_size - offset)
     @block((from + done) / @geometry.block_size).read(offset, edit bytes[done..done + size])
@@ -82,6 +85,7 @@ pub fn Volume.read(self, from: Size, edit bytes: [u8]) {
 
 pub fn Volume.bytes(self, from: Size, to: Size) -> List<u8> {
   require from <= to <= @geometry.size()
+  claim result.size == to - from and every i, byte in result { byte == @byte(from + i) }
 
   var bytes = List.filled(to - from, u8(0))
   @read(from, edit bytes)
