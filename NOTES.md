@@ -20,6 +20,7 @@
 - A trial ends when the driver refuses to mount. If that's the second mount, the harm has spread.
 - A field that no checksum covers gets one trial for each error, whatever `--checksums` says.
 - Correcting a checksum also corrects those that cover it, and follows a damaged length. A checksum that is itself the damaged field stays wrong.
+- If a damaged length makes checksums cover each other, they can't all be right, and the one that was outermost is. If it sends a checksum's range off the volume, the clean range is used.
 - Of a run of zero or blank items in an array, only the first is damaged.
 - A trial's name, such as `small:12`, stays the same whatever is filtered out, as long as the driver and the layout do.
 - `replay --save` refuses a file that exists.

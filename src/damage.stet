@@ -1,10 +1,40 @@
 // Plants one error in a copy of a clean volume.
-import ./mapping { VolumeMap }
+part proofs/damage
+
+import ./mapping { Checksum, VolumeMap }
 import ./place { Place }
 import ./volume { Volume }
 
-// `corrected` has the checksums that were computed again.
-pub data Damage { volume: Volume, corrected: List<Place> }
+// `corrected` has the checksums that were computed again, in that order, with what each now covers.
+pub data Damage { volume: Volume, corrected: List<Checksum> = [] }
+
+// Whether the field has the value, and every other bit outside `corrected` is the clean volume's.
+pub spec fn Damage.is_only(self, field: Place, value: [u8], clean: Volume) -> Bool {
+  @volume.geometry == clean.geometry and every at: Size {
+    if field.has(at) or not @corrected.any(checksum => checksum.place.has(at)) {
+      @volume.byte(at) == field.byte_after_write(at, clean.byte(at), value)
+    }
+  }
+}
+
+// Whether each corrected checksum is right, unless a later correction changed what it depends on.
+pub spec fn Damage.is_corrected(self) -> Bool {
+  every i, checksum in @corrected {
+    checksum.is_right(@volume) or any j in i + 1..@corrected.size {
+      checksum.span.touches(@corrected[j].place) or checksum.place.overlaps(@corrected[j].place)
+    }
+  }
+}
+
+// Whether each corrected checksum is one of the map's, isn't the field, and has cause to change.
+pub spec fn Damage.corrects_only_what_it_must(self, field: Place, map: VolumeMap) -> Bool {
+  every checksum in @corrected {
+    not checksum.place.overlaps(field) and any mapped in map.checksums {
+      identical(checksum, Checksum { ..mapped, span: checksum.span })
+        and (checksum.span != mapped.span or checksum.covers_a_change(field, @corrected))
+    }
+  }
+}
 
 // Leaves the checksums as they were.
 pub fn plant(clean: Volume, field: Place, value: [u8]) -> Volume {
@@ -27,38 +57,80 @@ pub fn plant(clean: Volume, field: Place, value: [u8]) -> Volume {
 pub fn plant_and_correct(clean: Volume, map: VolumeMap, field: Place, value: [u8]) -> Damage {
   require value.size == field.size, field.at + field.size <= clean.geometry.size()
 
-  // The same holds as for `plant`, apart from the bytes of checksums outside the field.
-  claim every at: Size {
-    if field.has(at) or not map.checksums.any(checksum => checksum.place.has(at)) {
-      result.volume.byte(at) == field.byte_after_write(at, clean.byte(at), value)
-    }
-  }
+  claim result.is_only(field, value, clean) and field.holds(result.volume, value)
+  claim result.corrects_only_what_it_must(field, map)
+  claim result.is_corrected()
 
-  claim field.holds(result.volume, value) and result.volume.geometry == clean.geometry
-
-  var damaged = plant(clean, field, value), corrected = List<Place>()
+  var damage = Damage { volume: plant(clean, field, value) }, has_moved = false
 
   // They're taken in the map's order, which has each after those that it covers.
   var suspects = Heap<Size>(), next = 0
   map.find_checksums_watching(field, position => suspects.push(position, is_earlier))
   while suspects.pop(is_earlier) is some(position) {
+    invariant damage.is_only(field, value, clean) and damage.is_corrected()
+    invariant damage.corrects_only_what_it_must(field, map)
+
     if position < next { continue }
     next = position + 1
-    checksum = map.checksums[position]
-    if checksum.place.overlaps(field) { continue }
+    mapped = map.checksums[position]
+    if mapped.place.overlaps(field) { continue }
 
     // If a damaged length sends the span off the volume, no checksum could match, so any will do.
-    span = map.span_of(checksum.rule, checksum.owner, damaged) catch _ { checksum.span }
+    span = map.span_of(mapped.rule, mapped.owner, damage.volume) catch _ { mapped.span }
+    checksum = Checksum { ..mapped, span }
+    if span == mapped.span and not checksum.covers_a_change(field, damage.corrected) { continue }
 
-    if span != checksum.span or span.touches(field) or corrected.any(inner => span.touches(inner)) {
-      sum = checksum.compute(damaged, span)
-      checksum.place.write(edit damaged, sum)
-      corrected.push(checksum.place)
-      map.find_checksums_watching(checksum.place, outer => suspects.push(outer, is_earlier))
+    has_moved = has_moved or span != mapped.span
+    damage.correct(checksum)
+    map.find_checksums_watching(mapped.place, outer => suspects.push(outer, is_earlier))
+  }
+
+  if not has_moved { return damage }
+
+  // One that has moved may now cover a checksum that came after it.
+  var in_order = damage.corrected, again = Damage { volume: plant(clean, field, value) }
+  _ = mapping.sort_innermost_first(edit in_order)
+  for done, checksum in in_order {
+    invariant again.is_only(field, value, clean) and again.is_corrected()
+    invariant identical(again.corrected, in_order[..done])
+
+    again.correct(checksum)
+  }
+
+  again
+}
+
+fn Damage.correct(edit self, checksum: Checksum) {
+  claim identical(@corrected, old @corrected + [checksum])
+  claim @volume.geometry == old @volume.geometry
+  claim every at: Size {
+    checksum.place.has(at) or @volume.byte(at) == (old @volume).byte(at)
+  }
+
+  claim if (old self).is_corrected() { @is_corrected() }
+
+  spec before = self
+  covered = checksum.covered_bytes(@volume)
+  sum = checksum.rule.sum_of(covered)
+  checksum.place.write(edit @volume, sum)
+  @corrected.push(checksum)
+
+  prove checksum.is_right(@volume) by {
+    prove every bytes: List<u8> {
+      if checksum.covers(@volume, bytes) { bytes == covered }
+    } by {
+      covers_one_list(checksum, before.volume, @volume, covered, bytes)
     }
   }
 
-  Damage { volume: damaged, corrected }
+  prove every earlier in before.corrected {
+    not earlier.is_right(before.volume)
+      or earlier.is_right(@volume)
+      or earlier.span.touches(checksum.place)
+      or earlier.place.overlaps(checksum.place)
+  } by {
+    stays_right(earlier, checksum.place, before.volume, @volume)
+  }
 }
 
 // New bytes for part of one block.
@@ -68,7 +140,7 @@ pub data Patch { block: Size, offset: Size, bytes: List<u8> }
 pub fn Damage.patches(self, field: Place) -> List<Patch> {
   var patches = List<Patch>()
   add_patches(@volume, field, edit patches)
-  for place in @corrected { add_patches(@volume, place, edit patches) }
+  for checksum in @corrected { add_patches(@volume, checksum.place, edit patches) }
   patches
 }
 

@@ -1,4 +1,5 @@
 import ./helpers { any_checksummed_volume, tiny_volume }
+import ./spans { Span }
 
 // Sets a one-byte field and corrects the checksums. Returns the volume's first bytes.
 fn corrected(bytes: [u8], fields: Str, field: Size, value: u8) -> List<u8> {
@@ -30,6 +31,25 @@ test "a checksum follows the length that was damaged" {
   expect corrected([2, 3, 1, 2, 4], record, 0, 255) == [255, 3, 1, 2, 4]
 }
 
+test "a checksum is right even if its damaged length takes in one that was outside it" {
+  record = """
+    0 u8 body_sum checksum sum8 from 2 to 2 + length
+    1 u8 length size
+    4 u8 head_sum checksum sum8 from 1 to 2
+    5 u8 outer checksum sum8 from 0 to 1
+    """
+  expect corrected([3, 2, 1, 2, 2, 3], record, 1, 3) == [6, 3, 1, 2, 3, 6]
+}
+
+test "if a damaged length makes checksums cover each other, the outer one is right" {
+  record = """
+    0 u8 inner checksum sum8 from 2 to 2 + length
+    1 u8 length size
+    4 u8 outer checksum sum8 from 0 to 2
+    """
+  expect corrected([3, 2, 1, 2, 5], record, 1, 3) == [8, 3, 1, 2, 11]
+}
+
 test "planting copies only the block that has the field" {
   (map, clean) = tiny_volume([0xff; 32], "structure root\n17 u8 bits 2 to 4 f flags")
   damaged = plant(clean, map.fields[0].place(), [0])
@@ -37,21 +57,50 @@ test "planting copies only the block that has the field" {
   expect damaged.bytes(16, 19) == [0xff, 0xf3, 0xff]
 }
 
-// Looks at every checksum, with no index.
+// Looks at every checksum, with no index, and then again if one's span has moved.
 fn plain_plant_and_correct(clean: Volume, map: VolumeMap, field: Place, value: [u8]) -> Damage {
-  var damaged = plant(clean, field, value), corrected = List<Place>()
+  var damaged = plant(clean, field, value), waiting = List<Checksum>(), has_moved = false
   for checksum in map.checksums {
     if checksum.place.overlaps(field) { continue }
     span = map.span_of(checksum.rule, checksum.owner, damaged) catch _ { checksum.span }
 
-    if span != checksum.span or span.touches(field) or corrected.any(inner => span.touches(inner)) {
-      sum = checksum.compute(damaged, span)
-      checksum.place.write(edit damaged, sum)
-      corrected.push(checksum.place)
+    has_moved = has_moved or span != checksum.span
+    covers_one = waiting.any(inner => span.touches(inner.place))
+    if span != checksum.span or span.touches(field) or covers_one {
+      waiting.push(Checksum { ..checksum, span })
+      damaged.set_byte(checksum.place.at, plain_sum(damaged, span, checksum.place))
     }
   }
 
-  Damage { volume: damaged, corrected }
+  if not has_moved { return Damage { volume: damaged, corrected: waiting } }
+
+  var again = Damage { volume: plant(clean, field, value) }
+  while not waiting.is_empty() {
+    ready = waiting.filter(outer => not covers_any(outer, waiting))
+    for checksum in if ready.is_empty() { copy waiting } else { ready } {
+      again.volume.set_byte(
+        checksum.place.at,
+        plain_sum(again.volume, checksum.span, checksum.place),
+      )
+      again.corrected.push(checksum)
+      waiting.retain(other => other.place != checksum.place)
+    }
+  }
+
+  again
+}
+
+fn covers_any(outer: Checksum, others: [Checksum]) -> Bool {
+  others.any(inner => inner.place != outer.place and outer.span.touches(inner.place))
+}
+
+fn plain_sum(volume: Volume, span: Span, own: Place) -> u8 {
+  var sum: u8 = 0
+  for at in span.from..span.to {
+    if at != own.at { sum = sum +% volume.byte(at) }
+  }
+
+  sum
 }
 
 test "the index leads to the same corrections as a look at every checksum" (value: u8) {
@@ -63,6 +112,30 @@ test "the index leads to the same corrections as a look at every checksum" (valu
       expect fast.corrected == plain.corrected
       expect fast.volume.bytes(0, 32) == plain.volume.bytes(0, 32)
     }
+  }
+}
+
+// Whether some of them cover each other.
+fn has_circle(take checksums: List<Checksum>) -> Bool {
+  loop {
+    left = checksums.filter(outer => covers_any(outer, checksums))
+    if left.size == checksums.size { return not left.is_empty() }
+    checksums = left
+  }
+}
+
+test "a driver finds every checksum right after a correction, if that's possible" (value: u8) {
+  (map, clean) = any_checksummed_volume(has_plain_lengths: true) else return
+  for field in map.fields {
+    damaged = plant_and_correct(clean, map, field.place(), [value % 16]).volume
+    var others = map.checksums.filter(checksum => checksum.place != field.place())
+    for edit checksum in others {
+      checksum.span = map.span_of(checksum.rule, checksum.owner, damaged) catch _ { checksum.span }
+    }
+
+    expect has_circle(others) or others.all(checksum => {
+      damaged.byte(checksum.place.at) == plain_sum(damaged, checksum.span, checksum.place)
+    })
   }
 }
 

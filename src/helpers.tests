@@ -16,14 +16,22 @@ pub fn tiny_volume(bytes: [u8], structures: Str) -> (VolumeMap, Volume) {
 }
 
 // A volume of zeros with 16 one-byte fields. Some are checksums, whose ends may depend on any of
-// the others. It's none if those cover each other in a circle.
-pub fn any_checksummed_volume() -> (VolumeMap, Volume)? {
+// the others, or with plain lengths only on those that aren't checksums. It's none if they cover
+// each other in a circle.
+pub fn any_checksummed_volume(has_plain_lengths: Bool = false) -> (VolumeMap, Volume)? {
+  kinds = List.filled_by(16, _ => sim.one_of(["count", "block", "checksum"]))
   var fields = "structure root\n"
-  for at in 0..16 {
-    from = Sim.below(16)
-    to = "{from + Sim.below(4)}{sim.one_of(["", " + u8[{Sim.below(16)}]"])}"
-    kind = sim.one_of(["count", "block", "checksum sum8 from {from} to {to}"])
-    fields.add("{at} u8 f{at} {kind}\n")
+  for at, kind in kinds {
+    (from, length_at) = (Sim.below(16), Sim.below(16))
+    may_vary = not (has_plain_lengths and kinds[length_at] == "checksum")
+    length = if may_vary and Sim.below(2) == 1 { " + u8[{length_at}]" } else { "" }
+    span = if kind == "checksum" {
+      " sum8 from {from} to {from + Sim.below(4)}{length}"
+    } else {
+      ""
+    }
+
+    fields.add("{at} u8 f{at} {kind}{span}\n")
   }
 
   tiny_volume([], fields) catch _ { return none }

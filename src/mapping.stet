@@ -18,7 +18,7 @@ pub data Field { rule: Frozen<Rule>, item: u32?, at: Size }
 
 pub fn Field.place(self) -> Place { @rule.shape.place(@at) }
 
-// `owner` is its instance, and `span` is what it covers in the clean volume.
+// `owner` is its instance, and `span` is what it covers. In a map, that's in the clean volume.
 pub data Checksum { rule: Frozen<Rule>, owner: Size, place: Place, span: Span }
 
 fn Rule.coverage(self) -> read Coverage {
@@ -26,12 +26,38 @@ fn Rule.coverage(self) -> read Coverage {
   coverage
 }
 
-// Returns the bytes that it should hold. If it covers itself, its own bytes count as zeros.
-pub fn Checksum.compute(self, volume: Volume, span: Span) -> List<u8> {
-  :number(shape) = @rule.shape else panic("a checksum is a number")
-  var covered = volume.bytes(span.from, span.to)
-  for at in max(span.from, @place.at)..min(span.to, @place.end()) { covered[at - span.from] = 0 }
-  shape.encode(@rule.coverage().algorithm.compute(covered))
+pub fn Rule.sum_of(self, covered: [u8]) -> List<u8> {
+  :number(shape) = @shape else panic("a checksum is a number")
+  shape.encode(@coverage().algorithm.compute(covered))
+}
+
+// Whether these are the bytes that it's over. If it covers itself, its own count as zeros.
+pub spec fn Checksum.covers(self, volume: Volume, covered: [u8]) -> Bool {
+  covered.size == @span.to - @span.from and every at in @span.from..@span.to {
+    covered[at - @span.from] == if @place.has(at) { 0 } else { volume.byte(at) }
+  }
+}
+
+pub spec fn Checksum.is_right(self, volume: Volume) -> Bool {
+  every covered: List<u8> {
+    if @covers(volume, covered) {
+      if @rule.sum_of(covered) returns sum { @place.holds(volume, sum) }
+    }
+  }
+}
+
+pub fn Checksum.covered_bytes(self, volume: Volume) -> List<u8> {
+  claim @covers(volume, result)
+
+  var covered = volume.bytes(@span.from, @span.to)
+  for at in max(@span.from, @place.at)..min(@span.to, @place.end()) { covered[at - @span.from] = 0 }
+  covered
+}
+
+// Whether it's over the damaged field, or over another of the checksums that were corrected.
+pub fn Checksum.covers_a_change(self, field: Place, corrected: [Checksum]) -> Bool {
+  @span.touches(field)
+    or corrected.any(inner => inner.place != @place and @span.touches(inner.place))
 }
 
 pub type VolumeMap {
@@ -80,7 +106,10 @@ pub fn VolumeMap.new(layout: Layout, volume: Volume) -> VolumeMap {
     next += 1
   }
 
-  map.checksums = innermost_first(map.checksums.take())
+  if sort_innermost_first(edit map.checksums) is some(line) {
+    fail Mistake { line, message: "checksums cover each other in a circle" }
+  }
+
   map.watched = map.index_checksums(volume)
   map
 }
@@ -147,7 +176,7 @@ fn VolumeMap.add_field(
 
   if rule.kind is :checksum(_) {
     checksum = Checksum { rule, owner, place, span: @span_of(rule, owner, volume) }
-    if checksum.compute(volume, checksum.span) != place.read(volume) {
+    if rule.sum_of(checksum.covered_bytes(volume)) != place.read(volume) {
       fail Mistake {
         line: rule.line,
         message: "{rule.name} at byte {place.at} doesn't match what it covers",
@@ -186,8 +215,18 @@ fn check_inside(at: Int, size: Size, line: Int, volume: Volume) {
   }
 }
 
-// First come those that cover no other, then those that cover only those, and so on.
-fn innermost_first(take checksums: List<Checksum>) -> List<Checksum> {
+// First come those that cover no other, then those that cover only those, and so on. Any that are
+// in a circle, or cover one, come last as they were, and this returns the first one's line.
+pub fn sort_innermost_first(edit checksums: List<Checksum>) -> Int? {
+  claim is_permutation(checksums, old checksums)
+
+  depths = depths_of(checksums)
+  checksums.sort_by_int(checksum => depths.get(checksum.place.at) else Int.max_value())
+  checksums.first_where(checksum => not depths.has(checksum.place.at))?.rule.line
+}
+
+// How many layers of checksums each one is over, by its address.
+fn depths_of(checksums: [Checksum]) -> Map<Size, Int> {
   index = SpanIndex.new(List.filled_by(checksums.size, owner => {
     Entry { span: checksums[owner].span, owner }
   }))
@@ -197,32 +236,25 @@ fn innermost_first(take checksums: List<Checksum>) -> List<Checksum> {
     index.find(checksum.place, outer => { waits_for[outer] += Int(outer != inner) })
   }
 
-  if waits_for.all(count => count == 0) { return checksums }
-
-  var ordered = List<Checksum>(), ready = List<Size>()
+  var depths = Map<Size, Int>(), ready = List<Size>(), depth = 0
   for position, count in waits_for {
     if count == 0 { ready.push(position) }
   }
 
   while not ready.is_empty() {
-    for inner in ready.take().sorted() {
-      ordered.push(checksums[inner])
+    for inner in ready.take() {
+      depths[checksums[inner].place.at] = depth
       index.find(checksums[inner].place, outer => {
         if outer == inner { return }
         waits_for[outer] -= 1
         if waits_for[outer] == 0 { ready.push(outer) }
       })
     }
+
+    depth += 1
   }
 
-  if waits_for.find_where(count => count > 0) is some(stuck) {
-    fail Mistake {
-      line: checksums[stuck].rule.line,
-      message: "checksums cover each other in a circle",
-    }
-  }
-
-  ordered
+  depths
 }
 
 // What a checksum covers in this volume, where a damaged length or pointer may have moved it.

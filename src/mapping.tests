@@ -96,6 +96,8 @@ test "the index orders checksums as comparing every pair does" (ends: [(u8, u8);
     Checksum { ..first, rule, place: Place { ..first.place, at }, span }
   })
 
-  lines = innermost_first(checksums).map(each => each.rule.line) catch mistake { [-mistake.line] }
+  var sorted = copy checksums
+  stuck = sort_innermost_first(edit sorted)
+  lines: List<Int> = if stuck is some(line) { [-line] } else { sorted.map(each => each.rule.line) }
   expect lines == plain_innermost_first(checksums)
 }

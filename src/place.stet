@@ -123,7 +123,8 @@ pub spec fn Place.byte_after_write(self, at: Int, before: u8, value: [u8]) -> u8
 }
 
 pub fn Place.write(self, edit volume: Volume, value: [u8]) {
-  require value.size == @size
+  require value.size == @size, @at + @size <= volume.geometry.size()
+  claim @holds(volume, value) and volume.geometry == old volume.geometry
   claim every at: Size {
     volume.byte(at) == @byte_after_write(at, (old volume).byte(at), value)
   }
