@@ -228,11 +228,22 @@ pub fn Bench.id_of(self, trial: Trial) -> TrialId {
 
 pub fn Bench.field_of(self, fault: Fault) -> read Field { @map.fields[fault.field] }
 
+pub spec fn Bench.is_planted(self, fault: Fault, damage: Damage) -> Bool {
+  field = @map.fields.get(fault.field) else return false
+  place = field.place()
+  place.differs(damage.volume, @clean)
+    and damage.corrects_only_what_it_must(place, @map)
+    and if fault.value(@map, @clean) returns value { damage.is_only(place, value, @clean) }
+}
+
 pub fn Bench.damage(self, fault: Fault, checksums: Checksums) -> Damage {
   proved require fault.is_wrong(@map, @clean)
 
-  // The field really is different.
-  claim @field_of(fault).place().differs(result.volume, @clean)
+  // The field really is different, and no other bit is, apart from the checksums that had to
+  // change.
+  claim @is_planted(fault, result)
+  claim checksums is :corrected or result.corrected.is_empty()
+  claim result.is_corrected()
 
   place = @field_of(fault).place()
   value = fault.value(@map, @clean)
@@ -244,6 +255,15 @@ pub fn Bench.damage(self, fault: Fault, checksums: Checksums) -> Damage {
 
 pub fn Bench.patches(self, trial: Trial) -> List<Patch> {
   proved require @is_real(trial)
+
+  // Applied to the clean volume, they give the damaged one.
+  claim damage.fit(result, @clean.geometry)
+  claim any Bench.damage(_, fault, checksums) returned planted {
+    fault == trial.fault and checksums == trial.checksums and every at: Size {
+      damage.patched(@clean.byte(at), at, result, @clean.geometry.block_size)
+        == planted.volume.byte(at)
+    }
+  }
 
   @damage(trial.fault, trial.checksums).patches(@field_of(trial.fault).place())
 }
@@ -287,6 +307,16 @@ pub fn Bench.run<E>(
   drive: fn([Operation], edit Device) -> Transcript fails E,
 ) -> Outcome {
   proved require @is_real(trial)
+
+  // The driver gets the damaged volume, and a whole allowance.
+  claim before observe(_, device, _) {
+    last Bench.damage(_, fault, checksums) returned planted
+      and identical(device.volume, planted.volume)
+      and fault == trial.fault
+      and checksums == trial.checksums
+      and device.meter.steps == 0
+      and device.meter.allowance == @allowance
+  }
 
   var device = Device.new(@damage(trial.fault, trial.checksums).volume, @allowance)
   observe(@script, edit device, drive)

@@ -3,7 +3,7 @@ part proofs/damage
 
 import ./mapping { Checksum, VolumeMap }
 import ./place { Place }
-import ./volume { Volume }
+import ./volume { Geometry, Volume }
 
 // `corrected` has the checksums that were computed again, in that order, with what each now covers.
 pub data Damage { volume: Volume, corrected: List<Checksum> = [] }
@@ -136,18 +136,75 @@ fn Damage.correct(edit self, checksum: Checksum) {
 // New bytes for part of one block.
 pub data Patch { block: Size, offset: Size, bytes: List<u8> }
 
+pub spec fn Patch.start(self, block_size: Size) -> Int { @block * block_size + @offset }
+
+pub spec fn Patch.has(self, at: Int, block_size: Size) -> Bool {
+  @start(block_size) <= at < @start(block_size) + @bytes.size
+}
+
+// What the byte at this address becomes when the patches are applied in order.
+pub spec fn patched(before: u8, at: Int, patches: [Patch], block_size: Size) -> u8 {
+  last = patches.last() else return before
+  if last.has(at, block_size) { return last.bytes[at - last.start(block_size)] }
+  patched(before, at, patches[..patches.size - 1], block_size)
+}
+
+// Whether each patch is inside one block of the device.
+pub spec fn fit(patches: [Patch], geometry: Geometry) -> Bool {
+  every patch in patches {
+    patch.block < geometry.block_count and patch.offset + patch.bytes.size <= geometry.block_size
+  }
+}
+
 // What turns a copy of the clean volume into this one, whose damaged field is given.
 pub fn Damage.patches(self, field: Place) -> List<Patch> {
+  claim fit(result, @volume.geometry)
+  claim every at: Size {
+    every before: u8 {
+      is_changed = field.has(at) or @corrected.any(checksum => checksum.place.has(at))
+      patched(before, at, result, @volume.geometry.block_size)
+        == if is_changed { @volume.byte(at) } else { before }
+    }
+  }
+
   var patches = List<Patch>()
   add_patches(@volume, field, edit patches)
-  for checksum in @corrected { add_patches(@volume, checksum.place, edit patches) }
+  for done, checksum in @corrected {
+    invariant fit(patches, @volume.geometry)
+    invariant every at: Size {
+      every before: u8 {
+        is_changed = field.has(at) or @corrected[..done].any(each => each.place.has(at))
+        patched(before, at, patches, @volume.geometry.block_size)
+          == if is_changed { @volume.byte(at) } else { before }
+      }
+    }
+
+    add_patches(@volume, checksum.place, edit patches)
+  }
+
   patches
 }
 
+// Whether `after` is `earlier`, and then patches that copy these addresses from the volume.
+spec fn adds_range(earlier: [Patch], after: [Patch], volume: Volume, from: Int, to: Int) -> Bool {
+  block_size = volume.geometry.block_size
+  (fit(after, volume.geometry) or not fit(earlier, volume.geometry)) and every at: Size {
+    every before: u8 {
+      patched(before, at, after, block_size)
+        == if from <= at < to { volume.byte(at) } else { patched(before, at, earlier, block_size) }
+    }
+  }
+}
+
 fn add_patches(volume: Volume, place: Place, edit patches: List<Patch>) {
+  claim adds_range(old patches, patches, volume, place.at, place.at + place.size)
+
   block_size = volume.geometry.block_size
   var at = place.at
   while at < place.end() {
+    invariant place.at <= at <= place.at + place.size
+    invariant adds_range(old patches, patches, volume, place.at, at)
+
     (block, offset) = (at / block_size, at % block_size)
     end = min(place.end(), at - offset + block_size)
     patches.push(Patch { block, offset, bytes: volume.bytes(at, end) })
