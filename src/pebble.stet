@@ -89,7 +89,7 @@ fn Mount.format(self, edit disk: Disk) {
 }
 
 fn Mount.open(care: Care, edit disk: Disk) -> Mount {
-  superblock = Superblock.decode(disk.read(0, 0, format.superblock_size))
+  superblock = disk.read(0, 0, format.superblock_size, Superblock.decode)
   mount = Mount { care, superblock }
   mount.check(superblock == Superblock {})
   mount
@@ -103,7 +103,7 @@ type Bitmap = [u8; format.block_count / 8]
 
 fn Mount.read_bitmap(self, edit disk: Disk) -> Bitmap {
   var bits: Bitmap = [0; format.block_count / 8]
-  bits.copy_from(disk.read(@superblock.bitmap, 0, format.bitmap_size))
+  disk.read(@superblock.bitmap, 0, format.bitmap_size, body => bits.copy_from(body))
   bits
 }
 
@@ -152,7 +152,7 @@ fn Mount.inode_place(self, number: Size) -> (Int, Size) {
 fn Mount.load(self, edit disk: Disk, number: u16) -> Node {
   @check(number < @superblock.inode_count)
   (block, offset) = @inode_place(number)
-  inode = Inode.decode(disk.read(block, offset, format.inode_size))
+  inode = disk.read(block, offset, format.inode_size, Inode.decode)
   @check(inode.kind == format.file_kind or inode.kind == format.folder_kind or inode == Inode {})
   Node { number, inode }
 }
@@ -164,11 +164,13 @@ fn Mount.save(self, edit disk: Disk, node: Node) {
 
 fn Mount.read_payload(self, edit disk: Disk, block: Tagged) -> [u8; payload_size] {
   @check(@superblock.first_free_block() <= block.number < @superblock.block_count)
-  body = disk.read(block.number, 0, format.block_size)
-  @check(body.load_le16(payload_size) == block.owner)
-  @check(body.load_le16(payload_size + 2) == block.position)
   var payload = [u8(0); payload_size]
-  payload.copy_from(body[..payload_size])
+  disk.read(block.number, 0, format.block_size, body => {
+    @check(body.load_le16(payload_size) == block.owner)
+    @check(body.load_le16(payload_size + 2) == block.position)
+    payload.copy_from(body[..payload_size])
+  })
+
   payload
 }
 

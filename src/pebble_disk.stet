@@ -18,12 +18,27 @@ data Units { words: [u64; word_count] = [0; word_count] }
 
 // The units that hold these bytes, which have to be in one block and so in one word.
 fn word_and_bits(at: Size, size: Size) -> (Size, u64) {
+  claim every byte in at..at + size {
+    unit = byte / unit_size
+    unit / units_per_word == result.0 and has_bit(result.1, unit % units_per_word)
+  }
+
   first = at / unit_size
   count = (at + size).ceil_div(unit_size) - first
   (first / units_per_word, ((u64(1) << count) - 1) << (first % units_per_word))
 }
 
+// Whether the byte at this address is in one of them.
+spec fn Units.holds(self, at: Int) -> Bool {
+  0 <= at < disk_size
+    and has_bit(@words[at / unit_size / units_per_word], at / unit_size % units_per_word)
+}
+
 fn Units.add(edit self, at: Size, size: Size) {
+  claim every byte in 0..disk_size {
+    if (old self).holds(byte) or at <= byte < at + size { @holds(byte) }
+  }
+
   (word, bits) = word_and_bits(at, size)
   @words[word] |= bits
 }
@@ -39,6 +54,10 @@ fn Units.set(edit self, unit: Size, is_member: Bool) {
 }
 
 fn Units.add_all(edit self, other: Units) {
+  claim every byte in 0..disk_size {
+    @holds(byte) == ((old self).holds(byte) or other.holds(byte))
+  }
+
   for i in 0..word_count { @words[i] |= other.words[i] }
 }
 
@@ -82,29 +101,45 @@ fn Sound.forget_all(edit self, units: Units) {
 // Whole units, as an operation left them.
 type Written { at: Size, bytes: List<u8> }
 
+spec fn Written.is_within(self, units: Units) -> Bool {
+  every byte in @at..@at + @bytes.size { units.holds(byte) }
+}
+
 // What an operation of the clean run did. It depended only on the `touched` units.
 pub type Effect { steps: Size, touched: Units, written: Units, runs: List<Written> }
+  claim every run in @runs { run.is_within(@written) }
 
 pub type Disk {
   pub readonly meter: Meter,
+  pub readonly clean: List<u8>,  // The volume that it was made from.
   pub readonly bytes: List<u8>,
-  changed: Units = Units {},    // Where it may differ from the volume that it was made from.
+  changed: Units = Units {},
   differing: Units = Units {},  // Where it may differ from the clean run's disk at this point.
   touched: Units = Units {},    // What this operation has read or written.
   written: Units = Units {},
   sound: Sound = Sound {},
-} where bytes.size == disk_size
+} where bytes.size == disk_size and clean.size == disk_size
+  // So a new trial only has to put back what has changed.
+  claim every at in 0..disk_size { @changed.holds(at) or @bytes[at] == @clean[at] }
+  claim every method { @clean == old @clean }
 
 pub fn Disk.new(volume: Volume, meter: Meter) -> Disk {
-  Disk { meter, bytes: volume.bytes(0, disk_size) }
+  claim every at in 0..disk_size { result.clean[at] == volume.byte(at) }
+
+  clean = volume.bytes(0, disk_size)
+  Disk { meter, clean, bytes: clean }
 }
 
-// Reads a block, and returns the structure at this place in it, without its checksum. That's not to
-// be changed.
-pub fn Disk.read(edit self, block: Int, offset: Size, size: Size) -> edit [u8]
-    fails ErrorKind | Stop {
+// Reads a block, and decodes the structure at this place in it, without its checksum.
+pub inline fn Disk.read<T: Owned, E>(
+  edit self,
+  block: Int,
+  offset: Size,
+  size: Size,
+  decode: fn([u8]) -> T fails E,
+) -> T {
   at = @verify(block, offset, size)
-  @bytes[at..at + size - 4]
+  decode(@bytes[at..at + size - 4])
 }
 
 // Returns the structure's address.
@@ -153,12 +188,18 @@ pub fn Disk.write_back(self, edit volume: Volume) {
   }
 }
 
-// Makes it the `clean` bytes that it started with, apart from the patches.
-pub fn Disk.start_trial(edit self, clean: [u8], patches: [Patch], allowance: Size) {
+pub fn Disk.start_trial(edit self, patches: [Patch], allowance: Size) {
+  // Whatever the trials before did, it's the clean volume with these patches, and no step is taken.
+  claim every at in 0..disk_size {
+    @bytes[at] == damage.patched(@clean[at], at, patches, block_size)
+  }
+
+  claim @meter == Meter.new(allowance)
+
   for position, word in @changed.words {
     span = units_per_word * unit_size
     if word != 0 {
-      @bytes.chunk(position, span).copy_from(clean.chunk(position, span))
+      @bytes.chunk(position, span).copy_from(@clean.chunk(position, span))
     }
   }
 
@@ -183,14 +224,20 @@ pub fn Disk.start_operation(edit self) {
 pub fn Disk.effect(self, steps: Size) -> Effect {
   var runs = List<Written>()
   for position, word in @written.words {
+    invariant every run in runs { run.is_within(@written) }
+
     if word == 0 { continue }
     for unit in position * units_per_word..(position + 1) * units_per_word {
+      invariant every run in runs { run.is_within(@written) }
+
       if not @written.has(unit) { continue }
-      if unit == 0 or not @written.has(unit - 1) {
-        runs.push(Written { at: unit * unit_size, bytes: [] })
+      at = unit * unit_size
+      prove every byte in at..at + unit_size { @written.holds(byte) }
+      if not (runs.last() is some(run) and run.at + run.bytes.size == at) {
+        runs.push(Written { at, bytes: [] })
       }
 
-      runs[runs.size - 1].bytes.extend(@bytes.chunk(unit, unit_size))
+      runs[runs.size - 1].bytes.extend(@bytes[at..at + unit_size])
     }
   }
 
@@ -204,8 +251,13 @@ pub fn Disk.repeat(edit self, clean: Effect) {
 
   @meter.spend(clean.steps)
   if clean.runs.is_empty() { return }
-  for run in clean.runs { @bytes[run.at..run.at + run.bytes.size].copy_from(run.bytes) }
   @changed.add_all(clean.written)
+  for run in clean.runs {
+    invariant every at in 0..disk_size { @changed.holds(at) or @bytes[at] == @clean[at] }
+
+    @bytes[run.at..run.at + run.bytes.size].copy_from(run.bytes)
+  }
+
   @sound.forget_all(clean.written)
 }
 

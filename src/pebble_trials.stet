@@ -6,18 +6,29 @@ import ./operations { Operation, Reply }
 import ./pebble { Care, Driver }
 import ./pebble_disk { Disk, Effect }
 import ./verdict { Outcome }
+import ./pebble_format
+import ./damage
 
 // One operation of the clean run.
 type Recording { before: Driver, after: Driver, effect: Effect }
 
 pub fn run(care: Care, bench: Bench, trials: [Trial], finish: fn(Trial, Outcome)) {
+  require bench.clean.geometry.block_size == pebble_format.block_size
   proved require every trial in trials { bench.is_real(trial) }
 
+  // Each trial starts on its own damaged volume, whatever the ones before it did to the disk.
+  claim before run_trial(_, _, _, given) {
+    given.meter == Meter.new(bench.allowance)
+      and last Bench.patches returned patches
+      and every at, byte in given.bytes {
+        byte == damage.patched(bench.clean.byte(at), at, patches, bench.clean.geometry.block_size)
+      }
+  }
+
   var disk = Disk.new(bench.clean, Meter.new(bench.allowance))
-  clean = copy disk.bytes
-  recordings = record_clean_run(care, bench.script, edit disk)
+  recordings = record_clean_run(care, bench, edit disk)
   for trial in trials {
-    disk.start_trial(clean, bench.patches(trial), bench.allowance)
+    disk.start_trial(bench.patches(trial), bench.allowance)
     finish(trial, run_trial(care, bench.script, recordings, edit disk))
   }
 }
@@ -35,14 +46,18 @@ fn run_trial(care: Care, script: [Operation], recordings: [Recording], edit disk
   Outcome.of(transcript, disk.meter)
 }
 
-fn record_clean_run(care: Care, script: [Operation], edit disk: Disk) -> List<Recording> {
-  var driver = Driver.new(care)
-  script.map(operation => {
+fn record_clean_run(care: Care, bench: Bench, edit disk: Disk) -> List<Recording> {
+  var driver = Driver.new(care), recordings = List<Recording>()
+  for index, operation in bench.script {
     (before, steps_before) = (copy driver, disk.meter.steps)
     disk.start_operation()
-    _ = driver.perform(edit disk, operation) catch _ { panic("a bench's clean run finishes") }
-    Recording { before, after: driver, effect: disk.effect(disk.meter.steps - steps_before) }
-  })
+    reply = driver.perform(edit disk, operation) catch _ { panic("a bench's clean run finishes") }
+    if reply != bench.usual_reply(index) { panic("a mark stands for the bench's usual reply") }
+    effect = disk.effect(disk.meter.steps - steps_before)
+    recordings.push(Recording { before, after: driver, effect })
+  }
+
+  recordings
 }
 
 fn repeat_or_perform(

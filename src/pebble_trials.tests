@@ -22,10 +22,11 @@ fn compare(bench: Bench, care: Care, first: Size, stride: Size) {
   expect finished == trials.size and finished > 0
 }
 
+// These are all the trials that a demo can run, so each reply that it ever marks is checked.
 test "repeating operations gives the replies and steps that performing them does" {
   set_time_limit(120s)
   care = each(Care.all)
-  compare(pebble_bench(each(Sample.all), care), care, 0, 7)
+  compare(pebble_bench(each(Sample.all), care), care, each(0..4), 4)
 }
 
 test "it does so for any other trials, and with little to spare" (
@@ -35,4 +36,20 @@ test "it does so for any other trials, and with little to spare" (
 ) {
   clean_steps = pebble_bench(:small, care).allowance / 10
   compare(pebble_bench(:small, care, clean_steps + spare % 16), care, first % 97, 97)
+}
+
+test "a trial's outcome doesn't depend on the trials before it on the same disk" (
+  care: Care,
+  picks: List<u16>,
+) {
+  bench = pebble_bench(:small, care)
+  count = bench.schedule(_ => true).trial_count
+  trials = picks.first_items(12).map(pick => bench.trial(1 + pick % count))
+  var together = List<Outcome>(), alone = List<Outcome>()
+  run(care, bench, trials, (_, outcome) => together.push(outcome))
+  for trial in trials {
+    run(care, bench, [trial], (_, outcome) => alone.push(outcome))
+  }
+
+  expect together == alone and together.size == trials.size
 }
