@@ -69,6 +69,17 @@ pub fn run_trials(
   proved require every trial in trials { bench.is_real(trial) }
   claim every trial in result { trials.has(trial) }
 
+  // The adapter gets the clean volume and the bench's allowance, and each trial's own patches.
+  claim before Batch.add_blocks(batch, volume) {
+    identical(volume, bench.clean) and batch.allowance == bench.allowance
+  }
+
+  claim before Batch.add_trial(_, patches) {
+    last Bench.patches(_, trial) returned made
+      and made == patches
+      and trials.get(Batch.add_trial.calls.size) == trial
+  }
+
   var is_finished = List.filled(trials.size, false), unused = Volume.new(bench.clean.geometry)
   {
     var batch = Batch.start(program, bench.clean, bench.allowance, bench.script, trials.size, false)
