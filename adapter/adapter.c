@@ -835,7 +835,7 @@ static void schedule(void) {
   unprotect(r, &batch->rewound->gate);
   for (int at = 0; at < SIGNAL_STACK_SIZE; at += PAGE_BYTES) unprotect(r, signal_stack + at);
 
-  /* The clean run shows whether rewinding suits this driver, and how many pages it usually needs. */
+  /* The clean run shows whether rewinding suits this driver, and how many pages it needs. */
   run_rewound(r, clean_run);
   r->ledger->is_running = false;
   if (r->written_count + SPARE_PAGES < MAX_PAGES) r->written_limit = r->written_count + SPARE_PAGES;

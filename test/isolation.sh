@@ -15,8 +15,8 @@ expect_no_trace() {
   writer=$1
   shift
   for writes in 0 1; do
-    expect_exit 1 env STET_CORES=1 STRAY_WRITES=$writes "$@" "$PROGRAM" run --list --driver ./stray \
-      --layout chain.layout --volume small --timeout 60s
+    expect_exit 1 env STET_CORES=1 STRAY_WRITES=$writes "$@" "$PROGRAM" run --list \
+      --driver ./stray --layout chain.layout --volume small --timeout 60s
     awk -v writer="$writer" '$2 != writer' out > others.$writes
   done
 

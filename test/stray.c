@@ -81,7 +81,7 @@ __attribute__((no_sanitize_coverage)) static int has_marks(uint8_t *start, uint8
   return 0;
 }
 
-/* The trial that writes sets the third file's `sum` to all ones. Others come before and after it. */
+/* The trial that writes sets the third file's `sum` to all ones. Others run before and after. */
 static int is_writer(void) { return entries[2].sum == 0xff && setting("STRAY_WRITES"); }
 
 /* Writes to this many pages, in a part of the table that depends on the first damaged entry. */

@@ -2,7 +2,7 @@
    the whole device and says what it was given: "damaged" for one wrong field whose checksums match,
    "full" for one whose checksums are stale, and a crash for anything else.
 
-   With WITNESS_WORK, it takes five more steps of that kind if the box is damaged, and carries on. */
+   With WITNESS_WORK, a damaged box makes it take five more steps of that kind, and carry on. */
 #include <stdlib.h>
 #include <unistd.h>
 
