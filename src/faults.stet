@@ -278,7 +278,6 @@ fn add_byte_faults(target: Target, map: VolumeMap, clean: Volume, edit faults: L
   var values: List<List<u8>> = [right]
   for reason in reasons {
     invariant values.has(clean_value)
-    invariant every fault in faults { fault.field == target.field and fault.is_wrong(map, clean) }
 
     fault = Fault { field: target.field, reason }
     value = fault.value(map, clean)

@@ -224,12 +224,8 @@ pub fn Disk.start_operation(edit self) {
 pub fn Disk.effect(self, steps: Size) -> Effect {
   var runs = List<Written>()
   for position, word in @written.words {
-    invariant every run in runs { run.is_within(@written) }
-
     if word == 0 { continue }
     for unit in position * units_per_word..(position + 1) * units_per_word {
-      invariant every run in runs { run.is_within(@written) }
-
       if not @written.has(unit) { continue }
       at = unit * unit_size
       prove every byte in at..at + unit_size { @written.holds(byte) }

@@ -13,16 +13,13 @@ proof fn reads_back(shape: NumberShape, at: Size, volume: Volume, word: u64, num
     bits = byte_of(shape.in_stored_order(mask), k)
     (byte_of(word, k) & bits) == (byte_of(shape.in_stored_order(meant), k) & bits)
   } by {
-    prove shape.encode(number)[k] == byte_of(shape.in_stored_order(meant), k) by { cases k }
     prove Shape.number(shape).place(at).mask(k) == byte_of(shape.in_stored_order(mask), k)
-    prove byte_of(word, k) == volume.byte(at + k)
   }
 
   prove every k in 0..shape.size {
     bits = byte_of(mask, k)
     (byte_of(shape.in_stored_order(word), k) & bits) == (byte_of(meant, k) & bits)
   } by {
-    moves_bytes(shape, word, k)
     moves_bytes(shape, meant, shape.position_of(k))
     moves_bytes(shape, mask, shape.position_of(k))
   }
@@ -40,8 +37,6 @@ proof fn moves_bytes(shape: NumberShape, word: u64, k: Int) {
   require 0 <= k < shape.size
   claim byte_of(shape.in_stored_order(word), k) == byte_of(word, shape.position_of(k)) by {
     cases shape.order
-    cases shape.size
-    cases k
   }
 }
 
