@@ -56,6 +56,12 @@ pub fn Checksum.covered_bytes(self, volume: Volume) -> List<u8> {
 
 // Whether it's over the damaged field, or over another of the checksums that were corrected.
 pub fn Checksum.covers_a_change(self, field: Place, corrected: [Checksum]) -> Bool {
+  claim if result {
+    any at in @span.from..@span.to {
+      field.has(at) or corrected.any(inner => inner.place != @place and inner.place.has(at))
+    }
+  }
+
   @span.touches(field)
     or corrected.any(inner => inner.place != @place and @span.touches(inner.place))
 }

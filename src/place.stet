@@ -88,7 +88,11 @@ pub fn Place.end(self) -> Int { @at + @size }
 pub spec fn Place.has(self, at: Int) -> Bool { @at <= at < @at + @size }
 
 // Whether the two have a byte in common.
-pub fn Place.overlaps(self, other: Place) -> Bool { @at < other.end() and other.at < @end() }
+pub fn Place.overlaps(self, other: Place) -> Bool {
+  claim if @size > 0 and other.size > 0 { result == (@has(other.at) or other.has(@at)) }
+
+  @at < other.end() and other.at < @end()
+}
 
 // Returns the field's bytes, with the bits of other fields as 0.
 pub fn Place.read(self, volume: Volume) -> List<u8> {

@@ -3,7 +3,13 @@ import ./place { Place }
 
 pub data Span { from: Size, to: Size }
 
-pub fn Span.touches(self, place: Place) -> Bool { max(@from, place.at) < min(@to, place.end()) }
+pub fn Span.touches(self, place: Place) -> Bool {
+  claim result == any at in @from..@to { place.has(at) }
+
+  first = max(@from, place.at)
+  prove if first < min(@to, place.at + place.size) { place.has(first) }
+  first < min(@to, place.end())
+}
 
 // `owner` is a number that the caller chooses.
 pub data Entry { span: Span, owner: Size }
