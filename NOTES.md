@@ -4,6 +4,7 @@
 - **How is a driver supplied?** SPEC.md doesn't say. Here it's a program in any language, which gets file operations and reaches its blocks through standard input and output. Its structures are described in a layout file.
 - **What is a step?** Here it's one read or write of a block, or a unit of work that the driver reports. A driver that loops without doing either is stopped by a time limit, and reported as a hang.
 - **What is wrong data after a change that reported an error?** Here that file may be as it was, as it should have become, or a mix of the two, byte by byte. Anything else is silent corruption.
+- **What is a corrected checksum, if none can be right?** A damaged length can make checksums cover each other, or send one's range off the volume. The trial is still run as `corrected`. In the first case the checksum that was outermost is right, and in the second the clean range is used.
 - **Does a clean start need a new process?** SPEC.md asks only for a clean volume. Whatever memory a C driver's trial can write to is put back after it, and a trial that makes a system call gets a process of its own. That's meant for a driver's mistakes, and not for one that sets out to undo it, as by changing the processor's protection keys. Nothing stops a driver from keeping a file of its own either, which DRIVERS.md forbids.
 
 ## Rules that must always hold
@@ -20,7 +21,8 @@
 - A trial ends when the driver refuses to mount. If that's the second mount, the harm has spread.
 - A field that no checksum covers gets one trial for each error, whatever `--checksums` says.
 - Correcting a checksum also corrects those that cover it, and follows a damaged length. A checksum that is itself the damaged field stays wrong.
-- If a damaged length makes checksums cover each other, they can't all be right, and the one that was outermost is. If it sends a checksum's range off the volume, the clean range is used.
+- A checksum's range isn't worked out again if its ends are read from a checksum that's corrected later.
 - Of a run of zero or blank items in an array, only the first is damaged.
 - A trial's name, such as `small:12`, stays the same whatever is filtered out, as long as the driver and the layout do.
+- A C driver whose adapter is from before trials were kept apart gets no batches, so it's slow until it's rebuilt.
 - `replay --save` refuses a file that exists.

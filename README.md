@@ -24,7 +24,7 @@ example in C:
     tmp/corrupt run --driver tmp/chain --layout example/chain.layout
 
 example/flash.c is a second one, whose mount reads every block. `sh bench/load.sh tmp/corrupt` times
-them all. On four cores, flash's 27,018 trials take a quarter of a second.
+them all. On four cores, flash's 27,018 trials take under a third of a second.
 
 `run` counts each field's trials by symptom, and gives an example to replay for each harm. It exits
 with 1 if it finds harm, with 2 if it can't run, and with 3 if its output is lost.
@@ -45,35 +45,69 @@ A trial counts under every harm that it shows. If it shows none, it counts under
 
 ## What's proved
 
-- Planting an error sets that field, and leaves every other bit as it is in the clean volume.
-  Correcting checksums changes nothing more than the bytes of checksums.
-- A reply that reaches the grader, isn't an error and differs from the model's answer is classed as
-  silent corruption, whatever else happened in the trial. This leaves out answers that follow a
-  change which reported an error, if they're listings or about that change's path. It also leaves
-  out replies that the C adapter or a demo only marks as the same as the clean run's. Those are only
-  tested.
-- A driver whose replies are all the model's answers or errors is never accused of silent corruption.
-- Where the command serves the blocks, each read or write of one costs a step, and is refused once
-  the allowance is spent. Every message from such a driver program but its reply costs a step too.
-  In a batch the C adapter counts the steps, which is only tested. Either way, a trial that was
-  stopped for its steps is classed as an overrun.
+The proofs cover the command. The C adapter is only tested.
 
-Each error is planted in its own copy of the clean volume, which the language keeps from changing
-any other.
+**One field.**
+- Every trial's field has other bits than it has in the clean volume. No other bit changes, apart
+  from corrected checksums. Finding the fields from the layout is only tested.
+- A checksum is corrected only if it covers the field or another corrected one, or if its range has
+  moved. It then matches the bytes in its range, unless a checksum among those was corrected after
+  it. That the order prevents this wherever it can, that no checksum is missed, and the ranges and
+  algorithms themselves are only tested.
+- A driver's device starts as that volume. A demo or a batch is given patches instead, and applying
+  them to the clean volume gives the same one. Sending them to the C adapter is only tested.
+
+**A clean start.** The demos reuse one disk, and each trial finds it as the clean volume with its
+own patches, whatever ran before. Otherwise the command plants each error in its own copy of the
+clean volume, which the language keeps from changing any other.
+
+**Silent corruption.**
+- A reply that isn't an error and differs from the model's answer is classed as silent corruption,
+  whatever else happened in the trial. After a change that reported an error, this leaves out that
+  name in its own folder's listing, and answers about that path which lie between the old and the
+  new.
+- That holds too where replies are only marked as the clean run's, since that run's were all right.
+  That the adapter or a demo marks only a reply that is the clean run's is tested, and not proved.
+- If the adapter sends a piece of a reply that takes in every difference from the clean run's, the
+  command rebuilds just the bytes that the driver gave. That it sends such a piece is only tested.
+- A driver whose replies are all the model's answers or errors is never accused of silent
+  corruption.
+
+**Steps.**
+- Where the command serves the blocks, each read or write of one costs a step, and is refused once
+  the allowance is spent. Every message from such a driver program but its reply costs a step too. A
+  trial that was refused a step is classed as an overrun, and so is a demo's.
+- In a batch the C adapter counts the steps, which is only tested. A trial that it says it stopped
+  for its steps, before its last reply, is classed as an overrun, and one that took too many steps
+  isn't accepted.
+
+**The counts.** A trial that's counted adds one to the total and to each of its symptoms, which
+include any overrun or wrong data, and merging the cores' counts loses none. A row of the table
+shows each symptom's count, and a run has found harm just if a harmful trial was counted. That every
+chosen trial is run and counted once, and the rest of the report, are only tested.
 
 ## What's only tested, or checked as it runs
 
 Every run first checks that the driver answers rightly on each clean volume, that no fields overlap,
-and that the layout's checksums match.
+and that the layout's checksums match. If a batch's results don't make sense, its unfinished trials
+are run again, with a new process for each.
 
-The shortcuts are tested against plain versions:
+The C adapter keeps the device, applies each trial's damage, and puts back or locks all the memory
+that a trial could write to. The scripts in test/ try it:
 
-- The C adapter keeps the device, applies each trial's damage, and puts the device and the driver's
-  memory back between trials. Its results are compared with those of a new process for each trial.
-- The demos reuse one disk, and repeat from the clean run each operation that meets no damage, with
-  its steps. They're compared with trials that are performed in full.
-- Both get a trial's damage as patches, which are compared with the damaged volume.
-- Choosing errors and finding the checksums over a field are compared with slow models.
+- batches.sh and supplied.sh compare its results with those of a new process for each trial.
+- isolation.sh has trials write before their buffers, to the environment, and to each area of the
+  adapter's memory, and expects no other trial to change.
+- witness.sh has a driver check that its volume differs in one field, under nested checksums, and
+  that it gets exactly its allowance.
+- pieces.sh tries which replies it marks, and which pieces it sends.
 
-The rest is only tested too: reading layouts, finding fields, the model's answers, recording a
-driver's replies and why it stopped, the other symptoms, ending its process and the report.
+The other shortcuts are tested against plain versions:
+
+- The demos repeat from the clean run each operation that meets no damage, with its steps. Every one
+  of their trials is compared with one that's performed in full.
+- Choosing errors, and finding and ordering the checksums over a field, are compared with slow
+  models.
+
+The rest is only tested too: reading layouts, the model's answers, decoding a driver's messages, the
+other symptoms and ending its process.

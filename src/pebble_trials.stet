@@ -1,13 +1,13 @@
 // Runs many trials of a sample driver on one disk. An operation that would meet nothing that
 // differs from the clean run does what it did there, so it's repeated from a recording.
 import ./bench { Bench, Trial }
+import ./damage
 import ./meter { Meter }
 import ./operations { Operation, Reply }
 import ./pebble { Care, Driver }
 import ./pebble_disk { Disk, Effect }
-import ./verdict { Outcome }
 import ./pebble_format
-import ./damage
+import ./verdict { Outcome }
 
 // One operation of the clean run.
 type Recording { before: Driver, after: Driver, effect: Effect }
