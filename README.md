@@ -48,7 +48,7 @@ A trial counts under every harm that it shows. If it shows none, it counts under
 The proofs cover the command. The C adapter is only tested.
 
 **One field.**
-- Every trial's field has other bits than it has in the clean volume. No other bit changes, apart
+- Every trial's field really differs from that of the clean volume. No other bit changes, apart
   from corrected checksums. Finding the fields from the layout is only tested.
 - A checksum is corrected only if it covers the field or another corrected one, or if its range has
   moved. It then matches the bytes in its range, unless a checksum among those was corrected after
@@ -76,7 +76,7 @@ clean volume, which the language keeps from changing any other.
 **Steps.**
 - Where the command serves the blocks, each read or write of one costs a step, and is refused once
   the allowance is spent. Every message from such a driver program but its reply costs a step too. A
-  trial that was refused a step is classed as an overrun, and so is a demo's.
+  trial that was refused a step, a demo's included, is classed as an overrun.
 - In a batch the C adapter counts the steps, which is only tested. A trial that it says it stopped
   for its steps, before its last reply, is classed as an overrun, and one that took too many steps
   isn't accepted.
