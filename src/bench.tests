@@ -114,8 +114,7 @@ test "one flaw anywhere in the clean run is enough to refuse a driver" {
 
 test "a fault gets two trials just if correcting it changes a checksum" (_seed: u8) {
   (map, clean) = helpers.any_checksummed_volume() else return
-  plan = Plan.new(map, clean)
-  bench = Bench { sample: :small, clean, map, plan, checks: [], allowance: 1, script: [] }
+  bench = tiny_bench(map, clean)
   trials = bench.trials()
   var expected = List<(Size, List<u8>, Checksums)>()
   for fault in plain_faults.plausible_faults(map, clean) {
@@ -134,4 +133,29 @@ test "a fault gets two trials just if correcting it changes a checksum" (_seed: 
   for index, trial in trials {
     expect trial.number == index + 1 and bench.trial(index + 1) == trial
   }
+}
+
+// Each trial of a tiny volume, with the bytes that its driver would get.
+fn planted_volumes(bytes: [u8], structures: Str) -> List<(Checksums, List<u8>)> {
+  (map, clean) = helpers.tiny_volume(bytes, structures)
+  bench = tiny_bench(map, clean)
+  bench.trials().map(trial => {
+    (trial.checksums, bench.damage(trial.fault, trial.checksums).volume.bytes(0, bytes.size))
+  })
+}
+
+fn tiny_bench(map: VolumeMap, clean: Volume) -> Bench {
+  plan = Plan.new(map, clean)
+  Bench { sample: :small, clean, map, plan, checks: [], allowance: 1, script: [] }
+}
+
+test "a checksum is corrected for a field that's in the same word" {
+  planted = planted_volumes([5, 0, 0, 5], """
+    structure root
+      0 u32 bits 0 to 24 length count
+      3 u8               sum    checksum sum8 from 0 to 3
+    """)
+
+  expect planted[0] == (:stale, [0, 0, 0, 5])
+  expect planted[1] == (:corrected, [0, 0, 0, 0])
 }
