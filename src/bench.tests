@@ -1,3 +1,4 @@
+import sim
 import ./helpers { pebble_bench }
 import ./pebble { Care }
 import ./plain_faults
@@ -158,4 +159,33 @@ test "a checksum is corrected for a field that's in the same word" {
 
   expect planted[0] == (:stale, [0, 0, 0, 5])
   expect planted[1] == (:corrected, [0, 0, 0, 0])
+}
+
+// Names the bits of the byte at this address as part of some word, which may take in other fields.
+fn any_word_around(at: Size, low_bit: Size, end_bit: Size, order: Str) -> Text {
+  size = sim.one_of([1, 2, 3, 4, 8])
+  before = Sim.below(min(size, at + 1))
+  shift = 8 * if order == "big" { size - 1 - before } else { before }
+  "{at - before} u{8 * size} bits {shift + low_bit} to {shift + end_bit}"
+}
+
+test "a field's trials depend on its bits, and not on the word that they're named in" (_seed: u8) {
+  order = each("little", "big")
+  var in_bytes = "byte_order {order}\nstructure root\n", in_words = copy in_bytes
+  for at in 0..8 {
+    if Sim.below(3) == 0 {
+      from = Sim.below(8)
+      checksum = "{at} u8 f{at} checksum sum8 from {from} to {from + Sim.below(4)}\n"
+      in_bytes.add(checksum)
+      in_words.add(checksum)
+    } else {
+      (low_bit, end_bit) = (Sim.below(4), 8 - Sim.below(4))
+      in_bytes.add("{at} u8 bits {low_bit} to {end_bit} f{at} count\n")
+      in_words.add("{any_word_around(at, low_bit, end_bit, order)} f{at} count\n")
+    }
+  }
+
+  // A layout whose checksums cover each other in a circle has no trials.
+  expected = planted_volumes([0; 16], in_bytes) catch _ { return }
+  expect planted_volumes([0; 16], in_words) == expected
 }
