@@ -22,6 +22,7 @@
 - A field that no checksum covers gets one trial for each error, whatever `--checksums` says.
 - Correcting a checksum also corrects those that cover it, and follows a damaged length. A checksum that is itself the damaged field stays wrong.
 - A checksum's range isn't worked out again if its ends are read from a checksum that's corrected later.
+- A field that's some bits of a word is only in the bytes that have those bits. `map` and `replay` show the first of them.
 - Of a run of zero or blank items in an array, only the first is damaged.
 - A trial's name, such as `small:12`, stays the same whatever is filtered out, as long as the driver and the layout do.
 - A C driver whose adapter is from before trials were kept apart gets no batches, so it's slow until it's rebuilt.

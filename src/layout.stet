@@ -2,7 +2,7 @@
 import scan { Scanner }
 import ./checksum { Algorithm }
 import ./expression { Expression, word_characters }
-import ./place { ByteOrder, NumberShape, Shape }
+import ./place { ByteOrder, Shape }
 import ./volume { BlockCount, BlockSize, Geometry }
 
 pub data Layout {
@@ -22,7 +22,12 @@ pub data Structure {
 }
 
 // `count` is the number of items, if the field is an array.
-pub data FieldRule { line: Int, name: Text, offset: Size, shape: Shape, count: Size?, kind: Kind }
+pub data FieldRule { line: Int, name: Text, slot: Slot, count: Size?, kind: Kind }
+
+// Where a field is in its structure. In an array, each item is `stride` bytes after the last.
+pub data Slot { offset: Size, stride: Size, shape: Shape }
+
+pub fn Slot.offset_of(self, item: Size) -> Int { @offset + item * @stride }
 
 // What a field means, which decides the errors that are plausible in it.
 pub type Kind =
@@ -159,8 +164,7 @@ fn parse_clause(edit input: Scanner, keyword: Str) -> Expression {
 }
 
 fn parse_field(edit input: Scanner, line: Int, order: ByteOrder) -> FieldRule {
-  offset = parse_number(edit input, 0, u32.max_value())
-  shape = parse_shape(edit input, order)
+  slot = parse_slot(edit input, order)
   var count: Size? = none
   if input.eat_token("[") {
     count = parse_number(edit input, 1, u32.max_value())
@@ -169,12 +173,16 @@ fn parse_field(edit input: Scanner, line: Int, order: ByteOrder) -> FieldRule {
 
   name = parse_name(edit input)
   kind = parse_kind(edit input)
-  if not kind.suits(shape) { fail input.error("the type of {name} doesn't suit its kind") }
-  FieldRule { line, name, offset, shape, count, kind }
+  if not kind.suits(slot.shape) { fail input.error("the type of {name} doesn't suit its kind") }
+  FieldRule { line, name, slot, count, kind }
 }
 
-fn parse_shape(edit input: Scanner, order: ByteOrder) -> Shape {
-  if eat(edit input, "bytes") { return :bytes(parse_number(edit input, 1, u32.max_value())) }
+fn parse_slot(edit input: Scanner, order: ByteOrder) -> Slot {
+  offset = parse_number(edit input, 0, u32.max_value())
+  if eat(edit input, "bytes") {
+    size = parse_number(edit input, 1, u32.max_value())
+    return Slot { offset, stride: size, shape: :bytes(size) }
+  }
 
   type_name = input.eat_word(word_characters)
   size = word_size(type_name) else fail input.error("expected u8, u16, u24, u32, u64 or bytes")
@@ -185,7 +193,8 @@ fn parse_shape(edit input: Scanner, order: ByteOrder) -> Shape {
     end_bit = parse_number(edit input, low_bit + 1, 8 * size)
   }
 
-  :number(NumberShape { size, low_bit, width: end_bit - low_bit, order })
+  (skipped, shape) = place.bits_of(size, low_bit, end_bit, order)
+  Slot { offset: offset + skipped, stride: size, shape: :number(shape) }
 }
 
 fn parse_kind(edit input: Scanner) -> Kind {

@@ -5,7 +5,8 @@ test "the sample layout is read" {
   expect layout.geometry == Geometry { block_size: 256, block_count: 256 }
   expect layout.roots.map(link => link.target) == ["superblock"]
   direct = layout.structures["inode"].fields[4]
-  expect (direct.name, direct.offset, direct.count) == ("direct", 8, 6) and direct.kind is :block
+  expect (direct.name, direct.slot.offset, direct.count) == ("direct", 8, 6)
+    and direct.kind is :block
 }
 
 test "settings reach the geometry and the fields" {
@@ -20,7 +21,8 @@ test "settings reach the geometry and the fields" {
 
   expect layout.geometry == Geometry { block_size: 32, block_count: 9, blank: 255 }
   field = layout.structures["tag"].fields[0]
-  expect field.shape == :number(NumberShape { size: 4, low_bit: 20, width: 11, order: :big })
+  shape = place.NumberShape { size: 2, low_bit: 4, width: 11, order: :big }
+  expect field.slot == Slot { offset: 2, stride: 4, shape: :number(shape) }
   expect field.kind == :choice([1, 0x401])
 }
 

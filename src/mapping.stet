@@ -86,7 +86,7 @@ pub fn VolumeMap.new(layout: Layout, volume: Volume) -> VolumeMap {
       line: field.line,
       name: "{name}.{field.name}",
       kind: field.kind,
-      shape: field.shape,
+      shape: field.slot.shape,
     })
   }))
 
@@ -101,7 +101,7 @@ pub fn VolumeMap.new(layout: Layout, volume: Volume) -> VolumeMap {
     for position, declared in structure.fields {
       rule = rules[instance.structure][position]
       for item in 0..(declared.count else 1) {
-        at = instance.at + declared.offset + item * rule.shape.size()
+        at = instance.at + declared.slot.offset_of(item)
         check_inside(at, rule.shape.size(), rule.line, volume)
         field = Field { rule, item: declared.count.map(_ => u32(item)), at }
         map.add_field(field, next, volume, edit taken_bits)
@@ -339,7 +339,7 @@ fn VolumeMap.find_number(
   }
 
   (start, rule) = @find_field(name, owner) else fail NoValue { reason: "there's no {name} here" }
-  :number(shape) = rule.shape else fail NoValue { reason: "{name} isn't a number" }
+  :number(shape) = rule.slot.shape else fail NoValue { reason: "{name} isn't a number" }
   item = match (index, rule.count) {
     (none, none) => 0
     (some(n), some(count)) if 0 <= n < count => n
@@ -347,7 +347,7 @@ fn VolumeMap.find_number(
     (none, some(_)) => fail NoValue { reason: "{name} is an array, so it needs an index" }
   }
 
-  (shape, start + rule.offset + item * shape.size)
+  (shape, start + rule.slot.offset_of(item))
 }
 
 // A plain name is a field of the owner. With `structure.` before it, it's a field of the nearest

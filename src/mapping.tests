@@ -1,4 +1,6 @@
+import sim
 import ./helpers { tiny_volume }
+import ./wording
 
 fn map_of(bytes: [u8], structures: Str) -> VolumeMap { tiny_volume(bytes, structures).0 }
 
@@ -47,6 +49,26 @@ test "fields may share a byte, but not a bit" {
   expect mistake_in([], "{low}0 u8 bits 4 to 8 high flags") == "none"
   expect mistake_in([], "{low}0 u8 bits 3 to 8 high flags")
     == "6: root.high overlaps another field at byte 0"
+}
+
+test "an array of bit fields has just the bits that its line names" (bytes: [u8; 16]) {
+  (size, order) = (sim.one_of([1, 2, 3, 4, 8]), each("little", "big"))
+  low_bit = Sim.below(8 * size)
+  width = 1 + Sim.below(min(8 * size - low_bit, 62))
+  (first, second) = (copy bytes[..size], copy bytes[size..2 * size])
+  numbers = [first, second].map(stored => {
+    word = (if order == "big" { stored.reversed() } else { copy stored }).load_le64_padded()
+    (word >> low_bit) & ((u64(1) << width) - 1)
+  })
+
+  (map, volume) = tiny_volume(bytes, """
+    byte_order {order}
+    structure root if f[1] == {numbers[1]}
+      0 u{8 * size} bits {low_bit} to {low_bit + width} [2] f number
+    """)
+
+  expect map.fields.map(field => wording.value_text(field, field.place().read(volume)))
+    == numbers.map(number => "{number}")
 }
 
 test "a layout that doesn't describe the volume is refused" {

@@ -8,8 +8,19 @@ pub type ByteOrder = little | big
 // How a field is stored. A number takes `width` bits of a word of `size` bytes.
 pub type Shape = number(NumberShape) | bytes(size: Size)
 
+// Every byte of the word has some of the number's bits. So a checksum or a range that has one of
+// those bytes really meets the number.
 pub data NumberShape { size: Size, low_bit: Size, width: Size, order: ByteOrder }
-  where size <= 8 and width >= 1 and low_bit + width <= 8 * size
+  where size <= 8 and width >= 1 and low_bit < 8 and 8 * size - 8 < low_bit + width <= 8 * size
+
+// The shape of some bits of a word of `size` bytes, and how far into that word it starts.
+pub fn bits_of(size: Size, low_bit: Size, end_bit: Size, order: ByteOrder) -> (Size, NumberShape) {
+  require size <= 8, low_bit < end_bit <= 8 * size
+
+  (low, end) = (low_bit / 8, end_bit.ceil_div(8))
+  shape = NumberShape { size: end - low, low_bit: low_bit % 8, width: end_bit - low_bit, order }
+  (if order is :big { size - end } else { low }, shape)
+}
 
 pub fn Shape.size(self) -> Size {
   match self {
