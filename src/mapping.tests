@@ -29,6 +29,17 @@ test "a table is found by a pointer and a count, and its unused slots are left o
   ]
 }
 
+test "a structure's condition can look up its slot in a table of those in use" {
+  map = map_of([0, 1, 0, 1], """
+    structure root
+      has slot at 8 + i for 4
+    structure slot if u8[i] != 0
+      0 u8 size size
+    """)
+
+  expect map.fields.map(field => field.at) == [9, 11]
+}
+
 test "a circular chain is mapped once" {
   map = map_of([2, 0, 1], "structure root\nhas root at u8[here]")
   expect map.instances.map(instance => instance.at) == [0, 2, 1]
