@@ -40,6 +40,40 @@ test "a structure's condition can look up its slot in a table of those in use" {
   expect map.fields.map(field => field.at) == [9, 11]
 }
 
+test "wherever i is used, it's the nearest count of structures or of items" (used: [Bool; 4]) {
+  // Each of these finds a field at 8 + i, or a checksum over it, for each i that's in use.
+  structures = each(
+    "has a at 8 + i for 4 if u8[i]\nstructure a\n0 u8 f count",
+    "has a at 8 + i for 4\nstructure a if u8[i]\n0 u8 f count",
+    "has a at 4 + i for 4\nstructure a\nhas b at 8 + i if u8[i]\nstructure b\n0 u8 f count",
+    "has a at 8 + i for 4\nstructure a\nhas b at here\nstructure b if u8[i]\n0 u8 f count",
+    "has a at 8 + i for 4\nstructure a\nhas b at here + i for u8[i]\nstructure b\n0 u8 f count",
+    "has a at 4 + i for 4\nstructure a\n0 u8 f checksum sum8 from 8 + i to 8 + i + u8[i]",
+    "has a at 4 for 1\nstructure a\n0 u8[4] f checksum sum8 from 8 + i to 8 + i + u8[i]",
+  )
+
+  map = map_of(used.map(is_used => u8(Int(is_used))), "structure root\n{structures}")
+  found: List<Size> = if map.checksums.is_empty() {
+    map.fields.map(field => field.at)
+  } else {
+    map.checksums.filter(each => each.span.to > each.span.from).map(each => each.span.from)
+  }
+
+  expect found == [8, 9, 10, 11].filter(at => used[at - 8])
+}
+
+test "i is refused where nothing is counted" {
+  line = each(
+    "has root at i",
+    "has root at 0 if i",
+    "has root at 0 for i",
+    "0 u8 sum checksum sum8 from i to i",
+  )
+
+  expect mistake_in([], "structure root\n{line}") == "5: there's no i here"
+  expect mistake_in([], "structure root if i == 0") == "4: there's no i here"
+}
+
 test "a circular chain is mapped once" {
   map = map_of([2, 0, 1], "structure root\nhas root at u8[here]")
   expect map.instances.map(instance => instance.at) == [0, 2, 1]
