@@ -39,7 +39,9 @@ device, and a range leaves out its end.
 An expression has numbers, parentheses and these operators, tightest first: `* / % &`, `+ -`,
 comparisons, `and`, `or`. It can name `here` (the structure's address), `i`, `block_size`, a field
 (`size`, `direct[i]`), a field of a structure that led to this one (`superblock.inode_count`), or
-the number at any address (`u16[here + 2]`).
+the number at any address (`u16[here + 2]`). `i` is the nearest count: that of the line's own `for`
+or array of checksums, or else of the last `for` that led to this structure. A `for`'s own count uses
+the outer one. It's a mistake where there's none.
 
 Every field is given the values of its neighbors, which are the nearest different ones in fields of
 the same name. Its kind adds these errors:

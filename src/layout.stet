@@ -46,8 +46,9 @@ pub type Kind =
 
 pub data Coverage { algorithm: Algorithm, from: Expression, to: Expression }
 
-// For each `i` below `count` that meets the condition, there's a `target` at the address `at`.
-pub data Link { line: Int, target: Text, at: Expression, count: Expression, condition: Expression }
+// There's a `target` at the address `at` if the condition is met: for each `i` below `count`, or
+// else just once.
+pub data Link { line: Int, target: Text, at: Expression, count: Expression?, condition: Expression }
 
 pub data Mistake { line: Int, message: Text }
 
@@ -98,7 +99,7 @@ fn Draft.add_line(edit self, edit input: Scanner, line: Int) {
   if eat(edit input, "structure") {
     name = parse_name(edit input)
     if @structures.any(each => each.0 == name) { fail input.error("{name} is declared twice") }
-    @structures.push((name, Structure { line, condition: parse_clause(edit input, "if") }))
+    @structures.push((name, Structure { line, condition: parse_condition(edit input) }))
   } else if edit @structures.last() is some((_, structure)) {
     structure.add_line(edit input, line, @byte_order)
   } else if eat(edit input, "has") {
@@ -154,13 +155,13 @@ fn parse_link(edit input: Scanner, line: Int) -> Link {
   target = parse_name(edit input)
   input.expect_token("at")
   at = expression.parse(edit input)
-  count = parse_clause(edit input, "for")
-  Link { line, target, at, count, condition: parse_clause(edit input, "if") }
+  count: Expression? = if eat(edit input, "for") { expression.parse(edit input) } else { none }
+  Link { line, target, at, count, condition: parse_condition(edit input) }
 }
 
-// A `for` or an `if` that's left out is 1.
-fn parse_clause(edit input: Scanner, keyword: Str) -> Expression {
-  if eat(edit input, keyword) { expression.parse(edit input) } else { :number(1) }
+// An `if` that's left out is 1.
+fn parse_condition(edit input: Scanner) -> Expression {
+  if eat(edit input, "if") { expression.parse(edit input) } else { :number(1) }
 }
 
 fn parse_field(edit input: Scanner, line: Int, order: ByteOrder) -> FieldRule {

@@ -6,8 +6,8 @@ import ./spans { Entry, Span, SpanIndex }
 import ./volume { Volume }
 
 // One structure in the volume. `structure` is its position in the layout, and `parent` is the
-// instance whose link led to it.
-pub data Instance { structure: Size, at: Size, parent: Size? }
+// instance whose link led to it. `i` is from the last `for` on the way there.
+pub data Instance { structure: Size, at: Size, parent: Size?, i: Size? }
 
 // What the fields from one line of the layout have in common. `name` includes the structure's, as
 // in inode.size.
@@ -18,8 +18,9 @@ pub data Field { rule: Frozen<Rule>, item: u32?, at: Size }
 
 pub fn Field.place(self) -> Place { @rule.shape.place(@at) }
 
-// `owner` is its instance, and `span` is what it covers. In a map, that's in the clean volume.
-pub data Checksum { rule: Frozen<Rule>, owner: Size, place: Place, span: Span }
+// `owner` is its instance, whose `i` is the checksum's position if that's in an array. `span` is
+// what it covers. In a map, that's in the clean volume.
+pub data Checksum { rule: Frozen<Rule>, owner: Instance, place: Place, span: Span }
 
 fn Rule.coverage(self) -> read Coverage {
   :checksum(coverage) = @kind else panic("it's a checksum's rule")
@@ -104,7 +105,8 @@ pub fn VolumeMap.new(layout: Layout, volume: Volume) -> VolumeMap {
         at = instance.at + declared.slot.offset_of(item)
         check_inside(at, rule.shape.size(), rule.line, volume)
         field = Field { rule, item: declared.count.map(_ => u32(item)), at }
-        map.add_field(field, next, volume, edit taken_bits)
+        owner = Instance { ..instance, i: declared.count.map(_ => item) else instance.i }
+        map.add_field(field, owner, volume, edit taken_bits)
       }
     }
 
@@ -150,18 +152,24 @@ fn VolumeMap.follow(
   structure =
     @structures.find_where(each => each.0 == link.target) else panic("a link has a target")
   target = @structures[structure].1
-  count = @value_of(link.count, link.line, owner, volume)
+  count = if link.count is some(limit) {
+    @value_of(limit, link.line, owner, volume, owner?.i)
+  } else {
+    1
+  }
+
   if not (0 <= count <= volume.geometry.size()) {
     fail Mistake { line: link.line, message: "the volume can't hold {count} structures" }
   }
 
-  for i in 0..count {
+  for position in 0..count {
+    i: Size? = if link.count is none { owner?.i } else { position }
     if @value_of(link.condition, link.line, owner, volume, i) == 0 { continue }
     at = @value_of(link.at, link.line, owner, volume, i)
     check_inside(at, 1, link.line, volume)
-    instance = Instance { structure, at, parent }
+    instance = Instance { structure, at, parent, i }
     if seen.has((structure, at)) { continue }
-    if @value_of(target.condition, target.line, instance, volume) == 0 { continue }
+    if @value_of(target.condition, target.line, instance, volume, i) == 0 { continue }
     seen.add((structure, at))
     @instances.push(instance)
   }
@@ -170,7 +178,7 @@ fn VolumeMap.follow(
 fn VolumeMap.add_field(
   edit self,
   take field: Field,
-  owner: Size,
+  owner: Instance,
   volume: Volume,
   edit taken_bits: TakenBits,
 ) {
@@ -264,7 +272,7 @@ fn depths_of(checksums: [Checksum]) -> Map<Size, Int> {
 }
 
 // What a checksum covers in this volume, where a damaged length or pointer may have moved it.
-pub fn VolumeMap.span_of(self, rule: Rule, owner: Size, volume: Volume) -> Span {
+pub fn VolumeMap.span_of(self, rule: Rule, owner: Instance, volume: Volume) -> Span {
   var inputs = List<Span>()
   @traced_span_of(rule, owner, volume, edit inputs)
 }
@@ -272,13 +280,13 @@ pub fn VolumeMap.span_of(self, rule: Rule, owner: Size, volume: Volume) -> Span 
 fn VolumeMap.traced_span_of(
   self,
   rule: Rule,
-  owner: Size,
+  owner: Instance,
   volume: Volume,
   edit inputs: List<Span>,
 ) -> Span {
   line = rule.line
-  from = @traced_value_of(rule.coverage().from, line, @instances[owner], volume, 0, edit inputs)
-  to = @traced_value_of(rule.coverage().to, line, @instances[owner], volume, 0, edit inputs)
+  from = @traced_value_of(rule.coverage().from, line, owner, volume, owner.i, edit inputs)
+  to = @traced_value_of(rule.coverage().to, line, owner, volume, owner.i, edit inputs)
   if not (0 <= from <= to <= volume.geometry.size()) {
     fail Mistake { line, message: "bytes {from} to {to} aren't inside the volume" }
   }
@@ -292,7 +300,7 @@ fn VolumeMap.value_of(
   line: Int,
   owner: read Instance?,
   volume: Volume,
-  i: Int = 0,
+  i: Size?,
 ) -> Int {
   var inputs = List<Span>()
   @traced_value_of(expression, line, owner, volume, i, edit inputs)
@@ -305,12 +313,12 @@ fn VolumeMap.traced_value_of(
   line: Int,
   owner: read Instance?,
   volume: Volume,
-  i: Int,
+  i: Size?,
   edit inputs: List<Span>,
 ) -> Int {
   expression.evaluate((name, index) => match (name, index, owner) {
     ("here", none, some(instance)) => instance.at
-    ("i", none, _) => i
+    ("i", none, _) => i else fail NoValue { reason: "there's no i here" }
     ("block_size", none, _) => volume.geometry.block_size
     else => {
       (shape, at) = @find_number(name, index, owner)
