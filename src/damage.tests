@@ -1,4 +1,6 @@
+import ./checksum { Algorithm }
 import ./helpers { any_checksummed_volume, tiny_volume }
+import ./layout
 import ./spans { Span }
 
 // Sets a one-byte field and corrects the checksums. Returns the volume's first bytes.
@@ -152,4 +154,34 @@ test "the patches turn the clean volume into the damaged one, across blocks too"
   }
 
   expect bytes == damage.volume.bytes(0, 32)
+}
+
+// A device of 256 TB that starts with a record. Its length is field 0, and its checksum is over
+// that many bytes from 16 on.
+fn huge_record(algorithm: Algorithm, blank: u8, written: [(Size, u8)]) -> (VolumeMap, Volume) {
+  parsed = layout.parse("""
+    block_size 65536
+    blocks 4294967295
+    blank {blank}
+    has record at 0
+    structure record
+      0 u64 length size
+      8 u{8 * algorithm.size} sum checksum {algorithm.name} from 16 to 16 + length
+    """)
+
+  var volume = Volume.new(parsed.geometry)
+  for at, byte in concat([[0; 8], algorithm.compute([]).le_bytes()]) { volume.set_byte(at, byte) }
+  for (at, byte) in written { volume.set_byte(at, byte) }
+  volume.share_blocks()
+  (VolumeMap.new(parsed, volume), volume)
+}
+
+fn sum_for_length(map: VolumeMap, clean: Volume, length: Size) -> u32 {
+  damage = plant_and_correct(clean, map, map.fields[0].place(), u64(length).le_bytes())
+  u32(map.fields[1].place().read(damage.volume).load_le64_padded())
+}
+
+test "a checksum follows a length that takes in most of a huge device" {
+  (map, clean) = huge_record(:sum8, 1, [(16, 5), (1 << 40, 3)])
+  expect sum_for_length(map, clean, 3 << 46) == 4 + 2
 }
