@@ -185,3 +185,28 @@ test "a checksum follows a length that takes in most of a huge device" {
   (map, clean) = huge_record(:sum8, 1, [(16, 5), (1 << 40, 3)])
   expect sum_for_length(map, clean, 3 << 46) == 4 + 2
 }
+
+// After this many more equal bytes, a checksum is what it was. A CRC's follows from its polynomial.
+table period_of(algorithm: Algorithm) -> Size {
+  :crc32 or :crc32_jam          => (1 << 32) - 1
+  :crc32c                       => (1 << 32) - 2
+  :crc16_ccitt or :crc16_xmodem => (1 << 16) - 2
+  :sum8                         => 1 << 8
+}
+
+type Nearby = Int where 16 <= it < 1 << 19
+
+test "a checksum is right over any range, however much of it is blank" (
+  algorithm: Algorithm,
+  blank: u8,
+  written: [(Nearby, u8); 3],
+  end: Nearby,
+) {
+  (map, clean) = huge_record(algorithm, blank, written.map(((at, byte)) => (Size(at), byte)))
+  expect sum_for_length(map, clean, end - 16) == algorithm.compute(clean.bytes(16, end))
+
+  // This is far too much to hold or to visit.
+  blanks = (3 << 46) / period_of(algorithm) * period_of(algorithm)
+  expect sum_for_length(map, clean, (1 << 19) + end + blanks - 16)
+    == algorithm.compute(clean.bytes(16, (1 << 19) + end))
+}
