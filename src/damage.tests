@@ -1,3 +1,4 @@
+import crc
 import ./checksum { Algorithm }
 import ./helpers { any_checksummed_volume, tiny_volume }
 import ./layout
@@ -156,6 +157,17 @@ test "the patches turn the clean volume into the damaged one, across blocks too"
   expect bytes == damage.volume.bytes(0, 32)
 }
 
+fn plain_checksum(algorithm: Algorithm, bytes: [u8]) -> u32 {
+  match algorithm {
+    :crc32 => crc.crc32(0, bytes)
+    :crc32c => crc.crc32c(0, bytes)
+    :crc32_jam => ~crc.crc32(0, bytes)
+    :crc16_ccitt => crc.HighCrc.of(0x1021, 16).update_raw(0xffff, bytes)
+    :crc16_xmodem => crc.HighCrc.of(0x1021, 16).update_raw(0, bytes)
+    :sum8 => u8.wrap(bytes.sum(byte => Int(byte)))
+  }
+}
+
 // A device of 256 TB that starts with a record. Its length is field 0, and its checksum is over
 // that many bytes from 16 on.
 fn huge_record(algorithm: Algorithm, blank: u8, written: [(Size, u8)]) -> (VolumeMap, Volume) {
@@ -170,7 +182,10 @@ fn huge_record(algorithm: Algorithm, blank: u8, written: [(Size, u8)]) -> (Volum
     """)
 
   var volume = Volume.new(parsed.geometry)
-  for at, byte in concat([[0; 8], algorithm.compute([]).le_bytes()]) { volume.set_byte(at, byte) }
+  for at, byte in concat([[0; 8], plain_checksum(algorithm, []).le_bytes()]) {
+    volume.set_byte(at, byte)
+  }
+
   for (at, byte) in written { volume.set_byte(at, byte) }
   volume.share_blocks()
   (VolumeMap.new(parsed, volume), volume)
@@ -203,10 +218,10 @@ test "a checksum is right over any range, however much of it is blank" (
   end: Nearby,
 ) {
   (map, clean) = huge_record(algorithm, blank, written.map(((at, byte)) => (Size(at), byte)))
-  expect sum_for_length(map, clean, end - 16) == algorithm.compute(clean.bytes(16, end))
+  expect sum_for_length(map, clean, end - 16) == plain_checksum(algorithm, clean.bytes(16, end))
 
   // This is far too much to hold or to visit.
   blanks = (3 << 46) / period_of(algorithm) * period_of(algorithm)
   expect sum_for_length(map, clean, (1 << 19) + end + blanks - 16)
-    == algorithm.compute(clean.bytes(16, (1 << 19) + end))
+    == plain_checksum(algorithm, clean.bytes(16, (1 << 19) + end))
 }

@@ -3,7 +3,7 @@ import ./expression { Expression, NoValue }
 import ./layout { Coverage, FieldRule, Kind, Layout, Link, Mistake, Structure }
 import ./place { ByteOrder, NumberShape, Place, Shape }
 import ./spans { Entry, Span, SpanIndex }
-import ./volume { Volume }
+import ./volume { Stretch, Volume, make_up }
 
 // One structure in the volume. `structure` is its position in the layout, and `parent` is the
 // instance whose link led to it. `i` is from the last `for` on the way there.
@@ -27,32 +27,45 @@ fn Rule.coverage(self) -> read Coverage {
   coverage
 }
 
-pub fn Rule.sum_of(self, covered: [u8]) -> List<u8> {
+pub fn Rule.sum_of(self, covered: [Stretch]) -> List<u8> {
   :number(shape) = @shape else panic("a checksum is a number")
   shape.encode(@coverage().algorithm.compute(covered))
 }
 
 // Whether these are the bytes that it's over. If it covers itself, its own count as zeros.
-pub spec fn Checksum.covers(self, volume: Volume, covered: [u8]) -> Bool {
-  covered.size == @span.to - @span.from and every at in @span.from..@span.to {
-    covered[at - @span.from] == if @place.has(at) { 0 } else { volume.byte(at) }
-  }
-}
-
-pub spec fn Checksum.is_right(self, volume: Volume) -> Bool {
-  every covered: List<u8> {
-    if @covers(volume, covered) {
-      if @rule.sum_of(covered) returns sum { @place.holds(volume, sum) }
+pub spec fn Checksum.covers(self, volume: Volume, covered: [Stretch]) -> Bool {
+  make_up(covered, @span.from, @span.to) and every stretch in covered {
+    every at in @span.from..@span.to {
+      if stretch.from <= at < stretch.end() {
+        stretch.byte(at) == if @place.has(at) { 0 } else { volume.byte(at) }
+      }
     }
   }
 }
 
-pub fn Checksum.covered_bytes(self, volume: Volume) -> List<u8> {
+pub spec fn Checksum.is_right(self, volume: Volume) -> Bool {
+  any covered: List<Stretch> {
+    @covers(volume, covered)
+      and @rule.sum_of(covered) returns _
+      and if @rule.sum_of(covered) returns sum { @place.holds(volume, sum) }
+  }
+}
+
+pub fn Checksum.covered_stretches(self, volume: Volume) -> List<Stretch> {
   claim @covers(volume, result)
 
-  var covered = volume.bytes(@span.from, @span.to)
-  for at in max(@span.from, @place.at)..min(@span.to, @place.end()) { covered[at - @span.from] = 0 }
-  covered
+  if not @span.touches(@place) { return volume.stretches(@span.from, @span.to) }
+
+  var zeroed = copy volume
+  for at in @place.at..@place.end() {
+    invariant zeroed.geometry == volume.geometry and every other: Size {
+      zeroed.byte(other) == if @place.at <= other < at { 0 } else { volume.byte(other) }
+    }
+
+    zeroed.set_byte(at, 0)
+  }
+
+  zeroed.stretches(@span.from, @span.to)
 }
 
 // Whether it's over the damaged field, or over another of the checksums that were corrected.
@@ -190,7 +203,7 @@ fn VolumeMap.add_field(
 
   if rule.kind is :checksum(_) {
     checksum = Checksum { rule, owner, place, span: @span_of(rule, owner, volume) }
-    if rule.sum_of(checksum.covered_bytes(volume)) != place.read(volume) {
+    if rule.sum_of(checksum.covered_stretches(volume)) != place.read(volume) {
       fail Mistake {
         line: rule.line,
         message: "{rule.name} at byte {place.at} doesn't match what it covers",

@@ -24,6 +24,7 @@ pub type Volume {
   own_blocks: Blocks,
 }
   claim @blank_block.size() == @geometry.block_size
+  claim every at in 0..@geometry.block_size { @blank_block.byte(at) == @geometry.blank }
   claim every _, block in @shared_blocks.value { block.size() == @geometry.block_size }
   claim every _, block in @own_blocks { block.size() == @geometry.block_size }
 
@@ -90,6 +91,94 @@ pub fn Volume.bytes(self, from: Size, to: Size) -> List<u8> {
   var bytes = List.filled(to - from, u8(0))
   @read(from, edit bytes)
   bytes
+}
+
+// Part of a volume, from the address `from`: a run of blank bytes, and then some others.
+pub data Stretch { from: Size, blank: u8, blank_count: Size, bytes: List<u8> }
+
+pub spec fn Stretch.end(self) -> Int { @from + @blank_count + @bytes.size }
+
+pub spec fn Stretch.byte(self, at: Int) -> u8 { @bytes.get(at - @from - @blank_count) else @blank }
+
+spec fn Stretch.is_from(self, volume: Volume) -> Bool {
+  every at: Size {
+    if @from <= at < @end() { @byte(at) == volume.byte(at) }
+  }
+}
+
+// Whether they lie end to end, and make up just this range.
+pub spec fn make_up(stretches: [Stretch], from: Int, to: Int) -> Bool {
+  to == (if stretches.is_empty() { from } else { stretches[stretches.size - 1].end() })
+    and every i, stretch in stretches {
+      stretch.from == (if i == 0 { from } else { stretches[i - 1].end() })
+    }
+}
+
+// The same as `bytes`, but blocks that were never written take no time or memory.
+pub fn Volume.stretches(self, from: Size, to: Size) -> List<Stretch> {
+  require from <= to <= @geometry.size()
+  claim make_up(result, from, to) and every stretch in result { stretch.is_from(self) }
+
+  size = @geometry.block_size
+  numbers = @written_between(from / size, to.ceil_div(size))
+  var stretches = List<Stretch>(), done = from
+  for i, number in numbers {
+    invariant done == if i == 0 { from } else { min((numbers[i - 1] + 1) * size, to) }
+    invariant make_up(stretches, from, done) and every each in stretches { each.is_from(self) }
+
+    end = min((number + 1) * size, to)
+    stretches.push(@stretch(done, max(number * size, from), end))
+    done = end
+  }
+
+  if done < to { stretches.push(@stretch(done, to, to)) }
+  stretches
+}
+
+fn Volume.stretch(self, from: Size, blank_end: Size, to: Size) -> Stretch {
+  require from <= blank_end <= to <= @geometry.size()
+  proved require every at in from..blank_end { not @is_written(at / @geometry.block_size) }
+  claim result.from == from and result.end() == to and result.is_from(self)
+
+  prove every at: Size {
+    if from <= at < blank_end { @byte(at) == @geometry.blank }
+  } by {
+    prove if from <= at < blank_end { not @is_written(at / @geometry.block_size) }
+    prove @blank_block.byte(at % @geometry.block_size) == @geometry.blank
+  }
+
+  Stretch {
+    from,
+    blank: @geometry.blank,
+    blank_count: blank_end - from,
+    bytes: @bytes(blank_end, to),
+  }
+}
+
+fn Volume.is_written(self, number: Int) -> Bool {
+  @own_blocks.has(number) or @shared_blocks.value.has(number)
+}
+
+// Lists the blocks in this range that were ever written.
+fn Volume.written_between(self, first: Size, end: Size) -> List<Int> {
+  claim every number in result { first <= number < end }
+  claim every number in first..end { result.has(number) or not @is_written(number) }
+  claim every i in 1..result.size { result[i - 1] < result[i] }
+
+  if end - first > @own_blocks.size + @shared_blocks.value.size {
+    var numbers = @own_blocks.keys() + @shared_blocks.value.keys()
+    numbers.retain(number => first <= number < end)
+    numbers.sort()
+    numbers.dedup()
+    return numbers
+  }
+
+  var numbers = List<Int>()
+  for number in first..end {
+    if @is_written(number) { numbers.push(number) }
+  }
+
+  numbers
 }
 
 // Makes every block shared, so that copying the volume copies no block.

@@ -30,6 +30,9 @@ test "a volume acts as a flat array, and its earlier copies never change" (
     expect snapshot.bytes(0, 12) == expected
     expect snapshot.bytes(min(a, b), max(a, b)) == expected[min(a, b)..max(a, b)]
     expect snapshot.byte(a) == expected[a]
+    expect snapshot.stretches(min(a, b), max(a, b)).flat_map(stretch => {
+      List.filled(stretch.blank_count, stretch.blank) + stretch.bytes
+    }) == expected[min(a, b)..max(a, b)]
   }
 }
 

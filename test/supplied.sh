@@ -47,6 +47,17 @@ sed 's/^blocks .*/blocks 4294967295/' chain.layout > huge.layout
 expect_exit 1 "$PROGRAM" run --driver ./chain --layout huge.layout --volume small --timeout 60s
 expect_text out 'trials did harm'
 
+# So does a checksum whose damaged length takes in nearly all of it. Chain doesn't use these bytes.
+cat >> huge.layout <<'END'
+  has record at 100
+structure record
+  0  u32  length  size
+  4  u32  crc     checksum crc32 from 200 to 200 + 1000 * length
+END
+expect_exit 0 "$PROGRAM" run --driver ./chain --layout huge.layout --timeout 60s \
+  --field record --list
+expect_text out "$(printf 'record.length\tcorrected\tall ones')"
+
 # A driver that verifies every tag as it mounts notices every stale checksum, and is misled by some
 # of the corrected ones.
 cp "$project/example/flash.layout" .
