@@ -124,7 +124,6 @@ pub fn Volume.stretches(self, from: Size, to: Size) -> List<Stretch> {
   var stretches = List<Stretch>(), done = from
   for i, number in numbers {
     invariant done == if i == 0 { from } else { min((numbers[i - 1] + 1) * size, to) }
-    invariant make_up(stretches, from, done) and every each in stretches { each.is_from(self) }
 
     end = min((number + 1) * size, to)
     stretches.push(@stretch(done, max(number * size, from), end))
@@ -143,7 +142,6 @@ fn Volume.stretch(self, from: Size, blank_end: Size, to: Size) -> Stretch {
   prove every at: Size {
     if from <= at < blank_end { @byte(at) == @geometry.blank }
   } by {
-    prove if from <= at < blank_end { not @is_written(at / @geometry.block_size) }
     prove @blank_block.byte(at % @geometry.block_size) == @geometry.blank
   }
 

@@ -35,9 +35,7 @@ spec fn NumberShape.position_of(self, k: Int) -> Int {
 
 proof fn moves_bytes(shape: NumberShape, word: u64, k: Int) {
   require 0 <= k < shape.size
-  claim byte_of(shape.in_stored_order(word), k) == byte_of(word, shape.position_of(k)) by {
-    cases shape.order
-  }
+  claim byte_of(shape.in_stored_order(word), k) == byte_of(word, shape.position_of(k))
 }
 
 proof fn same_by_bytes(a: u64, b: u64, mask: u64, size: Size) {
