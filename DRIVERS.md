@@ -41,7 +41,8 @@ comparisons, `and`, `or`. It can name `here` (the structure's address), `i`, `bl
 (`size`, `direct[i]`), a field of a structure that led to this one (`superblock.inode_count`), or
 the number at any address (`u16[here + 2]`). `i` is the nearest count: that of the line's own `for`
 or array of checksums, or else of the last `for` that led to this structure. A `for`'s own count uses
-the outer one. It's a mistake where there's none.
+the outer one. It's a mistake where there's none. A field that's called `here`, `i` or `block_size`
+needs its structure's name before it, as in `superblock.block_size`.
 
 Every field is given the values of its neighbors, which are the nearest different ones in fields of
 the same name. Its kind adds these errors:
@@ -69,7 +70,8 @@ that lies inside its own range counts its bytes as zeros.
 
 In C, define the functions in adapter/adapter.h and link them with adapter/adapter.c. Compile your
 own files with `-fsanitize-coverage=trace-pc`, and every 1,024 branches count as a step. Without
-that, a loop that never touches the device is only stopped by `--timeout`.
+that, a loop that never touches the device is only stopped by `--timeout`. Each name in a listing
+counts as a step too.
 
 On 64-bit Linux the adapter runs trials in batches, with the device in the driver's own process, so
 rebuild a driver that has an older adapter. Each trial still gets a file system that has never run:
@@ -116,4 +118,5 @@ While it works on one, the driver sends these:
 | `k` | the operation succeeded | | see above | |
 | `e` | the operation failed | 1 damaged, 2 no such path, 3 full, 4 other | | |
 
-A driver is also asked about paths that don't exist, and has to answer with error 2.
+A driver is also asked about paths that don't exist, and has to answer with error 2. Give it a fixed
+clock and fixed random numbers, since `replay` builds the volume again to find a trial by its name.

@@ -3,9 +3,13 @@
 ## Open questions about the spec
 - **How is a driver supplied?** SPEC.md doesn't say. Here it's a program in any language, which gets file operations and reaches its blocks through standard input and output. Its structures are described in a layout file.
 - **What is a step?** Here it's one read or write of a block, or a unit of work that the driver reports. A driver that loops without doing either is stopped by a time limit, and reported as a hang.
-- **What is wrong data after a change that reported an error?** Here that file may be as it was, as it should have become, or a mix of the two, byte by byte. Anything else is silent corruption.
+- **What is wrong data after a change that reported an error?** Here that file may be as it was, as it should have become, or a mix of the two, byte by byte. Anything else is silent corruption. So a removal that reports an error and leaves its file empty counts as noticed, and not as harm. The alternative is to accept only the old file or the new one.
+- **Does an unmount that reported an error excuse lost changes?** Here it doesn't. A driver that keeps its changes in memory, and then says that it can't save them, is accused of silent corruption when the old files come back. The alternative is to treat every change before it as having failed.
+- **What if a damaged length moves the checksum itself,** as when a record ends with its CRC? Here it's corrected where it was, since the new place may belong to another field. The driver looks in the new place, so those `corrected` trials come out as noticed, and don't show what it would do with a length that it believed. The alternative is to write it there, and damage that field too.
 - **What is a corrected checksum, if none can be right?** A damaged length can make checksums cover each other, or send one's range off the volume. The trial is still run as `corrected`. In the first case the checksum that was outermost is right, and in the second the clean range is used.
 - **Does a clean start need a new process?** SPEC.md asks only for a clean volume. Whatever memory a C driver's trial can write to is put back after it, and a trial that makes a system call gets a process of its own. That's meant for a driver's mistakes, and not for one that sets out to undo it, as by changing the processor's protection keys. Nothing stops a driver from keeping a file of its own either, which DRIVERS.md forbids.
+- **Must a driver build the same volumes every time?** Here it's assumed to, and that isn't checked. If it stamps them with the time, `replay` may run another trial than the one that `run` gave that name. The alternative is to build each volume twice, and refuse a driver if they differ.
+- **Should a structure that no sample volume has be reported?** Here it gets no row and no warning, unless `--field` names it. So a mistake in its `has` goes unseen, except in `map`.
 
 ## Rules that must always hold
 1. Each trial starts from a clean volume. Nothing that one trial does reaches another.

@@ -53,7 +53,8 @@ The proofs cover the command. The C adapter is only tested.
 - A checksum is corrected only if it covers the field or another corrected one, or if its range has
   moved. It then matches the bytes in its range, unless a checksum among those was corrected after
   it. That the order prevents this wherever it can, that no checksum is missed, and the ranges and
-  algorithms themselves are only tested.
+  algorithms themselves are only tested. A checksum stays where it was, so a driver that looks for
+  it at the end of a damaged length won't find it (see NOTES.md).
 - A driver's device starts as that volume. A demo or a batch is given patches instead, and applying
   them to the clean volume gives the same one. Sending them to the C adapter is only tested.
 
@@ -65,7 +66,7 @@ clean volume, which the language keeps from changing any other.
 - A reply that isn't an error and differs from the model's answer is classed as silent corruption,
   whatever else happened in the trial. After a change that reported an error, this leaves out that
   name in its own folder's listing, and answers about that path which lie between the old and the
-  new.
+  new. A file that doesn't exist counts as an empty one there, so a failed removal may cut it short.
 - That holds too where replies are only marked as the clean run's, since that run's were all right.
   That the adapter or a demo marks only a reply that is the clean run's is tested, and not proved.
 - If the adapter sends a piece of a reply that takes in every difference from the clean run's, the
@@ -108,6 +109,8 @@ The other shortcuts are tested against plain versions:
   of their trials is compared with one that's performed in full.
 - Choosing errors, and finding and ordering the checksums over a field, are compared with slow
   models.
+- A checksum is computed without visiting the blank blocks in its range. That's compared with one
+  over every byte.
 
 The rest is only tested too: reading layouts, the model's answers, decoding a driver's messages, the
 other symptoms and ending its process.
