@@ -189,3 +189,40 @@ test "a field's trials depend on its bits, and not on the word that they're name
   expected = planted_volumes([0; 16], in_bytes) catch _ { return }
   expect planted_volumes([0; 16], in_words) == expected
 }
+
+// The labels of the trials that give a tiny volume's first field this value.
+fn labels_for(bytes: [u8], structures: Str, number: u64) -> List<Text> {
+  (map, clean) = helpers.tiny_volume(bytes, structures)
+  tiny_bench(map, clean)
+    .trials()
+    .filter(trial => trial.fault.field == 0 and trial.fault.number == number)
+    .map(trial => copy trial.checksums.label)
+}
+
+test "a trial whose corrections don't all come out right is unfixable" {
+  (bytes, checksums, length): (List<u8>, Str, u64) = each(
+    // The range leaves the volume.
+    ([2, 2], "1 u8 sum checksum sum8 from 0 to length", 255),
+    // So does that of a checksum that isn't over the length.
+    (
+      [2, 2],
+      "1 u8 head checksum sum8 from 0 to 1\n2 u8 body checksum sum8 from 3 to 3 + length",
+      255,
+    ),
+    // The two come to cover each other.
+    (
+      [2, 3, 1, 2, 5],
+      "1 u8 inner checksum sum8 from 2 to 2 + length\n4 u8 outer checksum sum8 from 0 to 2",
+      3,
+    ),
+    // The first one's range ends where the second says.
+    (
+      [2, 0, 2, 0, 0, 7],
+      "1 u8 body checksum sum8 from 3 to 3 + head\n2 u8 head checksum sum8 from 0 to 1",
+      3,
+    ),
+  )
+
+  expect labels_for(bytes, "structure root\n0 u8 length size\n{checksums}", length)
+    == ["stale", "unfixable"]
+}

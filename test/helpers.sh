@@ -20,9 +20,9 @@ without_batches() {
   chmod +x "$1.plain"
 }
 
-# Skips the script if there's no C compiler.
-need_cc() {
-  command -v cc > /dev/null && return
-  echo "there's no C compiler" > "$SKIP_FILE"
+# Skips the script if this program is missing.
+need() {
+  command -v "$1" > /dev/null && return
+  echo "there's no $1" > "$SKIP_FILE"
   exit 0
 }

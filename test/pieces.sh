@@ -4,6 +4,6 @@ set -eu
 
 project=$(dirname "$0")/..
 . "$project/test/helpers.sh"
-need_cc
+need cc
 cc -Wall -O2 -o pieces "$project/test/pieces.c" "$project/example/chain.c"
 ./pieces

@@ -4,7 +4,7 @@ set -eu
 
 project=$(dirname "$0")/..
 . "$project/test/helpers.sh"
-need_cc
+need cc
 cp "$project/example/chain.layout" .
 cc -Wall -c "$project/adapter/adapter.c"
 cc -Wall -o uncounted "$project/example/chain.c" adapter.o

@@ -5,7 +5,7 @@ set -eu
 
 project=$(dirname "$0")/..
 . "$project/test/helpers.sh"
-need_cc
+need cc
 cc -Wall -O2 -o witness "$project/test/witness.c" "$project/adapter/adapter.c"
 without_batches witness
 
