@@ -226,3 +226,25 @@ test "a trial whose corrections don't all come out right is unfixable" {
   expect labels_for(bytes, "structure root\n0 u8 length size\n{checksums}", length)
     == ["stale", "unfixable"]
 }
+
+// Whether a driver that knows the layout would accept this one-byte sum.
+fn is_accepted(checksum: mapping.Checksum, map: VolumeMap, volume: Volume) -> Bool {
+  span = map.span_of(checksum.rule, checksum.owner, volume) catch _ { return false }
+  own = volume.byte(checksum.place.at)
+  sum = volume.bytes(span.from, span.to).sum(byte => Int(byte))
+  own == u8.wrap(if span.touches(checksum.place) { sum - own } else { sum })
+}
+
+test "a trial is labeled corrected just if every other checksum is right" (_seed: u8) {
+  (map, clean) = helpers.any_checksummed_volume() else return
+  bench = tiny_bench(map, clean)
+  for trial in bench.trials() {
+    if trial.checksums is :uncovered | :stale { continue }
+    damaged = bench.damage(trial.fault, trial.checksums).volume
+    are_right = map.checksums.all(checksum => {
+      checksum.place == bench.field_of(trial.fault).place() or is_accepted(checksum, map, damaged)
+    })
+
+    expect trial.checksums.label == if are_right { "corrected" } else { "unfixable" }
+  }
+}
