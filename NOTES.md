@@ -6,7 +6,6 @@
 - **What is wrong data after a change that reported an error?** Here that file may be as it was, as it should have become, or a mix of the two, byte by byte. Anything else is silent corruption. So a removal that reports an error and leaves its file empty counts as noticed, and not as harm. The alternative is to accept only the old file or the new one.
 - **Does an unmount that reported an error excuse lost changes?** Here it doesn't. A driver that keeps its changes in memory, and then says that it can't save them, is accused of silent corruption when the old files come back. The alternative is to treat every change before it as having failed.
 - **What if a damaged length moves the checksum itself,** as when a record ends with its CRC? Here it's corrected where it was, since the new place may belong to another field. The driver looks in the new place, so those `corrected` trials come out as noticed, and don't show what it would do with a length that it believed. The alternative is to write it there, and damage that field too.
-- **What is a corrected checksum, if none can be right?** A damaged length can make checksums cover each other, or send one's range off the volume. The trial is still run as `corrected`. In the first case the checksum that was outermost is right, and in the second the clean range is used.
 - **Does a clean start need a new process?** SPEC.md asks only for a clean volume. Whatever memory a C driver's trial can write to is put back after it, and a trial that makes a system call gets a process of its own. That's meant for a driver's mistakes, and not for one that sets out to undo it, as by changing the processor's protection keys. Nothing stops a driver from keeping a file of its own either, which DRIVERS.md forbids.
 - **Must a driver build the same volumes every time?** Here it's assumed to, and that isn't checked. If it stamps them with the time, `replay` may run another trial than the one that `run` gave that name. The alternative is to build each volume twice, and refuse a driver if they differ.
 - **Should a structure that no sample volume has be reported?** Here it gets no row and no warning, unless `--field` names it. So a mistake in its `has` goes unseen, except in `map`.
@@ -25,7 +24,8 @@
 - A trial ends when the driver refuses to mount. If that's the second mount, the harm has spread.
 - A field that no checksum covers gets one trial for each error, whatever `--checksums` says.
 - Correcting a checksum also corrects those that cover it, and follows a damaged length. A checksum that is itself the damaged field stays wrong.
-- A checksum's range isn't worked out again if its ends are read from a checksum that's corrected later.
+- A trial whose corrections don't all come out right is labeled `unfixable` in place of `corrected`. It keeps its number, is chosen by `--checksums corrected`, and is judged and counted like any other. Its row follows the field's `corrected` row.
+- In an `unfixable` trial, a range that leaves the volume is taken as the clean one, the outermost of checksums that come to cover each other is right, and a range isn't worked out again if its ends are read from a checksum that's corrected later.
 - A field that's some bits of a word is only in the bytes that have those bits. `map` and `replay` show the first of them.
 - Of a run of zero or blank items in an array, only the first is damaged.
 - A trial's name, such as `small:12`, stays the same whatever is filtered out, as long as the driver and the layout do.

@@ -10,11 +10,13 @@ import ./verdict { Outcome, Symptom }
 import ./volume { Volume }
 import ./workload { Check }
 
-// What's done with the checksums over a damaged field.
+// What's done with the checksums over a damaged field. A trial is `unfixable` in place of
+// `corrected` if they can't all be made right.
 pub table Checksums | label: Str {
   uncovered         | "none"
   stale             | "stale"
   corrected         | "corrected"
+  unfixable         | "unfixable"
 }
 
 // Trials are numbered from 1, before any are filtered out.
@@ -178,7 +180,7 @@ pub fn Bench.add_trials(self, turn: Turn, edit trials: List<Trial>) {
   claim every trial in trials { @is_real(trial) or (old trials).has(trial) }
 
   var faults = List<Fault>()
-  @visit_trials(turn, edit faults, trial => trials.push(trial))
+  @visit_trials(turn, edit faults, trial => trials.push(@labeled(trial)))
 }
 
 pub data NoSuchTrial { count: Size }
@@ -193,13 +195,14 @@ pub fn Bench.trial(self, number: Size) -> Trial {
       if trial.number == number { found = trial }
     })
 
-    if found is some(trial) { return trial }
+    if found is some(trial) { return @labeled(trial) }
   }
 
   fail NoSuchTrial { count }
 }
 
 // A fault that's under a checksum makes two trials, and any other makes one. `faults` is scratch.
+// Finding out which are unfixable takes time, so that's left to `labeled`.
 fn Bench.visit_trials(self, turn: Turn, edit faults: List<Fault>, visit: fn(Trial)) {
   place = @map.fields[turn.target.field].place()
   var is_inside_a_span = false, may_move_a_span = false, number = turn.first_number
@@ -212,7 +215,7 @@ fn Bench.visit_trials(self, turn: Turn, edit faults: List<Fault>, visit: fn(Tria
   @plan.list_faults(turn.target, @map, @clean, edit faults)
   for fault in faults {
     is_covered =
-      is_inside_a_span or (may_move_a_span and not @damage(fault, :corrected).corrected.is_empty())
+      is_inside_a_span or (may_move_a_span and not @damage(fault, :unfixable).corrected.is_empty())
     visit(Trial { number, fault, checksums: if is_covered { :stale } else { :uncovered } })
     if is_covered {
       visit(Trial { number: number + 1, fault, checksums: :corrected })
@@ -220,6 +223,17 @@ fn Bench.visit_trials(self, turn: Turn, edit faults: List<Fault>, visit: fn(Tria
 
     number += if is_covered { 2 } else { 1 }
   }
+}
+
+fn Bench.labeled(self, trial: Trial) -> Trial {
+  claim result.fault == trial.fault
+
+  if trial.checksums is not :corrected { return trial }
+  place = @field_of(trial.fault).place()
+  is_fixable = @map.is_steady(place)
+    or damage.plant_if_fixable(@clean, @map, place, trial.fault.value(@map, @clean)) is not none
+
+  if is_fixable { trial } else { Trial { ..trial, checksums: :unfixable } }
 }
 
 pub fn Bench.id_of(self, trial: Trial) -> TrialId {
@@ -242,13 +256,15 @@ pub fn Bench.damage(self, fault: Fault, checksums: Checksums) -> Damage {
   // The field really is different, and no other bit is, apart from the checksums that had to
   // change.
   claim @is_planted(fault, result)
-  claim checksums is :corrected or result.corrected.is_empty()
+  claim checksums is :corrected | :unfixable or result.corrected.is_empty()
   claim result.is_corrected()
 
   place = @field_of(fault).place()
   value = fault.value(@map, @clean)
   match checksums {
-    :corrected => damage.plant_and_correct(@clean, @map, place, value)
+    :corrected => damage.plant_if_fixable(@clean, @map, place, value)
+      else panic("only a trial that's fixable is labeled corrected")
+    :unfixable => damage.plant_and_correct(@clean, @map, place, value)
     :stale | :uncovered => Damage { volume: damage.plant(@clean, place, value), corrected: [] }
   }
 }

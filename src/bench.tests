@@ -1,6 +1,7 @@
 import sim
 import ./helpers { pebble_bench }
 import ./pebble { Care }
+import ./place
 import ./plain_faults
 
 fn Bench.trials(self) -> List<Trial> {
@@ -119,9 +120,12 @@ test "a fault gets two trials just if correcting it changes a checksum" (_seed: 
   trials = bench.trials()
   var expected = List<(Size, List<u8>, Checksums)>()
   for fault in plain_faults.plausible_faults(map, clean) {
-    planted = damage.plant_and_correct(clean, map, map.fields[fault.field].place(), fault.value)
+    field = map.fields[fault.field].place()
+    planted = damage.plant_and_correct(clean, map, field, fault.value)
     ways: List<Checksums> = if planted.corrected.is_empty() {
       [:uncovered]
+    } else if not are_accepted(field, map, planted.volume) {
+      [:stale, :unfixable]
     } else {
       [:stale, :corrected]
     }
@@ -235,16 +239,17 @@ fn is_accepted(checksum: mapping.Checksum, map: VolumeMap, volume: Volume) -> Bo
   own == u8.wrap(if span.touches(checksum.place) { sum - own } else { sum })
 }
 
+fn are_accepted(field: place.Place, map: VolumeMap, volume: Volume) -> Bool {
+  map.checksums.all(checksum => checksum.place == field or is_accepted(checksum, map, volume))
+}
+
 test "a trial is labeled corrected just if every other checksum is right" (_seed: u8) {
   (map, clean) = helpers.any_checksummed_volume() else return
   bench = tiny_bench(map, clean)
   for trial in bench.trials() {
     if trial.checksums is :uncovered | :stale { continue }
     damaged = bench.damage(trial.fault, trial.checksums).volume
-    are_right = map.checksums.all(checksum => {
-      checksum.place == bench.field_of(trial.fault).place() or is_accepted(checksum, map, damaged)
-    })
-
+    are_right = are_accepted(bench.field_of(trial.fault).place(), map, damaged)
     expect trial.checksums.label == if are_right { "corrected" } else { "unfixable" }
   }
 }

@@ -50,8 +50,38 @@ pub fn plant(clean: Volume, field: Place, value: [u8]) -> Volume {
   damaged
 }
 
-// Also corrects each checksum over the field, and each one over those. A checksum that is itself
-// the damaged field stays wrong.
+// Returns none unless the corrections all come out right.
+pub fn plant_if_fixable(clean: Volume, map: VolumeMap, field: Place, value: [u8]) -> Damage? {
+  require value.size == field.size, field.at + field.size <= clean.geometry.size()
+
+  claim if result is some(damage) {
+    damage.is_only(field, value, clean)
+      and field.holds(damage.volume, value)
+      and damage.corrects_only_what_it_must(field, map)
+      and damage.is_corrected()
+  }
+
+  damage = plant_and_correct(clean, map, field, value)
+  if map.is_steady(field) or damage.is_fixed(field, map) { damage } else { none }
+}
+
+// Whether a driver would find nothing wrong with any checksum but the field itself.
+fn Damage.is_fixed(self, field: Place, map: VolumeMap) -> Bool {
+  var suspects = Set<Size>()
+  for place in @corrected.map(checksum => checksum.place) + [field] {
+    map.find_checksums_watching(place, position => suspects.add(position))
+  }
+
+  suspects.all(position => {
+    mapped = map.checksums[position]
+    if mapped.place.overlaps(field) { return true }
+    span = map.span_of(mapped.rule, mapped.owner, @volume) catch _ { return false }
+    Checksum { ..mapped, span }.matches(@volume)
+  })
+}
+
+// Plants the error, and corrects each checksum over the field, and each one over those. A checksum
+// that is itself the damaged field stays wrong.
 pub fn plant_and_correct(clean: Volume, map: VolumeMap, field: Place, value: [u8]) -> Damage {
   require value.size == field.size, field.at + field.size <= clean.geometry.size()
 

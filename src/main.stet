@@ -67,8 +67,8 @@ fn run(subject: Subject, options: Run) -> Answer {
 
   checksums: List<Checksums> = match options.checksums {
     :stale => [:uncovered, :stale]
-    :corrected => [:uncovered, :corrected]
-    :both => [:uncovered, :stale, :corrected]
+    :corrected => [:uncovered, :corrected, :unfixable]
+    :both => [:uncovered, :stale, :corrected, :unfixable]
   }
 
   benches = subject.benches(options.volume)

@@ -51,6 +51,12 @@ pub spec fn Checksum.is_right(self, volume: Volume) -> Bool {
   }
 }
 
+pub fn Checksum.matches(self, volume: Volume) -> Bool {
+  claim if result { @is_right(volume) }
+
+  @rule.sum_of(@covered_stretches(volume)) == @place.read(volume)
+}
+
 pub fn Checksum.covered_stretches(self, volume: Volume) -> List<Stretch> {
   claim @covers(volume, result)
 
@@ -87,6 +93,8 @@ pub type VolumeMap {
   pub readonly fields: List<Field> = [],        // No two share a bit.
   pub readonly checksums: List<Checksum> = [],  // Each comes after those that it covers.
   watched: SpanIndex = SpanIndex.new(),         // What each checksum covers, and what says where.
+  range_inputs: SpanIndex = SpanIndex.new(),    // Just what says where.
+  reads_a_checksum: Bool = false,               // Whether a checksum is among that.
 }
 
 // The bits that are in some field, for each 8 bytes that have any.
@@ -131,22 +139,30 @@ pub fn VolumeMap.new(layout: Layout, volume: Volume) -> VolumeMap {
     fail Mistake { line, message: "checksums cover each other in a circle" }
   }
 
-  map.watched = map.index_checksums(volume)
+  map.index_checksums(volume)
   map
 }
 
 pub fn VolumeMap.structure_name(self, structure: Size) -> Str { @structures[structure].0 }
 
-fn VolumeMap.index_checksums(self, volume: Volume) -> SpanIndex {
-  var entries = List<Entry>()
+fn VolumeMap.index_checksums(edit self, volume: Volume) {
+  var ranges = List<Entry>(), entries = List<Entry>()
   for owner, checksum in @checksums {
-    entries.push(Entry { span: checksum.span, owner })
+    ranges.push(Entry { span: checksum.span, owner })
     var inputs = List<Span>()
     _ = @traced_span_of(checksum.rule, checksum.owner, volume, edit inputs)
     for span in inputs { entries.push(Entry { span, owner }) }
   }
 
-  SpanIndex.new(entries)
+  @watched = SpanIndex.new(ranges + entries)
+  @range_inputs = SpanIndex.new(entries)
+  @reads_a_checksum = @range_inputs.first_owner(@checksums.map(each => each.place)) is not none
+}
+
+// Whether every checksum keeps its range, whatever is written to this field and to the checksums.
+// If so, correcting them in the map's order can't go wrong.
+pub fn VolumeMap.is_steady(self, field: Place) -> Bool {
+  not @reads_a_checksum and @range_inputs.first_owner([field]) is none
 }
 
 // Visits the position of each checksum that a change to this place could make wrong, perhaps twice.
@@ -203,7 +219,7 @@ fn VolumeMap.add_field(
 
   if rule.kind is :checksum(_) {
     checksum = Checksum { rule, owner, place, span: @span_of(rule, owner, volume) }
-    if rule.sum_of(checksum.covered_stretches(volume)) != place.read(volume) {
+    if not checksum.matches(volume) {
       fail Mistake {
         line: rule.line,
         message: "{rule.name} at byte {place.at} doesn't match what it covers",

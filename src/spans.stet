@@ -40,6 +40,16 @@ pub fn SpanIndex.find(self, place: Place, visit: fn(Size)) {
   @search(0, @entries.size, place, visit)
 }
 
+// The least owner of a span that touches any of the places.
+pub fn SpanIndex.first_owner(self, places: [Place]) -> Size? {
+  var first: Size? = none
+  for place in places {
+    @find(place, owner => { first = min(owner, first else owner) })
+  }
+
+  first
+}
+
 fn SpanIndex.search(self, start: Size, end: Size, place: Place, visit: fn(Size)) {
   var low = start, high = end
   while low < high {
@@ -68,6 +78,8 @@ test "the index finds just what a look at every span does" (
 
   field = place.Shape.bytes(size).place(at)
   var found = List<Size>()
-  SpanIndex.new(entries).find(field, owner => found.push(owner))
+  index = SpanIndex.new(entries)
+  index.find(field, owner => found.push(owner))
+  expect index.first_owner([field]) == found.min()
   expect found.sorted() == entries.filter(each => each.span.touches(field)).map(each => each.owner)
 }

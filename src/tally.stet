@@ -133,10 +133,20 @@ pub fn Tally.merge(edit self, other: Tally) {
   }
 }
 
-// The fields are in the order of their first trials, and so are each one's groups.
+// The fields are in the order of their first trials, and so are each one's groups, but for one
+// pair.
 pub fn Tally.in_order(self) -> List<Group> {
   by_field = @groups.values().sorted_by(group => group.first.order()).group_by(group => group.field)
-  by_field.values().flatten()
+  by_field.values().flat_map(with_unfixable_after_corrected)
+}
+
+// The two stand where the earlier one did.
+fn with_unfixable_after_corrected(groups: [Group]) -> List<Group> {
+  ways = groups.group_by(group => {
+    if group.checksums is :unfixable { Checksums.corrected } else { group.checksums }
+  })
+
+  ways.values().flat_map(way => way.sorted_by(group => group.checksums is :unfixable))
 }
 
 pub fn Tally.total(self) -> Counts {

@@ -34,7 +34,16 @@ test "each trial is in exactly one group, which is its own" (findings: List<Find
 
   var expected = List<Group>()
   for field, of_field in trials.group_by(trial => trial.1.field()) {
-    for checksums, members in of_field.group_by(trial => trial.1.checksums) {
+    var rows = List<Checksums>()
+    for (_, finding) in of_field {
+      if finding.checksums is :unfixable { rows.push_unique(:corrected) }
+      rows.push_unique(finding.checksums)
+      if finding.checksums is :corrected { rows.push_unique(:unfixable) }
+    }
+
+    for checksums in rows {
+      members = of_field.filter(trial => trial.1.checksums == checksums)
+      if members.is_empty() { continue }
       var group = Group { field, checksums, first: members[0].0 }
       group.counts.trials = members.size
       group.counts.harmful = members.count(trial => trial.1.symptoms.any(each => each.is_harm))
