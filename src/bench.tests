@@ -253,3 +253,78 @@ test "a trial is labeled corrected just if every other checksum is right" (_seed
     expect trial.checksums.label == if are_right { "corrected" } else { "unfixable" }
   }
 }
+
+// The label and the first bytes of the second trial that gives the first field this value.
+fn second_trial(bytes: [u8], structures: Str, number: u64) -> (Text, List<u8>) {
+  (map, clean) = helpers.tiny_volume(bytes, structures)
+  bench = tiny_bench(map, clean)
+  trial = bench.trials().filter(each => each.fault.field == 0 and each.fault.number == number)[1]
+  (trial.checksums.label, bench.damage(trial.fault, trial.checksums).volume.bytes(0, bytes.size))
+}
+
+// A length, that many bytes and their sum. `more` has other lines of the root, and `conditions` are
+// for the root, its link and the tail.
+fn record(more: Str = "", conditions: [Str; 3] = ["1", "1", "1"]) -> Text {
+  """
+    structure root if {conditions[0]}
+      0 u8 length size
+      has tail at here + 1 + length if {conditions[1]}
+      {more}
+    structure tail if {conditions[2]}
+      0 u8 sum checksum sum8 from 0 to 1 + root.length
+    """
+}
+
+test "a checksum that moves is written at its new address, and its old place is left" {
+  expect second_trial([2, 5, 7, 14, 0], record(), 1) == ("corrected", [1, 5, 6, 14, 0])
+  expect second_trial([2, 5, 7, 14, 0], record(), 3) == ("corrected", [3, 5, 7, 14, 29])
+}
+
+test "the checksums over its new place are corrected, and those over its old one stay right" {
+  sums = "5 u8 before checksum sum8 from 3 to 4\n6 u8 after checksum sum8 from 4 to 5"
+  expect second_trial([2, 5, 7, 14, 0, 14, 0], record(sums), 3)
+    == ("corrected", [3, 5, 7, 14, 29, 14, 29])
+}
+
+test "it stays where it was if its new place is off the volume, in a field or in use" {
+  expect second_trial([2, 5, 7, 14, 0], record(), 255) == ("unfixable", [255, 5, 7, 11, 0])
+  expect second_trial([2, 5, 7, 14, 1], record(), 3) == ("unfixable", [3, 5, 7, 15, 1])
+  expect second_trial([2, 5, 7, 14, 0], record("4 u8 bits 7 to 8 flag flags"), 3)
+    == ("unfixable", [3, 5, 7, 15, 0])
+  expect second_trial([2, 5, 7, 14, 0], record("2 u8 other number"), 1)
+    == ("unfixable", [1, 5, 7, 6, 0])
+}
+
+test "or if the layout no longer leads to it" {
+  conditions: [Str; 3] = each(
+    ["length != 1", "1", "1"],
+    ["1", "length != 1", "1"],
+    ["1", "1", "u8[here + 1] == 0"],
+    ["1", "1", "sum != 6"],
+  )
+
+  expect second_trial([2, 5, 7, 14, 0], record("", conditions), 1) == ("unfixable", [1, 5, 7, 6, 0])
+}
+
+test "a condition that reads the moved checksum sees its new value" {
+  expect second_trial([2, 5, 7, 14, 0], record("", ["1", "1", "sum != 0"]), 3)
+    == ("corrected", [3, 5, 7, 14, 29])
+}
+
+test "a damaged pointer forges no checksum at its target" {
+  structures = """
+    structure root
+      0 u8 pointer index
+      1 u8 sum checksum sum8 from 0 to 1
+      has target at pointer
+    structure target
+      0 u8 sum checksum sum8 from here + 1 to here + 3
+    """
+
+  expect second_trial([3, 3, 0, 9, 4, 5], structures, 2) == ("corrected", [2, 2, 0, 9, 4, 5])
+}
+
+test "a checksum whose structure merely fails its condition is corrected in place" {
+  structures = "structure root if kind != 0\n0 u8 kind number\n2 u8 sum checksum sum8 from 0 to 2"
+  expect second_trial([1, 4, 5], structures, 0) == ("corrected", [0, 4, 4])
+}

@@ -13,7 +13,8 @@ slate() {
   chmod +x slate
   printf 'block_size 512\nblocks 32\nflat\n%s\n' "$2" > slate.layout
   shift 2
-  "$PROGRAM" "$@" --driver ./slate --layout slate.layout --volume small --timeout 60s
+  [ "$1" = replay ] || set -- "$@" --volume small
+  "$PROGRAM" "$@" --driver ./slate --layout slate.layout --timeout 60s
 }
 
 # Compares the output with standard input, which has | for a tab.
@@ -42,3 +43,40 @@ expect_exit 0 slate plain "$note" run --field note.length --checksums corrected 
 expect_text out "$(printf 'small:4\tnote.length\tunfixable\tall ones\tharmless')"
 expect_exit 0 slate plain "$note" run --field note.length --checksums stale --list
 [ "$(cut -f 3 out | sort -u)" = stale ]
+
+# The driver dies on any wrong length that it believes.
+record='has record at 0
+structure record
+  0 u8 length size
+  has tail at here + 1 + length
+structure tail
+  0 u32 crc checksum crc32 from 0 to 1 + record.length'
+
+expect_exit 1 slate plain "$record" run --field record.length --list
+expect_output <<'END'
+small:1|record.length|stale|zero|noticed
+small:2|record.length|corrected|zero|crash
+small:3|record.length|stale|all ones|noticed
+small:4|record.length|corrected|all ones|crash
+small:5|record.length|stale|one more|noticed
+small:6|record.length|corrected|one more|crash
+small:7|record.length|stale|one less|noticed
+small:8|record.length|corrected|one less|crash
+END
+
+# One new place has another field, and one has a byte that isn't blank.
+marked="has mark at 13
+$record
+structure mark
+  0 u8 kind number"
+
+expect_exit 1 slate busy "$marked" run --field record.length --checksums corrected --list
+expect_output <<'END'
+small:2|record.length|corrected|zero|crash
+small:4|record.length|unfixable|all ones|noticed
+small:6|record.length|unfixable|one more|noticed
+small:8|record.length|corrected|one less|crash
+END
+
+expect_exit 0 slate busy "$marked" replay small:6
+expect_text out 'checksum  unfixable'
