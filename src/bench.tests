@@ -3,6 +3,7 @@ import ./helpers { pebble_bench }
 import ./pebble { Care }
 import ./place
 import ./plain_faults
+import ./plain_moves
 
 fn Bench.trials(self) -> List<Trial> {
   var trials = List<Trial>()
@@ -327,4 +328,31 @@ test "a damaged pointer forges no checksum at its target" {
 test "a checksum whose structure merely fails its condition is corrected in place" {
   structures = "structure root if kind != 0\n0 u8 kind number\n2 u8 sum checksum sum8 from 0 to 2"
   expect second_trial([1, 4, 5], structures, 0) == ("corrected", [0, 4, 4])
+}
+
+test "in any corrected trial, each checksum is right where a driver would look" (_seed: u8) {
+  world = plain_moves.any_world()
+  (map, clean) = helpers.tiny_volume(world.clean, world.layout()) catch _ { return }
+  bench = tiny_bench(map, clean)
+  for trial in bench.trials() {
+    if trial.checksums is :uncovered | :stale { continue }
+    (place, value) = (bench.field_of(trial.fault).place(), trial.fault.value(map, clean))
+    field = (Int(place.at), place.end())
+    planted = damage.plant(clean, place, value).bytes(0, 32)
+    bytes = bench.damage(trial.fault, trial.checksums).volume.bytes(0, 32)
+    if trial.checksums is :corrected {
+      expect world.accepts(bytes, field)
+      for at, byte in bytes {
+        expect byte == planted[at] or world.may_change(at, planted, field)
+      }
+    } else {
+      expect bytes == damage.plant_and_correct(clean, map, place, value).volume.bytes(0, 32)
+    }
+
+    match world.fate(planted, field) {
+      :corrected(right) => expect (trial.checksums, bytes) == (:corrected, right)
+      :unfixable => expect trial.checksums == :unfixable
+      :tangled => {}
+    }
+  }
 }
