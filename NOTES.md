@@ -5,18 +5,18 @@
 - **What is a step?** Here it's one read or write of a block, or a unit of work that the driver reports. A driver that loops without doing either is stopped by a time limit, and reported as a hang.
 - **What is wrong data after a change that reported an error?** Here that file may be as it was, as it should have become, or a mix of the two, byte by byte. Anything else is silent corruption. So a removal that reports an error and leaves its file empty counts as noticed, and not as harm. The alternative is to accept only the old file or the new one.
 - **Does an unmount that reported an error excuse lost changes?** Here it doesn't. A driver that keeps its changes in memory, and then says that it can't save them, is accused of silent corruption when the old files come back. The alternative is to treat every change before it as having failed.
-- **What if a damaged length moves the checksum itself,** as when a record ends with its CRC? Here it's corrected where it was, since the new place may belong to another field. The driver looks in the new place, so those `corrected` trials come out as noticed, and don't show what it would do with a length that it believed. The alternative is to write it there, and damage that field too.
 - **Does a clean start need a new process?** SPEC.md asks only for a clean volume. Whatever memory a C driver's trial can write to is put back after it, and a trial that makes a system call gets a process of its own. That's meant for a driver's mistakes, and not for one that sets out to undo it, as by changing the processor's protection keys. Nothing stops a driver from keeping a file of its own either, which DRIVERS.md forbids.
 - **Must a driver build the same volumes every time?** Here it's assumed to, and that isn't checked. If it stamps them with the time, `replay` may run another trial than the one that `run` gave that name. The alternative is to build each volume twice, and refuse a driver if they differ.
 - **Should a structure that no sample volume has be reported?** Here it gets no row and no warning, unless `--field` names it. So a mistake in its `has` goes unseen, except in `map`.
 
 ## Rules that must always hold
 1. Each trial starts from a clean volume. Nothing that one trial does reaches another.
-2. A trial's volume differs from the clean one in exactly one field, apart from its checksums.
+2. A trial's volume differs from the clean one in exactly one field, apart from its checksums. A moved checksum never changes another field.
 3. Wrong data returned without an error is always classed as silent corruption, whatever else happens in the trial.
 4. A trial that exceeds its step allowance is stopped and reported.
 5. A driver is blamed only for what the planted error caused. If it or the layout is wrong about a clean volume, no trial runs.
 6. Every trial that ran is counted in the report, under each symptom that it showed.
+7. In a trial labeled `corrected`, every checksum that covered the field, other than the field itself, is right at the address that the damaged volume gives it.
 
 ## Other rules
 - By default a trial may take 10 times the steps of its volume's clean run. A `--steps` that the clean run can't meet is refused.
@@ -24,8 +24,11 @@
 - A trial ends when the driver refuses to mount. If that's the second mount, the harm has spread.
 - A field that no checksum covers gets one trial for each error, whatever `--checksums` says.
 - Correcting a checksum also corrects those that cover it, and follows a damaged length. A checksum that is itself the damaged field stays wrong.
-- A trial whose corrections don't all come out right is labeled `unfixable` in place of `corrected`. It keeps its number, is chosen by `--checksums corrected`, and is judged and counted like any other. Its row follows the field's `corrected` row.
-- In an `unfixable` trial, a range that leaves the volume is taken as the clean one, the outermost of checksums that come to cover each other is right, and a range isn't worked out again if its ends are read from a checksum that's corrected later.
+- A checksum moves if it covers the damaged field in the clean volume, and the addresses that led to it put it elsewhere once the field is damaged. No other moves: a damaged pointer forges none at its target, and one whose structure merely fails its condition is corrected where it is.
+- A corrected trial writes a moved checksum at its new address, over its new range, and corrects those that cover it there. The rest of its old place keeps its clean bytes.
+- Each byte of the new place has to be on the volume, have no bit of another field of the clean volume, and be in the checksum's old place, in its clean range, or blank in the clean volume. The layout has to lead there too, by its counts and conditions as they read once the checksums are written.
+- Otherwise the trial is labeled `unfixable` in place of `corrected`. So is any other whose corrections don't all come out right, or in which an address on the way to a checksum over the field is negative or can't be worked out. It keeps its number, is chosen by `--checksums corrected`, and is judged and counted like any other. Its row follows the field's `corrected` row.
+- In an `unfixable` trial, every checksum is corrected where it was. A range that leaves the volume is taken as the clean one, the outermost of checksums that come to cover each other is right, and a range isn't worked out again if its ends are read from a checksum that's corrected later.
 - A field that's some bits of a word is only in the bytes that have those bits. `map` and `replay` show the first of them.
 - Of a run of zero or blank items in an array, only the first is damaged.
 - A trial's name, such as `small:12`, stays the same whatever is filtered out, as long as the driver and the layout do.

@@ -1,5 +1,5 @@
 // Plants one error in a copy of a clean volume.
-import ./mapping { Checksum, VolumeMap }
+import ./mapping { Checksum, Moves, VolumeMap }
 import ./place { Place }
 import ./volume { Geometry, Volume }
 
@@ -61,46 +61,93 @@ pub fn plant_if_fixable(clean: Volume, map: VolumeMap, field: Place, value: [u8]
       and damage.is_corrected()
   }
 
-  damage = plant_and_correct(clean, map, field, value)
-  if map.is_steady(field) or damage.is_fixed(field, map) { damage } else { none }
+  if map.is_steady(field) { return plant_and_correct(clean, map, field, value) }
+
+  moved = try find_moved(clean, map, field, plant(clean, field, value))
+  damage = plant_and_correct(clean, map, field, value, moved)
+  if damage.is_fixed(field, map) { damage } else { none }
+}
+
+// Checksums as a damaged volume has them, by their positions in the map.
+type Moved = Map<Size, Checksum>
+
+// Finds the checksums over the field that it now leads to by another way. Returns none if one of
+// them can't be written where it has gone.
+fn find_moved(clean: Volume, map: VolumeMap, field: Place, planted: Volume) -> Moved? {
+  var moved = Moved()
+  for position in watchers_of([field], map) {
+    mapped = map.checksums[position]
+    if mapped.place.overlaps(field) or not mapped.span.touches(field) { continue }
+    moves = try map.moves_toward(mapped, planted, [field])
+    if moves.is_empty() { continue }
+    checksum = try map.after_moves(mapped, moves, planted)
+    if not map.has_room(mapped, checksum.place, clean) { return none }
+    moved[position] = checksum
+  }
+
+  moved
+}
+
+fn watchers_of(places: [Place], map: VolumeMap) -> Set<Size> {
+  var positions = Set<Size>()
+  for place in places {
+    map.find_checksums_watching(place, position => positions.add(position))
+  }
+
+  positions
 }
 
 // Whether a driver would find nothing wrong with any checksum but the field itself.
 fn Damage.is_fixed(self, field: Place, map: VolumeMap) -> Bool {
-  var suspects = Set<Size>()
-  for place in @corrected.map(checksum => checksum.place) + [field] {
-    map.find_checksums_watching(place, position => suspects.add(position))
-  }
-
-  suspects.all(position => {
+  changed = @corrected.map(checksum => checksum.place) + [field]
+  watchers_of(changed, map).all(position => {
     mapped = map.checksums[position]
     if mapped.place.overlaps(field) { return true }
-    span = map.span_of(mapped.rule, mapped.owner, @volume) catch _ { return false }
-    Checksum { ..mapped, span }.matches(@volume)
+
+    // Only one that's over the field moves.
+    var moves = Moves()
+    if mapped.span.touches(field) {
+      moves = map.moves_toward(mapped, @volume, changed) else return false
+    }
+
+    checksum = map.after_moves(mapped, moves, @volume) else return false
+    checksum.matches(@volume)
+      and (checksum.place == mapped.place or map.leads_to(mapped, moves, @volume, changed))
   })
 }
 
 // Plants the error, and corrects each checksum over the field, and each one over those. A checksum
-// that is itself the damaged field stays wrong.
-pub fn plant_and_correct(clean: Volume, map: VolumeMap, field: Place, value: [u8]) -> Damage {
+// that is itself the damaged field stays wrong. All but the `moved` ones stay where they were.
+pub fn plant_and_correct(
+  clean: Volume,
+  map: VolumeMap,
+  field: Place,
+  value: [u8],
+  moved: Moved = Moved(),
+) -> Damage {
   require value.size == field.size, field.at + field.size <= clean.geometry.size()
 
   claim result.is_only(field, value, clean) and field.holds(result.volume, value)
   claim result.corrects_only_what_it_must(field, map)
   claim result.is_corrected()
 
-  var damage = Damage { volume: plant(clean, field, value) }, has_moved = false
+  var damage = Damage { volume: plant(clean, field, value) }, has_moved = not moved.is_empty()
 
   // They're taken in the map's order, which has each after those that it covers.
   var suspects = Heap<Size>(), next = 0
   map.find_checksums_watching(field, position => suspects.push(position, is_earlier))
+  for _, checksum in moved {
+    damage.correct(checksum)
+    map.find_checksums_watching(checksum.place, outer => suspects.push(outer, is_earlier))
+  }
+
   while suspects.pop(is_earlier) is some(position) {
     invariant damage.corrects_only_what_it_must(field, map)
 
     if position < next { continue }
     next = position + 1
     mapped = map.checksums[position]
-    if mapped.place.overlaps(field) { continue }
+    if mapped.place.overlaps(field) or moved.has(position) { continue }
 
     // If a damaged length sends the span off the volume, no checksum could match, so any will do.
     span = map.span_of(mapped.rule, mapped.owner, damage.volume) catch _ { mapped.span }
@@ -114,7 +161,7 @@ pub fn plant_and_correct(clean: Volume, map: VolumeMap, field: Place, value: [u8
 
   if not has_moved { return damage }
 
-  // One that has moved may now cover a checksum that came after it.
+  // A new range or place can put a checksum over one that came after it.
   var in_order = damage.corrected, again = Damage { volume: plant(clean, field, value) }
   _ = mapping.sort_innermost_first(edit in_order)
   for done, checksum in in_order {

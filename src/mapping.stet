@@ -1,4 +1,6 @@
 // Walks a clean volume by its layout, and finds every structure, field and checksum in it.
+part routes
+
 import ./expression { Expression, NoValue }
 import ./layout { Coverage, FieldRule, Kind, Layout, Link, Mistake, Structure }
 import ./place { ByteOrder, NumberShape, Place, Shape }
@@ -6,8 +8,9 @@ import ./spans { Entry, Span, SpanIndex }
 import ./volume { Stretch, Volume, make_up }
 
 // One structure in the volume. `structure` is its position in the layout, and `parent` is the
-// instance whose link led to it. `i` is from the last `for` on the way there.
-pub data Instance { structure: Size, at: Size, parent: Size?, i: Size? }
+// instance whose link led to it. `link` is that link's position in the parent, or among the roots.
+// `i` is from the last `for` on the way there.
+pub data Instance { structure: Size, at: Size, parent: Size?, link: Size, i: Size? }
 
 // What the fields from one line of the layout have in common. `name` includes the structure's, as
 // in inode.size.
@@ -18,9 +21,9 @@ pub data Field { rule: Frozen<Rule>, item: u32?, at: Size }
 
 pub fn Field.place(self) -> Place { @rule.shape.place(@at) }
 
-// `owner` is its instance, whose `i` is the checksum's position if that's in an array. `span` is
-// what it covers. In a map, that's in the clean volume.
-pub data Checksum { rule: Frozen<Rule>, owner: Instance, place: Place, span: Span }
+// `owner` is the instance at that position in the map, but its `i` is the checksum's position if
+// that's in an array. `span` is what it covers. In a map, that's in the clean volume.
+pub data Checksum { rule: Frozen<Rule>, instance: Size, owner: Instance, place: Place, span: Span }
 
 fn Rule.coverage(self) -> read Coverage {
   :checksum(coverage) = @kind else panic("it's a checksum's rule")
@@ -88,13 +91,16 @@ pub fn Checksum.covers_a_change(self, field: Place, corrected: [Checksum]) -> Bo
 
 pub type VolumeMap {
   byte_order: ByteOrder,
+  roots: List<Link>,
   structures: List<(Text, Structure)>,
   pub readonly instances: List<Instance> = [],
   pub readonly fields: List<Field> = [],        // No two share a bit.
   pub readonly checksums: List<Checksum> = [],  // Each comes after those that it covers.
   watched: SpanIndex = SpanIndex.new(),         // What each checksum covers, and what says where.
   range_inputs: SpanIndex = SpanIndex.new(),    // Just what says where.
-  reads_a_checksum: Bool = false,               // Whether a checksum is among that.
+  routes: Routes = Routes {},
+  reads_a_checksum: Bool = false,  // Whether a range or an address is read from one.
+  taken_bits: TakenBits = TakenBits(),
 }
 
 // The bits that are in some field, for each 8 bytes that have any.
@@ -112,9 +118,9 @@ pub fn VolumeMap.new(layout: Layout, volume: Volume) -> VolumeMap {
     })
   }))
 
-  var map = VolumeMap { byte_order: layout.byte_order, structures }
-  var seen = Set<(Size, Size)>(), taken_bits = TakenBits()
-  for link in layout.roots { map.follow(link, none, volume, edit seen) }
+  var map = VolumeMap { byte_order: layout.byte_order, roots: layout.roots, structures }
+  var seen = Set<(Size, Size)>()
+  for position, link in layout.roots { map.follow(link, position, none, volume, edit seen) }
 
   var next = 0
   while next < map.instances.size {
@@ -127,11 +133,11 @@ pub fn VolumeMap.new(layout: Layout, volume: Volume) -> VolumeMap {
         check_inside(at, rule.shape.size(), rule.line, volume)
         field = Field { rule, item: declared.count.map(_ => u32(item)), at }
         owner = Instance { ..instance, i: declared.count.map(_ => item) else instance.i }
-        map.add_field(field, owner, volume, edit taken_bits)
+        map.add_field(field, next, owner, volume)
       }
     }
 
-    for link in structure.links { map.follow(link, next, volume, edit seen) }
+    for position, link in structure.links { map.follow(link, position, next, volume, edit seen) }
     next += 1
   }
 
@@ -139,6 +145,7 @@ pub fn VolumeMap.new(layout: Layout, volume: Volume) -> VolumeMap {
     fail Mistake { line, message: "checksums cover each other in a circle" }
   }
 
+  map.routes = map.index_routes(volume)
   map.index_checksums(volume)
   map
 }
@@ -150,19 +157,15 @@ fn VolumeMap.index_checksums(edit self, volume: Volume) {
   for owner, checksum in @checksums {
     ranges.push(Entry { span: checksum.span, owner })
     var inputs = List<Span>()
-    _ = @traced_span_of(checksum.rule, checksum.owner, volume, edit inputs)
+    _ = @traced_span_of(checksum.rule, checksum.owner, Moves(), volume, edit inputs)
     for span in inputs { entries.push(Entry { span, owner }) }
   }
 
   @watched = SpanIndex.new(ranges + entries)
   @range_inputs = SpanIndex.new(entries)
-  @reads_a_checksum = @range_inputs.first_owner(@checksums.map(each => each.place)) is not none
-}
-
-// Whether every checksum keeps its range, whatever is written to this field and to the checksums.
-// If so, correcting them in the map's order can't go wrong.
-pub fn VolumeMap.is_steady(self, field: Place) -> Bool {
-  not @reads_a_checksum and @range_inputs.first_owner([field]) is none
+  places = @checksums.map(checksum => checksum.place)
+  @reads_a_checksum = @range_inputs.first_owner(places) is not none
+    or @routes.addresses.first_owner(places) is not none
 }
 
 // Visits the position of each checksum that a change to this place could make wrong, perhaps twice.
@@ -173,6 +176,7 @@ pub fn VolumeMap.find_checksums_watching(self, place: Place, visit: fn(Size)) {
 fn VolumeMap.follow(
   edit self,
   link: Link,
+  link_position: Size,
   parent: Size?,
   volume: Volume,
   edit seen: Set<(Size, Size)>,
@@ -196,7 +200,7 @@ fn VolumeMap.follow(
     if @value_of(link.condition, link.line, owner, volume, i) == 0 { continue }
     at = @value_of(link.at, link.line, owner, volume, i)
     check_inside(at, 1, link.line, volume)
-    instance = Instance { structure, at, parent, i }
+    instance = Instance { structure, at, parent, link: link_position, i }
     if seen.has((structure, at)) { continue }
     if @value_of(target.condition, target.line, instance, volume, i) == 0 { continue }
     seen.add((structure, at))
@@ -207,18 +211,18 @@ fn VolumeMap.follow(
 fn VolumeMap.add_field(
   edit self,
   take field: Field,
+  instance: Size,
   owner: Instance,
   volume: Volume,
-  edit taken_bits: TakenBits,
 ) {
   rule = field.rule
   place = field.place()
-  if claim_bits(place, edit taken_bits) is some(at) {
+  if claim_bits(place, edit @taken_bits) is some(at) {
     fail Mistake { line: rule.line, message: "{rule.name} overlaps another field at byte {at}" }
   }
 
   if rule.kind is :checksum(_) {
-    checksum = Checksum { rule, owner, place, span: @span_of(rule, owner, volume) }
+    checksum = Checksum { rule, instance, owner, place, span: @span_of(rule, owner, volume) }
     if not checksum.matches(volume) {
       fail Mistake {
         line: rule.line,
@@ -303,19 +307,20 @@ fn depths_of(checksums: [Checksum]) -> Map<Size, Int> {
 // What a checksum covers in this volume, where a damaged length or pointer may have moved it.
 pub fn VolumeMap.span_of(self, rule: Rule, owner: Instance, volume: Volume) -> Span {
   var inputs = List<Span>()
-  @traced_span_of(rule, owner, volume, edit inputs)
+  @traced_span_of(rule, owner, Moves(), volume, edit inputs)
 }
 
 fn VolumeMap.traced_span_of(
   self,
   rule: Rule,
   owner: Instance,
+  moves: Moves,
   volume: Volume,
   edit inputs: List<Span>,
 ) -> Span {
   line = rule.line
-  from = @traced_value_of(rule.coverage().from, line, owner, volume, owner.i, edit inputs)
-  to = @traced_value_of(rule.coverage().to, line, owner, volume, owner.i, edit inputs)
+  from = @traced_value_of(rule.coverage().from, line, owner, moves, volume, owner.i, edit inputs)
+  to = @traced_value_of(rule.coverage().to, line, owner, moves, volume, owner.i, edit inputs)
   if not (0 <= from <= to <= volume.geometry.size()) {
     fail Mistake { line, message: "bytes {from} to {to} aren't inside the volume" }
   }
@@ -332,7 +337,7 @@ fn VolumeMap.value_of(
   i: Size?,
 ) -> Int {
   var inputs = List<Span>()
-  @traced_value_of(expression, line, owner, volume, i, edit inputs)
+  @traced_value_of(expression, line, owner, Moves(), volume, i, edit inputs)
 }
 
 // Adds the bytes that it reads to `inputs`.
@@ -341,6 +346,7 @@ fn VolumeMap.traced_value_of(
   expression: Expression,
   line: Int,
   owner: read Instance?,
+  moves: Moves,
   volume: Volume,
   i: Size?,
   edit inputs: List<Span>,
@@ -350,7 +356,7 @@ fn VolumeMap.traced_value_of(
     ("i", none, _) => i else fail NoValue { reason: "there's no i here" }
     ("block_size", none, _) => volume.geometry.block_size
     else => {
-      (shape, at) = @find_number(name, index, owner)
+      (shape, at) = @find_number(name, index, owner, moves)
       number = read_number(shape, at, volume)
       inputs.push(Span { from: at, to: at + shape.size })
       number
@@ -369,13 +375,15 @@ fn VolumeMap.find_number(
   name: Str,
   index: Int?,
   owner: read Instance?,
+  moves: Moves,
 ) -> (NumberShape, Int) {
   if layout.word_size(name) is some(size) and index is some(at) {
     shape = NumberShape { size, low_bit: 0, width: 8 * size, order: @byte_order }
     return (shape, at)
   }
 
-  (start, rule) = @find_field(name, owner) else fail NoValue { reason: "there's no {name} here" }
+  (start, rule) = @find_field(name, owner, moves)
+    else fail NoValue { reason: "there's no {name} here" }
   :number(shape) = rule.slot.shape else fail NoValue { reason: "{name} isn't a number" }
   item = match (index, rule.count) {
     (none, none) => 0
@@ -389,11 +397,16 @@ fn VolumeMap.find_number(
 
 // A plain name is a field of the owner. With `structure.` before it, it's a field of the nearest
 // such structure on the way back to the root. Returns that structure's address too.
-fn VolumeMap.find_field(self, name: Str, owner: read Instance?) -> (Size, read FieldRule)? {
+fn VolumeMap.find_field(
+  self,
+  name: Str,
+  owner: read Instance?,
+  moves: Moves,
+) -> (Size, read FieldRule)? {
   var holder: Instance = try owner
   (first, second) = name.cut('.')
   while second is not none and @structure_name(holder.structure) != first {
-    holder = @instances[try holder.parent]
+    holder = @instance_after(try holder.parent, moves)
   }
 
   rules = @structures[holder.structure].1.fields

@@ -137,14 +137,24 @@ pub fn World.layout(self) -> Text {
   for own, structure in @structures {
     text.add("structure {name_of(own)} if {structure.condition.text()}\n0 u8 n count\n")
     if structure.sum_size > 0 {
-      kind = if structure.sum_size == 1 { "u8 sum checksum sum8" } else { "u16 sum checksum crc16_xmodem" }
+      kind = if structure.sum_size == 1 {
+        "u8 sum checksum sum8"
+      } else {
+        "u16 sum checksum crc16_xmodem"
+      }
+
       text.add("1 {kind} from {structure.from.text()} to {structure.to.text()}\n")
     }
 
     for child, other in @structures {
       link = other.link else continue
       if link.parent != own { continue }
-      counting = if link.count is some(count) { "+ i - 1 for {count.text()} if i == 1 and" } else { "if" }
+      counting = if link.count is some(count) {
+        "+ i - 1 for {count.text()} if i == 1 and"
+      } else {
+        "if"
+      }
+
       text.add("has {name_of(child)} at {link.at.text()} {counting} {link.condition.text()}\n")
     }
   }
@@ -201,8 +211,10 @@ fn World.clean_sum(self, own: Size) -> (Range, Range) {
 fn World.leads_to(self, view: View, last: Size) -> Bool {
   @route_to(last).all(own => {
     structure = @structures[own]
-    view.addresses[own] is some(at) and at < volume_size
-      and view.value(structure.condition, own) is some(met) and met != 0
+    view.addresses[own] is some(at)
+      and at < volume_size
+      and view.value(structure.condition, own) is some(met)
+      and met != 0
       and (structure.link is not some(link) or view.follows(link))
   })
 }
@@ -214,7 +226,8 @@ fn View.follows(self, link: Link) -> Bool {
 
 // The structures that have a checksum, other than the field.
 fn World.others(self, field: Range) -> List<Size> {
-  List.filled_by(@structures.size, own => Size(own))
+  List
+    .filled_by(@structures.size, own => Size(own))
     .filter(own => @structures[own].sum_size > 0 and @clean_sum(own).1 != field)
 }
 

@@ -45,14 +45,14 @@ expect_exit 0 slate plain "$note" run --field note.length --checksums stale --li
 [ "$(cut -f 3 out | sort -u)" = stale ]
 
 # The driver dies on any wrong length that it believes.
-record='has record at 0
-structure record
+record='structure record
   0 u8 length size
   has tail at here + 1 + length
 structure tail
   0 u32 crc checksum crc32 from 0 to 1 + record.length'
 
-expect_exit 1 slate plain "$record" run --field record.length --list
+expect_exit 1 slate plain "has record at 0
+$record" run --field record.length --list
 expect_output <<'END'
 small:1|record.length|stale|zero|noticed
 small:2|record.length|corrected|zero|crash
@@ -65,7 +65,8 @@ small:8|record.length|corrected|one less|crash
 END
 
 # One new place has another field, and one has a byte that isn't blank.
-marked="has mark at 13
+marked="has record at 0
+has mark at 13
 $record
 structure mark
   0 u8 kind number"

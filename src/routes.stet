@@ -1,0 +1,146 @@
+// Follows the links that led to a checksum again, to see where a damaged volume puts it.
+part of mapping
+
+// The instances that a damaged volume puts elsewhere, by their positions in the map.
+pub type Moves = Map<Size, Size>
+
+// What was read from the clean volume to find each instance. It's the owner of those entries.
+type Routes { addresses: SpanIndex = SpanIndex.new(), conditions: SpanIndex = SpanIndex.new() }
+
+fn VolumeMap.index_routes(self, volume: Volume) -> Routes {
+  var addresses = List<Entry>(), conditions = List<Entry>(), inputs = List<Span>()
+  for owner in 0..@instances.size {
+    _ = @address_of(owner, Moves(), volume, edit inputs)
+    for span in inputs.take() { addresses.push(Entry { span, owner }) }
+    _ = @is_wanted(owner, Moves(), volume, edit inputs)
+    for span in inputs.take() { conditions.push(Entry { span, owner }) }
+  }
+
+  Routes { addresses: SpanIndex.new(addresses), conditions: SpanIndex.new(conditions) }
+}
+
+// Whether every checksum keeps its address and its range, whatever is written to this field and to
+// the checksums. If so, correcting them in the map's order can't go wrong.
+pub fn VolumeMap.is_steady(self, field: Place) -> Bool {
+  if @reads_a_checksum or @range_inputs.first_owner([field]) is not none { return false }
+  first = @routes.addresses.first_owner([field]) else return true
+
+  // An instance comes after those that led to it.
+  var may_move = false
+  @find_checksums_watching(field, position => {
+    may_move = may_move or @checksums[position].instance >= first
+  })
+
+  not may_move
+}
+
+// Goes by the addresses alone. The volume differs from the clean one only in the `changed` places.
+// Returns none if an address can't be worked out.
+pub fn VolumeMap.moves_toward(self, mapped: Checksum, volume: Volume, changed: [Place]) -> Moves? {
+  var moves = Moves(), inputs = List<Span>()
+  for position in @route(@routes.addresses.first_owner(changed), mapped.instance) {
+    at = @address_of(position, moves, volume, edit inputs) catch _ { return none }
+    if at != @instances[position].at { moves[position] = try Size.of(at) }
+  }
+
+  moves
+}
+
+// The checksum's place and range after the moves. It's none unless both are on the volume.
+pub fn VolumeMap.after_moves(self, mapped: Checksum, moves: Moves, volume: Volume) -> Checksum? {
+  owner = Instance { ..mapped.owner, at: moves.get(mapped.instance) else mapped.owner.at }
+  at = mapped.place.at - mapped.owner.at + owner.at
+  if not is_inside(at, mapped.place.size, volume) { return none }
+
+  var inputs = List<Span>()
+  span = @traced_span_of(mapped.rule, owner, moves, volume, edit inputs) catch _ { return none }
+  Checksum { ..mapped, owner, place: Place { ..mapped.place, at }, span }
+}
+
+// Whether the counts and conditions on the way to the checksum still let a walk reach it.
+pub fn VolumeMap.leads_to(
+  self,
+  mapped: Checksum,
+  moves: Moves,
+  volume: Volume,
+  changed: [Place],
+) -> Bool {
+  var affected = moves.keys(), inputs = List<Span>()
+  if @routes.conditions.first_owner(changed) is some(first) { affected.push(first) }
+  for position in @route(affected.min(), mapped.instance) {
+    if not (@is_wanted(position, moves, volume, edit inputs) catch _ { false }) { return false }
+  }
+
+  true
+}
+
+// The instances that led to `last`, and then that one. A chain can be long, so this leaves out
+// those before `first`, or all of them if that's none.
+fn VolumeMap.route(self, first: Size?, last: Size) -> List<Size> {
+  var route = List<Size>(), next: Size? = last
+  while next is some(position) and first is some(least) and position >= least {
+    route.push(position)
+    next = @instances[position].parent
+  }
+
+  route.reversed()
+}
+
+fn VolumeMap.instance_after(self, position: Size, moves: Moves) -> Instance {
+  instance = @instances[position]
+  Instance { ..instance, at: moves.get(position) else instance.at }
+}
+
+fn VolumeMap.link_to(self, instance: Instance) -> read Link {
+  parent = instance.parent else return @roots[instance.link]
+  @structures[@instances[parent].structure].1.links[instance.link]
+}
+
+fn VolumeMap.address_of(
+  self,
+  position: Size,
+  moves: Moves,
+  volume: Volume,
+  edit inputs: List<Span>,
+) -> Int {
+  instance = @instances[position]
+  link = @link_to(instance)
+  owner = instance.parent.map(parent => @instance_after(parent, moves))
+  @traced_value_of(link.at, link.line, owner, moves, volume, instance.i, edit inputs)
+}
+
+// Whether `follow` would keep the instance.
+fn VolumeMap.is_wanted(
+  self,
+  position: Size,
+  moves: Moves,
+  volume: Volume,
+  edit inputs: List<Span>,
+) -> Bool {
+  instance = @instance_after(position, moves)
+  (link, target, i) = (@link_to(instance), @structures[instance.structure].1, instance.i)
+  owner = instance.parent.map(parent => @instance_after(parent, moves))
+  if link.count is some(limit) {
+    count = @traced_value_of(limit, link.line, owner, moves, volume, owner?.i, edit inputs)
+    if count <= (i else panic("a `for` gives an i")) { return false }
+  }
+
+  @traced_value_of(link.condition, link.line, owner, moves, volume, i, edit inputs) != 0
+    and is_inside(instance.at, 1, volume)
+    and @traced_value_of(target.condition, target.line, instance, moves, volume, i, edit inputs)
+      != 0
+}
+
+// Whether the checksum may be written to this place. Each byte has to be its own already, or else
+// in no field, and either blank or in its range.
+pub fn VolumeMap.has_room(self, mapped: Checksum, place: Place, clean: Volume) -> Bool {
+  every at in place.at..place.end() {
+    mapped.place.at <= at < mapped.place.end()
+      or (not @is_taken(at)
+        and (mapped.span.from <= at < mapped.span.to or clean.byte(at) == clean.geometry.blank))
+  }
+}
+
+fn VolumeMap.is_taken(self, at: Size) -> Bool {
+  @taken_bits.get(at / 8) is some(bits) and u8.wrap(bits >> (8 * (at % 8))) != 0
+}
