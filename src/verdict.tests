@@ -106,3 +106,31 @@ test "a failed change excuses only its own name, in its own folder" {
 
   expect classed([(change, :error(:damaged)), answer]).has(:silent)
 }
+
+// The second survey's replies if none of the changes was saved.
+const nothing_saved: List<(Str, Reply)> = [
+  ("list / again", :names([['A'], ['B'], ['K']])),
+  ("size /A again", :size(2)),
+  ("read /A again", :contents([1, 2])),
+  ("size /B again", :size(1)),
+  ("read /B again", :contents([3])),
+  ("size /C again", :error(:missing)),
+  ("read /C again", :error(:missing)),
+  ("list /D again", :error(:missing)),
+]
+
+test "a driver whose unmount says that it couldn't save may have lost its changes" {
+  expect classed(nothing_saved + [("unmount", :error(:damaged))]) == [:noticed]
+  expect classed(nothing_saved + [("unmount", :error(each(:missing, :full, :other)))])
+    == [:misreported]
+}
+
+test "that doesn't excuse other files, or bytes that were never written" {
+  answer: (Str, Reply) = each(
+    ("read /K again", :contents([])),
+    ("list / again", :names([['A'], ['B']])),
+    ("read /A again", :contents([1, 7])),
+  )
+
+  expect classed(nothing_saved + [("unmount", :error(:damaged)), answer]) == [:silent, :spread]
+}

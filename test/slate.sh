@@ -81,3 +81,31 @@ END
 
 expect_exit 0 slate busy "$marked" replay small:6
 expect_text out 'checksum  unfixable'
+
+# With too little room, the driver saves nothing at unmount.
+limits='has limits at 300
+structure limits
+  0 u32 room count'
+
+expect_symptoms_without_room() {
+  expect_output <<END
+small:1|limits.room|none|zero|$1
+small:2|limits.room|none|all ones|harmless
+small:3|limits.room|none|one more|harmless
+small:4|limits.room|none|one less|$1
+small:5|limits.room|none|doubled|harmless
+small:6|limits.room|none|halved|$1
+END
+}
+
+# It says so.
+expect_exit 0 slate plain "$limits" run --list
+expect_symptoms_without_room noticed
+
+# It says so, but spoils a file that no change named.
+expect_exit 1 slate spill "$limits" run --list
+expect_symptoms_without_room silent,spread
+
+# Only its last unmount says so.
+expect_exit 1 slate late "$limits" run --list
+expect_symptoms_without_room silent,spread
