@@ -1,5 +1,6 @@
+import sim
 import ./meter { Stop }
-import ./samples { Recipe }
+import ./samples { Recipe, Sample }
 
 fn example_checks() -> List<Check> {
   workload.checks_for(Recipe {
@@ -133,4 +134,42 @@ test "that doesn't excuse other files, or bytes that were never written" {
   )
 
   expect classed(nothing_saved + [("unmount", :error(:damaged)), answer]) == [:silent, :spread]
+}
+
+// The right reply, or that from before the changes, or an error, or one of those spoiled.
+fn any_reply(checks: [Check], index: Size) -> Reply {
+  earlier = checks[checks[index].first_asked else index].expected
+  error = Reply.error(sim.one_of(ErrorKind.all))
+  reply = sim.one_of([earlier, earlier, checks[index].expected, error])
+  match (Sim.below(4), reply) {
+    (3, :size(size)) => :size(size / 2)
+    (3, :contents(bytes)) => :contents(bytes[..bytes.size / 2])
+    (3, :names(names)) => :names(names.last_items(Sim.below(names.size + 1)))
+    (2, :names(names)) => :names(names + names.last_items(1))
+    else => reply
+  }
+}
+
+test "a failed unmount counts as an error from each change before it" (kind: ErrorKind) {
+  checks = workload.checks_for(sim.one_of(Sample.all).recipe(8))
+  unmount = checks.find_where(check => check.operation is :unmount) else panic("there are two")
+  var replies = List.filled_by(checks.size, index => any_reply(checks, index))
+  replies[unmount] = :done
+
+  // The trial may be cut short.
+  replies.truncate(sim.one_of([checks.size, unmount + 1 + Sim.below(checks.size - unmount)]))
+  var unsaved = copy replies, failed = copy replies
+  unsaved[unmount] = :error(kind)
+  for index in 0..unmount {
+    if checks[index].operation.changed_path() is not none { failed[index] = :error(kind) }
+  }
+
+  expect grade_all(checks, unsaved)[unmount + 1..] == grade_all(checks, failed)[unmount + 1..]
+  expect grade_all(checks, unsaved)[..unmount] == grade_all(checks, replies)[..unmount]
+}
+
+test "an error from the last unmount excuses nothing" (kind: ErrorKind) {
+  checks = workload.checks_for(sim.one_of(Sample.all).recipe(8))
+  replies = List.filled_by(checks.size - 1, index => any_reply(checks, index))
+  expect grade_all(checks, replies + [:error(kind)]) == grade_all(checks, replies) + [:error(kind)]
 }
