@@ -4,7 +4,6 @@
 - **How is a driver supplied?** SPEC.md doesn't say. Here it's a program in any language, which gets file operations and reaches its blocks through standard input and output. Its structures are described in a layout file.
 - **What is a step?** Here it's one read or write of a block, or a unit of work that the driver reports. A driver that loops without doing either is stopped by a time limit, and reported as a hang.
 - **What is wrong data after a change that reported an error?** Here that file may be as it was, as it should have become, or a mix of the two, byte by byte. Anything else is silent corruption. So a removal that reports an error and leaves its file empty counts as noticed, and not as harm. The alternative is to accept only the old file or the new one.
-- **Does an unmount that reported an error excuse lost changes?** Here it doesn't. A driver that keeps its changes in memory, and then says that it can't save them, is accused of silent corruption when the old files come back. The alternative is to treat every change before it as having failed.
 - **Does a clean start need a new process?** SPEC.md asks only for a clean volume. Whatever memory a C driver's trial can write to is put back after it, and a trial that makes a system call gets a process of its own. That's meant for a driver's mistakes, and not for one that sets out to undo it, as by changing the processor's protection keys. Nothing stops a driver from keeping a file of its own either, which DRIVERS.md forbids.
 - **Must a driver build the same volumes every time?** Here it's assumed to, and that isn't checked. If it stamps them with the time, `replay` may run another trial than the one that `run` gave that name. The alternative is to build each volume twice, and refuse a driver if they differ.
 - **Should a structure that no sample volume has be reported?** Here it gets no row and no warning, unless `--field` names it. So a mistake in its `has` goes unseen, except in `map`.
@@ -17,10 +16,12 @@
 5. A driver is blamed only for what the planted error caused. If it or the layout is wrong about a clean volume, no trial runs.
 6. Every trial that ran is counted in the report, under each symptom that it showed.
 7. In a trial labeled `corrected`, every checksum that covered the field, other than the field itself, is right at the address that the damaged volume gives it.
+8. Wrong data in a file that no change named is silent corruption, whatever any unmount reported.
 
 ## Other rules
 - By default a trial may take 10 times the steps of its volume's clean run. A `--steps` that the clean run can't meet is refused.
 - Building a volume may take a million steps plus four for each block, or `--steps` if that's more. So may the clean run, unless `--steps` is given.
+- If the unmount that follows the changes reports an error of any kind, each of those changes is judged as if it had reported an error itself. An error from the last unmount excuses nothing.
 - A trial ends when the driver refuses to mount. If that's the second mount, the harm has spread.
 - A field that no checksum covers gets one trial for each error, whatever `--checksums` says.
 - Correcting a checksum also corrects those that cover it, and follows a damaged length. A checksum that is itself the damaged field stays wrong.

@@ -28,7 +28,7 @@ pub fn Outcome.of(take transcript: Transcript, meter: Meter) -> Outcome {
   Outcome { transcript, steps: meter.steps, first_stray_block: meter.first_stray_block }
 }
 
-// `excused` isn't the expected answer, but a change that reported an error could have left it.
+// `excused` isn't the expected answer, but a change that failed could have left it.
 pub type Grade = right | excused | wrong | error(ErrorKind)
 
 pub fn symptoms(checks: [Check], outcome: Outcome) -> List<Symptom> {
@@ -37,6 +37,15 @@ pub fn symptoms(checks: [Check], outcome: Outcome) -> List<Symptom> {
   // Wrong data that comes without an error is always silent corruption.
   claim every i in 0..outcome.transcript.replies.size {
     if is_plainly_wrong(checks, outcome.transcript.replies, i) { result.has(:silent) }
+  }
+
+  // So is wrong data about a file that no change named, whatever any other reply was.
+  claim every i, reply in outcome.transcript.replies {
+    if reply is :size(_) | :contents(_)
+        and reply != checks[i].expected
+        and not is_about_a_change(checks, checks[i]) {
+      result.has(:silent)
+    }
   }
 
   // A driver whose every reply is either right or an error is never accused of it.
@@ -83,6 +92,23 @@ pub spec fn is_plainly_wrong(checks: [Check], replies: [Reply], i: Int) -> Bool 
   }
 }
 
+spec fn is_about_a_change(checks: [Check], question: Check) -> Bool {
+  any check in checks {
+    check.operation.changed_path() is some(path) and question.operation.asked_path() == path
+  }
+}
+
+// Whether the change at `j` reported an error, or the first unmount after it did.
+spec fn has_failed(checks: [Check], replies: [Reply], j: Int) -> Bool {
+  require 0 <= j < replies.size <= checks.size
+
+  replies[j] is :error(_) or any unmount in j..replies.size {
+    checks[unmount].operation is :unmount
+      and replies[unmount] is :error(_)
+      and every k in j..unmount { checks[k].operation is not :unmount }
+  }
+}
+
 // Whether the check lists the folder that has this name, after a change to the name has failed.
 spec fn is_name_in_doubt(checks: [Check], replies: [Reply], check: Check, name: Name) -> Bool {
   require replies.size <= checks.size
@@ -90,7 +116,7 @@ spec fn is_name_in_doubt(checks: [Check], replies: [Reply], check: Check, name: 
   check.first_asked is not none
     and check.operation.asked_path() is some(folder)
     and any j in 0..replies.size {
-      replies[j] is :error(_)
+      has_failed(checks, replies, j)
         and checks[j].operation.changed_path() is some(path)
         and is_entry(path, folder, name)
     }
@@ -108,13 +134,13 @@ spec fn is_half_changed(checks: [Check], replies: [Reply], check: Check, reply: 
   first = check.first_asked else return false
   if first >= checks.size { return false }
   earlier = checks[first].expected
-  has_failed = any j in 0..replies.size {
-    replies[j] is :error(_)
+  is_in_doubt = any j in 0..replies.size {
+    has_failed(checks, replies, j)
       and checks[j].operation.changed_path() is some(path)
       and check.operation.asked_path() == path
   }
 
-  has_failed and match reply {
+  is_in_doubt and match reply {
     :size(size) => {
       was: Int = if earlier is :size(n) { n } else { 0 }
       meant: Int = if check.expected is :size(n) { n } else { 0 }
@@ -179,24 +205,32 @@ spec fn are_unsure(checks: [Check], replies: [Reply], paths: [Text]) -> Bool {
 
   every path in paths {
     any j in 0..replies.size {
-      replies[j] is :error(_) and checks[j].operation.changed_path() == path
+      has_failed(checks, replies, j) and checks[j].operation.changed_path() == path
     }
   }
 }
 
-// The paths of the changes that reported an error. Each may be done, undone or partly done.
+// The paths of the changes that failed, once each. Each may be done, undone or partly done.
 fn unsure_paths(checks: [Check], replies: [Reply]) -> List<Text> {
   require replies.size <= checks.size
   claim are_unsure(checks, replies, result)
 
   var paths = List<Text>()
   for index, reply in replies {
-    if reply is :error(_) and checks[index].operation.changed_path() is some(path) {
-      paths.push(path)
+    if reply is not :error(_) { continue }
+    for failed in first_to_fail_with(checks, index)..index + 1 {
+      if checks[failed].operation.changed_path() is some(path) { paths.push_unique(path) }
     }
   }
 
   paths
+}
+
+// An unmount's error stands for every operation since the unmount before it.
+fn first_to_fail_with(checks: [Check], index: Size) -> Size {
+  if checks[index].operation is not :unmount { return index }
+  previous = checks[..index].find_last_where(check => check.operation is :unmount) else return 0
+  previous + 1
 }
 
 fn grade(checks: [Check], replies: [Reply], index: Size, unsure: [Text]) -> Grade {
