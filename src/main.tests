@@ -148,3 +148,18 @@ test "a supplied driver needs a layout, and both have to work" with scenarios {
       == refusal("can't start the driver: it's missing, or isn't a program")
   })
 }
+
+fn warning_of(structure: Str) -> Text {
+  "corrupt: warning: no volume that was used has a structure named {structure}\n"
+}
+
+test "a run warns of a structure that it never found" with scenarios {
+  with_tool(() => {
+    ran = run_command("run --demo careful --volume small --checksums stale")
+    expect ran.exit_code == 0 and ran.stderr == warning_of("indirect")
+    expect ran.stdout.starts_with(
+      "small: 22 structures, 132 fields, 2,160 steps allowed per trial\n"
+    )
+    expect ran.stdout.ends_with("\n0 of 532 trials did harm.\n")
+  })
+}

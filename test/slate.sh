@@ -109,3 +109,18 @@ expect_symptoms_without_room silent,spread
 # Only its last unmount says so.
 expect_exit 1 slate late "$limits" run --list
 expect_symptoms_without_room silent,spread
+
+# A mistaken condition leaves a structure untried.
+warning='corrupt: warning: no volume that was used has a structure named'
+mistaken="$limits
+  has spare at 420 if room == 7
+structure spare
+  0 u32 first block"
+
+expect_exit 0 slate plain "$mistaken" map
+expect_output <<'END'
+small: 1 structure, 1 field, 660 steps allowed per trial
+block  byte  field        kind   value
+    0   300  limits.room  count  16
+END
+echo "$warning spare" | diff - err
