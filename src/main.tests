@@ -1,6 +1,7 @@
 // These tests run the real main on a simulated machine.
 import exec { Script }
 import server/scenarios { CommandResult, read_file_bytes, run_command, write_file }
+import ./samples
 import ./verdict { Symptom }
 
 fn with_tool(scene: fn()) { scenarios.run(main, autostart: false, scene) }
@@ -161,5 +162,26 @@ test "a run warns of a structure that it never found" with scenarios {
       "small: 22 structures, 132 fields, 2,160 steps allowed per trial\n"
     )
     expect ran.stdout.ends_with("\n0 of 532 trials did harm.\n")
+  })
+}
+
+test "map warns of just the structures that it lists no field of" with scenarios {
+  volumes =
+    samples.Sample.all.filter(_ => each(false, true)).map(sample => "--volume {sample.name}")
+  with_tool(() => {
+    mapped = run_command("map --demo careful {volumes.join(" ")}")
+    declared = layout.parse(pebble.layout_text).structures.keys()
+    unlisted = declared.filter(name => not mapped.stdout.contains(" {name}."))
+    expect mapped.exit_code == 0
+      and mapped.stderr == unlisted.map(name => warning_of(name)).join("")
+  })
+}
+
+test "a run of some fields, a replay and a refusal give no warning" with scenarios {
+  with_tool(() => {
+    expect run_command("run --demo careful --volume small --field bitmap").stderr == ""
+    expect run_command("replay small:1 --demo careful").stderr == ""
+    expect run_command("run --demo careful --volume small --field indirect")
+      == refusal("no field or structure named indirect was found")
   })
 }

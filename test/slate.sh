@@ -124,3 +124,17 @@ block  byte  field        kind   value
     0   300  limits.room  count  16
 END
 echo "$warning spare" | diff - err
+
+# One that has no fields counts too. They're named in the layout's order, but not in a refusal.
+several="$limits
+  has bare at 0
+structure unlinked
+structure bare
+  has never at 0
+structure never if 0"
+
+expect_exit 0 slate plain "$several" run --list
+expect_symptoms_without_room noticed
+printf '%s\n' "$warning unlinked" "$warning never" | diff - err
+expect_exit 2 slate plain 'structure unlinked' run
+echo 'corrupt: the layout finds no fields' | diff - err
