@@ -6,7 +6,6 @@
 - **What is wrong data after a change that reported an error?** Here that file may be as it was, as it should have become, or a mix of the two, byte by byte. Anything else is silent corruption. So a removal that reports an error and leaves its file empty counts as noticed, and not as harm. The alternative is to accept only the old file or the new one.
 - **Does a clean start need a new process?** SPEC.md asks only for a clean volume. Whatever memory a C driver's trial can write to is put back after it, and a trial that makes a system call gets a process of its own. That's meant for a driver's mistakes, and not for one that sets out to undo it, as by changing the processor's protection keys. Nothing stops a driver from keeping a file of its own either, which DRIVERS.md forbids.
 - **Must a driver build the same volumes every time?** Here it's assumed to, and that isn't checked. If it stamps them with the time, `replay` may run another trial than the one that `run` gave that name. The alternative is to build each volume twice, and refuse a driver if they differ.
-- **Should a structure that no sample volume has be reported?** Here it gets no row and no warning, unless `--field` names it. So a mistake in its `has` goes unseen, except in `map`.
 
 ## Rules that must always hold
 1. Each trial starts from a clean volume. Nothing that one trial does reaches another.

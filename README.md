@@ -27,7 +27,8 @@ example/flash.c is a second one, whose mount reads every block. `sh bench/load.s
 them all. On four cores, flash's 27,018 trials take under a third of a second.
 
 `run` counts each field's trials by symptom, and gives an example to replay for each harm. It exits
-with 1 if it finds harm, with 2 if it can't run, and with 3 if its output is lost.
+with 1 if it finds harm, with 2 if it can't run, and with 3 if its output is lost. `map`, and
+`run` without `--field`, warn on standard error of each structure that none of their volumes has.
 
 | Symptom | Harm | Meaning |
 |-|-|-|

@@ -112,6 +112,11 @@ pub fn Subject.benches(self, chosen: [Sample]) -> List<Bench> {
 
 type Attempt = built(Bench) | refused(Refusal)
 
+// The names of the structures that none of the volumes has, in the layout's order.
+pub fn Subject.unfound_structures(self, benches: [Bench]) -> List<Text> {
+  @layout.structures.keys().filter(name => not benches.any(bench => bench.map.has_structure(name)))
+}
+
 // A name in `fields` may also be a whole structure's. With no names, every field is chosen.
 pub data Selection { fields: List<Text>, checksums: List<Checksums> }
 

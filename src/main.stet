@@ -56,7 +56,8 @@ Run is cli.Cli {
 
 Volumes is cli.Cli { volume as "--volume" }
 
-data Answer { text: Text, found_harm: Bool = false }
+// `unfound` has the structures to warn of.
+data Answer { text: Text, found_harm: Bool = false, unfound: List<Text> = [] }
 
 fn run(subject: Subject, options: Run) -> Answer {
   claim if succeeds {
@@ -77,6 +78,7 @@ fn run(subject: Subject, options: Run) -> Answer {
   Answer {
     text: if options.list { findings.listing() } else { report.summary(benches, findings.tally) },
     found_harm: findings.tally.total().harmful > 0,
+    unfound: if options.field.is_empty() { subject.unfound_structures(benches) } else { [] },
   }
 }
 
@@ -152,8 +154,12 @@ fn answer_to(options: Options) -> Answer {
   match options.command {
     :run(chosen) => run(subject, chosen)
     :replay(id, chosen) => replay(subject, id, chosen.save?.path())
-    :map(volumes) => Answer {
-      text: subject.benches(volumes.volume).map(report.field_map).join("\n"),
+    :map(volumes) => {
+      benches = subject.benches(volumes.volume)
+      Answer {
+        text: benches.map(report.field_map).join("\n"),
+        unfound: subject.unfound_structures(benches),
+      }
     }
   }
 }
@@ -162,6 +168,10 @@ fn main() -> u8 {
   options = cli.read<Options>("corrupt") catch e { return cli.report(e) }
   answer = answer_to(options) catch refusal {
     return io.report(2, "corrupt: {system.unquoted_line(refusal.message)}")
+  }
+
+  for name in answer.unfound {
+    io.print_error("corrupt: warning: no volume that was used has a structure named {name}")
   }
 
   io.with_stdout(add => add(answer.text)) catch e {

@@ -152,6 +152,11 @@ pub fn VolumeMap.new(layout: Layout, volume: Volume) -> VolumeMap {
 
 pub fn VolumeMap.structure_name(self, structure: Size) -> Str { @structures[structure].0 }
 
+pub fn VolumeMap.has_structure(self, name: Str) -> Bool {
+  structure = @structures.find_where(each => each.0 == name)
+  @instances.any(instance => instance.structure == structure)
+}
+
 fn VolumeMap.index_checksums(edit self, volume: Volume) {
   var ranges = List<Entry>(), entries = List<Entry>()
   for owner, checksum in @checksums {
