@@ -1,11 +1,8 @@
 # Notes
 
 ## Open questions about the spec
-- **How is a driver supplied?** SPEC.md doesn't say. Here it's a program in any language, which gets file operations and reaches its blocks through standard input and output. Its structures are described in a layout file.
-- **What is a step?** Here it's one read or write of a block, or a unit of work that the driver reports. A driver that loops without doing either is stopped by a time limit, and reported as a hang.
-- **What is wrong data after a change that reported an error?** Here that file may be as it was, as it should have become, or a mix of the two, byte by byte. Anything else is silent corruption. So a removal that reports an error and leaves its file empty counts as noticed, and not as harm. The alternative is to accept only the old file or the new one.
-- **Does a clean start need a new process?** SPEC.md asks only for a clean volume. Whatever memory a C driver's trial can write to is put back after it, and a trial that makes a system call gets a process of its own. That's meant for a driver's mistakes, and not for one that sets out to undo it, as by changing the processor's protection keys. Nothing stops a driver from keeping a file of its own either, which DRIVERS.md forbids.
-- **Must a driver build the same volumes every time?** Here it's assumed to, and that isn't checked. If it stamps them with the time, `replay` may run another trial than the one that `run` gave that name. The alternative is to build each volume twice, and refuse a driver if they differ.
+- **Should a checksum move if it doesn't cover the damaged field itself?** Here it doesn't, as the ticket said. So if a record's trailing CRC leaves out its length, or covers only an inner checksum, it's corrected where it was and the trial is still `corrected`. A driver that looks for it at the new end reports damage, which doesn't show what it would do with a length that it believed.
+- **Which way counts, if two links lead to one structure?** Here it's the first that the walk found. A checksum moves only if that way's addresses change.
 
 ## Rules that must always hold
 1. Each trial starts from a clean volume. Nothing that one trial does reaches another.
@@ -18,8 +15,13 @@
 8. Wrong data in a file that no change named is silent corruption, whatever any unmount reported.
 
 ## Other rules
+- A driver is a program in any language, which gets file operations and reaches its blocks through standard input and output. Its structures are described in a layout file.
+- A driver must build the same volumes every time, and that isn't checked. If it stamps them with the time, `replay` may run another trial than the one that `run` gave that name.
+- A step is one read or write of a block, or a unit of work that the driver reports. A driver that loops without doing either is stopped by a time limit, and reported as a hang.
+- A trial needn't have a new process, so long as no mistake of a driver's reaches another trial. That leaves out a driver that sets out to reach one, as by changing the processor's protection keys or keeping a file of its own.
 - By default a trial may take 10 times the steps of its volume's clean run. A `--steps` that the clean run can't meet is refused.
 - Building a volume may take a million steps plus four for each block, or `--steps` if that's more. So may the clean run, unless `--steps` is given.
+- After a change that reported an error, its file may be as it was, as it should have become, or a mix of the two, byte by byte. A failed removal may leave an empty file. Anything else is silent corruption.
 - If the unmount that follows the changes reports an error of any kind, each of those changes is judged as if it had reported an error itself. An error from the last unmount excuses nothing.
 - A trial ends when the driver refuses to mount. If that's the second mount, the harm has spread.
 - A field that no checksum covers gets one trial for each error, whatever `--checksums` says.
