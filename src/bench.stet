@@ -246,7 +246,7 @@ pub spec fn Bench.is_planted(self, fault: Fault, damage: Damage) -> Bool {
   field = @map.fields.get(fault.field) else return false
   place = field.place()
   place.differs(damage.volume, @clean)
-    and damage.corrects_only_what_it_must(place, @map)
+    and damage.corrects_only_what_it_must(place, @map, @clean)
     and if fault.value(@map, @clean) returns value { damage.is_only(place, value, @clean) }
 }
 
@@ -257,7 +257,17 @@ pub fn Bench.damage(self, fault: Fault, checksums: Checksums) -> Damage {
   // change.
   claim @is_planted(fault, result)
   claim checksums is :corrected | :unfixable or result.corrected.is_empty()
+  claim checksums is :corrected or result.moves_nothing(@map)
   claim result.is_corrected()
+
+  // Wherever a checksum goes, it spoils no field that's something else.
+  claim every other in @map.fields {
+    every at: Size {
+      if other.place().has(at) and result.volume.byte(at) != @clean.byte(at) {
+        @field_of(fault).place().has(at) or @map.checksums.any(checksum => checksum.place.has(at))
+      }
+    }
+  }
 
   place = @field_of(fault).place()
   value = fault.value(@map, @clean)

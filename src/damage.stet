@@ -25,13 +25,41 @@ pub spec fn Damage.is_corrected(self) -> Bool {
 }
 
 // Whether each corrected checksum is one of the map's, isn't the field, and has cause to change.
-pub spec fn Damage.corrects_only_what_it_must(self, field: Place, map: VolumeMap) -> Bool {
+pub spec fn Damage.corrects_only_what_it_must(
+  self,
+  field: Place,
+  map: VolumeMap,
+  clean: Volume,
+) -> Bool {
   every checksum in @corrected {
-    not checksum.place.overlaps(field) and any mapped in map.checksums {
-      identical(checksum, Checksum { ..mapped, span: checksum.span })
-        and (checksum.span != mapped.span or checksum.covers_a_change(field, @corrected))
-    }
+    is_due_in_place(checksum, field, map, @corrected) or is_fair_move(checksum, field, map, clean)
   }
+}
+
+spec fn is_due_in_place(
+  checksum: Checksum,
+  field: Place,
+  map: VolumeMap,
+  corrected: [Checksum],
+) -> Bool {
+  not checksum.place.overlaps(field) and any mapped in map.checksums {
+    identical(checksum, Checksum { ..mapped, span: checksum.span })
+      and (checksum.span != mapped.span or checksum.covers_a_change(field, corrected))
+  }
+}
+
+// Whether it's one of the map's checksums over the field, in a place where there's room for it.
+spec fn is_fair_move(checksum: Checksum, field: Place, map: VolumeMap, clean: Volume) -> Bool {
+  is_apart = every at: Size { not (checksum.place.has(at) and field.has(at)) }
+  is_apart and any mapped in map.checksums {
+    checksum.is_version_of(mapped)
+      and mapped.span.touches(field)
+      and map.is_room(mapped, checksum.place, clean)
+  }
+}
+
+pub spec fn Damage.moves_nothing(self, map: VolumeMap) -> Bool {
+  every checksum in @corrected { map.checksums.any(mapped => mapped.place == checksum.place) }
 }
 
 // Leaves the checksums as they were.
@@ -53,11 +81,12 @@ pub fn plant(clean: Volume, field: Place, value: [u8]) -> Volume {
 // Returns none unless the corrections all come out right.
 pub fn plant_if_fixable(clean: Volume, map: VolumeMap, field: Place, value: [u8]) -> Damage? {
   require value.size == field.size, field.at + field.size <= clean.geometry.size()
+  proved require map.fields.any(each => each.place() == field)
 
   claim if result is some(damage) {
     damage.is_only(field, value, clean)
       and field.holds(damage.volume, value)
-      and damage.corrects_only_what_it_must(field, map)
+      and damage.corrects_only_what_it_must(field, map, clean)
       and damage.is_corrected()
   }
 
@@ -74,8 +103,15 @@ type Moved = Map<Size, Checksum>
 // Finds the checksums over the field that it now leads to by another way. Returns none if one of
 // them can't be written where it has gone.
 fn find_moved(clean: Volume, map: VolumeMap, field: Place, planted: Volume) -> Moved? {
+  proved require map.fields.any(each => each.place() == field)
+  claim if result is some(moved) {
+    every _, checksum in moved { is_fair_move(checksum, field, map, clean) }
+  }
+
   var moved = Moved()
   for position in watchers_of([field], map) {
+    invariant every _, checksum in moved { is_fair_move(checksum, field, map, clean) }
+
     mapped = map.checksums[position]
     if mapped.place.overlaps(field) or not mapped.span.touches(field) { continue }
     moves = try map.moves_toward(mapped, planted, [field])
@@ -126,10 +162,12 @@ pub fn plant_and_correct(
   moved: Moved = Moved(),
 ) -> Damage {
   require value.size == field.size, field.at + field.size <= clean.geometry.size()
+  proved require every _, checksum in moved { is_fair_move(checksum, field, map, clean) }
 
   claim result.is_only(field, value, clean) and field.holds(result.volume, value)
-  claim result.corrects_only_what_it_must(field, map)
+  claim result.corrects_only_what_it_must(field, map, clean)
   claim result.is_corrected()
+  claim if moved.is_empty() { result.moves_nothing(map) }
 
   var damage = Damage { volume: plant(clean, field, value) }, has_moved = not moved.is_empty()
 
@@ -142,7 +180,7 @@ pub fn plant_and_correct(
   }
 
   while suspects.pop(is_earlier) is some(position) {
-    invariant damage.corrects_only_what_it_must(field, map)
+    invariant damage.corrects_only_what_it_must(field, map, clean)
 
     if position < next { continue }
     next = position + 1

@@ -86,6 +86,8 @@ pub data Place { at: Size, size: Size, pattern: u64 }
 pub fn Place.mask(self, i: Size) -> u8 { u8.wrap(@pattern >> (8 * (i % 8))) }
 
 pub fn Shape.place(self, at: Size) -> Place {
+  claim every i in 0..result.size { result.mask(i) != 0 }
+
   pattern = match self {
     :number(number) => number.in_stored_order(number.largest() << number.low_bit)
     :bytes(_) => u64.max_value()

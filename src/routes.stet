@@ -46,8 +46,15 @@ pub fn VolumeMap.moves_toward(self, mapped: Checksum, volume: Volume, changed: [
   moves
 }
 
+// Whether it's that checksum, but for where it is and what it covers.
+pub spec fn Checksum.is_version_of(self, mapped: Checksum) -> Bool {
+  identical(@rule, mapped.rule) and @place == Place { ..mapped.place, at: @place.at }
+}
+
 // The checksum's place and range after the moves. It's none unless both are on the volume.
 pub fn VolumeMap.after_moves(self, mapped: Checksum, moves: Moves, volume: Volume) -> Checksum? {
+  claim if result is some(checksum) { checksum.is_version_of(mapped) }
+
   owner = Instance { ..mapped.owner, at: moves.get(mapped.instance) else mapped.owner.at }
   at = mapped.place.at - mapped.owner.at + owner.at
   if not is_inside(at, mapped.place.size, volume) { return none }
@@ -132,15 +139,24 @@ fn VolumeMap.is_wanted(
 }
 
 // Whether the checksum may be written to this place. Each byte has to be its own already, or else
-// in no field, and either blank or in its range.
-pub fn VolumeMap.has_room(self, mapped: Checksum, place: Place, clean: Volume) -> Bool {
-  every at in place.at..place.end() {
-    mapped.place.at <= at < mapped.place.end()
-      or (not @is_taken(at)
-        and (mapped.span.from <= at < mapped.span.to or clean.byte(at) == clean.geometry.blank))
+// in no field, and either in its range or blank.
+pub spec fn VolumeMap.is_room(self, mapped: Checksum, place: Place, clean: Volume) -> Bool {
+  every at: Size {
+    if place.has(at) and not mapped.place.has(at) {
+      not @fields.any(field => field.place().has(at))
+        and (mapped.span.from <= at < mapped.span.to or clean.byte(at) == clean.geometry.blank)
+    }
   }
 }
 
-fn VolumeMap.is_taken(self, at: Size) -> Bool {
-  @taken_bits.get(at / 8) is some(bits) and u8.wrap(bits >> (8 * (at % 8))) != 0
+pub fn VolumeMap.has_room(self, mapped: Checksum, place: Place, clean: Volume) -> Bool {
+  claim if result { @is_room(mapped, place, clean) }
+
+  for at in place.at..place.end() {
+    if mapped.place.at <= at < mapped.place.end() { continue }
+    is_spare = mapped.span.from <= at < mapped.span.to or clean.byte(at) == clean.geometry.blank
+    if is_taken(at, @taken_bits) or not is_spare { return false }
+  }
+
+  true
 }
