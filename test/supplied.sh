@@ -58,6 +58,24 @@ expect_exit 0 "$PROGRAM" run --driver ./chain --layout huge.layout --timeout 60s
   --field record --list
 expect_text out "$(printf 'record.length\tcorrected\tall ones')"
 
+# A checksum that moves isn't found by a walk from the start of its log, here of 100,000 records.
+cat > log.layout <<'END'
+block_size 1024
+blocks 4294967295
+flat
+has record at 1000000
+structure record if here < 1800000 and length < 100
+  0  u8  length  size
+  has tail at here + 1 + length
+structure tail
+  0  u16  crc  checksum crc16_xmodem from here - 1 - record.length to here
+  has record at here + 7
+END
+expect_exit 0 "$PROGRAM" run --driver ./chain --layout log.layout --timeout 60s --volume small \
+  --field record --checksums corrected
+expect_text out 'record.length  corrected  100000'
+expect_text out 'record.length  unfixable  100000'
+
 # A driver that verifies every tag as it mounts notices every stale checksum, and is misled by some
 # of the corrected ones.
 cp "$project/example/flash.layout" .
