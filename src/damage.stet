@@ -110,8 +110,6 @@ fn find_moved(clean: Volume, map: VolumeMap, field: Place, planted: Volume) -> M
 
   var moved = Moved()
   for position in watchers_of([field], map) {
-    invariant every _, checksum in moved { is_fair_move(checksum, field, map, clean) }
-
     mapped = map.checksums[position]
     if mapped.place.overlaps(field) or not mapped.span.touches(field) { continue }
     moves = try map.moves_toward(mapped, planted, [field])

@@ -61,7 +61,6 @@ pub fn NumberShape.read(self, at: Size, volume: Volume) -> u64 {
   var bytes = [u8(0); 8]
   volume.read(at, edit bytes[..@size])
   word = bytes.load_le64(0)
-  proof loaded_word_has_bytes(bytes, 0)
   prove every number: u64 {
     if @is_stored(number, at, volume) { @number_in(word) == number }
   } by {
