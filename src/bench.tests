@@ -330,8 +330,39 @@ test "a checksum whose structure merely fails its condition is corrected in plac
   expect second_trial([1, 4, 5], structures, 0) == ("corrected", [0, 4, 4])
 }
 
+test "a moved checksum is unfixable once its count leaves it out" {
+  structures = """
+    structure root
+      0 u8 length size
+      has tail at here + length + i for length if i == 1
+    structure tail
+      0 u8 sum checksum sum8 from 0 to 1 + root.length
+    """
+
+  expect second_trial([2, 5, 7, 14, 0], structures, 3) == ("corrected", [3, 5, 7, 14, 29])
+  expect second_trial([2, 5, 7, 14, 0], structures, 1) == ("unfixable", [1, 5, 7, 6, 0])
+}
+
+test "a range is read from where a structure on the way has gone, though the checksum stays" {
+  structures = """
+    structure root
+      0 u8 pointer index
+      has body at pointer
+    structure body
+      0 u8 size size
+      has tail at 4
+    structure tail
+      0 u8 sum checksum sum8 from 0 to body.size
+    """
+
+  expect second_trial([1, 2, 4, 9, 3], structures, 2) == ("corrected", [2, 2, 4, 9, 17])
+}
+
 test "in any corrected trial, each checksum is right where a driver would look" (_seed: u8) {
-  world = plain_moves.any_world()
+  for _ in 0..16 { compare_with_model(plain_moves.any_world()) }
+}
+
+fn compare_with_model(world: plain_moves.World) {
   (map, clean) = helpers.tiny_volume(world.clean, world.layout()) catch _ { return }
   bench = tiny_bench(map, clean)
   for trial in bench.trials() {
