@@ -214,6 +214,7 @@ fn Bench.visit_trials(self, turn: Turn, edit faults: List<Fault>, visit: fn(Tria
 
   @plan.list_faults(turn.target, @map, @clean, edit faults)
   for fault in faults {
+    // With no checksum over the field, none moves, so it's enough to correct them in place.
     is_covered =
       is_inside_a_span or (may_move_a_span and not @damage(fault, :unfixable).corrected.is_empty())
     visit(Trial { number, fault, checksums: if is_covered { :stale } else { :uncovered } })

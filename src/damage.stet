@@ -58,6 +58,7 @@ spec fn is_fair_move(checksum: Checksum, field: Place, map: VolumeMap, clean: Vo
   }
 }
 
+// Whether each corrected checksum is where the clean volume has one.
 pub spec fn Damage.moves_nothing(self, map: VolumeMap) -> Bool {
   every checksum in @corrected { map.checksums.any(mapped => mapped.place == checksum.place) }
 }
@@ -78,7 +79,8 @@ pub fn plant(clean: Volume, field: Place, value: [u8]) -> Volume {
   damaged
 }
 
-// Returns none unless the corrections all come out right.
+// Corrects each checksum where the damaged volume puts it. Returns none unless they can all be
+// written there, and come out right.
 pub fn plant_if_fixable(clean: Volume, map: VolumeMap, field: Place, value: [u8]) -> Damage? {
   require value.size == field.size, field.at + field.size <= clean.geometry.size()
   proved require map.fields.any(each => each.place() == field)
@@ -98,17 +100,17 @@ pub fn plant_if_fixable(clean: Volume, map: VolumeMap, field: Place, value: [u8]
 }
 
 // Checksums as a damaged volume has them, by their positions in the map.
-type Moved = Map<Size, Checksum>
+type MovedChecksums = Map<Size, Checksum>
 
 // Finds the checksums over the field that it now leads to by another way. Returns none if one of
 // them can't be written where it has gone.
-fn find_moved(clean: Volume, map: VolumeMap, field: Place, planted: Volume) -> Moved? {
+fn find_moved(clean: Volume, map: VolumeMap, field: Place, planted: Volume) -> MovedChecksums? {
   proved require map.fields.any(each => each.place() == field)
   claim if result is some(moved) {
     every _, checksum in moved { is_fair_move(checksum, field, map, clean) }
   }
 
-  var moved = Moved()
+  var moved = MovedChecksums()
   for position in watchers_of([field], map) {
     mapped = map.checksums[position]
     if mapped.place.overlaps(field) or not mapped.span.touches(field) { continue }
@@ -157,7 +159,7 @@ pub fn plant_and_correct(
   map: VolumeMap,
   field: Place,
   value: [u8],
-  moved: Moved = Moved(),
+  moved: MovedChecksums = MovedChecksums(),
 ) -> Damage {
   require value.size == field.size, field.at + field.size <= clean.geometry.size()
   proved require every _, checksum in moved { is_fair_move(checksum, field, map, clean) }

@@ -163,16 +163,16 @@ pub fn VolumeMap.has_structure(self, name: Str) -> Bool {
 }
 
 fn VolumeMap.index_checksums(edit self, volume: Volume) {
-  var ranges = List<Entry>(), entries = List<Entry>()
+  var ranges = List<Entry>(), range_inputs = List<Entry>()
   for owner, checksum in @checksums {
     ranges.push(Entry { span: checksum.span, owner })
     var inputs = List<Span>()
     _ = @traced_span_of(checksum.rule, checksum.owner, Moves(), volume, edit inputs)
-    for span in inputs { entries.push(Entry { span, owner }) }
+    for span in inputs { range_inputs.push(Entry { span, owner }) }
   }
 
-  @watched = SpanIndex.new(ranges + entries)
-  @range_inputs = SpanIndex.new(entries)
+  @watched = SpanIndex.new(ranges + range_inputs)
+  @range_inputs = SpanIndex.new(range_inputs)
   places = @checksums.map(checksum => checksum.place)
   @reads_a_checksum = @range_inputs.first_owner(places) is not none
     or @routes.addresses.first_owner(places) is not none

@@ -133,8 +133,8 @@ pub fn Tally.merge(edit self, other: Tally) {
   }
 }
 
-// The fields are in the order of their first trials, and so are each one's groups, but for one
-// pair.
+// The fields are in the order of their first trials, and so are each one's groups, apart from its
+// unfixable one.
 pub fn Tally.in_order(self) -> List<Group> {
   by_field = @groups.values().sorted_by(group => group.first.order()).group_by(group => group.field)
   by_field.values().flat_map(with_unfixable_after_corrected)
