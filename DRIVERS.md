@@ -4,8 +4,9 @@
 program**, which runs your file system. The example/ folder has one of each.
 
 Start with `corrupt map --driver … --layout …`. It has your driver build the sample volumes, checks
-its answers about them, checks the layout against them, and lists the fields that it found. `map`
-and `replay` show what the driver prints on standard error, and `run` hides it.
+its answers about them, checks the layout against them, and lists the fields that it found. It
+warns of any structure that it didn't find, which may mean that a condition is mistaken. `map` and
+`replay` show what the driver prints on standard error, and `run` hides it.
 
 ## The layout
 
@@ -64,7 +65,9 @@ the same name. Its kind adds these errors:
 
 A checksum is `checksum ALGORITHM from ADDRESS to ADDRESS`. The algorithms are `crc32`, `crc32c`,
 `crc32_jam` (with no last inversion), `crc16_ccitt` (from 0xffff), `crc16_xmodem` and `sum8`. One
-that lies inside its own range counts its bytes as zeros.
+that lies inside its own range counts its bytes as zeros. For a record that ends with its checksum,
+give that a structure of its own, as in `has tail at here + 1 + length`. If it covers the length, a
+corrected trial writes it where the damaged length says.
 
 ## The driver program
 
@@ -120,3 +123,4 @@ While it works on one, the driver sends these:
 
 A driver is also asked about paths that don't exist, and has to answer with error 2. Give it a fixed
 clock and fixed random numbers, since `replay` builds the volume again to find a trial by its name.
+If it can't save its changes at unmount, it should fail that unmount, and may then have lost them.

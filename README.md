@@ -26,6 +26,11 @@ example in C:
 example/flash.c is a second one, whose mount reads every block. `sh bench/load.sh tmp/corrupt` times
 them all. On four cores, flash's 27,018 trials take under a third of a second.
 
+A trial's checksums are `none`, `stale`, `corrected` or `unfixable`. A corrected checksum follows a
+damaged length, even to a new address, as when a record ends with its CRC. If the corrections can't
+all come out right, the trial is `unfixable`, and says little about a driver that checks them.
+[NOTES.md](NOTES.md) has the rules.
+
 `run` counts each field's trials by symptom, and gives an example to replay for each harm. It exits
 with 1 if it finds harm, with 2 if it can't run, and with 3 if its output is lost. `map`, and
 `run` without `--field`, warn on standard error of each structure that none of their volumes has.
@@ -53,9 +58,13 @@ The proofs cover the command. The C adapter is only tested.
   from corrected checksums. Finding the fields from the layout is only tested.
 - A checksum is corrected only if it covers the field or another corrected one, or if its range has
   moved. It then matches the bytes in its range, unless a checksum among those was corrected after
-  it. That the order prevents this wherever it can, that no checksum is missed, and the ranges and
-  algorithms themselves are only tested. A checksum stays where it was, so a driver that looks for
-  it at the end of a damaged length won't find it (see NOTES.md).
+  it. The ranges and algorithms themselves are only tested.
+- A checksum is written at a new address only in a `corrected` trial, and only if it covered the
+  field. Each byte there is its own already, or else is in no field, and was in its range or blank.
+  So it never changes another field.
+- It isn't proved that a `corrected` trial has every checksum right, at the address that the damaged
+  volume gives it. That's checked for each trial that could change a range or an address. Finding
+  the address, the check itself and which trials can skip it are only tested.
 - A driver's device starts as that volume. A demo or a batch is given patches instead, and applying
   them to the clean volume gives the same one. Sending them to the C adapter is only tested.
 
@@ -65,10 +74,13 @@ clean volume, which the language keeps from changing any other.
 
 **Silent corruption.**
 - A reply that isn't an error and differs from the model's answer is classed as silent corruption,
-  whatever else happened in the trial. After a change that reported an error, this leaves out that
-  name in its own folder's listing, and answers about that path which lie between the old and the
-  new. A file that doesn't exist counts as an empty one there, so a failed removal may cut it short.
-- That holds too where replies are only marked as the clean run's, since that run's were all right.
+  whatever else happened in the trial. After a change that reported an error, or whose next unmount
+  did, this leaves out that name in its own folder's listing, and answers about that path which lie
+  between the old and the new. A file that doesn't exist counts as an empty one there, so a failed
+  removal may cut it short. That those answers really are excused is only tested.
+- A wrong size or wrong contents for a file that no change named is silent corruption, whatever any
+  unmount reported.
+- Those hold too where replies are only marked as the clean run's, since that run's were all right.
   That the adapter or a demo marks only a reply that is the clean run's is tested, and not proved.
 - If the adapter sends a piece of a reply that takes in every difference from the clean run's, the
   command rebuilds just the bytes that the driver gave. That it sends such a piece is only tested.
@@ -104,14 +116,16 @@ that a trial could write to. The scripts in test/ try it:
   that it gets exactly its allowance.
 - pieces.sh tries which replies it marks, and which pieces it sends.
 
+slate.sh tries a driver in Python, whose record ends with its CRC and which saves at unmount.
+
 The other shortcuts are tested against plain versions:
 
 - The demos repeat from the clean run each operation that meets no damage, with its steps. Every one
   of their trials is compared with one that's performed in full.
-- Choosing errors, and finding and ordering the checksums over a field, are compared with slow
-  models.
+- Choosing errors, finding, ordering and moving the checksums over a field, and which trials are
+  unfixable are compared with slow models.
 - A checksum is computed without visiting the blank blocks in its range. That's compared with one
   over every byte.
 
 The rest is only tested too: reading layouts, the model's answers, decoding a driver's messages, the
-other symptoms and ending its process.
+other symptoms, the warnings and ending its process.
