@@ -1,18 +1,22 @@
 # Notes
 
 ## Open questions about the spec
-- **Should a checksum move if it doesn't cover the damaged field itself?** Here it doesn't, as the ticket said. So if a record's trailing CRC leaves out its length, or covers only an inner checksum, it's corrected where it was and the trial is still `corrected`. A driver that looks for it at the new end reports damage, which doesn't show what it would do with a length that it believed.
-- **Which way counts, if two links lead to one structure?** Here it's the first that the walk found. A checksum moves only if that way's addresses change.
+- **Should a failed write leave its file's name in doubt?** Here it does, as it always has for the samples, though a write wouldn't have changed the name. So if a path's last change failed, its folder's listing may have that name or lack it. A file that can't be found after a failed write still counts as an error.
+- **Should a file that's created in a folder settle that the folder exists?** Here it doesn't, since a change settles only its own path, and `nested` has to give the results that it did. If making the folder failed, its name stays in doubt, but the file has to be there.
+- **Does a recipe's 64 MiB count contents that are later overwritten or removed?** Here it does. It's the sum of the sizes of all the volume's operations.
 
 ## Rules that must always hold
 1. Each trial starts from a clean volume. Nothing that one trial does reaches another.
 2. A trial's volume differs from the clean one in exactly one field, apart from its checksums. A moved checksum never changes another field.
-3. Wrong data returned without an error is always classed as silent corruption, whatever else happens in the trial.
+3. Wrong data returned without an error is always classed as silent corruption, whatever else happens in the trial, and however often a path is changed.
 4. A trial that exceeds its step allowance is stopped and reported.
 5. A driver is blamed only for what the planted error caused. If it or the layout is wrong about a clean volume, no trial runs.
 6. Every trial that ran is counted in the report, under each symptom that it showed.
 7. In a trial labeled `corrected`, every checksum that covered the field, other than the field itself, is right at the address that the damaged volume gives it.
 8. Wrong data in a file that no change named is silent corruption, whatever any unmount reported.
+9. A failure excuses nothing that a later success settled.
+10. A write in a recipe changes every byte that it overwrites, so a lost one always shows.
+11. A recipe with a mistake runs no driver.
 
 ## Other rules
 - A driver is a program in any language, which gets file operations and reaches its blocks through standard input and output. Its structures are described in a layout file.
@@ -21,12 +25,19 @@
 - A trial needn't have a new process, so long as no mistake of a driver's reaches another trial. That leaves out a driver that sets out to reach one, as by changing the processor's protection keys or keeping a file of its own.
 - By default a trial may take 10 times the steps of its volume's clean run. A `--steps` that the clean run can't meet is refused.
 - Building a volume may take a million steps plus four for each block, or `--steps` if that's more. So may the clean run, unless `--steps` is given.
-- After a change that reported an error, its file may be as it was, as it should have become, or a mix of the two, byte by byte. A failed removal may leave an empty file. Anything else is silent corruption.
-- If the unmount that follows the changes reports an error of any kind, each of those changes is judged as if it had reported an error itself. An error from the last unmount excuses nothing.
+- After a change that reported an error, its file may be as it was, as it should have become, or a mix of the two, byte by byte. A failed removal may leave the file cut short, or empty. Anything else is silent corruption.
+- Doubts about one path add up. Its size may lie anywhere between those in question, and each byte may have any of its values in question. If a write starts past where the file may end, the gap may hold zeros, whether or not that write fails.
+- A change that succeeds settles its part. A create or a removal settles the whole file. A write settles its own bytes, and that the file exists and reaches their end.
+- If the unmount that follows the changes reports an error of any kind, each of those changes is judged as if it had reported an error itself, and settles nothing. An error from the last unmount excuses nothing.
+- Both surveys ask about the clean volume's paths, and then about each other path that a change names, in order. A read asks for more than its file ever holds.
+- A recipe's contents depend only on its volume's name and operations. No byte of them is 0 or 0xff, so none passes for a gap or for blank flash. Two operations get the same contents only if they're a byte or two long and there are hundreds of them.
+- The whole recipes file is checked, including the volumes that aren't chosen. One with no volume is refused at line 1.
 - A trial ends when the driver refuses to mount. If that's the second mount, the harm has spread.
 - A field that no checksum covers gets one trial for each error, whatever `--checksums` says.
 - Correcting a checksum also corrects those that cover it, and follows a damaged length. A checksum that is itself the damaged field stays wrong.
 - A checksum moves if it covers the damaged field in the clean volume, and the addresses that led to it put it elsewhere once the field is damaged. No other moves: a damaged pointer forges none at its target, and one whose structure merely fails its condition is corrected where it is.
+- So a checksum that doesn't cover the damaged field itself, such as a trailing CRC that leaves out its record's length or covers only an inner checksum, is corrected where it was, and the trial is still `corrected`.
+- If two links lead to one structure, the first that the walk found is the way that counts. Its checksum moves only if that way's addresses change.
 - A corrected trial writes a moved checksum at its new address, over its new range, and corrects those that cover it there. The rest of its old place keeps its clean bytes.
 - Each byte of the new place has to be on the volume, have no bit of another field of the clean volume, and be in the checksum's old place, in its clean range, or blank in the clean volume. The layout has to lead there too, by its counts and conditions as they read once the checksums are written.
 - Otherwise the trial is labeled `unfixable` in place of `corrected`. So is any other whose corrections don't all come out right, or in which an address on the way to a checksum over the field is negative or can't be worked out. It keeps its number, is chosen by `--checksums corrected`, and is judged and counted like any other. Its row follows the field's `corrected` row.

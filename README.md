@@ -31,6 +31,11 @@ damaged length, even to a new address, as when a record ends with its CRC. If th
 all come out right, the trial is `unfixable`, and says little about a driver that checks them.
 [NOTES.md](NOTES.md) has the rules.
 
+One limit is that a checksum moves only if it covers the damaged field itself. If a record's trailing
+CRC leaves out its length, it's corrected where it was, and the trial is still `corrected`. A driver
+that looks for it at the new end reports damage, which doesn't show what it would do with a length
+that it believed.
+
 `run` counts each field's trials by symptom, and gives an example to replay for each harm. It exits
 with 1 if it finds harm, with 2 if it can't run, and with 3 if its output is lost. `map`, and
 `run` without `--field`, warn on standard error of each structure that none of their volumes has.
