@@ -9,41 +9,61 @@ pub data Check { operation: Operation, expected: Reply, first_asked: Size? = non
 // Surveys every path, makes the changes, and surveys again after a fresh mount.
 pub fn checks_for(recipe: Recipe) -> List<Check> {
   before = Tree { entries: Map.of_pairs([("/", Entry.folder)]) }.after(recipe.setup)
-  after = before.after(recipe.changes)
-  questions = survey(before, after)
+  questions = survey(before, recipe)
 
-  var checks = questions.map(operation => Check { operation, expected: before.answer(operation) })
+  var checks = List<Check>()
+  for index, expected in before.answers(questions) {
+    checks.push(Check { operation: questions[index], expected })
+  }
+
   for operation in recipe.changes { checks.push(Check { operation, expected: :done }) }
   checks.push(Check { operation: :unmount, expected: :done })
-  for index, operation in questions {
-    checks.push(Check { operation, expected: after.answer(operation), first_asked: index })
+  for index, expected in before.after(recipe.changes).answers(questions) {
+    checks.push(Check { operation: questions[index], expected, first_asked: index })
   }
 
   checks.push(Check { operation: :unmount, expected: :done })
   checks
 }
 
-// Asks about every path that's in either tree.
-fn survey(before: Tree, after: Tree) -> List<Operation> {
-  var questions: List<Operation> = [:mount]
-  for path, entry in before.entries {
-    ask_about(path, after.entries.get(path) else entry, edit questions)
+// Asks about the clean volume's paths, and then about each other path that a change names.
+fn survey(before: Tree, recipe: Recipe) -> List<Operation> {
+  var paths = Set.of(before.entries.keys())
+  for change in recipe.changes {
+    if change.changed_path() is some(path) { paths.add(path) }
   }
 
-  for path, entry in after.entries {
-    if not before.entries.has(path) { ask_about(path, entry, edit questions) }
+  largest = largest_sizes(recipe)
+  var questions: List<Operation> = [:mount]
+  for path in paths {
+    if largest.get(path) is some(size) {
+      // The limit is past the file's end, so that extra bytes show.
+      questions.extend([:size(path), :read(path, 2 * size + 1)])
+    } else {
+      questions.push(:list(path))
+    }
   }
 
   questions
 }
 
-fn ask_about(path: Str, entry: Entry, edit questions: List<Operation>) {
-  match entry {
-    :folder => questions.push(:list(path))
+// The most that each file ever holds. No path is a file at one time and a folder at another.
+fn largest_sizes(recipe: Recipe) -> Map<Text, Size> {
+  var sizes = Map<Text, Size>()
+  for operations in [recipe.setup[..], recipe.changes[..]] {
+    for operation in operations {
+      (path, end) = match operation {
+        :create(path, contents) => (path[..], contents.size)
+        :write(path, at, contents) => (path[..], at + contents.size)
+        else => continue
+      }
 
-    // The limit is past the file's end, so that extra bytes show.
-    :file(contents) => questions.extend([:size(path), :read(path, 2 * contents.size + 1)])
+      edit size = sizes.get_or_insert(path, 0)
+      size = max(size, end)
+    }
   }
+
+  sizes
 }
 
 type Entry = folder | file(List<u8>)
@@ -68,24 +88,27 @@ fn Tree.after(self, changes: [Operation]) -> Tree {
   Tree { entries }
 }
 
-fn Tree.answer(self, question: Operation) -> Reply {
-  path = question.asked_path() else return :done
-  entry = @entries.get(path) else return :error(:missing)
-  match entry {
-    :folder => :names(@names_in(path))
-    :file(contents) => if question is :size(_) {
-      :size(u64(contents.size))
-    } else {
-      :contents(contents)
+fn Tree.answers(self, questions: [Operation]) -> List<Reply> {
+  listings = names_by_folder(@entries.keys())
+  questions.map(question => {
+    path = question.asked_path() else return Reply.done
+    entry = @entries.get(path) else return :error(:missing)
+    match entry {
+      :folder => :names(listings.get(path) else [])
+      :file(contents) => if question is :size(_) {
+        :size(u64(contents.size))
+      } else {
+        :contents(contents)
+      }
     }
-  }
+  })
 }
 
-fn Tree.names_in(self, folder: Str) -> List<Name> {
-  var names = List<Name>()
-  for path, _ in @entries {
-    (parent, name) = split_path(path)
-    if parent == folder and path != "/" { names.push(name.bytes) }
+fn names_by_folder(paths: [Text]) -> Map<Text, List<Name>> {
+  var names = Map<Text, List<Name>>()
+  for path in paths {
+    (folder, name) = split_path(path)
+    if path != "/" { names.get_or_insert(folder, []).push(name.bytes) }
   }
 
   names

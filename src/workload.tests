@@ -39,3 +39,52 @@ test "a read may always go past the file's end" {
     }
   }
 }
+
+// Some of these paths are in neither the clean volume nor the changed one, and some shrink.
+fn reused_paths() -> Recipe {
+  Recipe {
+    setup: [
+      :create("/A", [1; 20]),
+      :create("/GONE", [2]),
+      :create("/B", [3]),
+      :remove("/GONE"),
+      :remove("/A"),
+      :create("/A", [4]),
+    ],
+    changes: [
+      :create("/T", [5; 30]),
+      :make_folder("/D"),
+      :create("/U", []),
+      :remove("/T"),
+      :create("/T", [6]),
+      :write("/B", 1, [7; 9]),
+      :remove("/B"),
+      :remove("/U"),
+    ],
+  }
+}
+
+test "a survey asks about the volume's paths, and then each other that a change names, in order" {
+  second = checks_for(reused_paths()).filter(check => check.first_asked is not none)
+  missing = Reply.error(:missing)
+  expect second.map(check => ("{check.operation}", check.expected)) == [
+    ("mount", :done),
+    ("list /", :names([['A'], ['D'], ['T']])),
+    ("size /B", missing),
+    ("read /B", missing),
+    ("size /A", :size(1)),
+    ("read /A", :contents([4])),
+    ("size /T", :size(1)),
+    ("read /T", :contents([6])),
+    ("list /D", :names([])),
+    ("size /U", missing),
+    ("read /U", missing),
+  ]
+}
+
+test "a read asks for more than its file ever holds" {
+  (path, largest) = each(("/A", 20), ("/B", 10), ("/T", 30), ("/U", 0))
+  expect checks_for(reused_paths()).count(check => {
+    check.operation is :read(asked, limit) and asked == path and limit > largest
+  }) == 2
+}
