@@ -1,4 +1,5 @@
 // Grades a driver's replies, and classes a trial by its symptoms.
+import ./doubt { Attempt }
 import ./meter { Meter }
 import ./operations { ErrorKind, Name, Reply, Transcript, split_path }
 import ./workload { Check }
@@ -109,51 +110,48 @@ spec fn has_failed(checks: [Check], replies: [Reply], j: Int) -> Bool {
   }
 }
 
-// Whether the check lists the folder that has this name, after a change to the name has failed.
+// The changes to this path among the first `count` checks.
+spec fn attempts_on(path: Str, checks: [Check], replies: [Reply], count: Int) -> [Attempt] {
+  require 0 <= count <= replies.size <= checks.size
+
+  if count == 0 { return [] }
+  j = count - 1
+  earlier = attempts_on(path, checks, replies, j)
+  if checks[j].operation.changed_path() != path { return earlier }
+  earlier + [Attempt { change: checks[j].operation, has_failed: has_failed(checks, replies, j) }]
+}
+
+// Whether the check lists the folder that has this name, and the name's last change has failed.
 spec fn is_name_in_doubt(checks: [Check], replies: [Reply], check: Check, name: Name) -> Bool {
   require replies.size <= checks.size
 
-  check.first_asked is not none
-    and check.operation.asked_path() is some(folder)
-    and any j in 0..replies.size {
-      has_failed(checks, replies, j)
-        and checks[j].operation.changed_path() is some(path)
-        and is_entry(path, folder, name)
-    }
+  check.first_asked is not none and check.operation.asked_path() is some(folder) and any path: Str {
+    is_entry(path, folder, name) and is_last_failed(path, checks, replies)
+  }
+}
+
+spec fn is_last_failed(path: Str, checks: [Check], replies: [Reply]) -> Bool {
+  require replies.size <= checks.size
+
+  attempts_on(path, checks, replies, replies.size).last() is some(attempt) and attempt.has_failed
 }
 
 spec fn is_entry(path: Str, folder: Str, name: Name) -> Bool {
   path.bytes == folder.bytes + ['/'] + name or (folder == "/" and path.bytes == ['/'] + name)
 }
 
-// Whether the check is about a path whose change has failed, and the reply lies between the right
-// answers from before and after that change.
+// Whether the check comes after the changes, and those that failed leave the reply in question.
 spec fn is_half_changed(checks: [Check], replies: [Reply], check: Check, reply: Reply) -> Bool {
   require replies.size <= checks.size
 
   first = check.first_asked else return false
-  if first >= checks.size { return false }
-  earlier = checks[first].expected
-  is_in_doubt = any j in 0..replies.size {
-    has_failed(checks, replies, j)
-      and checks[j].operation.changed_path() is some(path)
-      and check.operation.asked_path() == path
-  }
-
-  is_in_doubt and match reply {
-    :size(size) => {
-      was: Int = if earlier is :size(n) { n } else { 0 }
-      meant: Int = if check.expected is :size(n) { n } else { 0 }
-      was <= size <= meant or meant <= size <= was
-    }
-    :contents(bytes) => {
-      was: [u8] = if earlier is :contents(held) { held } else { [] }
-      meant: [u8] = if check.expected is :contents(held) { held } else { [] }
-      (bytes.size >= was.size or bytes.size >= meant.size)
-        and every at, byte in bytes { was.get(at) == byte or meant.get(at) == byte }
-    }
-    else => reply == earlier
-  }
+  path = check.operation.asked_path() else return false
+  first < checks.size
+    and doubt.is_in_question(
+      checks[first].expected,
+      attempts_on(path, checks, replies, replies.size),
+      reply,
+    )
 }
 
 // Whether the reply is the expected one. A listing's names may come in any order.
@@ -196,53 +194,54 @@ pub fn grade_all(checks: [Check], replies: [Reply]) -> List<Grade> {
     if is_plainly_wrong(checks, replies, i) { result[i] is :wrong }
   }
 
-  unsure = unsure_paths(checks, replies)
-  List.filled_by(replies.size, index => grade(checks, replies, index, unsure))
+  history = history_of(checks, replies)
+  List.filled_by(replies.size, index => grade(checks, replies, index, history))
 }
 
-spec fn are_unsure(checks: [Check], replies: [Reply], paths: [Text]) -> Bool {
+// Each path's changes, in order.
+type History = Map<Str, List<Attempt>>
+
+spec fn is_true_history(checks: [Check], replies: [Reply], history: History) -> Bool {
   require replies.size <= checks.size
 
-  every path in paths {
-    any j in 0..replies.size {
-      has_failed(checks, replies, j) and checks[j].operation.changed_path() == path
-    }
-  }
+  every path, attempts in history { attempts == attempts_on(path, checks, replies, replies.size) }
 }
 
-// The paths of the changes that failed, once each. Each may be done, undone or partly done.
-fn unsure_paths(checks: [Check], replies: [Reply]) -> List<Text> {
+// It's left empty if no reply is an error, since nothing is in doubt then.
+fn history_of(checks: [Check], replies: [Reply]) -> History {
   require replies.size <= checks.size
-  claim are_unsure(checks, replies, result)
+  claim is_true_history(checks, replies, result)
 
-  var paths = List<Text>()
+  var history = History(), unmount = -1
+  if not replies.any(reply => reply is :error(_)) { return history }
   for index, reply in replies {
-    if reply is not :error(_) { continue }
-    for failed in first_to_fail_with(checks, index)..index + 1 {
-      if checks[failed].operation.changed_path() is some(path) { paths.push_unique(path) }
-    }
+    change = checks[index].operation
+    path = change.changed_path() else continue
+    if unmount < index { unmount = next_unmount(checks, index) }
+    has_failed = reply is :error(_) or replies.get(unmount) is some(:error(_))
+    history.get_or_insert(path, []).push(Attempt { change, has_failed })
   }
 
-  paths
+  history
 }
 
-// An unmount's error stands for every operation since the unmount before it.
-fn first_to_fail_with(checks: [Check], index: Size) -> Size {
-  if checks[index].operation is not :unmount { return index }
-  previous = checks[..index].find_last_where(check => check.operation is :unmount) else return 0
-  previous + 1
+// It's past the last check if there's none.
+fn next_unmount(checks: [Check], from: Size) -> Size {
+  distance = checks[from..].find_where(check => check.operation is :unmount) else return checks.size
+  from + distance
 }
 
-fn grade(checks: [Check], replies: [Reply], index: Size, unsure: [Text]) -> Grade {
+fn grade(checks: [Check], replies: [Reply], index: Size, history: History) -> Grade {
   require index < replies.size <= checks.size
-  claim if is_plainly_wrong(checks, replies, index) and are_unsure(checks, replies, unsure) {
+  claim if is_plainly_wrong(checks, replies, index) and is_true_history(checks, replies, history) {
     result is :wrong
   }
 
   check = checks[index]
   reply = replies[index]
   if reply is :as_expected or is_same_answer(reply, check.expected) { return :right }
-  if check.first_asked is some(first) and is_excused(check, checks[first].expected, reply, unsure) {
+  if check.first_asked is some(first)
+      and is_excused(check, checks[first].expected, reply, history) {
     return :excused
   }
 
@@ -257,55 +256,45 @@ fn is_same_answer(a: Reply, b: Reply) -> Bool {
 }
 
 // `earlier` was the right answer before the changes.
-fn is_excused(check: Check, earlier: Reply, reply: Reply, unsure: [Text]) -> Bool {
+fn is_excused(check: Check, earlier: Reply, reply: Reply, history: History) -> Bool {
   path = check.operation.asked_path() else return false
-  if unsure.is_empty() { return false }
   if reply is :names(listed) and check.expected is :names(expected) {
-    return sure_names(listed, path, unsure) == sure_names(expected, path, unsure)
+    unsure = unsure_names(path, history)
+    return not unsure.is_empty() and without(listed, unsure) == without(expected, unsure)
   }
 
-  unsure.any(each => each == path) and is_partway(earlier, check.expected, reply)
+  history.get(path) is some(attempts) and doubt.allows(earlier, attempts, reply)
 }
 
-// Leaves out each unsure name once, so that a name that's listed twice still shows.
-fn sure_names(names: [Name], folder: Str, unsure: [Text]) -> List<Name> {
-  claim every name: Name {
-    result.count_of(name) == names.count_of(name)
-      or any path in unsure { is_entry(path, folder, name) }
-  }
-
-  var kept = names.sorted()
-  for path in unsure {
-    (parent, name) = split_path(path)
-    if parent == folder and kept.find_where(each => each == name.bytes) is some(at) {
-      _ = kept.remove(at)
+// The folder's names whose last change failed. Any that succeeds settles whether its path exists.
+fn unsure_names(folder: Str, history: History) -> List<Str> {
+  claim every name in result {
+    any path, attempts in history {
+      is_entry(path, folder, name.bytes) and attempts.last() is some(last) and last.has_failed
     }
   }
 
-  kept
-}
-
-// Whether a file on its way from `earlier` to `later` could give this reply. On that way, a file
-// that doesn't exist is like an empty one.
-fn is_partway(earlier: Reply, later: Reply, reply: Reply) -> Bool {
-  match reply {
-    :size(size) => is_between(size_in(earlier), size_in(later), size)
-    :contents(bytes) => is_blend(contents_in(earlier), contents_in(later), bytes)
-    :done | :names(_) | :error(_) | :as_expected => reply == earlier
+  var names = List<Str>()
+  for path, attempts in history {
+    if not (attempts.last() is some(last) and last.has_failed) { continue }
+    (parent, name) = split_path(path)
+    if parent == folder { names.push(name) }
   }
+
+  names
 }
 
-fn size_in(reply: Reply) -> u64 {
-  if reply is :size(size) { size } else { 0 }
-}
+// Leaves out each unsure name once, so that a name that's listed twice still shows.
+fn without(names: [Name], unsure: [Str]) -> List<Name> {
+  claim every name: Name {
+    result.count_of(name) == names.count_of(name) or any each in unsure { each.bytes == name }
+  }
 
-fn contents_in(reply: Reply) -> [u8] {
-  if reply is :contents(bytes) { bytes } else { [] }
-}
+  var kept = names.sorted()
+  for name in unsure {
+    at = kept.partition_point(each => each < name.bytes)
+    if kept.get(at) == name.bytes { _ = kept.remove(at) }
+  }
 
-fn is_between(a: i128, b: i128, size: i128) -> Bool { min(a, b) <= size <= max(a, b) }
-
-fn is_blend(a: [u8], b: [u8], bytes: [u8]) -> Bool {
-  is_between(a.size, b.size, bytes.size)
-    and every at in 0..bytes.size { a.get(at) == bytes[at] or b.get(at) == bytes[at] }
+  kept
 }

@@ -12,7 +12,15 @@ fn example_checks() -> List<Check> {
 // Classes a trial whose replies are right, apart from these. "read /A again" is in the second
 // survey.
 fn classed(odd_replies: [(Str, Reply)], stop: Stop? = none, stray: Int? = none) -> List<Symptom> {
-  checks = example_checks()
+  classed_by(example_checks(), odd_replies, stop, stray)
+}
+
+fn classed_by(
+  checks: [Check],
+  odd_replies: [(Str, Reply)],
+  stop: Stop? = none,
+  stray: Int? = none,
+) -> List<Symptom> {
   labels =
     checks.map(check => "{check.operation}{if check.first_asked is none { "" } else { " again" }}")
   var replies = checks.map(check => check.expected)
@@ -172,4 +180,71 @@ test "an error from the last unmount excuses nothing" (kind: ErrorKind) {
   checks = workload.checks_for(sim.one_of(Sample.all).recipe(8))
   replies = List.filled_by(checks.size - 1, index => any_reply(checks, index))
   expect grade_all(checks, replies + [:error(kind)]) == grade_all(checks, replies) + [:error(kind)]
+}
+
+// Here each path is changed several times.
+fn classed_with_reuse(odd_replies: [(Str, Reply)]) -> List<Symptom> {
+  checks = workload.checks_for(Recipe {
+    setup: [:create("/A", [1, 2])],
+    changes: [
+      :remove("/A"),
+      :create("/T", [3]),
+      :create("/A", [4]),
+      :write("/T", 1, [5]),
+      :remove("/T"),
+      :create("/N", [6]),
+      :write("/N", 0, [7]),
+    ],
+  })
+
+  classed_by(checks, odd_replies)
+}
+
+test "a failure excuses nothing that a later success settled" {
+  (change, answer): (Str, (Str, Reply)) = each(
+    ("remove /A", ("read /A again", :contents([1, 2]))),
+    ("remove /A", ("size /A again", :size(2))),
+    ("remove /A", ("list / again", :names([['N']]))),
+    ("write /T", ("read /T again", :contents([3]))),
+    ("create /T", ("size /T again", :size(0))),
+    ("create /T", ("list / again", :names([['A'], ['N'], ['T']]))),
+    ("create /N", ("read /N again", :contents([6]))),
+    ("create /N", ("size /N again", :size(0))),
+    ("create /N", ("list / again", :names([['A']]))),
+  )
+
+  expect classed_with_reuse([(change, :error(:damaged)), answer]) == [:silent, :spread]
+}
+
+test "a failure doesn't excuse what an earlier success replaced" {
+  (change, answer): (Str, (Str, Reply)) = each(
+    ("create /A", ("read /A again", :contents([1, 2]))),
+    ("write /N", ("read /N again", :contents([]))),
+  )
+
+  expect classed_with_reuse([(change, :error(:damaged)), answer]) == [:silent, :spread]
+  expect classed_with_reuse([("write /N", :error(:damaged)), ("read /N again", :error(:missing))])
+    == [:spread]
+}
+
+test "a failure may leave what was there between two changes, as may a failed unmount" {
+  (change, answer): (Str, (Str, Reply)) = each(
+    ("create /A", ("read /A again", :error(:missing))),
+    ("create /A", ("list / again", :names([['N']]))),
+    ("remove /T", ("read /T again", :contents([3, 5]))),
+    ("remove /T", ("list / again", :names([['T'], ['A'], ['N']]))),
+    ("write /N", ("read /N again", :contents([6]))),
+  )
+
+  expect classed_with_reuse([(each(change, "unmount"), :error(:damaged)), answer]) == [:noticed]
+}
+
+test "after a failed unmount, no change has settled anything" {
+  answer: (Str, Reply) = each(
+    ("read /A again", :contents([4, 2])),
+    ("read /T again", :contents([0, 5])),
+    ("read /N again", :error(:missing)),
+  )
+
+  expect classed_with_reuse([("unmount", :error(:damaged)), answer]) == [:noticed]
 }
