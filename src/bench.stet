@@ -1,11 +1,11 @@
-// One sample volume, built by the driver, with the trials that can be run on it.
+// One volume, built by the driver, with the trials that can be run on it.
 import ./damage { Damage, Patch }
 import ./device { Device }
 import ./faults { Fault, Plan, Target }
 import ./layout { Layout }
 import ./mapping { Field, VolumeMap }
 import ./operations { Operation, Reply, Transcript }
-import ./samples { Sample }
+import ./source { Source }
 import ./verdict { Outcome, Symptom }
 import ./volume { Volume }
 import ./workload { Check }
@@ -22,24 +22,28 @@ pub table Checksums | label: Str {
 // Trials are numbered from 1, before any are filtered out.
 pub data Trial { number: Size, fault: Fault, checksums: Checksums }
 
+// Tells a run's trials apart, and orders them. `rank` is that of the volume's source.
+pub data TrialId { rank: Size, number: Size }
+
+pub fn TrialId.order(self) -> (Size, Size) { (@rank, @number) }
+
 // Names a trial to the user, as in small:12.
-pub data TrialId { sample: Sample, number: Size }
+pub data TrialName { volume: Text, number: Size }
 
-pub fn TrialId.order(self) -> (Int, Size) { (Int(@sample), @number) }
-
-TrialId is Shown {
-  fn text(self) -> Text { "{@sample.name}:{@number}" }
+TrialName is Shown {
+  fn text(self) -> Text { "{@volume}:{@number}" }
 }
 
-pub TrialId is FromText {
-  fn read(text: Str) -> TrialId? {
-    (name, some(digits)) = text.cut(':') else return none
-    TrialId { sample: try Sample.from_name(name), number: try Size.of(try digits.to_u64()) }
+pub TrialName is FromText {
+  fn read(text: Str) -> TrialName? {
+    (volume, some(digits)) = text.cut(':') else return none
+    TrialName { volume, number: try Size.of(try digits.to_u64()) }
   }
 }
 
 pub type Bench {
-  pub readonly sample: Sample,
+  pub readonly name: Text,
+  rank: Size,
   pub readonly clean: Volume,
   pub readonly map: VolumeMap,
   pub readonly checks: List<Check>,
@@ -66,12 +70,12 @@ fn clean_allowance(layout: Layout) -> Size { 1_000_000 + 4 * layout.geometry.blo
 
 // `drive` has to start a fresh driver each time.
 pub fn Bench.new<E>(
-  sample: Sample,
+  source: Source,
   layout: Layout,
   allowance: Size?,
   drive: fn([Operation], edit Device) -> Transcript fails E,
 ) -> Bench {
-  recipe = sample.recipe(layout.geometry.block_size)
+  recipe = source.recipe(layout.geometry.block_size)
   ample = max(allowance else 0, clean_allowance(layout))
   checks = workload.checks_for(recipe)
   clean = build_volume(Device.new(Volume.new(layout.geometry), ample), take recipe.setup, drive)
@@ -83,7 +87,8 @@ pub fn Bench.new<E>(
 
   map = VolumeMap.new(layout, clean)
   Bench {
-    sample,
+    name: source.name(),
+    rank: source.rank(),
     plan: Plan.new(map, clean),
     clean,
     map,
@@ -237,8 +242,10 @@ fn Bench.labeled(self, trial: Trial) -> Trial {
   if is_fixable { trial } else { Trial { ..trial, checksums: :unfixable } }
 }
 
-pub fn Bench.id_of(self, trial: Trial) -> TrialId {
-  TrialId { sample: @sample, number: trial.number }
+pub fn Bench.id_of(self, trial: Trial) -> TrialId { TrialId { rank: @rank, number: trial.number } }
+
+pub fn Bench.name_of(self, trial: Trial) -> TrialName {
+  TrialName { volume: @name, number: trial.number }
 }
 
 pub fn Bench.field_of(self, fault: Fault) -> read Field { @map.fields[fault.field] }

@@ -4,6 +4,7 @@ import ./pebble { Care }
 import ./place
 import ./plain_faults
 import ./plain_moves
+import ./samples { Sample }
 
 fn Bench.trials(self) -> List<Trial> {
   var trials = List<Trial>()
@@ -88,7 +89,7 @@ test "a driver that's wrong about a clean volume gets no trials" {
   parsed = layout.parse(pebble.layout_text)
   reply: operations.Reply = each(:done, :error(:other))
   expect Bench.new(
-    :small,
+    :sample(:small),
     parsed,
     none,
     (script, edit _device) => operations.record(script, _ => reply),
@@ -98,7 +99,7 @@ test "a driver that's wrong about a clean volume gets no trials" {
 test "one flaw anywhere in the clean run is enough to refuse a driver" {
   parsed = layout.parse(pebble.layout_text)
   flaw = each(0..5)
-  expect Bench.new(:small, parsed, none, (script, edit device) => {
+  expect Bench.new(:sample(:small), parsed, none, (script, edit device) => {
     var transcript = pebble.run(:trusting, script, edit device)
     last = transcript.replies.size - 1
     if script[0] is :mount {
@@ -152,7 +153,7 @@ fn planted_volumes(bytes: [u8], structures: Str) -> List<(Checksums, List<u8>)> 
 
 fn tiny_bench(map: VolumeMap, clean: Volume) -> Bench {
   plan = Plan.new(map, clean)
-  Bench { sample: :small, clean, map, plan, checks: [], allowance: 1, script: [] }
+  Bench { name: "tiny", rank: 0, clean, map, plan, checks: [], allowance: 1, script: [] }
 }
 
 test "a checksum is corrected for a field that's in the same word" {

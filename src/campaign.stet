@@ -10,7 +10,7 @@ import ./pebble_trials
 import ./process { Program }
 import ./program
 import ./report
-import ./samples { Sample }
+import ./source { Source }
 import ./tally { Tally }
 import ./verdict { Outcome, Symptom }
 import ./volume { Geometry }
@@ -25,11 +25,13 @@ pub type Driver =
   | plain(Program)     // It's known not to.
 
 // Trying a batch starts the driver, so one that doesn't offer them would print its messages twice.
-pub fn Driver.of(supplied: Program, geometry: Geometry) -> Driver {
-  if supplied.shows_errors and not batch.is_offered(supplied, geometry) {
+pub fn Driver.probed(self, geometry: Geometry) -> Driver {
+  if self is :supplied(supplied)
+      and supplied.shows_errors
+      and not batch.is_offered(supplied, geometry) {
     :plain(supplied)
   } else {
-    :supplied(supplied)
+    self
   }
 }
 
@@ -69,8 +71,8 @@ fn run_plainly(supplied: Program, script: [Operation], edit device: Device) -> T
 // The file system that's being tried.
 pub data Subject { driver: Driver, layout: Layout, allowance: Size? }
 
-pub fn Subject.bench(self, sample: Sample) -> Bench {
-  Bench.new(sample, @layout, @allowance, (script, edit device) => {
+pub fn Subject.bench(self, source: Source) -> Bench {
+  Bench.new(source, @layout, @allowance, (script, edit device) => {
     @driver.run(script, edit device)
   }) catch e {
     problem = match e {
@@ -82,23 +84,18 @@ pub fn Subject.bench(self, sample: Sample) -> Bench {
       }
     }
 
-    fail Refusal { message: "on the undamaged volume {sample.name}: {problem}" }
+    fail Refusal { message: "on the undamaged volume {source.name()}: {problem}" }
   }
 }
 
-// With none chosen, it's all that the file system can hold.
-pub fn Subject.benches(self, chosen: [Sample]) -> List<Bench> {
-  samples = Sample.all.filter(sample => {
-    if chosen.is_empty() { not (@layout.is_flat and sample is :nested) } else { chosen.has(sample) }
-  })
-
+pub fn Subject.benches(self, sources: [Source]) -> List<Bench> {
   // What a driver prints has to come in order.
   if @driver is :supplied(supplied) | :plain(supplied) and supplied.shows_errors {
-    return samples.map(sample => @bench(sample))
+    return sources.map(source => @bench(source))
   }
 
   // A failure would cancel the other volumes, whose drivers would then seem to hang.
-  attempts = cores.map(samples, sample => Attempt.built(@bench(sample)) catch e { :refused(e) })
+  attempts = cores.map(sources, source => Attempt.built(@bench(source)) catch e { :refused(e) })
   var benches = List<Bench>()
   for attempt in take attempts {
     match take attempt {

@@ -38,7 +38,7 @@ pub fn any_checksummed_volume(has_plain_lengths: Bool = false) -> (VolumeMap, Vo
 }
 
 pub fn pebble_bench(sample: Sample, care: Care = :trusting, allowance: Size? = none) -> Bench {
-  Bench.new(sample, layout.parse(pebble.layout_text), allowance, (script, edit device) => {
+  Bench.new(:sample(sample), layout.parse(pebble.layout_text), allowance, (script, edit device) => {
     pebble.run(care, script, edit device)
   })
 }

@@ -2,13 +2,14 @@
 import cli
 import io
 import system
-import ./bench { Checksums, TrialId }
+import ./bench { Checksums, TrialName }
 import ./campaign { Driver, Refusal, Selection, Subject }
 import ./layout
 import ./pebble { Care }
-import ./process { Program }
+import ./process { Process, Program }
+import ./recipes { Outline }
 import ./report
-import ./samples { Sample }
+import ./source { Source }
 import ./verdict
 import ./volume { Volume }
 
@@ -17,6 +18,7 @@ data Options {
   driver: cli.Setting?,    // the driver to try, which is a program
   layout: cli.File?,       // the description of its structures
   demo: Care?,             // use a built-in driver and layout in place of those
+  recipes: cli.File?,      // use your own volumes in place of the samples
   timeout: Duration = 5s,  // how long a driver may go without a step or a reply
   steps: Steps?,           // each trial's allowance (default: 10 times what a clean run takes)
   command: Action,
@@ -25,12 +27,12 @@ data Options {
 type Steps = Int where 1 <= it <= 1 << 56
 
 type Action =
-  | run(Run)                        // run the trials, and group their outcomes by field and symptom
-  | map(Volumes)                    // list every field of the sample volumes
-  | replay(trial: TrialId, Replay)  // show one trial in full, such as small:12
+  | run(Run)  // run the trials, and group their outcomes by field and symptom
+  | map(Volumes)  // list every field of the volumes
+  | replay(trial: TrialName, Replay)  // show one trial in full, such as small:12
 
 data Run {
-  volume: List<Sample>,  // use only this sample volume
+  volume: List<Text>,  // use only this volume: small, fragmented, crowded, nested or your own
   field: List<Text>,  // damage only this structure or field, such as inode or inode.size
   checksums: ChecksumChoice = :both,  // what to do with the checksums over a damaged field
   list: Bool,  // print a line for each trial, in place of the groups
@@ -39,7 +41,7 @@ data Run {
 type ChecksumChoice = stale | corrected | both
 
 data Volumes {
-  volume: List<Sample>,  // use only this sample volume
+  volume: List<Text>,  // use only this volume: small, fragmented, crowded, nested or your own
 }
 
 data Replay {
@@ -51,15 +53,15 @@ Options is cli.Cli {
 }
 
 Run is cli.Cli {
-  volume as "--volume", field as "--field NAME", checksums as "--checksums"
+  volume as "--volume NAME", field as "--field NAME", checksums as "--checksums"
 }
 
-Volumes is cli.Cli { volume as "--volume" }
+Volumes is cli.Cli { volume as "--volume NAME" }
 
 // `unfound` has the structures to warn of.
 data Answer { text: Text, found_harm: Bool = false, unfound: List<Text> = [] }
 
-fn run(subject: Subject, options: Run) -> Answer {
+fn run(subject: Subject, sources: [Source], options: Run) -> Answer {
   claim if succeeds {
     any Subject.run_all returned findings {
       result.found_harm == (findings.tally.under(:harmful) > 0)
@@ -72,7 +74,7 @@ fn run(subject: Subject, options: Run) -> Answer {
     :both => [:uncovered, :stale, :corrected, :unfixable]
   }
 
-  benches = subject.benches(options.volume)
+  benches = subject.benches(sources)
   selection = Selection { fields: options.field, checksums }
   findings = subject.run_all(benches, selection, options.list)
   Answer {
@@ -82,7 +84,7 @@ fn run(subject: Subject, options: Run) -> Answer {
   }
 }
 
-fn replay(subject: Subject, id: TrialId, image: Path?) -> Answer {
+fn replay(subject: Subject, source: Source, number: Size, image: Path?) -> Answer {
   claim if succeeds {
     any Subject.run(_, bench, _) returned outcome {
       if outcome.transcript.stop is some(:overrun)
@@ -92,11 +94,9 @@ fn replay(subject: Subject, id: TrialId, image: Path?) -> Answer {
     }
   }
 
-  bench = subject.bench(id.sample)
-  trial = bench.trial(id.number) catch missing {
-    fail Refusal {
-      message: "the trials of {id.sample.name} are numbered from 1 to {missing.count}",
-    }
+  bench = subject.bench(source)
+  trial = bench.trial(number) catch missing {
+    fail Refusal { message: "the trials of {bench.name} are numbered from 1 to {missing.count}" }
   }
 
   if image is some(path) {
@@ -122,24 +122,17 @@ fn save_image(volume: Volume, path: Path) {
   }
 }
 
-fn subject_of(options: Options) -> Subject {
+// Reads the layout, and starts no driver.
+fn described(options: Options) -> (Driver, layout.Layout) {
   match (options.demo, options.driver, options.layout) {
-    (some(care), none, none) => Subject {
-      driver: :demo(care),
-      layout: parse_layout(pebble.layout_text),
-      allowance: options.steps,
-    }
+    (some(care), none, none) => (:demo(care), parse_layout(pebble.layout_text))
     (none, some(name), some(file)) => {
       parsed = parse_layout(io.read_text(file.path()) catch e { fail Refusal { message: "{e}" } })
 
       // Thousands of trials' messages would bury the report.
       shows_errors = options.command is not :run(_)
       supplied = Program { command: "{name.setting()}", patience: options.timeout, shows_errors }
-      Subject {
-        driver: Driver.of(supplied, parsed.geometry),
-        layout: parsed,
-        allowance: options.steps,
-      }
+      (:supplied(supplied), parsed)
     }
     else => fail Refusal { message: "give either --driver and --layout, or --demo" }
   }
@@ -149,13 +142,58 @@ fn parse_layout(text: Str) -> layout.Layout {
   layout.parse(text) catch mistake { fail Refusal { message: "{mistake}" } }
 }
 
+fn read_recipes(path: Path, is_flat: Bool) -> List<Outline> {
+  bytes = io.read(path) catch e { fail Refusal { message: "{e}" } }
+
+  // Then a byte that isn't text is a mistake like any other, which has a line.
+  recipes.parse(bytes.utf8_lossy(), is_flat) catch mistake { fail Refusal { message: "{mistake}" } }
+}
+
+fn sources_for(command: Action, outlines: [Outline], is_flat: Bool) -> List<Source> {
+  names: List<Text> = match command {
+    :run(chosen) => chosen.volume
+    :map(chosen) => chosen.volume
+    :replay(trial, _) => [trial.volume]
+  }
+
+  known = source.all(outlines).map(each => "{each.name()}")
+  if not names.all(name => known.has(name)) {
+    problem = if command is :replay(_, _) {
+      "TRIAL isn't valid"
+    } else {
+      "--volume has to be one of {known.join(", ")}"
+    }
+
+    fail Refusal { message: "{problem} (see --help)" }
+  }
+
+  source.chosen(names, outlines, is_flat)
+}
+
 fn answer_to(options: Options) -> Answer {
-  subject = subject_of(options)
+  // A recipe with a mistake runs no driver.
+  claim before Driver.run(_, _, _) { options.recipes is none or recipes.parse returned _ }
+  claim before Process.start(_, _) { options.recipes is none or recipes.parse returned _ }
+
+  (driver, parsed) = described(options)
+  outlines = if options.recipes is some(file) {
+    read_recipes(file.path(), parsed.is_flat)
+  } else {
+    []
+  }
+
+  sources = sources_for(options.command, outlines, parsed.is_flat)
+  subject = Subject {
+    driver: driver.probed(parsed.geometry),
+    layout: parsed,
+    allowance: options.steps,
+  }
+
   match options.command {
-    :run(chosen) => run(subject, chosen)
-    :replay(id, chosen) => replay(subject, id, chosen.save?.path())
-    :map(volumes) => {
-      benches = subject.benches(volumes.volume)
+    :run(chosen) => run(subject, sources, chosen)
+    :replay(trial, chosen) => replay(subject, sources[0], trial.number, chosen.save?.path())
+    :map(_) => {
+      benches = subject.benches(sources)
       Answer {
         text: benches.map(report.field_map).join("\n"),
         unfound: subject.unfound_structures(benches),

@@ -185,3 +185,126 @@ test "a run of some fields, a replay and a refusal give no warning" with scenari
       == refusal("no field or structure named indirect was found")
   })
 }
+
+const logger = """
+  # A data logger.
+  volume logger
+    folder /LOG
+    create /LOG/D\{i}.CSV 100 for 16   # D0.CSV to D15.CSV
+    create /FW.BIN 2000
+
+  changes
+    append /LOG/D15.CSV 200 for 2
+    remove /LOG/D0.CSV
+    create /LOG/D16.CSV 100
+  """
+
+// Runs the careful demo on these recipes.
+fn run_on(text: [u8], command: Str) -> CommandResult {
+  write_file("mine", text)
+  run_command("{command} --demo careful --recipes mine")
+}
+
+test "the user's own volume is run, and its trials can be replayed" with scenarios {
+  with_tool(() => {
+    ran = run_on(logger, "run --field folder.next --field indirect.position --steps 50000")
+    expect ran.exit_code == 1
+      and squeezed(ran.stdout) == [
+        "logger: 68 structures, 526 fields, 50,000 steps allowed per trial",
+        "",
+        "field checksum trials silent spread stray crash overrun hang noticed misreported harmless",
+        "folder.next stale 27 . . . . . . 27 . .",
+        "folder.next corrected 27 1 . . . . . 26 . .",
+        "indirect.position stale 2 . . . . . . 2 . .",
+        "indirect.position corrected 2 . . . . . . 2 . .",
+        "total 58 1 . . . . . 57 . .",
+        "",
+        "silent corruption, with an example for each field:",
+        `folder.next corrected logger:2019 zero list /LOG: lacks "D15.CSV"`,
+        "",
+        "1 of 58 trials did harm.",
+      ]
+
+    replayed = run_on(logger, "replay logger:2019")
+    expect replayed.exit_code == 1 and squeezed(replayed.stdout)[0] == "trial logger:2019"
+    expect run_on(logger, "replay small:1") == run_command("replay small:1 --demo careful")
+  })
+}
+
+test "samples come first, and then the user's volumes in the file's order" with scenarios {
+  with_tool(() => {
+    ran = run_on(
+      "volume zeta\ncreate /A 1\nvolume v2\ncreate /A 2\nvolume alpha\nchanges\ncreate /A 0\n",
+      "run --volume alpha --volume zeta --volume nested --field superblock.version --list",
+    )
+
+    expect ran.exit_code == 0
+      and squeezed(ran.stdout) == ["nested", "zeta", "alpha"].flat_map(name => [
+        "{name}:7 superblock.version stale an undefined choice noticed",
+        "{name}:8 superblock.version corrected an undefined choice noticed",
+      ])
+  })
+}
+
+test "a volume may be bare, and is warned of like a sample" with scenarios {
+  with_tool(() => {
+    mapped = run_on("volume bare\n", "map --steps 500")
+    lines = squeezed(mapped.stdout)
+    expect mapped.exit_code == 0 and lines.size == 30
+    expect lines[0] == "bare: 4 structures, 28 fields, 500 steps allowed per trial"
+    expect lines[29] == "8 252 folder.crc checksum 0x1edf3e94"
+    expect mapped.stderr == warning_of("entry") + warning_of("indirect") + warning_of("data")
+  })
+}
+
+test "a mistake is refused by its line, even in a volume that isn't chosen" with scenarios {
+  with_tool(() => {
+    two = "volume good\ncreate /A 10\n\nvolume bad\ncreate /A 10\nwrite /A 11 1\nremove /B\n"
+    expect run_on(two, "run --volume good")
+      == refusal("line 6 of the recipes: the write starts past 10, where /A ends")
+
+    long = "volume long\ncreate /A 0\nwrite /A 0 1 for 9998\nchanges\nappend /A 1\nappend /A 1\n"
+    expect run_on(long, "run")
+      == refusal("line 6 of the recipes: a volume may have at most 10,000 operations")
+    expect run_on(concat(["volume v\ncreate /", [0xe9], " 1"]), "run")
+      == refusal("line 2 of the recipes: expected a size, as a decimal number")
+    expect run_command("run --demo careful --recipes none")
+      == refusal(`"none": no such file or folder`)
+  })
+}
+
+test "a volume that the driver can't build or change is refused" with scenarios {
+  with_tool(() => {
+    expect run_on(
+      "volume big\ncreate /F\{i}.BIN 30000 for 2\nchanges\ncreate /C.BIN 30000\n",
+      "run",
+    ) == refusal("on the undamaged volume big: create /C.BIN: error: no space left")
+  })
+}
+
+test "a volume that doesn't exist is refused" with scenarios {
+  with_tool(() => {
+    listed = "--volume has to be one of small, fragmented, crowded, nested"
+    expect run_command("map --demo careful --volume logger") == refusal("{listed} (see --help)")
+    expect run_on(logger, "run --volume small --volume log")
+      == refusal("{listed}, logger (see --help)")
+    expect run_on(logger, "replay log:1") == refusal("TRIAL isn't valid (see --help)")
+  })
+}
+
+test "a recipe with a mistake runs no driver" with scenarios {
+  with_tool(() => {
+    Exec.register("d", Script {})
+    write_file("flat", "flat\n{pebble.layout_text}")
+    write_file("mine", logger)
+    for command in ["run", "map", "replay small:1"] {
+      expect run_command("{command} --driver d --layout flat --recipes mine")
+        == refusal("line 3 of the recipes: the layout is flat, so there can't be a folder")
+    }
+
+    expect Exec.spawn.calls.is_empty()
+    write_file("mine", "volume fine")
+    _ = run_command("map --driver d --layout flat --recipes mine")
+    expect not Exec.spawn.calls.is_empty()
+  })
+}

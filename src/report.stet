@@ -26,12 +26,13 @@ fn volume_line(bench: Bench) -> Text {
   structures = bench.map.instances.size.with_noun("structure", "structures")
   fields = bench.map.fields.size.with_noun("field", "fields")
   steps = bench.allowance.with_noun("step", "steps")
-  "{bench.sample.name}: {structures}, {fields}, {steps} allowed per trial"
+  "{bench.name}: {structures}, {fields}, {steps} allowed per trial"
 }
 
 pub fn example(bench: Bench, trial: Trial, outcome: Outcome, symptom: Symptom) -> Example {
   Example {
     id: bench.id_of(trial),
+    name: "{bench.name_of(trial)}",
     reason: trial.fault.reason.words(bench.map),
     evidence: wording.evidence(symptom, bench.checks, outcome),
   }
@@ -87,13 +88,7 @@ fn examples(groups: [Group], symptom: Symptom) -> Text {
   var rows = List<List<Text>>()
   for group in groups {
     first = group.examples.get(symptom) else continue
-    rows.push([
-      "  {group.field}",
-      group.checksums.label,
-      "{first.id}",
-      first.reason,
-      first.evidence,
-    ])
+    rows.push(["  {group.field}", group.checksums.label, first.name, first.reason, first.evidence])
   }
 
   unicode.format_table(rows, [])
@@ -104,7 +99,7 @@ pub fn line(bench: Bench, trial: Trial, symptoms: [Symptom]) -> Text {
   field = bench.field_of(trial.fault).rule.name
   reason = trial.fault.reason.words(bench.map)
   names = symptoms.map(symptom => symptom.name).join(",")
-  "{bench.id_of(trial)}\t{field}\t{trial.checksums.label}\t{reason}\t{names}\n"
+  "{bench.name_of(trial)}\t{field}\t{trial.checksums.label}\t{reason}\t{names}\n"
 }
 
 // One trial in full: what was planted, each reply and its grade, and the symptoms.
@@ -123,7 +118,7 @@ fn planted_error(bench: Bench, trial: Trial) -> Text {
   wrong = trial.fault.value(bench.map, bench.clean)
   position = "block {field.at / block_size}, byte {field.at % block_size}"
   rows: List<List<Text>> = [
-    ["trial", "{bench.id_of(trial)}"],
+    ["trial", "{bench.name_of(trial)}"],
     ["field", "{wording.field_label(field)} at {position}"],
     ["was", wording.value_text(field, field.place().read(bench.clean))],
     ["is", "{wording.value_text(field, wrong)} ({trial.fault.reason.words(bench.map)})"],

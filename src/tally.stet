@@ -3,7 +3,7 @@ import ./bench { Checksums, TrialId }
 import ./mapping { Rule }
 import ./verdict { Symptom }
 
-pub data Example { id: TrialId, reason: Text, evidence: Text }
+pub data Example { id: TrialId, name: Text, reason: Text, evidence: Text }
 
 // `by_symptom` is in the order of Symptom's cases.
 pub data Counts { trials: Int = 0, harmful: Int = 0, by_symptom: [Int; 9] = [0; 9] }

@@ -1,12 +1,4 @@
-import ./samples { Sample }
-
-type Finding {
-  sample: Sample,
-  is_size: Bool,
-  checksums: Checksums,
-  symptoms: Set<Symptom>,
-  core: u8,
-}
+type Finding { rank: u8, is_size: Bool, checksums: Checksums, symptoms: Set<Symptom>, core: u8 }
 
 fn Finding.field(self) -> Text {
   if @is_size { "inode.size" } else { "inode.kind" }
@@ -18,7 +10,7 @@ fn tally_of(trials: [(TrialId, Finding)]) -> Tally {
   for (id, finding) in trials.reversed() {
     rule = Rule { line: Int(finding.is_size), name: finding.field(), kind: :data, shape: :bytes(1) }
     parts[finding.core % 3].count(id, rule, finding.checksums, finding.symptoms.keys(), symptom => {
-      Example { id, reason: "", evidence: symptom.name }
+      Example { id, name: "{id.number}", reason: "", evidence: symptom.name }
     })
   }
 
@@ -27,9 +19,9 @@ fn tally_of(trials: [(TrialId, Finding)]) -> Tally {
 }
 
 test "each trial is in exactly one group, which is its own" (findings: List<Finding>) {
-  in_order = findings.sorted_by(finding => Int(finding.sample))
+  in_order = findings.sorted_by(finding => finding.rank % 4)
   trials = List.filled_by(in_order.size, number => {
-    (TrialId { sample: in_order[number].sample, number }, copy in_order[number])
+    (TrialId { rank: in_order[number].rank % 4, number }, copy in_order[number])
   })
 
   var expected = List<Group>()
@@ -51,7 +43,12 @@ test "each trial is in exactly one group, which is its own" (findings: List<Find
         showing = members.filter(trial => trial.1.symptoms.has(symptom))
         group.counts.by_symptom[Int(symptom)] = showing.size
         if symptom.is_harm and showing.first() is some((id, _)) {
-          group.examples[symptom] = Example { id, reason: "", evidence: symptom.name }
+          group.examples[symptom] = Example {
+            id,
+            name: "{id.number}",
+            reason: "",
+            evidence: symptom.name,
+          }
         }
       }
 
