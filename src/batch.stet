@@ -30,7 +30,8 @@ import ./volume { Geometry, Volume }
 // The adapter that offered 0x6261_7401 let one trial reach another, so it gets no batches.
 const offer = Header { tag: 'q', number: 0x6261_7402, size: 0 }
 
-// A driver of some other kind, or one whose adapter was damaged by its file system.
+// A driver of some other kind, one whose adapter was damaged by its file system, or a script that's
+// too much for the adapter.
 data Unusable {}
 
 // Runs the script once, on a device that has taken no steps. Returns none if that didn't work.
@@ -150,6 +151,11 @@ fn Batch.start(
   trial_count: Size,
   returns_blocks: Bool = true,
 ) -> Batch {
+  // The adapter would cut a listing that's right, or cut a wrong one so that it looks right.
+  if script.any(each => each is :list(_, longest) and longest >= protocol.kept_listing_size) {
+    fail Unusable {}
+  }
+
   var batch = Batch { driver: start_offering(program, volume.geometry), allowance }
   put_header(edit batch.unsent, 'P', 0, 32)
   batch.unsent.put_le64(u64(allowance))

@@ -59,6 +59,13 @@ test "a reply can't be left out where no usual one was given" {
   expect run(driver_that_says("{offered}{offered}{ending(0, 1)}"), [:mount], edit device) is none
 }
 
+test "a script gets no batch if the adapter could cut one of its right listings" {
+  var device = Device.new(Volume.new(Geometry { block_size: 4, block_count: 4 }), 9)
+  driver = driver_that_says("{offered}{offered}{ending(0)}")
+  expect run(driver, [:list("/", (1 << 20) - 1)], edit device) is not none
+  expect run(driver, [:list("/", 1 << 20)], edit device) is none
+}
+
 // Reads the ending of a trial that had two operations and was allowed 9 steps.
 fn stop_after(replies: List<Reply>, how: u32, steps: u64) -> Stop? {
   words = [u32(replies.size), how, 0].flat_map(word => copy word.le_bytes()[..])
@@ -93,7 +100,7 @@ test "a reply is rebuilt from the piece that isn't as usual" {
 }
 
 test "the usual payload, which a mark stands for, reads as the usual reply" (payload: List<u8>) {
-  operation: Operation = each(:list("/"), :read("/A", payload.size), :size("/A"), :mount)
+  operation: Operation = each(:list("/", 0), :read("/A", payload.size), :size("/A"), :mount)
   if operation is :size(_) and payload.size < 8 { return }
   usual = protocol.successful_reply(operation, payload)
   expect protocol.successful_reply(operation, protocol.payload_of(usual)) == usual

@@ -9,8 +9,8 @@ pub type Operation =
   | make_folder(path: Text)
   | create(path: Text, contents: List<u8>)
   | write(path: Text, at: Size, contents: List<u8>)  // `at` is at most the file's size.
-  | remove(path: Text)                               // Only files are removed.
-  | list(path: Text)
+  | remove(path: Text)  // Only files are removed.
+  | list(path: Text, longest: Size)  // No right listing has more bytes. The driver isn't told.
   | size(path: Text)
   | read(path: Text, limit: Size)  // Reads up to `limit` bytes, from the start.
 
@@ -24,7 +24,7 @@ Operation is Shown {
       :create(path, _) => "create {path}"
       :write(path, _, _) => "write {path}"
       :remove(path) => "remove {path}"
-      :list(path) => "list {path}"
+      :list(path, _) => "list {path}"
       :size(path) => "size {path}"
       :read(path, _) => "read {path}"
     }
@@ -40,16 +40,16 @@ pub fn Operation.changed_path(self) -> Str? {
 
   match self {
     :make_folder(path) | :create(path, _) | :write(path, _, _) | :remove(path) => path
-    :format | :mount | :unmount | :list(_) | :size(_) | :read(_, _) => none
+    :format | :mount | :unmount | :list(_, _) | :size(_) | :read(_, _) => none
   }
 }
 
 pub fn Operation.asked_path(self) -> Str? {
   claim if result is some(asked) {
-    self is :list(path) | :size(path) | :read(path, _) and path == asked
+    self is :list(path, _) | :size(path) | :read(path, _) and path == asked
   }
 
-  if self is :list(path) | :size(path) | :read(path, _) { path } else { none }
+  if self is :list(path, _) | :size(path) | :read(path, _) { path } else { none }
 }
 
 // Returns a path's folder, and its name there.
@@ -100,13 +100,13 @@ pub fn record(operations: [Operation], perform: fn(Operation) -> Reply fails Sto
 }
 
 test "nothing is asked of a driver that refused to mount" {
-  transcript = record([:mount, :list("/")], _ => :error(:damaged))
+  transcript = record([:mount, :list("/", 0)], _ => :error(:damaged))
   expect transcript == Transcript { replies: [:error(:damaged)] }
 }
 
 test "a stop ends the transcript, and keeps the replies before it" {
-  transcript = record([:mount, :list("/"), :unmount], operation => {
-    if operation is :list(_) { fail Stop.overrun }
+  transcript = record([:mount, :list("/", 0), :unmount], operation => {
+    if operation is :list(_, _) { fail Stop.overrun }
     :done
   })
 

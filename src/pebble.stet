@@ -51,7 +51,7 @@ fn perform(care: Care, edit mounted: Mount?, edit disk: Disk, operation: Operati
     :create(path, contents) => current(mounted).create(edit disk, path, contents)
     :write(path, at, contents) => current(mounted).write(edit disk, path, at, contents)
     :remove(path) => current(mounted).remove(edit disk, path)
-    :list(path) => return :names(current(mounted).list(edit disk, path))
+    :list(path, _) => return :names(current(mounted).list(edit disk, path))
     :size(path) => return :size(current(mounted).open_file(edit disk, path).inode.size)
     :read(path, limit) => return :contents(current(mounted).read(edit disk, path, limit))
   }

@@ -30,7 +30,7 @@ test "a file reads back after it's overwritten and extended past its direct bloc
 
 test "a folder grows past one block, and forgets what's removed" {
   var script = List.filled_by(20, i => Operation.create("/F{i}", []))
-  script.extend([:remove("/F0"), :size("/F0"), :list("/")])
+  script.extend([:remove("/F0"), :size("/F0"), :list("/", 0)])
   names = List.filled_by(19, i => "F{i + 1}".into_bytes())
   expect replies_to(script)[20..] == [:done, :error(:missing), :names(names)]
 }

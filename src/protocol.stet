@@ -44,7 +44,7 @@ pub fn put_request(edit out: List<u8>, operation: Operation) {
     :create(path, contents) => put_with_path(edit out, 'C', path, 0, contents)
     :write(path, at, contents) => put_with_path(edit out, 'W', path, at, contents)
     :remove(path) => put_with_path(edit out, 'X', path)
-    :list(path) => put_with_path(edit out, 'L', path)
+    :list(path, _) => put_with_path(edit out, 'L', path)
     :size(path) => put_with_path(edit out, 'S', path)
     :read(path, limit) => put_with_path(edit out, 'R', path, limit)
   }
@@ -78,8 +78,8 @@ pub fn payload_of(reply: Reply) -> List<u8> {
   }
 }
 
-// Far more than any right listing, so one that's cut here is still wrong.
-const kept_listing_size = 1 << 20
+// At least this much of a listing is kept, and in a batch the C adapter keeps no more.
+pub const kept_listing_size = 1 << 20
 
 // Returns how much of the payload is needed to grade it. The rest is skipped, so that a driver
 // which believes a huge size can't use up the command's memory.
@@ -88,7 +88,9 @@ pub fn Header.size_to_keep(self, operation: Operation, block_size: Size) -> Size
 
   right_size = match (@tag, operation) {
     ('k', :read(_, limit)) => return min(Int(@size), limit)
-    ('k', :list(_)) => return min(Int(@size), kept_listing_size)
+
+    // A listing that's cut is still too long to be right.
+    ('k', :list(_, longest)) => return min(Int(@size), max(longest + 1, kept_listing_size))
     ('k', :size(_)) => 8
     ('w', _) => block_size
     else => 0
@@ -143,7 +145,7 @@ pub fn successful_reply(operation: Operation, take payload: List<u8>) -> Reply {
   match operation {
     :read(_, _) => :contents(payload)
     :size(_) => :size(payload.load_le64(0))
-    :list(_) => :names(names_in(payload))
+    :list(_, _) => :names(names_in(payload))
     else => :done
   }
 }

@@ -24,8 +24,8 @@ test "a reply is read as its operation's" {
   expect handled(message('e', 99)) == :finish(:error(:other))
   expect handled(message('k', 0, u64(5).le_bytes()), :size("/A")) == :finish(:size(5))
   expect handled(message('k', 0, [1, 2, 3]), :read("/A", 2)) == :finish(:contents([1, 2]))
-  expect handled(message('k'), :list("/")) == :finish(:names([]))
-  expect handled(message('k', 0, ['A', 0, 0]), :list("/")) == :finish(:names([['A'], []]))
+  expect handled(message('k'), :list("/", 0)) == :finish(:names([]))
+  expect handled(message('k', 0, ['A', 0, 0]), :list("/", 0)) == :finish(:names([['A'], []]))
 }
 
 test "anything else is a crash" {
@@ -51,10 +51,15 @@ test "a reply reads back as it was written" {
     (:mount, :error(each(ErrorKind.all))),
     (:size("/A"), :size(1 << 40)),
     (:read("/A", 9), :contents([1, 0, 2])),
-    (:list("/"), :names([['A'], ['B', 'C']])),
+    (:list("/", 0), :names([['A'], ['B', 'C']])),
   )
 
   var bytes = List<u8>()
   put_reply(edit bytes, reply)
   expect handled(bytes, operation) == :finish(reply)
+}
+
+test "a listing is only cut where it's already too long to be right" (longest: u32, size: u32) {
+  kept = Header { tag: 'k', number: 0, size }.size_to_keep(:list("/", longest), 3)
+  expect kept == size or kept > longest
 }

@@ -34,13 +34,15 @@ fn survey(before: Tree, recipe: Recipe) -> List<Operation> {
   }
 
   largest = largest_sizes(recipe)
+  possible_names = names_by_folder(paths.keys())
   var questions: List<Operation> = [:mount]
   for path in paths {
     if largest.get(path) is some(size) {
       // The limit is past the file's end, so that extra bytes show.
       questions.extend([:size(path), :read(path, 2 * size + 1)])
     } else {
-      questions.push(:list(path))
+      longest = possible_names.get(path).map(names => names.sum(name => name.size + 1))
+      questions.push(:list(path, longest else 0))
     }
   }
 

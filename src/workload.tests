@@ -88,3 +88,8 @@ test "a read asks for more than its file ever holds" {
     check.operation is :read(asked, limit) and asked == path and limit > largest
   }) == 2
 }
+
+test "a listing has room for every name that may be in its folder, with a 0 after each" {
+  listings = checks_for(reused_paths()).filter(check => check.operation is :list(_, _))
+  expect listings[..2].map(check => check.operation) == [:list("/", 10), :list("/D", 0)]
+}
