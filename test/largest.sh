@@ -1,0 +1,58 @@
+#!/bin/sh
+# Runs recipes that reach the limits, of 10,000 operations and 64 MiB, on shelf.c.
+set -eu
+
+project=$(dirname "$0")/..
+. "$project/test/helpers.sh"
+need cc
+cc -Wall -O2 -o shelf "$project/test/shelf.c" "$project/adapter/adapter.c"
+
+cat > shelf.layout <<'END'
+block_size 4096
+blocks 20000
+has knob at 0
+structure knob
+  0 u8 mode choice 0 1 2 3 4
+END
+
+# The listing of `names` is too long for a batch.
+cat > my.recipes <<END
+volume whole
+create /A 33554432
+changes
+write /A 0 33554432
+
+volume log
+create /LOG 5575
+changes
+append /LOG 6711 for 9999
+
+volume folders
+folder /D{i} for 5000
+changes
+create /D{i}/F 1 for 5000
+
+volume names
+changes
+create /$(printf '%0251d' 0){i} 2 for 10000
+END
+
+shelf() { "$PROGRAM" "$@" --driver ./shelf --layout shelf.layout --recipes my.recipes --timeout 60s; }
+
+# Only the driver that drops its changes without a word is accused.
+for volume in whole log folders names; do
+  expect_exit 1 shelf run --volume $volume --list
+  cut -f 1,5 out | tr '\t' ' ' > symptoms
+  diff - symptoms <<END
+$volume:1 noticed
+$volume:2 noticed
+$volume:3 noticed
+$volume:4 silent,spread
+$volume:5 harmless
+END
+done
+
+expect_exit 0 shelf replay log:2
+expect_text out 'ok after a failed change: 67,102,153 bytes'
+expect_exit 0 shelf map --volume folders
+expect_text out 'folders: 1 structure, 1 field'
