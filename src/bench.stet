@@ -53,6 +53,7 @@ pub type Bench {
   listings: Map<Size, Reply> = Map(),    // The clean run's, whose order is the driver's own.
 }
   claim @script.size == @checks.size
+  claim every check in @checks { check.fails_only_to_find() }
 
   // The clean run's replies were all right.
   claim every index, listing in @listings {
@@ -332,6 +333,8 @@ pub fn Bench.symptoms(self, outcome: Outcome) -> List<Symptom> {
   claim result.has(:overrun) == (outcome.transcript.stop is some(:overrun))
   claim every symptom: Symptom { result.count_of(symptom) <= 1 }
 
+  spec replies = outcome.transcript.replies
+  proof verdict.same_failures(@checks, replies, @spelled_out(replies), replies.size)
   verdict.symptoms(@checks, outcome)
 }
 

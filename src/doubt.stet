@@ -8,27 +8,26 @@ pub data Attempt { change: read Operation, has_failed: Bool }
 pub fn allows(earlier: Reply, attempts: [Attempt], reply: Reply) -> Bool {
   claim if result and reply is not :error(_) { is_in_question(earlier, attempts, reply) }
 
-  // A create or a removal that succeeded settles all that came before it.
-  settling = attempts.find_last_where(attempt => attempt.is_whole() and not attempt.has_failed)
-  open = attempts[(settling else 0)..]
-  if not open.any(attempt => attempt.has_failed) { return false }
+  if not is_unsettled(attempts) { return false }
+  if reply == earlier and attempts.all(attempt => attempt.has_failed) { return true }
 
-  missing = Reply.error(:missing)
-  allows_from(if settling is none { earlier } else { missing }, open, reply)
-}
-
-// On its way, a file that doesn't exist is like an empty one.
-fn allows_from(start: Reply, attempts: [Attempt], reply: Reply) -> Bool {
-  if reply == start and attempts.all(attempt => attempt.has_failed) { return true }
+  // On its way, a file that doesn't exist is like an empty one.
   match reply {
-    :size(size) => allows_size(if start is :size(was) { was } else { 0 }, attempts, size)
+    :size(size) => allows_size(if earlier is :size(was) { was } else { 0 }, attempts, size)
     :contents(bytes) => {
-      was: [u8] = if start is :contents(held) { held } else { [] }
+      was: [u8] = if earlier is :contents(held) { held } else { [] }
       allows_size(was.size, attempts, bytes.size) and allows_bytes(was, attempts, bytes)
     }
-    :error(:missing) => allows_missing(start == reply, attempts)
+    :error(:missing) => allows_missing(earlier == reply, attempts)
     :done | :names(_) | :error(_) | :as_expected => false
   }
+}
+
+fn is_unsettled(attempts: [Attempt]) -> Bool {
+  claim if result { has_doubt(attempts) }
+
+  failure = attempts.find_last_where(attempt => attempt.has_failed) else return false
+  every later in failure + 1..attempts.size { not attempts[later].settles_file() }
 }
 
 fn allows_missing(was_missing: Bool, attempts: [Attempt]) -> Bool {
@@ -41,37 +40,85 @@ fn allows_missing(was_missing: Bool, attempts: [Attempt]) -> Bool {
 }
 
 fn allows_size(was: i128, attempts: [Attempt], size: i128) -> Bool {
+  claim if result { is_size_in_question(was, attempts, size) }
+
   var least = was, most = was
-  for attempt in attempts {
+  for done, attempt in attempts {
+    invariant if least <= size { may_end_by(was, attempts, done, size) }
+    invariant if size <= most {
+      may_reach(was, attempts, size) or is_replaced_after(attempts, done - 1)
+    }
+
     least = attempt.least_size_after(least)
-    most = max(most, attempt.end())
+    most = if attempt.settles_file() { attempt.end() } else { max(most, attempt.end()) }
   }
 
   least <= size <= most
 }
 
 fn allows_bytes(was: [u8], attempts: [Attempt], bytes: [u8]) -> Bool {
-  var is_allowed = List.filled_by(bytes.size, at => was.get(at) == bytes[at])
+  claim if result {
+    every at, byte in bytes { is_byte_in_question(was, attempts, at, byte) }
+  }
+
+  // Nothing that came before this counts.
+  settling = attempts.find_last_where(attempt => attempt.settles_file())
+  var is_allowed = List.filled_by(bytes.size, at => settling is none and was.get(at) == bytes[at])
 
   // The zeros from `least` to `gap_end` are allowed already. Without that, each of a long run of
   // failed appends would go over the whole file.
-  var least = was.size, gap_end = 0
-  for attempt in attempts {
-    (start, contents) = attempt.piece()
-    for at in max(least, gap_end)..min(start, bytes.size) {
-      if bytes[at] == 0 { is_allowed[at] = true }
+  var least: i128 = was.size, gap_end = 0
+  for done, attempt in attempts {
+    invariant is_allowed.size == bytes.size and 0 <= least and gap_end >= 0
+    invariant if settling is some(first) and done <= first { not is_allowed.has(true) }
+    invariant every at: Int {
+      if least <= at { may_end_by(was.size, attempts, done, at) }
     }
 
-    for at in start..min(attempt.end(), bytes.size) {
-      is_allowed[at] = bytes[at] == contents[at - start] or (is_allowed[at] and attempt.has_failed)
+    invariant every at, byte in bytes {
+      if is_allowed[at] {
+        is_byte_in_question(was, attempts, at, byte) or is_overwritten_after(attempts, done - 1, at)
+      }
     }
 
-    least = Int(attempt.least_size_after(least))
-    gap_end = if attempt.is_whole() { 0 } else { max(gap_end, start) }
+    if done >= (settling else 0) {
+      (start, _) = attempt.piece()
+      allow_zeros(edit is_allowed, bytes, max(Int(least), gap_end), start)
+      attempt.allow_piece(edit is_allowed, bytes)
+      gap_end = if attempt.is_whole() { 0 } else { max(gap_end, start) }
+    }
+
+    least = attempt.least_size_after(least)
   }
 
   not is_allowed.has(false)
 }
+
+fn allow_zeros(edit is_allowed: [Bool], bytes: [u8], from: Size, to: Size) {
+  require is_allowed.size == bytes.size
+  claim every at, byte in bytes {
+    is_allowed[at] == ((old is_allowed)[at] or (from <= at < to and byte == 0))
+  }
+
+  for at in from..min(to, bytes.size) { is_allowed[at] = is_allowed[at] or bytes[at] == 0 }
+}
+
+// If the change succeeded, its own bytes are all that's allowed in their place.
+fn Attempt.allow_piece(self, edit is_allowed: [Bool], bytes: [u8]) {
+  require is_allowed.size == bytes.size
+  claim every at, byte in bytes {
+    is_allowed[at]
+      == (byte_from(self, at) == byte
+        or ((old is_allowed)[at] and (@has_failed or byte_from(self, at) is none)))
+  }
+
+  (start, contents) = @piece()
+  for at in start..min(@end(), bytes.size) {
+    is_allowed[at] = bytes[at] == contents[at - start] or (is_allowed[at] and @has_failed)
+  }
+}
+
+fn Attempt.settles_file(self) -> Bool { @is_whole() and not @has_failed }
 
 // Whether it changes the whole file, and not just some bytes.
 fn Attempt.is_whole(self) -> Bool { @change is not :write(_, _, _) }
@@ -122,10 +169,13 @@ spec fn is_replaced_after(attempts: [Attempt], j: Int) -> Bool {
 }
 
 spec fn is_size_in_question(was: Int, attempts: [Attempt], size: Int) -> Bool {
-  may_end_by(was, attempts, attempts.size, size)
-    and ((size <= was and not is_replaced_after(attempts, -1)) or any j, attempt in attempts {
-      size <= reach(attempt) and not is_replaced_after(attempts, j)
-    })
+  may_end_by(was, attempts, attempts.size, size) and may_reach(was, attempts, size)
+}
+
+spec fn may_reach(was: Int, attempts: [Attempt], size: Int) -> Bool {
+  (size <= was and not is_replaced_after(attempts, -1)) or any j, attempt in attempts {
+    size <= reach(attempt) and not is_replaced_after(attempts, j)
+  }
 }
 
 // Whether the file may be no longer than `size`, after the first `count` changes. It reaches as far
@@ -153,7 +203,11 @@ spec fn is_byte_in_question(was: [u8], attempts: [Attempt], at: Int, byte: u8) -
 }
 
 spec fn is_settled_after(attempts: [Attempt], j: Int, at: Int) -> Bool {
-  is_replaced_after(attempts, j) or any k, attempt in attempts {
+  is_replaced_after(attempts, j) or is_overwritten_after(attempts, j, at)
+}
+
+spec fn is_overwritten_after(attempts: [Attempt], j: Int, at: Int) -> Bool {
+  any k, attempt in attempts {
     k > j and not attempt.has_failed and byte_from(attempt, at) is not none
   }
 }

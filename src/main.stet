@@ -6,7 +6,7 @@ import ./bench { Checksums, TrialName }
 import ./campaign { Driver, Refusal, Selection, Subject }
 import ./layout
 import ./pebble { Care }
-import ./process { Process, Program }
+import ./process { Program }
 import ./recipes { Outline }
 import ./report
 import ./source { Source }
@@ -172,8 +172,8 @@ fn sources_for(command: Action, outlines: [Outline], is_flat: Bool) -> List<Sour
 
 fn answer_to(options: Options) -> Answer {
   // A recipe with a mistake runs no driver.
-  claim before Driver.run(_, _, _) { options.recipes is none or recipes.parse returned _ }
-  claim before Process.start(_, _) { options.recipes is none or recipes.parse returned _ }
+  claim before carry_out(_, _, _, _) { options.recipes is none or recipes.parse returned _ }
+  claim never uses programs except [carry_out]
 
   (driver, parsed) = described(options)
   outlines = if options.recipes is some(file) {
@@ -182,7 +182,10 @@ fn answer_to(options: Options) -> Answer {
     []
   }
 
-  sources = sources_for(options.command, outlines, parsed.is_flat)
+  carry_out(options, driver, parsed, sources_for(options.command, outlines, parsed.is_flat))
+}
+
+fn carry_out(options: Options, driver: Driver, parsed: layout.Layout, sources: [Source]) -> Answer {
   subject = Subject {
     driver: driver.probed(parsed.geometry),
     layout: parsed,

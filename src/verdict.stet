@@ -1,7 +1,7 @@
 // Grades a driver's replies, and classes a trial by its symptoms.
 import ./doubt { Attempt }
 import ./meter { Meter }
-import ./operations { ErrorKind, Name, Reply, Transcript, split_path }
+import ./operations { ErrorKind, Name, Operation, Reply, Transcript, split_path }
 import ./workload { Check }
 
 // A trial has every harmful symptom that applies to it, or else exactly one of the others.
@@ -47,6 +47,15 @@ pub fn symptoms(checks: [Check], outcome: Outcome) -> List<Symptom> {
         and not is_about_a_change(checks, checks[i]) {
       result.has(:silent)
     }
+  }
+
+  // No failure excuses a reply that goes against its file's last change, if that one succeeded.
+  claim every i, reply in outcome.transcript.replies {
+    if reply != checks[i].expected and defies_a_success(checks, outcome.transcript.replies, i) {
+      result.has(:silent)
+    }
+  } by {
+    success_settles(checks, outcome.transcript.replies, i)
   }
 
   // A driver whose every reply is either right or an error is never accused of it.
@@ -99,6 +108,43 @@ spec fn is_about_a_change(checks: [Check], question: Check) -> Bool {
   }
 }
 
+// Whether the reply is a size or contents that the file's last change, which succeeded, rules out.
+// After a create or a removal, that's any but the expected one.
+spec fn defies_a_success(checks: [Check], replies: [Reply], i: Int) -> Bool {
+  require 0 <= i < replies.size <= checks.size
+
+  path = checks[i].operation.asked_path() else return false
+  any j in 0..replies.size {
+    is_last_change(path, checks, j, replies.size)
+      and not has_failed(checks, replies, j)
+      and is_ruled_out(replies[i], checks[j].operation)
+  }
+}
+
+spec fn is_ruled_out(reply: Reply, change: Operation) -> Bool {
+  match (reply, change) {
+    (:size(size), :write(_, at, contents)) => size < at + contents.size
+    (:contents(bytes), :write(_, at, contents)) => any place in at..at + contents.size {
+      bytes.get(place) != contents[place - at]
+    }
+    else => reply is :size(_) | :contents(_)
+  }
+}
+
+spec fn is_last_change(path: Str, checks: [Check], j: Int, count: Int) -> Bool {
+  require 0 <= j < count <= checks.size
+
+  checks[j].operation.changed_path() == path
+    and every later in j + 1..count { checks[later].operation.changed_path() != path }
+}
+
+proof fn success_settles(checks: [Check], replies: [Reply], i: Int) {
+  require 0 <= i < replies.size <= checks.size
+  claim if replies[i] != checks[i].expected and defies_a_success(checks, replies, i) {
+    is_plainly_wrong(checks, replies, i)
+  }
+}
+
 // Whether the change at `j` reported an error, or the first unmount after it did.
 spec fn has_failed(checks: [Check], replies: [Reply], j: Int) -> Bool {
   require 0 <= j < replies.size <= checks.size
@@ -113,6 +159,14 @@ spec fn has_failed(checks: [Check], replies: [Reply], j: Int) -> Bool {
 // The changes to this path among the first `count` checks.
 spec fn attempts_on(path: Str, checks: [Check], replies: [Reply], count: Int) -> [Attempt] {
   require 0 <= count <= replies.size <= checks.size
+  claim result.is_empty() or any j in 0..count { checks[j].operation.changed_path() == path }
+  claim every j in 0..count {
+    if is_last_change(path, checks, j, count) {
+      result.last() is some(last)
+        and last.change == checks[j].operation
+        and last.has_failed == has_failed(checks, replies, j)
+    }
+  }
 
   if count == 0 { return [] }
   j = count - 1
@@ -152,6 +206,21 @@ spec fn is_half_changed(checks: [Check], replies: [Reply], check: Check, reply: 
       attempts_on(path, checks, replies, replies.size),
       reply,
     )
+}
+
+// Replies that agree on which changes and unmounts failed leave the same things in doubt.
+pub proof fn same_failures(checks: [Check], these: [Reply], those: [Reply], count: Int) {
+  require 0 <= count <= these.size <= checks.size and those.size == these.size
+  require every j in 0..these.size {
+    checks[j].operation.asked_path() is not none
+      or (these[j] is :error(_)) == (those[j] is :error(_))
+  }
+
+  claim every path: Str {
+    attempts_on(path, checks, these, count) == attempts_on(path, checks, those, count)
+  }
+
+  if count > 0 { same_failures(checks, these, those, count - 1) }
 }
 
 // Whether the reply is the expected one. A listing's names may come in any order.
@@ -215,6 +284,12 @@ fn history_of(checks: [Check], replies: [Reply]) -> History {
   var history = History(), unmount = -1
   if not replies.any(reply => reply is :error(_)) { return history }
   for index, reply in replies {
+    invariant every path: Str {
+      (history.get(path) else []) == attempts_on(path, checks, replies, index)
+    }
+
+    invariant unmount < index or is_next_unmount(checks, index, unmount)
+
     change = checks[index].operation
     path = change.changed_path() else continue
     if unmount < index { unmount = next_unmount(checks, index) }
@@ -227,8 +302,16 @@ fn history_of(checks: [Check], replies: [Reply]) -> History {
 
 // It's past the last check if there's none.
 fn next_unmount(checks: [Check], from: Size) -> Size {
+  claim is_next_unmount(checks, from, result)
+
   distance = checks[from..].find_where(check => check.operation is :unmount) else return checks.size
   from + distance
+}
+
+spec fn is_next_unmount(checks: [Check], from: Size, unmount: Int) -> Bool {
+  from <= unmount <= checks.size
+    and (unmount == checks.size or checks[unmount].operation is :unmount)
+    and every k in from..unmount { checks[k].operation is not :unmount }
 }
 
 fn grade(checks: [Check], replies: [Reply], index: Size, history: History) -> Grade {

@@ -6,8 +6,15 @@ import ./samples { Recipe }
 // A question that's asked again after the changes has the position of its first asking.
 pub data Check { operation: Operation, expected: Reply, first_asked: Size? = none }
 
+// Whether the right reply is an error only for a question about a path.
+pub spec fn Check.fails_only_to_find(self) -> Bool {
+  @expected is not :error(_) or @operation.asked_path() is not none
+}
+
 // Surveys every path, makes the changes, and surveys again after a fresh mount.
 pub fn checks_for(recipe: Recipe) -> List<Check> {
+  claim every check in result { check.fails_only_to_find() }
+
   before = Tree { entries: Map.of_pairs([("/", Entry.folder)]) }.after(recipe.setup)
   questions = survey(before, recipe)
 
@@ -91,6 +98,10 @@ fn Tree.after(self, changes: [Operation]) -> Tree {
 }
 
 fn Tree.answers(self, questions: [Operation]) -> List<Reply> {
+  claim result.size == questions.size and every i, reply in result {
+    reply is not :error(_) or questions[i].asked_path() is not none
+  }
+
   listings = names_by_folder(@entries.keys())
   questions.map(question => {
     path = question.asked_path() else return Reply.done
