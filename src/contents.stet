@@ -6,9 +6,49 @@ import ./recipes { Outline, Step }
 import ./samples { Recipe }
 
 pub fn recipe_for(outline: Outline) -> Recipe {
+  // A write changes every byte that it overwrites.
+  claim changes_every_byte(result.setup + result.changes)
+
   var maker = Maker { generator: random.new(crc.crc32(0, outline.name)) }
-  setup = outline.setup.map(step => maker.operation_for(step))
-  Recipe { setup, changes: outline.changes.map(step => maker.operation_for(step)) }
+  var operations = List<Operation>()
+  for done, step in outline.setup + outline.changes {
+    invariant operations.size == done and changes_every_byte(operations)
+    invariant every path: Str {
+      every at: Int {
+        last_put(operations, path, at) is none
+          or last_put(operations, path, at) == maker.byte(path, at)
+      }
+    }
+
+    operations.push(maker.operation_for(step))
+  }
+
+  changes = operations.split_off(outline.setup.size)
+  Recipe { setup: operations, changes }
+}
+
+// Whether each byte that an operation puts in a file differs from the last one that was put there.
+spec fn changes_every_byte(operations: [Operation]) -> Bool {
+  last = operations.last() else return true
+  earlier = operations[..operations.size - 1]
+  changes_every_byte(earlier) and every path: Str {
+    every at: Int {
+      put_by(last, path, at) is none or put_by(last, path, at) != last_put(earlier, path, at)
+    }
+  }
+}
+
+spec fn last_put(operations: [Operation], path: Str, at: Int) -> u8? {
+  last = operations.last() else return none
+  put_by(last, path, at) else last_put(operations[..operations.size - 1], path, at)
+}
+
+spec fn put_by(operation: Operation, path: Str, at: Int) -> u8? {
+  match operation {
+    :create(file, contents) if file == path => contents.get(at)
+    :write(file, start, contents) if file == path => contents.get(at - start)
+    else => none
+  }
 }
 
 type Maker {
@@ -23,7 +63,20 @@ type Maker {
 // How many bytes of each operation's contents are remembered, to tell them from the others'.
 const opening_size = 8
 
+spec fn Maker.byte(self, path: Str, at: Int) -> u8? { (try @latest.get(path)).get(at) }
+
 fn Maker.operation_for(edit self, step: Step) -> Operation {
+  claim every path: Str {
+    every at: Int {
+      was = (old self).byte(path, at)
+      if put_by(result, path, at) is some(byte) {
+        was != byte and @byte(path, at) == byte
+      } else {
+        was is none or @byte(path, at) == was
+      }
+    }
+  }
+
   match step {
     :make_folder(path) => :make_folder(path)
     :create(path, size) => :create(path, @make(path, 0, size))
