@@ -69,7 +69,6 @@ fn allows_bytes(was: [u8], attempts: [Attempt], bytes: [u8]) -> Bool {
   // failed appends would go over the whole file.
   var least: i128 = was.size, gap_end = 0
   for done, attempt in attempts {
-    invariant is_allowed.size == bytes.size and 0 <= least and gap_end >= 0
     invariant if settling is some(first) and done <= first { not is_allowed.has(true) }
     invariant every at: Int {
       if least <= at { may_end_by(was.size, attempts, done, at) }
