@@ -276,13 +276,17 @@ spec fn is_true_history(checks: [Check], replies: [Reply], history: History) -> 
   every path, attempts in history { attempts == attempts_on(path, checks, replies, replies.size) }
 }
 
-// It's left empty if no reply is an error, since nothing is in doubt then.
+// It's left empty if no change or unmount failed, since nothing is in doubt then.
 fn history_of(checks: [Check], replies: [Reply]) -> History {
   require replies.size <= checks.size
   claim is_true_history(checks, replies, result)
 
   var history = History(), unmount = -1
-  if not replies.any(reply => reply is :error(_)) { return history }
+  has_failure = any i, reply in replies {
+    reply is :error(_) and checks[i].operation.asked_path() is none
+  }
+
+  if not has_failure { return history }
   for index, reply in replies {
     invariant every path: Str {
       (history.get(path) else []) == attempts_on(path, checks, replies, index)
