@@ -308,3 +308,10 @@ test "a recipe with a mistake runs no driver" with scenarios {
     expect not Exec.spawn.calls.is_empty()
   })
 }
+
+test "a demo that couldn't remove a file refuses to create it again" with scenarios {
+  with_tool(() => {
+    text = "volume v\ncreate /CFG 300\nchanges\nremove /CFG\ncreate /CFG 5\nappend /CFG 300 for 3"
+    expect run_on(text, "run --checksums stale").exit_code == 0
+  })
+}

@@ -253,13 +253,16 @@ fn Mount.list(self, edit disk: Disk, path: Str) -> List<Name> {
   names
 }
 
-// Adds a block to the folder if it's full.
-fn Mount.free_slot(self, edit disk: Disk, folder: Node) -> Slot {
-  var free: Slot? = none
-  last = @for_each_slot(edit disk, folder, (slot, _) => {
+// Finds a place for a new name, and adds a block to the folder if it's full.
+fn Mount.free_slot(self, edit disk: Disk, folder: Node, name: Str) -> Slot {
+  var free: Slot? = none, is_taken = false
+  last = @for_each_slot(edit disk, folder, (slot, stored) => {
     if free is none and slot.inode == 0 { free = slot }
+    if slot.inode != 0 and stored == name.bytes { is_taken = true }
   })
 
+  // A recipe may create a file again after its removal has failed.
+  if is_taken { fail ErrorKind.other }
   if free is some(slot) { return slot }
   block = @new_block(edit disk, folder.number, last.position + 1)
   @patch_payload(edit disk, last, format.next_offset, block.number.le_bytes())
@@ -278,7 +281,7 @@ fn Mount.set_entry(self, edit disk: Disk, slot: Slot, inode: u16, name: Str) {
 fn Mount.link(self, edit disk: Disk, path: Str, inode: u16) {
   (parent, name) = operations.split_path(path)
   folder = @look_up(edit disk, parent)
-  slot = @free_slot(edit disk, folder)
+  slot = @free_slot(edit disk, folder, name)
   @set_entry(edit disk, slot, inode, name)
 }
 
