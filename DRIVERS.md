@@ -85,6 +85,7 @@ rebuild a driver that has an older adapter. Each trial still gets a file system 
 - A trial that makes a system call, as printing or a large `malloc` does, that faults or that writes
   to its environment's strings is run again in a forked process. So is every trial on other systems,
   or under AddressSanitizer.
+- A volume gets no batches if the names that one of its folders may have add up to 1 MiB.
 - A program that starts threads or maps shared memory before `main` gets no batches. To turn them off
   yourself, start it from a script that unsets `CORRUPT_BATCH`.
 
@@ -124,3 +125,8 @@ While it works on one, the driver sends these:
 A driver is also asked about paths that don't exist, and has to answer with error 2. Give it a fixed
 clock and fixed random numbers, since `replay` builds the volume again to find a trial by its name.
 If it can't save its changes at unmount, it should fail that unmount, and may then have lost them.
+
+A trial's changes go on after one has failed. So with `--recipes`, a driver may be asked to create
+what exists, or to write past a file's end. It may refuse, or else replace the file or fill the gap
+with zeros. The two in example/ don't check for those, so a recipe may find that they list a name
+twice or leave old bytes in a gap.

@@ -2,7 +2,7 @@
 
 ## Open questions about the spec
 - **Should a failed write leave its file's name in doubt?** Here it does, as it always has for the samples, though a write wouldn't have changed the name. So if a path's last change failed, its folder's listing may have that name or lack it. A file that can't be found after a failed write still counts as an error.
-- **Should a file that's created in a folder settle that the folder exists?** Here it doesn't, since a change settles only its own path, and `nested` has to give the results that it did. If making the folder failed, its name stays in doubt, but the file has to be there.
+- **Should a file that's created in a folder settle that the folder exists?** Here it doesn't, since a change settles only its own path, and the sample `nested` has to keep its results. If making the folder failed, its name stays in doubt, but the file has to be there.
 - **Does a recipe's 64 MiB count contents that are later overwritten or removed?** Here it does. It's the sum of the sizes of all the volume's operations.
 
 ## Rules that must always hold
@@ -30,7 +30,7 @@
 - A change that succeeds settles its part. A create or a removal settles the whole file. A write settles its own bytes, and that the file exists and reaches their end.
 - If the unmount that follows the changes reports an error of any kind, each of those changes is judged as if it had reported an error itself, and settles nothing. An error from the last unmount excuses nothing.
 - Both surveys ask about the clean volume's paths, and then about each other path that a change names, in order. A read asks for more than its file ever holds.
-- A recipe's contents depend only on its volume's name and operations. No byte of them is 0 or 0xff, so none passes for a gap or for blank flash. Two operations get the same contents only if they're a byte or two long and there are hundreds of them.
+- A recipe's contents depend only on its volume's name and operations. No byte of them is 0 or 0xff, so none passes for a gap or for blank flash. Only about 250 operations of one byte can have contents of their own, so in a volume with more, some are alike.
 - The whole recipes file is checked, including the volumes that aren't chosen. One with no volume is refused at line 1.
 - A trial ends when the driver refuses to mount. If that's the second mount, the harm has spread.
 - A field that no checksum covers gets one trial for each error, whatever `--checksums` says.

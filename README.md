@@ -3,10 +3,10 @@
 Damages a file system's structures one typed field at a time, and reports how its driver notices,
 hides or spreads the harm.
 
-The driver builds four sample volumes, and a layout file maps their fields. Each trial plants one
-plausible error, such as a neighbor's block number, with the checksum stale or corrected. The driver
-then reads everything, changes some files, mounts again and reads everything again. Its answers are
-compared with a model of the files.
+The driver builds four sample volumes, or your own, and a layout file maps their fields. Each trial
+plants one plausible error, such as a neighbor's block number, with the checksum stale or corrected.
+The driver then reads everything, changes some files, mounts again and reads everything again. Its
+answers are compared with a model of the files.
 
 ## Running it
 
@@ -54,6 +54,38 @@ with 1 if it finds harm, with 2 if it can't run, and with 3 if its output is los
 
 A trial counts under every harm that it shows. If it shows none, it counts under one of the rest.
 
+## Your own volumes
+
+`--recipes FILE`, for `run`, `map` and `replay`, reads volumes of your own:
+
+    volume logger
+    folder /LOG
+    create /LOG/D{i} 300 for 40
+    changes                    # optional: each trial does the rest
+    append /LOG/D0 32 for 100
+    write /LOG/D0 0 8          # offset, then size
+    remove /LOG/D1
+
+- Any operation may come on either side of `changes`. Each line says one thing, and `#` starts a
+  comment. Numbers are decimal, and sizes are bytes. The command makes up the contents.
+- `append` is a write where the file should end, and is shown as a write. `for N` repeats an
+  operation, with each `{i}` in its path counting from 0.
+- A volume's name is lower-case letters and digits, and is no other volume's or sample's. Its trials
+  are named like `logger:12`.
+- A path starts with `/`. Each name in it is 1 to 255 printable ASCII characters, has no braces,
+  spaces or `#`, and isn't `.` or `..`.
+- You can only make what doesn't exist, in a folder that does. A folder can't go where a file has
+  been, or under a `flat` layout. Only files are written to or removed. A write has at least one
+  byte, and doesn't start past the end.
+- A volume may have 10,000 operations, whose sizes add up to 64 MiB, with its changes.
+
+The whole file is checked before any driver starts, and its first mistake is refused by its line.
+Your volumes replace the samples, but `--volume` and `replay` may name either sort. Samples come
+first, and then yours in the file's order.
+
+A change that fails leaves in doubt what it would have changed, and one that succeeds later settles
+its own part. [NOTES.md](NOTES.md) has the rules.
+
 ## What's proved
 
 The proofs cover the command. The C adapter is only tested.
@@ -79,10 +111,15 @@ clean volume, which the language keeps from changing any other.
 
 **Silent corruption.**
 - A reply that isn't an error and differs from the model's answer is classed as silent corruption,
-  whatever else happened in the trial. After a change that reported an error, or whose next unmount
-  did, this leaves out that name in its own folder's listing, and answers about that path which lie
-  between the old and the new. A file that doesn't exist counts as an empty one there, so a failed
-  removal may cut it short. That those answers really are excused is only tested.
+  whatever else happened in the trial. A change has failed if it reported an error, or its next
+  unmount did. The claim leaves out a name in its own folder's listing if that path's last change
+  failed. It also leaves out a size or contents that failed changes to that path left in question,
+  and that no later success settled. A file that doesn't exist counts as an empty one there, so a
+  failed removal may cut it short. That those answers really are excused is only tested, against a
+  slow model.
+- If a file's last change succeeded, no failure excuses a size or contents that go against it. After
+  a create or a removal, that's any but the model's. After a write, it's any that lack its bytes or
+  end before they do.
 - A wrong size or wrong contents for a file that no change named is silent corruption, whatever any
   unmount reported.
 - Those hold too where replies are only marked as the clean run's, since that run's were all right.
@@ -91,6 +128,12 @@ clean volume, which the language keeps from changing any other.
   command rebuilds just the bytes that the driver gave. That it sends such a piece is only tested.
 - A driver whose replies are all the model's answers or errors is never accused of silent
   corruption.
+
+**Recipes.**
+- Each byte that a recipe's write or create puts in a file differs from the last one that was put
+  there. That each operation has contents of its own is only tested.
+- With `--recipes`, no program is started until the file has been read and accepted. Finding its
+  mistakes is only tested.
 
 **Steps.**
 - Where the command serves the blocks, each read or write of one costs a step, and is refused once
@@ -121,7 +164,9 @@ that a trial could write to. The scripts in test/ try it:
   that it gets exactly its allowance.
 - pieces.sh tries which replies it marks, and which pieces it sends.
 
-slate.sh tries a driver in Python, whose record ends with its CRC and which saves at unmount.
+slate.sh tries a driver in Python, whose record ends with its CRC and which saves at unmount. jot.sh
+tries one that fails or drops some of several changes to a path. largest.sh runs recipes that reach
+the limits.
 
 The other shortcuts are tested against plain versions:
 
