@@ -8,7 +8,7 @@ pub type Operation =
   | unmount
   | make_folder(path: Text)
   | create(path: Text, contents: List<u8>)
-  | write(path: Text, at: Size, contents: List<u8>)  // `at` is at most the file's size.
+  | write(path: Text, at: Size, contents: List<u8>)  // `at` is at most what the size should be.
   | remove(path: Text)  // Only files are removed.
   | list(path: Text, longest: Size)  // No right listing has more bytes. The driver isn't told.
   | size(path: Text)

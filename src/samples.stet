@@ -9,8 +9,7 @@ pub type Sample =
   | crowded     // a root folder with many entries
   | nested      // folders inside folders
 
-// `setup` builds the clean volume, and a trial makes the `changes` to its damaged copy. No two
-// changes have the same path, so a failed one leaves its file between just two states.
+// `setup` builds the clean volume, and a trial makes the `changes` to its damaged copy.
 pub data Recipe { setup: List<Operation>, changes: List<Operation> }
 
 // Files are measured in quarters of a block, so that they reach the same structures on any device.
