@@ -1,9 +1,7 @@
 # Notes
 
 ## Open questions about the spec
-- **Should a failed write leave its file's name in doubt?** Here it does, as it always has for the samples, though a write wouldn't have changed the name. So if a path's last change failed, its folder's listing may have that name or lack it. A file that can't be found after a failed write still counts as an error.
-- **Should a file that's created in a folder settle that the folder exists?** Here it doesn't, since a change settles only its own path, and the sample `nested` has to keep its results. If making the folder failed, its name stays in doubt, but the file has to be there.
-- **Does a recipe's 64 MiB count contents that are later overwritten or removed?** Here it does. It's the sum of the sizes of all the volume's operations.
+- **Should a halt cancel harm that came before it?** Here it doesn't. The ticket for `--halt` says that a trial that ends in a halt is `noticed` and does no harm, but rules 3 and 6 outrank it. So a driver that returns wrong data and then halts is `silent`, and one that asks for a block beyond the device and then halts is `stray`.
 
 ## Rules that must always hold
 1. Each trial starts from a clean volume. Nothing that one trial does reaches another.
@@ -17,6 +15,8 @@
 9. A failure excuses nothing that a later success settled.
 10. A write in a recipe changes every byte that it overwrites, so a lost one always shows.
 11. A recipe with a mistake runs no driver.
+12. A driver that dies in any way but the one that `--halt` names, or without `--halt`, is a `crash`.
+13. `run` and `replay` judge a halt alike, whatever language the driver is in.
 
 ## Other rules
 - A driver is a program in any language, which gets file operations and reaches its blocks through standard input and output. Its structures are described in a layout file.
@@ -28,11 +28,16 @@
 - After a change that reported an error, its file may be as it was, as it should have become, or a mix of the two, byte by byte. A failed removal may leave the file cut short, or empty. Anything else is silent corruption.
 - Doubts about one path add up. Its size may lie anywhere between those in question, and each byte may have any of its values in question. If a write starts past where the file may end, the gap may hold zeros, whether or not that write fails.
 - A change that succeeds settles its part. A create or a removal settles the whole file. A write settles its own bytes, and that the file exists and reaches their end.
+- A failed write doesn't put its file's name in doubt. Only a failed create, removal or making of a folder does, until a later change to that path succeeds. So a file that has to exist has to be listed.
+- A change settles only its own path. If making a folder failed, its name stays in doubt even once a file is created in it, but that file has to be there.
 - If the unmount that follows the changes reports an error of any kind, each of those changes is judged as if it had reported an error itself, and settles nothing. An error from the last unmount excuses nothing.
 - Both surveys ask about the clean volume's paths, and then about each other path that a change names, in order. A read asks for more than its file ever holds.
 - A recipe's contents depend only on its volume's name and operations. No byte of them is 0 or 0xff, so none passes for a gap or for blank flash. Only about 250 operations of one byte can have contents of their own, so in a volume with more, some are alike.
+- A recipe's 64 MiB is the sum of the sizes of all its volume's operations, including contents that are later overwritten or removed.
 - The whole recipes file is checked, including the volumes that aren't chosen. One with no volume is refused at line 1.
 - A trial ends when the driver refuses to mount. If that's the second mount, the harm has spread.
+- A driver halts if it exits with the code that `--halt` gives, or dies by a signal whose number plus 128 is that. A halt counts as a report of damage, whatever errors came before it. But at the second mount or later, up to the last unmount, it's a `crash`.
+- A halt on a clean volume is refused, like any other fault there. A driver that breaks the protocol has crashed, however it then ends.
 - A field that no checksum covers gets one trial for each error, whatever `--checksums` says.
 - Correcting a checksum also corrects those that cover it, and follows a damaged length. A checksum that is itself the damaged field stays wrong.
 - A checksum moves if it covers the damaged field in the clean volume, and the addresses that led to it put it elsewhere once the field is damaged. No other moves: a damaged pointer forges none at its target, and one whose structure merely fails its condition is corrected where it is.
