@@ -23,6 +23,15 @@ pub fn allows(earlier: Reply, attempts: [Attempt], reply: Reply) -> Bool {
   }
 }
 
+// Whether the path's folder may list it or not.
+pub fn is_name_unsure(attempts: [Attempt]) -> Bool {
+  claim result == is_name_in_question(attempts)
+
+  // A write that failed neither raises that doubt nor settles it.
+  last = attempts.last_where(attempt => attempt.is_whole() or not attempt.has_failed)
+  last is some(attempt) and attempt.has_failed
+}
+
 fn is_unsettled(attempts: [Attempt]) -> Bool {
   claim if result { has_doubt(attempts) }
 
@@ -152,6 +161,13 @@ pub spec fn is_in_question(earlier: Reply, attempts: [Attempt], reply: Reply) ->
         and every at, byte in bytes { is_byte_in_question(was, attempts, at, byte) }
     }
     else => reply == earlier
+  }
+}
+
+// Whether a change other than a write failed, and no change has succeeded since.
+pub spec fn is_name_in_question(attempts: [Attempt]) -> Bool {
+  any j, attempt in attempts {
+    attempt.change is not :write(_, _, _) and every k in j..attempts.size { attempts[k].has_failed }
   }
 }
 

@@ -2,13 +2,17 @@ import sim
 import ./operations { ErrorKind }
 
 // Each change comes with whether it failed.
-fn is_allowed(earlier: Reply, changes: [(Operation, Bool)], reply: Reply) -> Bool {
+fn attempts_of(changes: [(Operation, Bool)]) -> List<Attempt> {
   var attempts = List<Attempt>()
   for change in changes {
     attempts.push(Attempt { change: change.0, has_failed: change.1 })
   }
 
-  allows(earlier, attempts, reply)
+  attempts
+}
+
+fn is_allowed(earlier: Reply, changes: [(Operation, Bool)], reply: Reply) -> Bool {
+  allows(earlier, attempts_of(changes), reply)
 }
 
 // Whether a file that held 1, 2 may be read as these bytes.
@@ -149,6 +153,7 @@ test "just the plain version's replies are in question" (exists: Bool) {
       changes.push((change, has_failed))
     }
 
+    expect is_name_unsure(attempts_of(changes)) == (file.may_exist and file.may_be_missing)
     for reply in replies_around(file) {
       earlier: Reply = match clean {
         none => :error(:missing)

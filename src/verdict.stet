@@ -175,19 +175,14 @@ spec fn attempts_on(path: Str, checks: [Check], replies: [Reply], count: Int) ->
   earlier + [Attempt { change: checks[j].operation, has_failed: has_failed(checks, replies, j) }]
 }
 
-// Whether the check lists the folder that has this name, and the name's last change has failed.
+// Whether the check lists the folder that has this name, and failed changes leave that in question.
 spec fn is_name_in_doubt(checks: [Check], replies: [Reply], check: Check, name: Name) -> Bool {
   require replies.size <= checks.size
 
   check.first_asked is not none and check.operation.asked_path() is some(folder) and any path: Str {
-    is_entry(path, folder, name) and is_last_failed(path, checks, replies)
+    is_entry(path, folder, name)
+      and doubt.is_name_in_question(attempts_on(path, checks, replies, replies.size))
   }
-}
-
-spec fn is_last_failed(path: Str, checks: [Check], replies: [Reply]) -> Bool {
-  require replies.size <= checks.size
-
-  attempts_on(path, checks, replies, replies.size).last() is some(attempt) and attempt.has_failed
 }
 
 spec fn is_entry(path: Str, folder: Str, name: Name) -> Bool {
@@ -353,17 +348,17 @@ fn is_excused(check: Check, earlier: Reply, reply: Reply, history: History) -> B
   history.get(path) is some(attempts) and doubt.allows(earlier, attempts, reply)
 }
 
-// The folder's names whose last change failed. Any that succeeds settles whether its path exists.
+// The names that the folder's listing may have or lack.
 fn unsure_names(folder: Str, history: History) -> List<Str> {
   claim every name in result {
     any path, attempts in history {
-      is_entry(path, folder, name.bytes) and attempts.last() is some(last) and last.has_failed
+      is_entry(path, folder, name.bytes) and doubt.is_name_in_question(attempts)
     }
   }
 
   var names = List<Str>()
   for path, attempts in history {
-    if not (attempts.last() is some(last) and last.has_failed) { continue }
+    if not doubt.is_name_unsure(attempts) { continue }
     (parent, name) = split_path(path)
     if parent == folder { names.push(name) }
   }

@@ -116,6 +116,11 @@ test "a failed change excuses only its own name, in its own folder" {
   expect classed([(change, :error(:damaged)), answer]).has(:silent)
 }
 
+test "a file whose write failed still has to be listed" {
+  failure = (each("write /A", "unmount"), Reply.error(:damaged))
+  expect classed([failure, ("list / again", :names([['C'], ['D'], ['K']]))]) == [:silent, :spread]
+}
+
 // The second survey's replies if none of the changes was saved.
 const nothing_saved: List<(Str, Reply)> = [
   ("list / again", :names([['A'], ['B'], ['K']])),
@@ -237,6 +242,13 @@ test "a failure may leave what was there between two changes, as may a failed un
   )
 
   expect classed_with_reuse([(each(change, "unmount"), :error(:damaged)), answer]) == [:noticed]
+}
+
+test "a failed write neither puts a name in doubt nor settles it" {
+  damaged = Reply.error(:damaged)
+  unlisted: List<(Str, Reply)> = [("write /N", damaged), ("list / again", :names([['A']]))]
+  expect classed_with_reuse(unlisted) == [:silent, :spread]
+  expect classed_with_reuse(unlisted + [(each("create /N", "unmount"), damaged)]) == [:noticed]
 }
 
 test "after a failed unmount, no change has settled anything" {
