@@ -6,6 +6,7 @@ pub type Stop =
   | overrun      // It went past its step allowance.
   | hang         // It neither answered nor took a step in time.
   | crash(Text)  // It died or broke the protocol, as the text says.
+  | halt(Text)   // It died in the way that the user said it does on purpose.
 
 pub type Meter {
   pub readonly allowance: Size,

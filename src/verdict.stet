@@ -77,14 +77,22 @@ pub fn symptoms(checks: [Check], outcome: Outcome) -> List<Symptom> {
   if outcome.first_stray_block is not none { found.push(:stray) }
   match stop {
     some(:crash(_)) => found.push(:crash)
+    some(:halt(_)) => if reaches_second_mount(checks, replies) { found.push(:crash) }
     some(:overrun) => found.push(:overrun)
     some(:hang) => found.push(:hang)
     none => {}
   }
 
   if not found.is_empty() { return found }
-  if grades.has(:error(:damaged)) { return [:noticed] }
+  if stop is some(:halt(_)) or grades.has(:error(:damaged)) { return [:noticed] }
   if grades.any(grade => grade is :error(_)) { [:misreported] } else { [:harmless] }
+}
+
+// From there on, a driver that halts is rejecting a volume that it has just written.
+fn reaches_second_mount(checks: [Check], replies: [Reply]) -> Bool {
+  asked = checks.first_items(replies.size + 1)
+  first = asked.find_where(check => check.operation is :mount) else return false
+  asked[first + 1..].any(check => check.operation is :mount)
 }
 
 // Says what wrong data is, without the grading code.

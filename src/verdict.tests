@@ -66,6 +66,26 @@ test "each way of being stopped is a symptom" {
   expect classed([("read /K", :error(:damaged))], :crash("died")) == [:crash]
 }
 
+// Classes a trial that halted after these replies.
+fn halted_after(take replies: List<Reply>, stray: Int? = none) -> List<Symptom> {
+  transcript = Transcript { replies, stop: :halt("died") }
+  symptoms(example_checks(), Outcome { transcript, steps: 0, first_stray_block: stray })
+}
+
+test "a halt is noticed up to the first unmount, and is a crash from then on" {
+  checks = example_checks()
+  unmount = checks.find_where(check => check.operation is :unmount) else panic("there are two")
+  at = each(0..checks.size)
+  expect halted_after(checks[..at].map(check => check.expected))
+    == if at <= unmount { [Symptom.noticed] } else { [Symptom.crash] }
+}
+
+test "a halt is noticed after any error, but hides no harm that came before it" {
+  expect halted_after([:done, :error(each(ErrorKind.all))]) == [:noticed]
+  expect halted_after([:done, :names([])]) == [:silent]
+  expect halted_after([:done], stray: 999) == [:stray]
+}
+
 test "harm has spread if an answer was right before the changes, and isn't after" {
   damaged = Reply.error(:damaged)
   expect classed([("read /K again", damaged)]) == [:spread]

@@ -108,20 +108,25 @@ fn find_evidence(symptom: Symptom, checks: [Check], outcome: Outcome) -> Text? {
   index = match symptom {
     :silent => try grades.find(:wrong)
     :spread => try verdict.find_spread(checks, grades)
-    :noticed => try grades.find(:error(:damaged))
+    :noticed => grades.find(:error(:damaged)) else return stop_evidence(checks, outcome)
     :misreported => try grades.find_where(grade => grade is :error(_))
     :stray => return "asked for block {try outcome.first_stray_block}"
-    :crash | :overrun | :hang => return "{checks[replies.size].operation}: {try stop_text(outcome)}"
+    :crash | :overrun | :hang => return stop_evidence(checks, outcome)
     :harmless => return "every answer was right"
   }
 
   "{checks[index].operation}: {difference(replies[index], checks[index].expected)}"
 }
 
+fn stop_evidence(checks: [Check], outcome: Outcome) -> Text? {
+  how = try stop_text(outcome)
+  "{checks[outcome.transcript.replies.size].operation}: {how}"
+}
+
 pub fn stop_text(outcome: Outcome) -> Text? {
   match try outcome.transcript.stop {
     :overrun => "stopped after {outcome.steps.with_noun("step", "steps")}"
     :hang => "stopped at the time limit"
-    :crash(how) => "the driver {how}"
+    :crash(how) | :halt(how) => "the driver {how}"
   }
 }

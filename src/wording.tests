@@ -1,4 +1,4 @@
-import ./operations { Transcript }
+import ./operations { Operation, Transcript }
 
 expect difference(:contents([1, 9, 9]), :contents([1, 2, 3])) == "2 of 3 bytes wrong"
 expect difference(:contents([1]), :contents([1, 2])) == "1 byte instead of 2 bytes"
@@ -23,4 +23,17 @@ test "each symptom has its own evidence" {
     "asked for block 300",
     "unmount: stopped after 50 steps",
   ]
+}
+
+test "a halt is the report of damage, unless there was an earlier one" {
+  checks = [Operation.remove("/A"), :unmount].map(operation => Check { operation, expected: :done })
+  (reply, expected): (Reply, Str) = each(
+    (:done, "unmount: the driver exited with code 2"),
+    (:error(:full), "unmount: the driver exited with code 2"),
+    (:error(:damaged), "remove /A: error: the volume is damaged"),
+  )
+
+  transcript = Transcript { replies: [reply], stop: :halt("exited with code 2") }
+  outcome = Outcome { transcript, steps: 0, first_stray_block: none }
+  expect evidence(:noticed, checks, outcome) == expected
 }
