@@ -22,7 +22,7 @@ import ./damage { Patch }
 import ./device { Device }
 import ./meter { Meter, Stop }
 import ./operations { Operation, Reply, Transcript }
-import ./process { Process, Program, chunk_size }
+import ./process { Process, Program, Status, chunk_size }
 import ./protocol { Header, put_header }
 import ./verdict { Outcome }
 import ./volume { Geometry, Volume }
@@ -220,7 +220,10 @@ fn Batch.receive_trial(
         replies.grow_to(number, :as_expected)
         replies.push(read_reply(header.tag, edit payload, script[number], usual_reply(number)))
       }
-      't' => return (number, read_ending(edit payload, replies, script.size, @allowance))
+      't' => return (
+        number,
+        read_ending(edit payload, replies, script.size, @allowance, @driver.halt),
+      )
       else => fail Unusable {}
     }
   }
@@ -294,6 +297,7 @@ fn read_ending(
   take replies: List<Reply>,
   script_size: Size,
   allowance: Size,
+  halt: Status?,
 ) -> Outcome {
   claim if succeeds {
     result.steps <= allowance and result.transcript.replies.size <= script_size
@@ -320,8 +324,8 @@ fn read_ending(
     0 if reply_count == script_size or replies.last() is some(:error(_)) => none
     1 if steps == u64(allowance) => :overrun
     2 => :hang
-    3 => :crash(process.exit_text(detail))
-    4 => :crash(process.kill_text(detail))
+    3 => process.exited(detail, halt)
+    4 => process.killed(detail, halt)
     else => fail Unusable {}
   }
 

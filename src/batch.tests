@@ -59,6 +59,15 @@ test "a reply can't be left out where no usual one was given" {
   expect run(driver_that_says("{offered}{offered}{ending(0, 1)}"), [:mount], edit device) is none
 }
 
+test "a trial that's killed has halted only if its signal's number plus 128 is the status" {
+  var device = Device.new(Volume.new(Geometry { block_size: 4, block_count: 4 }), 9)
+  halt: Status = each(11, 134, 139)
+  driver = Program { ..driver_that_says("{offered}{offered}{ending(0)}"), halt }
+  how = "was killed by signal 11"
+  expect run(driver, [:mount], edit device)?.stop
+    == if halt == 139 { Stop.halt(how) } else { Stop.crash(how) }
+}
+
 test "a script gets no batch if the adapter could cut one of its right listings" {
   var device = Device.new(Volume.new(Geometry { block_size: 4, block_count: 4 }), 9)
   driver = driver_that_says("{offered}{offered}{ending(0)}")
@@ -71,7 +80,7 @@ fn stop_after(replies: List<Reply>, how: u32, steps: u64) -> Stop? {
   words = [u32(replies.size), how, 0].flat_map(word => copy word.le_bytes()[..])
   bytes = concat([words, steps.le_bytes(), [0xff; 8]])
   var payload = cursor.new(bytes)
-  read_ending(edit payload, replies, 2, 9).transcript.stop
+  read_ending(edit payload, replies, 2, 9, none).transcript.stop
 }
 
 test "an overrun is believed only if the steps were spent, and a finish only if nothing is left" {
@@ -110,5 +119,5 @@ test "no payload makes the command panic" (bytes: List<u8>, size: u8, from: u8, 
   var block = cursor.new(bytes), end = cursor.new(bytes)
   _ = read_block(edit block, size) catch _ { Block.filled(0, 0) }
   _ = success(size % 8, from % 8, bytes.first_items(4), usual) catch _ { :done }
-  _ = read_ending(edit end, [], size, from) catch _ { return }
+  _ = read_ending(edit end, [], size, from, each(none, 134)) catch _ { return }
 }

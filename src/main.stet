@@ -6,7 +6,7 @@ import ./bench { Checksums, TrialName }
 import ./campaign { Driver, Refusal, Selection, Subject }
 import ./layout
 import ./pebble { Care }
-import ./process { Program }
+import ./process { Program, Status }
 import ./recipes { Outline }
 import ./report
 import ./source { Source }
@@ -21,6 +21,7 @@ data Options {
   recipes: cli.File?,      // use your own volumes in place of the samples
   timeout: Duration = 5s,  // how long a driver may go without a step or a reply
   steps: Steps?,           // each trial's allowance (default: 10 times what a clean run takes)
+  halt: Status?,           // how the driver ends on purpose: its exit code, or 128 plus a signal
   command: Action,
 } where timeout > 0s, "--timeout has to be above zero"
 
@@ -49,7 +50,7 @@ data Replay {
 }
 
 Options is cli.Cli {
-  driver as "--driver PROGRAM", demo as "--demo", command as "COMMAND"
+  driver as "--driver PROGRAM", demo as "--demo", halt as "--halt STATUS", command as "COMMAND"
 }
 
 Run is cli.Cli {
@@ -131,7 +132,13 @@ fn described(options: Options) -> (Driver, layout.Layout) {
 
       // Thousands of trials' messages would bury the report.
       shows_errors = options.command is not :run(_)
-      supplied = Program { command: "{name.setting()}", patience: options.timeout, shows_errors }
+      supplied = Program {
+        command: "{name.setting()}",
+        patience: options.timeout,
+        shows_errors,
+        halt: options.halt,
+      }
+
       (:supplied(supplied), parsed)
     }
     else => fail Refusal { message: "give either --driver and --layout, or --demo" }

@@ -150,6 +150,32 @@ test "a supplied driver needs a layout, and both have to work" with scenarios {
   })
 }
 
+test "--halt takes a status from 1 to 255, and changes nothing for a demo" with scenarios {
+  command = each("run --volume small --field entry", "map --volume small", "replay small:656")
+  with_tool(() => {
+    for status in ["0", "256", "-1", "1.5", "abort"] {
+      refused = run_command("{command} --demo careful --halt {status}")
+      expect refused.exit_code == 2 and refused.stdout == "" and refused.stderr.contains("--halt")
+    }
+
+    for status in [1, 255] {
+      expect run_command("{command} --demo trusting --halt {status}")
+        == run_command("{command} --demo trusting")
+    }
+  })
+}
+
+test "a driver that halts on a clean volume gets no trials" with scenarios {
+  with_tool(() => {
+    Exec.register("d", Script { code: 3 })
+    write_file("good", pebble.layout_text)
+    for command in ["run", "map", "replay small:1"] {
+      expect run_command("{command} --driver d --layout good --halt 3")
+        == refusal("on the undamaged volume small: format: the driver exited with code 3")
+    }
+  })
+}
+
 fn warning_of(structure: Str) -> Text {
   "corrupt: warning: no volume that was used has a structure named {structure}\n"
 }

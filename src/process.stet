@@ -4,8 +4,12 @@ import net
 import tasks
 import ./meter { Stop }
 
-// `patience` is how long the driver may take to send its next message.
-pub data Program { command: Command, patience: Duration, shows_errors: Bool }
+// `patience` is how long the driver may take to send its next message, and `halt` is how it ends on
+// purpose.
+pub data Program { command: Command, patience: Duration, shows_errors: Bool, halt: Status? = none }
+
+// An exit code, or a signal's number plus 128.
+pub type Status = Int where 1 <= it <= 255
 
 pub data NotStarted { reason: Text }
 
@@ -16,6 +20,7 @@ pub type Process {
   input: net.ConnId,
   output: net.ConnId,
   pub readonly patience: Duration,
+  pub readonly halt: Status?,
   received: List<u8> = [],
   used: Size = 0,  // How much of `received` has been handed out.
 }
@@ -41,7 +46,7 @@ pub fn Process.start(program: Program, settings: [exec.EnvVar] = []) -> Process 
 
   input = Exec.stream(child, :input) else panic("the input is a pipe")
   output = Exec.stream(child, :output) else panic("the output is a pipe")
-  Process { child, input, output, patience: program.patience }
+  Process { child, input, output, patience: program.patience, halt: program.halt }
 }
 
 pub fn Process.kill(self) { _ = exec.stop(@child, :kill, 0s) }
@@ -62,7 +67,7 @@ pub fn Process.receive(edit self, size: Size) -> edit [u8] fails Stop {
   while @received.size - @used < size {
     match Net.read(@output, edit @received, chunk_size) {
       :ok(_) => {}
-      :closed | :malformed => fail Stop.crash(@cause_of_death())
+      :closed | :malformed => fail @cause_of_death()
       :timed_out | :canceled => fail Stop.hang
     }
   }
@@ -71,14 +76,20 @@ pub fn Process.receive(edit self, size: Size) -> edit [u8] fails Stop {
   @received[@used - size..@used]
 }
 
-fn Process.cause_of_death(self) -> Text {
+fn Process.cause_of_death(self) -> Stop {
   match exec.wait_for_end(@child) {
-    :exited(code) => exit_text(code)
-    :killed(signal) => kill_text(signal)
-    :gone | :timed_out => "closed its output"
+    :exited(code) => exited(code, @halt)
+    :killed(signal) => killed(signal, @halt)
+    :gone | :timed_out => :crash("closed its output")
   }
 }
 
-pub fn exit_text(code: Int) -> Text { "exited with code {code}" }
+pub fn exited(code: Int, halt: Status?) -> Stop {
+  how = "exited with code {code}"
+  if halt == code { :halt(how) } else { :crash(how) }
+}
 
-pub fn kill_text(signal: Int) -> Text { "was killed by signal {signal}" }
+pub fn killed(signal: Int, halt: Status?) -> Stop {
+  how = "was killed by signal {signal}"
+  if halt is some(status) and status - 128 == signal { :halt(how) } else { :crash(how) }
+}

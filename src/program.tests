@@ -1,5 +1,5 @@
 import exec { FakeExec, FakeStreams, Script, Scripts }
-import ./process { NotStarted }
+import ./process { NotStarted, Status }
 import ./volume { Geometry, Volume }
 
 with Exec, Scripts = FakeExec.new(), Net = FakeStreams.new()
@@ -7,10 +7,10 @@ with Exec, Scripts = FakeExec.new(), Net = FakeStreams.new()
 const done = "k\0\0\0\0\0\0\0\0"
 const one_step = "s\u{1}\0\0\0\0\0\0\0"
 
-fn transcript_of(script: Script) -> Transcript {
+fn transcript_of(script: Script, halt: Status? = none) -> Transcript {
   Exec.register("driver", script)
   var device = Device.new(Volume.new(Geometry { block_size: 4, block_count: 4 }), 3)
-  driver = Program { command: "driver", patience: 5s, shows_errors: false }
+  driver = Program { command: "driver", patience: 5s, shows_errors: false, halt }
   run(driver, [:mount, :read("/A", 2), :unmount], edit device)
 }
 
@@ -41,6 +41,18 @@ test "a driver that takes too many steps is stopped" {
 test "a driver that exits has crashed" {
   expect transcript_of(Script { steps: [:stdout(done)], code: 7 })
     == Transcript { replies: [:done], stop: :crash("exited with code 7") }
+}
+
+test "a driver that exits with the status has halted, and with any other has crashed" {
+  script = Script { steps: [:stdout(done)], code: 7 }
+  expect transcript_of(script, halt: 7)
+    == Transcript { replies: [:done], stop: :halt("exited with code 7") }
+  expect transcript_of(script, halt: each(6, 8, 135)).stop == :crash("exited with code 7")
+}
+
+test "a driver that breaks the protocol has crashed, however it then ends" {
+  expect transcript_of(Script { steps: [:stdout("assertion failed")], code: 7 }, halt: 7).stop
+    is some(:crash(_))
 }
 
 test "a driver that can't start isn't blamed for a crash" {
