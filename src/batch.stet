@@ -309,6 +309,17 @@ fn read_ending(
       == ((old payload.rest).le32(4) == 1 and result.transcript.replies.size < script_size)
   }
 
+  // If it says that the driver died, that's a halt just if it ended as the user said, and a crash
+  // otherwise.
+  claim if succeeds and result.transcript.replies.size < script_size {
+    (old payload.rest).le32(4) is some(how)
+      and (old payload.rest).le32(8) is some(number)
+      and (result.transcript.stop is some(:halt(_) | :crash(_))) == (how is 3 | 4)
+      and (result.transcript.stop is some(:halt(_)))
+        == (halt is some(status)
+          and ((how == 3 and number == status) or (how == 4 and number + 128 == status)))
+  }
+
   // A trial that was cut short never passes for a finished one.
   claim if succeeds and result.transcript.stop is none {
     result.transcript.replies.size == script_size

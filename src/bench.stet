@@ -331,6 +331,7 @@ pub fn Bench.symptoms(self, outcome: Outcome) -> List<Symptom> {
   // Wrong data is silent corruption, whichever replies are marked as the clean run's.
   claim if @has_wrong_data(outcome.transcript.replies) { result.has(:silent) }
   claim result.has(:overrun) == (outcome.transcript.stop is some(:overrun))
+  claim if outcome.transcript.stop is some(:crash(_)) { result.has(:crash) }
   claim every symptom: Symptom { result.count_of(symptom) <= 1 }
 
   spec replies = outcome.transcript.replies

@@ -129,12 +129,13 @@ pub data Findings { tally: Tally = Tally {}, lines: List<(TrialId, Text)> = [] }
 fn Findings.add(edit self, bench: Bench, trial: Trial, outcome: Outcome, lists: Bool) {
   claim @tally.under(:trials) == (old @tally).under(:trials) + 1
 
-  // Wrong data and an overrun each reach their own column, and count as harm.
+  // Wrong data, an overrun and a crash each reach their own column, and count as harm.
   claim if bench.has_wrong_data(outcome.transcript.replies) {
     has_gained(old @tally, @tally, :silent)
   }
 
   claim if outcome.transcript.stop is some(:overrun) { has_gained(old @tally, @tally, :overrun) }
+  claim if outcome.transcript.stop is some(:crash(_)) { has_gained(old @tally, @tally, :crash) }
 
   id = bench.id_of(trial)
   symptoms = bench.symptoms(outcome)

@@ -88,7 +88,7 @@ fn run(subject: Subject, sources: [Source], options: Run) -> Answer {
 fn replay(subject: Subject, source: Source, number: Size, image: Path?) -> Answer {
   claim if succeeds {
     any Subject.run(_, bench, _) returned outcome {
-      if outcome.transcript.stop is some(:overrun)
+      if outcome.transcript.stop is some(:overrun | :crash(_))
           or bench.has_wrong_data(outcome.transcript.replies) {
         result.found_harm
       }

@@ -77,6 +77,16 @@ pub fn Process.receive(edit self, size: Size) -> edit [u8] fails Stop {
 }
 
 fn Process.cause_of_death(self) -> Stop {
+  // It's a halt just if the driver ended as the user said, and a crash otherwise.
+  claim result is :halt(_) | :crash(_)
+  claim any exec.wait_for_end returned end {
+    (result is :halt(_)) == match end {
+      :exited(code) => @halt is some(status) and code == status
+      :killed(signal) => @halt is some(status) and signal + 128 == status
+      else => false
+    }
+  }
+
   match exec.wait_for_end(@child) {
     :exited(code) => exited(code, @halt)
     :killed(signal) => killed(signal, @halt)

@@ -58,12 +58,40 @@ pub fn symptoms(checks: [Check], outcome: Outcome) -> List<Symptom> {
     success_settles(checks, outcome.transcript.replies, i)
   }
 
+  // A name that's lost or gained is silent corruption, if nothing but writes changed its path.
+  claim every i, reply in outcome.transcript.replies {
+    if reply is :names(listed) and checks[i].expected is :names(expected) {
+      every name: Name {
+        if listed.count_of(name) != expected.count_of(name)
+            and not is_made_or_removed(checks, checks[i], name) {
+          result.has(:silent)
+        }
+      }
+    }
+  }
+
   // A driver whose every reply is either right or an error is never accused of it.
   claim if result.has(:silent) {
     any i, reply in outcome.transcript.replies {
       reply is not :error(_) | :as_expected and reply != checks[i].expected
     }
   }
+
+  // No crash is hidden, and a halt is one just if it comes at the second mount or later.
+  claim result.has(:crash) == match outcome.transcript.stop {
+    some(:crash(_)) => true
+    some(:halt(_)) => is_mounted_twice(checks, outcome.transcript.replies.size)
+    else => false
+  }
+
+  // An earlier halt is noticed, unless the driver had done harm by then.
+  claim if outcome.transcript.stop is some(:halt(_))
+      and not is_mounted_twice(checks, outcome.transcript.replies.size)
+      and is_blameless_so_far(checks, outcome) {
+    result == [:noticed]
+  }
+
+  claim result.has(:stray) == (outcome.first_stray_block is not none)
 
   // An overrun is always reported, and no trial goes without a class or has one twice.
   claim result.has(:overrun) == (outcome.transcript.stop is some(:overrun))
@@ -90,9 +118,30 @@ pub fn symptoms(checks: [Check], outcome: Outcome) -> List<Symptom> {
 
 // From there on, a driver that halts is rejecting a volume that it has just written.
 fn reaches_second_mount(checks: [Check], replies: [Reply]) -> Bool {
+  claim result == is_mounted_twice(checks, replies.size)
+
   asked = checks.first_items(replies.size + 1)
   first = asked.find_where(check => check.operation is :mount) else return false
   asked[first + 1..].any(check => check.operation is :mount)
+}
+
+// Whether two of the checks are mounts, up to and including the one at `last`.
+spec fn is_mounted_twice(checks: [Check], last: Int) -> Bool {
+  any second, check in checks {
+    second <= last
+      and check.operation is :mount
+      and any first in 0..second { checks[first].operation is :mount }
+  }
+}
+
+// Whether the driver kept to the device, was asked nothing again, and gave no wrong answer.
+spec fn is_blameless_so_far(checks: [Check], outcome: Outcome) -> Bool {
+  require outcome.transcript.replies.size <= checks.size
+
+  outcome.first_stray_block is none and every i, reply in outcome.transcript.replies {
+    checks[i].first_asked is none
+      and (reply is :error(_) | :as_expected or reply == checks[i].expected)
+  }
 }
 
 // Says what wrong data is, without the grading code.
@@ -113,6 +162,13 @@ pub spec fn is_plainly_wrong(checks: [Check], replies: [Reply], i: Int) -> Bool 
 spec fn is_about_a_change(checks: [Check], question: Check) -> Bool {
   any check in checks {
     check.operation.changed_path() is some(path) and question.operation.asked_path() == path
+  }
+}
+
+spec fn is_made_or_removed(checks: [Check], listing: Check, name: Name) -> Bool {
+  listing.operation.asked_path() is some(folder) and any check in checks {
+    check.operation is :create(path, _) | :remove(path) | :make_folder(path)
+      and is_entry(path, folder, name)
   }
 }
 
@@ -168,6 +224,12 @@ spec fn has_failed(checks: [Check], replies: [Reply], j: Int) -> Bool {
 spec fn attempts_on(path: Str, checks: [Check], replies: [Reply], count: Int) -> [Attempt] {
   require 0 <= count <= replies.size <= checks.size
   claim result.is_empty() or any j in 0..count { checks[j].operation.changed_path() == path }
+  claim every attempt in result {
+    any j in 0..count {
+      checks[j].operation == attempt.change and checks[j].operation.changed_path() == path
+    }
+  }
+
   claim every j in 0..count {
     if is_last_change(path, checks, j, count) {
       result.last() is some(last)
