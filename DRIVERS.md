@@ -130,3 +130,19 @@ A trial's changes go on after one has failed. So with `--recipes`, a driver may 
 what exists, or to write past a file's end. It may refuse, or else replace the file or fill the gap
 with zeros. The two in example/ don't check for those, so a recipe may find that they list a name
 twice or leave old bytes in a gap.
+
+## Halting on damage
+
+A driver may end on purpose when it finds damage, in place of returning an error. Give its exit
+code, or its signal's number plus 128, as `--halt STATUS`. For a failed `assert` or an `abort` in C
+that's `--halt 134`. The driver needn't be rebuilt. Such a trial is `noticed`, unless it had already
+done harm, or the halt comes at the second mount or later, which is a `crash`.
+
+- Halt in place of a reply. A driver that replies and then ends has halted in the next operation,
+  which after the first unmount is the second mount.
+- Print any message on standard error, since one on standard output breaks the protocol. The C
+  adapter sees to that for you.
+- Every death with that status passes for a halt, so choose one that no accident gives if you can.
+  Python exits with 1 for any uncaught exception, and C's library may abort on a damaged heap.
+- If a script starts your driver, have it `exec` the driver or exit with its status. In a batch the
+  adapter reports how the driver itself ended, and otherwise the command sees how the script did.

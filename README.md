@@ -45,14 +45,28 @@ with 1 if it finds harm, with 2 if it can't run, and with 3 if its output is los
 | silent | yes | Wrong contents, a wrong size or a wrong listing came without an error. |
 | spread | yes | An answer that was right before the driver's changes is wrong, or an error, after them. |
 | stray | yes | The driver asked for a block beyond the device. |
-| crash | yes | It died, or broke the protocol. |
+| crash | yes | It died, other than by a halt that counts as `noticed`, or broke the protocol. |
 | overrun | yes | It went past its step allowance (`--steps`), and was stopped. |
 | hang | yes | It neither took a step nor replied for `--timeout`, and was stopped. |
-| noticed | no | It reported damage. |
+| noticed | no | It reported damage, or halted on purpose (`--halt`). |
 | misreported | no | It gave only other errors, such as "no space left". |
 | harmless | no | Every answer was right. |
 
 A trial counts under every harm that it shows. If it shows none, it counts under one of the rest.
+
+## A driver that halts
+
+If your driver ends on purpose when it finds damage, say how with `--halt STATUS`, for `run`, `map`
+and `replay`. STATUS is from 1 to 255. The driver halts if it exits with that code, or dies by a
+signal whose number plus 128 is STATUS. So a failed `assert` in C is `--halt 134`.
+
+- A trial that ends in a halt is `noticed`, and does no harm. But if the driver had already returned
+  wrong data or asked for a block beyond the device, the trial is still `silent` or `stray`.
+- A halt at the second mount or later is a `crash`, since the driver then rejects a volume that it
+  has just written. So is any other death.
+- `replay` ends like `damage reported: mount: the driver exited with code 2`, or gives the driver's
+  first report of damage if it made one.
+- A driver that halts on a clean volume gets no trials. The demos never halt.
 
 ## Your own volumes
 
@@ -112,11 +126,13 @@ clean volume, which the language keeps from changing any other.
 **Silent corruption.**
 - A reply that isn't an error and differs from the model's answer is classed as silent corruption,
   whatever else happened in the trial. A change has failed if it reported an error, or its next
-  unmount did. The claim leaves out a name in its own folder's listing if that path's last change
-  failed. It also leaves out a size or contents that failed changes to that path left in question,
-  and that no later success settled. A file that doesn't exist counts as an empty one there, so a
-  failed removal may cut it short. That those answers really are excused is only tested, against a
-  slow model.
+  unmount did. The claim leaves out a name in its own folder's listing if a create, a removal or the
+  making of a folder failed at that path, and no change to it has succeeded since. It also leaves
+  out a size or contents that failed changes to that path left in question, and that no later
+  success settled. A file that doesn't exist counts as an empty one there, so a failed removal may
+  cut it short. That those answers really are excused is only tested, against a slow model.
+- A listing that loses or gains a name is silent corruption if nothing but writes changed that path,
+  whether or not they failed.
 - If a file's last change succeeded, no failure excuses a size or contents that go against it. After
   a create or a removal, that's any but the model's. After a write, it's any that lack its bytes or
   end before they do.
@@ -143,6 +159,17 @@ clean volume, which the language keeps from changing any other.
   for its steps, before its last reply, is classed as an overrun, and one that took too many steps
   isn't accepted.
 
+**Halts.**
+- A driver's death is taken for a halt just if its exit code, or its signal's number plus 128, is
+  the given status, and for a crash otherwise. That holds whether the command or the adapter saw it
+  die. That the option and that verdict are passed along, and so that `run` and `replay` agree, is
+  only tested.
+- A crash is always classed as one, and is harm in `run` and `replay`. A halt is classed as a crash
+  just if it comes at the second mount or later.
+- An earlier halt is classed as `noticed` and nothing else, if the driver kept to the device, each
+  reply was the model's answer or an error, and no question had been asked again. That none is
+  before the second mount is only tested.
+
 **The counts.** A trial that's counted adds one to the total and to each of its symptoms, which
 include any overrun or wrong data, and merging the cores' counts loses none. A row of the table
 shows each symptom's count, and a run has found harm just if a harmful trial was counted. That every
@@ -165,8 +192,8 @@ that a trial could write to. The scripts in test/ try it:
 - pieces.sh tries which replies it marks, and which pieces it sends.
 
 slate.sh tries a driver in Python, whose record ends with its CRC and which saves at unmount. jot.sh
-tries one that fails or drops some of several changes to a path. largest.sh runs recipes that reach
-the limits.
+tries one that fails or drops some of several changes to a path. brake.sh tries one that halts, and
+halt.sh one in C, with batches and without. largest.sh runs recipes that reach the limits.
 
 The other shortcuts are tested against plain versions:
 
