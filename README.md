@@ -102,7 +102,8 @@ its own part. [NOTES.md](NOTES.md) has the rules.
 
 ## What's proved
 
-The proofs cover the command. The C adapter is only tested.
+The proofs cover the command. The C adapter is only tested. So are the model that gives the right
+answers, and the exit code that a run ends with.
 
 **One field.**
 - Every trial's field really differs from that of the clean volume. No other bit changes, apart
@@ -119,18 +120,23 @@ The proofs cover the command. The C adapter is only tested.
 - A driver's device starts as that volume. A demo or a batch is given patches instead, and applying
   them to the clean volume gives the same one. Sending them to the C adapter is only tested.
 
-**A clean start.** The demos reuse one disk, and each trial finds it as the clean volume with its
-own patches, whatever ran before. Otherwise the command plants each error in its own copy of the
-clean volume, which the language keeps from changing any other.
+**A clean start.**
+- The demos reuse one disk. Each trial finds its bytes as the clean volume's with its own damage,
+  whatever ran before. They also remember which checksums they've checked, and that a trial is never
+  misled by that is only tested.
+- Where the command serves a driver's blocks, each trial has its own copy of the clean volume. In a
+  batch it's the C adapter that keeps trials apart, which is only tested.
 
 **Silent corruption.**
 - A reply that isn't an error and differs from the model's answer is classed as silent corruption,
-  whatever else happened in the trial. A change has failed if it reported an error, or its next
-  unmount did. The claim leaves out a name in its own folder's listing if a create, a removal or the
-  making of a folder failed at that path, and no change to it has succeeded since. It also leaves
-  out a size or contents that failed changes to that path left in question, and that no later
-  success settled. A file that doesn't exist counts as an empty one there, so a failed removal may
-  cut it short. That those answers really are excused is only tested, against a slow model.
+  whatever else happened in the trial. The only exceptions follow a change that failed, meaning that
+  it or the next unmount reported an error:
+  - A name may be listed or not, if a create, a removal or the making of a folder failed at its path,
+    and no change to that path has succeeded since.
+  - A file's size and contents may be any that its failed changes left in question, and that no
+    later success settled. So a failed removal may leave it cut short, or empty.
+
+  That those answers really are excused is only tested, against a slow model.
 - A listing that loses or gains a name is silent corruption if nothing but writes changed that path,
   whether or not they failed.
 - If a file's last change succeeded, no failure excuses a size or contents that go against it. After
@@ -138,42 +144,46 @@ clean volume, which the language keeps from changing any other.
   end before they do.
 - A wrong size or wrong contents for a file that no change named is silent corruption, whatever any
   unmount reported.
-- Those hold too where replies are only marked as the clean run's, since that run's were all right.
-  That the adapter or a demo marks only a reply that is the clean run's is tested, and not proved.
-- If the adapter sends a piece of a reply that takes in every difference from the clean run's, the
-  command rebuilds just the bytes that the driver gave. That it sends such a piece is only tested.
+- To save time, the adapter or a demo may just say that a reply is the same as on the clean volume.
+  The rules above still hold then. That it says so truly is only tested.
+- The adapter may also send just the part of a reply that differs. The command then rebuilds exactly
+  what the driver gave. That the part takes in every difference is only tested.
 - A driver whose replies are all the model's answers or errors is never accused of silent
-  corruption.
+  corruption. That a listing's names may come in another order is only tested.
 
 **Recipes.**
 - Each byte that a recipe's write or create puts in a file differs from the last one that was put
-  there. That each operation has contents of its own is only tested.
+  there. It may match an older one, so some 250 lost writes of one byte can cancel out. That each
+  operation has contents of its own is only tested.
 - With `--recipes`, no program is started until the file has been read and accepted. Finding its
   mistakes is only tested.
 
 **Steps.**
 - Where the command serves the blocks, each read or write of one costs a step, and is refused once
   the allowance is spent. Every message from such a driver program but its reply costs a step too. A
-  trial that was refused a step, a demo's included, is classed as an overrun.
+  trial that was refused a step, a demo's included, is classed as an overrun. Working out the
+  allowance is only tested.
 - In a batch the C adapter counts the steps, which is only tested. A trial that it says it stopped
   for its steps, before its last reply, is classed as an overrun, and one that took too many steps
   isn't accepted.
 
 **Halts.**
-- A driver's death is taken for a halt just if its exit code, or its signal's number plus 128, is
-  the given status, and for a crash otherwise. That holds whether the command or the adapter saw it
-  die. That the option and that verdict are passed along, and so that `run` and `replay` agree, is
-  only tested.
+- Once the command or the adapter has seen a driver die, that's a halt if its exit code, or its
+  signal's number plus 128, is the given status, and a crash otherwise. That the option and that
+  verdict are passed along, and so that `run` and `replay` agree, is only tested.
+- Seeing the death isn't proved. Outside a batch, it's missed while a process that the driver started
+  holds its output open, and the trial is then a `hang`. [REVIEWS.md](REVIEWS.md) has an example.
 - A crash is always classed as one, and is harm in `run` and `replay`. A halt is classed as a crash
   just if it comes at the second mount or later.
-- An earlier halt is classed as `noticed` and nothing else, if the driver kept to the device, each
-  reply was the model's answer or an error, and no question had been asked again. That none is
-  before the second mount is only tested.
+- An earlier halt is classed as `noticed` and nothing else, if the driver kept to the device and each
+  reply was the model's answer or an error. That relies on no question being asked twice before the
+  second mount, which is only tested.
 
 **The counts.** A trial that's counted adds one to the total and to each of its symptoms, which
 include any overrun or wrong data, and merging the cores' counts loses none. A row of the table
 shows each symptom's count, and a run has found harm just if a harmful trial was counted. That every
-chosen trial is run and counted once, and the rest of the report, are only tested.
+chosen trial is run and counted once, in its own field's row, is only tested. So is the rest of the
+report.
 
 ## What's only tested, or checked as it runs
 
@@ -204,5 +214,5 @@ The other shortcuts are tested against plain versions:
 - A checksum is computed without visiting the blank blocks in its range. That's compared with one
   over every byte.
 
-The rest is only tested too: reading layouts, the model's answers, decoding a driver's messages, the
-other symptoms, the warnings and ending its process.
+The rest is only tested too: reading layouts, decoding a driver's messages, the other symptoms,
+the warnings and ending a driver's process.
