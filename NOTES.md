@@ -1,7 +1,7 @@
 # Notes
 
 ## Open questions about the spec
-- **Should a halt cancel harm that came before it?** Here it doesn't. The ticket for `--halt` says that a trial that ends in a halt is `noticed` and does no harm, but rules 3 and 6 outrank it. So a driver that returns wrong data and then halts is `silent`, and one that asks for a block beyond the device and then halts is `stray`.
+None.
 
 ## Rules that must always hold
 1. Each trial starts from a clean volume. Nothing that one trial does reaches another.
@@ -17,6 +17,7 @@
 11. A recipe with a mistake runs no driver.
 12. A driver that dies in any way but the one that `--halt` names, or without `--halt`, is a `crash`.
 13. `run` and `replay` judge a halt alike, whatever language the driver is in.
+14. A halt cancels no harm that came before it. A driver that returns wrong data and then halts is `silent`, and one that asks for a block beyond the device and then halts is `stray`.
 
 ## Other rules
 - A driver is a program in any language, which gets file operations and reaches its blocks through standard input and output. Its structures are described in a layout file.
