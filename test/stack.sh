@@ -1,0 +1,51 @@
+#!/bin/sh
+# A C driver that overflows its stack crashes in `run` and `replay`, in a batch or not.
+set -eu
+
+project=$(dirname "$0")/..
+. "$project/test/helpers.sh"
+need cc
+cc -Wall -o stack "$project/test/stack.c" "$project/adapter/adapter.c"
+printf '#!/bin/sh\nulimit -s $STACK_LIMIT\nexec ./stack\n' > limited
+chmod +x limited
+without_batches limited
+
+use_kind() {
+  cat > stack.layout <<END
+block_size 1024
+blocks 256
+flat
+has header at 0
+structure header
+  12 u8 units $*
+END
+}
+
+stack() { "$PROGRAM" "$@" --driver ./$driver --layout stack.layout --timeout 60s; }
+
+# Takes the limit in KiB, the unit in bytes, and each trial's symptom.
+expect_symptoms() {
+  export STACK_LIMIT="$1" STACK_UNIT="$2"
+  shift 2
+  for driver in limited limited.plain; do
+    echo "$driver, with $STACK_LIMIT KiB and units of $STACK_UNIT bytes"
+    case $* in *crash*) harm=1 ;; *) harm=0 ;; esac
+    expect_exit $harm stack run --volume small --list
+    cut -f 5 out > listed
+    printf '%s\n' "$@" | diff - listed
+
+    number=0
+    for symptom; do
+      number=$((number + 1))
+      [ $symptom = crash ] && harm=1 || harm=0
+      expect_exit $harm stack replay small:$number
+      [ $harm = 0 ] || expect_text out 'crash: mount: the driver was killed by signal 11'
+    done
+  done
+}
+
+# The trials take 255 units, and one.
+use_kind count
+expect_symptoms 256 4096 crash harmless
+expect_symptoms 2048 4096 harmless harmless
+expect_symptoms 64 512 crash harmless
