@@ -49,3 +49,16 @@ use_kind count
 expect_symptoms 256 4096 crash harmless
 expect_symptoms 2048 4096 harmless harmless
 expect_symptoms 64 512 crash harmless
+
+# Whatever the limit, and however much of it the environment takes, a trial crashes if it needs all
+# that's left, and not if it leaves 16 KiB. The trials take one unit, and two.
+use_kind choice 0 1
+for padding in 0 40000; do
+  PADDING=$(head -c $padding /dev/zero | tr '\0' x)
+  export PADDING
+  for room in 40 64 101 256 1000 4090 4200 8000; do
+    limit=$((room + $(env | wc -c) / 1024))
+    expect_symptoms $limit $(((room - 16) * 1024)) harmless crash
+    expect_symptoms $limit $((room * 1024)) crash crash
+  done
+done
