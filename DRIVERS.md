@@ -76,8 +76,10 @@ own files with `-fsanitize-coverage=trace-pc`, and every 1,024 branches count as
 that, a loop that never touches the device is only stopped by `--timeout`. Each name in a listing
 counts as a step too.
 
-On 64-bit Linux the adapter runs trials in batches, with the device in the driver's own process, so
-rebuild a driver that has an older adapter. Each trial still gets a file system that has never run:
+On 64-bit Linux the adapter runs trials in batches, with the device in the driver's own process.
+**Rebuild your driver whenever adapter.c changes.** One whose adapter is from before trials kept to
+`ulimit -s` gets no batches, and so is slow. In a batch, each trial still gets a file system that has
+never run:
 
 - On x86-64 with glibc and Linux 5.11 or later, the adapter puts the program's memory back after each
   trial. That's the fastest way, by about five times. It gains less on a processor that has no
@@ -88,6 +90,9 @@ rebuild a driver that has an older adapter. Each trial still gets a file system 
 - A volume gets no batches if the names that one of its folders may have add up to 1 MiB.
 - A program that starts threads or maps shared memory before `main` gets no batches. To turn them off
   yourself, start it from a script that unsets `CORRUPT_BATCH`.
+
+To give your driver a small stack, start it from a script that sets `ulimit -s`. A trial that
+overflows it is a `crash` in each of these ways. [README.md](README.md) says how exact that is.
 
 Where a driver reads or writes outside its own arrays, what it hits may differ between these ways, as
 it may between two builds.

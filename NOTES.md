@@ -18,6 +18,7 @@ None.
 12. A driver that dies in any way but the one that `--halt` names, or without `--halt`, is a `crash`.
 13. `run` and `replay` judge a halt alike, whatever language the driver is in.
 14. A halt cancels no harm that came before it. A driver that returns wrong data and then halts is `silent`, and one that asks for a block beyond the device and then halts is `stray`.
+15. `run` and `replay` agree on whether a driver overflowed its stack, unless it comes within a few KiB of the limit.
 
 ## Other rules
 - A driver is a program in any language, which gets file operations and reaches its blocks through standard input and output. Its structures are described in a layout file.
@@ -51,5 +52,5 @@ None.
 - A field that's some bits of a word is only in the bytes that have those bits. `map` and `replay` show the first of them.
 - Of a run of zero or blank items in an array, only the first is damaged.
 - A trial's name, such as `small:12`, stays the same whatever is filtered out, as long as the driver and the layout do.
-- A C driver whose adapter is from before trials were kept apart gets no batches, so it's slow until it's rebuilt.
+- A C driver whose adapter is from before trials kept to the limit on the stack gets no batches, so it's slow until it's rebuilt.
 - `replay --save` refuses a file that exists.

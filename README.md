@@ -36,6 +36,10 @@ CRC leaves out its length, it's corrected where it was, and the trial is still `
 that looks for it at the new end reports damage, which doesn't show what it would do with a length
 that it believed.
 
+A driver that overflows its stack, as limited by `ulimit -s`, is a `crash` in `run` and `replay`, with
+batches or without. Within about 12 KiB of the limit those ways can differ, and so can two runs, since
+Linux starts each stack at a random depth of up to 8 KiB. The environment counts toward the limit.
+
 `run` counts each field's trials by symptom, and gives an example to replay for each harm. It exits
 with 1 if it finds harm, with 2 if it can't run, and with 3 if its output is lost. `map`, and
 `run` without `--field`, warn on standard error of each structure that none of their volumes has.
@@ -199,6 +203,7 @@ that a trial could write to. The scripts in test/ try it:
   adapter's memory, and expects no other trial to change.
 - witness.sh has a driver check that its volume differs in one field, under nested checksums, and
   that it gets exactly its allowance.
+- stack.sh has trials just fit and just overflow stacks of many sizes, in `run` and `replay`.
 - pieces.sh tries which replies it marks, and which pieces it sends.
 
 slate.sh tries a driver in Python, whose record ends with its CRC and which saves at unmount. jot.sh

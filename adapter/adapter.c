@@ -30,6 +30,7 @@
 
 #if defined(PR_SET_SYSCALL_USER_DISPATCH) && defined(__x86_64__) && defined(__GLIBC__)
 #define HAS_REWINDING
+#include <sys/resource.h>
 #include <ucontext.h>
 #if __has_include(<sys/rseq.h>)
 #include <sys/rseq.h>
@@ -189,7 +190,7 @@ static void perform(header request, const uint8_t *payload) {
 
 /* A batch's device */
 
-enum { BATCH_VERSION = 0x62617402, LEAST_GAP = 64, KEPT_LISTING_SIZE = 1 << 20 };
+enum { BATCH_VERSION = 0x62617403, LEAST_GAP = 64, KEPT_LISTING_SIZE = 1 << 20 };
 enum { FLUSH_SIZE = 1 << 15, TICKS_PER_TIMEOUT = 32 };
 static const size_t GIGABYTE = (size_t)1 << 30;
 
@@ -551,7 +552,7 @@ static void run_alone(ledger *ledger) {
 
 enum { PAGE_BYTES = 4096, MAX_PAGES = 1 << 14, SPARE_PAGES = 1024, MAX_RANGES = 256 };
 enum { SEEN_SIZE = 1 << 13 };
-enum { STACK_SIZE = 4 << 20, SCHEDULER_STACK_SIZE = 1 << 16, SIGNAL_STACK_SIZE = 1 << 14 };
+enum { MAX_STACK_SIZE = 4 << 20, SCHEDULER_STACK_SIZE = 1 << 16, SIGNAL_STACK_SIZE = 1 << 14 };
 
 typedef struct { uint8_t *start, *end; } range;
 typedef struct { _Alignas(64) uint64_t words[PAGE_BYTES / 8]; } page;
@@ -855,6 +856,25 @@ static void make_context(ucontext_t *context, void (*start)(void), void *stack, 
   makecontext(context, start, 0);
 }
 
+/* A rewound trial gets a little less stack than the limit leaves for a forked one. So one that would
+   overflow there faults here too, and is run again there to find out. */
+static size_t trial_stack_size(const rewinder *r) {
+  struct rlimit limit;
+  FILE *maps = fopen("/proc/self/maps", "r");
+  if (!maps || getrlimit(RLIMIT_STACK, &limit) != 0) _exit(1);
+  void *top = NULL;
+  while ((uint8_t *)top <= r->main_stack) {
+    if (fscanf(maps, "%*p-%p%*[^\n]", &top) != 1) _exit(1);
+  }
+  fclose(maps);
+
+  size_t pages = limit.rlim_cur / PAGE_BYTES;
+  size_t used_pages = (size_t)((uint8_t *)top - r->main_stack) / PAGE_BYTES + 2;
+  if (pages <= used_pages) _exit(1);
+  size_t size = (pages - used_pages) * PAGE_BYTES;
+  return size < MAX_STACK_SIZE ? size : MAX_STACK_SIZE;
+}
+
 static void run_rewinding(ledger *ledger) {
   uint32_t first_trial = ledger->trial;
   ledger->trial = batch->settings.trial_count;
@@ -878,7 +898,8 @@ static void run_rewinding(ledger *ledger) {
   current = &rewinding;
   batch->leave_trial = leave_ended_trial;
   batch->own_start = batch->unused;
-  make_context(&r->start.context, enter_file_system, reserve(STACK_SIZE, MAP_PRIVATE), STACK_SIZE);
+  size_t stack_size = trial_stack_size(r);
+  make_context(&r->start.context, enter_file_system, reserve(stack_size, MAP_PRIVATE), stack_size);
   make_context(&r->scheduler, schedule, r->scheduler_stack, SCHEDULER_STACK_SIZE);
   setcontext(&r->scheduler);
   _exit(1);

@@ -27,8 +27,9 @@ import ./protocol { Header, put_header }
 import ./verdict { Outcome }
 import ./volume { Geometry, Volume }
 
-// The adapter that offered 0x6261_7401 let one trial reach another, so it gets no batches.
-const offer = Header { tag: 'q', number: 0x6261_7402, size: 0 }
+// Older adapters get no batches. The one that offered 0x6261_7401 let one trial reach another, and
+// the next ignored the limit on the stack.
+const offer = Header { tag: 'q', number: 0x6261_7403, size: 0 }
 
 // A driver of some other kind, one whose adapter was damaged by its file system, or a script that's
 // too much for the adapter.

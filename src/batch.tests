@@ -3,7 +3,7 @@ import ./helpers { pebble_bench }
 
 with Exec, Scripts = FakeExec.new(), Net = FakeStreams.new()
 
-const offered = "q\u{2}tab\0\0\0\0"
+const offered = "q\u{3}tab\0\0\0\0"
 
 fn word(number: u8) -> Text { "{Char(number)}\0\0\0" }
 
@@ -49,8 +49,8 @@ test "a driver that doesn't offer a batch, or doesn't confirm it, gets none" {
   expect fate_of_trials(each("", "k\0\0\0\0\0\0\0\0", offered)) == ([], [1, 2, 3])
 }
 
-test "an adapter from before trials were kept apart gets no batch" {
-  outdated = offered.replace("\u{2}", "\u{1}")
+test "an older adapter gets no batch" {
+  outdated = offered.replace("\u{3}", each("\u{1}", "\u{2}"))
   expect fate_of_trials("{outdated}{outdated}{ending(0)}") == ([], [1, 2, 3])
 }
 

@@ -62,3 +62,10 @@ for padding in 0 40000; do
     expect_symptoms $limit $((room * 1024)) crash crash
   done
 done
+
+# A small stack doesn't slow a batch: trials that fit are rewound, if any are on this system.
+driver=limited
+export STACK_SHOWS_WAY=1 STACK_UNIT=4096
+for STACK_LIMIT in 8000 100; do stack run --volume small --list > way.$STACK_LIMIT; done
+diff way.8000 way.100
+grep -q noticed way.100 || echo "no trial can be rewound on this system" > "$SKIP_FILE"
