@@ -9,6 +9,10 @@ pub fn recipe_for(outline: Outline) -> Recipe {
   // A write changes every byte that it overwrites.
   claim changes_every_byte(result.setup + result.changes)
 
+  // At each survey, no byte of a file is one that was there earlier. So if the last write to it is
+  // lost, that shows, whichever of those before it were lost too.
+  claim ends_afresh(result.setup) and ends_afresh(result.setup + result.changes)
+
   var maker = Maker { generator: random.new(crc.crc32(0, outline.name)) }
   var operations = List<Operation>()
   for done, step in outline.setup + outline.changes {
@@ -34,6 +38,18 @@ spec fn changes_every_byte(operations: [Operation]) -> Bool {
   changes_every_byte(earlier) and every path: Str {
     every at: Int {
       put_by(last, path, at) is none or put_by(last, path, at) != last_put(earlier, path, at)
+    }
+  }
+}
+
+// Whether the last byte that's put at each place differs from all that were put there before.
+spec fn ends_afresh(operations: [Operation]) -> Bool {
+  every path: Str {
+    every at: Int {
+      every i, operation in operations {
+        put_by(operation, path, at) is none
+          or put_by(operation, path, at) != last_put(operations[i + 1..], path, at)
+      }
     }
   }
 }

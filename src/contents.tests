@@ -60,6 +60,43 @@ test "a byte doesn't soon go back to an old value, so a run of lost writes shows
   }
 }
 
+// Checks that the last byte that these put at each place in /A was never there before.
+fn expect_fresh_ending(operations: [Operation]) {
+  var histories = Map<Size, List<u8>>()
+  for operation in operations {
+    (at, contents) = match operation {
+      :create("/A", contents) => (0, contents[..])
+      :write("/A", at, contents) => (at, contents[..])
+      else => continue
+    }
+
+    for offset, byte in contents { histories.get_or_insert(at + offset, []).push(byte) }
+  }
+
+  for _, history in histories {
+    expect history.find(history[history.size - 1]) == history.size - 1
+  }
+}
+
+test "a lost last write shows at either survey, however many were lost before it" (size: u8) {
+  var lines = "volume v\ncreate /A 4\n"
+  for ending in ["changes\n", ""] {
+    for _ in 0..Sim.below(4) {
+      count = sim.one_of([1, 2, 250 + size % 8, 300 + Sim.below(700)])
+      lines.add(match Sim.below(3) {
+        0 => "remove /A\ncreate /A 4\n".repeat(count)
+        else => "write /A {Sim.below(5)} {sim.one_of([1, 2, 9])} for {count}\n"
+      })
+    }
+
+    lines.add(ending)
+  }
+
+  recipe = recipe_for(recipes.parse(lines, is_flat: false)[0])
+  expect_fresh_ending(recipe.setup)
+  expect_fresh_ending(recipe.setup + recipe.changes)
+}
+
 test "each operation has contents of its own" {
   all = contents_of(
     each(
