@@ -13,7 +13,7 @@ None.
 7. In a trial labeled `corrected`, every checksum that covered the field, other than the field itself, is right at the address that the damaged volume gives it.
 8. Wrong data in a file that no change named is silent corruption, whatever any unmount reported.
 9. A failure excuses nothing that a later success settled.
-10. A write in a recipe changes every byte that it overwrites, so a lost one always shows.
+10. A write in a recipe changes every byte that it overwrites. The last one to a byte gives it a value that it never had, and so does the last before `changes`. So a lost last write always shows, however often its bytes were written.
 11. A recipe with a mistake runs no driver.
 12. A driver that dies in any way but the one that `--halt` names, or without `--halt`, is a `crash`.
 13. `run` and `replay` judge a halt alike, whatever language the driver is in.

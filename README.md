@@ -157,8 +157,10 @@ answers, and the exit code that a run ends with.
 
 **Recipes.**
 - Each byte that a recipe's write or create puts in a file differs from the last one that was put
-  there. It may match an older one, so some 250 lost writes of one byte can cancel out. That each
-  operation has contents of its own is only tested.
+  there. That each operation has contents of its own is only tested.
+- The last byte that's put at each place differs from all that were put there before, even in a file
+  that was removed. So does the last before `changes`. So if that write is lost, the file has wrong
+  contents, however many before it were lost too.
 - With `--recipes`, no program is started until the file has been read and accepted. Finding its
   mistakes is only tested.
 
@@ -208,7 +210,8 @@ that a trial could write to. The scripts in test/ try it:
 
 slate.sh tries a driver in Python, whose record ends with its CRC and which saves at unmount. jot.sh
 tries one that fails or drops some of several changes to a path. brake.sh tries one that halts, and
-halt.sh one in C, with batches and without. largest.sh runs recipes that reach the limits.
+halt.sh one in C, with batches and without. last.sh tries one that drops hundreds of writes to a
+byte. largest.sh runs recipes that reach the limits.
 
 The other shortcuts are tested against plain versions:
 

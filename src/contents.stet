@@ -13,50 +13,56 @@ pub fn recipe_for(outline: Outline) -> Recipe {
   // lost, that shows, whichever of those before it were lost too.
   claim ends_afresh(result.setup) and ends_afresh(result.setup + result.changes)
 
+  // It works backward, so that the earlier bytes can keep clear of the last ones.
+  (steps, setup_size) = (outline.setup + outline.changes, outline.setup.size)
   var maker = Maker { generator: random.new(crc.crc32(0, outline.name)) }
-  var operations = List<Operation>()
-  for done, step in outline.setup + outline.changes {
-    invariant operations.size == done and changes_every_byte(operations)
-    invariant every path: Str {
-      every at: Int {
-        last_put(operations, path, at) is none
-          or last_put(operations, path, at) == maker.byte(path, at)
-      }
-    }
+  var operations = List.filled(steps.size, Operation.mount)
+  for i, step in reverse steps {
+    invariant operations.size == steps.size
+    invariant maker.has_made(operations[i..], operations[min(i, setup_size)..setup_size])
 
-    operations.push(maker.operation_for(step))
+    spec (later, later_setup) =
+      (operations[i + 1..], operations[min(i + 1, setup_size)..setup_size])
+    operations[i] = maker.operation_for(step, is_setup: i < setup_size)
+    prove operations[i..] == [operations[i]] + later
+    prove operations[min(i, setup_size)..setup_size]
+      == if i < setup_size { [operations[i]] + later_setup } else { later_setup }
   }
 
-  changes = operations.split_off(outline.setup.size)
+  changes = operations.split_off(setup_size)
   Recipe { setup: operations, changes }
 }
 
-// Whether each byte that an operation puts in a file differs from the last one that was put there.
+// Whether each byte that an operation puts in a file differs from the next one that's put there.
 spec fn changes_every_byte(operations: [Operation]) -> Bool {
-  last = operations.last() else return true
-  earlier = operations[..operations.size - 1]
-  changes_every_byte(earlier) and every path: Str {
+  first = operations.first() else return true
+  changes_every_byte(operations[1..]) and every path: Str {
     every at: Int {
-      put_by(last, path, at) is none or put_by(last, path, at) != last_put(earlier, path, at)
+      put_by(first, path, at) is none
+        or put_by(first, path, at) != first_put(operations[1..], path, at)
     }
   }
 }
 
 // Whether the last byte that's put at each place differs from all that were put there before.
 spec fn ends_afresh(operations: [Operation]) -> Bool {
-  every path: Str {
+  first = operations.first() else return true
+  ends_afresh(operations[1..]) and every path: Str {
     every at: Int {
-      every i, operation in operations {
-        put_by(operation, path, at) is none
-          or put_by(operation, path, at) != last_put(operations[i + 1..], path, at)
-      }
+      put_by(first, path, at) is none
+        or put_by(first, path, at) != last_put(operations[1..], path, at)
     }
   }
 }
 
+spec fn first_put(operations: [Operation], path: Str, at: Int) -> u8? {
+  first = operations.first() else return none
+  put_by(first, path, at) else first_put(operations[1..], path, at)
+}
+
 spec fn last_put(operations: [Operation], path: Str, at: Int) -> u8? {
-  last = operations.last() else return none
-  put_by(last, path, at) else last_put(operations[..operations.size - 1], path, at)
+  first = operations.first() else return none
+  last_put(operations[1..], path, at) else put_by(first, path, at)
 }
 
 spec fn put_by(operation: Operation, path: Str, at: Int) -> u8? {
@@ -70,69 +76,154 @@ spec fn put_by(operation: Operation, path: Str, at: Int) -> u8? {
 type Maker {
   generator: random.Rng,
 
-  // The last byte that was put at each place in each file. A removal leaves them here, so that a
-  // file that's created again differs from the old one.
-  latest: Map<Text, List<u8>> = Map(),
+  // A removal leaves a file's places here, so that one that's created again differs from the old.
+  files: Map<Text, List<Place>> = Map(),
   used_openings: Set<List<u8>> = Set(),
 }
 
 // How many bytes of each operation's contents are remembered, to tell them from the others'.
 const opening_size = 8
 
-spec fn Maker.byte(self, path: Str, at: Int) -> u8? { (try @latest.get(path)).get(at) }
+spec fn Maker.place(self, path: Str, at: Int) -> Place {
+  file = @files.get(path) else return Place { turn: 1 }
+  file.get(at) else Place { turn: 1 }
+}
 
-fn Maker.operation_for(edit self, step: Step) -> Operation {
-  claim every path: Str {
-    every at: Int {
-      was = (old self).byte(path, at)
-      if put_by(result, path, at) is some(byte) {
-        was != byte and @byte(path, at) == byte
-      } else {
-        was is none or @byte(path, at) == was
+// Whether these operations keep the rules, and the places are as they leave them. `setup` is those
+// of them that come before the changes.
+spec fn Maker.has_made(self, operations: [Operation], setup: [Operation]) -> Bool {
+  changes_every_byte(operations)
+    and ends_afresh(operations)
+    and ends_afresh(setup)
+    and every path: Str {
+      every at: Int {
+        place = @place(path, at)
+        is_noted(last_put(operations, path, at), place.last)
+          and is_noted(last_put(setup, path, at), place.last_of_setup)
+          and if first_put(operations, path, at) is some(next) { place.rules_out(next) }
+      }
+    }
+}
+
+spec fn is_noted(byte: u8?, note: u8) -> Bool {
+  if note == 0 { byte is none } else { byte == note }
+}
+
+fn Maker.operation_for(edit self, step: Step, is_setup: Bool) -> Operation {
+  claim every later: List<Operation> {
+    every setup: List<Operation> {
+      if (old self).has_made(later, setup) {
+        @has_made([result] + later, if is_setup { [result] + setup } else { setup })
       }
     }
   }
 
   match step {
     :make_folder(path) => :make_folder(path)
-    :create(path, size) => :create(path, @make(path, 0, size))
-    :write(path, at, size) => :write(path, at, @make(path, at, size))
+    :create(path, size) => :create(path, @make(path, 0, size, is_setup))
+    :write(path, at, size) => :write(path, at, @make(path, at, size, is_setup))
     :remove(path) => :remove(path)
   }
 }
 
-fn Maker.make(edit self, path: Str, at: Size, size: Size) -> List<u8> {
-  edit file = @latest.get_or_insert(path, [])
-  if file.size < at + size { file.append(@generator.bytes(at + size - file.size)) }
+fn Maker.make(edit self, path: Str, at: Size, size: Size, is_setup: Bool) -> List<u8> {
+  claim every other: Str {
+    every offset: Int {
+      (was, now) = ((old self).place(other, offset), @place(other, offset))
+      if other == path and result.get(offset - at) is some(byte) {
+        is_put(byte, was, now, is_setup)
+      } else {
+        now == was or (was.last == 0 and now.last == 0)
+      }
+    }
+  }
+
+  edit file = @files.get_or_insert(path, [])
+  if file.size < at + size {
+    file.append(@generator.bytes(at + size - file.size).map(byte => Place { turn: 1 + byte % 252 }))
+  }
 
   distance = unused_distance(file[at..at + size].first_items(opening_size), at, @used_openings)
-  contents = advanced(file[at..at + size], at, distance)
-  file[at..at + size].copy_from(contents)
+  contents = put_all(edit file[at..at + size], at, distance, is_setup)
   @used_openings.add(contents.first_items(opening_size))
   contents
 }
 
-// Bytes go around a cycle, so one place has some 250 values before an old one comes back. A cycle
-// leaves out 0 and 0xff, which a gap or blank flash holds. Neighbors have cycles of different
-// lengths, so that a pair of bytes takes more writes to come back than a recipe may have.
-fn cycle_length(at: Size) -> Size { 254 - at % 2 }
+// The first of the places is at `at` in its file.
+fn put_all(edit places: [Place], at: Size, distance: Distance, is_setup: Bool) -> List<u8> {
+  claim result.size == places.size
+    and every i, byte in result { is_put(byte, (old places)[i], places[i], is_setup) }
+
+  var bytes = List.filled(places.size, u8(0))
+  for i in 0..places.size {
+    invariant bytes.size == places.size
+    invariant every j in 0..i { is_put(bytes[j], (old places)[j], places[j], is_setup) }
+    invariant every j in i..places.size { places[j] == (old places)[j] }
+
+    bytes[i] = places[i].put(at + i, distance, is_setup)
+  }
+
+  bytes
+}
+
+// A place in a file, as the later operations leave it. `last` is the last byte that's put there,
+// and `last_of_setup` the last before the changes. Each is 0 until it's chosen.
+type Place { turn: u8, last: u8 = 0, last_of_setup: u8 = 0 }
+  claim 1 <= @turn <= 252 and @last <= 252 and if @last == 0 { @last_of_setup == 0 }
+
+// A place's turn goes around a cycle, so it has some 250 bytes before an old one comes back. A
+// cycle leaves out the two spare bytes, and 0 and 0xff, which a gap or blank flash holds. Neighbors
+// have cycles of different lengths, so that a pair takes more writes to come back than a recipe may
+// have.
+fn cycle_length(at: Size) -> Size { 252 - at % 2 }
+
+const spare_for_last = 253
+const spare_for_setup = 254
 
 // It's less than either cycle's length.
-const max_distance = 252
+const max_distance = 250
 
 type Distance = Int where 1 <= it <= max_distance
 
-// Moves each byte along its cycle. The first is at this place in its file.
-fn advanced(bytes: [u8], at: Size, distance: Distance) -> List<u8> {
-  claim result.size == bytes.size and every i, byte in result { byte != bytes[i] }
+fn Place.advanced(self, at: Size, distance: Distance) -> Place {
+  Place { ..self, turn: u8(1 + (@turn + distance - 1) % cycle_length(at)) }
+}
 
-  List.filled_by(bytes.size, i => u8(1 + (bytes[i] + distance - 1) % cycle_length(at + i)))
+// The byte for this turn. A spare stands in for one of the last bytes, so those never come back.
+fn Place.byte(self) -> u8 {
+  byte = if @turn == @last { spare_for_last } else { @turn }
+  if byte == @last_of_setup { spare_for_setup } else { byte }
+}
+
+fn Place.put(edit self, at: Size, distance: Distance, is_setup: Bool) -> u8 {
+  claim is_put(result, old self, self, is_setup)
+
+  self = @advanced(at, distance)
+  byte = @byte()
+  if @last == 0 { @last = byte }
+  if @last_of_setup == 0 and is_setup { @last_of_setup = byte }
+  byte
+}
+
+// Whether the next byte that's chosen for the place won't be this one.
+spec fn Place.rules_out(self, byte: u8) -> Bool {
+  @last != 0 and (byte == @last or byte == @last_of_setup or byte == @byte())
+}
+
+spec fn is_put(byte: u8, was: Place, now: Place, is_setup: Bool) -> Bool {
+  byte != 0
+    and not was.rules_out(byte)
+    and now.rules_out(byte)
+    and now.last == (if was.last == 0 { byte } else { was.last })
+    and now.last_of_setup
+      == (if was.last_of_setup == 0 and is_setup { byte } else { was.last_of_setup })
 }
 
 // The least distance that gives an opening of its own. Hundreds of single bytes can't all have one.
-fn unused_distance(opening: [u8], at: Size, used: Set<List<u8>>) -> Distance {
+fn unused_distance(opening: [Place], at: Size, used: Set<List<u8>>) -> Distance {
   for distance in 1..=max_distance {
-    if not used.has(advanced(opening, at, distance)) { return distance }
+    bytes = List.filled_by(opening.size, i => opening[i].advanced(at + i, distance).byte())
+    if not used.has(bytes) { return distance }
   }
 
   1

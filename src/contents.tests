@@ -82,7 +82,7 @@ test "a lost last write shows at either survey, however many were lost before it
   var lines = "volume v\ncreate /A 4\n"
   for ending in ["changes\n", ""] {
     for _ in 0..Sim.below(4) {
-      count = sim.one_of([1, 2, 250 + size % 8, 300 + Sim.below(700)])
+      count = sim.one_of([1, 2, 250 + Int(size % 8), 300 + Sim.below(700)])
       lines.add(match Sim.below(3) {
         0 => "remove /A\ncreate /A 4\n".repeat(count)
         else => "write /A {Sim.below(5)} {sim.one_of([1, 2, 9])} for {count}\n"
@@ -98,12 +98,15 @@ test "a lost last write shows at either survey, however many were lost before it
 }
 
 test "each operation has contents of its own" {
+  by_turns = "write /A 0 2;write /B 0 2;".repeat(2400)
   all = contents_of(
     each(
       `create /F{i} 1 for 100;write /F{i} 0 1 for 100;append /F0 1 for 50`,
       `create /F{i} 2 for 5000;write /F{i} 0 2 for 5000`,
       "create /A 2;write /A 0 2 for 9999",
       "create /A 9;write /A 1 8 for 9999",
+      "create /A 2;write /A 0 2 for 9000;changes;write /A 0 1",
+      "create /A 2;create /B 2;{by_turns}changes;{by_turns}",
     )
   )
 
