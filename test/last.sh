@@ -53,3 +53,26 @@ use_modes 30 31 32 33
 rewriting even 0 300 odd 1 300 > my.recipes
 expect_exit 1 last run --list --timeout 60s
 for each in even odd; do listing $each $lost $lost $lost $lost; done | diff - out
+
+printf 'volume log\ncreate /LOG 10\n' > my.recipes
+
+# A driver that ends is judged at once, though its helper lives.
+printf 'driver:\n\t@sleep 30 & exec python3 -S last.py\n' > Makefile
+use_modes 10 20 21
+expect_exit 1 last run --list --halt 2 --timeout 20s
+listing log noticed crash silent | diff - out
+expect_exit 1 last run --list --timeout 20s
+listing log crash crash silent,crash | diff - out
+
+expect_exit 0 last replay log:1 --halt 2 --timeout 20s
+diff - out <<'END'
+trial     log:1
+field     knob.mode at block 0, byte 0
+was       0
+is        10 (another choice)
+checksum  none
+
+mount  the driver exited with code 2
+
+damage reported: mount: the driver exited with code 2
+END
