@@ -1,0 +1,78 @@
+#!/bin/sh
+# A helper that a driver's script starts changes no verdict, causes no wait and doesn't outlive the
+# driver, whichever pipes it holds and wherever it goes.
+set -eu
+
+project=$(dirname "$0")/..
+. "$project/test/helpers.sh"
+need python3
+need cc
+need setsid
+cp "$project/test/last.py" "$project/example/chain.layout" .
+cc -Wall -fsanitize-coverage=trace-pc -c "$project/test/odd.c"
+cc -o odd odd.o "$project/adapter/adapter.c" -lm
+
+# One core runs one driver at a time, so each start can look for the helpers of those before it.
+export STET_CORES=1
+cat > find_helpers <<'END'
+for pid in $(cat helpers); do
+  if kill -0 $pid 2> /dev/null; then echo $pid >> survivors; fi
+done
+END
+
+cat > helped <<'END'
+#!/bin/sh
+. ./find_helpers
+exec 3<&0
+eval "$HELPER"
+exec $DRIVER 3<&-
+END
+chmod +x helped
+
+# Runs the command without a helper, and then with each kind.
+compare() {
+  : > helpers
+  expect_exit 1 env HELPER= "$PROGRAM" "$@" --driver ./helped --timeout ${limit}s
+  mv out alone
+  for start in '' setsid; do
+    for pipes in '3<&-' '> /dev/null' ''; do
+      : > helpers
+      export HELPER="$start sleep 40 $pipes & echo \$! >> helpers"
+      echo "$DRIVER, after $HELPER"
+      began=$(date +%s)
+      expect_exit 1 "$PROGRAM" "$@" --driver ./helped --timeout ${limit}s
+      . ./find_helpers
+      diff alone out
+      [ $(($(date +%s) - began)) -lt 30 ] || { echo "it waited"; exit 1; }
+      [ ! -e survivors ] || { echo "a helper outlived its driver"; exit 1; }
+    done
+  done
+}
+
+# Takes modes of last.py. The write doesn't fit in a pipe, and is sent just after mode 21 has ended.
+compare_modes() {
+  printf 'volume log\ncreate /LOG 10\nchanges\nwrite /LOG 0 300000\nremove /LOG\n' > my.recipes
+  printf 'block_size 512\nblocks 8\nflat\nhas knob at 0\n' > last.layout
+  printf 'structure knob\n  0 u8 mode choice 0 %s\n' "$*" >> last.layout
+  compare run --list --halt 1 --layout last.layout --recipes my.recipes
+  cut -f 5 out | paste -s -d ' ' - > symptoms
+}
+
+export DRIVER='python3 -S last.py'
+limit=30
+compare_modes 10 12 17 20 21
+expect_text symptoms 'noticed crash noticed crash silent harmless'
+compare replay log:5 --layout last.layout --recipes my.recipes
+
+# These are in batches, but `betray` kills the adapter, and so leaves some trials to be run without.
+export DRIVER=./odd
+for habit in abort betray; do
+  export ODD_HABIT=$habit
+  compare run --list --layout chain.layout --volume small --field header
+done
+
+# A driver that lives and stalls has hung.
+export DRIVER='python3 -S last.py'
+limit=2
+compare_modes 22
+expect_text symptoms 'hang harmless'
