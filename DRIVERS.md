@@ -136,6 +136,16 @@ what exists, or to write past a file's end. It may refuse, or else replace the f
 with zeros. The two in example/ don't check for those, so a recipe may find that they list a name
 twice or leave old bytes in a gap.
 
+## Helpers
+
+Your driver, or its script, may start other processes, such as a logger. The driver has ended when
+the program that you named has, whichever of its pipes they hold, and what it sent before then still
+counts. So a script mustn't leave the driver itself in the background.
+
+Every helper is killed as soon as the driver ends or its trial does, even one that has made itself a
+daemon, so it gets no time to finish its work. In a batch, a script's helper or a daemon is killed
+when the whole batch ends.
+
 ## Halting on damage
 
 A driver may end on purpose when it finds damage, in place of returning an error. Give its exit

@@ -1,7 +1,7 @@
 # Notes
 
 ## Open questions about the spec
-None.
+- **May a helper last for a whole batch?** Here it does. The ticket says that no helper outlives its trial, and also that batches keep their speed. A C driver's script is started once for a batch of many trials, so its helper ends with the batch. So does one that a trial starts and that leaves its process group. With `CORRUPT_BATCH` unset, each ends with its trial.
 
 ## Rules that must always hold
 1. Each trial starts from a clean volume. Nothing that one trial does reaches another.
@@ -24,6 +24,7 @@ None.
 - A driver is a program in any language, which gets file operations and reaches its blocks through standard input and output. Its structures are described in a layout file.
 - A driver must build the same volumes every time, and that isn't checked. If it stamps them with the time, `replay` may run another trial than the one that `run` gave that name.
 - A step is one read or write of a block, or a unit of work that the driver reports. A driver that loops without doing either is stopped by a time limit, and reported as a hang.
+- A driver has ended when the program that `--driver` names has, and what it sent before then still counts. Every process that it started is killed then, or when the command is done with it, even one that left its group or session.
 - A trial needn't have a new process, so long as no mistake of a driver's reaches another trial. That leaves out a driver that sets out to reach one, as by changing the processor's protection keys or keeping a file of its own.
 - By default a trial may take 10 times the steps of its volume's clean run. A `--steps` that the clean run can't meet is refused.
 - Building a volume may take a million steps plus four for each block, or `--steps` if that's more. So may the clean run, unless `--steps` is given.

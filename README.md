@@ -177,8 +177,7 @@ answers, and the exit code that a run ends with.
 - Once the command or the adapter has seen a driver die, that's a halt if its exit code, or its
   signal's number plus 128, is the given status, and a crash otherwise. That the option and that
   verdict are passed along, and so that `run` and `replay` agree, is only tested.
-- Seeing the death isn't proved. Outside a batch, it's missed while a process that the driver started
-  holds its output open, and the trial is then a `hang`. [REVIEWS.md](REVIEWS.md) has an example.
+- Seeing the death, and killing the driver's helpers, are only tested.
 - A crash is always classed as one, and is harm in `run` and `replay`. A halt is classed as a crash
   just if it comes at the second mount or later.
 - An earlier halt is classed as `noticed` and nothing else, if the driver kept to the device and each
@@ -211,7 +210,8 @@ that a trial could write to. The scripts in test/ try it:
 slate.sh tries a driver in Python, whose record ends with its CRC and which saves at unmount. jot.sh
 tries one that fails or drops some of several changes to a path. brake.sh tries one that halts, and
 halt.sh one in C, with batches and without. last.sh tries one that drops hundreds of writes to a
-byte. largest.sh runs recipes that reach the limits.
+byte. helper.sh tries drivers whose scripts start helpers. largest.sh runs recipes that reach the
+limits.
 
 The other shortcuts are tested against plain versions:
 

@@ -1,4 +1,5 @@
-// A supplied driver's process, and the pipes to it. It's killed when this is dropped.
+// A supplied driver's process, and the pipes to it. It's killed when this is dropped, along
+// with any helpers that it started.
 import exec
 import net
 import tasks
@@ -30,9 +31,12 @@ pub fn Process.start(program: Program, settings: [exec.EnvVar] = []) -> Process 
     input: :pipe,
     output: :pipe,
     error: if program.shows_errors { :inherit } else { :discard },
-    group: :new_group,
     settings,
     input_permit: exec.any_input(),
+
+    // Its helpers are killed as soon as it ends, even those that left its group. So its pipes
+    // close.
+    group: :tree(0s),
 
     // Hundreds of crashes mustn't leave hundreds of core files.
     limits: [exec.ResourceLimit { resource: :core, soft: 0, hard: 0 }],
