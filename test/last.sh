@@ -56,6 +56,14 @@ for each in even odd; do listing $each $lost $lost $lost $lost; done | diff - ou
 
 printf 'volume log\ncreate /LOG 10\n' > my.recipes
 
+# A halt partway through a message is a crash, whatever its length.
+use_modes 10 11 12 13 14 15 16 17
+expect_exit 1 last run --list --halt 2 --timeout 60s
+listing log noticed crash crash crash crash crash crash noticed | diff - out
+
+expect_exit 1 last replay log:2 --halt 2 --timeout 60s
+expect_text out 'crash: mount: the driver left a message unfinished, and exited with code 2'
+
 # A driver that ends is judged at once, though its helper lives.
 printf 'driver:\n\t@sleep 30 & exec python3 -S last.py\n' > Makefile
 use_modes 10 20 21
@@ -76,3 +84,7 @@ mount  the driver exited with code 2
 
 damage reported: mount: the driver exited with code 2
 END
+
+use_modes 10 11 22
+expect_exit 1 last run --list --halt 2 --timeout 2s
+listing log noticed crash hang | diff - out
