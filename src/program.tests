@@ -1,4 +1,5 @@
-import exec { FakeExec, FakeStreams, Script, Scripts }
+import exec { FakeExec, FakeStreams, Script, ScriptStep, Scripts }
+import ./meter { Stop }
 import ./process { NotStarted, Status }
 import ./volume { Geometry, Volume }
 
@@ -53,6 +54,30 @@ test "a driver that exits with the status has halted, and with any other has cra
 test "a driver that breaks the protocol has crashed, however it then ends" {
   expect transcript_of(Script { steps: [:stdout("assertion failed")], code: 7 }, halt: 7).stop
     is some(:crash(_))
+}
+
+test "wherever a driver ends, it has halted just if that's between whole messages" {
+  // The read's reply is longer than its limit, so some of it is skipped.
+  messages: List<Text> = [
+    one_step,
+    "w\0\0\0\0\u{4}\0\0\0abcd",
+    done,
+    "r\0\0\0\0\0\0\0\0",
+    "k\0\0\0\0\u{4}\0\0\0abcd",
+    done,
+  ]
+
+  all = messages.join("")
+  said = all[..each(0..all.size)]
+  pause_at = each(0, said.size / 2, max(said.size - 1, 0))
+  steps: List<ScriptStep> = [:stdout(said[..pause_at]), :sleep(1ms), :stdout(said[pause_at..])]
+  is_between = any count in 0..messages.size { messages[..count].join("") == said }
+  expect transcript_of(Script { steps, code: 7 }, halt: 7).stop
+    == if is_between {
+      Stop.halt("exited with code 7")
+    } else {
+      Stop.crash("left a message unfinished, and exited with code 7")
+    }
 }
 
 test "a driver that can't start isn't blamed for a crash" {
