@@ -155,8 +155,9 @@ done harm, or the halt comes at the second mount or later, which is a `crash`.
 
 - Halt in place of a reply. A driver that replies and then ends has halted in the next operation,
   which after the first unmount is the second mount.
-- Print any message on standard error, since one on standard output breaks the protocol. The C
-  adapter sees to that for you.
+- Print any message on standard error, since one on standard output breaks the protocol, however
+  short it is. The C adapter sees to that for you.
+- Halt between whole messages. A driver that ends partway through one is a `crash`.
 - Every death with that status passes for a halt, so choose one that no accident gives if you can.
   Python exits with 1 for any uncaught exception, and C's library may abort on a damaged heap.
 - If a script starts your driver, have it `exec` the driver or exit with its status. In a batch the

@@ -15,7 +15,7 @@
 9. A failure excuses nothing that a later success settled.
 10. A write in a recipe changes every byte that it overwrites. The last one to a byte gives it a value that it never had, and so does the last before `changes`. So a lost last write always shows, however often its bytes were written.
 11. A recipe with a mistake runs no driver.
-12. A driver that dies in any way but the one that `--halt` names, or without `--halt`, is a `crash`.
+12. A driver that dies in any way but the one that `--halt` names, or partway through a message, or without `--halt`, is a `crash`.
 13. `run` and `replay` judge a halt alike, whatever language the driver is in.
 14. A halt cancels no harm that came before it. A driver that returns wrong data and then halts is `silent`, and one that asks for a block beyond the device and then halts is `stray`.
 15. `run` and `replay` agree on whether a driver overflowed its stack, unless it comes within a few KiB of the limit.
@@ -40,7 +40,7 @@
 - The whole recipes file is checked, including the volumes that aren't chosen. One with no volume is refused at line 1.
 - A trial ends when the driver refuses to mount. If that's the second mount, the harm has spread.
 - A driver halts if it exits with the code that `--halt` gives, or dies by a signal whose number plus 128 is that. A halt counts as a report of damage, whatever errors came before it. But at the second mount or later, up to the last unmount, it's a `crash`.
-- A halt on a clean volume is refused, like any other fault there. A driver that breaks the protocol has crashed, however it then ends.
+- A halt on a clean volume is refused, like any other fault there. A driver that breaks the protocol has crashed, however it then ends. That includes one that ends partway through a message, even after one byte.
 - A field that no checksum covers gets one trial for each error, whatever `--checksums` says.
 - Correcting a checksum also corrects those that cover it, and follows a damaged length. A checksum that is itself the damaged field stays wrong.
 - A checksum moves if it covers the damaged field in the clean volume, and the addresses that led to it put it elsewhere once the field is damaged. No other moves: a damaged pointer forges none at its target, and one whose structure merely fails its condition is corrected where it is.

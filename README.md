@@ -68,6 +68,8 @@ signal whose number plus 128 is STATUS. So a failed `assert` in C is `--halt 134
   wrong data or asked for a block beyond the device, the trial is still `silent` or `stray`.
 - A halt at the second mount or later is a `crash`, since the driver then rejects a volume that it
   has just written. So is any other death.
+- A halt has to come between whole messages. A driver that ends partway through one, even after one
+  byte, is a `crash`, and `replay` says `the driver left a message unfinished, and exited with code 2`.
 - `replay` ends like `damage reported: mount: the driver exited with code 2`, or gives the driver's
   first report of damage if it made one.
 - A driver that halts on a clean volume gets no trials. The demos never halt.
@@ -175,9 +177,11 @@ answers, and the exit code that a run ends with.
 
 **Halts.**
 - Once the command or the adapter has seen a driver die, that's a halt if its exit code, or its
-  signal's number plus 128, is the given status, and a crash otherwise. That the option and that
-  verdict are passed along, and so that `run` and `replay` agree, is only tested.
-- Seeing the death, and killing the driver's helpers, are only tested.
+  signal's number plus 128, is the given status and it wasn't found partway through a message. It's a
+  crash otherwise. That the option and that verdict are passed along, and so that `run` and `replay`
+  agree, is only tested.
+- Seeing the death, finding that a message was unfinished and killing the driver's helpers are only
+  tested.
 - A crash is always classed as one, and is harm in `run` and `replay`. A halt is classed as a crash
   just if it comes at the second mount or later.
 - An earlier halt is classed as `noticed` and nothing else, if the driver kept to the device and each
@@ -210,8 +214,8 @@ that a trial could write to. The scripts in test/ try it:
 slate.sh tries a driver in Python, whose record ends with its CRC and which saves at unmount. jot.sh
 tries one that fails or drops some of several changes to a path. brake.sh tries one that halts, and
 halt.sh one in C, with batches and without. last.sh tries one that drops hundreds of writes to a
-byte. helper.sh tries drivers whose scripts start helpers. largest.sh runs recipes that reach the
-limits.
+byte, or leaves a message unfinished. helper.sh tries drivers whose scripts start helpers. largest.sh
+runs recipes that reach the limits.
 
 The other shortcuts are tested against plain versions:
 

@@ -137,8 +137,7 @@ fn start_offering(program: Program, geometry: Geometry) -> Process {
 }
 
 fn expect_offer(edit driver: Process) {
-  header =
-    tasks.limit_waits(driver.patience, () => Header.decode(driver.receive(protocol.header_size)))
+  header = tasks.limit_waits(driver.patience, () => driver.receive_header())
   if header != offer { fail Unusable {} }
 }
 
@@ -211,7 +210,7 @@ fn Batch.receive_trial(
   var replies = List<Reply>()
   replies.reserve_exact(script.size)
   loop {
-    header = Header.decode(@driver.receive(protocol.header_size))
+    header = @driver.receive_header()
     number = Int(header.number)
     var payload = cursor.new(@driver.receive(header.size))
     match header.tag {

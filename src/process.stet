@@ -4,6 +4,7 @@ import exec
 import net
 import tasks
 import ./meter { Stop }
+import ./protocol { Header }
 
 // `patience` is how long the driver may take to send its next message, and `halt` is how it ends on
 // purpose.
@@ -23,7 +24,8 @@ pub type Process {
   pub readonly patience: Duration,
   pub readonly halt: Status?,
   received: List<u8> = [],
-  used: Size = 0,  // How much of `received` has been handed out.
+  used: Size = 0,            // How much of `received` has been handed out.
+  is_partway: Bool = false,  // Some of the driver's current message has come.
 }
 
 pub fn Process.start(program: Program, settings: [exec.EnvVar] = []) -> Process {
@@ -61,7 +63,13 @@ pub fn Process.send(self, bytes: [u8]) {
   if sent is not :sent | :closed { fail Stop.hang }
 }
 
-// The caller limits the wait.
+// Starts on the driver's next message. The caller limits the wait.
+pub fn Process.receive_header(edit self) -> Header fails Stop {
+  @is_partway = @used < @received.size
+  Header.decode(@receive(protocol.header_size))
+}
+
+// Returns more of the current message.
 pub fn Process.receive(edit self, size: Size) -> edit [u8] fails Stop {
   if @received.size - @used < size {
     @received.remove_range(0, @used)
@@ -70,7 +78,7 @@ pub fn Process.receive(edit self, size: Size) -> edit [u8] fails Stop {
 
   while @received.size - @used < size {
     match Net.read(@output, edit @received, chunk_size) {
-      :ok(_) => {}
+      :ok(_) => @is_partway = true
       :closed | :malformed => fail @cause_of_death()
       :timed_out | :canceled => fail Stop.hang
     }
@@ -81,21 +89,28 @@ pub fn Process.receive(edit self, size: Size) -> edit [u8] fails Stop {
 }
 
 fn Process.cause_of_death(self) -> Stop {
-  // It's a halt just if the driver ended as the user said, and a crash otherwise.
+  // It's a halt just if the driver ended as the user said, between messages, and a crash otherwise.
   claim result is :halt(_) | :crash(_)
   claim any exec.wait_for_end returned end {
-    (result is :halt(_)) == match end {
-      :exited(code) => @halt is some(status) and code == status
-      :killed(signal) => @halt is some(status) and signal + 128 == status
-      else => false
-    }
+    (result is :halt(_))
+      == (not @is_partway and match end {
+        :exited(code) => @halt is some(status) and code == status
+        :killed(signal) => @halt is some(status) and signal + 128 == status
+        else => false
+      })
   }
 
-  match exec.wait_for_end(@child) {
+  stop = match exec.wait_for_end(@child) {
     :exited(code) => exited(code, @halt)
     :killed(signal) => killed(signal, @halt)
-    :gone | :timed_out => :crash("closed its output")
+    :gone | :timed_out => Stop.crash("closed its output")
   }
+
+  if @is_partway and stop is :halt(how) | :crash(how) {
+    return :crash("left a message unfinished, and {how}")
+  }
+
+  stop
 }
 
 pub fn exited(code: Int, halt: Status?) -> Stop {

@@ -45,7 +45,7 @@ fn receive_message(
   operation: Operation,
   block_size: Size,
 ) -> (Header, List<u8>) {
-  header = Header.decode(driver.receive(protocol.header_size))
+  header = driver.receive_header()
   payload = copy driver.receive(header.size_to_keep(operation, block_size))
   for at in payload.size..Int(header.size) by chunk_size {
     _ = driver.receive(min(chunk_size, header.size - at))
