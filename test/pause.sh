@@ -45,4 +45,6 @@ expect_symptoms() {
   printf '%s\n' $3 harmless | diff - listed
 }
 
-expect_symptoms 0 1 harmless
+printf 'changes\nwrite /LOG 0 100000\n' >> my.recipes
+expect_symptoms 0 '1 2 3 4 5 6' 'harmless harmless harmless harmless harmless noticed'
+expect_symptoms 1 20 hang
