@@ -19,11 +19,13 @@
 13. `run` and `replay` judge a halt alike, whatever language the driver is in.
 14. A halt cancels no harm that came before it. A driver that returns wrong data and then halts is `silent`, and one that asks for a block beyond the device and then halts is `stray`.
 15. `run` and `replay` agree on whether a driver overflowed its stack, unless it comes within a few KiB of the limit.
+16. A trial is a `hang` only if its driver was alive and stalled for the whole time limit. Time in which the command is suspended doesn't count.
 
 ## Other rules
 - A driver is a program in any language, which gets file operations and reaches its blocks through standard input and output. Its structures are described in a layout file.
 - A driver must build the same volumes every time, and that isn't checked. If it stamps them with the time, `replay` may run another trial than the one that `run` gave that name.
-- A step is one read or write of a block, or a unit of work that the driver reports. A driver that loops without doing either is stopped by a time limit, and reported as a hang.
+- A step is one read or write of a block, or a unit of work that the driver reports. A driver that loops without doing either is stopped by a time limit, and reported as a hang. Sending part of a message doesn't restart that limit.
+- Outside a batch, a pause of over 20 ms counts as 1 ms of the time limit, since the command can't tell it from a busy machine. In a batch the adapter keeps the time, and goes on while the command is suspended.
 - A driver has ended when the program that `--driver` names has, and what it sent before then still counts. Every process that it started is killed then, or when the command is done with it, even one that left its group or session.
 - A trial needn't have a new process, so long as no mistake of a driver's reaches another trial. That leaves out a driver that sets out to reach one, as by changing the processor's protection keys or keeping a file of its own.
 - By default a trial may take 10 times the steps of its volume's clean run. A `--steps` that the clean run can't meet is refused.

@@ -51,12 +51,13 @@ with 1 if it finds harm, with 2 if it can't run, and with 3 if its output is los
 | stray | yes | The driver asked for a block beyond the device. |
 | crash | yes | It died, other than by a halt that counts as `noticed`, or broke the protocol. |
 | overrun | yes | It went past its step allowance (`--steps`), and was stopped. |
-| hang | yes | It neither took a step nor replied for `--timeout`, and was stopped. |
+| hang | yes | It was alive, but neither took a step nor replied for `--timeout`, and was stopped. |
 | noticed | no | It reported damage, or halted on purpose (`--halt`). |
 | misreported | no | It gave only other errors, such as "no space left". |
 | harmless | no | Every answer was right. |
 
 A trial counts under every harm that it shows. If it shows none, it counts under one of the rest.
+You can suspend a run, as with Ctrl-Z, without making any trial a `hang`.
 
 ## A driver that halts
 
@@ -175,6 +176,12 @@ answers, and the exit code that a run ends with.
   for its steps, before its last reply, is classed as an overrun, and one that took too many steps
   isn't accepted.
 
+**Hangs.**
+- The command gives up on sending to a driver or hearing from it, as a `hang`, only if the driver's
+  time has run out and it was alive when last checked. One wait uses up at most 20 ms of that time,
+  however long the command was suspended. That the time starts at `--timeout`, and runs no faster
+  than the clock, is only tested. So is the C adapter's timing of a batch.
+
 **Halts.**
 - Once the command or the adapter has seen a driver die, that's a halt if its exit code, or its
   signal's number plus 128, is the given status and it wasn't found partway through a message. It's a
@@ -214,8 +221,8 @@ that a trial could write to. The scripts in test/ try it:
 slate.sh tries a driver in Python, whose record ends with its CRC and which saves at unmount. jot.sh
 tries one that fails or drops some of several changes to a path. brake.sh tries one that halts, and
 halt.sh one in C, with batches and without. last.sh tries one that drops hundreds of writes to a
-byte, or leaves a message unfinished. helper.sh tries drivers whose scripts start helpers. largest.sh
-runs recipes that reach the limits.
+byte, or leaves a message unfinished. helper.sh tries drivers whose scripts start helpers. pause.sh
+suspends the command in each kind of wait. largest.sh runs recipes that reach the limits.
 
 The other shortcuts are tested against plain versions:
 

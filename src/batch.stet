@@ -15,7 +15,6 @@
 // `b` for each block that changed if those are wanted, and a `t` that says how the trial ended.
 import cursor
 import exec
-import tasks
 import ./bench { Bench, Trial }
 import ./block { Block }
 import ./damage { Patch }
@@ -137,8 +136,7 @@ fn start_offering(program: Program, geometry: Geometry) -> Process {
 }
 
 fn expect_offer(edit driver: Process) {
-  header = tasks.limit_waits(driver.patience, () => driver.receive_header())
-  if header != offer { fail Unusable {} }
+  if driver.receive_header(driver.patience) != offer { fail Unusable {} }
 }
 
 type Batch { driver: Process, allowance: Size, unsent: List<u8> = [] }
@@ -210,7 +208,7 @@ fn Batch.receive_trial(
   var replies = List<Reply>()
   replies.reserve_exact(script.size)
   loop {
-    header = @driver.receive_header()
+    header = @driver.receive_header(forever)
     number = Int(header.number)
     var payload = cursor.new(@driver.receive(header.size))
     match header.tag {

@@ -94,7 +94,7 @@ pub fn Subject.benches(self, sources: [Source]) -> List<Bench> {
     return sources.map(source => @bench(source))
   }
 
-  // A failure would cancel the other volumes, whose drivers would then seem to hang.
+  // A failure would cancel the other volumes, whose drivers would then seem to crash.
   attempts = cores.map(sources, source => Attempt.built(@bench(source)) catch e { :refused(e) })
   var benches = List<Bench>()
   for attempt in take attempts {

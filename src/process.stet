@@ -26,6 +26,8 @@ pub type Process {
   received: List<u8> = [],
   used: Size = 0,            // How much of `received` has been handed out.
   is_partway: Bool = false,  // Some of the driver's current message has come.
+  time_left: Duration = 0s,  // For the message that's being sent or received.
+  has_ended: Bool = false,   // As of the last wait. What it sent may still be unread.
 }
 
 pub fn Process.start(program: Program, settings: [exec.EnvVar] = []) -> Process {
@@ -57,50 +59,99 @@ pub fn Process.start(program: Program, settings: [exec.EnvVar] = []) -> Process 
 
 pub fn Process.kill(self) { _ = exec.stop(@child, :kill, 0s) }
 
-pub fn Process.send(self, bytes: [u8]) {
+pub fn Process.send(edit self, bytes: [u8]) fails Stop {
+  claim if fails :hang { @has_stalled() }
+
+  @time_left = @patience
+  var sent = 0
+
   // If the driver has gone, the next read finds out how.
-  sent = tasks.limit_waits(@patience, () => Net.write(@input, bytes))
-  if sent is not :sent | :closed { fail Stop.hang }
+  while sent < bytes.size and not @has_ended {
+    :sent(count) = Net.write_some(@input, bytes[sent..]) else return
+    sent += count
+    if count == 0 { @wait(:room) }
+  }
 }
 
-// Starts on the driver's next message. The caller limits the wait.
-pub fn Process.receive_header(edit self) -> Header fails Stop {
+// Starts on the driver's next message, all of which has to come within `limit`.
+pub fn Process.receive_header(edit self, limit: Duration) -> Header fails Stop {
+  @time_left = limit
   @is_partway = @used < @received.size
   Header.decode(@receive(protocol.header_size))
 }
 
 // Returns more of the current message.
 pub fn Process.receive(edit self, size: Size) -> edit [u8] fails Stop {
-  if @received.size - @used < size {
-    @received.remove_range(0, @used)
-    @used = 0
-  }
-
-  while @received.size - @used < size {
-    match Net.read(@output, edit @received, chunk_size) {
-      :ok(_) => @is_partway = true
-      :closed | :malformed => fail @cause_of_death()
-      :timed_out | :canceled => fail Stop.hang
-    }
-  }
-
+  if @received.size - @used < size { @refill(size) }
   @used += size
   @received[@used - size..@used]
 }
 
-fn Process.cause_of_death(self) -> Stop {
+fn Process.refill(edit self, size: Size) {
+  claim if fails :hang { @has_stalled() }
+
+  @received.remove_range(0, @used)
+  @used = 0
+  while @received.size < size {
+    match Net.read_some(@output, edit @received, chunk_size) {
+      :ok(0) if not @has_ended => @wait(:bytes)
+      :ok(0) | :closed | :broken => fail @cause_of_death()
+      :ok(_) => @is_partway = true
+    }
+  }
+}
+
+// Whether the driver's time has run out, and it was alive when that happened.
+spec fn Process.has_stalled(self) -> Bool { @time_left <= 0s and not @has_ended }
+
+type Awaited = room | bytes | end
+
+// A deadline would pass while the command is suspended. So time is counted in waits of at most a
+// tick, and one that takes far longer than that must have been suspended.
+const tick = 10ms
+
+// Waits a little, or fails if the time has run out. The caller has to look again.
+fn Process.wait(edit self, awaited: Awaited) {
+  // However long the command is suspended, the driver loses little of its time.
+  claim @time_left >= old @time_left - tick * 2
+
+  if @time_left <= 0s { fail Stop.hang }
+  if tasks.is_canceled() { fail Stop.crash("was canceled") }  // The command is giving up.
+
+  start = Clock.monotonic()
+  tasks.limit_waits(min(tick, @time_left), () => match awaited {
+    :room => _ = Net.wait_for_any([], [@input])
+    :bytes => _ = Net.wait_for_any([@output], [])
+    :end => _ = Exec.wait_without_reaping(@child)
+  })
+
+  // A late wait counts for something, so that a hang ends even on a machine where all are late.
+  taken = Clock.monotonic() - start
+  @time_left -= if taken <= tick * 2 { taken } else { 1ms }
+  @has_ended = Exec.has_ended(@child)
+}
+
+fn Process.cause_of_death(edit self) -> Stop {
   // It's a halt just if the driver ended as the user said, between messages, and a crash otherwise.
   claim result is :halt(_) | :crash(_)
-  claim any exec.wait_for_end returned end {
-    (result is :halt(_))
-      == (not @is_partway and match end {
-        :exited(code) => @halt is some(status) and code == status
-        :killed(signal) => @halt is some(status) and signal + 128 == status
-        else => false
-      })
+  claim if result is :halt(_) { @has_ended }
+  claim if @has_ended {
+    any exec.wait_for_end returned end {
+      (result is :halt(_))
+        == (not @is_partway and match end {
+          :exited(code) => @halt is some(status) and code == status
+          :killed(signal) => @halt is some(status) and signal + 128 == status
+          else => false
+        })
+    }
   }
 
-  stop = match exec.wait_for_end(@child) {
+  while not @has_ended {
+    @wait(:end) catch _ { break }
+  }
+
+  ending: exec.StopResult = if @has_ended { exec.wait_for_end(@child) } else { :timed_out }
+  stop = match ending {
     :exited(code) => exited(code, @halt)
     :killed(signal) => killed(signal, @halt)
     :gone | :timed_out => Stop.crash("closed its output")

@@ -1,6 +1,5 @@
 // Runs a supplied driver by the protocol in DRIVERS.md. Each run gets a new process, so that
 // nothing in a driver's memory reaches the next trial.
-import tasks
 import ./device { Device }
 import ./operations { Operation, Reply, Transcript }
 import ./process { Process, Program, chunk_size }
@@ -28,10 +27,7 @@ fn perform(edit driver: Process, operation: Operation, edit device: Device) -> R
 
   block_size = device.volume.geometry.block_size
   loop {
-    (header, payload) = tasks.limit_waits(driver.patience, () => {
-      receive_message(edit driver, operation, block_size)
-    })
-
+    (header, payload) = receive_message(edit driver, operation, block_size)
     match protocol.handle(header, payload, operation, edit device) {
       :listen => {}
       :send(answer) => driver.send(answer)
@@ -45,7 +41,7 @@ fn receive_message(
   operation: Operation,
   block_size: Size,
 ) -> (Header, List<u8>) {
-  header = driver.receive_header()
+  header = driver.receive_header(driver.patience)
   payload = copy driver.receive(header.size_to_keep(operation, block_size))
   for at in payload.size..Int(header.size) by chunk_size {
     _ = driver.receive(min(chunk_size, header.size - at))

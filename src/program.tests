@@ -35,6 +35,20 @@ test "a driver that goes quiet has hung" {
     == Transcript { replies: [:done], stop: :hang }
 }
 
+test "a driver has its whole time limit for each message, and no more for sending it in pieces" {
+  start: List<ScriptStep> = [:stdout("k"), :sleep(3s), :stdout("\0")]
+  end: List<ScriptStep> = [:stdout(done[2..]), :sleep(1h)]
+  expect transcript_of(Script { steps: start + [:sleep(1990ms)] + end }).replies == [:done]
+  expect transcript_of(Script { steps: start + [:sleep(2100ms)] + end })
+    == Transcript { replies: [], stop: :hang }
+}
+
+test "a driver that has ended hasn't hung, even if something keeps its output open" {
+  Exec.has_ended.answer_next(true)
+  expect transcript_of(Script { steps: [:sleep(1ms), :stdout(done), :sleep(1h)], code: 7 })
+    == Transcript { replies: [:done], stop: :crash("exited with code 7") }
+}
+
 test "a driver that takes too many steps is stopped" {
   expect transcript_of(Script { steps: [:stdout(one_step.repeat(4)), :sleep(1h)] }).stop == :overrun
 }
