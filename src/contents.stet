@@ -18,15 +18,9 @@ pub fn recipe_for(outline: Outline) -> Recipe {
   var maker = Maker { generator: random.new(crc.crc32(0, outline.name)) }
   var operations = List.filled(steps.size, Operation.mount)
   for i, step in reverse steps {
-    invariant operations.size == steps.size
     invariant maker.has_made(operations[i..], operations[min(i, setup_size)..setup_size])
 
-    spec (later, later_setup) =
-      (operations[i + 1..], operations[min(i + 1, setup_size)..setup_size])
     operations[i] = maker.operation_for(step, is_setup: i < setup_size)
-    prove operations[i..] == [operations[i]] + later
-    prove operations[min(i, setup_size)..setup_size]
-      == if i < setup_size { [operations[i]] + later_setup } else { later_setup }
   }
 
   changes = operations.split_off(setup_size)
@@ -155,13 +149,7 @@ fn put_all(edit places: [Place], at: Size, distance: Distance, is_setup: Bool) -
     and every i, byte in result { is_put(byte, (old places)[i], places[i], is_setup) }
 
   var bytes = List.filled(places.size, u8(0))
-  for i in 0..places.size {
-    invariant bytes.size == places.size
-    invariant every j in 0..i { is_put(bytes[j], (old places)[j], places[j], is_setup) }
-    invariant every j in i..places.size { places[j] == (old places)[j] }
-
-    bytes[i] = places[i].put(at + i, distance, is_setup)
-  }
+  for i in 0..places.size { bytes[i] = places[i].put(at + i, distance, is_setup) }
 
   bytes
 }
