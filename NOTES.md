@@ -19,7 +19,7 @@
 13. `run` and `replay` judge a halt alike, whatever language the driver is in.
 14. A halt cancels no harm that came before it. A driver that returns wrong data and then halts is `silent`, and one that asks for a block beyond the device and then halts is `stray`.
 15. `run` and `replay` agree on whether a driver overflowed its stack, unless it comes within a few KiB of the limit.
-16. A trial is a `hang` only if its driver was alive and stalled for the whole time limit. Time in which the command is suspended doesn't count.
+16. A trial is a `hang` only if its driver was alive and stalled for the whole time limit. Suspending the command never makes one.
 
 ## Other rules
 - A driver is a program in any language, which gets file operations and reaches its blocks through standard input and output. Its structures are described in a layout file.

@@ -48,3 +48,18 @@ expect_symptoms() {
 printf 'changes\nwrite /LOG 0 100000\n' >> my.recipes
 expect_symptoms 0 '1 2 3 4 5 6' 'harmless harmless harmless harmless harmless noticed'
 expect_symptoms 1 20 hang
+
+# In a batch, a pause leaves the adapter waiting to send its results, which isn't a stall either.
+need cc
+cc -Wall -O2 -fsanitize-coverage=trace-pc -c "$project/example/flash.c"
+cc -o flash flash.o "$project/adapter/adapter.c"
+set -- "$PROGRAM" run --list --driver ./flash --layout "$project/example/flash.layout" --timeout 1s
+expect_exit 1 "$@"
+STET_CORES=1 "$@" > paused &
+command=$!
+sleep 0.1
+kill -STOP $command
+sleep 1.5
+kill -CONT $command
+wait $command || [ $? = 1 ]
+diff out paused
