@@ -2,36 +2,35 @@
 # Whatever a driver does, its trials come out in a batch as they do with a new process for each.
 set -eu
 
-project=$(dirname "$0")/..
-. "$project/test/helpers.sh"
+. "$(dirname "$0")/common.sh"
 need cc
 cp "$project/example/chain.layout" .
 cc -Wall -c "$project/adapter/adapter.c"
-cc -Wall -fsanitize-coverage=trace-pc -c "$project/test/odd.c"
-cc -o odd odd.o adapter.o -lm
-without_batches odd
+cc -Wall -fsanitize-coverage=trace-pc -c "$drivers/habits.c"
+cc -o habits habits.o adapter.o -lm
+without_batches habits
 ulimit -s 8192 2> /dev/null || true  # So that endless recursion ends in a crash.
 
 # Takes a habit, and what the report has to say because of it.
 compare() {
-  export ODD_HABIT="$1"
+  export HABIT="$1"
   for list in --list ""; do
-    for driver in odd.plain odd; do
+    for driver in habits.plain habits; do
       expect_exit 1 env STET_CORES=2 "$PROGRAM" run --driver ./$driver --layout chain.layout \
         --volume small --field header --field entry.first --steps 9000 --timeout "${3:-60s}" $list
       mv out $driver.out
     done
 
-    diff odd.plain.out odd.out
+    diff habits.plain.out habits.out
   done
 
-  expect_text odd.out "$2"
+  expect_text habits.out "$2"
 }
 
 # The driver answers "no space left" to a mount if it finds a trace of another trial.
 for habit in none share print allocate open scatter betray; do
   compare $habit 'trials did harm'
-  [ "$(awk '$1 == "total" { print $(NF - 1) }' odd.out)" = . ]
+  [ "$(awk '$1 == "total" { print $(NF - 1) }' habits.out)" = . ]
 done
 
 compare exit 'mount: the driver exited with code 0'
@@ -53,10 +52,10 @@ structure piece
   0 u16 word magic
 END
 
-for driver in odd.plain odd; do
-  expect_exit 1 env ODD_HABIT=none STET_CORES=1 "$PROGRAM" run --list --driver ./$driver \
+for driver in habits.plain habits; do
+  expect_exit 1 env HABIT=none STET_CORES=1 "$PROGRAM" run --list --driver ./$driver \
     --layout contents.layout --volume fragmented --timeout 60s
   mv out $driver.out
 done
 
-diff odd.plain.out odd.out
+diff habits.plain.out habits.out

@@ -2,8 +2,7 @@
 # Tries brake.py, a driver that fails some operations, or halts.
 set -eu
 
-project=$(dirname "$0")/..
-. "$project/test/helpers.sh"
+. "$(dirname "$0")/common.sh"
 need python3
 need make
 cp "$project/test/brake.py" .

@@ -2,12 +2,11 @@
 # Wherever a trial writes, the other trials in its batch come out as they would without that.
 set -eu
 
-project=$(dirname "$0")/..
-. "$project/test/helpers.sh"
+. "$(dirname "$0")/common.sh"
 need cc
 cp "$project/example/chain.layout" .
 cc -Wall -c "$project/adapter/adapter.c"
-cc -Wall -fsanitize-coverage=trace-pc -c "$project/test/stray.c"
+cc -Wall -fsanitize-coverage=trace-pc -c "$drivers/stray.c"
 cc -Wl,--wrap=mmap -o stray stray.o adapter.o
 
 # Takes the field whose trials write, and then the driver's settings.

@@ -2,8 +2,7 @@
 # Tries jot.py, a driver that fails or drops some of several changes to one path.
 set -eu
 
-project=$(dirname "$0")/..
-. "$project/test/helpers.sh"
+. "$(dirname "$0")/common.sh"
 need python3
 cp "$project/test/jot.py" .
 printf '#!/bin/sh\nexec python3 -S jot.py\n' > jot

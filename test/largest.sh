@@ -1,13 +1,12 @@
 #!/bin/sh
-# Runs recipes that reach the limits, of 10,000 operations and 64 MiB, on shelf.c.
+# Runs recipes that reach the limits, of 10,000 operations and 64 MiB, on roomy.c.
 set -eu
 
-project=$(dirname "$0")/..
-. "$project/test/helpers.sh"
+. "$(dirname "$0")/common.sh"
 need cc
-cc -Wall -O2 -o shelf "$project/test/shelf.c" "$project/adapter/adapter.c"
+cc -Wall -O2 -o roomy "$drivers/roomy.c" "$project/adapter/adapter.c"
 
-cat > shelf.layout <<'END'
+cat > roomy.layout <<'END'
 block_size 4096
 blocks 20000
 has knob at 0
@@ -37,11 +36,11 @@ changes
 create /$(printf '%0251d' 0){i} 2 for 10000
 END
 
-shelf() { "$PROGRAM" "$@" --driver ./shelf --layout shelf.layout --recipes my.recipes --timeout 60s; }
+roomy() { "$PROGRAM" "$@" --driver ./roomy --layout roomy.layout --recipes my.recipes --timeout 60s; }
 
 # Only the driver that drops its changes without a word is accused.
 for volume in whole log folders names; do
-  expect_exit 1 shelf run --volume $volume --list
+  expect_exit 1 roomy run --volume $volume --list
   cut -f 1,5 out | tr '\t' ' ' > symptoms
   diff - symptoms <<END
 $volume:1 noticed
@@ -52,7 +51,7 @@ $volume:5 harmless
 END
 done
 
-expect_exit 0 shelf replay log:2
+expect_exit 0 roomy replay log:2
 expect_text out 'ok after a failed change: 67,102,153 bytes'
-expect_exit 0 shelf map --volume folders
+expect_exit 0 roomy map --volume folders
 expect_text out 'folders: 1 structure, 1 field'

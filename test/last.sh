@@ -2,8 +2,7 @@
 # Tries last.py, a driver that drops its last changes, or has last words before it halts.
 set -eu
 
-project=$(dirname "$0")/..
-. "$project/test/helpers.sh"
+. "$(dirname "$0")/common.sh"
 need python3
 need make
 cp "$project/test/last.py" .

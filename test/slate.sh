@@ -2,8 +2,7 @@
 # Tries slate.py, a driver whose record ends with its CRC, and which saves its files at unmount.
 set -eu
 
-project=$(dirname "$0")/..
-. "$project/test/helpers.sh"
+. "$(dirname "$0")/common.sh"
 need python3
 cp "$project/test/slate.py" .
 

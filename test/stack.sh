@@ -2,10 +2,9 @@
 # A C driver that overflows its stack crashes in `run` and `replay`, in a batch or not.
 set -eu
 
-project=$(dirname "$0")/..
-. "$project/test/helpers.sh"
+. "$(dirname "$0")/common.sh"
 need cc
-cc -Wall -o stack "$project/test/stack.c" "$project/adapter/adapter.c"
+cc -Wall -o stack "$drivers/stack.c" "$project/adapter/adapter.c"
 printf '#!/bin/sh\nulimit -s $STACK_LIMIT\nexec ./stack\n' > limited
 chmod +x limited
 without_batches limited

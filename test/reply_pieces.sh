@@ -2,8 +2,7 @@
 # The adapter leaves out a reply just if it's the usual one, and otherwise sends enough of it.
 set -eu
 
-project=$(dirname "$0")/..
-. "$project/test/helpers.sh"
+. "$(dirname "$0")/common.sh"
 need cc
-cc -Wall -O2 -o pieces "$project/test/pieces.c" "$project/example/chain.c"
+cc -Wall -O2 -o pieces "$project/test/reply_pieces.c" "$project/example/chain.c"
 ./pieces

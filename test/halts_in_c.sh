@@ -2,10 +2,9 @@
 # A C driver's halt is judged alike by `run` and `replay`, in a batch or not.
 set -eu
 
-project=$(dirname "$0")/..
-. "$project/test/helpers.sh"
+. "$(dirname "$0")/common.sh"
 need cc
-cc -Wall -o halt "$project/test/halt.c" "$project/adapter/adapter.c"
+cc -Wall -o halt "$drivers/halt.c" "$project/adapter/adapter.c"
 without_batches halt
 
 cat > halt.layout <<'END'

@@ -3,15 +3,14 @@
 # forked, and then run without batches.
 set -eu
 
-project=$(dirname "$0")/..
-. "$project/test/helpers.sh"
+. "$(dirname "$0")/common.sh"
 need cc
-cc -Wall -O2 -o witness "$project/test/witness.c" "$project/adapter/adapter.c"
+cc -Wall -O2 -o witness "$drivers/witness.c" "$project/adapter/adapter.c"
 without_batches witness
 
 witness() {
   env STET_CORES=1 $settings "$PROGRAM" "$@" --driver "./$driver" --volume small --timeout 60s \
-    --layout "$project/test/witness.layout"
+    --layout "$drivers/witness.layout"
 }
 
 # Each trial differs in exactly one field, and its checksums are as the listing says.

@@ -3,14 +3,13 @@
 # driver, whichever pipes it holds and wherever it goes.
 set -eu
 
-project=$(dirname "$0")/..
-. "$project/test/helpers.sh"
+. "$(dirname "$0")/common.sh"
 need python3
 need cc
 need setsid
 cp "$project/test/last.py" "$project/example/chain.layout" .
-cc -Wall -fsanitize-coverage=trace-pc -c "$project/test/odd.c"
-cc -o odd odd.o "$project/adapter/adapter.c" -lm
+cc -Wall -fsanitize-coverage=trace-pc -c "$drivers/habits.c"
+cc -o habits habits.o "$project/adapter/adapter.c" -lm
 
 # One core runs one driver at a time, so each start can look for the helpers of those before it.
 export STET_CORES=1
@@ -65,9 +64,9 @@ expect_text symptoms 'noticed crash noticed crash silent harmless'
 compare replay log:5 --layout last.layout --recipes my.recipes
 
 # These are in batches, but `betray` kills the adapter, and so leaves some trials to be run without.
-export DRIVER=./odd
+export DRIVER=./habits
 for habit in abort betray; do
-  export ODD_HABIT=$habit
+  export HABIT=$habit
   compare run --list --layout chain.layout --volume small --field header
 done
 

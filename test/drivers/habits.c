@@ -1,5 +1,5 @@
 /* Chain, with habits that could carry something from one trial into the next. It keeps count of its
-   mounts in many places, and where it refuses to mount, it does what ODD_HABIT names. */
+   mounts in many places, and where it refuses to mount, it does what HABIT names. */
 #include <fenv.h>
 #include <signal.h>
 #include <stdio.h>
@@ -8,14 +8,14 @@
 #include <unistd.h>
 
 #define fs_mount chain_mount
-#include "../example/chain.c"
+#include "../../example/chain.c"
 #undef fs_mount
 
 static int mounts, first_numbers[2], *heap_mounts, *shared_mounts;
 static _Thread_local int thread_mounts;
 static volatile uint8_t table[16 << 20];
 
-static int is(const char *habit) { return strcmp(getenv("ODD_HABIT"), habit) == 0; }
+static int is(const char *habit) { return strcmp(getenv("HABIT"), habit) == 0; }
 
 __attribute__((constructor)) static void before_main(void) {
   srand(1);

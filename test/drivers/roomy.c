@@ -3,7 +3,7 @@
 #include <stdlib.h>
 #include <string.h>
 
-#include "../adapter/adapter.h"
+#include "../../adapter/adapter.h"
 
 enum { BLOCK_SIZE = 4096, SLOTS = 1 << 15 };
 enum { SOUND, REFUSES_CHANGES, REFUSES_EVERY_OTHER, FAILS_TO_SAVE, DROPS_CHANGES };

@@ -2,8 +2,7 @@
 # Time in which the command is suspended never makes a trial a hang.
 set -eu
 
-project=$(dirname "$0")/..
-. "$project/test/helpers.sh"
+. "$(dirname "$0")/common.sh"
 need python3
 printf 'volume log\ncreate /LOG 10\n' > my.recipes
 

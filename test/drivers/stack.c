@@ -3,7 +3,7 @@
 #include <stdlib.h>
 
 #define fs_mount chain_mount
-#include "../example/chain.c"
+#include "../../example/chain.c"
 #undef fs_mount
 
 fs_status fs_mount(void) {

@@ -7,7 +7,7 @@
 #define fs_mount chain_mount
 #define fs_unmount chain_unmount
 #define fs_read chain_read
-#include "../example/chain.c"
+#include "../../example/chain.c"
 #undef fs_mount
 #undef fs_unmount
 #undef fs_read

@@ -2,8 +2,7 @@
 # Tries the example driver, which is a real process that really crashes and loops.
 set -eu
 
-project=$(dirname "$0")/..
-. "$project/test/helpers.sh"
+. "$(dirname "$0")/common.sh"
 need cc
 cp "$project/example/chain.layout" .
 cc -Wall -c "$project/adapter/adapter.c"

@@ -1,3 +1,8 @@
+# What the scripts in this folder share. Each one starts in an empty folder, with the built command
+# in $PROGRAM.
+project=$(dirname "$0")/..
+drivers=$project/test/drivers
+
 # Runs a command, saves what it prints in the files out and err, and checks its exit code.
 expect_exit() {
   expected_code=$1

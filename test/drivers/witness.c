@@ -8,7 +8,7 @@
 
 #define fs_mount chain_mount
 #define fs_unmount chain_unmount
-#include "../example/chain.c"
+#include "../../example/chain.c"
 #undef fs_mount
 #undef fs_unmount
 
