@@ -31,3 +31,47 @@ need() {
   echo "there's no $1" > "$SKIP_FILE"
   exit 0
 }
+
+# A script describes its file system with the functions below, and then runs `corrupt` on it.
+
+# Takes the size of a block, the count of blocks, and any other settings, such as flat.
+use_device() {
+  device=$(printf 'block_size %s\nblocks %s\n' "$1" "$2"; shift 2; printf '%s\n' "$@")
+}
+
+# Takes the rest of the layout.
+use_structures() { printf '%s\n' "$device" "$@" > my.layout; }
+
+# Most drivers here take one byte of the device as a mode, which is 0 on a clean volume and otherwise
+# says how to misbehave. This gives each of these modes a trial, and adds one that does nothing.
+mode_at=0
+use_modes() {
+  use_structures "has knob at $mode_at" 'structure knob' "  0 u8 mode choice 0 $*"
+}
+
+# Runs the command on $driver, with that layout, and with my.recipes if there is one.
+timeout=60s
+corrupt() {
+  [ ! -e my.recipes ] || set -- "$@" --recipes my.recipes
+  "$PROGRAM" "$@" --driver "$driver" --layout my.layout --timeout $timeout
+}
+
+# Takes each trial's symptoms, and compares them with the last column of the listing in out.
+expect_symptoms() {
+  cut -f 5 out > listed
+  printf '%s\n' "$@" | diff - listed
+}
+
+# Takes a volume and each mode's symptoms, and prints what `run --list` should after `use_modes`.
+listing_of_modes() (
+  volume=$1 number=1
+  shift
+  for symptoms; do
+    printf '%s:%s\tknob.mode\tnone\tanother choice\t%s\n' $volume $number $symptoms
+    number=$((number + 1))
+  done
+
+  printf '%s:%s\tknob.mode\tnone\tan undefined choice\tharmless\n' $volume $number
+)
+
+expect_modes() { listing_of_modes "$@" | diff - out; }

@@ -5,14 +5,9 @@ set -eu
 . "$(dirname "$0")/common.sh"
 need cc
 cc -Wall -O2 -o roomy "$drivers/roomy.c" "$project/adapter/adapter.c"
-
-cat > roomy.layout <<'END'
-block_size 4096
-blocks 20000
-has knob at 0
-structure knob
-  0 u8 mode choice 0 1 2 3 4
-END
+driver=./roomy
+use_device 4096 20000
+use_modes 1 2 3 4
 
 # The listing of `names` is too long for a batch.
 cat > my.recipes <<END
@@ -36,22 +31,13 @@ changes
 create /$(printf '%0251d' 0){i} 2 for 10000
 END
 
-roomy() { "$PROGRAM" "$@" --driver ./roomy --layout roomy.layout --recipes my.recipes --timeout 60s; }
-
 # Only the driver that drops its changes without a word is accused.
 for volume in whole log folders names; do
-  expect_exit 1 roomy run --volume $volume --list
-  cut -f 1,5 out | tr '\t' ' ' > symptoms
-  diff - symptoms <<END
-$volume:1 noticed
-$volume:2 noticed
-$volume:3 noticed
-$volume:4 silent,spread
-$volume:5 harmless
-END
+  expect_exit 1 corrupt run --volume $volume --list
+  expect_modes $volume noticed noticed noticed silent,spread
 done
 
-expect_exit 0 roomy replay log:2
+expect_exit 0 corrupt replay log:2
 expect_text out 'ok after a failed change: 67,102,153 bytes'
-expect_exit 0 roomy map --volume folders
+expect_exit 0 corrupt map --volume folders
 expect_text out 'folders: 1 structure, 1 field'
