@@ -34,6 +34,16 @@ need() {
 
 # A script describes its file system with the functions below, and then runs `corrupt` on it.
 
+# Takes the name of a Python file in drivers/, and its arguments.
+use_python_driver() {
+  need python3
+  script=$drivers/$1
+  shift
+  printf '#!/bin/sh\nexec python3 -S -B "%s" %s\n' "$script" "$*" > python_driver
+  chmod +x python_driver
+  driver=./python_driver
+}
+
 # Takes the size of a block, the count of blocks, and any other settings, such as flat.
 use_device() {
   device=$(printf 'block_size %s\nblocks %s\n' "$1" "$2"; shift 2; printf '%s\n' "$@")
