@@ -44,6 +44,17 @@ use_python_driver() {
   driver=./python_driver
 }
 
+# Has make start the Python driver, after any other commands that are given. If the driver exits with
+# anything but 0, make exits with 2.
+run_under_make() {
+  need make
+  printf 'driver:\n\t@%s exec ./python_driver\n' "$*" > Makefile
+  driver=make
+
+  # Under another make, this one would print its folder's name, and so break the protocol.
+  unset MAKEFLAGS MAKELEVEL
+}
+
 # Takes the size of a block, the count of blocks, and any other settings, such as flat.
 use_device() {
   device=$(printf 'block_size %s\nblocks %s\n' "$1" "$2"; shift 2; printf '%s\n' "$@")
