@@ -4,10 +4,10 @@
 set -eu
 
 . "$(dirname "$0")/common.sh"
-need python3
 need cc
 need setsid
-cp "$project/test/last.py" "$project/example/chain.layout" .
+use_python_driver last_words.py
+cp "$project/example/chain.layout" .
 cc -Wall -fsanitize-coverage=trace-pc -c "$drivers/habits.c"
 cc -o habits habits.o "$project/adapter/adapter.c" -lm
 
@@ -48,20 +48,20 @@ compare() {
   done
 }
 
-# Takes modes of last.py. The write doesn't fit in a pipe, and is sent just after mode 21 has ended.
+# Takes modes of last_words.py. The write doesn't fit in a pipe, and is sent just after mode 21 has
+# ended.
 compare_modes() {
   printf 'volume log\ncreate /LOG 10\nchanges\nwrite /LOG 0 300000\nremove /LOG\n' > my.recipes
-  printf 'block_size 512\nblocks 8\nflat\nhas knob at 0\n' > last.layout
-  printf 'structure knob\n  0 u8 mode choice 0 %s\n' "$*" >> last.layout
-  compare run --list --halt 1 --layout last.layout --recipes my.recipes
-  cut -f 5 out | paste -s -d ' ' - > symptoms
+  use_device 512 8 flat
+  use_modes "$@"
+  compare run --list --halt 1 --layout my.layout --recipes my.recipes
 }
 
-export DRIVER='python3 -S last.py'
+export DRIVER=./python_driver
 limit=30
 compare_modes 10 12 17 20 21
-expect_text symptoms 'noticed crash noticed crash silent harmless'
-compare replay log:5 --layout last.layout --recipes my.recipes
+expect_modes log noticed crash noticed crash silent
+compare replay log:5 --layout my.layout --recipes my.recipes
 
 # These are in batches, but `betray` kills the adapter, and so leaves some trials to be run without.
 export DRIVER=./habits
@@ -71,7 +71,7 @@ for habit in abort betray; do
 done
 
 # A driver that lives and stalls has hung.
-export DRIVER='python3 -S last.py'
+export DRIVER=./python_driver
 limit=2
 compare_modes 22
-expect_text symptoms 'hang harmless'
+expect_modes log hang
