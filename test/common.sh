@@ -77,6 +77,9 @@ corrupt() {
   "$PROGRAM" "$@" --driver "$driver" --layout my.layout --timeout $timeout
 }
 
+# Compares the listing in out with standard input, which has | for a tab.
+expect_listing() { tr '|' '\t' | diff - out; }
+
 # Takes each trial's symptoms, and compares them with the last column of the listing in out.
 expect_symptoms() {
   cut -f 5 out > listed
