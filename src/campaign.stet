@@ -95,10 +95,11 @@ pub fn Subject.benches(self, sources: [Source]) -> List<Bench> {
   }
 
   // A failure would cancel the other volumes, whose drivers would then seem to crash.
-  attempts = cores.map(sources, source => Attempt.built(@bench(source)) catch e { :refused(e) })
+  results =
+    cores.map(sources, source => BenchOrRefusal.built(@bench(source)) catch e { :refused(e) })
   var benches = List<Bench>()
-  for attempt in take attempts {
-    match take attempt {
+  for each in take results {
+    match take each {
       :built(bench) => benches.push(bench)
       :refused(refusal) => fail refusal
     }
@@ -107,7 +108,7 @@ pub fn Subject.benches(self, sources: [Source]) -> List<Bench> {
   benches
 }
 
-type Attempt = built(Bench) | refused(Refusal)
+type BenchOrRefusal = built(Bench) | refused(Refusal)
 
 // The names of the structures that none of the volumes has, in the layout's order.
 pub fn Subject.unfound_structures(self, benches: [Bench]) -> List<Text> {

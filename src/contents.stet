@@ -2,7 +2,7 @@
 import crc
 import random
 import ./operations { Operation }
-import ./recipes { Outline, Step }
+import ./recipes { Outline, BareOperation }
 import ./samples { Recipe }
 
 pub fn recipe_for(outline: Outline) -> Recipe {
@@ -14,13 +14,13 @@ pub fn recipe_for(outline: Outline) -> Recipe {
   claim ends_afresh(result.setup) and ends_afresh(result.setup + result.changes)
 
   // It works backward, so that the earlier bytes can keep clear of the last ones.
-  (steps, setup_size) = (outline.setup + outline.changes, outline.setup.size)
+  (bare, setup_size) = (outline.setup + outline.changes, outline.setup.size)
   var maker = Maker { generator: random.new(crc.crc32(0, outline.name)) }
-  var operations = List.filled(steps.size, Operation.mount)
-  for i, step in reverse steps {
+  var operations = List.filled(bare.size, Operation.mount)
+  for i in reverse 0..bare.size {
     invariant maker.has_made(operations[i..], operations[min(i, setup_size)..setup_size])
 
-    operations[i] = maker.operation_for(step, is_setup: i < setup_size)
+    operations[i] = maker.operation_for(bare[i], is_setup: i < setup_size)
   }
 
   changes = operations.split_off(setup_size)
@@ -70,20 +70,20 @@ spec fn put_by(operation: Operation, path: Str, at: Int) -> u8? {
 type Maker {
   generator: random.Rng,
 
-  // A removal leaves a file's places here, so that one that's created again differs from the old.
-  files: Map<Text, List<Place>> = Map(),
+  // A removal leaves a file's cells here, so that one that's created again differs from the old.
+  files: Map<Text, List<Cell>> = Map(),
   used_openings: Set<List<u8>> = Set(),
 }
 
 // How many bytes of each operation's contents are remembered, to tell them from the others'.
 const opening_size = 8
 
-spec fn Maker.place(self, path: Str, at: Int) -> Place {
-  file = @files.get(path) else return Place { turn: 1 }
-  file.get(at) else Place { turn: 1 }
+spec fn Maker.cell(self, path: Str, at: Int) -> Cell {
+  file = @files.get(path) else return Cell { turn: 1 }
+  file.get(at) else Cell { turn: 1 }
 }
 
-// Whether these operations keep the rules, and the places are as they leave them. `setup` is those
+// Whether these operations keep the rules, and the cells are as they leave them. `setup` is those
 // of them that come before the changes.
 spec fn Maker.has_made(self, operations: [Operation], setup: [Operation]) -> Bool {
   changes_every_byte(operations)
@@ -91,10 +91,10 @@ spec fn Maker.has_made(self, operations: [Operation], setup: [Operation]) -> Boo
     and ends_afresh(setup)
     and every path: Str {
       every at: Int {
-        place = @place(path, at)
-        is_noted(last_put(operations, path, at), place.last)
-          and is_noted(last_put(setup, path, at), place.last_of_setup)
-          and if first_put(operations, path, at) is some(next) { place.rules_out(next) }
+        cell = @cell(path, at)
+        is_noted(last_put(operations, path, at), cell.last)
+          and is_noted(last_put(setup, path, at), cell.last_of_setup)
+          and if first_put(operations, path, at) is some(next) { cell.rules_out(next) }
       }
     }
 }
@@ -103,7 +103,7 @@ spec fn is_noted(byte: u8?, note: u8) -> Bool {
   if note == 0 { byte is none } else { byte == note }
 }
 
-fn Maker.operation_for(edit self, step: Step, is_setup: Bool) -> Operation {
+fn Maker.operation_for(edit self, bare: BareOperation, is_setup: Bool) -> Operation {
   claim every later: List<Operation> {
     every setup: List<Operation> {
       if (old self).has_made(later, setup) {
@@ -112,7 +112,7 @@ fn Maker.operation_for(edit self, step: Step, is_setup: Bool) -> Operation {
     }
   }
 
-  match step {
+  match bare {
     :make_folder(path) => :make_folder(path)
     :create(path, size) => :create(path, @make(path, 0, size, is_setup))
     :write(path, at, size) => :write(path, at, @make(path, at, size, is_setup))
@@ -123,7 +123,7 @@ fn Maker.operation_for(edit self, step: Step, is_setup: Bool) -> Operation {
 fn Maker.make(edit self, path: Str, at: Size, size: Size, is_setup: Bool) -> List<u8> {
   claim every other: Str {
     every offset: Int {
-      (was, now) = ((old self).place(other, offset), @place(other, offset))
+      (was, now) = ((old self).cell(other, offset), @cell(other, offset))
       if other == path and result.get(offset - at) is some(byte) {
         is_put(byte, was, now, is_setup)
       } else {
@@ -134,7 +134,7 @@ fn Maker.make(edit self, path: Str, at: Size, size: Size, is_setup: Bool) -> Lis
 
   edit file = @files.get_or_insert(path, [])
   if file.size < at + size {
-    file.append(@generator.bytes(at + size - file.size).map(byte => Place { turn: 1 + byte % 252 }))
+    file.append(@generator.bytes(at + size - file.size).map(byte => Cell { turn: 1 + byte % 252 }))
   }
 
   distance = unused_distance(file[at..at + size].first_items(opening_size), at, @used_openings)
@@ -143,23 +143,23 @@ fn Maker.make(edit self, path: Str, at: Size, size: Size, is_setup: Bool) -> Lis
   contents
 }
 
-// The first of the places is at `at` in its file.
-fn put_all(edit places: [Place], at: Size, distance: Distance, is_setup: Bool) -> List<u8> {
-  claim result.size == places.size
-    and every i, byte in result { is_put(byte, (old places)[i], places[i], is_setup) }
+// The first of the cells is at `at` in its file.
+fn put_all(edit cells: [Cell], at: Size, distance: Distance, is_setup: Bool) -> List<u8> {
+  claim result.size == cells.size
+    and every i, byte in result { is_put(byte, (old cells)[i], cells[i], is_setup) }
 
-  var bytes = List.filled(places.size, u8(0))
-  for i in 0..places.size { bytes[i] = places[i].put(at + i, distance, is_setup) }
+  var bytes = List.filled(cells.size, u8(0))
+  for i in 0..cells.size { bytes[i] = cells[i].put(at + i, distance, is_setup) }
 
   bytes
 }
 
-// A place in a file, as the later operations leave it. `last` is the last byte that's put there,
-// and `last_of_setup` the last before the changes. Each is 0 until it's chosen.
-type Place { turn: u8, last: u8 = 0, last_of_setup: u8 = 0 }
+// One byte's place in a file, as the later operations leave it. `last` is the last byte that's put
+// there, and `last_of_setup` the last before the changes. Each is 0 until it's chosen.
+type Cell { turn: u8, last: u8 = 0, last_of_setup: u8 = 0 }
   claim 1 <= @turn <= 252 and @last <= 252 and if @last == 0 { @last_of_setup == 0 }
 
-// A place's turn goes around a cycle, so it has some 250 bytes before an old one comes back. A
+// A cell's turn goes around a cycle, so it has some 250 bytes before an old one comes back. A
 // cycle leaves out the two spare bytes, and 0 and 0xff, which a gap or blank flash holds. Neighbors
 // have cycles of different lengths, so that a pair takes more writes to come back than a recipe may
 // have.
@@ -173,17 +173,17 @@ const max_distance = 250
 
 type Distance = Int where 1 <= it <= max_distance
 
-fn Place.advanced(self, at: Size, distance: Distance) -> Place {
-  Place { ..self, turn: u8(1 + (@turn + distance - 1) % cycle_length(at)) }
+fn Cell.advanced(self, at: Size, distance: Distance) -> Cell {
+  Cell { ..self, turn: u8(1 + (@turn + distance - 1) % cycle_length(at)) }
 }
 
 // The byte for this turn. A spare stands in for one of the last bytes, so those never come back.
-fn Place.byte(self) -> u8 {
+fn Cell.byte(self) -> u8 {
   byte = if @turn == @last { spare_for_last } else { @turn }
   if byte == @last_of_setup { spare_for_setup } else { byte }
 }
 
-fn Place.put(edit self, at: Size, distance: Distance, is_setup: Bool) -> u8 {
+fn Cell.put(edit self, at: Size, distance: Distance, is_setup: Bool) -> u8 {
   claim is_put(result, old self, self, is_setup)
 
   self = @advanced(at, distance)
@@ -193,12 +193,12 @@ fn Place.put(edit self, at: Size, distance: Distance, is_setup: Bool) -> u8 {
   byte
 }
 
-// Whether the next byte that's chosen for the place won't be this one.
-spec fn Place.rules_out(self, byte: u8) -> Bool {
+// Whether the next byte that's chosen for the cell won't be this one.
+spec fn Cell.rules_out(self, byte: u8) -> Bool {
   @last != 0 and (byte == @last or byte == @last_of_setup or byte == @byte())
 }
 
-spec fn is_put(byte: u8, was: Place, now: Place, is_setup: Bool) -> Bool {
+spec fn is_put(byte: u8, was: Cell, now: Cell, is_setup: Bool) -> Bool {
   byte != 0
     and not was.rules_out(byte)
     and now.rules_out(byte)
@@ -208,7 +208,7 @@ spec fn is_put(byte: u8, was: Place, now: Place, is_setup: Bool) -> Bool {
 }
 
 // The least distance that gives an opening of its own. Hundreds of single bytes can't all have one.
-fn unused_distance(opening: [Place], at: Size, used: Set<List<u8>>) -> Distance {
+fn unused_distance(opening: [Cell], at: Size, used: Set<List<u8>>) -> Distance {
   for distance in 1..=max_distance {
     bytes = List.filled_by(opening.size, i => opening[i].advanced(at + i, distance).byte())
     if not used.has(bytes) { return distance }

@@ -15,19 +15,19 @@ pub fn run(care: Care, script: [Operation], edit device: Device) -> Transcript {
   require not device.meter.is_exceeded
   claim if device.meter.is_exceeded { result.stop is some(:overrun) }
 
-  var disk = Disk.new(device.volume, device.meter), driver = Driver.new(care)
+  var disk = Disk.new(device.volume, device.meter), driver = Demo.new(care)
   transcript = operations.record(script, operation => driver.perform(edit disk, operation))
   disk.write_back(edit device.volume)
   device.meter = disk.meter
   transcript
 }
 
-// All that a driver remembers from one operation to the next.
-pub type Driver { care: Care, mounted: Mount? = none }
+// A built-in driver, with all that it remembers from one operation to the next.
+pub type Demo { care: Care, mounted: Mount? = none }
 
-pub fn Driver.new(care: Care) -> Driver { Driver { care } }
+pub fn Demo.new(care: Care) -> Demo { Demo { care } }
 
-pub fn Driver.perform(edit self, edit disk: Disk, operation: Operation) -> Reply {
+pub fn Demo.perform(edit self, edit disk: Disk, operation: Operation) -> Reply {
   // A driver that was refused a step gives no reply, even if its code should carry on.
   claim if disk.meter.is_exceeded { fails :overrun }
 

@@ -4,13 +4,13 @@ import ./bench { Bench, Trial }
 import ./damage
 import ./meter { Meter }
 import ./operations { Operation, Reply }
-import ./pebble { Care, Driver }
+import ./pebble { Care, Demo }
 import ./pebble_disk { Disk, Effect }
 import ./pebble_format
 import ./verdict { Outcome }
 
 // One operation of the clean run.
-type Recording { before: Driver, after: Driver, effect: Effect }
+type Recording { before: Demo, after: Demo, effect: Effect }
 
 pub fn run(care: Care, bench: Bench, trials: [Trial], finish: fn(Trial, Outcome)) {
   require bench.clean.geometry.block_size == pebble_format.block_size
@@ -37,7 +37,7 @@ fn run_trial(care: Care, script: [Operation], recordings: [Recording], edit disk
   require not disk.meter.is_exceeded
   claim if disk.meter.is_exceeded { result.transcript.stop is some(:overrun) }
 
-  var driver = Driver.new(care), next = 0
+  var driver = Demo.new(care), next = 0
   transcript = operations.record(script, operation => {
     next += 1
     repeat_or_perform(edit driver, edit disk, operation, recordings[next - 1])
@@ -47,7 +47,7 @@ fn run_trial(care: Care, script: [Operation], recordings: [Recording], edit disk
 }
 
 fn record_clean_run(care: Care, bench: Bench, edit disk: Disk) -> List<Recording> {
-  var driver = Driver.new(care), recordings = List<Recording>()
+  var driver = Demo.new(care), recordings = List<Recording>()
   for index, operation in bench.script {
     (before, steps_before) = (copy driver, disk.meter.steps)
     disk.start_operation()
@@ -61,7 +61,7 @@ fn record_clean_run(care: Care, bench: Bench, edit disk: Disk) -> List<Recording
 }
 
 fn repeat_or_perform(
-  edit driver: Driver,
+  edit driver: Demo,
   edit disk: Disk,
   operation: Operation,
   clean: Recording,

@@ -8,14 +8,19 @@ const max_operations = 10_000
 const max_contents = 64 << 20
 
 // An operation without its contents, which are only made up for a volume that's used.
-pub type Step =
+pub type BareOperation =
   | make_folder(path: Text)
   | create(path: Text, size: Size)
   | write(path: Text, at: Size, size: Size)
   | remove(path: Text)
 
-// A volume that starts on this line. Each of its steps can be done after those before it.
-pub data Outline { name: Text, line: Size, setup: List<Step> = [], changes: List<Step> = [] }
+// A volume that starts on this line. Each operation can be done after those before it.
+pub data Outline {
+  name: Text,
+  line: Size,
+  setup: List<BareOperation> = [],
+  changes: List<BareOperation> = [],
+}
 
 pub data Mistake { line: Int, message: Text }
 
@@ -70,8 +75,8 @@ fn Reader.add_line(edit self, edit input: Scanner, line: Size) {
 
   edit volume = @volumes[progress.name]
   for i in 0..order.count {
-    step = progress.add(order.action, order.path.replace("\{i}", "{i}"))
-    if progress.has_changes { volume.changes.push(step) } else { volume.setup.push(step) }
+    bare = progress.add(order.action, order.path.replace("\{i}", "{i}"))
+    if progress.has_changes { volume.changes.push(bare) } else { volume.setup.push(bare) }
   }
 }
 
@@ -161,7 +166,7 @@ type Progress {
 
 type Entry = folder | file(size: Size) | removed
 
-fn Progress.add(edit self, action: Action, take path: Text) -> Step {
+fn Progress.add(edit self, action: Action, take path: Text) -> BareOperation {
   check_path(path)
   @count(if action is :create(size) | :write(_, size) | :append(size) { size } else { 0 })
   match action {
@@ -199,7 +204,7 @@ fn Progress.count(edit self, size: Size) {
   @contents_size += size
 }
 
-fn Progress.write(edit self, take path: Text, at: Size, size: Size) -> Step {
+fn Progress.write(edit self, take path: Text, at: Size, size: Size) -> BareOperation {
   end = @size_of(path)
   if size == 0 { fail Problem { message: "a write needs at least one byte" } }
   if at > end {
