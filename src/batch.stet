@@ -19,9 +19,10 @@ import ./bench { Bench, Trial }
 import ./block { Block }
 import ./damage { Patch }
 import ./device { Device }
-import ./meter { Meter, Stop }
-import ./operations { Operation, Reply, Transcript }
-import ./process { Process, Program, Status, chunk_size }
+import ./meter { Meter }
+import ./operations { Operation, Reply, Stop, Transcript }
+import ./process { Process, chunk_size }
+import ./program { Program, Status }
 import ./protocol { Header, put_header }
 import ./verdict { Outcome }
 import ./volume { Geometry, Volume }

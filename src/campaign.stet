@@ -7,8 +7,7 @@ import ./layout { Layout }
 import ./operations { Operation, Transcript }
 import ./pebble { Care }
 import ./pebble_trials
-import ./process { Program }
-import ./program
+import ./program { Program }
 import ./report
 import ./source { Source }
 import ./tally { Tally }

@@ -2,8 +2,7 @@
 import crc
 import random
 import ./operations { Operation }
-import ./recipes { Outline, BareOperation }
-import ./samples { Recipe }
+import ./recipes { BareOperation, Outline, Recipe }
 
 pub fn recipe_for(outline: Outline) -> Recipe {
   // A write changes every byte that it overwrites.

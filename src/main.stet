@@ -6,7 +6,7 @@ import ./bench { Checksums, TrialName }
 import ./campaign { Driver, Refusal, Selection, Subject }
 import ./layout
 import ./pebble { Care }
-import ./process { Program, Status }
+import ./program { Program, Status }
 import ./recipes { Outline }
 import ./report
 import ./source { Source }

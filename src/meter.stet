@@ -1,12 +1,6 @@
 // Counts a driver's steps, and notes accesses beyond the last block.
+import ./operations { Stop }
 import ./volume { BlockCount }
-
-// Why a driver didn't finish its operations.
-pub type Stop =
-  | overrun      // It went past its step allowance.
-  | hang         // It neither answered nor took a step in time.
-  | crash(Text)  // It died or broke the protocol, as the text says.
-  | halt(Text)   // It died in the way that the user said it does on purpose.
 
 pub type Meter {
   pub readonly allowance: Size,

@@ -1,5 +1,4 @@
 // What a driver is asked to do, and what it answers.
-import ./meter { Stop }
 
 // A path starts with a slash, and the root folder is "/".
 pub type Operation =
@@ -78,6 +77,13 @@ pub type Reply =
   | contents(List<u8>)
   | error(ErrorKind)
   | as_expected  // The reply of the clean run, which was right, so it isn't spelled out again.
+
+// Why a driver didn't finish its operations.
+pub type Stop =
+  | overrun      // It went past its step allowance.
+  | hang         // It neither answered nor took a step in time.
+  | crash(Text)  // It died or broke the protocol, as the text says.
+  | halt(Text)   // It died in the way that the user said it does on purpose.
 
 // A driver's replies to a list of operations. There are fewer replies than operations if it was
 // stopped, or if it refused to mount.

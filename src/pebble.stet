@@ -1,7 +1,6 @@
 // Two sample drivers for Pebble. They show what the command finds, so their gaps are deliberate.
 import ./device { Device }
-import ./meter { Stop }
-import ./operations { ErrorKind, Name, Operation, Reply, Transcript }
+import ./operations { ErrorKind, Name, Operation, Reply, Stop, Transcript }
 import ./pebble_disk { Disk }
 import ./pebble_format as format { Inode, Superblock, payload_size }
 

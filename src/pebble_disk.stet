@@ -1,7 +1,7 @@
 // Pebble's device, as one run of bytes that the sample drivers read and change in place.
 import ./block { Block }
 import ./damage { Patch }
-import ./meter { Meter, Stop }
+import ./meter { Meter }
 import ./operations { ErrorKind }
 import ./pebble_format { block_count, block_size, is_sealed, seal }
 import ./volume { Volume }

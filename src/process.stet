@@ -3,15 +3,9 @@
 import exec
 import net
 import tasks
-import ./meter { Stop }
+import ./operations { Stop }
+import ./program { Program, Status }
 import ./protocol { Header }
-
-// `patience` is how long the driver may take to send its next message, and `halt` is how it ends on
-// purpose.
-pub data Program { command: Command, patience: Duration, shows_errors: Bool, halt: Status? = none }
-
-// An exit code, or a signal's number plus 128.
-pub type Status = Int where 1 <= it <= 255
 
 pub data NotStarted { reason: Text }
 

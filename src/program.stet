@@ -1,10 +1,17 @@
-// Runs a supplied driver by the protocol in DRIVERS.md. Each run gets a new process, so that
-// nothing in a driver's memory reaches the next trial.
+// A supplied driver, and how to run it by the protocol in DRIVERS.md.
 import ./device { Device }
 import ./operations { Operation, Reply, Transcript }
-import ./process { Process, Program, chunk_size }
+import ./process { Process, chunk_size }
 import ./protocol { Header }
 
+// `patience` is how long the driver may take to send its next message, and `halt` is how it ends on
+// purpose.
+pub data Program { command: Command, patience: Duration, shows_errors: Bool, halt: Status? = none }
+
+// An exit code, or a signal's number plus 128.
+pub type Status = Int where 1 <= it <= 255
+
+// Each run gets a new process, so that nothing in a driver's memory reaches the next trial.
 pub fn run(program: Program, script: [Operation], edit device: Device) -> Transcript {
   require not device.meter.is_exceeded
 

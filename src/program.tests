@@ -1,6 +1,6 @@
 import exec { FakeExec, FakeStreams, Script, ScriptStep, Scripts }
-import ./meter { Stop }
-import ./process { NotStarted, Status }
+import ./operations { Stop }
+import ./process { NotStarted }
 import ./volume { Geometry, Volume }
 
 with Exec, Scripts = FakeExec.new(), Net = FakeStreams.new()

@@ -1,7 +1,6 @@
 // The messages between the command and a driver program, which DRIVERS.md describes.
 import ./device { Device }
-import ./meter { Stop }
-import ./operations { ErrorKind, Name, Operation, Reply }
+import ./operations { ErrorKind, Name, Operation, Reply, Stop }
 import ./volume { Geometry }
 
 pub const header_size = 9

@@ -1,7 +1,10 @@
-// Reads the user's own volumes from a file of recipes, which README.md describes.
+// Recipes for volumes, and how to read the user's own from the file that README.md describes.
 import scan { Scanner }
-import ./operations { split_path }
+import ./operations { Operation, split_path }
 import ./samples { Sample }
+
+// `setup` builds the clean volume, and a trial makes the `changes` to its damaged copy.
+pub data Recipe { setup: List<Operation>, changes: List<Operation> }
 
 // The most that a volume may have, with its changes.
 const max_operations = 10_000

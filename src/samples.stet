@@ -2,15 +2,13 @@
 import crc
 import random
 import ./operations { Operation }
+import ./recipes { Recipe }
 
 pub type Sample =
   | small       // a few short files
   | fragmented  // long files whose blocks alternate, around freed space
   | crowded     // a root folder with many entries
   | nested      // folders inside folders
-
-// `setup` builds the clean volume, and a trial makes the `changes` to its damaged copy.
-pub data Recipe { setup: List<Operation>, changes: List<Operation> }
 
 // Files are measured in quarters of a block, so that they reach the same structures on any device.
 // Each recipe allocates before and after it frees, and leaves some files alone as bystanders.

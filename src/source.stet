@@ -1,7 +1,7 @@
 // Where a volume comes from: the samples, or the user's recipes.
 import ./contents
-import ./recipes { Outline }
-import ./samples { Recipe, Sample }
+import ./recipes { Outline, Recipe }
+import ./samples { Sample }
 
 pub type Source = sample(Sample) | own(Outline)
 

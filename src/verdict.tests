@@ -1,6 +1,7 @@
 import sim
-import ./meter { Stop }
-import ./samples { Recipe, Sample }
+import ./operations { Stop }
+import ./recipes { Recipe }
+import ./samples { Sample }
 
 fn example_checks() -> List<Check> {
   workload.checks_for(Recipe {

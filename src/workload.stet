@@ -1,7 +1,7 @@
 // What a trial asks of a driver, and the right answers. Those come from a model of the files, and
 // never from the driver.
 import ./operations { Name, Operation, Reply, split_path }
-import ./samples { Recipe }
+import ./recipes { Recipe }
 
 // A question that's asked again after the changes has the position of its first asking.
 pub data Check { operation: Operation, expected: Reply, first_asked: Size? = none }

@@ -1,3 +1,5 @@
+import ./samples
+
 test "both surveys ask about every path, and expect the state at that time" {
   checks = checks_for(Recipe {
     setup: [:make_folder("/D"), :create("/D/A", [1, 2, 3]), :create("/B", [4])],
