@@ -334,8 +334,8 @@ fn read_ending(
     0 if reply_count == script_size or replies.last() is some(:error(_)) => none
     1 if steps == u64(allowance) => :overrun
     2 => :hang
-    3 => process.exited(detail, halt)
-    4 => process.killed(detail, halt)
+    3 => process.stop_for(:exited(detail), halt)
+    4 => process.stop_for(:killed(detail), halt)
     else => fail Unusable {}
   }
 

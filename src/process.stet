@@ -101,13 +101,19 @@ spec fn Process.has_stalled(self) -> Bool { @time_left <= 0s and not @has_ended 
 type Awaited = room | bytes | end
 
 // A deadline would pass while the command is suspended. So time is counted in waits of at most a
-// tick, and one that takes far longer than that must have been suspended.
+// tick.
 const tick = 10ms
+
+// A wait that takes longer than this is late, and the command may have been suspended in it.
+const longest_timely_wait = tick * 2
+
+// A late wait counts for something, so that a hang ends even on a machine where all are late.
+const late_wait_cost = 1ms
 
 // Waits a little, or fails if the time has run out. The caller has to look again.
 fn Process.wait(edit self, awaited: Awaited) {
   // However long the command is suspended, the driver loses little of its time.
-  claim @time_left >= old @time_left - tick * 2
+  claim @time_left >= old @time_left - longest_timely_wait
 
   if @time_left <= 0s { fail Stop.hang }
   if tasks.is_canceled() { fail Stop.crash("was canceled") }  // The command is giving up.
@@ -119,9 +125,8 @@ fn Process.wait(edit self, awaited: Awaited) {
     :end => _ = Exec.wait_without_reaping(@child)
   })
 
-  // A late wait counts for something, so that a hang ends even on a machine where all are late.
   taken = Clock.monotonic() - start
-  @time_left -= if taken <= tick * 2 { taken } else { 1ms }
+  @time_left -= if taken <= longest_timely_wait { taken } else { late_wait_cost }
   @has_ended = Exec.has_ended(@child)
 }
 
@@ -144,26 +149,29 @@ fn Process.cause_of_death(edit self) -> Stop {
     @wait(:end) catch _ { break }
   }
 
-  ending: exec.StopResult = if @has_ended { exec.wait_for_end(@child) } else { :timed_out }
-  stop = match ending {
-    :exited(code) => exited(code, @halt)
-    :killed(signal) => killed(signal, @halt)
-    :gone | :timed_out => Stop.crash("closed its output")
+  end: exec.StopResult = if @has_ended { exec.wait_for_end(@child) } else { :timed_out }
+  if @is_partway {
+    return :crash("left a message unfinished, and {words_for(end)}")
   }
 
-  if @is_partway and stop is :halt(how) | :crash(how) {
-    return :crash("left a message unfinished, and {how}")
+  stop_for(end, @halt)
+}
+
+// Says whether a driver that ended like this, between messages, has halted or crashed.
+pub fn stop_for(end: exec.StopResult, halt: Status?) -> Stop {
+  is_halt = halt is some(status) and match end {
+    :exited(code) => code == status
+    :killed(signal) => signal == status - 128
+    :gone | :timed_out => false
   }
 
-  stop
+  if is_halt { :halt(words_for(end)) } else { :crash(words_for(end)) }
 }
 
-pub fn exited(code: Int, halt: Status?) -> Stop {
-  how = "exited with code {code}"
-  if halt == code { :halt(how) } else { :crash(how) }
-}
-
-pub fn killed(signal: Int, halt: Status?) -> Stop {
-  how = "was killed by signal {signal}"
-  if halt is some(status) and status - 128 == signal { :halt(how) } else { :crash(how) }
+fn words_for(end: exec.StopResult) -> Text {
+  match end {
+    :exited(code) => "exited with code {code}"
+    :killed(signal) => "was killed by signal {signal}"
+    :gone | :timed_out => "closed its output"
+  }
 }

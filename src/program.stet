@@ -20,6 +20,7 @@ pub fn run(program: Program, script: [Operation], edit device: Device) -> Transc
 
   var driver = Process.start(program), is_greeted = false
   transcript = operations.record(script, operation => {
+    // Even the greeting can find the driver hung, and a transcript puts each stop in an operation.
     if not is_greeted { driver.send(protocol.greeting(device.volume.geometry)) }
     is_greeted = true
     perform(edit driver, operation, edit device)
