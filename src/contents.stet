@@ -133,7 +133,8 @@ fn Maker.make(edit self, path: Str, at: Size, size: Size, is_setup: Bool) -> Lis
 
   edit file = @files.get_or_insert(path, [])
   if file.size < at + size {
-    file.append(@generator.bytes(at + size - file.size).map(byte => Cell { turn: 1 + byte % 252 }))
+    noise = @generator.bytes(at + size - file.size)
+    file.append(noise.map(byte => Cell { turn: 1 + byte % longest_cycle }))
   }
 
   distance = unused_distance(file[at..at + size].first_items(opening_size), at, @used_openings)
@@ -156,19 +157,22 @@ fn put_all(edit cells: [Cell], at: Size, distance: Distance, is_setup: Bool) -> 
 // One byte's place in a file, as the later operations leave it. `last` is the last byte that's put
 // there, and `last_of_setup` the last before the changes. Each is 0 until it's chosen.
 type Cell { turn: u8, last: u8 = 0, last_of_setup: u8 = 0 }
-  claim 1 <= @turn <= 252 and @last <= 252 and if @last == 0 { @last_of_setup == 0 }
+  claim 1 <= @turn <= longest_cycle
+    and @last <= longest_cycle
+    and if @last == 0 { @last_of_setup == 0 }
 
 // A cell's turn goes around a cycle, so it has some 250 bytes before an old one comes back. A
 // cycle leaves out the two spare bytes, and 0 and 0xff, which a gap or blank flash holds. Neighbors
 // have cycles of different lengths, so that a pair takes more writes to come back than a recipe may
 // have.
-fn cycle_length(at: Size) -> Size { 252 - at % 2 }
+fn cycle_length(at: Size) -> Size { longest_cycle - at % 2 }
 
-const spare_for_last = 253
-const spare_for_setup = 254
+const longest_cycle = 252
+const spare_for_last = longest_cycle + 1
+const spare_for_setup = longest_cycle + 2
 
 // It's less than either cycle's length.
-const max_distance = 250
+const max_distance = longest_cycle - 2
 
 type Distance = Int where 1 <= it <= max_distance
 

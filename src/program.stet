@@ -20,7 +20,8 @@ pub fn run(program: Program, script: [Operation], edit device: Device) -> Transc
 
   var driver = Process.start(program), is_greeted = false
   transcript = operations.record(script, operation => {
-    // Even the greeting can find the driver hung, and a transcript puts each stop in an operation.
+    // Sending can fail with a Stop, and a transcript puts each of those in an operation. So the
+    // greeting counts as part of the first.
     if not is_greeted { driver.send(protocol.greeting(device.volume.geometry)) }
     is_greeted = true
     perform(edit driver, operation, edit device)

@@ -21,7 +21,11 @@ pub fn put_header(edit out: List<u8>, tag: u8, number: Size = 0, size: Size = 0)
 }
 
 fn message(tag: u8, number: Size = 0, payload: [u8] = []) -> List<u8> {
-  concat([[tag], u32(number).le_bytes(), u32(payload.size).le_bytes(), payload])
+  var bytes = List<u8>()
+  bytes.reserve_exact(header_size + payload.size)
+  put_header(edit bytes, tag, number, payload.size)
+  bytes.extend(payload)
+  bytes
 }
 
 pub fn greeting(geometry: Geometry) -> List<u8> {
