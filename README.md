@@ -226,8 +226,8 @@ suspends the command in each kind of wait. largest.sh runs recipes that reach th
 
 The other shortcuts are tested against plain versions:
 
-- The demos repeat from the clean run each operation that meets no damage, with its steps. Every one
-  of their trials is compared with one that's performed in full.
+- The demos repeat from the clean run each operation that meets no damage, with its steps. Each of
+  their trials on the samples is compared with one that's performed in full.
 - Choosing errors, finding, ordering and moving the checksums over a field, and which trials are
   unfixable are compared with slow models.
 - A checksum is computed without visiting the blank blocks in its range. That's compared with one

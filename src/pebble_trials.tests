@@ -22,7 +22,7 @@ fn compare(bench: Bench, care: Care, first: Size, stride: Size) {
   expect finished == trials.size and finished > 0
 }
 
-// These are all the trials that a demo can run, so each reply that it ever marks is checked.
+// These are all of a demo's trials on the samples. Those on a user's recipes aren't compared.
 test "repeating operations gives the replies and steps that performing them does" {
   set_time_limit(120s)
   care = each(Care.all)

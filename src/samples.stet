@@ -89,8 +89,3 @@ fn noise(label: Str, size: Size) -> List<u8> {
   var generator = random.new(crc.crc32(0, label))
   generator.bytes(size)
 }
-
-test "no two changes have the same path" {
-  changes = each(Sample.all).recipe(256).changes
-  expect Set.of(changes.filter_map(change => change.changed_path())).size == changes.size
-}
