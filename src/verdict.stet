@@ -1,4 +1,7 @@
-// Grades a driver's replies, and classes a trial by its symptoms.
+// Grades a driver's replies, and classes a trial by its symptoms. The terms in its claims are
+// defined in verdict_rules.stet.
+part verdict_rules, proofs/verdict
+
 import ./doubt { Attempt }
 import ./meter { Meter }
 import ./operations { ErrorKind, Name, Operation, Reply, Transcript, split_path }
@@ -116,201 +119,6 @@ pub fn symptoms(checks: [Check], outcome: Outcome) -> List<Symptom> {
   if grades.any(grade => grade is :error(_)) { [:misreported] } else { [:harmless] }
 }
 
-// From there on, a driver that halts is rejecting a volume that it has just written.
-fn reaches_second_mount(checks: [Check], replies: [Reply]) -> Bool {
-  claim result == is_mounted_twice(checks, replies.size)
-
-  asked = checks.first_items(replies.size + 1)
-  first = asked.find_where(check => check.operation is :mount) else return false
-  asked[first + 1..].any(check => check.operation is :mount)
-}
-
-// Whether two of the checks are mounts, up to and including the one at `last`.
-spec fn is_mounted_twice(checks: [Check], last: Int) -> Bool {
-  any second, check in checks {
-    second <= last
-      and check.operation is :mount
-      and any first in 0..second { checks[first].operation is :mount }
-  }
-}
-
-// Whether the driver kept to the device, was asked nothing again, and gave no wrong answer.
-spec fn is_blameless_so_far(checks: [Check], outcome: Outcome) -> Bool {
-  require outcome.transcript.replies.size <= checks.size
-
-  outcome.first_stray_block is none and every i, reply in outcome.transcript.replies {
-    checks[i].first_asked is none
-      and (reply is :error(_) | :as_expected or reply == checks[i].expected)
-  }
-}
-
-// Says what wrong data is, without the grading code.
-pub spec fn is_plainly_wrong(checks: [Check], replies: [Reply], i: Int) -> Bool {
-  require 0 <= i < replies.size <= checks.size
-
-  check = checks[i]
-  match (replies[i], check.expected) {
-    (:error(_) | :as_expected, _) => false
-    (:names(listed), :names(expected)) => any name: Name {
-      listed.count_of(name) != expected.count_of(name)
-        and not is_name_in_doubt(checks, replies, check, name)
-    }
-    else => replies[i] != check.expected and not is_half_changed(checks, replies, check, replies[i])
-  }
-}
-
-spec fn is_about_a_change(checks: [Check], question: Check) -> Bool {
-  any check in checks {
-    check.operation.changed_path() is some(path) and question.operation.asked_path() == path
-  }
-}
-
-spec fn is_made_or_removed(checks: [Check], listing: Check, name: Name) -> Bool {
-  listing.operation.asked_path() is some(folder) and any check in checks {
-    check.operation is :create(path, _) | :remove(path) | :make_folder(path)
-      and is_entry(path, folder, name)
-  }
-}
-
-// Whether the reply is a size or contents that the file's last change, which succeeded, rules out.
-// After a create or a removal, that's any but the expected one.
-spec fn defies_a_success(checks: [Check], replies: [Reply], i: Int) -> Bool {
-  require 0 <= i < replies.size <= checks.size
-
-  path = checks[i].operation.asked_path() else return false
-  any j in 0..replies.size {
-    is_last_change(path, checks, j, replies.size)
-      and not has_failed(checks, replies, j)
-      and is_ruled_out(replies[i], checks[j].operation)
-  }
-}
-
-spec fn is_ruled_out(reply: Reply, change: Operation) -> Bool {
-  match (reply, change) {
-    (:size(size), :write(_, at, contents)) => size < at + contents.size
-    (:contents(bytes), :write(_, at, contents)) => any place in at..at + contents.size {
-      bytes.get(place) != contents[place - at]
-    }
-    else => reply is :size(_) | :contents(_)
-  }
-}
-
-spec fn is_last_change(path: Str, checks: [Check], j: Int, count: Int) -> Bool {
-  require 0 <= j < count <= checks.size
-
-  checks[j].operation.changed_path() == path
-    and every later in j + 1..count { checks[later].operation.changed_path() != path }
-}
-
-proof fn success_settles(checks: [Check], replies: [Reply], i: Int) {
-  require 0 <= i < replies.size <= checks.size
-  claim if replies[i] != checks[i].expected and defies_a_success(checks, replies, i) {
-    is_plainly_wrong(checks, replies, i)
-  }
-}
-
-// Whether the change at `j` reported an error, or the first unmount after it did.
-spec fn has_failed(checks: [Check], replies: [Reply], j: Int) -> Bool {
-  require 0 <= j < replies.size <= checks.size
-
-  replies[j] is :error(_) or any unmount in j..replies.size {
-    checks[unmount].operation is :unmount
-      and replies[unmount] is :error(_)
-      and every k in j..unmount { checks[k].operation is not :unmount }
-  }
-}
-
-// The changes to this path among the first `count` checks.
-spec fn attempts_on(path: Str, checks: [Check], replies: [Reply], count: Int) -> [Attempt] {
-  require 0 <= count <= replies.size <= checks.size
-  claim result.is_empty() or any j in 0..count { checks[j].operation.changed_path() == path }
-  claim every attempt in result {
-    any j in 0..count {
-      checks[j].operation == attempt.change and checks[j].operation.changed_path() == path
-    }
-  }
-
-  claim every j in 0..count {
-    if is_last_change(path, checks, j, count) {
-      result.last() is some(last)
-        and last.change == checks[j].operation
-        and last.has_failed == has_failed(checks, replies, j)
-    }
-  }
-
-  if count == 0 { return [] }
-  j = count - 1
-  earlier = attempts_on(path, checks, replies, j)
-  if checks[j].operation.changed_path() != path { return earlier }
-  earlier + [Attempt { change: checks[j].operation, has_failed: has_failed(checks, replies, j) }]
-}
-
-// Whether the check lists the folder that has this name, and failed changes leave that in question.
-spec fn is_name_in_doubt(checks: [Check], replies: [Reply], check: Check, name: Name) -> Bool {
-  require replies.size <= checks.size
-
-  check.first_asked is not none and check.operation.asked_path() is some(folder) and any path: Str {
-    is_entry(path, folder, name)
-      and doubt.is_name_in_question(attempts_on(path, checks, replies, replies.size))
-  }
-}
-
-spec fn is_entry(path: Str, folder: Str, name: Name) -> Bool {
-  path.bytes == folder.bytes + ['/'] + name or (folder == "/" and path.bytes == ['/'] + name)
-}
-
-// Whether the check comes after the changes, and those that failed leave the reply in question.
-spec fn is_half_changed(checks: [Check], replies: [Reply], check: Check, reply: Reply) -> Bool {
-  require replies.size <= checks.size
-
-  first = check.first_asked else return false
-  path = check.operation.asked_path() else return false
-  first < checks.size
-    and doubt.is_in_question(
-      checks[first].expected,
-      attempts_on(path, checks, replies, replies.size),
-      reply,
-    )
-}
-
-// Replies that agree on which changes and unmounts failed leave the same things in doubt.
-pub proof fn same_failures(checks: [Check], these: [Reply], those: [Reply], count: Int) {
-  require 0 <= count <= these.size <= checks.size and those.size == these.size
-  require every j in 0..these.size {
-    checks[j].operation.asked_path() is not none
-      or (these[j] is :error(_)) == (those[j] is :error(_))
-  }
-
-  claim every path: Str {
-    attempts_on(path, checks, these, count) == attempts_on(path, checks, those, count)
-  }
-
-  if count > 0 { same_failures(checks, these, those, count - 1) }
-}
-
-// Whether the reply is the expected one. A listing's names may come in any order.
-pub spec fn is_right(reply: Reply, expected: Reply) -> Bool {
-  if reply is :names(listed) and expected is :names(right) {
-    every name: Name { listed.count_of(name) == right.count_of(name) }
-  } else {
-    reply == expected
-  }
-}
-
-// Whether the driver got through the checks, and spelled out the right reply to each.
-pub fn is_flawless(checks: [Check], outcome: Outcome) -> Bool {
-  claim if result {
-    outcome.transcript.replies.size == checks.size
-      and every i, reply in outcome.transcript.replies { is_right(reply, checks[i].expected) }
-  }
-
-  Transcript { replies, stop } = outcome.transcript
-  replies.size == checks.size
-    and stop is none
-    and outcome.first_stray_block is none
-    and every i, reply in replies { is_same_answer(reply, checks[i].expected) }
-}
-
 // Finds a question that was answered rightly before the changes, and isn't after them.
 pub fn find_spread(checks: [Check], grades: [Grade]) -> Size? {
   for index, grade in grades {
@@ -319,6 +127,15 @@ pub fn find_spread(checks: [Check], grades: [Grade]) -> Size? {
   }
 
   none
+}
+
+// From there on, a driver that halts is rejecting a volume that it has just written.
+fn reaches_second_mount(checks: [Check], replies: [Reply]) -> Bool {
+  claim result == is_mounted_twice(checks, replies.size)
+
+  asked = checks.first_items(replies.size + 1)
+  first = asked.find_where(check => check.operation is :mount) else return false
+  asked[first + 1..].any(check => check.operation is :mount)
 }
 
 pub fn grade_all(checks: [Check], replies: [Reply]) -> List<Grade> {
@@ -330,57 +147,6 @@ pub fn grade_all(checks: [Check], replies: [Reply]) -> List<Grade> {
 
   history = history_of(checks, replies)
   List.filled_by(replies.size, index => grade(checks, replies, index, history))
-}
-
-// Each path's changes, in order.
-type History = Map<Str, List<Attempt>>
-
-spec fn is_true_history(checks: [Check], replies: [Reply], history: History) -> Bool {
-  require replies.size <= checks.size
-
-  every path, attempts in history { attempts == attempts_on(path, checks, replies, replies.size) }
-}
-
-// It's left empty if no change or unmount failed, since nothing is in doubt then.
-fn history_of(checks: [Check], replies: [Reply]) -> History {
-  require replies.size <= checks.size
-  claim is_true_history(checks, replies, result)
-
-  var history = History(), unmount = -1
-  has_failure = any i, reply in replies {
-    reply is :error(_) and checks[i].operation.asked_path() is none
-  }
-
-  if not has_failure { return history }
-  for index, reply in replies {
-    invariant every path: Str {
-      (history.get(path) else []) == attempts_on(path, checks, replies, index)
-    }
-
-    invariant unmount < index or is_next_unmount(checks, index, unmount)
-
-    change = checks[index].operation
-    path = change.changed_path() else continue
-    if unmount < index { unmount = next_unmount(checks, index) }
-    has_failed = reply is :error(_) or replies.get(unmount) is some(:error(_))
-    history.get_or_insert(path, []).push(Attempt { change, has_failed })
-  }
-
-  history
-}
-
-// It's past the last check if there's none.
-fn next_unmount(checks: [Check], from: Size) -> Size {
-  claim is_next_unmount(checks, from, result)
-
-  distance = checks[from..].find_where(check => check.operation is :unmount) else return checks.size
-  from + distance
-}
-
-spec fn is_next_unmount(checks: [Check], from: Size, unmount: Int) -> Bool {
-  from <= unmount <= checks.size
-    and (unmount == checks.size or checks[unmount].operation is :unmount)
-    and every k in from..unmount { checks[k].operation is not :unmount }
 }
 
 fn grade(checks: [Check], replies: [Reply], index: Size, history: History) -> Grade {
@@ -449,4 +215,57 @@ fn without(names: [Name], unsure: [Str]) -> List<Name> {
   }
 
   kept
+}
+
+// Each path's changes, in order.
+type History = Map<Str, List<Attempt>>
+
+// It's left empty if no change or unmount failed, since nothing is in doubt then.
+fn history_of(checks: [Check], replies: [Reply]) -> History {
+  require replies.size <= checks.size
+  claim is_true_history(checks, replies, result)
+
+  var history = History(), unmount = -1
+  has_failure = any i, reply in replies {
+    reply is :error(_) and checks[i].operation.asked_path() is none
+  }
+
+  if not has_failure { return history }
+  for index, reply in replies {
+    invariant every path: Str {
+      (history.get(path) else []) == attempts_on(path, checks, replies, index)
+    }
+
+    invariant unmount < index or is_next_unmount(checks, index, unmount)
+
+    change = checks[index].operation
+    path = change.changed_path() else continue
+    if unmount < index { unmount = next_unmount(checks, index) }
+    has_failed = reply is :error(_) or replies.get(unmount) is some(:error(_))
+    history.get_or_insert(path, []).push(Attempt { change, has_failed })
+  }
+
+  history
+}
+
+// It's past the last check if there's none.
+fn next_unmount(checks: [Check], from: Size) -> Size {
+  claim is_next_unmount(checks, from, result)
+
+  distance = checks[from..].find_where(check => check.operation is :unmount) else return checks.size
+  from + distance
+}
+
+// Whether the driver got through the checks, and spelled out the right reply to each.
+pub fn is_flawless(checks: [Check], outcome: Outcome) -> Bool {
+  claim if result {
+    outcome.transcript.replies.size == checks.size
+      and every i, reply in outcome.transcript.replies { is_right(reply, checks[i].expected) }
+  }
+
+  Transcript { replies, stop } = outcome.transcript
+  replies.size == checks.size
+    and stop is none
+    and outcome.first_stray_block is none
+    and every i, reply in replies { is_same_answer(reply, checks[i].expected) }
 }
