@@ -71,10 +71,17 @@ static uint8_t *allocate(uint32_t size) {
   return bytes;
 }
 
-static void send_message(uint8_t tag, uint32_t number, const void *payload, uint32_t size) {
-  uint8_t bytes[HEADER_SIZE] = {tag};
+/* Returns where the header ends. */
+static uint8_t *store_header(uint8_t *bytes, uint8_t tag, uint32_t number, uint32_t size) {
+  bytes[0] = tag;
   store_le(bytes + 1, number, 4);
   store_le(bytes + 5, size, 4);
+  return bytes + HEADER_SIZE;
+}
+
+static void send_message(uint8_t tag, uint32_t number, const void *payload, uint32_t size) {
+  uint8_t bytes[HEADER_SIZE];
+  store_header(bytes, tag, number, size);
   fwrite(bytes, 1, HEADER_SIZE, to_command);
   if (size > 0) fwrite(payload, 1, size, to_command);
   if (fflush(to_command) != 0) exit(1);
@@ -188,16 +195,40 @@ static void perform(header request, const uint8_t *payload) {
 
 #ifdef HAS_BATCHES
 
+/* The payloads of a batch's messages, which are sent just as they lie in memory */
+
+enum { BATCH_VERSION = 0x62617403 };
+
+/* The payload of `P`. */
+typedef struct {
+  uint64_t allowance, timeout_micros;
+  uint32_t operation_count, trial_count, blank, returns_blocks;
+} settings;
+
+/* The payload of `b`: a block without its gap, which is a run of `fill` before kept[gap_at]. */
+typedef struct { uint32_t gap_at, gap_size, fill; uint8_t kept[]; } packed_block;
+
+/* The payload of `p`: new bytes for a block, from this offset. */
+typedef struct { uint32_t offset; uint8_t bytes[]; } patch_payload;
+
+/* The payload of `k` starts with this, and that of `e` is one uint32_t, the error's code. `size` is
+   the whole reply's, and the piece of it that follows starts at `from`. */
+typedef struct { uint32_t size, from; } success_fields;
+
+typedef enum { FINISHED = 0, OVERRUN = 1, HANG = 2, EXITED = 3, KILLED = 4 } ending;
+
+/* The payload of the `t` that ends a trial. `detail` is an exit code or a signal's number. */
+typedef struct __attribute__((packed)) {
+  uint32_t reply_count, ending, detail;
+  uint64_t steps;
+  int64_t first_stray_block; /* It's -1 for none. */
+} end_payload;
+
 /* A batch's device */
 
-enum { BATCH_VERSION = 0x62617403, LEAST_GAP = 64, KEPT_LISTING_SIZE = 1 << 20 };
+enum { LEAST_GAP = 64, KEPT_LISTING_SIZE = 1 << 20 };
 enum { FLUSH_SIZE = 1 << 15, TICKS_PER_TIMEOUT = 32 };
 static const size_t GIGABYTE = (size_t)1 << 30;
-
-typedef enum { FINISHED, OVERRUN, HANG, EXITED, KILLED } ending;
-
-/* A block without its gap, which is a run of `fill` that comes before kept[gap_at]. */
-typedef struct { uint32_t gap_at, gap_size, fill; uint8_t kept[]; } packed_block;
 
 /* A block that the trial has changed. Its packed_block follows it. */
 typedef struct own_block {
@@ -209,11 +240,6 @@ typedef struct { header head; _Alignas(8) uint8_t payload[]; } message;
 
 /* `usual` is the reply on the clean volume, if the command sent that. */
 typedef struct { const message *request, *usual; } operation;
-
-typedef struct {
-  uint64_t allowance, timeout_micros;
-  uint32_t operation_count, trial_count, blank, returns_blocks;
-} settings;
 
 typedef struct { uint64_t steps; int64_t first_stray_block; uint32_t replies; } progress;
 
@@ -346,8 +372,9 @@ static void plant(const message *patch) {
     unpack(clean, block->kept);
   }
 
-  uint8_t *place = batch->blocks[number]->kept + load_le32(patch->payload);
-  memcpy(place, patch->payload + 4, patch->head.size - 4);
+  const patch_payload *change = (const patch_payload *)patch->payload;
+  memcpy(batch->blocks[number]->kept + change->offset, change->bytes,
+         patch->head.size - sizeof *change);
 }
 
 /* A batch's results */
@@ -358,8 +385,9 @@ static void put(const void *bytes, size_t size) {
 }
 
 static void put_header(uint8_t tag, uint32_t number, uint32_t size) {
-  put(&tag, 1);
-  put((uint32_t[]){number, size}, 8);
+  uint8_t bytes[HEADER_SIZE];
+  store_header(bytes, tag, number, size);
+  put(bytes, HEADER_SIZE);
 }
 
 static void write_all(int file, const uint8_t *bytes, size_t size) {
@@ -406,11 +434,11 @@ static bool is_report_whole(const ledger *ledger) {
 static void enter_report(ledger *ledger, ending how, int detail) {
   if (!is_report_whole(ledger)) return;
   progress last = ledger->report->now;
+  end_payload payload = {last.replies, how, (uint32_t)detail, last.steps, last.first_stray_block};
   uint8_t *output = ledger->output + ledger->output_size;
   uint8_t *end = mempcpy(output, ledger->report->output, ledger->report->output_size);
-  *end++ = 't';
-  end = mempcpy(end, (uint32_t[]){ledger->trial, 28, last.replies, how, (uint32_t)detail}, 20);
-  end = mempcpy(end, (uint64_t[]){last.steps, (uint64_t)last.first_stray_block}, 16);
+  end = store_header(end, 't', ledger->trial, sizeof payload);
+  end = mempcpy(end, &payload, sizeof payload);
 
   /* If a worker dies from here on, the supervisor gives up the batch. */
   ledger->is_running = false;
@@ -480,8 +508,9 @@ static void put_success(uint32_t index, const uint8_t *payload, uint32_t size) {
     }
   }
 
-  put_header('k', index, 8 + to - from);
-  put((uint32_t[]){size, from}, 8);
+  success_fields fields = {size, from};
+  put_header('k', index, sizeof fields + to - from);
+  put(&fields, sizeof fields);
   if (from < to) put(payload + from, to - from);
 }
 
@@ -492,8 +521,8 @@ static void local_reply(fs_status status, const void *payload, uint32_t size) {
   if (status == FS_OK) {
     put_success(index, payload, size);
   } else if (!asked.usual || asked.usual->head.tag != 'e' || asked.usual->head.number != code) {
-    put_header('e', index, 4);
-    put(&code, 4);
+    put_header('e', index, sizeof code);
+    put(&code, sizeof code);
   }
 
   batch->report->now.replies = index + 1;

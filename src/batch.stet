@@ -3,16 +3,25 @@
 // or anything goes amiss, the caller runs what's left by the ordinary protocol.
 //
 // The messages are framed as that protocol's are, and only adapter.c speaks them. It answers the
-// greeting with `q` if CORRUPT_BATCH is set, and sends another `q` when it has received these:
+// greeting with `q` if CORRUPT_BATCH is set, and sends another `q` when it has received those
+// below. A payload's fields are u32s unless they're marked, with nothing between them.
 //
-//     P  the settings
-//        each operation, and then its usual reply if that's known
-//     b  each block that was ever written
-//     t  each trial, and then a `p` for each of its patches
-//     T  the end
+//     tag  number  payload
+//     P            the settings: allowance (u64), timeout_micros (u64), operation_count,
+//                  trial_count, blank, returns_blocks
+//                  Then each operation as in that protocol, and its usual reply if that's known.
+//     b    block   a block that was ever written: gap_at, gap_size, fill, then the bytes kept
+//     t            nothing. It starts a trial.
+//     p    block   one of that trial's patches: offset, then the new bytes
+//     T            nothing. It ends the batch.
 //
-// For each trial, in any order, it sends a `k` or an `e` for each reply that isn't the usual one, a
-// `b` for each block that changed if those are wanted, and a `t` that says how the trial ended.
+// It then sends these for each trial, and the trials may come in any order:
+//
+//     k    operation  a success that isn't the usual reply: size, from, then a piece of its payload
+//     e    operation  an error that isn't the usual reply: code
+//     b    block      a block that changed, as above, if `returns_blocks` is set
+//     t    trial      the trial's end: reply_count, ending, detail, steps (u64),
+//                     first_stray_block (i64, which is -1 for none)
 import cursor
 import exec
 import ./bench { Bench, Trial }
@@ -31,6 +40,23 @@ import ./volume { Geometry, Volume }
 // the next ignored the limit on the stack.
 const offer = Header { tag: 'q', number: 0x6261_7403, size: 0 }
 
+// The bytes that a payload's fields take, before any bytes of a block, a patch or a reply.
+const settings_size = 2 * 8 + 4 * 4
+const block_fields_size = 3 * 4
+const patch_fields_size = 4
+
+// How a trial ended. The `detail` that comes with it is an exit code or a signal's number.
+type Ending = finished | overrun | hang | exited | killed
+
+table ending_of(code: u32) -> Ending? {
+  0    => :finished
+  1    => :overrun
+  2    => :hang
+  3    => :exited
+  4    => :killed
+  else => none
+}
+
 // A driver of some other kind, one whose adapter was damaged by its file system, or a script that's
 // too much for the adapter.
 data Unusable {}
@@ -40,7 +66,15 @@ pub fn run(program: Program, script: [Operation], edit device: Device) -> Transc
   claim if result is some(transcript) { not transcript.replies.has(:as_expected) }
 
   {
-    var batch = Batch.start(program, device.volume, device.meter.allowance, script, trial_count: 1)
+    var batch = Batch.start(
+      program,
+      device.volume.geometry,
+      device.meter.allowance,
+      script,
+      trial_count: 1,
+      returns_blocks: true,
+    )
+
     for operation in script {
       protocol.put_request(edit batch.unsent, operation)
       batch.send_if_full()
@@ -51,7 +85,8 @@ pub fn run(program: Program, script: [Operation], edit device: Device) -> Transc
     batch.begin()
 
     var volume = device.volume
-    (_, outcome) = batch.receive_trial(script, _ => none, edit volume)
+    (_, outcome) =
+      batch.receive_trial(script, _ => none, (number, block) => volume.write_block(number, block))
     if outcome.transcript.replies.has(:as_expected) { fail Unusable {} }  // None was given.
     meter = Meter.after(device.meter.allowance, outcome.steps, outcome.first_stray_block)
     device = Device { volume, meter }
@@ -82,9 +117,17 @@ pub fn run_trials(
       and trials.get(Batch.add_trial.calls.size) == trial
   }
 
-  var is_finished = List.filled(trials.size, false), unused = Volume.new(bench.clean.geometry)
+  var is_finished = List.filled(trials.size, false)
   {
-    var batch = Batch.start(program, bench.clean, bench.allowance, bench.script, trials.size, false)
+    var batch = Batch.start(
+      program,
+      bench.clean.geometry,
+      bench.allowance,
+      bench.script,
+      trials.size,
+      returns_blocks: false,
+    )
+
     for index, operation in bench.script {
       protocol.put_request(edit batch.unsent, operation)
       protocol.put_reply(edit batch.unsent, bench.usual_reply(index))
@@ -97,7 +140,7 @@ pub fn run_trials(
 
     for _ in trials {
       (position, outcome) =
-        batch.receive_trial(bench.script, index => bench.usual_reply(index), edit unused)
+        batch.receive_trial(bench.script, index => bench.usual_reply(index), (_, _) => {})
       if is_finished.get(position) != false { fail Unusable {} }
       is_finished[position] = true
       finish(trials[position], outcome)
@@ -140,26 +183,26 @@ fn expect_offer(edit driver: Process) {
   if driver.receive_header(driver.patience) != offer { fail Unusable {} }
 }
 
-type Batch { driver: Process, allowance: Size, unsent: List<u8> = [] }
+type Batch { driver: Process, geometry: Geometry, allowance: Size, unsent: List<u8> = [] }
 
 fn Batch.start(
   program: Program,
-  volume: Volume,
+  geometry: Geometry,
   allowance: Size,
   script: [Operation],
   trial_count: Size,
-  returns_blocks: Bool = true,
+  returns_blocks: Bool,
 ) -> Batch {
   // The adapter would cut a listing that's right, or cut a wrong one so that it looks right.
   if script.any(each => each is :list(_, longest) and longest >= protocol.kept_listing_size) {
     fail Unusable {}
   }
 
-  var batch = Batch { driver: start_offering(program, volume.geometry), allowance }
-  put_header(edit batch.unsent, 'P', 0, 32)
+  var batch = Batch { driver: start_offering(program, geometry), geometry, allowance }
+  put_header(edit batch.unsent, 'P', 0, settings_size)
   batch.unsent.put_le64(u64(allowance))
   batch.unsent.put_le64(u64(program.patience.micros()))
-  for number in [script.size, trial_count, Int(volume.geometry.blank), Int(returns_blocks)] {
+  for number in [script.size, trial_count, Int(geometry.blank), Int(returns_blocks)] {
     batch.unsent.put_le32(u32(number))
   }
 
@@ -174,7 +217,7 @@ fn Batch.send_if_full(edit self) {
 
 fn Batch.add_blocks(edit self, volume: Volume) {
   volume.for_each_block((number, block) => {
-    put_header(edit @unsent, 'b', number, 12 + block.kept.size)
+    put_header(edit @unsent, 'b', number, block_fields_size + block.kept.size)
     for part in [block.gap_at, block.gap_size, Int(block.fill)] { @unsent.put_le32(u32(part)) }
     @unsent.extend(block.kept)
     @send_if_full()
@@ -184,7 +227,7 @@ fn Batch.add_blocks(edit self, volume: Volume) {
 fn Batch.add_trial(edit self, patches: [Patch]) {
   put_header(edit @unsent, 't')
   for patch in patches {
-    put_header(edit @unsent, 'p', patch.block, 4 + patch.bytes.size)
+    put_header(edit @unsent, 'p', patch.block, patch_fields_size + patch.bytes.size)
     @unsent.put_le32(u32(patch.offset))
     @unsent.extend(patch.bytes)
   }
@@ -199,12 +242,12 @@ fn Batch.begin(edit self) {
   expect_offer(edit @driver)
 }
 
-// Returns the trial's position in the batch too. Its changed blocks are written to `volume`.
+// Returns the trial's position in the batch too. `keep_block` gets each block that's returned.
 fn Batch.receive_trial(
   edit self,
   script: [Operation],
   usual_reply: fn(Size) -> read Reply?,
-  edit volume: Volume,
+  keep_block: fn(Size, take Block),
 ) -> (Size, Outcome) {
   var replies = List<Reply>()
   replies.reserve_exact(script.size)
@@ -213,8 +256,8 @@ fn Batch.receive_trial(
     number = Int(header.number)
     var payload = cursor.new(@driver.receive(header.size))
     match header.tag {
-      'b' if number < volume.geometry.block_count =>
-        volume.write_block(number, read_block(edit payload, volume.geometry.block_size))
+      'b' if number < @geometry.block_count =>
+        keep_block(number, read_block(edit payload, @geometry.block_size))
       'k' | 'e' if replies.size <= number < script.size => {
         replies.grow_to(number, :as_expected)
         replies.push(read_reply(header.tag, edit payload, script[number], usual_reply(number)))
@@ -305,18 +348,20 @@ fn read_ending(
   // If the adapter says that it stopped a trial for its steps, that trial is an overrun.
   claim if succeeds {
     (result.transcript.stop is some(:overrun))
-      == ((old payload.rest).le32(4) == 1 and result.transcript.replies.size < script_size)
+      == (stated_ending(old payload.rest) is some(:overrun)
+        and result.transcript.replies.size < script_size)
   }
 
   // If it says that the driver died, that's a halt just if it ended as the user said, and a crash
   // otherwise.
   claim if succeeds and result.transcript.replies.size < script_size {
-    (old payload.rest).le32(4) is some(how)
-      and (old payload.rest).le32(8) is some(number)
-      and (result.transcript.stop is some(:halt(_) | :crash(_))) == (how is 3 | 4)
+    stated_ending(old payload.rest) is some(how)
+      and stated_detail(old payload.rest) is some(number)
+      and (result.transcript.stop is some(:halt(_) | :crash(_))) == (how is :exited | :killed)
       and (result.transcript.stop is some(:halt(_)))
         == (halt is some(status)
-          and ((how == 3 and number == status) or (how == 4 and number + 128 == status)))
+          and ((how is :exited and number == status)
+            or (how is :killed and number + 128 == status)))
   }
 
   // A trial that was cut short never passes for a finished one.
@@ -325,18 +370,19 @@ fn read_ending(
       or result.transcript.replies.last() is some(:error(_))
   }
 
-  (reply_count, ending, detail) = (payload.le32(), payload.le32(), payload.le32())
+  (reply_count, code, detail) = (payload.le32(), payload.le32(), payload.le32())
   (steps, stray) = (payload.le64(), payload.le64())
   if not (replies.size <= reply_count <= script_size) or steps > u64(allowance) { fail Unusable {} }
   replies.grow_to(reply_count, :as_expected)
 
+  ending = ending_of(code) else fail Unusable {}
   stop: Stop? = match ending {
-    0 if reply_count == script_size or replies.last() is some(:error(_)) => none
-    1 if steps == u64(allowance) => :overrun
-    2 => :hang
-    3 => process.stop_for(:exited(detail), halt)
-    4 => process.stop_for(:killed(detail), halt)
-    else => fail Unusable {}
+    :finished if reply_count == script_size or replies.last() is some(:error(_)) => none
+    :overrun if steps == u64(allowance) => :overrun
+    :hang => :hang
+    :exited => process.stop_for(:exited(detail), halt)
+    :killed => process.stop_for(:killed(detail), halt)
+    :finished | :overrun => fail Unusable {}
   }
 
   // What a driver does after its last reply doesn't count.
@@ -347,3 +393,18 @@ fn read_ending(
     first_stray_block: u32.of(stray).map(block => Int(block)),
   }
 }
+
+// What the payload of a trial's end says, without the code that reads it. The ending is the second
+// u32, numbered as in adapter.c, and the detail is the third.
+spec fn stated_ending(payload: [u8]) -> Ending? {
+  match try payload.le32(4) {
+    0 => :finished
+    1 => :overrun
+    2 => :hang
+    3 => :exited
+    4 => :killed
+    else => none
+  }
+}
+
+spec fn stated_detail(payload: [u8]) -> u32? { payload.le32(8) }

@@ -5,12 +5,19 @@ with Exec, Scripts = FakeExec.new(), Net = FakeStreams.new()
 
 const offered = "q\u{3}tab\0\0\0\0"
 
+// The endings, as adapter.c numbers them.
+const finished_code = 0
+const overrun_code = 1
+const killed_code = 4
+
 fn word(number: u8) -> Text { "{Char(number)}\0\0\0" }
 
 // Says that a trial was killed by signal 11, after 5 steps, an access to block 99 and these
 // replies.
 fn ending(position: u8, reply_count: u8 = 0) -> Text {
-  "t{[position, 28, reply_count, 4, 11, 5, 0, 99, 0].map(word).join("")}"
+  (signal, steps, stray_block) = (word(11), word(5) + word(0), word(99) + word(0))
+  payload = word(reply_count) + word(killed_code) + signal + steps + stray_block
+  "t{word(position)}{word(u8(payload.size))}{payload}"
 }
 
 fn driver_that_says(text: Text) -> Program {
@@ -84,12 +91,12 @@ fn stop_after(replies: List<Reply>, how: u32, steps: u64) -> Stop? {
 }
 
 test "an overrun is believed only if the steps were spent, and a finish only if nothing is left" {
-  expect stop_after([:done], 1, 9) == :overrun
-  expect stop_after([:done], 1, each(8, 10)) fails Unusable {}
-  expect stop_after([:done, :done], 0, 9) is none
-  expect stop_after([:error(:damaged)], 0, 1) is none
-  expect stop_after([:done, :done], 0, 10) fails Unusable {}
-  expect stop_after([:done], 0, 1) fails Unusable {}
+  expect stop_after([:done], overrun_code, 9) == :overrun
+  expect stop_after([:done], overrun_code, each(8, 10)) fails Unusable {}
+  expect stop_after([:done, :done], finished_code, 9) is none
+  expect stop_after([:error(:damaged)], finished_code, 1) is none
+  expect stop_after([:done, :done], finished_code, 10) fails Unusable {}
+  expect stop_after([:done], finished_code, 1) fails Unusable {}
 }
 
 fn success(size: u32, from: u32, piece: [u8], usual: Reply) -> Reply {

@@ -54,7 +54,8 @@ void *__wrap_mmap(void *at, size_t size, int rights, int flags, int file, off_t 
   return start;
 }
 
-/* Turns each ending of a trial that it finds, in the form that goes to the command, into a hang. */
+/* Turns each ending of a trial that it finds, in the form that goes to the command, into a hang.
+   It looks for a header with the size of adapter.c's end_payload, which is 0x1c. */
 static void forge_endings(uint8_t *start, uint8_t *end) {
   for (uint8_t *at = start + 5; (at = memmem(at, end - at - 12, "\x1c\0\0\0", 4)); at++) {
     if (at[-5] == 't') at[8] = 2;
