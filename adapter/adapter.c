@@ -274,7 +274,7 @@ typedef struct {
   const message *trial;   /* The one that's running. */
   report *report;
   void (*leave_trial)(void); /* It doesn't return. */
-  struct rewound *rewound;
+  struct trial_state *trial_state;
   packed_block **blocks, *blank; /* A block that isn't in the table is blank. */
   own_block *newest;
   uint8_t *own_start, *unused; /* The memory from `own_start` on holds the own blocks. */
@@ -563,6 +563,21 @@ static void run_alone(ledger *ledger) {
   run_operations();
 }
 
+/* The process's memory map */
+
+/* `rights` is like "rw-p", and ends with s if the memory is shared. */
+typedef struct { void *start, *end; char rights[5]; } mapping;
+
+static FILE *open_mappings(void) { return fopen("/proc/self/maps", "r"); }
+
+/* Returns false after the last one. They come in the order of their addresses. */
+static bool read_mapping(FILE *maps, mapping *next) {
+  return fscanf(maps, "%p-%p %4s%*[^\n]", &next->start, &next->end, next->rights) == 3;
+}
+
+static bool is_writable(const mapping *mapped) { return mapped->rights[1] == 'w'; }
+static bool is_shared(const mapping *mapped) { return mapped->rights[3] == 's'; }
+
 #ifdef HAS_REWINDING
 
 /* Rewinding, by which one worker runs many trials
@@ -596,6 +611,7 @@ typedef struct {
   page pages[MAX_PAGES];
 } snapshot;
 
+/* What puts the memory back between trials. It lasts for all of them, and is locked during each. */
 typedef struct {
   ledger *ledger;
   uint32_t first_trial;
@@ -611,7 +627,7 @@ typedef struct {
 } rewinder;
 
 /* What the adapter needs while a trial runs. It's put back with the file system's memory. */
-typedef struct rewound {
+typedef struct trial_state {
   volatile char gate; /* The kernel reads this at each system call. */
   int key;            /* The processor's protection key for the locked memory, or -1. */
   rewinder *rewinder;
@@ -625,31 +641,31 @@ typedef struct rewound {
   uint64_t checkpoint_steps;
   bool is_planted;
   bool seen[SEEN_SIZE]; /* The blocks that were read before planting, by their lowest bits. */
-} rewound;
+} trial_state;
 
 /* A protection key does this without a system call. */
-static void set_locked(const rewound *now, bool is_locked) {
+static void set_locked(const trial_state *state, bool is_locked) {
   int rights = is_locked ? PROT_NONE : PROT_READ | PROT_WRITE;
-  if (now->key >= 0) {
-    if (pkey_set(now->key, is_locked ? PKEY_DISABLE_ACCESS : 0) != 0) _exit(1);
-  } else if (mprotect(now->rewinder, sizeof(rewinder), rights) != 0 ||
-             mprotect(now->ledger, now->ledger_size, rights) != 0) {
+  if (state->key >= 0) {
+    if (pkey_set(state->key, is_locked ? PKEY_DISABLE_ACCESS : 0) != 0) _exit(1);
+  } else if (mprotect(state->rewinder, sizeof(rewinder), rights) != 0 ||
+             mprotect(state->ledger, state->ledger_size, rights) != 0) {
     _exit(1);
   }
 }
 
 static void confine(void) {
-  set_locked(batch->rewound, true);
-  batch->rewound->gate = SYSCALL_DISPATCH_FILTER_BLOCK;
+  set_locked(batch->trial_state, true);
+  batch->trial_state->gate = SYSCALL_DISPATCH_FILTER_BLOCK;
 }
 
 static rewinder *unconfine(void) {
-  batch->rewound->gate = SYSCALL_DISPATCH_FILTER_ALLOW;
-  set_locked(batch->rewound, false);
-  return batch->rewound->rewinder;
+  batch->trial_state->gate = SYSCALL_DISPATCH_FILTER_ALLOW;
+  set_locked(batch->trial_state, false);
+  return batch->trial_state->rewinder;
 }
 
-static bool is_confined(void) { return batch->rewound->gate == SYSCALL_DISPATCH_FILTER_BLOCK; }
+static bool is_confined(void) { return batch->trial_state->gate == SYSCALL_DISPATCH_FILTER_BLOCK; }
 
 static void leave_file_system(event why) {
   if (!is_confined()) _exit(1); /* It overwrote the gate, and may have made system calls. */
@@ -712,27 +728,27 @@ static void on_signal(int number, siginfo_t *details, void *context) {
 
 /* A buffer ends where its memory does, so that an overflow faults. */
 static uint8_t *allocate_buffer(uint32_t size) {
-  uint8_t *end = batch->rewound->buffer_ends[batch->rewound->buffers_in_use++];
+  uint8_t *end = batch->trial_state->buffer_ends[batch->trial_state->buffers_in_use++];
   size_t room = ((size_t)size + 16) & ~(size_t)15;
   return memset(end - room, 0, room);
 }
 
 static void release_buffer(void *bytes) {
   (void)bytes;
-  batch->rewound->buffers_in_use--;
+  batch->trial_state->buffers_in_use--;
 }
 
 /* Takes a checkpoint before this access, or plants the damage if that's where the last one is. A
    later trial may come back from here too, so the caller has to look at the damage again. */
 static void leave_clean_run(void) {
-  rewound *now = batch->rewound;
-  if (now->checkpoint_steps == batch->report->now.steps) {
-    now->is_planted = true;
+  trial_state *state = batch->trial_state;
+  if (state->checkpoint_steps == batch->report->now.steps) {
+    state->is_planted = true;
     plant_patches();
     return;
   }
 
-  now->checkpoint_steps = batch->report->now.steps;
+  state->checkpoint_steps = batch->report->now.steps;
   rewinder *r = unconfine();
   r->event = CHECKPOINT_REACHED;
   swapcontext(&r->checkpoint.context, &r->scheduler);
@@ -746,14 +762,14 @@ static bool is_damaged(uint32_t block) {
 }
 
 static fs_status rewinding_read(uint32_t block, void *contents) {
-  rewound *now = batch->rewound;
-  while (!now->is_planted && is_damaged(block)) leave_clean_run();
-  if (!now->is_planted) now->seen[block % SEEN_SIZE] = true;
+  trial_state *state = batch->trial_state;
+  while (!state->is_planted && is_damaged(block)) leave_clean_run();
+  if (!state->is_planted) state->seen[block % SEEN_SIZE] = true;
   return local_read(block, contents);
 }
 
 static fs_status rewinding_write(uint32_t block, const void *contents) {
-  while (!batch->rewound->is_planted) leave_clean_run();
+  while (!batch->trial_state->is_planted) leave_clean_run();
   return local_write(block, contents);
 }
 
@@ -768,22 +784,23 @@ static void enter_file_system(void) {
 
 /* Lists the memory that a trial may write to. */
 static void list_ranges(rewinder *r) {
-  FILE *maps = fopen("/proc/self/maps", "r");
+  FILE *maps = open_mappings();
   if (!maps) _exit(1);
-  char rights[5];
-  for (void *start, *end; fscanf(maps, "%p-%p %4s%*[^\n]", &start, &end, rights) == 3;) {
-    range found = {start, end};
-    if (rights[1] != 'w' || start == r || start == r->ledger) continue;
+  for (mapping each; read_mapping(maps, &each);) {
+    range found = {each.start, each.end};
+    size_t size = (size_t)(found.end - found.start);
+    if (!is_writable(&each) || each.start == r || each.start == r->ledger) continue;
 
     /* The main stack, which has the environment, grows by itself, and so stays read-only. */
     if (found.start <= r->main_stack && r->main_stack < found.end) {
-      if (mprotect(start, (size_t)(found.end - found.start), PROT_READ) != 0) _exit(1);
+      if (mprotect(found.start, size, PROT_READ) != 0) _exit(1);
       continue;
     }
 
     /* A huge range is a sanitizer's, which has to write to it even while a fault is handled. */
-    bool is_huge = start != batch && (size_t)(found.end - found.start) > 16 * GIGABYTE;
-    if (is_huge || rights[2] == 'x' || r->range_count == MAX_RANGES) _exit(1);
+    bool is_huge = each.start != batch && size > 16 * GIGABYTE;
+    bool is_executable = each.rights[2] == 'x';
+    if (is_huge || is_executable || r->range_count == MAX_RANGES) _exit(1);
     r->ranges[r->range_count++] = found;
   }
   if (!feof(maps)) _exit(1);
@@ -802,7 +819,7 @@ static void catch_signals(uint8_t *signal_stack) {
   /* Returning from a handler is a system call too, so the code that does it is exempt. */
   if (sigaction(SIGSEGV, NULL, &action) != 0) _exit(1);
   void (*exempt)(void) = action.sa_restorer;
-  volatile char *gate = &batch->rewound->gate;
+  volatile char *gate = &batch->trial_state->gate;
   if (prctl(PR_SET_SYSCALL_USER_DISPATCH, PR_SYS_DISPATCH_ON, exempt, 16L, gate) != 0) _exit(1);
 }
 
@@ -832,7 +849,7 @@ static const ucontext_t *rewind_for(rewinder *r, uint32_t trial) {
     restore(r, &r->checkpoint);
     const message *patch = next_message(batch->trials[trial]);
     for (; patch->head.tag == 'p'; patch = next_message(patch)) {
-      if (batch->rewound->seen[patch->head.number % SEEN_SIZE]) r->has_checkpoint = false;
+      if (batch->trial_state->seen[patch->head.number % SEEN_SIZE]) r->has_checkpoint = false;
     }
   }
 
@@ -841,7 +858,7 @@ static const ucontext_t *rewind_for(rewinder *r, uint32_t trial) {
   return r->has_checkpoint ? &r->checkpoint.context : &r->start.context;
 }
 
-static void run_rewound(rewinder *r, uint32_t trial) {
+static void rewind_and_run(rewinder *r, uint32_t trial) {
   const ucontext_t *start = rewind_for(r, trial);
   start_trial(r->ledger, trial);
   swapcontext(&r->scheduler, start);
@@ -854,7 +871,7 @@ static void run_rewound(rewinder *r, uint32_t trial) {
 
 /* This runs on the rewinder's stack. Between trials it trusts only what's locked. */
 static void schedule(void) {
-  rewinder *r = batch->rewound->rewinder;
+  rewinder *r = batch->trial_state->rewinder;
   uint32_t first = r->first_trial, clean_run = batch->settings.trial_count;
   uint8_t *signal_stack = reserve(SIGNAL_STACK_SIZE, MAP_PRIVATE);
   list_ranges(r);
@@ -862,16 +879,16 @@ static void schedule(void) {
   protect_ranges(r);
 
   /* The handler needs these. */
-  unprotect(r, &batch->rewound->gate);
+  unprotect(r, &batch->trial_state->gate);
   for (int at = 0; at < SIGNAL_STACK_SIZE; at += PAGE_BYTES) unprotect(r, signal_stack + at);
 
   /* The clean run shows whether rewinding suits this driver, and how many pages it needs. */
-  run_rewound(r, clean_run);
+  rewind_and_run(r, clean_run);
   r->ledger->is_running = false;
   if (r->written_count + SPARE_PAGES < MAX_PAGES) r->written_limit = r->written_count + SPARE_PAGES;
 
   for (uint32_t trial = first; trial < clean_run; trial++) {
-    run_rewound(r, trial);
+    rewind_and_run(r, trial);
     if (r->event == TRIAL_ENDED) enter_report(r->ledger, r->ledger->report->ending, 0);
     r->ledger->is_running = false;
   }
@@ -889,16 +906,16 @@ static void make_context(ucontext_t *context, void (*start)(void), void *stack, 
    overflow there faults here too, and is run again there to find out. */
 static size_t trial_stack_size(const rewinder *r) {
   struct rlimit limit;
-  FILE *maps = fopen("/proc/self/maps", "r");
+  FILE *maps = open_mappings();
   if (!maps || getrlimit(RLIMIT_STACK, &limit) != 0) _exit(1);
-  void *top = NULL;
-  while ((uint8_t *)top <= r->main_stack) {
-    if (fscanf(maps, "%*p-%p%*[^\n]", &top) != 1) _exit(1);
-  }
+  mapping stack;
+  do {
+    if (!read_mapping(maps, &stack)) _exit(1);
+  } while ((uint8_t *)stack.end <= r->main_stack);
   fclose(maps);
 
   size_t pages = limit.rlim_cur / PAGE_BYTES;
-  size_t used_pages = (size_t)((uint8_t *)top - r->main_stack) / PAGE_BYTES + 2;
+  size_t used_pages = (size_t)((uint8_t *)stack.end - r->main_stack) / PAGE_BYTES + 2;
   if (pages <= used_pages) _exit(1);
   size_t size = (pages - used_pages) * PAGE_BYTES;
   return size < MAX_STACK_SIZE ? size : MAX_STACK_SIZE;
@@ -917,11 +934,11 @@ static void run_rewinding(ledger *ledger) {
   if (key >= 0 && pkey_mprotect(r, sizeof *r, rights, key) != 0) _exit(1);
   if (key >= 0 && pkey_mprotect(ledger, ledger->size, rights, key) != 0) _exit(1);
 
-  rewound *now = batch->rewound = take(sizeof(rewound));
-  *now = (rewound){.key = key, .rewinder = r, .ledger = ledger, .ledger_size = ledger->size};
-  now->checkpoint_steps = UINT64_MAX;
+  trial_state *state = batch->trial_state = take(sizeof(trial_state));
+  *state = (trial_state){.key = key, .rewinder = r, .ledger = ledger, .ledger_size = ledger->size};
+  state->checkpoint_steps = UINT64_MAX;
   for (int i = 0; i < 2; i++) {
-    now->buffer_ends[i] = (uint8_t *)reserve(12 * GIGABYTE, MAP_PRIVATE) + 12 * GIGABYTE;
+    state->buffer_ends[i] = (uint8_t *)reserve(12 * GIGABYTE, MAP_PRIVATE) + 12 * GIGABYTE;
   }
 
   current = &rewinding;
@@ -1085,11 +1102,11 @@ static bool can_fork_workers(void) {
   struct stat threads;
   if (stat("/proc/self/task", &threads) != 0 || threads.st_nlink != 3) return false;
 
-  FILE *maps = fopen("/proc/self/maps", "r");
+  FILE *maps = open_mappings();
   if (!maps) return false;
   bool shares_memory = false;
-  for (char rights[5]; fscanf(maps, "%*s %4s%*[^\n]", rights) == 1;) {
-    if (rights[1] == 'w' && rights[3] == 's') shares_memory = true;
+  for (mapping each; read_mapping(maps, &each);) {
+    if (is_writable(&each) && is_shared(&each)) shares_memory = true;
   }
   fclose(maps);
   return !shares_memory;
