@@ -1,5 +1,5 @@
 import crc
-import ./checksum { Algorithm }
+import ./algorithm as checksum { Algorithm }
 import ./helpers { any_checksummed_volume, tiny_volume }
 import ./layout
 import ./spans { Span }

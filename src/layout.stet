@@ -1,6 +1,6 @@
 // A layout describes a file system's structures, and how to find each from those above it.
 import scan { Scanner }
-import ./checksum { Algorithm }
+import ./algorithm as checksum { Algorithm }
 import ./expression { Expression, word_characters }
 import ./place { ByteOrder, Shape }
 import ./volume { BlockCount, BlockSize, Geometry }
