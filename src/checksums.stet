@@ -69,6 +69,41 @@ pub fn Checksum.covers_a_change(self, field: Place, corrected: [Checksum]) -> Bo
     or corrected.any(inner => inner.place != @place and @span.touches(inner.place))
 }
 
+// What a checksum covers in this volume, where a damaged length or pointer may have moved it.
+pub fn VolumeMap.span_of(self, rule: Rule, owner: Instance, volume: Volume) -> Span {
+  @scope(owner, volume).span_of(rule)
+}
+
+fn Scope.span_of(self, rule: Rule, on_read: fn(Span) = ignore_read) -> Span {
+  from = @value_of(rule.coverage().from, rule.line, on_read)
+  to = @value_of(rule.coverage().to, rule.line, on_read)
+  if not (0 <= from <= to <= @volume.geometry.size()) {
+    fail Mistake { line: rule.line, message: "bytes {from} to {to} aren't inside the volume" }
+  }
+
+  Span { from, to }
+}
+
+fn VolumeMap.index_checksums(edit self, volume: Volume) {
+  var ranges = List<Entry>(), range_inputs = List<Entry>()
+  for owner, checksum in @checksums {
+    ranges.push(Entry { span: checksum.span, owner })
+    _ = @scope(checksum.owner, volume)
+      .span_of(checksum.rule, span => range_inputs.push(Entry { span, owner }))
+  }
+
+  @watched = SpanIndex.new(ranges + range_inputs)
+  @range_inputs = SpanIndex.new(range_inputs)
+  places = @checksums.map(checksum => checksum.place)
+  @reads_a_checksum = @range_inputs.first_owner(places) is not none
+    or @routes.addresses.first_owner(places) is not none
+}
+
+// Visits the position of each checksum that a change to this place could make wrong, perhaps twice.
+pub fn VolumeMap.find_checksums_watching(self, place: Place, visit: fn(Size)) {
+  @watched.find(place, visit)
+}
+
 // First come those that cover no other, then those that cover only those, and so on. Any that are
 // in a circle, or cover one, come last as they were, and this returns the first one's line.
 pub fn sort_innermost_first(edit checksums: List<Checksum>) -> Int? {

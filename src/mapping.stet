@@ -55,7 +55,7 @@ pub fn VolumeMap.new(layout: Layout, volume: Volume) -> VolumeMap {
 
   var map = VolumeMap { byte_order: layout.byte_order, roots: layout.roots, structures }
   var seen = Set<(Size, Size)>()
-  for position, link in layout.roots { map.follow(link, position, none, volume, edit seen) }
+  for position, link in layout.roots { map.add_instances(link, position, none, volume, edit seen) }
 
   var next = 0
   while next < map.instances.size {
@@ -72,7 +72,10 @@ pub fn VolumeMap.new(layout: Layout, volume: Volume) -> VolumeMap {
       }
     }
 
-    for position, link in structure.links { map.follow(link, position, next, volume, edit seen) }
+    for position, link in structure.links {
+      map.add_instances(link, position, next, volume, edit seen)
+    }
+
     next += 1
   }
 
@@ -92,28 +95,8 @@ pub fn VolumeMap.has_structure(self, name: Str) -> Bool {
   @instances.any(instance => instance.structure == structure)
 }
 
-fn VolumeMap.index_checksums(edit self, volume: Volume) {
-  var ranges = List<Entry>(), range_inputs = List<Entry>()
-  for owner, checksum in @checksums {
-    ranges.push(Entry { span: checksum.span, owner })
-    var inputs = List<Span>()
-    _ = @traced_span_of(checksum.rule, checksum.owner, Moves(), volume, edit inputs)
-    for span in inputs { range_inputs.push(Entry { span, owner }) }
-  }
-
-  @watched = SpanIndex.new(ranges + range_inputs)
-  @range_inputs = SpanIndex.new(range_inputs)
-  places = @checksums.map(checksum => checksum.place)
-  @reads_a_checksum = @range_inputs.first_owner(places) is not none
-    or @routes.addresses.first_owner(places) is not none
-}
-
-// Visits the position of each checksum that a change to this place could make wrong, perhaps twice.
-pub fn VolumeMap.find_checksums_watching(self, place: Place, visit: fn(Size)) {
-  @watched.find(place, visit)
-}
-
-fn VolumeMap.follow(
+// Adds the instances that a link leads to, apart from those that are `seen` already.
+fn VolumeMap.add_instances(
   edit self,
   link: Link,
   link_position: Size,
@@ -124,28 +107,45 @@ fn VolumeMap.follow(
   owner = parent.map(index => @instances[index])
   structure =
     @structures.find_where(each => each.0 == link.target) else panic("a link has a target")
-  target = @structures[structure].1
-  count = if link.count is some(limit) {
-    @value_of(limit, link.line, owner, volume, owner?.i)
-  } else {
-    1
-  }
-
+  count = @scope(owner, volume).count_of(link)
   if not (0 <= count <= volume.geometry.size()) {
     fail Mistake { line: link.line, message: "the volume can't hold {count} structures" }
   }
 
   for position in 0..count {
     i: Size? = if link.count is none { owner?.i } else { position }
-    if @value_of(link.condition, link.line, owner, volume, i) == 0 { continue }
-    at = @value_of(link.at, link.line, owner, volume, i)
-    check_inside(at, 1, link.line, volume)
-    instance = Instance { structure, at, parent, link: link_position, i }
-    if seen.has((structure, at)) { continue }
-    if @value_of(target.condition, target.line, instance, volume, i) == 0 { continue }
-    seen.add((structure, at))
+    scope = @scope(owner, volume).with_i(i)
+    instance = scope.follow(link, () => {
+      at = scope.value_of(link.at, link.line)
+      check_inside(at, 1, link.line, volume)
+      if seen.has((structure, at)) { return none }
+      Instance { structure, at, parent, link: link_position, i }
+    }) else continue
+
+    seen.add((structure, instance.at))
     @instances.push(instance)
   }
+}
+
+// How many times the link is followed from the scope's owner.
+fn Scope.count_of(self, link: Link, on_read: fn(Span) = ignore_read) -> Int {
+  count = link.count else return 1
+  @value_of(count, link.line, on_read)
+}
+
+// Returns the instance that the link leads to, if the link's condition and then the structure's own
+// are met. `locate` says where that is, or returns none to pass it over.
+fn Scope.follow(
+  self,
+  link: Link,
+  locate: fn() -> Instance? fails Mistake,
+  on_read: fn(Span) = ignore_read,
+) -> Instance? {
+  if @value_of(link.condition, link.line, on_read) == 0 { return none }
+  instance = try locate()
+  target = @map.structures[instance.structure].1
+  inside = @map.scope(instance, @volume, @moves)
+  if inside.value_of(target.condition, target.line, on_read) == 0 { none } else { instance }
 }
 
 fn VolumeMap.add_field(

@@ -8,12 +8,10 @@ pub type Moves = Map<Size, Size>
 type Routes { addresses: SpanIndex = SpanIndex.new(), conditions: SpanIndex = SpanIndex.new() }
 
 fn VolumeMap.index_routes(self, volume: Volume) -> Routes {
-  var addresses = List<Entry>(), conditions = List<Entry>(), inputs = List<Span>()
+  var addresses = List<Entry>(), conditions = List<Entry>()
   for owner in 0..@instances.size {
-    _ = @address_of(owner, Moves(), volume, edit inputs)
-    for span in inputs.take() { addresses.push(Entry { span, owner }) }
-    _ = @is_wanted(owner, Moves(), volume, edit inputs)
-    for span in inputs.take() { conditions.push(Entry { span, owner }) }
+    _ = @address_of(owner, no_moves, volume, span => addresses.push(Entry { span, owner }))
+    _ = @is_found(owner, no_moves, volume, span => conditions.push(Entry { span, owner }))
   }
 
   Routes { addresses: SpanIndex.new(addresses), conditions: SpanIndex.new(conditions) }
@@ -37,9 +35,9 @@ pub fn VolumeMap.is_steady(self, field: Place) -> Bool {
 // Goes by the addresses alone. The volume differs from the clean one only in the `changed` places.
 // Returns none if an address can't be worked out.
 pub fn VolumeMap.moves_toward(self, mapped: Checksum, volume: Volume, changed: [Place]) -> Moves? {
-  var moves = Moves(), inputs = List<Span>()
+  var moves = Moves()
   for position in @route(@routes.addresses.first_owner(changed), mapped.instance) {
-    at = @address_of(position, moves, volume, edit inputs) catch _ { return none }
+    at = @address_of(position, moves, volume) catch _ { return none }
     if at != @instances[position].at { moves[position] = try Size.of(at) }
   }
 
@@ -59,8 +57,7 @@ pub fn VolumeMap.after_moves(self, mapped: Checksum, moves: Moves, volume: Volum
   at = mapped.place.at - mapped.owner.at + owner.at
   if not is_inside(at, mapped.place.size, volume) { return none }
 
-  var inputs = List<Span>()
-  span = @traced_span_of(mapped.rule, owner, moves, volume, edit inputs) catch _ { return none }
+  span = @scope(owner, volume, moves).span_of(mapped.rule) catch _ { return none }
   Checksum { ..mapped, owner, place: Place { ..mapped.place, at }, span }
 }
 
@@ -72,10 +69,10 @@ pub fn VolumeMap.leads_to(
   volume: Volume,
   changed: [Place],
 ) -> Bool {
-  var affected = moves.keys(), inputs = List<Span>()
+  var affected = moves.keys()
   if @routes.conditions.first_owner(changed) is some(first) { affected.push(first) }
   for position in @route(affected.min(), mapped.instance) {
-    if not (@is_wanted(position, moves, volume, edit inputs) catch _ { false }) { return false }
+    if not (@is_found(position, moves, volume) catch _ { false }) { return false }
   }
 
   true
@@ -103,39 +100,37 @@ fn VolumeMap.link_to(self, instance: Instance) -> read Link {
   @structures[@instances[parent].structure].1.links[instance.link]
 }
 
+fn VolumeMap.parent_scope(self, instance: Instance, moves: Moves, volume: Volume) -> Scope {
+  @scope(instance.parent.map(parent => @instance_after(parent, moves)), volume, moves)
+}
+
+// Where the instance's link puts it in this volume.
 fn VolumeMap.address_of(
   self,
   position: Size,
   moves: Moves,
   volume: Volume,
-  edit inputs: List<Span>,
+  on_read: fn(Span) = ignore_read,
 ) -> Int {
   instance = @instances[position]
   link = @link_to(instance)
-  owner = instance.parent.map(parent => @instance_after(parent, moves))
-  @traced_value_of(link.at, link.line, owner, moves, volume, instance.i, edit inputs)
+  @parent_scope(instance, moves, volume).with_i(instance.i).value_of(link.at, link.line, on_read)
 }
 
-// Whether `follow` would keep the instance.
-fn VolumeMap.is_wanted(
+// Whether a walk of this volume that reached the instance's parent would go on to the instance.
+fn VolumeMap.is_found(
   self,
   position: Size,
   moves: Moves,
   volume: Volume,
-  edit inputs: List<Span>,
+  on_read: fn(Span) = ignore_read,
 ) -> Bool {
   instance = @instance_after(position, moves)
-  (link, target, i) = (@link_to(instance), @structures[instance.structure].1, instance.i)
-  owner = instance.parent.map(parent => @instance_after(parent, moves))
-  if link.count is some(limit) {
-    count = @traced_value_of(limit, link.line, owner, moves, volume, owner?.i, edit inputs)
-    if count <= (i else panic("a `for` gives an i")) { return false }
-  }
-
-  @traced_value_of(link.condition, link.line, owner, moves, volume, i, edit inputs) != 0
+  (link, scope) = (@link_to(instance), @parent_scope(instance, moves, volume))
+  item = if link.count is none { 0 } else { instance.i else panic("a `for` gives an i") }
+  item < scope.count_of(link, on_read)
     and is_inside(instance.at, 1, volume)
-    and @traced_value_of(target.condition, target.line, instance, moves, volume, i, edit inputs)
-      != 0
+    and scope.with_i(instance.i).follow(link, () => instance, on_read) is not none
 }
 
 // Whether the checksum may be written to this place. Each byte has to be its own already, or else

@@ -1,61 +1,36 @@
 // Works out a layout's expressions, whose names stand for numbers in the volume.
 part of mapping
 
-// What a checksum covers in this volume, where a damaged length or pointer may have moved it.
-pub fn VolumeMap.span_of(self, rule: Rule, owner: Instance, volume: Volume) -> Span {
-  var inputs = List<Span>()
-  @traced_span_of(rule, owner, Moves(), volume, edit inputs)
-}
-
-fn VolumeMap.traced_span_of(
-  self,
-  rule: Rule,
-  owner: Instance,
-  moves: Moves,
-  volume: Volume,
-  edit inputs: List<Span>,
-) -> Span {
-  line = rule.line
-  from = @traced_value_of(rule.coverage().from, line, owner, moves, volume, owner.i, edit inputs)
-  to = @traced_value_of(rule.coverage().to, line, owner, moves, volume, owner.i, edit inputs)
-  if not (0 <= from <= to <= volume.geometry.size()) {
-    fail Mistake { line, message: "bytes {from} to {to} aren't inside the volume" }
-  }
-
-  Span { from, to }
-}
-
-fn VolumeMap.value_of(
-  self,
-  expression: Expression,
-  line: Int,
-  owner: read Instance?,
-  volume: Volume,
+// All that an expression's names depend on. A plain name is a field of the `owner`, which a root's
+// link doesn't have. `moves` has the instances that a damaged volume puts elsewhere.
+type Scope {
+  map: read VolumeMap,
+  volume: read Volume,
+  moves: read Moves,
+  owner: Instance?,
   i: Size?,
-) -> Int {
-  var inputs = List<Span>()
-  @traced_value_of(expression, line, owner, Moves(), volume, i, edit inputs)
 }
 
-// Adds the bytes that it reads to `inputs`.
-fn VolumeMap.traced_value_of(
-  self,
-  expression: Expression,
-  line: Int,
-  owner: read Instance?,
-  moves: Moves,
-  volume: Volume,
-  i: Size?,
-  edit inputs: List<Span>,
-) -> Int {
-  expression.evaluate((name, index) => match (name, index, owner) {
+const no_moves = Moves()
+
+fn VolumeMap.scope(self, owner: Instance?, volume: Volume, moves: Moves = no_moves) -> Scope {
+  Scope { map: self, volume, moves, owner, i: owner?.i }
+}
+
+fn Scope.with_i(self, i: Size?) -> Scope { Scope { ..self, i } }
+
+fn ignore_read(_span: Span) {}
+
+// Here and elsewhere, `on_read` is told of the bytes of each number that's read from the volume.
+fn Scope.value_of(self, expression: Expression, line: Int, on_read: fn(Span) = ignore_read) -> Int {
+  expression.evaluate((name, index) => match (name, index, @owner) {
     ("here", none, some(instance)) => instance.at
-    ("i", none, _) => i else fail NoValue { reason: "there's no i here" }
-    ("block_size", none, _) => volume.geometry.block_size
+    ("i", none, _) => @i else fail NoValue { reason: "there's no i here" }
+    ("block_size", none, _) => @volume.geometry.block_size
     else => {
-      (shape, at) = @find_number(name, index, owner, moves)
-      number = read_number(shape, at, volume)
-      inputs.push(Span { from: at, to: at + shape.size })
+      (shape, at) = @find_number(name, index)
+      number = read_number(shape, at, @volume)
+      on_read(Span { from: at, to: at + shape.size })
       number
     }
   }) catch e {
@@ -67,20 +42,13 @@ fn VolumeMap.traced_value_of(
 }
 
 // Returns the shape and address of a field, or of a word such as u16[address].
-fn VolumeMap.find_number(
-  self,
-  name: Str,
-  index: Int?,
-  owner: read Instance?,
-  moves: Moves,
-) -> (NumberShape, Int) {
+fn Scope.find_number(self, name: Str, index: Int?) -> (NumberShape, Int) {
   if layout.word_size(name) is some(size) and index is some(at) {
-    shape = NumberShape { size, low_bit: 0, width: 8 * size, order: @byte_order }
+    shape = NumberShape { size, low_bit: 0, width: 8 * size, order: @map.byte_order }
     return (shape, at)
   }
 
-  (start, rule) = @find_field(name, owner, moves)
-    else fail NoValue { reason: "there's no {name} here" }
+  (start, rule) = @find_field(name) else fail NoValue { reason: "there's no {name} here" }
   :number(shape) = rule.slot.shape else fail NoValue { reason: "{name} isn't a number" }
   item = match (index, rule.count) {
     (none, none) => 0
@@ -94,19 +62,14 @@ fn VolumeMap.find_number(
 
 // A plain name is a field of the owner. With `structure.` before it, it's a field of the nearest
 // such structure on the way back to the root. Returns that structure's address too.
-fn VolumeMap.find_field(
-  self,
-  name: Str,
-  owner: read Instance?,
-  moves: Moves,
-) -> (Size, read FieldRule)? {
-  var holder: Instance = try owner
+fn Scope.find_field(self, name: Str) -> (Size, read FieldRule)? {
+  var holder: Instance = try @owner
   (first, second) = name.cut('.')
-  while second is not none and @structure_name(holder.structure) != first {
-    holder = @instance_after(try holder.parent, moves)
+  while second is not none and @map.structure_name(holder.structure) != first {
+    holder = @map.instance_after(try holder.parent, @moves)
   }
 
-  rules = @structures[holder.structure].1.fields
+  rules = @map.structures[holder.structure].1.fields
   (holder.at, try rules.first_where(rule => rule.name == (second else first)))
 }
 
