@@ -166,7 +166,10 @@ pub fn Bench.schedule(self, is_chosen: fn(Field) -> Bool) -> Schedule {
   var turns = List<Turn>(), faults = List<Fault>(), first_number = 1, trial_count = 0
   for target in @plan.targets {
     var count = 0
-    @visit_trials(Turn { target, first_number }, edit faults, _ => { count += 1 })
+    @visit_faults(Turn { target, first_number }, edit faults, each => {
+      count += each.trial_count()
+    })
+
     if is_chosen(@map.fields[target.field]) {
       turns.push(Turn { target, first_number })
       trial_count += count
@@ -186,7 +189,11 @@ pub fn Bench.add_trials(self, turn: Turn, edit trials: List<Trial>) {
   claim every trial in trials { @is_real(trial) or (old trials).has(trial) }
 
   var faults = List<Fault>()
-  @visit_trials(turn, edit faults, trial => trials.push(@labeled(trial)))
+  @visit_faults(turn, edit faults, each => {
+    for number in each.first_number..each.first_number + each.trial_count() {
+      trials.push(@trial_of(each, number))
+    }
+  })
 }
 
 pub data NoSuchTrial { count: Size }
@@ -196,51 +203,71 @@ pub fn Bench.trial(self, number: Size) -> Trial {
 
   var faults = List<Fault>(), count = 0, found: Trial? = none
   for target in @plan.targets {
-    @visit_trials(Turn { target, first_number: count + 1 }, edit faults, trial => {
-      count += 1
-      if trial.number == number { found = trial }
+    @visit_faults(Turn { target, first_number: count + 1 }, edit faults, each => {
+      count += each.trial_count()
+      if each.first_number <= number <= count { found = @trial_of(each, number) }
     })
 
-    if found is some(trial) { return @labeled(trial) }
+    if found is some(trial) { return trial }
   }
 
   fail NoSuchTrial { count }
 }
 
-// A fault that's under a checksum makes two trials, and any other makes one. `faults` is scratch.
-// Finding out which are unfixable takes time, so that's left to `labeled`.
-fn Bench.visit_trials(self, turn: Turn, edit faults: List<Fault>, visit: fn(Trial)) {
+// A fault that's under a checksum makes two trials, of which the first leaves that stale. Any other
+// fault makes one.
+type NumberedFault { fault: Fault, first_number: Size, is_covered: Bool }
+
+fn NumberedFault.trial_count(self) -> Size {
+  if @is_covered { 2 } else { 1 }
+}
+
+// `faults` is scratch.
+fn Bench.visit_faults(self, turn: Turn, edit faults: List<Fault>, visit: fn(NumberedFault)) {
   place = @map.fields[turn.target.field].place()
-  var is_inside_a_span = false, may_move_a_span = false, number = turn.first_number
+  var is_inside_a_span = false, may_change_a_span = false, first_number = turn.first_number
   @map.find_checksums_watching(place, position => {
     checksum = @map.checksums[position]
     if checksum.place.overlaps(place) { return }
-    if checksum.span.touches(place) { is_inside_a_span = true } else { may_move_a_span = true }
+    if checksum.span.touches(place) { is_inside_a_span = true } else { may_change_a_span = true }
   })
 
   @plan.list_faults(turn.target, @map, @clean, edit faults)
   for fault in faults {
-    // With no checksum over the field, none moves, so it's enough to correct them in place.
-    is_covered =
-      is_inside_a_span or (may_move_a_span and not @damage(fault, :unfixable).corrected.is_empty())
-    visit(Trial { number, fault, checksums: if is_covered { :stale } else { :uncovered } })
-    if is_covered {
-      visit(Trial { number: number + 1, fault, checksums: :corrected })
-    }
-
-    number += if is_covered { 2 } else { 1 }
+    is_covered = is_inside_a_span or (may_change_a_span and @needs_correcting_in_place(fault))
+    numbered = NumberedFault { fault, first_number, is_covered }
+    visit(numbered)
+    first_number += numbered.trial_count()
   }
 }
 
-fn Bench.labeled(self, trial: Trial) -> Trial {
-  claim result.fault == trial.fault
+// A field that's in no checksum's range moves none, but may change what one of them covers.
+fn Bench.needs_correcting_in_place(self, fault: Fault) -> Bool {
+  (place, value) = (@field_of(fault).place(), fault.value(@map, @clean))
+  not damage.plant_and_correct(@clean, @map, place, value).corrected.is_empty()
+}
 
-  if trial.checksums is not :corrected { return trial }
-  place = @field_of(trial.fault).place()
-  is_fixable = @map.is_steady(place)
-    or damage.plant_if_fixable(@clean, @map, place, trial.fault.value(@map, @clean)) is not none
+fn Bench.trial_of(self, numbered: NumberedFault, number: Size) -> Trial {
+  claim result.fault == numbered.fault
 
-  if is_fixable { trial } else { Trial { ..trial, checksums: :unfixable } }
+  checksums: Checksums = if not numbered.is_covered {
+    :uncovered
+  } else if number == numbered.first_number {
+    :stale
+  } else if @is_fixable(numbered.fault) {
+    :corrected
+  } else {
+    :unfixable
+  }
+
+  Trial { number, fault: numbered.fault, checksums }
+}
+
+// This can be slow, so it isn't asked of trials that are only being counted.
+fn Bench.is_fixable(self, fault: Fault) -> Bool {
+  place = @field_of(fault).place()
+  @map.is_steady(place)
+    or damage.plant_if_fixable(@clean, @map, place, fault.value(@map, @clean)) is not none
 }
 
 pub fn Bench.id_of(self, trial: Trial) -> TrialId { TrialId { rank: @rank, number: trial.number } }

@@ -169,7 +169,7 @@ pub fn plant_and_correct(
   claim result.is_corrected()
   claim if moved.is_empty() { result.moves_nothing(map) }
 
-  var damage = Damage { volume: plant(clean, field, value) }, has_moved = not moved.is_empty()
+  var damage = Damage { volume: plant(clean, field, value) }, has_new_range = false
 
   // They're taken in the map's order, which has each after those that it covers.
   var suspects = Heap<Size>(), next = 0
@@ -192,12 +192,12 @@ pub fn plant_and_correct(
     checksum = Checksum { ..mapped, span }
     if span == mapped.span and not checksum.covers_a_change(field, damage.corrected) { continue }
 
-    has_moved = has_moved or span != mapped.span
+    has_new_range = has_new_range or span != mapped.span
     damage.correct(checksum)
     map.find_checksums_watching(mapped.place, outer => suspects.push(outer, is_earlier))
   }
 
-  if not has_moved { return damage }
+  if moved.is_empty() and not has_new_range { return damage }
 
   // A new range or place can put a checksum over one that came after it.
   var in_order = damage.corrected, again = Damage { volume: plant(clean, field, value) }

@@ -60,14 +60,14 @@ test "planting copies only the block that has the field" {
   expect damaged.bytes(16, 19) == [0xff, 0xf3, 0xff]
 }
 
-// Looks at every checksum, with no index, and then again if one's span has moved.
+// Looks at every checksum, with no index, and then again if one's range has changed.
 fn plain_plant_and_correct(clean: Volume, map: VolumeMap, field: Place, value: [u8]) -> Damage {
-  var damaged = plant(clean, field, value), waiting = List<Checksum>(), has_moved = false
+  var damaged = plant(clean, field, value), waiting = List<Checksum>(), has_new_range = false
   for checksum in map.checksums {
     if checksum.place.overlaps(field) { continue }
     span = map.span_of(checksum.rule, checksum.owner, damaged) catch _ { checksum.span }
 
-    has_moved = has_moved or span != checksum.span
+    has_new_range = has_new_range or span != checksum.span
     covers_one = waiting.any(inner => span.touches(inner.place))
     if span != checksum.span or span.touches(field) or covers_one {
       waiting.push(Checksum { ..checksum, span })
@@ -75,7 +75,7 @@ fn plain_plant_and_correct(clean: Volume, map: VolumeMap, field: Place, value: [
     }
   }
 
-  if not has_moved { return Damage { volume: damaged, corrected: waiting } }
+  if not has_new_range { return Damage { volume: damaged, corrected: waiting } }
 
   var again = Damage { volume: plant(clean, field, value) }
   while not waiting.is_empty() {

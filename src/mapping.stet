@@ -118,7 +118,7 @@ fn VolumeMap.add_instances(
     instance = scope.follow(link, () => {
       at = scope.value_of(link.at, link.line)
       check_inside(at, 1, link.line, volume)
-      if seen.has((structure, at)) { return none }
+      if seen.has((structure, Size(at))) { return none }
       Instance { structure, at, parent, link: link_position, i }
     }) else continue
 
@@ -135,7 +135,7 @@ fn Scope.count_of(self, link: Link, on_read: fn(Span) = ignore_read) -> Int {
 
 // Returns the instance that the link leads to, if the link's condition and then the structure's own
 // are met. `locate` says where that is, or returns none to pass it over.
-fn Scope.follow(
+inline fn Scope.follow(
   self,
   link: Link,
   locate: fn() -> Instance? fails Mistake,
