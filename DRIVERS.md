@@ -46,7 +46,8 @@ the outer one. It's a mistake where there's none. A field that's called `here`, 
 needs its structure's name before it, as in `superblock.block_size`.
 
 Every field is given the values of its neighbors, which are the nearest different ones in fields of
-the same name. Its kind adds these errors:
+the same name. A zero is passed over, so it's never planted as a neighbor's value. The field's kind
+adds these errors:
 
 | Kind | Type | Errors |
 |-|-|-|
@@ -68,6 +69,15 @@ A checksum is `checksum ALGORITHM from ADDRESS to ADDRESS`. The algorithms are `
 that lies inside its own range counts its bytes as zeros. For a record that ends with its checksum,
 give that a structure of its own, as in `has tail at here + 1 + length`. If it covers the length, a
 corrected trial writes it where the damaged length says.
+
+A layout has these limits:
+
+- An expression can't compute with a `u64` whose top bit is set. So `if u64[here] != 0` is refused
+  on blank flash.
+- A long chain maps slowly if its link names a field of an outer structure, such as `header.links`.
+  Reading the number by its address, as in `u32[4]`, avoids that.
+- A long log is slow to try if each of its CRCs runs from the start of the log. With 2,000 records,
+  that takes minutes.
 
 ## The driver program
 
@@ -94,8 +104,12 @@ never run:
 To give your driver a small stack, start it from a script that sets `ulimit -s`. A trial that
 overflows it is a `crash` in each of these ways. [README.md](README.md) says how exact that is.
 
-Where a driver reads or writes outside its own arrays, what it hits may differ between these ways, as
-it may between two builds.
+Where a driver reads or writes outside its own arrays, or reads a variable that it hasn't set, what
+it finds may differ between these ways, as it may between two builds. So `run` and `replay` may then
+disagree about a trial.
+
+Don't rebuild a driver during a run. Its file is started many times, so the report would mix the new
+build's trials with the old one's, without a warning.
 
 In another language, speak this protocol on standard input and output. A new process is started for
 each trial, and killed after it. A few more are asked to format and are killed at once, to see
@@ -145,6 +159,9 @@ counts. So a script mustn't leave the driver itself in the background.
 Every helper is killed as soon as the driver ends or its trial does, even one that has made itself a
 daemon, so it gets no time to finish its work. In a batch, a script's helper or a daemon is killed
 when the whole batch ends.
+
+When a helper is killed, a notice that starts `Exec:` may appear on standard error, even in `run`. It
+changes no verdict.
 
 ## Halting on damage
 
