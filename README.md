@@ -152,8 +152,8 @@ its own part. [NOTES.md](NOTES.md) has the rules.
 
 - If a driver says "no such file" for a file that exists, that may be only `misreported`, which
   isn't counted as harm.
-- After a failed change, each answer is judged alone, so they needn't agree with each other. For
-  example, a file may be read though its folder's listing lacks it.
+- After a failed change, the answers are judged one at a time, so they needn't agree with each
+  other. For example, a file may be read though its folder's listing lacks it.
 - A checksum moves only if it covers the damaged field itself. So if a record's trailing CRC leaves
   out its length, that CRC stays where it was, and the trial may be labeled `corrected` or `none`. A
   driver that looks for it at the new end reports damage, which doesn't show what it would do with a
